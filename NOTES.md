@@ -1,0 +1,60 @@
+# Notes
+
+## Open questions about the spec
+
+1. **"The share of its beans that the plan covers": the group's beans, or the stretch's?** The app
+   takes it to be all twenty of the group's. Beside that figure it says whether help reaches the
+   hardest stretch.
+2. **Is there one plan, or one for each village?** The app has one for each village, since seasons
+   differ from place to place. A suggestion weighs only that village's groups.
+3. **What is the start month of a plan that has gaps?** The app takes the month after the longest
+   break in help. A suggestion moves the whole plan, and keeps its length and its gaps.
+4. **Which start wins when several serve the worst-covered group equally?** The next-worst group
+   decides, and so on. If they still tie, the app suggests the smallest move, earlier before later,
+   and names the others.
+5. **May a group be asked again next year?** The app has no survey rounds. The form's author
+   corrects it, or an officer sets it aside and someone records a new one.
+
+## Rules that must always hold
+
+Who may do what:
+
+- Nobody joins without an invitation, and a visitor sees nothing.
+- Everyone on the team sees every village, plan and bean count, and may add a village or record a
+  form.
+- Only a form's author can change or delete it. Not even an officer or an admin can.
+- A form's field notes are read only by its author, the monitoring officers and the admins.
+- Only a monitoring officer or an admin can set or move a plan, edit or remove a village, or set a
+  form aside and count it again.
+- Officers invite and disable field workers. Only admins give roles.
+
+Forms:
+
+- Every form totals exactly twenty beans, over twelve months.
+- No group is counted twice: a village has at most one counted form under each group's name.
+- No form is lost with its village: a village that has forms can't be removed.
+- Nobody overwrites, deletes or decides on something that has changed since they saw it.
+
+Findings:
+
+- A group's hardest stretch is the three months in a row that hold the most beans. It may wrap from
+  December into January, and all tied stretches are shown.
+- A group's coverage is the share of its twenty beans that lie in planned months.
+- No other start month gives the worst-covered group more than the suggested one does. So a
+  suggestion never lowers the village's worst coverage.
+- Groups count equally, however many people attended.
+
+## Other rules that a user would notice
+
+- A hardest stretch is "missed" if none of its beans lie in planned months, "reached" if all of them
+  do, and otherwise "partly reached". With tied stretches, a group is missed if any one is, and
+  reached only if all are.
+- A form that's set aside stays on view with the officer's reason, and is left out of every finding.
+  Its author can still correct or delete it. Correcting it doesn't make it count again.
+- Names that differ only in capitals or spacing are the same name. Two villages may share a name if
+  their districts differ.
+- A meeting can't be dated in the future. The server goes by the earliest time zone on Earth, so
+  today is accepted everywhere.
+- A form stays in the village where it was recorded.
+- Saving a plan with no months removes it.
+- The average coverage is rounded to the nearest whole percent, with halves rounded up.
