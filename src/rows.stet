@@ -1,0 +1,21 @@
+// The rows that the server saves. A form shows the message that follows each `where`.
+import unicode
+
+pub type UserName = Text
+  where not it.is_blank() and it.char_count() <= 100, "Enter a name of up to 100 characters."
+
+pub type Name = Text
+  where not unicode.trim(it).is_empty() and it.char_count() <= 80,
+    "Enter a name of up to 80 characters."
+
+pub type District = Text where it.char_count() <= 80, "Keep the district to 80 characters."
+
+pub data Place { name: Name, district: District = "" }
+pub data Village { place: Place }
+
+// Two names are the same if they differ only in capitals or spacing.
+pub fn name_key(name: Str) -> Text {
+  unicode.name_key(name).split(' ').list().filter(word => not word.is_empty()).join(" ")
+}
+
+pub fn Place.key(self) -> (Text, Text) { (name_key(@name), name_key(@district)) }

@@ -1,0 +1,29 @@
+// The villages that the agency works in.
+import calls
+import server/backend { Tx, User }
+import ./access
+import ./rows { Place, Village }
+import ./state { State }
+
+pub data VillageSummary { key id: Text, place: Place }
+
+export query list(_: User, db: State) -> List<VillageSummary> {
+  access.villages(db).map(((id, village)) => VillageSummary { id, place: village.place })
+}
+
+// Field workers may add one too, so that they needn't wait for the office to record a meeting.
+export mutation add(_: User, edit db: State, edit tx: Tx, place: Place) -> Text {
+  id = tx.new_id()
+  check_is_free(db, id, place)
+  db.villages.insert(id, Village { place })
+  id
+}
+
+fn check_is_free(db: State, id: Str, place: Place) {
+  if db.villages.find(it => it.place, place.key()) is some((other_id, other)) and other_id != id {
+    fail calls.invalid(
+      "{other.place.name} is already listed. If this is another village, give its district.",
+      field: "name",
+    )
+  }
+}
