@@ -1,7 +1,43 @@
 // Who may do what. Queries and mutations get their rows from these functions, and don't test the
-// user themselves. Everyone who can sign in is on the agency's team.
+// user themselves. Everyone who can sign in is on the agency's team, and so may read any village
+// and any form, apart from its notes.
 import calls
-import ./rows { Village }
+import server/private_rows
+import ./roles
+import ./rows { FieldNotes, Form, Village }
 import ./state { State }
 
 pub fn villages(db: State) -> List<(Text, Village)> { db.villages.all().to_list() }
+
+pub fn village(db: State, id: Str) -> Village {
+  db.villages.get(id) else fail calls.not_found("That village isn't listed, or has been removed.")
+}
+
+pub fn form(db: State, id: Str) -> Form {
+  db.forms.get(id) else fail calls.not_found("That form doesn't exist, or has been deleted.")
+}
+
+pub fn is_author(user_id: Str, saved: Form) -> Bool { saved.author_id == user_id }
+
+// Returns a form that's about to be changed or deleted.
+pub fn own_form(db: State, user_id: Str, id: Str) -> Form {
+  claim succeeds == (db.forms.row(id)?.author_id == user_id)
+
+  saved = form(db, id)
+  if not is_author(user_id, saved) {
+    fail calls.forbidden("Only the person who recorded a form can change it.")
+  }
+
+  saved
+}
+
+// Returns none if the user may not read this form's notes.
+pub fn notes(db: State, user_id: Str, rank: Int, form_id: Str) -> FieldNotes? {
+  claim if result is not none {
+    roles.is_officer(rank) or db.notes.row(form_id)?.owner == user_id
+  }
+
+  stored = try db.notes.get(form_id)
+  owner = if roles.is_officer(rank) { stored.owner } else { user_id }
+  stored.read(private_rows.read_as(owner))
+}

@@ -1,9 +1,13 @@
+import calls { Edit }
 import server/access_test { Customer }
-import server/scenarios { anonymous }
+import server/scenarios { TestClient, anonymous }
 import server/two_worlds
+import ../share/coverage { farmers, herders }
 import ./account { joined, signed_in }
+import ./forms { entry, record, recount, seen_form }
 import ./main { play }
 import ./people { invited }
+import ./villages { add_village }
 
 // This fails if a user can see or change what's another's, or use what's only for officers. It
 // finds each export by itself. What the whole team shares is listed here.
@@ -13,6 +17,8 @@ test "each route keeps users apart" with scenarios {
     :shared("/_calls/account/join"),
     :shared("/_calls/reset/*"),
     :shared("/_calls/villages/*"),
+    :shared("/_calls/forms/add"),
+    :shared("/_calls/forms/one"),
   ])
 }
 
@@ -28,6 +34,29 @@ test "only officers can tell what a member's email address is" with scenarios {
       () => admin.post_call(Server.people.invite("Ann", "ann@example.com", :field_worker)),
       () => admin.post_call(Server.people.invite("Ann", "amy@example.com", :field_worker)),
     )
+
+    use_own_forms(bo, add_village(bo, "Sabon"), "Traders")
+  })
+}
+
+test "another field worker can't tell what a form's notes say" with scenarios {
+  set_time_limit(5m)
+  two_worlds.run(play, worlds => {
+    (ann, bo) = (joined("ann"), joined("bo"))
+    sabon = add_village(ann, "Sabon")
+    reply = worlds.secretly_either(
+      owner: ann,
+      outsiders: [bo, anonymous()],
+      () => ann.post_call(Server.forms.add(sabon, entry("Herders", herders, notes: "In debt"))),
+      () => ann.post_call(Server.forms.add(sabon, entry("Herders", herders))),
+    )
+
+    // An edit says what it began from, so it mustn't confirm a right guess at the notes.
+    id = reply.body.replace(`"`, "")
+    guess = entry("Herders", herders, notes: "In debt")
+    expect bo.send(Server.forms.update(id, Edit.of(guess, guess))) fails e and e.kind is :forbidden
+    expect bo.send(Server.forms.delete(seen_form(bo, id))) fails e and e.kind is :forbidden
+    use_own_forms(bo, sabon, "Traders")
   })
 }
 
@@ -44,6 +73,9 @@ fn set_up_users(name: Str) -> Customer {
   expect signed_out.post("/_calls/sign_out", "").status() == 204
   ((clerk, _), (leaver, leaver_id)) =
     (invited("clerk-{name}", :officer), invited("left-{name}", :officer))
+  village = add_village(user, "Village of {name}")
+  use_own_forms(user, village, "Herders of {name}")
+  use_own_forms(leaver, village, "Traders of {name}")
   Customer {
     people: [user],
     staff: [copy admin, copy clerk],  // They may see every user's data.
@@ -51,4 +83,10 @@ fn set_up_users(name: Str) -> Customer {
     refused: [(signed_out, "/_calls/account/me"), (clerk, only_for_admins)],
     leavers: [(leaver, admin.new_call(Server.people.set_disabled(leaver_id, true)))],
   }
+}
+
+// These tests can't make up twenty beans, so this shows them a call of each kind that works.
+fn use_own_forms(worker: TestClient, village_id: Str, group: Str) {
+  worker.send(Server.forms.delete(seen_form(worker, record(worker, village_id, group, herders))))
+  recount(worker, record(worker, village_id, group, herders), farmers)
 }

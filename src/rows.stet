@@ -1,5 +1,7 @@
 // The rows that the server saves. A form shows the message that follows each `where`.
+import time
 import unicode
+import ../share/beans { Beans }
 
 pub type UserName = Text
   where not it.is_blank() and it.char_count() <= 100, "Enter a name of up to 100 characters."
@@ -13,9 +15,20 @@ pub type District = Text where it.char_count() <= 80, "Keep the district to 80 c
 pub data Place { name: Name, district: District = "" }
 pub data Village { place: Place }
 
+pub type Attendance = Int where it >= 1, "Enter how many people came."
+
+// What a group said at its meeting.
+pub data Answers { group: Name, held_on: time.Date, attendance: Attendance, beans: Beans }
+
+pub data Form { village_id: Text, author_id: Text, answers: Answers }
+
+pub type FieldNotes = Text where it.char_count() <= 4_000, "Keep the notes to 4,000 characters."
+
 // Two names are the same if they differ only in capitals or spacing.
 pub fn name_key(name: Str) -> Text {
   unicode.name_key(name).split(' ').list().filter(word => not word.is_empty()).join(" ")
 }
 
 pub fn Place.key(self) -> (Text, Text) { (name_key(@name), name_key(@district)) }
+
+pub fn Form.key(self) -> (Text, Text) { (@village_id, name_key(@answers.group)) }

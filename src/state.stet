@@ -1,16 +1,21 @@
 // What the server saves, and the rules that every change has to follow. Rows are held in memory,
 // and each change is synced to a log on disk before the reply is sent.
 import server/members
+import server/private_rows { Private }
 import server/saved_state
 import server/store
 import ./roles { Role }
-import ./rows { UserName, Village }
+import ./rows { FieldNotes, Form, UserName, Village }
 
 pub type State {
   // By user id. Show these to others, and not email addresses.
   pub names: store.Table<Text, UserName> = store.Table(),
   // by id
   pub villages: store.Table<Text, Village, store.InMemory, VillageIndexes> = store.Table(),
+  pub forms: store.Table<Text, Form, store.InMemory, FormIndexes> = store.Table(),  // by id
+
+  // By form id. Notes may name people and their troubles, so only access.notes can look inside.
+  pub notes: store.Table<Text, Private<FieldNotes>> = store.Table(),
 }
 
 pub State is store.Tables
@@ -19,6 +24,15 @@ pub data VillageIndexes { place: store.Index<(Text, Text)> }
 
 pub VillageIndexes is store.Indexes<Text, Village> {
   fn add_keys(edit self, _id: Text, village: Village) { @place.add_unique(village.place.key()) }
+}
+
+pub data FormIndexes { village: store.Index<Text>, group: store.Index<(Text, Text)> }
+
+pub FormIndexes is store.Indexes<Text, Form> {
+  fn add_keys(edit self, _id: Text, form: Form) {
+    @village.add(form.village_id)
+    @group.add_unique(form.key())  // so that no group is counted twice
+  }
 }
 
 pub const database = saved_state.Database<State>.new()
@@ -40,7 +54,7 @@ pub State is saved_state.Stored {
   // This runs after every change, whichever mutation, job or sign-up made it. If a rule is broken,
   // nothing is saved. Each `proved require` has `stet prove` show that no mutation breaks one.
   fn rules(before: State, after: State, edit tx: saved_state.Tx) {
-    State { names, villages } = after
+    State { names, villages, forms, notes } = after
     is_officer = roles.is_officer(tx.role)
 
     only_own_name = names.all_changes(before.names, (member_id, _, _) => member_id == tx.user_id)
@@ -52,5 +66,41 @@ pub State is saved_state.Stored {
       only_adds_villages or is_officer,
     )
     proved require kept_villages
+
+    only_own_forms = forms.all_changes(before.forms, (_, old_form, new_form) => {
+      is_by(old_form, tx.user_id) and is_by(new_form, tx.user_id)
+    })
+
+    kept_forms = tx.keeps_rule("only its author can add, change or delete a form", only_own_forms)
+    proved require kept_forms
+
+    only_own_notes = notes.all_changes(before.notes, (id, _, new_notes) => {
+      is_by(before.forms.get(id), tx.user_id)
+        and is_by(forms.get(id), tx.user_id)
+        and (new_notes is none or new_notes?.owner == tx.user_id)
+    })
+
+    kept_notes = tx.keeps_rule("only a form's author can change its notes", only_own_notes)
+    proved require kept_notes
+  }
+
+  // A release also tests these on the rows that it starts with.
+  fn invariants(before: State, after: State, edit checks: saved_state.Checks) {
+    State { villages, forms, .. } = after
+
+    has_village =
+      forms.all_new_values(before.forms, form => form.village_id, id => villages.has(id))
+    kept_has_village = checks.keeps_rule("a form's village exists", has_village)
+    proved require kept_has_village
+
+    no_forms_left = villages.all_changes(before.villages, (id, _, _) => {
+      villages.has(id) or forms.count_by(it => it.village, id) == 0
+    })
+
+    kept_no_forms_left = checks.keeps_rule("a village that has forms isn't removed", no_forms_left)
+    proved require kept_no_forms_left
   }
 }
+
+// A form is none before it's added and after it's deleted, and then it's nobody else's.
+fn is_by(form: Form?, user_id: Str) -> Bool { form is none or form?.author_id == user_id }

@@ -1,6 +1,8 @@
 // These tests break each rule on purpose. The mutations never do, so nothing else would notice if
 // one were weakened.
-import ./rows { Place }
+import time
+import ../share/coverage { farmers, herders }
+import ./rows { Answers, Place }
 
 // Olga is an officer, and everyone else is a field worker.
 fn is_allowed(user_id: Str, make_edit: fn(edit State)) -> Bool {
@@ -12,11 +14,23 @@ fn is_allowed(user_id: Str, make_edit: fn(edit State)) -> Bool {
   tx.broken_rule is none
 }
 
+// Ann has recorded the herders of Sabon. The other village has no forms.
 fn sample_state() -> State {
   var sample = State {}
   sample.villages.insert("sabon", Village { place: Place { name: "Sabon" } })
+  sample.forms.insert("herders", form_by("ann"))
+  sample.notes.insert("herders", notes_by("ann"))
+  sample.villages.insert("empty", Village { place: Place { name: "Empty" } })
   sample
 }
+
+fn form_by(author_id: Str, group: Str = "Herders") -> Form {
+  held_on = time.date(Moment.epoch())
+  answers = Answers { group, held_on, attendance: 9, beans: herders }
+  Form { village_id: "sabon", author_id, answers }
+}
+
+fn notes_by(owner: Str) -> Private<FieldNotes> { Private(owner, FieldNotes("The well is dry.")) }
 
 test "only an officer can set someone else's name" {
   expect is_allowed(each("ann", "olga"), current => current.names.put("ann", "Ann"))
@@ -27,7 +41,37 @@ test "only an officer can edit or remove a village" {
   renamed = Village { place: Place { name: "Sabon Gari" } }
   expect is_allowed("ann", current => current.villages.put("new", renamed))
   expect is_allowed("olga", current => current.villages.put("sabon", renamed))
-  expect is_allowed("olga", current => current.villages.remove("sabon"))
+  expect is_allowed("olga", current => current.villages.remove("empty"))
   expect not is_allowed("ann", current => current.villages.put("sabon", renamed))
-  expect not is_allowed("ann", current => current.villages.remove("sabon"))
+  expect not is_allowed("ann", current => current.villages.remove("empty"))
+}
+
+test "only its author can add, change or delete a form" {
+  var recounted = form_by("ann")
+  recounted.answers.beans = farmers
+  expect is_allowed("ann", current => current.forms.put("herders", recounted))
+  expect is_allowed("ann", current => current.forms.remove("herders"))
+  expect is_allowed("bo", current => current.forms.put("new", form_by("bo", "Traders")))
+  expect not is_allowed("ann", current => current.forms.put("herders", form_by("bo")))
+
+  other = each("bo", "olga")
+  expect not is_allowed(other, current => current.forms.put("herders", recounted))
+  expect not is_allowed(other, current => current.forms.put("herders", form_by(other)))
+  expect not is_allowed(other, current => current.forms.remove("herders"))
+  expect not is_allowed(other, current => current.forms.put("new", form_by("ann", "Traders")))
+}
+
+test "only a form's author can change its notes" {
+  expect is_allowed("ann", current => current.notes.remove("herders"))
+  expect not is_allowed("ann", current => current.notes.put("herders", notes_by("bo")))
+
+  other = each("bo", "olga")
+  expect not is_allowed(other, current => current.notes.remove("herders"))
+  expect not is_allowed(other, current => current.notes.put("herders", notes_by(other)))
+}
+
+test "a form always has its village" {
+  lost = Form { ..form_by("ann"), village_id: "nowhere" }
+  expect not is_allowed("ann", current => current.forms.put("new", lost))
+  expect not is_allowed("olga", current => current.villages.remove("sabon"))
 }

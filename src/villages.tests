@@ -1,9 +1,13 @@
 import test_tabs { css }
-import server/scenarios { anonymous }
+import server/scenarios { TestClient, anonymous }
 import ./account { joined }
 import ./main { play }
 
 with scenarios
+
+pub fn add_village(member: TestClient, name: Str, district: Str = "") -> Text {
+  member.send(Server.villages.add(Place { name, district }))
+}
 
 test "a field worker adds a village, and is told if it's already listed" with test_tabs {
   play(() => {

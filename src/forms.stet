@@ -1,0 +1,86 @@
+// The forms that field workers fill in, one for each group.
+import calls { Edit, Seen }
+import time
+import server/backend { Tx, User }
+import server/private_rows { Private }
+import ./access
+import ./account
+import ./rows { Answers, FieldNotes, Form }
+import ./state { State }
+
+// All that a form's author types.
+pub data Entry { answers: Answers, notes: FieldNotes = "" }
+
+// A form as the whole team sees it.
+pub data ShownForm { key id: Text, answers: Answers, author: Text, is_mine: Bool }
+
+// `notes` is none if the user may not read them.
+pub data FormDetails { form: ShownForm, village_id: Text, village: Text, notes: FieldNotes? }
+
+pub fn shown(db: State, user_id: Str, id: Str, saved: Form) -> ShownForm {
+  ShownForm {
+    id,
+    answers: saved.answers,
+    author: account.name_of(db, saved.author_id),
+    is_mine: access.is_author(user_id, saved),
+  }
+}
+
+export query one(user: User, db: State, id: Text) -> FormDetails {
+  saved = access.form(db, id)
+  FormDetails {
+    form: shown(db, user.id, id, saved),
+    village_id: saved.village_id,
+    village: access.village(db, saved.village_id).place.name,
+    notes: access.notes(db, user.id, user.role, id),
+  }
+}
+
+export mutation add(edit db: State, edit tx: Tx, village_id: Text, entry: Entry) -> Text {
+  _ = access.village(db, village_id)
+  (id, form) = (tx.new_id(), Form { village_id, author_id: tx.user_id, answers: entry.answers })
+  check_can_save(db, tx.now, id, form)
+  db.forms.insert(id, form)
+  db.notes.insert(id, Private(tx.user_id, entry.notes))
+  id
+}
+
+export mutation update(edit db: State, edit tx: Tx, id: Text, change: Edit<Entry>) -> Entry {
+  saved = access.own_form(db, tx.user_id, id)
+  notes = access.notes(db, tx.user_id, tx.role, id) else ""
+  entry = change.over(Entry { answers: saved.answers, notes })
+  form = Form { ..saved, answers: entry.answers }
+  check_can_save(db, tx.now, id, form)
+  db.forms.put(id, form)
+  db.notes.put(id, Private(tx.user_id, entry.notes))
+  entry
+}
+
+export mutation delete(edit db: State, edit tx: Tx, seen: Seen<ShownForm>) {
+  id = seen.value.id
+  seen.check_unchanged(shown(db, tx.user_id, id, access.own_form(db, tx.user_id, id)))
+  db.forms.remove(id)
+  db.notes.remove(id)
+}
+
+fn check_can_save(db: State, now: Moment, id: Str, form: Form) {
+  check_has_been_held(form.answers.held_on, now)
+  check_is_only_form(db, id, form)
+}
+
+// The server doesn't know the village's time zone, and none is more than 14 hours ahead of UTC.
+fn check_has_been_held(day: time.Date, now: Moment) {
+  if day > time.date(now + 14h) {
+    fail calls.invalid("A meeting can't be dated in the future.", field: "answers.held_on")
+  }
+}
+
+fn check_is_only_form(db: State, id: Str, form: Form) {
+  if db.forms.find(it => it.group, form.key()) is some((other_id, other)) and other_id != id {
+    author = account.name_of(db, other.author_id)
+    fail calls.invalid(
+      "{author} has already recorded “{other.answers.group}” in this village, and a group counts only once.",
+      field: "answers.group",
+    )
+  }
+}

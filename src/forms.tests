@@ -1,0 +1,141 @@
+// These call the server directly, as anyone could.
+import tasks
+import server/scenarios { TestClient, anonymous, kill, start, wait }
+import ../share/beans { Beans }
+import ../share/coverage { farmers, herders }
+import ./account { joined }
+import ./main { play }
+import ./people { invited }
+import ./villages { add_village }
+
+with scenarios
+
+// A scene starts on 2027-03-01.
+pub fn entry(
+  group: Str,
+  beans: Beans,
+  attendance: Int = 12,
+  day: Str = "2027-02-20",
+  notes: Str = "",
+) -> Entry {
+  held_on = time.Date.parse(day) else panic("that's a date")
+  Entry { answers: Answers { group, held_on, attendance, beans }, notes }
+}
+
+pub fn record(worker: TestClient, village_id: Str, group: Str, beans: Beans) -> Text {
+  worker.send(Server.forms.add(village_id, entry(group, beans)))
+}
+
+pub fn seen_form(reader: TestClient, id: Str) -> Seen<ShownForm> {
+  Seen.of(reader.send(Server.forms.one(id)).form)
+}
+
+pub fn recount(worker: TestClient, id: Str, beans: Beans) {
+  was = Entry { answers: worker.send(Server.forms.one(id)).form.answers }
+  _ = worker.send(Server.forms.update(id, Edit.of(was, entry(was.answers.group, beans))))
+}
+
+test "only its author can change or delete a form" {
+  play(() => {
+    (ann, (other, _)) = (joined("ann"), invited("bo", each(:field_worker, :officer, :admin)))
+    id = record(ann, add_village(ann, "Sabon"), "Herders", herders)
+    refusal = "Only the person who recorded a form can change it."
+    expect recount(other, id, farmers) fails e and e.message == refusal
+    expect other.send(Server.forms.delete(seen_form(other, id))) fails e and e.message == refusal
+    expect anonymous().send(Server.forms.one(id)) fails e and e.kind is :signed_out
+
+    recount(ann, id, farmers)
+    expect other.send(Server.forms.one(id)).form.answers.beans == farmers
+    ann.send(Server.forms.delete(seen_form(ann, id)))
+    expect ann.send(Server.forms.one(id)) fails e and e.kind is :not_found
+  })
+}
+
+test "the server refuses a form that doesn't total twenty beans" {
+  play(() => {
+    ann = joined("ann")
+    var adding = Server.forms.add(add_village(ann, "Sabon"), entry("Herders", herders))
+    (first_months, refusal) = each(
+      ("[0,0,4,", "Place exactly twenty beans."),
+      ("[1,1,4,", "Place exactly twenty beans."),
+      ("[1,4,", "Place exactly twenty beans."),
+      ("[-1,2,4,", "Enter from 0 to 20 beans."),
+    )
+    adding.body = adding.body.replace("[0,1,4,", first_months)
+    expect ann.send(adding) fails e and e.message == refusal
+  })
+}
+
+test "a form that has changed isn't overwritten or deleted from a screen that's behind" {
+  play(() => {
+    ann = joined("ann")
+    id = record(ann, add_village(ann, "Sabon"), "Herders", herders)
+    as_it_was = seen_form(ann, id)
+    recount(ann, id, farmers)
+    late_edit = Edit.of(entry("Herders", herders), entry("Nomads", herders))
+    expect ann.send(Server.forms.update(id, late_edit)) fails e and e.code == "changed_elsewhere"
+    expect ann.send(Server.forms.delete(as_it_was)) fails e and e.code == "changed_elsewhere"
+  })
+}
+
+test "a group has one form in a village, however its name is typed" {
+  play(() => {
+    (ann, bo) = (joined("ann"), joined("bo"))
+    (sabon, tudu) = (add_village(ann, "Sabon"), add_village(ann, "Tudu"))
+    _ = record(ann, sabon, "Young herders", herders)
+    expect record(bo, sabon, " YOUNG  herders", farmers) fails e
+      and e.message.starts_with("ann has already recorded “Young herders”")
+    _ = record(bo, tudu, "Young herders", farmers)
+
+    id = record(bo, sabon, "Farmers", farmers)
+    renaming = Edit.of(entry("Farmers", farmers), entry("young herders", farmers))
+    expect bo.send(Server.forms.update(id, renaming)) fails e and e.message.contains("only once")
+    expect record(bo, "nowhere", "Farmers", farmers) fails e and e.kind is :not_found
+  })
+}
+
+test "of three people who record a group at once, exactly one succeeds" {
+  play(() => {
+    simulate(only: [], () => {
+      workers = ["ann", "bo", "cy"].map(name => joined(name))
+      adding = Server.forms.add(add_village(workers[0], "Sabon"), entry("Herders", herders))
+      replies = tasks.map_index(workers.size, i => workers[i].post_call(adding))
+      expect replies.count(reply => reply.status() == 200) == 1
+      expect replies.count(reply => reply.contains("has already recorded")) == 2
+    })
+  })
+}
+
+test "a meeting can be dated today anywhere on Earth, but no later" {
+  play(() => {
+    ann = joined("ann")
+    adding =
+      Server.forms.add(add_village(ann, "Sabon"), entry("Herders", herders, day: "2027-03-02"))
+    expect ann.send(adding) fails e and e.message == "A meeting can't be dated in the future."
+    wait(1h)  // It's now just past midnight in Kiribati.
+    _ = ann.send(adding)
+  })
+}
+
+test "a form is saved once, even if it's sent again after the server is killed" {
+  play(() => {
+    ann = joined("ann")
+    (sabon, same_call) = (add_village(ann, "Sabon"), ann.with_header("idempotency-key", "k1"))
+    id = record(same_call, sabon, "Herders", herders)
+    kill()
+    start([])
+    expect record(same_call, sabon, "Herders", herders) == id
+    expect ann.send(Server.forms.one(id)).form.answers.beans == herders
+  })
+}
+
+test "field notes are for their author and the officers" {
+  play(() => {
+    (ann, bo, (olga, _)) = (joined("ann"), joined("bo"), invited("olga", :officer))
+    noted = entry("Herders", herders, notes: "The well is dry.")
+    reading = Server.forms.one(ann.send(Server.forms.add(add_village(ann, "Sabon"), noted)))
+    expect ann.send(reading).notes == "The well is dry."
+    expect olga.send(reading).notes == "The well is dry."
+    expect bo.send(reading).notes is none
+  })
+}
