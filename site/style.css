@@ -6,7 +6,13 @@
 :root {
   --font-heading: "Iowan Old Style", "Palatino Linotype", Palatino, Georgia, "Liberation Serif", serif;
   --bean: light-dark(#8c2f1e, #e8906f);
+  --help: light-dark(#2f6b4a, #7cc79b);
+  --help-soft: light-dark(#dcefe0, #1f3a2a);
+  --faint-line: light-dark(#0000000d, #ffffff12);
 }
+
+/* Whatever is drawn month by month has these columns, so that the months line up. */
+.year { display: grid; grid-template-columns: repeat(12, minmax(0, 1fr)); print-color-adjust: exact }
 
 .brand { font-family: var(--font-heading); font-size: 1.15rem }
 .brand svg { color: var(--bean) }

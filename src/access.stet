@@ -17,6 +17,10 @@ pub fn form(db: State, id: Str) -> Form {
   db.forms.get(id) else fail calls.not_found("That form doesn't exist, or has been deleted.")
 }
 
+pub fn forms_in(db: State, village_id: Str) -> List<(Text, Form)> {
+  db.forms.all_with_key(it => it.village, village_id).to_list()
+}
+
 pub fn is_author(user_id: Str, saved: Form) -> Bool { saved.author_id == user_id }
 
 // Returns a form that's about to be changed or deleted.

@@ -2,6 +2,7 @@
 import calls
 import server/backend { Tx, User }
 import ./access
+import ./forms { ShownForm }
 import ./rows { Place, Village }
 import ./state { State }
 
@@ -9,6 +10,16 @@ pub data VillageSummary { key id: Text, place: Place }
 
 export query list(_: User, db: State) -> List<VillageSummary> {
   access.villages(db).map(((id, village)) => VillageSummary { id, place: village.place })
+}
+
+pub data VillageDetails { id: Text, place: Place, forms: List<ShownForm> }
+
+export query one(user: User, db: State, id: Text) -> VillageDetails {
+  VillageDetails {
+    id,
+    place: access.village(db, id).place,
+    forms: access.forms_in(db, id).map(((form_id, form)) => forms.shown(db, user.id, form_id, form)),
+  }
 }
 
 // Field workers may add one too, so that they needn't wait for the office to record a meeting.

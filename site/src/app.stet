@@ -6,6 +6,7 @@ import ./account_screen
 import ./people_screen
 import ./reset_screens
 import ./sign_in { Welcome }
+import ./village_screen
 import ./villages_screen
 
 const config = site.Config {}

@@ -17,7 +17,7 @@ view VillagesScreen() at "/" in Shell {
     </button>
   </header>
   <ul class="list">
-    for village in @all { <li>{village.place.name}</li> }
+    for village in @all { <li><a href="/villages/{village.id}">{village.place.name}</a></li> }
   </ul>
   if @is_adding { <NewVillageDialog on.close={@is_adding = false}/> }
 }

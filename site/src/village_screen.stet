@@ -1,0 +1,18 @@
+// One village, and what its groups have said.
+import ../../src/villages
+import ./calendar { Calendar }
+import ./layout { Shell }
+
+view VillageScreen(id: Text) at "/villages/{id}" in Shell {
+  live village = await Server.villages.one(id)
+
+  <title>{@village.place.name}</title>
+  <header>
+    <hgroup><h1>{@village.place.name}</h1><p>{@village.place.district}</p></hgroup>
+  </header>
+  if @village.forms.is_empty() {
+    <p class="empty">"No group has been recorded here yet."</p>
+  } else {
+    <Calendar forms={@village.forms}/>
+  }
+}

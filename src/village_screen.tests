@@ -1,0 +1,54 @@
+// These read a village's screen back, against figures that were worked out by hand.
+import test_tabs { css }
+import server/scenarios { TestClient }
+import ../share/coverage { farmers, herders, traders }
+import ./account { joined }
+import ./forms { entry, record }
+import ./main { play }
+import ./villages { add_village }
+
+with scenarios
+
+// Far more farmers came than anyone else, which mustn't give them more weight.
+pub fn add_sabon(worker: TestClient) -> Text {
+  sabon = add_village(worker, "Sabon Gari", "Dakoro")
+  _ = worker.send(Server.forms.add(sabon, entry("Farmers", farmers, attendance: 300)))
+  _ = worker.send(Server.forms.add(sabon, entry("Herders", herders, attendance: 4)))
+  _ = worker.send(Server.forms.add(sabon, entry("Women traders", traders, attendance: 9)))
+  sabon
+}
+
+test "each group's beans and hardest stretch are shown, and no other village's" with test_tabs {
+  play(() => {
+    ann = joined("ann")
+    sabon = add_sabon(ann)
+    _ = record(ann, add_village(ann, "Tudu"), "Fishers", herders)
+    tab = ann.open_tab("/villages/{sabon}")
+    expect tab.texts(css("article .who"))
+      == ["Farmers Hardest: Jun–Aug", "Herders Hardest: Mar–May", "Women traders Hardest: Nov–Jan"]
+    expect tab.texts(css("article:last-child .count")).join(" ") == "5 2 0 0 1 1 2 1 0 0 3 5"
+    expect tab.count(css("article:last-child .month:nth-child(2) .bean")) == 5
+    expect tab.count(css(".bean")) == 60
+  })
+}
+
+test "tied stretches are all drawn, each under its own months" with test_tabs {
+  play(() => {
+    ann = joined("ann")
+    tudu = add_village(ann, "Tudu")
+    tab = ann.open_tab("/villages/{tudu}")
+    expect tab.is_visible("No group has been recorded here yet.")
+
+    _ = record(ann, tudu, "Fishers", [20, 0, 0, 0, 0, 0, 0, 0, 0, 0, 0, 0])
+    tab.reload()
+    expect tab.is_visible("Hardest: Jan–Mar, Nov–Jan and Dec–Feb (tied)")
+
+    (columns, bars) = (tab.bounding_boxes(css(".shade")), tab.bounding_boxes(css(".stretch")))
+    months_under = bars.map(bar => [1, 2, 3, 4, 5, 6, 7, 8, 9, 10, 11, 12].filter(month => {
+      bar.x < columns[month - 1].x + columns[month - 1].width / 2.0 < bar.x + bar.width
+    }))
+
+    expect months_under == [[1, 2, 3], [11, 12], [1], [12], [1, 2]]
+    for i, bar in bars { expect not bars[..i].any(other => other.overlaps(bar)) }
+  })
+}
