@@ -4,20 +4,35 @@
 @palette { color: #2f6b4a; gray: warm }
 
 :root {
+  --font-size: 15px;
   --font-heading: "Iowan Old Style", "Palatino Linotype", Palatino, Georgia, "Liberation Serif", serif;
   --bean: light-dark(#8c2f1e, #e8906f);
   --help: light-dark(#2f6b4a, #7cc79b);
   --help-soft: light-dark(#dcefe0, #1f3a2a);
+  --sand: light-dark(#f8f0e1, #2e2820);
+  --clay: light-dark(#d9bf98, #64533b);
   --faint-line: light-dark(#0000000d, #ffffff12);
 }
 
 /* Whatever is drawn month by month has these columns, so that the months line up. */
 .year { display: grid; grid-template-columns: repeat(12, minmax(0, 1fr)); print-color-adjust: exact }
 
+.bean {
+  width: var(--bean-size, 1.05rem);
+  height: calc(var(--bean-size, 1.05rem) * .6);
+  margin-top: 1px;
+  border-radius: 48% 52% 60% 58% / 62% 60% 70% 72%;
+  background: radial-gradient(circle at 35% 75%, #ffffff55 0 12%, transparent 40%), var(--bean);
+}
+.bean:nth-child(3n) { rotate: 9deg }
+.bean:nth-child(3n + 1) { rotate: -7deg }
+
 .brand { font-family: var(--font-heading); font-size: 1.15rem }
-.brand svg { color: var(--bean) }
+.brand svg { background: var(--bean); color: var(--background) }
 .account-link { display: flex; align-items: center; gap: .5rem; color: inherit; text-decoration: none }
 .short-form { max-width: 28rem }
+.back-link { display: flex; align-items: center; gap: .25rem; width: fit-content; font-size: .9rem; text-decoration: none }
+.flow > .back-link + * { margin-top: .25rem }
 
 .welcome {
   display: grid;

@@ -3,6 +3,7 @@ import calls { CallError }
 import site
 import ./layout { Layout }
 import ./account_screen
+import ./entry_screens
 import ./people_screen
 import ./reset_screens
 import ./sign_in { Welcome }

@@ -9,15 +9,6 @@
 
 /* A pile grows upward, so that it reads as a bar, and starts another column after seven. */
 .pile { display: grid; grid-auto-flow: column; grid-template-rows: repeat(7, auto); column-gap: 1px; scale: 1 -1 }
-.bean {
-  width: var(--bean-size, 1.05rem);
-  height: calc(var(--bean-size, 1.05rem) * .6);
-  margin-top: 1px;
-  border-radius: 48% 52% 60% 58% / 62% 60% 70% 72%;
-  background: radial-gradient(circle at 35% 75%, #ffffff55 0 12%, transparent 40%), var(--bean);
-}
-.bean:nth-child(3n) { rotate: 9deg }
-.bean:nth-child(3n + 1) { rotate: -7deg }
 
 .stretch {
   margin: .2rem 2px 0;

@@ -1,5 +1,6 @@
 // What the screens share.
 import avatar { Avatar }
+import drafts
 import icons { Icon }
 import router
 import widgets/dialog
@@ -49,7 +50,7 @@ pub view Shell(children: view()) in Layout {
         <button class="ghost small" on.click={Server.sign_out("/")}>"Sign out"</button>
       </div>
     </header>
-    <main class="flow">children()</main>
+    <main class="flow">children() <drafts.UnsavedDrafts/></main>
   </div>
   <dialog.ConfirmDialog/>
   <toasts.ToastList/>
@@ -57,6 +58,10 @@ pub view Shell(children: view()) in Layout {
 
 fn current_if(section: Str) -> Literal? {
   if (router.segments().first() else "villages") == section { "page" } else { none }
+}
+
+pub view BackLink(children: view(), ...a) {
+  <a class="back-link" ...><Icon name={icons.arrow_left}/> children()</a>
 }
 
 // An input and its label. If what's typed is refused, Stet puts the reason after the label, inside

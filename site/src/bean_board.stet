@@ -1,0 +1,70 @@
+// Twelve bowls and a handful of beans, for entering what a group laid out. Tap a bowl to drop a bean
+// in it, or type the counts.
+import editing { Draft }
+import icons { Icon }
+import ../../share/beans { Beans, Count, bean_count }
+import ../../share/months { Month }
+import ./bean_year { hardest_text }
+
+pub view BeanBoard(edit beans: Draft<Beans>) {
+  live left = bean_count - @beans.sum(count => Int(count.value() else 0))
+
+  <div class="board stack" tabindex="-1" form-part={edit @beans}>
+    <div class="hand" class.done={@left == 0} class.over={@left < 0}>
+      <p role="status">
+        <strong>{progress(@left)}</strong>
+        if @beans.value() is some(placed) { <span>"Hardest: {hardest_text(placed)}"</span> }
+      </p>
+      <span class="handful">
+        for bean in 0..max(@left, 0) key bean { <i class="bean"></i> }
+      </span>
+    </div>
+    <div class="bowls">
+      for at, month in Month.all key month {
+        if at < @beans.size { <Bowl month={month} count={edit @beans[at]} left={@left}/> }
+      }
+    </div>
+  </div>
+}
+
+fn progress(left: Int) -> Text {
+  if left > 0 { return "{left.with_noun("bean", "beans")} left to place" }
+  if left < 0 { "{(-left).with_noun("bean", "beans")} too many" } else { "All twenty beans placed" }
+}
+
+// The buttons are left out of the Tab order, so that a typist goes straight from month to month.
+view Bowl(month: Month, edit count: Draft<Count>, left: Int) {
+  live placed = @count.value() else 0
+
+  fn change_by(step: Int) {
+    if Count.of(Int(@count.value() else 0) + step) is some(next) { @count.set(next) }
+  }
+
+  <div class="month">
+    <label for="beans-{month.name}">{month.title}</label>
+    <button
+      type="button"
+      class="plain bowl"
+      tabindex="-1"
+      aria-label="Add a bean to {month.title}"
+      disabled={left <= 0}
+      on.click={change_by(1)}
+    >
+      for bean in 0..@placed key bean { <i class="bean"></i> }
+      if @placed == 0 and left > 0 { <Icon name={icons.plus}/> }
+    </button>
+    <div class="counter">
+      <button
+        type="button"
+        class="icon"
+        tabindex="-1"
+        aria-label="Take a bean from {month.title}"
+        disabled={@placed == 0}
+        on.click={change_by(-1)}
+      >
+        <Icon name={icons.minus}/>
+      </button>
+      <input id="beans-{month.name}" inputmode="numeric" autocomplete="off" value={edit @count}/>
+    </div>
+  </div>
+}

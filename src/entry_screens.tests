@@ -1,0 +1,111 @@
+// A field worker fills in a form.
+import test_tabs { BrowserTab, css }
+import server/scenarios { TestClient, wait }
+import ../share/coverage { herders }
+import ./account { joined }
+import ./forms { record }
+import ./main { play }
+import ./villages { add_village }
+
+with scenarios, test_tabs
+
+// Fills in all but the last two beans.
+fn begin_form(worker: TestClient, village_id: Str) -> BrowserTab {
+  tab = worker.open_tab("/villages/{village_id}")
+  tab.click("Record a group")
+  tab.type("Group", "Fishers")
+  tab.type("People present", "14")
+  tab.type("January", "8")
+  tab.type("December", "10")
+  tab
+}
+
+test "a field worker types some counts, taps in the rest, and saves" {
+  play(() => {
+    ann = joined("ann")
+    tudu = add_village(ann, "Tudu")
+    tab = begin_form(ann, tudu)
+    expect tab.is_visible("2 beans left to place") and tab.count(css(".handful .bean")) == 2
+    tab.click("Take a bean from December")
+    for _ in 0..3 { tab.click("Add a bean to February") }
+    expect tab.texts(css(".hand")) == ["All twenty beans placed Hardest: Dec–Feb"]
+    expect tab.is_disabled("Add a bean to June") and tab.is_disabled("Take a bean from June")
+
+    tab.click("Save form")
+    expect tab.address() == "/villages/{tudu}"
+    saved = copy ann.send(Server.villages.one(tudu)).forms[0].answers
+    expect saved.beans == [8, 3, 0, 0, 0, 0, 0, 0, 0, 0, 0, 9]
+    expect saved.attendance == 14 and "{saved.held_on}" == "2027-03-01"
+
+    tab.click("Record a group")
+    expect tab.is_visible("20 beans left to place") and tab.value("Group") == ""
+    expect tab.is_visible("Already recorded here: Fishers.")
+  })
+}
+
+test "a form with too few or too many beans isn't saved, and says why" {
+  play(() => {
+    ann = joined("ann")
+    tudu = add_village(ann, "Tudu")
+    tab = begin_form(ann, tudu)
+    (typed, hint) = each(("1", "1 bean left to place"), ("5", "3 beans too many"))
+    tab.type("March", typed)
+    tab.click("Save form")
+    expect tab.is_visible(hint) and tab.is_visible("Place exactly twenty beans.")
+    expect ann.send(Server.villages.one(tudu)).forms.is_empty()
+  })
+}
+
+test "if someone else records the group first, the worker is told and keeps their beans" {
+  play(() => {
+    ann = joined("ann")
+    tudu = add_village(ann, "Tudu")
+    tab = begin_form(ann, tudu)
+    _ = record(joined("bo"), tudu, "Fishers", herders)
+    tab.type("March", "2")
+    tab.click("Save form")
+    expect tab.has_text(css(".meeting"), "bo has already recorded “Fishers”")
+    expect tab.value("December") == "10"
+  })
+}
+
+test "a half-filled form survives a reload" {
+  play(() => {
+    ann = joined("ann")
+    tab = begin_form(ann, add_village(ann, "Tudu"))
+    tab.click("Add a bean to June")
+    wait(2s)
+    tab.reload()
+    expect tab.value("Group") == "Fishers" and tab.value("June") == "1"
+    expect tab.is_visible("1 bean left to place")
+  })
+}
+
+test "a form is saved once over a poor connection" {
+  play(() => {
+    ann = joined("ann")
+    tudu = add_village(ann, "Tudu")
+    tab = begin_form(ann, tudu)
+    tab.type("March", "2")
+    tab.set_network(each(:lost_request(1), :lost_reply(1), :repeat(5s)))
+    tab.click("Save form")
+    wait(45s)
+    expect ann.send(Server.villages.one(tudu)).forms.size == 1
+    expect tab.address() == "/villages/{tudu}"
+  })
+}
+
+test "a form that couldn't be sent can be saved when the signal is back" {
+  play(() => {
+    ann = joined("ann")
+    tudu = add_village(ann, "Tudu")
+    tab = begin_form(ann, tudu)
+    tab.type("March", "2")
+    tab.set_network(:offline)
+    tab.click("Save form")
+    wait(5m)
+    tab.set_network(:ok)
+    tab.click("Save form")
+    expect ann.send(Server.villages.one(tudu)).forms.size == 1
+  })
+}
