@@ -36,6 +36,11 @@ export query one(user: User, db: State, id: Text) -> FormDetails {
   }
 }
 
+export query to_edit(user: User, db: State, id: Text) -> Entry {
+  saved = access.own_form(db, user.id, id)
+  Entry { answers: saved.answers, notes: access.notes(db, user.id, user.role, id) else "" }
+}
+
 export mutation add(edit db: State, edit tx: Tx, village_id: Text, entry: Entry) -> Text {
   _ = access.village(db, village_id)
   (id, form) = (tx.new_id(), Form { village_id, author_id: tx.user_id, answers: entry.answers })

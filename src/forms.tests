@@ -42,6 +42,7 @@ test "only its author can change or delete a form" {
     refusal = "Only the person who recorded a form can change it."
     expect recount(other, id, farmers) fails e and e.message == refusal
     expect other.send(Server.forms.delete(seen_form(other, id))) fails e and e.message == refusal
+    expect other.send(Server.forms.to_edit(id)) fails e and e.message == refusal
     expect anonymous().send(Server.forms.one(id)) fails e and e.kind is :signed_out
 
     recount(ann, id, farmers)

@@ -18,7 +18,8 @@ export query one(user: User, db: State, id: Text) -> VillageDetails {
   VillageDetails {
     id,
     place: access.village(db, id).place,
-    forms: access.forms_in(db, id).map(((form_id, form)) => forms.shown(db, user.id, form_id, form)),
+    forms: access.forms_in(db, id)
+      .map(((form_id, form)) => forms.shown(db, user.id, form_id, form)),
   }
 }
 

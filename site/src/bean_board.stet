@@ -1,5 +1,5 @@
-// Twelve bowls and a handful of beans, for entering what a group laid out. Tap a bowl to drop a bean
-// in it, or type the counts.
+// Twelve bowls and a handful of beans, for entering what a group laid out. Tap a bowl to drop a
+// bean in it, or type the counts.
 import editing { Draft }
 import icons { Icon }
 import ../../share/beans { Beans, Count, bean_count }
@@ -21,7 +21,9 @@ pub view BeanBoard(edit beans: Draft<Beans>) {
     </div>
     <div class="bowls">
       for at, month in Month.all key month {
-        if at < @beans.size { <Bowl month={month} count={edit @beans[at]} left={@left}/> }
+        if at < @beans.size {
+          <Bowl month={month} count={edit @beans[at]} left={@left}/>
+        }
       }
     </div>
   </div>

@@ -13,7 +13,11 @@ pub view MonthNames() {
 pub view BeanYear(beans: Beans, planned: [Month] = []) {
   <div class="year bean-year" role="img" aria-label={spoken(beans)}>
     for month in Month.all key month {
-      <div class="shade" class.planned={planned.has(month)} style.grid-column={Int(month) + 1}></div>
+      <div
+        class="shade"
+        class.planned={planned.has(month)}
+        style.grid-column={Int(month) + 1}
+      ></div>
       <div class="month" style.grid-column={Int(month) + 1}>
         <Pile count={beans[Int(month)]}/>
         <span class="count" class.none={beans[Int(month)] == 0}>"{beans[Int(month)]}"</span>

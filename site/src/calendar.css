@@ -12,6 +12,7 @@
 
 .who { grid-area: who; align-self: center; min-width: 0; padding-block: .6rem; overflow-wrap: anywhere }
 .who h3 { margin: 0; font-size: 1.1rem }
+.who a { color: inherit; text-decoration-color: var(--input) }
 .who p { margin: 0; color: var(--muted-foreground); font-size: .85rem }
 
 @media (max-width: 60rem) {

@@ -14,7 +14,7 @@ view GroupLine(form: ShownForm) {
 
   <article class="line">
     <div class="who">
-      <h3>{form.answers.group}</h3>
+      <h3><a href="/forms/{form.id}">{form.answers.group}</a></h3>
       <p>"Hardest: {hardest_text(@beans)}"</p>
     </div>
     <BeanYear beans={@beans}/>

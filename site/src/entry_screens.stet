@@ -1,4 +1,4 @@
-// The screen where a field worker records a group's beans.
+// The screens where a field worker records a group's beans, and corrects them.
 import drafts
 import editing { Draft }
 import locale
@@ -40,19 +40,49 @@ view NewFormScreen(id: Text) at "/villages/{id}/record" in Shell {
   >
     <drafts.Autosave name="new form"/>
     <EntryFields entry={edit @draft}/>
-    <footer>
-      <button
-        type="button"
-        on.click={
-          form.reset()
-          router.push("/villages/{id}")
-        }
-      >
-        "Cancel"
-      </button>
-      <button class="primary">"Save form"</button>
-    </footer>
+    <Buttons
+      on.click={
+        form.reset()
+        router.push("/villages/{id}")
+      }
+    />
   </form>
+}
+
+view EditFormScreen(id: Text) at "/forms/{id}/edit" in Shell {
+  live saved = await Server.forms.to_edit(id)
+  var draft = Draft.of(@saved)
+
+  <title>"Edit a form"</title>
+  <BackLink href="/forms/{id}">{@saved.answers.group}</BackLink>
+  <h1>"Edit a form"</h1>
+  <form
+    class="entry"
+    edits={edit @draft}
+    key={id}
+    on.submit={
+      await Server.forms.update(id, form)
+      toasts.show("The form is saved.", kind: :success)
+      router.push("/forms/{id}")
+    }
+  >
+    <drafts.Autosave name="correction"/>
+    <EntryFields entry={edit @draft}/>
+    <Buttons
+      on.click={
+        form.reset()
+        router.push("/forms/{id}")
+      }
+    />
+  </form>
+}
+
+// The attributes go to Cancel.
+view Buttons(...button) {
+  <footer>
+    <button type="button" ...>"Cancel"</button>
+    <button class="primary">"Save form"</button>
+  </footer>
 }
 
 view EntryFields(edit entry: Draft<Entry>) {
@@ -65,14 +95,23 @@ view EntryFields(edit entry: Draft<Entry>) {
       required
     />
     <Field label="Date of meeting" type="date" value={edit @entry.answers.held_on} required/>
-    <Field label="People present" inputmode="numeric" value={edit @entry.answers.attendance} required/>
+    <Field
+      label="People present"
+      inputmode="numeric"
+      value={edit @entry.answers.attendance}
+      required
+    />
   </div>
   <p class="question"><span class="muted">"Ask the group: "</span> "“{words.question}”"</p>
   <BeanBoard beans={edit @entry.answers.beans}/>
   <div>
     <label>
       "Field notes (optional)"
-      <textarea rows="3" placeholder="Why are those months hard?" value={edit @entry.notes}></textarea>
+      <textarea
+        rows="3"
+        placeholder="Why are those months hard?"
+        value={edit @entry.notes}
+      ></textarea>
     </label>
     <small class="muted">"Only you, the monitoring officers and the admins can read these."</small>
   </div>

@@ -11,7 +11,9 @@ view VillageScreen(id: Text) at "/villages/{id}" in Shell {
   <BackLink href="/">"Villages"</BackLink>
   <header>
     <hgroup><h1>{@village.place.name}</h1><p>{@village.place.district}</p></hgroup>
-    <a class="button primary" href="/villages/{id}/record"><Icon name={icons.plus}/>"Record a group"</a>
+    <a class="button primary" href="/villages/{id}/record">
+      <Icon name={icons.plus}/>"Record a group"
+    </a>
   </header>
   if @village.forms.is_empty() {
     <p class="empty">"No group has been recorded here yet."</p>

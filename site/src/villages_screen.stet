@@ -17,7 +17,9 @@ view VillagesScreen() at "/" in Shell {
     </button>
   </header>
   <ul class="list">
-    for village in @all { <li><a href="/villages/{village.id}">{village.place.name}</a></li> }
+    for village in @all {
+      <li><a href="/villages/{village.id}">{village.place.name}</a></li>
+    }
   </ul>
   if @is_adding { <NewVillageDialog on.close={@is_adding = false}/> }
 }

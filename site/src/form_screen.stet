@@ -1,0 +1,63 @@
+// One group's form.
+import calls
+import icons { Icon }
+import locale
+import router
+import widgets/dialog
+import widgets/toasts
+import ../../src/forms { FormDetails }
+import ./calendar { Calendar }
+import ./layout { BackLink, Shell }
+
+view FormScreen(id: Text) at "/forms/{id}" in Shell {
+  live details = await Server.forms.one(id)
+  live answers = @details.form.answers
+
+  <title>"{@answers.group}, {@details.village}"</title>
+  <BackLink href="/villages/{@details.village_id}">{@details.village}</BackLink>
+  <header>
+    <hgroup>
+      <h1>{@answers.group}</h1>
+      <p>
+        "Met on {locale.date(@answers.held_on)} · {@answers.attendance.with_noun("person", "people")} · Recorded by {@details.form.author}"
+      </p>
+    </hgroup>
+    if @details.form.is_mine { <AuthorButtons details={@details}/> }
+  </header>
+  <Calendar forms={[@details.form]}/>
+  <section>
+    <h2>"Field notes"</h2>
+    match @details.notes {
+      none => <p class="muted">"These are private to {@details.form.author} and the officers."</p>
+      some(notes) if notes.is_blank() => <p class="muted">"There are none."</p>
+      some(notes) => <p class="notes">{notes}</p>
+    }
+  </section>
+}
+
+view AuthorButtons(details: FormDetails) {
+  live decision = calls.deciding_on(details.form)
+
+  fn delete() {
+    question = "Delete the form for {details.form.answers.group}?"
+    detail = "Its beans and notes can't be brought back."
+    if not await dialog.confirm(
+      question,
+      detail: detail,
+      accept: "Delete form",
+      is_destructive: true,
+    ) {
+      return
+    }
+
+    village_id = copy details.village_id
+    await Server.forms.delete(@decision.seen)
+    toasts.show("The form is deleted.")
+    router.replace("/villages/{village_id}")
+  }
+
+  <button class="ghost" on.click={await delete()}><Icon name={icons.trash_2}/>"Delete"</button>
+  <a class="button primary" href="/forms/{details.form.id}/edit">
+    <Icon name={icons.pencil}/>"Edit"
+  </a>
+}

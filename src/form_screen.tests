@@ -1,0 +1,77 @@
+// People read, correct and delete a form.
+import test_tabs { css }
+import server/scenarios { TestClient, wait }
+import ../share/coverage { farmers, herders }
+import ./account { joined }
+import ./forms { entry, recount }
+import ./main { play }
+import ./people { invited }
+import ./roles { Role }
+import ./villages { add_village }
+
+with scenarios, test_tabs
+
+fn add_herders(worker: TestClient) -> Text {
+  noted = entry("Herders", herders, notes: "The well is dry.")
+  worker.send(Server.forms.add(add_village(worker, "Tudu"), noted))
+}
+
+test "the author corrects a form, and then deletes it" {
+  play(() => {
+    ann = joined("ann")
+    tab = ann.open_tab("/forms/{add_herders(ann)}")
+    expect tab.is_visible("Met on Feb 20, 2027 · 12 people · Recorded by ann")
+    tab.click("Edit")
+    tab.type("March", "0")
+    tab.type("June", "6")
+    tab.click("Save form")
+    expect tab.is_visible("Hardest: Apr–Jun") and tab.is_visible("The well is dry.")
+
+    tab.click("Delete")
+    tab.click("Delete form")
+    expect tab.is_visible("No group has been recorded here yet.")
+  })
+}
+
+test "others can read a form but not edit it, and only officers see its notes" {
+  play(() => {
+    id = add_herders(joined("ann"))
+    role = each(Role.field_worker, Role.officer)
+    tab = invited("bo", role).0.open_tab("/forms/{id}")
+    expect tab.is_visible("Hardest: Mar–May")
+    expect not tab.is_visible("Edit") and not tab.is_visible("Delete")
+    expect tab.is_visible("The well is dry.") == (role is :officer)
+    tab.visit("/forms/{id}/edit")
+    expect tab.is_visible("Only the person who recorded a form can change it.")
+  })
+}
+
+test "Cancel drops a correction" {
+  play(() => {
+    ann = joined("ann")
+    tab = ann.open_tab("/forms/{add_herders(ann)}/edit")
+    tab.type("March", "0")
+    tab.click("Cancel")
+    tab.click("Edit")
+    expect tab.value("March") == "4"
+  })
+}
+
+test "a correction doesn't silently replace one from another device" {
+  play(() => {
+    ann = joined("ann")
+    id = ann.send(Server.forms.add(add_village(ann, "Tudu"), entry("Herders", herders)))
+    tab = ann.open_tab("/forms/{id}/edit")
+    tab.type("March", "0")
+    tab.type("June", "6")
+    recount(ann, id, farmers)
+    wait(15s)
+    tab.click("Save form")
+    expect tab.has_text(css("main form"), "while you were editing")
+    expect ann.send(Server.forms.to_edit(id)).answers.beans == farmers
+
+    tab.click("Keep mine")
+    tab.click("Save form")
+    expect ann.send(Server.forms.to_edit(id)).answers.beans == [0, 1, 0, 6, 5, 6, 0, 0, 0, 0, 1, 1]
+  })
+}
