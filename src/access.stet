@@ -13,6 +13,17 @@ pub fn village(db: State, id: Str) -> Village {
   db.villages.get(id) else fail calls.not_found("That village isn't listed, or has been removed.")
 }
 
+// Returns a village whose details or plan are about to be changed.
+pub fn village_to_change(db: State, rank: Int, id: Str) -> Village {
+  claim succeeds == (roles.is_officer(rank) and db.villages.has(id))
+
+  if not roles.is_officer(rank) {
+    fail calls.forbidden("Only a monitoring officer can change a village or its plan.")
+  }
+
+  village(db, id)
+}
+
 pub fn form(db: State, id: Str) -> Form {
   db.forms.get(id) else fail calls.not_found("That form doesn't exist, or has been deleted.")
 }

@@ -3,6 +3,7 @@ import calls { Edit, Seen }
 import time
 import server/backend { Tx, User }
 import server/private_rows { Private }
+import ../share/plan { Plan }
 import ./access
 import ./account
 import ./rows { Answers, FieldNotes, Form }
@@ -15,7 +16,13 @@ pub data Entry { answers: Answers, notes: FieldNotes = "" }
 pub data ShownForm { key id: Text, answers: Answers, author: Text, is_mine: Bool }
 
 // `notes` is none if the user may not read them.
-pub data FormDetails { form: ShownForm, village_id: Text, village: Text, notes: FieldNotes? }
+pub data FormDetails {
+  form: ShownForm,
+  village_id: Text,
+  village: Text,
+  plan: Plan?,
+  notes: FieldNotes?,
+}
 
 pub fn shown(db: State, user_id: Str, id: Str, saved: Form) -> ShownForm {
   ShownForm {
@@ -28,10 +35,12 @@ pub fn shown(db: State, user_id: Str, id: Str, saved: Form) -> ShownForm {
 
 export query one(user: User, db: State, id: Text) -> FormDetails {
   saved = access.form(db, id)
+  village = access.village(db, saved.village_id)
   FormDetails {
     form: shown(db, user.id, id, saved),
     village_id: saved.village_id,
-    village: access.village(db, saved.village_id).place.name,
+    village: village.place.name,
+    plan: village.schedule?.plan,
     notes: access.notes(db, user.id, user.role, id),
   }
 }

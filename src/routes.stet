@@ -5,6 +5,7 @@ import ./account
 import ./account_mail
 import ./forms
 import ./people
+import ./plans
 import ./reset
 import ./state { database }
 import ./villages
@@ -21,6 +22,7 @@ pub fn add(edit router: backend.Router) {
   account.add_routes(edit router)
   forms.add_routes(edit router)
   people.add_routes(edit router)
+  plans.add_routes(edit router)
   reset.add_routes(edit router)
   villages.add_routes(edit router)
   backend.add_sign_out(edit router, database)

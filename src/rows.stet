@@ -2,6 +2,8 @@
 import time
 import unicode
 import ../share/beans { Beans }
+import ../share/months { Month }
+import ../share/plan { Plan }
 
 pub type UserName = Text
   where not it.is_blank() and it.char_count() <= 100, "Enter a name of up to 100 characters."
@@ -13,7 +15,13 @@ pub type Name = Text
 pub type District = Text where it.char_count() <= 80, "Keep the district to 80 characters."
 
 pub data Place { name: Name, district: District = "" }
-pub data Village { place: Place }
+
+// A plan, and the officer who last changed it.
+pub data Schedule { plan: Plan, officer_id: Text, set_at: Moment }
+
+pub data Village { place: Place, schedule: Schedule? = none }
+
+pub fn Village.planned_months(self) -> List<Month> { @schedule?.plan.months() else [] }
 
 pub type Attendance = Int where it >= 1, "Enter how many people came."
 

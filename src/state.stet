@@ -67,6 +67,13 @@ pub State is saved_state.Stored {
     )
     proved require kept_villages
 
+    plans_stay = villages.all_changes(before.villages, (_, old_village, new_village) => {
+      old_village?.schedule == new_village?.schedule
+    })
+
+    kept_plans = tx.keeps_rule("only an officer can set or move a plan", plans_stay or is_officer)
+    proved require kept_plans
+
     only_own_forms = forms.all_changes(before.forms, (_, old_form, new_form) => {
       is_by(old_form, tx.user_id) and is_by(new_form, tx.user_id)
     })

@@ -2,7 +2,8 @@
 // one were weakened.
 import time
 import ../share/coverage { farmers, herders }
-import ./rows { Answers, Place }
+import ../share/plan { plan_for }
+import ./rows { Answers, Place, Schedule }
 
 // Olga is an officer, and everyone else is a field worker.
 fn is_allowed(user_id: Str, make_edit: fn(edit State)) -> Bool {
@@ -44,6 +45,13 @@ test "only an officer can edit or remove a village" {
   expect is_allowed("olga", current => current.villages.remove("empty"))
   expect not is_allowed("ann", current => current.villages.put("sabon", renamed))
   expect not is_allowed("ann", current => current.villages.remove("empty"))
+}
+
+test "only an officer can set or move a plan" {
+  schedule = Schedule { plan: plan_for([:june]), officer_id: "olga", set_at: Moment.epoch() }
+  (id, planned) = (each("sabon", "new"), Village { place: Place { name: "Tudu" }, schedule })
+  expect is_allowed("olga", current => current.villages.put(id, planned))
+  expect not is_allowed("ann", current => current.villages.put(id, planned))
 }
 
 test "only its author can add, change or delete a form" {

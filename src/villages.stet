@@ -1,7 +1,9 @@
 // The villages that the agency works in.
 import calls
 import server/backend { Tx, User }
+import ../share/plan { Plan }
 import ./access
+import ./account
 import ./forms { ShownForm }
 import ./rows { Place, Village }
 import ./state { State }
@@ -12,12 +14,20 @@ export query list(_: User, db: State) -> List<VillageSummary> {
   access.villages(db).map(((id, village)) => VillageSummary { id, place: village.place })
 }
 
-pub data VillageDetails { id: Text, place: Place, forms: List<ShownForm> }
+pub data ShownSchedule { plan: Plan, officer: Text, set_at: Moment }
+
+pub data VillageDetails { id: Text, place: Place, schedule: ShownSchedule?, forms: List<ShownForm> }
 
 export query one(user: User, db: State, id: Text) -> VillageDetails {
+  village = access.village(db, id)
   VillageDetails {
     id,
-    place: access.village(db, id).place,
+    place: village.place,
+    schedule: village.schedule.map(schedule => ShownSchedule {
+      plan: schedule.plan,
+      officer: account.name_of(db, schedule.officer_id),
+      set_at: schedule.set_at,
+    }),
     forms: access.forms_in(db, id)
       .map(((form_id, form)) => forms.shown(db, user.id, form_id, form)),
   }

@@ -15,6 +15,19 @@
 .who a { color: inherit; text-decoration-color: var(--input) }
 .who p { margin: 0; color: var(--muted-foreground); font-size: .85rem }
 
+.plan { align-items: center }
+.plan .who { margin: 0; padding-block: .5rem; color: var(--help); font-weight: 600 }
+.band span { height: .9rem; margin-inline: 1px; border-radius: 3px; background: var(--secondary) }
+.band .planned { background: var(--help) }
+
+.share { grid-area: share; display: grid; align-content: center; justify-items: end; gap: .2rem; padding-block: .5rem }
+.share p { margin: 0; white-space: nowrap }
+.share strong { font-size: 1.4rem; font-variant-numeric: tabular-nums }
+.share small, .heading .share { color: var(--muted-foreground) }
+.heading .share { padding: 0; font-size: .8rem; font-weight: 600 }
+
 @media (max-width: 60rem) {
   .line { grid-template: "who share" "year year" / minmax(0, 1fr) auto; padding-inline: .5rem }
+  .plan { padding-bottom: .6rem }
+  .heading .share { display: none }
 }

@@ -1,15 +1,36 @@
-// A village's groups, one under another against the same twelve months.
+// A village's groups, one under another against the same twelve months and the plan.
+import ../../share/beans { Beans, percent }
+import ../../share/coverage { Reach }
+import ../../share/months { Month }
+import ../../share/plan { Plan }
 import ../../src/forms { ShownForm }
 import ./bean_year { BeanYear, MonthNames, hardest_text }
 
-pub view Calendar(forms: [ShownForm]) {
+pub view Calendar(forms: [ShownForm], plan: Plan?) {
   <div class="calendar">
-    <div class="line heading"><MonthNames/></div>
-    for form in forms { <GroupLine form={form}/> }
+    <div class="line heading">
+      <MonthNames/>
+      if plan is not none { <span class="share">"Beans covered"</span> }
+    </div>
+    if plan is some(shown) { <PlanLine plan={shown}/> }
+    for form in forms { <GroupLine form={form} plan={plan}/> }
   </div>
 }
 
-view GroupLine(form: ShownForm) {
+view PlanLine(plan: Plan) {
+  <div class="line plan">
+    <p class="who">"Planned help"</p>
+    <PlanBand plan={plan}/>
+  </div>
+}
+
+pub view PlanBand(plan: Plan) {
+  <div class="year band" role="img" aria-label="Help in {plan.text()}">
+    for month in Month.all key month { <span class.planned={plan.covers(month)}></span> }
+  </div>
+}
+
+view GroupLine(form: ShownForm, plan: Plan?) {
   live beans = form.answers.beans
 
   <article class="line">
@@ -17,6 +38,24 @@ view GroupLine(form: ShownForm) {
       <h3><a href="/forms/{form.id}">{form.answers.group}</a></h3>
       <p>"Hardest: {hardest_text(@beans)}"</p>
     </div>
-    <BeanYear beans={@beans}/>
+    <BeanYear beans={@beans} planned={plan?.months() else []}/>
+    if plan is some(shown) { <Share beans={@beans} plan={shown}/> }
   </article>
+}
+
+view Share(beans: Beans, plan: Plan) {
+  live covered = coverage.covered(beans, plan)
+
+  <div class="share">
+    <p><strong>"{percent(@covered)}%"</strong> " " <small>"{@covered} of 20"</small></p>
+    <ReachBadge reach={coverage.reach(beans, plan)}/>
+  </div>
+}
+
+pub view ReachBadge(reach: Reach) { <span class="badge {tone(reach)}">{reach.title}</span> }
+
+pub table tone(reach: Reach) -> Literal {
+  :missed  => "danger"
+  :partly  => "warning"
+  :reached => "success"
 }

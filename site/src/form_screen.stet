@@ -24,7 +24,7 @@ view FormScreen(id: Text) at "/forms/{id}" in Shell {
     </hgroup>
     if @details.form.is_mine { <AuthorButtons details={@details}/> }
   </header>
-  <Calendar forms={[@details.form]}/>
+  <Calendar forms={[@details.form]} plan={@details.plan}/>
   <section>
     <h2>"Field notes"</h2>
     match @details.notes {

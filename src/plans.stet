@@ -1,0 +1,37 @@
+// The months when help is planned in a village, which only an officer can change.
+import calls { Edit }
+import server/backend { Tx, User }
+import ../share/months { Month }
+import ../share/plan { Plan }
+import ./access
+import ./rows { Schedule }
+import ./state { State }
+
+export query months_to_edit(user: User, db: State, village_id: Text) -> List<Month> {
+  access.village_to_change(db, user.role, village_id).planned_months()
+}
+
+// With no months, this removes the plan.
+export mutation set_months(
+  edit db: State,
+  edit tx: Tx,
+  village_id: Text,
+  change: Edit<List<Month>>,
+) -> List<Month> {
+  var village = access.village_to_change(db, tx.role, village_id)
+  saved_months = village.planned_months()
+  chosen = change.over(saved_months)
+  months = Month.all.filter(month => chosen.has(month))
+
+  // Saving the same months mustn't give the plan a new author or another start.
+  if months != saved_months {
+    village.schedule = Plan.for_months(months).map(plan => signed(plan, tx))
+    db.villages.put(village_id, village)
+  }
+
+  months
+}
+
+fn signed(plan: Plan, tx: Tx) -> Schedule {
+  Schedule { plan, officer_id: tx.user_id, set_at: tx.now }
+}

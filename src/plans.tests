@@ -1,0 +1,75 @@
+import test_tabs { css }
+import server/scenarios { TestClient, becomes_true }
+import ./account { joined }
+import ./main { play }
+import ./people { invited }
+import ./village_screen { add_sabon }
+import ./villages
+
+with scenarios
+
+pub fn officer(name: Str = "olga") -> TestClient { invited(name, :officer).0 }
+
+pub fn plan_help(planner: TestClient, village_id: Str, months: List<Month>) {
+  saved = planner.send(Server.plans.months_to_edit(village_id))
+  _ = planner.send(Server.plans.set_months(village_id, Edit.of(saved, months)))
+}
+
+test "an officer sees coverage follow their ticks, and a field worker sees the saved plan"
+    with test_tabs {
+  play(() => {
+    ann = joined("ann")
+    address = "/villages/{add_sabon(ann)}"
+    (office, field) = (officer().open_tab(address), ann.open_tab(address))
+    office.click("Plan help")
+    for month in ["January", "November", "December", "April"] { office.click(month) }
+    expect office.is_visible("Help in Nov–Jan, Apr")
+    expect office.texts(css("article .share"))
+      == ["5% 1 of 20 Missed", "40% 8 of 20 Partly reached", "65% 13 of 20 Reached"]
+    expect field.count(css(".planned")) == 0
+
+    office.click("Save plan")
+    expect becomes_true(15s, () => field.count(css(".band .planned")) == 4)
+    for month in [1, 4, 11, 12] {
+      expect field.count(css(".band .planned:nth-child({month})")) == 1
+      expect field.count(css(".shade.planned:nth-child({2 * month - 1})")) == 3
+    }
+  })
+}
+
+test "a field worker isn't offered the plan, and can't set it" with test_tabs {
+  play(() => {
+    ann = joined("ann")
+    sabon = add_sabon(ann)
+    tab = ann.open_tab("/villages/{sabon}")
+    expect not tab.is_visible("Plan help")
+
+    refusal = "Only a monitoring officer can change a village or its plan."
+    tab.visit("/villages/{sabon}/plan")
+    expect tab.is_visible(refusal)
+    expect ann.send(Server.plans.set_months(sabon, Edit.of([], [:june]))) fails e
+      and e.message == refusal
+  })
+}
+
+test "an officer doesn't overwrite a plan that another has just set" {
+  play(() => {
+    (olga, omar) = (officer(), officer("omar"))
+    sabon = add_sabon(olga)
+    plan_help(olga, sabon, [:june])
+    expect omar.send(Server.plans.set_months(sabon, Edit.of([], [:may]))) fails e
+      and e.code == "changed_elsewhere"
+  })
+}
+
+test "saving the same months changes nothing, and saving none removes the plan" {
+  play(() => {
+    (olga, omar) = (officer(), officer("omar"))
+    sabon = add_sabon(olga)
+    plan_help(olga, sabon, [:june, :july])
+    plan_help(omar, sabon, [:july, :june, :june])
+    expect olga.send(Server.villages.one(sabon)).schedule?.officer == "olga"
+    plan_help(omar, sabon, [])
+    expect olga.send(Server.villages.one(sabon)).schedule is none
+  })
+}
