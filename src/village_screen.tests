@@ -5,6 +5,7 @@ import ../share/coverage { farmers, herders, traders }
 import ./account { joined }
 import ./forms { entry, record }
 import ./main { play }
+import ./plans { officer, plan_help }
 import ./villages { add_village }
 
 with scenarios
@@ -50,5 +51,58 @@ test "tied stretches are all drawn, each under its own months" with test_tabs {
 
     expect months_under == [[1, 2, 3], [11, 12], [1], [12], [1, 2]]
     for i, bar in bars { expect not bars[..i].any(other => other.overlaps(bar)) }
+  })
+}
+
+test "the verdict names who is missed, and the groups count equally" with test_tabs {
+  play(() => {
+    (ann, olga) = (joined("ann"), officer())
+    sabon = add_sabon(ann)
+    plan_help(olga, sabon, [:june, :july, :august])
+    tab = ann.open_tab("/villages/{sabon}")
+    expect tab.is_visible("The plan misses a hardest stretch for Herders and Women traders.")
+    expect tab.texts(css("article h3")) == ["Herders", "Women traders", "Farmers"]
+    expect tab.texts(css("article .share"))
+      == ["10% 2 of 20 Missed", "20% 4 of 20 Missed", "75% 15 of 20 Reached"]
+
+    // Weighted by attendance, the average would be 73%.
+    expect tab.texts(css(".stats > div"))[1..]
+      == ["Worst covered 10% Herders", "Average covered 35% Groups count equally"]
+    expect tab.texts(css(".stats > div"))[0]
+      .starts_with("Planned help Jun–Aug Set by olga, Mar 1, 2027")
+  })
+}
+
+test "the verdict follows the plan, and names all who tie for worst covered" with test_tabs {
+  play(() => {
+    olga = officer()
+    sabon = add_sabon(olga)
+    plan_help(olga, sabon, [:january, :may, :august])
+    tab = olga.open_tab("/villages/{sabon}")
+    expect tab.is_visible(
+      "No group is missed, but the plan only partly reaches Herders, Farmers and Women traders."
+    )
+
+    plan_help(olga, sabon, [:october])
+    tab.reload()
+    expect tab.texts(css(".stats > div"))[1]
+      == "Worst covered 0% Farmers, Herders and Women traders"
+
+    plan_help(olga, sabon, [
+      :november, :december, :january, :march, :april, :may, :june, :july, :august,
+    ])
+    tab.reload()
+    expect tab.is_visible("The plan reaches every group's hardest stretch.")
+  })
+}
+
+test "a village that has a plan and no groups shows the plan and no findings" with test_tabs {
+  play(() => {
+    olga = officer()
+    tudu = add_village(olga, "Tudu")
+    plan_help(olga, tudu, [:june, :july])
+    tab = olga.open_tab("/villages/{tudu}")
+    expect tab.count(css(".band .planned")) == 2 and tab.count(css(".verdict, .stats")) == 0
+    expect tab.is_visible("No group has been recorded here yet.")
   })
 }

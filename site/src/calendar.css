@@ -8,6 +8,7 @@
 }
 .line + .line { border-top: 1px solid var(--border) }
 .line > :global(.year) { grid-area: year }
+.nobody { max-width: none; margin: 0; padding: 2.5rem 1rem; border-top: 1px solid var(--border); text-align: center }
 .heading { padding-block: .5rem }
 
 .who { grid-area: who; align-self: center; min-width: 0; padding-block: .6rem; overflow-wrap: anywhere }

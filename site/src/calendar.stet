@@ -14,6 +14,9 @@ pub view Calendar(forms: [ShownForm], plan: Plan?) {
     </div>
     if plan is some(shown) { <PlanLine plan={shown}/> }
     for form in forms { <GroupLine form={form} plan={plan}/> }
+    if forms.is_empty() {
+      <p class="nobody muted">"No group has been recorded here yet."</p>
+    }
   </div>
 }
 

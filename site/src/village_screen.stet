@@ -1,9 +1,12 @@
-// One village, and what its groups have said.
+// One village: what its groups have said, and how well its plan serves them.
 import icons { Icon }
+import ../../share/coverage
+import ../../share/findings { Findings, Group }
 import ../../src/account
-import ../../src/villages
+import ../../src/villages { ShownSchedule, VillageDetails }
 import ./calendar { Calendar }
 import ./layout { BackLink, Shell }
+import ./verdict { Verdict }
 
 view VillageScreen(id: Text) at "/villages/{id}" in Shell {
   live village = await Server.villages.one(id)
@@ -19,12 +22,28 @@ view VillageScreen(id: Text) at "/villages/{id}" in Shell {
       </a>
     }
     <a class="button primary" href="/villages/{id}/record">
-      <Icon name={icons.plus}/>"Record a group"
+      <Icon name={icons.plus}/>
+      "Record a group"
     </a>
   </header>
-  if @village.forms.is_empty() {
-    <p class="empty">"No group has been recorded here yet."</p>
+  if @village.schedule is some(schedule) {
+    <Planned village={@village} schedule={schedule}/>
   } else {
-    <Calendar forms={@village.forms} plan={@village.schedule?.plan}/>
+    <p class="alert">
+      "No help is planned yet. Coverage is shown once an officer enters the months."
+    </p>
+    <Calendar forms={@village.forms} plan={none}/>
   }
+}
+
+view Planned(village: VillageDetails, schedule: ShownSchedule) {
+  live worst_first =
+    village.forms.sorted_by(form => coverage.covered(form.answers.beans, schedule.plan))
+  live groups =
+    @worst_first.map(form => Group { name: form.answers.group, beans: form.answers.beans })
+
+  if Findings.of(@groups, schedule.plan) is some(found) {
+    <Verdict findings={found} schedule={schedule}/>
+  }
+  <Calendar forms={@worst_first} plan={schedule.plan}/>
 }
