@@ -7,6 +7,7 @@ import ./account { joined, signed_in }
 import ./forms { entry, record, recount, seen_form }
 import ./main { play }
 import ./people { invited }
+import ./plans { plan_help, seen_evidence }
 import ./villages { add_village }
 
 // This fails if a user can see or change what's another's, or use what's only for officers. It
@@ -76,6 +77,8 @@ fn set_up_users(name: Str) -> Customer {
   village = add_village(user, "Village of {name}")
   use_own_forms(user, village, "Herders of {name}")
   use_own_forms(leaver, village, "Traders of {name}")
+  plan_help(clerk, village, [:june])
+  clerk.send(Server.plans.move(seen_evidence(clerk, village), :may))
   Customer {
     people: [user],
     staff: [copy admin, copy clerk],  // They may see every user's data.

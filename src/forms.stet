@@ -3,6 +3,7 @@ import calls { Edit, Seen }
 import time
 import server/backend { Tx, User }
 import server/private_rows { Private }
+import ../share/findings { Group }
 import ../share/plan { Plan }
 import ./access
 import ./account
@@ -31,6 +32,11 @@ pub fn shown(db: State, user_id: Str, id: Str, saved: Form) -> ShownForm {
     author: account.name_of(db, saved.author_id),
     is_mine: access.is_author(user_id, saved),
   }
+}
+
+pub fn groups_in(db: State, village_id: Str) -> List<Group> {
+  access.forms_in(db, village_id)
+    .map(((_, form)) => Group { name: form.answers.group, beans: form.answers.beans })
 }
 
 export query one(user: User, db: State, id: Text) -> FormDetails {

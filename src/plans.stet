@@ -1,9 +1,11 @@
 // The months when help is planned in a village, which only an officer can change.
-import calls { Edit }
+import calls { Edit, Seen }
 import server/backend { Tx, User }
+import ../share/findings { Group }
 import ../share/months { Month }
 import ../share/plan { Plan }
 import ./access
+import ./forms
 import ./rows { Schedule }
 import ./state { State }
 
@@ -30,6 +32,21 @@ export mutation set_months(
   }
 
   months
+}
+
+// All that an officer's choice of a start month rests on.
+pub data Evidence { village_id: Text, plan: Plan, groups: List<Group> }
+
+// If the plan or any group's beans have changed since the officer looked, they're asked to look
+// again.
+export mutation move(edit db: State, edit tx: Tx, seen: Seen<Evidence>, start: Month) {
+  village_id = seen.value.village_id
+  var village = access.village_to_change(db, tx.role, village_id)
+  plan =
+    village.schedule?.plan else fail calls.invalid("This village no longer has a plan to move.")
+  seen.check_unchanged(Evidence { village_id, plan, groups: forms.groups_in(db, village_id) })
+  village.schedule = signed(plan.starting_in(start), tx)
+  db.villages.put(village_id, village)
 }
 
 fn signed(plan: Plan, tx: Tx) -> Schedule {

@@ -1,6 +1,9 @@
+import tasks
 import test_tabs { css }
 import server/scenarios { TestClient, becomes_true }
+import ../share/coverage { herders }
 import ./account { joined }
+import ./forms { record }
 import ./main { play }
 import ./people { invited }
 import ./village_screen { add_sabon }
@@ -13,6 +16,13 @@ pub fn officer(name: Str = "olga") -> TestClient { invited(name, :officer).0 }
 pub fn plan_help(planner: TestClient, village_id: Str, months: List<Month>) {
   saved = planner.send(Server.plans.months_to_edit(village_id))
   _ = planner.send(Server.plans.set_months(village_id, Edit.of(saved, months)))
+}
+
+pub fn seen_evidence(reader: TestClient, village_id: Str) -> Seen<Evidence> {
+  village = reader.send(Server.villages.one(village_id))
+  plan = village.schedule?.plan else panic("it has a plan")
+  groups = village.forms.map(form => Group { name: form.answers.group, beans: form.answers.beans })
+  Seen.of(Evidence { village_id, plan, groups })
 }
 
 test "an officer sees coverage follow their ticks, and a field worker sees the saved plan"
@@ -29,9 +39,9 @@ test "an officer sees coverage follow their ticks, and a field worker sees the s
     expect field.count(css(".planned")) == 0
 
     office.click("Save plan")
-    expect becomes_true(15s, () => field.count(css(".band .planned")) == 4)
+    expect becomes_true(15s, () => field.count(css(".calendar .band .planned")) == 4)
     for month in [1, 4, 11, 12] {
-      expect field.count(css(".band .planned:nth-child({month})")) == 1
+      expect field.count(css(".calendar .band .planned:nth-child({month})")) == 1
       expect field.count(css(".shade.planned:nth-child({2 * month - 1})")) == 3
     }
   })
@@ -71,5 +81,34 @@ test "saving the same months changes nothing, and saving none removes the plan" 
     expect olga.send(Server.villages.one(sabon)).schedule?.officer == "olga"
     plan_help(omar, sabon, [])
     expect olga.send(Server.villages.one(sabon)).schedule is none
+  })
+}
+
+test "a plan isn't moved by a field worker, or on evidence that's out of date" {
+  play(() => {
+    (ann, olga) = (joined("ann"), officer())
+    sabon = add_sabon(ann)
+    plan_help(olga, sabon, [:june])
+    moving = Server.plans.move(seen_evidence(olga, sabon), :may)
+    expect ann.send(moving) fails e and e.kind is :forbidden
+    _ = record(ann, sabon, "Fishers", herders)
+    expect olga.send(moving) fails e and e.code == "changed_elsewhere"
+    plan_help(olga, sabon, [])
+    expect olga.send(moving) fails e and e.message == "This village no longer has a plan to move."
+  })
+}
+
+test "of two officers who move a plan at once, one is told that it has changed" {
+  play(() => {
+    simulate(only: [], () => {
+      (officers, starts) = ([officer(), officer("omar")], [Month.march, Month.april])
+      sabon = add_sabon(officers[0])
+      plan_help(officers[0], sabon, [:june])
+      seen = seen_evidence(officers[0], sabon)
+      replies = tasks.map_index(2, i => officers[i].post_call(Server.plans.move(seen, starts[i])))
+      loser =
+        replies.find_where(reply => reply.contains("changed_elsewhere")) else panic("both won")
+      expect officers[0].send(Server.plans.months_to_edit(sabon)) == [starts[1 - loser]]
+    })
   })
 }

@@ -80,7 +80,7 @@ test "the verdict follows the plan, and names all who tie for worst covered" wit
     plan_help(olga, sabon, [:january, :may, :august])
     tab = olga.open_tab("/villages/{sabon}")
     expect tab.is_visible(
-      "No group is missed, but the plan only partly reaches Herders, Farmers and Women traders."
+      "No group is missed, but the plan only partly reaches Farmers, Herders and Women traders."
     )
 
     plan_help(olga, sabon, [:october])

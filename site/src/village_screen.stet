@@ -3,9 +3,11 @@ import icons { Icon }
 import ../../share/coverage
 import ../../share/findings { Findings, Group }
 import ../../src/account
+import ../../src/plans { Evidence }
 import ../../src/villages { ShownSchedule, VillageDetails }
 import ./calendar { Calendar }
 import ./layout { BackLink, Shell }
+import ./start_month { StartMonth }
 import ./verdict { Verdict }
 
 view VillageScreen(id: Text) at "/villages/{id}" in Shell {
@@ -27,7 +29,7 @@ view VillageScreen(id: Text) at "/villages/{id}" in Shell {
     </a>
   </header>
   if @village.schedule is some(schedule) {
-    <Planned village={@village} schedule={schedule}/>
+    <Planned village={@village} schedule={schedule} may_move={@me.is_officer}/>
   } else {
     <p class="alert">
       "No help is planned yet. Coverage is shown once an officer enters the months."
@@ -36,14 +38,18 @@ view VillageScreen(id: Text) at "/villages/{id}" in Shell {
   }
 }
 
-view Planned(village: VillageDetails, schedule: ShownSchedule) {
-  live worst_first =
-    village.forms.sorted_by(form => coverage.covered(form.answers.beans, schedule.plan))
+view Planned(village: VillageDetails, schedule: ShownSchedule, may_move: Bool) {
+  live plan = schedule.plan
   live groups =
-    @worst_first.map(form => Group { name: form.answers.group, beans: form.answers.beans })
+    village.forms.map(form => Group { name: form.answers.group, beans: form.answers.beans })
+  live worst_first = village.forms.sorted_by(form => coverage.covered(form.answers.beans, @plan))
 
-  if Findings.of(@groups, schedule.plan) is some(found) {
-    <Verdict findings={found} schedule={schedule}/>
+  if Findings.of(@groups, @plan) is some(found) { <Verdict findings={found} schedule={schedule}/> }
+  <Calendar forms={@worst_first} plan={@plan}/>
+  if not @groups.is_empty() {
+    <StartMonth
+      evidence={Evidence { village_id: village.id, plan: @plan, groups: @groups }}
+      may_move={may_move}
+    />
   }
-  <Calendar forms={@worst_first} plan={schedule.plan}/>
 }

@@ -1,0 +1,104 @@
+// These read the suggestion back, against figures that were worked out by hand.
+import test_tabs { BrowserTab, css }
+import server/scenarios { wait }
+import ../share/beans { Beans }
+import ../share/coverage { farmers, herders }
+import ../share/months { Month }
+import ./account { joined }
+import ./forms { record }
+import ./main { play }
+import ./plans { officer, plan_help }
+import ./village_screen { add_sabon }
+import ./villages { add_village }
+
+with scenarios, test_tabs
+
+fn advice(tab: BrowserTab) -> Text { tab.texts(css(".advice")).join("") }
+
+fn advice_for(groups: [Beans], months: List<Month>) -> Text {
+  olga = officer()
+  tudu = add_village(olga, "Tudu")
+  for number, beans in groups { _ = record(olga, tudu, "Group {number}", beans) }
+  plan_help(olga, tudu, months)
+  advice(olga.open_tab("/villages/{tudu}"))
+}
+
+test "an officer sees who would gain and lose by the suggestion, and follows it" {
+  play(() => {
+    olga = officer()
+    sabon = add_sabon(olga)
+    plan_help(olga, sabon, [:june, :july, :august])
+    tab = olga.open_tab("/villages/{sabon}")
+    expect advice(tab) == "Start in May. The worst coverage would rise from 10% to 20%."
+    expect tab.texts(css(".chart .value")).join(" ") == "0% 5% 5% 10% 20% 10% 0% 0% 5% 0% 0% 0%"
+    expect tab.texts(css(".chart .start"))[4..6] == ["20% May Best", "10% Jun Now"]
+    expect tab.texts(css(".trial li")) == [
+      "Farmers 75% to 60% Partly reached",
+      "Herders 10% to 35% Partly reached",
+      "Women traders 20% to 20% Missed",
+    ]
+
+    tab.click("Move the start to May")
+    expect advice(tab)
+      == "Keep the start in May. No other start does better for the worst-covered group."
+    expect olga.send(Server.plans.months_to_edit(sabon)) == [:may, :june, :july]
+    expect tab.count(css(".trial button")) == 0
+  })
+}
+
+test "a field worker can try another start, but can't move the plan" {
+  play(() => {
+    (ann, olga) = (joined("ann"), officer())
+    sabon = add_sabon(ann)
+    plan_help(olga, sabon, [:june, :july, :september])
+    tab = ann.open_tab("/villages/{sabon}")
+    tab.click("Start in December: 0% at worst")
+    expect tab.is_visible("Starting in December: Dec–Jan, Mar")
+    expect tab.texts(css(".trial strong")) == ["0%", "25%", "50%"]
+    expect tab.count(css(".trial button")) == 0
+  })
+}
+
+test "a form that arrives while the officer is deciding stops the move once" {
+  play(() => {
+    (ann, olga) = (joined("ann"), officer())
+    sabon = add_sabon(ann)
+    plan_help(olga, sabon, [:june, :july, :august])
+    tab = olga.open_tab("/villages/{sabon}")
+    _ = record(ann, sabon, "Fishers", herders)
+    wait(15s)
+    tab.click("Move the start to May")
+    expect tab.has_text(css("body"), "has changed since")
+    expect olga.send(Server.plans.months_to_edit(sabon)) == [:june, :july, :august]
+    tab.click("Move the start to May")
+    expect olga.send(Server.plans.months_to_edit(sabon)) == [:may, :june, :july]
+  })
+}
+
+test "starts that tie are named" {
+  play(() => {
+    expect advice_for([[0, 0, 10, 0, 0, 0, 0, 0, 10, 0, 0, 0]], [:july])
+      == "Start in September. The worst coverage would rise from 0% to 50%. A start in March is as good."
+  })
+}
+
+test "the advice says so if no start can lift the worst coverage" {
+  play(() => {
+    expect advice_for([[0, 20, 0, 0, 0, 0, 0, 0, 0, 0, 0, 0], farmers, herders], [:october])
+      .starts_with("Start in May. No start lifts the worst coverage above 0%")
+  })
+}
+
+test "each bar's height is in proportion to its figure" {
+  play(() => {
+    olga = officer()
+    sabon = add_sabon(olga)
+    plan_help(olga, sabon, [:june, :july, :august])
+    tab = olga.open_tab("/villages/{sabon}")
+    (may, june) = (
+      tab.bounding_box(css(".start:nth-child(5) .bar")),
+      tab.bounding_box(css(".start:nth-child(6) .bar")),
+    )
+    expect june.height > 20.0 and (may.height - 2.0 * june.height).abs() < 1.0
+  })
+}
