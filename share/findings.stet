@@ -1,7 +1,9 @@
 // What a village's forms say about its plan, for the screens to put into words.
 import ./beans { Beans, percent }
 import ./coverage { covered }
+import ./months { Month }
 import ./plan { Plan }
+import ./suggestion
 
 // All that the findings know of a group. How many people attended is left out on purpose.
 pub data Group { name: Text, beans: Beans }
@@ -13,6 +15,7 @@ pub data Findings {
   worst_covered: List<Text>,
   worst_percent: Int,
   average_percent: Int,
+  suggested_start: Month,
 }
 
 // Returns none if no group has been heard.
@@ -25,6 +28,7 @@ pub fn Findings.of(groups: [Group], plan: Plan) -> Findings? {
     worst_covered: names(groups, beans => covered(beans, plan) == worst),
     worst_percent: percent(worst),
     average_percent: try coverage.average_percent(all_beans, plan),
+    suggested_start: try suggestion.suggested_start(all_beans, plan),
   }
 }
 

@@ -66,8 +66,11 @@ test "the verdict names who is missed, and the groups count equally" with test_t
       == ["10% 2 of 20 Missed", "20% 4 of 20 Missed", "75% 15 of 20 Reached"]
 
     // Weighted by attendance, the average would be 73%.
-    expect tab.texts(css(".stats > div"))[1..]
-      == ["Worst covered 10% Herders", "Average covered 35% Groups count equally"]
+    expect tab.texts(css(".stats > div"))[1..] == [
+      "Worst covered 10% Herders",
+      "Average covered 35% Groups count equally",
+      "Suggested start May See what it would change",
+    ]
     expect tab.texts(css(".stats > div"))[0]
       .starts_with("Planned help Jun–Aug Set by olga, Mar 1, 2027")
   })

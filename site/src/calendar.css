@@ -1,15 +1,24 @@
-.calendar { border: 1px solid var(--border); border-radius: var(--radius); background: var(--card) }
+.calendar { margin-top: 1.5rem; border: 1px solid var(--border); border-radius: var(--radius); background: var(--card) }
 .line {
   display: grid;
-  grid-template: "who year share" / 12.5rem minmax(0, 1fr) 8.5rem;
-  column-gap: 1rem;
+  grid-template: "who year share" / 14.5rem minmax(0, 1fr) 8.5rem;
+  gap: 0 1rem;
   padding-inline: 1rem;
   break-inside: avoid;
 }
 .line + .line { border-top: 1px solid var(--border) }
 .line > :global(.year) { grid-area: year }
+.line > * { margin: 0 }
 .nobody { max-width: none; margin: 0; padding: 2.5rem 1rem; border-top: 1px solid var(--border); text-align: center }
-.heading { padding-block: .5rem }
+.heading {
+  position: sticky;
+  top: 3.25rem;
+  z-index: 1;
+  padding-block: .5rem;
+  border-radius: var(--radius) var(--radius) 0 0;
+  background: var(--card);
+}
+.legend { margin-top: .5rem; max-width: none; color: var(--muted-foreground); font-size: .85rem }
 
 .who { grid-area: who; align-self: center; min-width: 0; padding-block: .6rem; overflow-wrap: anywhere }
 .who h3 { margin: 0; font-size: 1.1rem }

@@ -18,6 +18,11 @@ pub view Calendar(forms: [ShownForm], plan: Plan?) {
       <p class="nobody muted">"No group has been recorded here yet."</p>
     }
   </div>
+  if plan is not none and not forms.is_empty() {
+    <p class="legend">
+      "A red bar marks a group's hardest three months, and there's one for each tie. A group is missed if one of those stretches gets no help, and reached if all their beans lie in planned months."
+    </p>
+  }
 }
 
 view PlanLine(plan: Plan) {

@@ -9,6 +9,7 @@ import ../../share/months { Month }
 import ../../share/plan { Plan }
 import ../../share/suggestion
 import ../../src/plans { Evidence }
+import ./bean_year { MonthNames }
 import ./calendar { PlanBand, ReachBadge }
 import ./words
 
@@ -32,7 +33,7 @@ pub view StartMonth(evidence: Evidence, may_move: Bool) {
     toasts.show("The plan now starts in {start.title}.", kind: :success)
   }
 
-  <section class="start-month">
+  <section id="start-month">
     <h2>"When should help start?"</h2>
     <div class="columns">
       <div class="stack">
@@ -65,7 +66,7 @@ pub view StartMonth(evidence: Evidence, may_move: Bool) {
       </div>
       <div class="card stack trial">
         <h3>"Starting in {@trial.start.title}: {@trial.text()}"</h3>
-        <PlanBand plan={@trial}/>
+        <div><MonthNames/> <PlanBand plan={@trial}/></div>
         <ul class="list">
           for group in evidence.groups key group.name {
             <Change group={group} now={@plan} trial={@trial}/>

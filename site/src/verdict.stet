@@ -38,5 +38,16 @@ pub view Verdict(findings: Findings, schedule: ShownSchedule) {
       <dd>"{findings.average_percent}%"</dd>
       <dd>"Groups count equally"</dd>
     </div>
+    <div>
+      <dt>"Suggested start"</dt>
+      <dd>{findings.suggested_start.title}</dd>
+      <dd>
+        if findings.suggested_start == schedule.plan.start {
+          "As planned"
+        } else {
+          <a href="#start-month">"See what it would change"</a>
+        }
+      </dd>
+    </div>
   </dl>
 }
