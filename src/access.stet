@@ -46,6 +46,17 @@ pub fn own_form(db: State, user_id: Str, id: Str) -> Form {
   saved
 }
 
+// Returns a form that's about to be set aside, or counted again.
+pub fn form_to_review(db: State, rank: Int, id: Str) -> Form {
+  claim succeeds == (roles.is_officer(rank) and db.forms.has(id))
+
+  if not roles.is_officer(rank) {
+    fail calls.forbidden("Only a monitoring officer can decide whether a form counts.")
+  }
+
+  form(db, id)
+}
+
 // Returns none if the user may not read this form's notes.
 pub fn notes(db: State, user_id: Str, rank: Int, form_id: Str) -> FieldNotes? {
   claim if result is not none {

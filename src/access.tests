@@ -9,6 +9,7 @@ import ./main { play }
 import ./people { invited }
 import ./plans { plan_help, seen_evidence }
 import ./villages { add_village }
+import ./review
 
 // This fails if a user can see or change what's another's, or use what's only for officers. It
 // finds each export by itself. What the whole team shares is listed here.
@@ -79,10 +80,13 @@ fn set_up_users(name: Str) -> Customer {
   use_own_forms(leaver, village, "Traders of {name}")
   plan_help(clerk, village, [:june])
   clerk.send(Server.plans.move(seen_evidence(clerk, village), :may))
+  doubtful = record(user, village, "Elders of {name}", herders)
+  clerk.send(Server.review.set_aside(seen_form(clerk, doubtful), "Too few came"))
+  clerk.send(Server.review.count_again(seen_form(clerk, doubtful)))
   Customer {
     people: [user],
     staff: [copy admin, copy clerk],  // They may see every user's data.
-    staff_only: ["/_calls/people/*", "/_calls/plans/*"],
+    staff_only: ["/_calls/people/*", "/_calls/plans/*", "/_calls/review/*"],
     refused: [(signed_out, "/_calls/account/me"), (clerk, only_for_admins)],
     leavers: [(leaver, admin.new_call(Server.people.set_disabled(leaver_id, true)))],
   }

@@ -29,7 +29,7 @@ test "the author corrects a form, and then deletes it" {
 
     tab.click("Delete")
     tab.click("Delete form")
-    expect tab.is_visible("No group has been recorded here yet.")
+    expect tab.is_visible("No group is counted here yet.")
   })
 }
 

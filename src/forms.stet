@@ -14,7 +14,15 @@ import ./state { State }
 pub data Entry { answers: Answers, notes: FieldNotes = "" }
 
 // A form as the whole team sees it.
-pub data ShownForm { key id: Text, answers: Answers, author: Text, is_mine: Bool }
+pub data ShownForm {
+  key id: Text,
+  answers: Answers,
+  author: Text,
+  is_mine: Bool,
+  set_aside: ShownSetAside?,
+}
+
+pub data ShownSetAside { reason: Text, officer: Text }
 
 // `notes` is none if the user may not read them.
 pub data FormDetails {
@@ -31,12 +39,22 @@ pub fn shown(db: State, user_id: Str, id: Str, saved: Form) -> ShownForm {
     answers: saved.answers,
     author: account.name_of(db, saved.author_id),
     is_mine: access.is_author(user_id, saved),
+    set_aside: saved.set_aside.map(aside => ShownSetAside {
+      reason: aside.reason,
+      officer: account.name_of(db, aside.officer_id),
+    }),
   }
 }
 
+// The groups that count in a village's findings.
 pub fn groups_in(db: State, village_id: Str) -> List<Group> {
-  access.forms_in(db, village_id)
-    .map(((_, form)) => Group { name: form.answers.group, beans: form.answers.beans })
+  access.forms_in(db, village_id).filter_map(((_, form)) => {
+    if form.set_aside is none {
+      Group { name: form.answers.group, beans: form.answers.beans }
+    } else {
+      none
+    }
+  })
 }
 
 export query one(user: User, db: State, id: Text) -> FormDetails {
@@ -96,11 +114,17 @@ fn check_has_been_held(day: time.Date, now: Moment) {
 }
 
 fn check_is_only_form(db: State, id: Str, form: Form) {
-  if db.forms.find(it => it.group, form.key()) is some((other_id, other)) and other_id != id {
+  if form.set_aside is none and rival_of(db, id, form) is some(other) {
     author = account.name_of(db, other.author_id)
     fail calls.invalid(
       "{author} has already recorded “{other.answers.group}” in this village, and a group counts only once.",
       field: "answers.group",
     )
   }
+}
+
+// Returns the other form that counts for this form's group, if there is one.
+pub fn rival_of(db: State, id: Str, form: Form) -> Form? {
+  (other_id, other) = try db.forms.find(it => it.group, form.key())
+  if other_id == id { none } else { other }
 }

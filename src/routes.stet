@@ -7,6 +7,7 @@ import ./forms
 import ./people
 import ./plans
 import ./reset
+import ./review
 import ./state { database }
 import ./villages
 
@@ -24,6 +25,7 @@ pub fn add(edit router: backend.Router) {
   people.add_routes(edit router)
   plans.add_routes(edit router)
   reset.add_routes(edit router)
+  review.add_routes(edit router)
   villages.add_routes(edit router)
   backend.add_sign_out(edit router, database)
   router.background(() => account_mail.send_codes(database))

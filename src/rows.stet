@@ -28,7 +28,14 @@ pub type Attendance = Int where it >= 1, "Enter how many people came."
 // What a group said at its meeting.
 pub data Answers { group: Name, held_on: time.Date, attendance: Attendance, beans: Beans }
 
-pub data Form { village_id: Text, author_id: Text, answers: Answers }
+pub type Reason = Text
+  where not unicode.trim(it).is_empty() and it.char_count() <= 300,
+    "Give a reason of up to 300 characters."
+
+// An officer's decision that a form doesn't count.
+pub data SetAside { reason: Reason, officer_id: Text }
+
+pub data Form { village_id: Text, author_id: Text, answers: Answers, set_aside: SetAside? = none }
 
 pub type FieldNotes = Text where it.char_count() <= 4_000, "Keep the notes to 4,000 characters."
 

@@ -31,7 +31,7 @@ pub data FormIndexes { village: store.Index<Text>, group: store.Index<(Text, Tex
 pub FormIndexes is store.Indexes<Text, Form> {
   fn add_keys(edit self, _id: Text, form: Form) {
     @village.add(form.village_id)
-    @group.add_unique(form.key())  // so that no group is counted twice
+    if form.set_aside is none { @group.add_unique(form.key()) }  // No group is counted twice.
   }
 }
 
@@ -75,11 +75,22 @@ pub State is saved_state.Stored {
     proved require kept_plans
 
     only_own_forms = forms.all_changes(before.forms, (_, old_form, new_form) => {
-      is_by(old_form, tx.user_id) and is_by(new_form, tx.user_id)
+      as_recorded(old_form) == as_recorded(new_form)
+        or (is_by(old_form, tx.user_id) and is_by(new_form, tx.user_id))
     })
 
     kept_forms = tx.keeps_rule("only its author can add, change or delete a form", only_own_forms)
     proved require kept_forms
+
+    reviews_stay = forms.all_changes(before.forms, (_, old_form, new_form) => {
+      new_form is none or new_form?.set_aside == old_form?.set_aside
+    })
+
+    kept_reviews = tx.keeps_rule(
+      "only an officer can set a form aside, or count it again",
+      reviews_stay or is_officer,
+    )
+    proved require kept_reviews
 
     only_own_notes = notes.all_changes(before.notes, (id, _, new_notes) => {
       is_by(before.forms.get(id), tx.user_id)
@@ -111,3 +122,6 @@ pub State is saved_state.Stored {
 
 // A form is none before it's added and after it's deleted, and then it's nobody else's.
 fn is_by(form: Form?, user_id: Str) -> Bool { form is none or form?.author_id == user_id }
+
+// Leaves out the one part of a form that isn't its author's.
+fn as_recorded(form: Form?) -> Form? { form.map(saved => Form { ..saved, set_aside: none }) }

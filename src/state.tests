@@ -3,7 +3,7 @@
 import time
 import ../share/coverage { farmers, herders }
 import ../share/plan { plan_for }
-import ./rows { Answers, Place, Schedule }
+import ./rows { Answers, Place, Schedule, SetAside }
 
 // Olga is an officer, and everyone else is a field worker.
 fn is_allowed(user_id: Str, make_edit: fn(edit State)) -> Bool {
@@ -15,11 +15,13 @@ fn is_allowed(user_id: Str, make_edit: fn(edit State)) -> Bool {
   tx.broken_rule is none
 }
 
-// Ann has recorded the herders of Sabon. The other village has no forms.
+// Ann has recorded two groups in Sabon, and one is set aside. The other village has no forms.
 fn sample_state() -> State {
   var sample = State {}
   sample.villages.insert("sabon", Village { place: Place { name: "Sabon" } })
   sample.forms.insert("herders", form_by("ann"))
+  set_aside = SetAside { reason: "Last year's", officer_id: "olga" }
+  sample.forms.insert("old", Form { ..form_by("ann", "Elders"), set_aside })
   sample.notes.insert("herders", notes_by("ann"))
   sample.villages.insert("empty", Village { place: Place { name: "Empty" } })
   sample
@@ -67,6 +69,17 @@ test "only its author can add, change or delete a form" {
   expect not is_allowed(other, current => current.forms.put("herders", form_by(other)))
   expect not is_allowed(other, current => current.forms.remove("herders"))
   expect not is_allowed(other, current => current.forms.put("new", form_by("ann", "Traders")))
+}
+
+test "only an officer can set a form aside, or count it again" {
+  var aside = Form { ..form_by("ann"), set_aside: SetAside { reason: "Old", officer_id: "olga" } }
+  expect is_allowed("olga", current => current.forms.put("herders", aside))
+  expect not is_allowed(each("ann", "bo"), current => current.forms.put("herders", aside))
+  expect is_allowed("olga", current => current.forms.put("old", form_by("ann", "Elders")))
+  expect not is_allowed("ann", current => current.forms.put("old", form_by("ann", "Elders")))
+
+  aside.answers.beans = farmers
+  expect not is_allowed("olga", current => current.forms.put("herders", aside))
 }
 
 test "only a form's author can change its notes" {

@@ -38,7 +38,7 @@ test "tied stretches are all drawn, each under its own months" with test_tabs {
     ann = joined("ann")
     tudu = add_village(ann, "Tudu")
     tab = ann.open_tab("/villages/{tudu}")
-    expect tab.is_visible("No group has been recorded here yet.")
+    expect tab.is_visible("No group is counted here yet.")
 
     _ = record(ann, tudu, "Fishers", [20, 0, 0, 0, 0, 0, 0, 0, 0, 0, 0, 0])
     tab.reload()
@@ -106,6 +106,6 @@ test "a village that has a plan and no groups shows the plan and no findings" wi
     plan_help(olga, tudu, [:june, :july])
     tab = olga.open_tab("/villages/{tudu}")
     expect tab.count(css(".band .planned")) == 2 and tab.count(css(".verdict, .stats")) == 0
-    expect tab.is_visible("No group has been recorded here yet.")
+    expect tab.is_visible("No group is counted here yet.")
   })
 }

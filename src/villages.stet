@@ -16,10 +16,18 @@ export query list(_: User, db: State) -> List<VillageSummary> {
 
 pub data ShownSchedule { plan: Plan, officer: Text, set_at: Moment }
 
-pub data VillageDetails { id: Text, place: Place, schedule: ShownSchedule?, forms: List<ShownForm> }
+// `forms` has only those that count.
+pub data VillageDetails {
+  id: Text,
+  place: Place,
+  schedule: ShownSchedule?,
+  forms: List<ShownForm>,
+  set_aside: List<ShownForm>,
+}
 
 export query one(user: User, db: State, id: Text) -> VillageDetails {
   village = access.village(db, id)
+  all = access.forms_in(db, id).map(((form_id, form)) => forms.shown(db, user.id, form_id, form))
   VillageDetails {
     id,
     place: village.place,
@@ -28,8 +36,8 @@ export query one(user: User, db: State, id: Text) -> VillageDetails {
       officer: account.name_of(db, schedule.officer_id),
       set_at: schedule.set_at,
     }),
-    forms: access.forms_in(db, id)
-      .map(((form_id, form)) => forms.shown(db, user.id, form_id, form)),
+    forms: all.filter(form => form.set_aside is none),
+    set_aside: all.filter(form => form.set_aside is not none),
   }
 }
 

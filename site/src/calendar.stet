@@ -15,7 +15,7 @@ pub view Calendar(forms: [ShownForm], plan: Plan?) {
     if plan is some(shown) { <PlanLine plan={shown}/> }
     for form in forms { <GroupLine form={form} plan={plan}/> }
     if forms.is_empty() {
-      <p class="nobody muted">"No group has been recorded here yet."</p>
+      <p class="nobody muted">"No group is counted here yet."</p>
     }
   </div>
   if plan is not none and not forms.is_empty() {

@@ -5,12 +5,15 @@ import locale
 import router
 import widgets/dialog
 import widgets/toasts
+import ../../src/account
 import ../../src/forms { FormDetails }
 import ./calendar { Calendar }
 import ./layout { BackLink, Shell }
+import ./review { ReviewButton, explanation }
 
 view FormScreen(id: Text) at "/forms/{id}" in Shell {
   live details = await Server.forms.one(id)
+  live me = await Server.account.me()
   live answers = @details.form.answers
 
   <title>"{@answers.group}, {@details.village}"</title>
@@ -22,8 +25,12 @@ view FormScreen(id: Text) at "/forms/{id}" in Shell {
         "Met on {locale.date(@answers.held_on)} · {@answers.attendance.with_noun("person", "people")} · Recorded by {@details.form.author}"
       </p>
     </hgroup>
+    if @me.is_officer { <ReviewButton shown={@details.form}/> }
     if @details.form.is_mine { <AuthorButtons details={@details}/> }
   </header>
+  if @details.form.set_aside is not none {
+    <p class="alert warning">"This form isn't counted. {explanation(@details.form)}"</p>
+  }
   <Calendar forms={[@details.form]} plan={@details.plan}/>
   <section>
     <h2>"Field notes"</h2>

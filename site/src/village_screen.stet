@@ -7,6 +7,7 @@ import ../../src/plans { Evidence }
 import ../../src/villages { ShownSchedule, VillageDetails }
 import ./calendar { Calendar }
 import ./layout { BackLink, Shell }
+import ./review { SetAsideList }
 import ./start_month { StartMonth }
 import ./verdict { Verdict }
 
@@ -36,6 +37,7 @@ view VillageScreen(id: Text) at "/villages/{id}" in Shell {
     </p>
     <Calendar forms={@village.forms} plan={none}/>
   }
+  <SetAsideList forms={@village.set_aside}/>
 }
 
 view Planned(village: VillageDetails, schedule: ShownSchedule, may_move: Bool) {

@@ -1,0 +1,76 @@
+import test_tabs { css }
+import server/scenarios
+import ../share/coverage { farmers, herders }
+import ./account { joined }
+import ./forms { record, recount, seen_form }
+import ./main { play }
+import ./plans { officer, plan_help }
+import ./village_screen { add_sabon }
+import ./villages { add_village }
+
+with scenarios
+
+test "a form that's set aside leaves the findings, in plain sight, until it counts again"
+    with test_tabs {
+  play(() => {
+    olga = officer()
+    sabon = add_sabon(joined("ann"))
+    plan_help(olga, sabon, [:june, :july, :august])
+    tab = olga.open_tab("/villages/{sabon}")
+    tab.click("Women traders")
+    tab.click("Set aside")
+    tab.type("Reason", "Only men spoke")
+    tab.click("Set form aside")
+    expect tab.is_visible("This form isn't counted. Set aside by olga: Only men spoke")
+
+    tab.click("Sabon Gari")
+    expect tab.texts(css("article h3")) == ["Herders", "Farmers"] and tab.is_visible("43%")
+    expect tab.texts(css(".set-aside li")) == ["Women traders Set aside by olga: Only men spoke"]
+    tab.click("Move the start to April")
+    expect tab.is_visible("Keep the start in April.")
+
+    tab.click("Women traders")
+    tab.click("Count it again")
+    tab.click("Sabon Gari")
+    expect tab.count(css("article")) == 3 and tab.count(css(".set-aside")) == 0
+  })
+}
+
+test "a field worker can't decide whether a form counts, even their own" with test_tabs {
+  play(() => {
+    (ann, olga) = (joined("ann"), officer())
+    id = record(ann, add_village(ann, "Tudu"), "Herders", herders)
+    expect not ann.open_tab("/forms/{id}").is_visible("Set aside")
+    expect ann.send(Server.review.set_aside(seen_form(ann, id), "Old")) fails e
+      and e.kind is :forbidden
+
+    olga.send(Server.review.set_aside(seen_form(olga, id), "Old"))
+    expect ann.send(Server.review.count_again(seen_form(ann, id))) fails e and e.kind is :forbidden
+    recount(ann, id, farmers)
+    expect seen_form(ann, id).value.set_aside is not none
+  })
+}
+
+test "a group whose form is set aside can be recorded again, but never counts twice" {
+  play(() => {
+    (ann, olga) = (joined("ann"), officer())
+    tudu = add_village(ann, "Tudu")
+    first = record(ann, tudu, "Herders", herders)
+    olga.send(Server.review.set_aside(seen_form(olga, first), "Last year's"))
+    _ = record(joined("bo"), tudu, "herders", farmers)
+    recount(ann, first, farmers)
+    expect olga.send(Server.review.count_again(seen_form(olga, first))) fails e
+      and e.message == "Another form for “herders” counts now. Set that one aside first."
+  })
+}
+
+test "a form that was corrected meanwhile isn't set aside unread" {
+  play(() => {
+    (ann, olga) = (joined("ann"), officer())
+    id = record(ann, add_village(ann, "Tudu"), "Herders", herders)
+    as_it_was = seen_form(olga, id)
+    recount(ann, id, farmers)
+    expect olga.send(Server.review.set_aside(as_it_was, "Wrong")) fails e
+      and e.code == "changed_elsewhere"
+  })
+}
