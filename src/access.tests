@@ -18,7 +18,9 @@ test "each route keeps users apart" with scenarios {
   access_test.run(play, set_up_users, [
     :shared("/_calls/account/join"),
     :shared("/_calls/reset/*"),
-    :shared("/_calls/villages/*"),
+    :shared("/_calls/villages/add"),
+    :shared("/_calls/villages/list"),
+    :shared("/_calls/villages/one"),
     :shared("/_calls/forms/add"),
     :shared("/_calls/forms/one"),
   ])
@@ -86,7 +88,10 @@ fn set_up_users(name: Str) -> Customer {
   Customer {
     people: [user],
     staff: [copy admin, copy clerk],  // They may see every user's data.
-    staff_only: ["/_calls/people/*", "/_calls/plans/*", "/_calls/review/*"],
+    staff_only: [
+      "/_calls/people/*", "/_calls/plans/*", "/_calls/review/*", "/_calls/villages/update",
+      "/_calls/villages/remove",
+    ],
     refused: [(signed_out, "/_calls/account/me"), (clerk, only_for_admins)],
     leavers: [(leaver, admin.new_call(Server.people.set_disabled(leaver_id, true)))],
   }

@@ -1,5 +1,5 @@
 // The villages that the agency works in.
-import calls
+import calls { Edit, Seen }
 import server/backend { Tx, User }
 import ../share/plan { Plan }
 import ./access
@@ -47,6 +47,28 @@ export mutation add(_: User, edit db: State, edit tx: Tx, place: Place) -> Text 
   check_is_free(db, id, place)
   db.villages.insert(id, Village { place })
   id
+}
+
+export mutation update(edit db: State, edit tx: Tx, id: Text, change: Edit<Place>) -> Place {
+  saved = access.village_to_change(db, tx.role, id)
+  place = change.over(saved.place)
+  check_is_free(db, id, place)
+  db.villages.put(id, Village { ..saved, place })
+  place
+}
+
+// What an officer sees of a village that they're about to remove.
+pub data Listing { id: Text, place: Place, plan: Plan? }
+
+export mutation remove(edit db: State, edit tx: Tx, seen: Seen<Listing>) {
+  id = seen.value.id
+  saved = access.village_to_change(db, tx.role, id)
+  seen.check_unchanged(Listing { id, place: saved.place, plan: saved.schedule?.plan })
+  if db.forms.count_by(it => it.village, id) > 0 {
+    fail calls.invalid("{saved.place.name} has forms, so it can't be removed.")
+  }
+
+  db.villages.remove(id)
 }
 
 fn check_is_free(db: State, id: Str, place: Place) {

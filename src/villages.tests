@@ -1,7 +1,10 @@
 import test_tabs { css }
 import server/scenarios { TestClient, anonymous }
+import ../share/coverage { herders }
 import ./account { joined }
+import ./forms { record }
 import ./main { play }
+import ./plans { officer, plan_help }
 
 with scenarios
 
@@ -13,6 +16,7 @@ test "a field worker adds a village, and is told if it's already listed" with te
   play(() => {
     tab = joined("ann").open_tab("/")
     for name in ["Sabon Gari", " sabon  GARI"] {
+      tab.visit("/")
       tab.click("Add a village")
       tab.type("Village name", name)
       tab.click("Add village")
@@ -21,7 +25,7 @@ test "a field worker adds a village, and is told if it's already listed" with te
     expect tab.has_text(css("dialog"), "Sabon Gari is already listed.")
     tab.type("District (optional)", "Dakoro")
     tab.click("Add village")
-    expect tab.count(css("main li")) == 2
+    expect tab.has_text(css("hgroup"), "Dakoro") and tab.is_visible("Record a group")
   })
 }
 
@@ -30,5 +34,44 @@ test "a visitor can't see or add a village" {
     expect anonymous().send(Server.villages.list()) fails e and e.kind is :signed_out
     expect anonymous().send(Server.villages.add(Place { name: "Sabon" })) fails e
       and e.kind is :signed_out
+  })
+}
+
+test "an officer renames a village, which keeps its plan, and then removes it" with test_tabs {
+  play(() => {
+    olga = officer()
+    (tudu, _) = (add_village(olga, "Tuud"), add_village(olga, "Sabon"))
+    plan_help(olga, tudu, [:june])
+    tab = olga.open_tab("/villages/{tudu}")
+    tab.click("Edit village")
+    tab.type("Village name", "sabon")
+    tab.click("Save")
+    expect tab.has_text(css("dialog"), "Sabon is already listed.")
+    tab.type("Village name", "Tudu")
+    tab.click("Save")
+    expect tab.texts(css("h1")) == ["Tudu"] and tab.count(css(".band .planned")) == 1
+
+    tab.click("Edit village")
+    tab.click("Remove")
+    tab.click("Remove village")
+    expect tab.address() == "/" and olga.send(Server.villages.list()).size == 1
+  })
+}
+
+test "a field worker can't edit or remove a village, and nobody can remove one that has forms"
+    with test_tabs {
+  play(() => {
+    (ann, olga, place) = (joined("ann"), officer(), Place { name: "Tudu" })
+    id = add_village(ann, "Tudu")
+    removing = Server.villages.remove(Seen.of(Listing { id, place, plan: none }))
+    expect not ann.open_tab("/villages/{id}").is_visible("Edit village")
+    expect ann.send(Server.villages.update(id, Edit.of(place, place))) fails e
+      and e.kind is :forbidden
+    expect ann.send(removing) fails e and e.kind is :forbidden
+
+    _ = record(ann, id, "Herders", herders)
+    expect olga.send(removing) fails e and e.message == "Tudu has forms, so it can't be removed."
+    plan_help(olga, id, [:june])
+    expect olga.send(removing) fails e and e.code == "changed_elsewhere"
   })
 }

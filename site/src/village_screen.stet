@@ -4,22 +4,32 @@ import ../../share/coverage
 import ../../share/findings { Findings, Group }
 import ../../src/account
 import ../../src/plans { Evidence }
-import ../../src/villages { ShownSchedule, VillageDetails }
+import ../../src/villages { Listing, ShownSchedule, VillageDetails }
 import ./calendar { Calendar }
 import ./layout { BackLink, Shell }
 import ./review { SetAsideList }
 import ./start_month { StartMonth }
 import ./verdict { Verdict }
+import ./village_dialogs { EditVillageDialog }
 
 view VillageScreen(id: Text) at "/villages/{id}" in Shell {
   live village = await Server.villages.one(id)
   live me = await Server.account.me()
+  var is_editing = false
 
   <title>{@village.place.name}</title>
   <BackLink href="/">"Villages"</BackLink>
   <header>
     <hgroup><h1>{@village.place.name}</h1><p>{@village.place.district}</p></hgroup>
     if @me.is_officer {
+      <button
+        class="ghost icon"
+        aria-label="Edit village"
+        title="Edit village"
+        on.click={@is_editing = true}
+      >
+        <Icon name={icons.pencil}/>
+      </button>
       <a class="button" href="/villages/{id}/plan">
         <Icon name={icons.calendar_range}/>"Plan help"
       </a>
@@ -38,6 +48,13 @@ view VillageScreen(id: Text) at "/villages/{id}" in Shell {
     <Calendar forms={@village.forms} plan={none}/>
   }
   <SetAsideList forms={@village.set_aside}/>
+  if @is_editing {
+    <EditVillageDialog
+      listing={Listing { id, place: @village.place, plan: @village.schedule?.plan }}
+      has_forms={not @village.forms.is_empty() or not @village.set_aside.is_empty()}
+      on.close={@is_editing = false}
+    />
+  }
 }
 
 view Planned(village: VillageDetails, schedule: ShownSchedule, may_move: Bool) {

@@ -1,8 +1,8 @@
 // The first screen, which lists the villages.
 import icons { Icon }
-import widgets/dialog
 import ../../src/villages
-import ./layout { Field, Shell }
+import ./layout { Shell }
+import ./village_dialogs { NewVillageDialog }
 
 view VillagesScreen() at "/" in Shell {
   live all = await Server.villages.list()
@@ -22,23 +22,4 @@ view VillagesScreen() at "/" in Shell {
     }
   </ul>
   if @is_adding { <NewVillageDialog on.close={@is_adding = false}/> }
-}
-
-view NewVillageDialog(on.close) {
-  <dialog.Dialog aria-label="New village" on.close={on.close()}>
-    <h2>"New village"</h2>
-    <form
-      on.submit={
-        _ = await Server.villages.add(form)
-        await on.close()
-      }
-    >
-      <Field label="Village name" name="name" required autofocus autocomplete="off"/>
-      <Field label="District (optional)" name="district"/>
-      <footer>
-        <button type="button" on.click={on.close()}>"Cancel"</button>
-        <button class="primary">"Add village"</button>
-      </footer>
-    </form>
-  </dialog.Dialog>
 }
