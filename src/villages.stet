@@ -1,6 +1,7 @@
 // The villages that the agency works in.
 import calls { Edit, Seen }
 import server/backend { Tx, User }
+import ../share/findings { Findings }
 import ../share/plan { Plan }
 import ./access
 import ./account
@@ -8,10 +9,23 @@ import ./forms { ShownForm }
 import ./rows { Place, Village }
 import ./state { State }
 
-pub data VillageSummary { key id: Text, place: Place }
+// `findings` is none until a village has both a plan and a group.
+pub data VillageSummary {
+  key id: Text,
+  place: Place,
+  plan: Plan?,
+  group_count: Int,
+  findings: Findings?,
+}
 
 export query list(_: User, db: State) -> List<VillageSummary> {
-  access.villages(db).map(((id, village)) => VillageSummary { id, place: village.place })
+  access.villages(db).map(((id, village)) => summary(db, id, village))
+}
+
+fn summary(db: State, id: Str, village: Village) -> VillageSummary {
+  (groups, plan) = (forms.groups_in(db, id), village.schedule?.plan)
+  findings = if plan is some(planned) { Findings.of(groups, planned) } else { none }
+  VillageSummary { id, place: village.place, plan, group_count: groups.size, findings }
 }
 
 pub data ShownSchedule { plan: Plan, officer: Text, set_at: Moment }

@@ -27,7 +27,7 @@
 
 .plan { align-items: center }
 .plan .who { margin: 0; padding-block: .5rem; color: var(--help); font-weight: 600 }
-.band span { height: .9rem; margin-inline: 1px; border-radius: 3px; background: var(--secondary) }
+.band span { height: var(--band-height, .9rem); margin-inline: 1px; border-radius: 3px; background: var(--secondary) }
 .band .planned { background: var(--help) }
 
 .share { grid-area: share; display: grid; align-content: center; justify-items: end; gap: .2rem; padding-block: .5rem }
