@@ -7,7 +7,7 @@ import ../share/findings { Group }
 import ../share/plan { Plan }
 import ./access
 import ./account
-import ./rows { Answers, FieldNotes, Form }
+import ./rows { Answers, FieldNotes, Form, Place }
 import ./state { State }
 
 // All that a form's author types.
@@ -55,6 +55,20 @@ pub fn groups_in(db: State, village_id: Str) -> List<Group> {
       none
     }
   })
+}
+
+pub data ListedForm { form: ShownForm, place: Place, plan: Plan? }
+
+export query list(user: User, db: State) -> List<ListedForm> {
+  var listed = List<ListedForm>()
+  for (village_id, village) in access.villages(db) {
+    for (id, saved) in access.forms_in(db, village_id) {
+      form = shown(db, user.id, id, saved)
+      listed.push(ListedForm { form, place: village.place, plan: village.schedule?.plan })
+    }
+  }
+
+  listed
 }
 
 export query one(user: User, db: State, id: Text) -> FormDetails {

@@ -1,6 +1,6 @@
 // These read back the lists that cover every village, against figures that were worked out by hand.
 import test_tabs { css }
-import server/scenarios { TestClient }
+import server/scenarios { TestClient, wait }
 import ../share/coverage { farmers, herders, traders }
 import ./account { joined }
 import ./forms { record, seen_form }
@@ -53,5 +53,36 @@ test "a new team is shown how to begin" {
   play(() => {
     tab = joined("ann").open_tab("/")
     expect tab.is_visible("Record its groups") and tab.count(css("table")) == 0
+  })
+}
+
+test "the groups of every village are listed, with the worst covered first" {
+  play(() => {
+    tab = add_programme().open_tab("/groups")
+    expect tab.texts(css("tbody tr")) == [
+      "Herders Sabon Gari Mar–May 10% Missed Feb 20, 2027 ann",
+      "Women traders Sabon Gari Nov–Jan 20% Missed Feb 20, 2027 ann",
+      "Weavers Akka Nov–Jan 65% Reached Feb 20, 2027 bo",
+      "Farmers Sabon Gari Jun–Aug 75% Reached Feb 20, 2027 ann",
+      "Elders Akka Mar–May Set aside Feb 20, 2027 bo",
+      "Fishers Tudu Jun–Aug No plan yet Feb 20, 2027 bo",
+    ]
+    tab.click("My forms")
+    expect tab.texts(css("tbody a")) == ["Elders", "Weavers", "Fishers"]
+  })
+}
+
+test "the spreadsheet has the rows that match the search" {
+  play(() => {
+    tab = add_programme().open_tab("/groups")
+    tab.type(css("input[type=search]"), "akka")
+    wait(1s)
+    tab.click("Download CSV")
+    expect tab.downloads()[0].body.starts_with("\u{feff}")
+    expect tab.downloads()[0].text().lines() == [
+      "District,Village,Group,Recorded by,Met on,People,Jan,Feb,Mar,Apr,May,Jun,Jul,Aug,Sep,Oct,Nov,Dec,Hardest,Planned help,Covered (%),Status",
+      "Mayahi,Akka,Weavers,bo,2027-02-20,12,5,2,0,0,1,1,2,1,0,0,3,5,Nov–Jan,Nov–Jan,65,Reached",
+      "Mayahi,Akka,Elders,bo,2027-02-20,12,0,1,4,6,5,2,0,0,0,0,1,1,Mar–May,Nov–Jan,,Set aside",
+    ]
   })
 }

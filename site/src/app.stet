@@ -5,6 +5,7 @@ import ./layout { Layout }
 import ./account_screen
 import ./entry_screens
 import ./form_screen
+import ./groups_screen
 import ./people_screen
 import ./plan_screen
 import ./reset_screens

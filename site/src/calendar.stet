@@ -62,7 +62,7 @@ view Share(beans: Beans, plan: Plan) {
 
 pub view ReachBadge(reach: Reach) { <span class="badge {tone(reach)}">{reach.title}</span> }
 
-pub table tone(reach: Reach) -> Literal {
+table tone(reach: Reach) -> Literal {
   :missed  => "danger"
   :partly  => "warning"
   :reached => "success"

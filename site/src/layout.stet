@@ -33,15 +33,7 @@ pub view Shell(children: view()) in Layout {
   <div class="shell">
     <header>
       <a class="brand" href="/"><Icon name={icons.bean}/>"Twenty Beans"</a>
-      <nav>
-        <a href="/" aria-current={current_if("villages")}><Icon name={icons.map_pin}/>"Villages"</a>
-        if @me.is_officer {
-          <a href="/people" aria-current={current_if("people")}>
-            <Icon name={icons.contact}/>
-            "People"
-          </a>
-        }
-      </nav>
+      <Navigation is_officer={@me.is_officer}/>
       <div class="row">
         <a class="account-link" href="/account" aria-label="Your account">
           <Avatar name={@me.name}/>
@@ -56,7 +48,20 @@ pub view Shell(children: view()) in Layout {
   <toasts.ToastList/>
 }
 
-fn current_if(section: Str) -> Literal? {
+view Navigation(is_officer: Bool) {
+  <nav>
+    <a href="/" aria-current={current_in("villages")}><Icon name={icons.map_pin}/>"Villages"</a>
+    <a href="/groups" aria-current={current_in("groups")}><Icon name={icons.users}/>"Groups"</a>
+    <a href="/my-forms" aria-current={current_in("my-forms")}>
+      <Icon name={icons.clipboard_list}/>"My forms"
+    </a>
+    if is_officer {
+      <a href="/people" aria-current={current_in("people")}><Icon name={icons.contact}/>"People"</a>
+    }
+  </nav>
+}
+
+fn current_in(section: Str) -> Literal? {
   if (router.segments().first() else "villages") == section { "page" } else { none }
 }
 

@@ -113,9 +113,9 @@ view VillageTable(villages: [VillageSummary]) {
     data_table.column("missed", "Missed", cell_class: "wrap"),
     data_table.column("suggested", "Suggested start"),
   ]
-  live rows = villages.map(village => Row(village))
+  live rows = villages.map(village => Row(village)).sorted_by(row => row.name)
   live plans = Map.of(villages, village => (village.id, village.plan))
-  live table = data_table.table(@rows, row => row.id, @columns, default_sort: "worst,name")
+  live table = data_table.table(@rows, row => row.id, @columns, default_sort: "worst")
 
   <DataTable table={@table} label="Villages">
     view cell(row, field) {
