@@ -47,6 +47,8 @@
 }
 .welcome h1 { font-size: clamp(2.2rem, 6vw, 3.4rem); line-height: 1.05 }
 .welcome h1 + p { color: var(--muted-foreground); font-size: 1.1rem }
+.welcome figure { margin: 1rem 0 0 }
+.welcome figcaption { margin-top: .5rem; color: var(--muted-foreground); font-size: .85rem }
 
 .sign-in { width: 100%; max-width: 24rem; margin-inline: auto }
 .signed-out { visibility: hidden }
@@ -55,3 +57,7 @@
 .sign-in-again > .row { order: -1 }
 .sign-in-again::backdrop { background: var(--background) }
 fieldset[name=code] { display: contents }
+
+@media print {
+  .shell > header, .back-link, .toasts { display: none }
+}

@@ -6,6 +6,7 @@ import ./account_screen
 import ./entry_screens
 import ./form_screen
 import ./groups_screen
+import ./paper_screen
 import ./people_screen
 import ./plan_screen
 import ./reset_screens

@@ -55,6 +55,9 @@ view Navigation(is_officer: Bool) {
     <a href="/my-forms" aria-current={current_in("my-forms")}>
       <Icon name={icons.clipboard_list}/>"My forms"
     </a>
+    <a href="/paper" aria-current={current_in("paper")}>
+      <Icon name={icons.printer}/>"Paper sheet"
+    </a>
     if is_officer {
       <a href="/people" aria-current={current_in("people")}><Icon name={icons.contact}/>"People"</a>
     }

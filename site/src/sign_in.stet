@@ -2,6 +2,7 @@
 import calls
 import ../../share/joining { anyone_may_join }
 import ../../src/account
+import ./bean_year { BeanYear, MonthNames }
 import ./layout { Field }
 
 pub view Welcome() {
@@ -11,6 +12,11 @@ pub view Welcome() {
       <p>
         "Village groups spread twenty beans over the year, with the most on the hardest months. See whose hardest season the aid schedule misses, and when help should start."
       </p>
+      <figure aria-hidden="true">
+        <MonthNames/>
+        <BeanYear beans={[0, 1, 4, 6, 5, 2, 0, 0, 0, 0, 1, 1]} planned={[:june, :july, :august]}/>
+        <figcaption>"These herders are hardest pressed before the help arrives."</figcaption>
+      </figure>
     </div>
     <SignInForm/>
   </main>
