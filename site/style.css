@@ -30,6 +30,7 @@
 .brand { font-family: var(--font-heading); font-size: 1.15rem }
 .brand svg { background: var(--bean); color: var(--background) }
 .account-link { display: flex; align-items: center; gap: .5rem; color: inherit; text-decoration: none }
+.alert { max-width: none }
 .short-form { max-width: 28rem }
 .back-link { display: flex; align-items: center; gap: .25rem; width: fit-content; font-size: .9rem; text-decoration: none }
 .flow > .back-link + * { margin-top: .25rem }

@@ -56,6 +56,20 @@ test "a form with too few or too many beans isn't saved, and says why" {
   })
 }
 
+test "a month that's cleared counts as none, and one that's far too high as too many" {
+  play(() => {
+    ann = joined("ann")
+    tudu = add_village(ann, "Tudu")
+    tab = begin_form(ann, tudu)
+    tab.type("March", "30")
+    expect tab.is_visible("28 beans too many")
+    tab.type("March", "")
+    tab.type("April", "2")
+    tab.click("Save form")
+    expect ann.send(Server.villages.one(tudu)).forms.size == 1
+  })
+}
+
 test "if someone else records the group first, the worker is told and keeps their beans" {
   play(() => {
     ann = joined("ann")

@@ -21,7 +21,7 @@ pub fn add_programme() -> TestClient {
   akka = add_village(bo, "Akka", "Mayahi")
   _ = record(bo, akka, "Weavers", traders)
   doubtful = record(bo, akka, "Elders", herders)
-  olga.send(Server.review.set_aside(seen_form(olga, doubtful), "Only two came"))
+  olga.send(Server.review.set_aside(seen_form(olga, doubtful), "Asked last year"))
   plan_help(olga, akka, [:november, :december, :january])
 
   _ = record(bo, add_village(bo, "Tudu", "Dakoro"), "Fishers", farmers)
@@ -35,7 +35,7 @@ test "the villages are listed with the worst-served first, under their totals" {
     expect tab.texts(css(".stats > div")) == [
       "Groups heard 5 In 3 villages",
       "Groups missed 2 Of 4 whose village has a plan",
-      "Better starts 1 Of 3 plans",
+      "Plans worth moving 1 Of 3 plans",
       "Without a plan 1 Of 4 villages",
     ]
     expect tab.texts(css("tbody tr")) == [

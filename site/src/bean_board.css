@@ -1,10 +1,9 @@
-.board { outline: 0 }
-
 /* What's left stays in view while a phone scrolls through the bowls. */
 .hand {
   position: sticky;
   top: 3.5rem;
   z-index: 1;
+  scroll-margin-top: 6rem;
   display: flex;
   flex-wrap: wrap;
   align-items: center;

@@ -4,13 +4,19 @@ import editing { Draft }
 import icons { Icon }
 import ../../share/beans { Beans, Count, bean_count }
 import ../../share/months { Month }
-import ./bean_year { hardest_text }
+import ./words { hardest_text }
 
 pub view BeanBoard(edit beans: Draft<Beans>) {
-  live left = bean_count - @beans.sum(count => Int(count.value() else 0))
+  live left = bean_count - @beans.sum(count => as_typed(count.text()))
 
-  <div class="board stack" tabindex="-1" form-part={edit @beans}>
-    <div class="hand" class.done={@left == 0} class.over={@left < 0}>
+  <div class="stack">
+    <div
+      class="hand"
+      class.done={@left == 0}
+      class.over={@left < 0}
+      tabindex="-1"
+      form-part={edit @beans}
+    >
       <p role="status">
         <strong>{progress(@left)}</strong>
         if @beans.value() is some(placed) { <span>"Hardest: {hardest_text(placed)}"</span> }
@@ -28,6 +34,9 @@ pub view BeanBoard(edit beans: Draft<Beans>) {
     </div>
   </div>
 }
+
+// A count that's too high for one month still shows as too many beans.
+fn as_typed(text: Str) -> Int { u16.of(text.trim().to_int() else 0) else 0 }
 
 fn progress(left: Int) -> Text {
   if left > 0 { return "{left.with_noun("bean", "beans")} left to place" }
@@ -66,7 +75,13 @@ view Bowl(month: Month, edit count: Draft<Count>, left: Int) {
       >
         <Icon name={icons.minus}/>
       </button>
-      <input id="beans-{month.name}" inputmode="numeric" autocomplete="off" value={edit @count}/>
+      <input
+        id="beans-{month.name}"
+        inputmode="numeric"
+        autocomplete="off"
+        value={edit @count}
+        on.blur={if @count.text().is_blank() { @count.set(0) }}
+      />
     </div>
   </div>
 }

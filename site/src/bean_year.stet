@@ -1,7 +1,6 @@
 // One group's year, as a pile of beans on each month, with its hardest stretches marked beneath.
 import ../../share/beans { Beans, Stretch, hardest_stretches }
 import ../../share/months { Month }
-import ./words
 
 pub view MonthNames() {
   <div class="year month-names" aria-hidden="true">
@@ -27,7 +26,7 @@ pub view BeanYear(beans: Beans, planned: [Month] = []) {
   </div>
 }
 
-pub view Pile(count: Int) {
+view Pile(count: Int) {
   <span class="pile">
     for bean in 0..count key bean { <i class="bean"></i> }
   </span>
@@ -56,10 +55,4 @@ view StretchBar(stretch: Stretch) {
 
 fn spoken(beans: Beans) -> Text {
   "Beans: {Month.all.map(month => "{month.title} {beans[Int(month)]}").join(", ")}"
-}
-
-// Lists a group's hardest stretches, as in "Jun–Aug and Dec–Feb (tied)".
-pub fn hardest_text(beans: Beans) -> Text {
-  stretches = hardest_stretches(beans).map(stretch => stretch.text())
-  if stretches.size == 1 { stretches[0] } else { "{words.list(stretches)} (tied)" }
 }

@@ -3,7 +3,7 @@
   display: grid;
   grid-template: "who year share" / 14.5rem minmax(0, 1fr) 8.5rem;
   gap: 0 1rem;
-  padding-inline: 1rem;
+  padding: 0 1rem;
   break-inside: avoid;
 }
 .line + .line { border-top: 1px solid var(--border) }

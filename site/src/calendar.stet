@@ -4,7 +4,8 @@ import ../../share/coverage { Reach }
 import ../../share/months { Month }
 import ../../share/plan { Plan }
 import ../../src/forms { ShownForm }
-import ./bean_year { BeanYear, MonthNames, hardest_text }
+import ./bean_year { BeanYear, MonthNames }
+import ./words { hardest_text }
 
 pub view Calendar(forms: [ShownForm], plan: Plan?) {
   <div class="calendar">

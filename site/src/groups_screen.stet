@@ -6,11 +6,11 @@ import locale
 import time
 import extra/data_table { DataTable }
 import ../../src/forms { ListedForm }
-import ./bean_year { hardest_text }
 import ./calendar { ReachBadge }
 import ./layout { Shell }
 import ./spreadsheet
 import ./standing
+import ./words { hardest_text }
 
 view GroupsScreen() at "/groups" in Shell {
   live all = await Server.forms.list()

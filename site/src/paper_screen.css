@@ -1,4 +1,4 @@
-.sheet { display: grid; gap: 1.1rem; max-width: 46rem; padding: clamp(1rem, 4vw, 2.5rem); border: 1px solid var(--border); background: white; color: black }
+.sheet { display: grid; gap: 1.1rem; width: 100%; max-width: 46rem; margin-inline: auto; padding: clamp(1rem, 4vw, 2.5rem); border: 1px solid var(--border); background: white; color: black }
 .sheet > * { margin: 0; max-width: none }
 .sheet h2 { font: 700 1.6rem var(--font-heading) }
 .question { font: 1.15rem/1.4 var(--font-heading) }

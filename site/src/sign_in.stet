@@ -15,7 +15,9 @@ pub view Welcome() {
       <figure aria-hidden="true">
         <MonthNames/>
         <BeanYear beans={[0, 1, 4, 6, 5, 2, 0, 0, 0, 0, 1, 1]} planned={[:june, :july, :august]}/>
-        <figcaption>"These herders are hardest pressed before the help arrives."</figcaption>
+        <figcaption>
+          "In this example, the hardest months are over before the help arrives."
+        </figcaption>
       </figure>
     </div>
     <SignInForm/>

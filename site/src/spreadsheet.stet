@@ -2,8 +2,8 @@
 import csv
 import ../../share/months { Month }
 import ../../src/forms { ListedForm }
-import ./bean_year { hardest_text }
 import ./standing
+import ./words { hardest_text }
 
 pub fn of(forms: [ListedForm]) -> Text {
   var sheet = csv.Writer.for_people(',', [:words, :words, :words, :words])

@@ -63,7 +63,7 @@ view Totals(villages: [VillageSummary]) {
       <dd>"Of {@planned.sum(village => village.group_count)} whose village has a plan"</dd>
     </div>
     <div>
-      <dt>"Better starts"</dt>
+      <dt>"Plans worth moving"</dt>
       <dd>"{villages.count(has_better_start)}"</dd>
       <dd>"Of {@planned.size.with_noun("plan", "plans")}"</dd>
     </div>

@@ -1,4 +1,5 @@
 // Wording that several screens use.
+import ../../share/beans { Beans, hardest_stretches }
 
 // Every group is asked in the same words, so that their answers can be compared.
 pub const question = "Here are twenty beans, and a place for each month. Put the most beans on the months that are hardest for you, and few or none on the easy ones."
@@ -7,6 +8,12 @@ pub const question = "Here are twenty beans, and a place for each month. Put the
 pub fn list(names: [Text], joiner: Str = "and") -> Text {
   last = names.last() else return ""
   if names.size == 1 { last } else { "{names[..names.size - 1].join(", ")} {joiner} {last}" }
+}
+
+// Lists a group's hardest stretches, as in "Jun–Aug and Dec–Feb (tied)".
+pub fn hardest_text(beans: Beans) -> Text {
+  stretches = hardest_stretches(beans).map(stretch => stretch.text())
+  if stretches.size == 1 { stretches[0] } else { "{list(stretches)} (tied)" }
 }
 
 expect list([]) == "" and list(["a"]) == "a" and list(["a", "b", "c"], "or") == "a, b or c"
