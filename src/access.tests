@@ -1,10 +1,10 @@
-import calls { Edit }
+import calls { Edit, Seen }
 import server/access_test { Customer }
 import server/scenarios { TestClient, anonymous }
 import server/two_worlds
 import ../share/coverage { farmers, herders }
 import ./account { joined, signed_in }
-import ./forms { entry, record, recount, seen_form }
+import ./forms { delete_form, entry, record, recount, seen_form }
 import ./main { play }
 import ./people { invited }
 import ./plans { plan_help, seen_evidence }
@@ -60,7 +60,7 @@ test "another field worker can't tell what a form's notes say" with scenarios {
     id = reply.body.replace(`"`, "")
     guess = entry("Herders", herders, notes: "In debt")
     expect bo.send(Server.forms.update(id, Edit.of(guess, guess))) fails e and e.kind is :forbidden
-    expect bo.send(Server.forms.delete(seen_form(bo, id))) fails e and e.kind is :forbidden
+    expect bo.send(Server.forms.delete(id, Seen.of(guess))) fails e and e.kind is :forbidden
     use_own_forms(bo, sabon, "Traders")
   })
 }
@@ -100,6 +100,6 @@ fn set_up_users(name: Str) -> Customer {
 
 // These tests can't make up twenty beans, so this shows them a call of each kind that works.
 fn use_own_forms(worker: TestClient, village_id: Str, group: Str) {
-  worker.send(Server.forms.delete(seen_form(worker, record(worker, village_id, group, herders))))
+  delete_form(worker, record(worker, village_id, group, herders))
   recount(worker, record(worker, village_id, group, herders), farmers)
 }

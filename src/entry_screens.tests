@@ -56,6 +56,17 @@ test "a form with too few or too many beans isn't saved, and says why" {
   })
 }
 
+test "the refusal goes once the last beans are tapped in" {
+  play(() => {
+    ann = joined("ann")
+    tab = begin_form(ann, add_village(ann, "Tudu"))
+    tab.click("Save form")
+    expect tab.has_text(css(".in-view"), "Place exactly twenty beans.")
+    for _ in 0..2 { tab.click("Add a bean to May") }
+    expect not tab.has_text(css(".in-view"), "Place exactly")
+  })
+}
+
 test "a month that's cleared counts as none, and one that's far too high as too many" {
   play(() => {
     ann = joined("ann")

@@ -84,8 +84,12 @@ export query one(user: User, db: State, id: Text) -> FormDetails {
 }
 
 export query to_edit(user: User, db: State, id: Text) -> Entry {
-  saved = access.own_form(db, user.id, id)
-  Entry { answers: saved.answers, notes: access.notes(db, user.id, user.role, id) else "" }
+  own_entry(db, user.id, user.role, id)
+}
+
+fn own_entry(db: State, user_id: Str, rank: Int, id: Str) -> Entry {
+  saved = access.own_form(db, user_id, id)
+  Entry { answers: saved.answers, notes: access.notes(db, user_id, rank, id) else "" }
 }
 
 export mutation add(edit db: State, edit tx: Tx, village_id: Text, entry: Entry) -> Text {
@@ -99,8 +103,7 @@ export mutation add(edit db: State, edit tx: Tx, village_id: Text, entry: Entry)
 
 export mutation update(edit db: State, edit tx: Tx, id: Text, change: Edit<Entry>) -> Entry {
   saved = access.own_form(db, tx.user_id, id)
-  notes = access.notes(db, tx.user_id, tx.role, id) else ""
-  entry = change.over(Entry { answers: saved.answers, notes })
+  entry = change.over(own_entry(db, tx.user_id, tx.role, id))
   form = Form { ..saved, answers: entry.answers }
   check_can_save(db, tx.now, id, form)
   db.forms.put(id, form)
@@ -108,9 +111,8 @@ export mutation update(edit db: State, edit tx: Tx, id: Text, change: Edit<Entry
   entry
 }
 
-export mutation delete(edit db: State, edit tx: Tx, seen: Seen<ShownForm>) {
-  id = seen.value.id
-  seen.check_unchanged(shown(db, tx.user_id, id, access.own_form(db, tx.user_id, id)))
+export mutation delete(edit db: State, edit tx: Tx, id: Text, seen: Seen<Entry>) {
+  seen.check_unchanged(own_entry(db, tx.user_id, tx.role, id))
   db.forms.remove(id)
   db.notes.remove(id)
 }

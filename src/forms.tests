@@ -30,9 +30,18 @@ pub fn seen_form(reader: TestClient, id: Str) -> Seen<ShownForm> {
   Seen.of(reader.send(Server.forms.one(id)).form)
 }
 
+fn seen_entry(reader: TestClient, id: Str) -> Entry {
+  details = reader.send(Server.forms.one(id))
+  Entry { answers: details.form.answers, notes: details.notes else "" }
+}
+
 pub fn recount(worker: TestClient, id: Str, beans: Beans) {
-  was = Entry { answers: worker.send(Server.forms.one(id)).form.answers }
+  was = seen_entry(worker, id)
   _ = worker.send(Server.forms.update(id, Edit.of(was, entry(was.answers.group, beans))))
+}
+
+pub fn delete_form(worker: TestClient, id: Str) {
+  worker.send(Server.forms.delete(id, Seen.of(seen_entry(worker, id))))
 }
 
 test "only its author can change or delete a form" {
@@ -41,13 +50,13 @@ test "only its author can change or delete a form" {
     id = record(ann, add_village(ann, "Sabon"), "Herders", herders)
     refusal = "Only the person who recorded a form can change it."
     expect recount(other, id, farmers) fails e and e.message == refusal
-    expect other.send(Server.forms.delete(seen_form(other, id))) fails e and e.message == refusal
+    expect delete_form(other, id) fails e and e.message == refusal
     expect other.send(Server.forms.to_edit(id)) fails e and e.message == refusal
     expect anonymous().send(Server.forms.one(id)) fails e and e.kind is :signed_out
 
     recount(ann, id, farmers)
     expect other.send(Server.forms.one(id)).form.answers.beans == farmers
-    ann.send(Server.forms.delete(seen_form(ann, id)))
+    delete_form(ann, id)
     expect ann.send(Server.forms.one(id)) fails e and e.kind is :not_found
   })
 }
@@ -71,11 +80,13 @@ test "a form that has changed isn't overwritten or deleted from a screen that's 
   play(() => {
     ann = joined("ann")
     id = record(ann, add_village(ann, "Sabon"), "Herders", herders)
-    as_it_was = seen_form(ann, id)
-    recount(ann, id, farmers)
-    late_edit = Edit.of(entry("Herders", herders), entry("Nomads", herders))
+    as_it_was = seen_entry(ann, id)
+    changed = each(entry("Herders", farmers), entry("Herders", herders, notes: "The well is dry."))
+    _ = ann.send(Server.forms.update(id, Edit.of(as_it_was, changed)))
+    late_edit = Edit.of(as_it_was, entry("Nomads", herders))
     expect ann.send(Server.forms.update(id, late_edit)) fails e and e.code == "changed_elsewhere"
-    expect ann.send(Server.forms.delete(as_it_was)) fails e and e.code == "changed_elsewhere"
+    expect ann.send(Server.forms.delete(id, Seen.of(as_it_was))) fails e
+      and e.code == "changed_elsewhere"
   })
 }
 

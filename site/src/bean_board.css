@@ -1,9 +1,6 @@
 /* What's left stays in view while a phone scrolls through the bowls. */
+.in-view { position: sticky; top: 3.25rem; z-index: 1; display: grid; gap: .25rem; padding-block: .25rem; background: var(--background) }
 .hand {
-  position: sticky;
-  top: 3.5rem;
-  z-index: 1;
-  scroll-margin-top: 6rem;
   display: flex;
   flex-wrap: wrap;
   align-items: center;
@@ -16,6 +13,8 @@
 }
 .hand p { display: grid; margin: 0 }
 .hand.done { background: var(--help-soft) }
+/* A refusal would otherwise stay until the next Save, though the total is now right. */
+.hand.done + :global(.field-error) { display: none }
 .hand.over { background: var(--destructive-soft); color: var(--destructive) }
 .handful { display: flex; gap: 2px; --bean-size: min(1.2rem, 3.3vw) }
 

@@ -10,24 +10,28 @@ pub view BeanBoard(edit beans: Draft<Beans>) {
   live left = bean_count - @beans.sum(count => as_typed(count.text()))
 
   <div class="stack">
-    <div
-      class="hand"
-      class.done={@left == 0}
-      class.over={@left < 0}
-      tabindex="-1"
-      form-part={edit @beans}
-    >
-      <p role="status">
-        <strong>{progress(@left)}</strong>
-        if @beans.value() is some(placed) { <span>"Hardest: {hardest_text(placed)}"</span> }
-      </p>
-      <span class="handful">
-        for bean in 0..max(@left, 0) key bean { <i class="bean"></i> }
-      </span>
+    // A refusal of the total is put after the hand, and so stays in view with it.
+    <div class="in-view">
+      <div
+        class="hand"
+        class.done={@left == 0}
+        class.over={@left < 0}
+        tabindex="-1"
+        form-part={edit @beans}
+      >
+        <p role="status">
+          <strong>{progress(@left)}</strong>
+          if @beans.value() is some(placed) { <span>"Hardest: {hardest_text(placed)}"</span> }
+        </p>
+        <span class="handful">
+          for bean in 0..max(@left, 0) key bean { <i class="bean"></i> }
+        </span>
+      </div>
     </div>
     <div class="bowls">
       for at, month in Month.all key month {
         if at < @beans.size {
+          // allow(old-index): The months never move.
           <Bowl month={month} count={edit @beans[at]} left={@left}/>
         }
       }

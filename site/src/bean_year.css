@@ -27,5 +27,5 @@
 
 @media (max-width: 48rem) {
   .month-names, .stretch { font-size: .66rem }
-  .pile { --bean-size: .6rem }
+  .pile { --bean-size: min(.6rem, 2.2vw) }
 }

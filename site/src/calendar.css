@@ -7,8 +7,7 @@
   break-inside: avoid;
 }
 .line + .line { border-top: 1px solid var(--border) }
-.line > :global(.year) { grid-area: year }
-.line > * { margin: 0 }
+.line > :global(.year) { grid-area: year; margin: 0 }
 .nobody { max-width: none; margin: 0; padding: 2.5rem 1rem; border-top: 1px solid var(--border); text-align: center }
 .heading {
   position: sticky;

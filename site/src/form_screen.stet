@@ -6,7 +6,7 @@ import router
 import widgets/dialog
 import widgets/toasts
 import ../../src/account
-import ../../src/forms { FormDetails }
+import ../../src/forms { Entry, FormDetails }
 import ./calendar { Calendar }
 import ./layout { BackLink, Shell }
 import ./review { ReviewButton, explanation }
@@ -43,7 +43,8 @@ view FormScreen(id: Text) at "/forms/{id}" in Shell {
 }
 
 view AuthorButtons(details: FormDetails) {
-  live decision = calls.deciding_on(details.form)
+  live decision =
+    calls.deciding_on(Entry { answers: details.form.answers, notes: details.notes else "" })
 
   fn delete() {
     question = "Delete the form for {details.form.answers.group}?"
@@ -58,7 +59,7 @@ view AuthorButtons(details: FormDetails) {
     }
 
     village_id = copy details.village_id
-    await Server.forms.delete(@decision.seen)
+    await Server.forms.delete(details.form.id, @decision.seen)
     toasts.show("The form is deleted.")
     router.replace("/villages/{village_id}")
   }
