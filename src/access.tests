@@ -1,15 +1,18 @@
 import calls { Edit, Seen }
 import server/access_test { Customer }
+import server/request_search
 import server/scenarios { TestClient, anonymous }
 import server/two_worlds
 import ../share/coverage { farmers, herders }
+import ../share/months { Month }
+import ../share/plan { plan_for }
 import ./account { joined, signed_in }
 import ./forms { delete_form, entry, record, recount, seen_form }
 import ./main { play }
 import ./people { invited }
-import ./plans { plan_help, seen_evidence }
-import ./villages { add_village }
+import ./plans { Evidence, plan_help, seen_evidence }
 import ./review
+import ./villages { add_village }
 
 // This fails if a user can see or change what's another's, or use what's only for officers. It
 // finds each export by itself. What the whole team shares is listed here.
@@ -40,7 +43,9 @@ test "only officers can tell what a member's email address is" with scenarios {
       () => admin.post_call(Server.people.invite("Ann", "amy@example.com", :field_worker)),
     )
 
-    use_own_forms(bo, add_village(bo, "Sabon"), "Traders")
+    sabon = add_village(bo, "Sabon")
+    use_own_forms(bo, sabon, "Traders")
+    try_to_decide(bo, sabon, record(bo, sabon, "Herders", herders))
   })
 }
 
@@ -62,7 +67,14 @@ test "another field worker can't tell what a form's notes say" with scenarios {
     expect bo.send(Server.forms.update(id, Edit.of(guess, guess))) fails e and e.kind is :forbidden
     expect bo.send(Server.forms.delete(id, Seen.of(guess))) fails e and e.kind is :forbidden
     use_own_forms(bo, sabon, "Traders")
+    try_to_decide(bo, sabon, id)
   })
+}
+
+// A broken rule or a panic here would mean that a mutation lacks a refusal of its own.
+test "no made-up request breaks a rule" (seed: request_search.Seed) with scenarios {
+  set_time_limit(10m)
+  request_search.run(play, seed, set_up_users)
 }
 
 // List what a lower role may use after `except`, so that a route that's added later is refused too.
@@ -81,6 +93,7 @@ fn set_up_users(name: Str) -> Customer {
   village = add_village(user, "Village of {name}")
   use_own_forms(user, village, "Herders of {name}")
   use_own_forms(leaver, village, "Traders of {name}")
+  plan_help(clerk, village, Month.all.list())
   plan_help(clerk, village, [:june])
   clerk.send(Server.plans.move(seen_evidence(clerk, village), :may))
   doubtful = record(user, village, "Elders of {name}", herders)
@@ -102,4 +115,12 @@ fn set_up_users(name: Str) -> Customer {
 fn use_own_forms(worker: TestClient, village_id: Str, group: Str) {
   delete_form(worker, record(worker, village_id, group, herders))
   recount(worker, record(worker, village_id, group, herders), farmers)
+}
+
+fn try_to_decide(worker: TestClient, village_id: Str, form_id: Str) {
+  seen = seen_form(worker, form_id)
+  evidence = Seen.of(Evidence { village_id, plan: plan_for([:june]), groups: [] })
+  expect worker.send(Server.review.set_aside(seen, "Old")) fails e and e.kind is :forbidden
+  expect worker.send(Server.review.count_again(seen)) fails e and e.kind is :forbidden
+  expect worker.send(Server.plans.move(evidence, :may)) fails e and e.kind is :forbidden
 }
