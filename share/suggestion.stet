@@ -44,7 +44,12 @@ pub fn best_starts(groups: [Beans], plan: Plan) -> List<Month> {
   all_max_by(fairest, start => standing(groups, plan.starting_in(start)))
 }
 
-fn least(groups: [Beans], plan: Plan) -> Count { coverage.worst(groups, plan) else 0 }
+fn least(groups: [Beans], plan: Plan) -> Count {
+  // The code and the claims above both call this, so only this claim would notice a mistake in it.
+  claim if not groups.is_empty() { coverage.worst(groups, plan) == result }
+
+  coverage.worst(groups, plan) else 0
+}
 
 // Each group's coverage, from the worst up. Comparing two of these goes on to the next-worst group
 // for as long as they tie.

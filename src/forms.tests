@@ -108,9 +108,9 @@ test "a group has one form in a village, however its name is typed" {
 
 test "of three people who record a group at once, exactly one succeeds" {
   play(() => {
+    workers = ["ann", "bo", "cy"].map(name => joined(name))
+    adding = Server.forms.add(add_village(workers[0], "Sabon"), entry("Herders", herders))
     simulate(only: [], () => {
-      workers = ["ann", "bo", "cy"].map(name => joined(name))
-      adding = Server.forms.add(add_village(workers[0], "Sabon"), entry("Herders", herders))
       replies = tasks.map_index(workers.size, i => workers[i].post_call(adding))
       expect replies.count(reply => reply.status() == 200) == 1
       expect replies.count(reply => reply.contains("has already recorded")) == 2

@@ -100,11 +100,11 @@ test "a plan isn't moved by a field worker, or on evidence that's out of date" {
 
 test "of two officers who move a plan at once, one is told that it has changed" {
   play(() => {
+    (officers, starts) = ([officer(), officer("omar")], [Month.march, Month.april])
+    sabon = add_sabon(officers[0])
+    plan_help(officers[0], sabon, [:june])
+    seen = seen_evidence(officers[0], sabon)
     simulate(only: [], () => {
-      (officers, starts) = ([officer(), officer("omar")], [Month.march, Month.april])
-      sabon = add_sabon(officers[0])
-      plan_help(officers[0], sabon, [:june])
-      seen = seen_evidence(officers[0], sabon)
       replies = tasks.map_index(2, i => officers[i].post_call(Server.plans.move(seen, starts[i])))
       loser =
         replies.find_where(reply => reply.contains("changed_elsewhere")) else panic("both won")
