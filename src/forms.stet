@@ -59,10 +59,12 @@ pub fn groups_in(db: State, village_id: Str) -> List<Group> {
 
 pub data ListedForm { form: ShownForm, place: Place, plan: Plan? }
 
-export query list(user: User, db: State) -> List<ListedForm> {
+// `only_mine` spares a field worker's phone the whole team's forms.
+export query list(user: User, db: State, only_mine: Bool) -> List<ListedForm> {
   var listed = List<ListedForm>()
   for (village_id, village) in access.villages(db) {
     for (id, saved) in access.forms_in(db, village_id) {
+      if only_mine and not access.is_author(user.id, saved) { continue }
       form = shown(db, user.id, id, saved)
       listed.push(ListedForm { form, place: village.place, plan: village.schedule?.plan })
     }

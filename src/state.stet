@@ -10,9 +10,10 @@ import ./rows { FieldNotes, Form, UserName, Village }
 pub type State {
   // By user id. Show these to others, and not email addresses.
   pub names: store.Table<Text, UserName> = store.Table(),
-  // by id
+
+  // These two are by id.
   pub villages: store.Table<Text, Village, store.InMemory, VillageIndexes> = store.Table(),
-  pub forms: store.Table<Text, Form, store.InMemory, FormIndexes> = store.Table(),  // by id
+  pub forms: store.Table<Text, Form, store.InMemory, FormIndexes> = store.Table(),
 
   // By form id. Notes may name people and their troubles, so only access.notes can look inside.
   pub notes: store.Table<Text, Private<FieldNotes>> = store.Table(),

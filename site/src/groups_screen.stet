@@ -13,7 +13,7 @@ import ./standing
 import ./words { hardest_text }
 
 view GroupsScreen() at "/groups" in Shell {
-  live all = await Server.forms.list()
+  live all = await Server.forms.list(false)
 
   <title>"Groups"</title>
   <hgroup><h1>"Groups"</h1><p>"From every village, with the worst covered first."</p></hgroup>
@@ -21,11 +21,11 @@ view GroupsScreen() at "/groups" in Shell {
 }
 
 view MyFormsScreen() at "/my-forms" in Shell {
-  live all = await Server.forms.list()
+  live mine = await Server.forms.list(true)
 
   <title>"My forms"</title>
   <hgroup><h1>"My forms"</h1><p>"Only you can correct or delete these."</p></hgroup>
-  <GroupTable forms={@all.filter(listed => listed.form.is_mine)} order="-held_on"/>
+  <GroupTable forms={@mine} order="-held_on"/>
 }
 
 data Row {
