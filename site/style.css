@@ -31,6 +31,7 @@
 .brand svg { background: var(--bean); color: var(--background) }
 .account-link { display: flex; align-items: center; gap: .5rem; color: inherit; text-decoration: none }
 .alert { max-width: none }
+.refusal { max-width: 36rem; margin-inline: auto; padding: 4rem 1rem }
 .short-form { max-width: 28rem }
 .back-link { display: flex; align-items: center; gap: .25rem; width: fit-content; font-size: .9rem; text-decoration: none }
 .flow > .back-link + * { margin-top: .25rem }

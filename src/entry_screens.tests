@@ -29,6 +29,7 @@ test "a field worker types some counts, taps in the rest, and saves" {
     tab.click("Take a bean from December")
     for _ in 0..3 { tab.click("Add a bean to February") }
     expect tab.texts(css(".hand")) == ["All twenty beans placed Hardest: Dec–Feb"]
+    expect tab.count(css("[aria-label='Add a bean to February'] .bean")) == 3
     expect tab.is_disabled("Add a bean to June") and tab.is_disabled("Take a bean from June")
 
     tab.click("Save form")

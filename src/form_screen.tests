@@ -6,6 +6,7 @@ import ./account { joined }
 import ./forms { entry, recount }
 import ./main { play }
 import ./people { invited }
+import ./plans { officer, plan_help }
 import ./roles { Role }
 import ./villages { add_village }
 
@@ -43,6 +44,16 @@ test "others can read a form but not edit it, and only officers see its notes" {
     expect tab.is_visible("The well is dry.") == (role is :officer)
     tab.visit("/forms/{id}/edit")
     expect tab.is_visible("Only the person who recorded a form can change it.")
+  })
+}
+
+test "a form shows what its village's plan covers" {
+  play(() => {
+    ann = joined("ann")
+    id = add_herders(ann)
+    plan_help(officer(), ann.send(Server.forms.one(id)).village_id, [:may, :june])
+    expect ann.open_tab("/forms/{id}").texts(css("article .share"))
+      == ["35% 7 of 20 Partly reached"]
   })
 }
 

@@ -38,6 +38,9 @@ test "an officer sees who would gain and lose by the suggestion, and follows it"
       "Women traders 20% to 20% Missed",
     ]
 
+    expect tab.texts(css(".gain strong")) == ["35%"] and tab.texts(css(".loss strong")) == ["60%"]
+    expect tab.name_of(css(".trial .band")) == "Help in May–Jul"
+
     tab.click("Move the start to May")
     expect advice(tab)
       == "Keep the start in May. No other start does better for the worst-covered group."

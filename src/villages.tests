@@ -71,6 +71,9 @@ test "a field worker can't edit or remove a village, and nobody can remove one t
 
     _ = record(ann, id, "Herders", herders)
     expect olga.send(removing) fails e and e.message == "Tudu has forms, so it can't be removed."
+    office = olga.open_tab("/villages/{id}")
+    office.click("Edit village")
+    expect not office.is_visible("Remove")
     plan_help(olga, id, [:june])
     expect olga.send(removing) fails e and e.code == "changed_elsewhere"
   })
