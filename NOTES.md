@@ -33,7 +33,8 @@ Forms:
 - Every form totals exactly twenty beans, over twelve months.
 - No group is counted twice: a village has at most one counted form under each group's name.
 - No form is lost with its village: a village that has forms can't be removed.
-- Nobody overwrites, deletes or decides on something that has changed since they saw it.
+- Nobody overwrites, deletes or decides on a form, a plan or a village that has changed since they
+  saw it.
 
 Findings:
 
@@ -56,5 +57,8 @@ Findings:
 - A meeting can't be dated in the future. The server goes by the earliest time zone on Earth, so
   today is accepted everywhere.
 - A form stays in the village where it was recorded.
+- A month that's left blank on a form has no beans. The number of people present is required.
+- Anyone can change their own name, which is then shown on all their forms and plans.
+- The spreadsheet has the rows that match the table's search and filters, and never any field notes.
 - Saving a plan with no months removes it.
 - The average coverage is rounded to the nearest whole percent, with halves rounded up.
