@@ -1,6 +1,8 @@
 // These call the server directly, as anyone could.
 import tasks
-import server/scenarios { TestClient, anonymous, kill, start, wait }
+import server/scenarios {
+  TestClient, anonymous, count_files_containing, kill, start, stored_rows, wait,
+}
 import ../share/beans { Beans }
 import ../share/coverage { farmers, herders }
 import ./account { joined }
@@ -149,5 +151,25 @@ test "field notes are for their author and the officers" {
     expect ann.send(reading).notes == "The well is dry."
     expect olga.send(reading).notes == "The well is dry."
     expect bo.send(reading).notes is none
+  })
+}
+
+test "a deleted form's notes go at once, and are off the disk within three days" {
+  play(() => {
+    ann = joined("ann")
+    sabon = add_village(ann, "Sabon")
+    _ = ann.send(Server.forms.add(sabon, entry("Farmers", farmers, notes: "The well is dry.")))
+    first = entry("Herders", herders, notes: "Musa is in debt.")
+    id = ann.send(Server.forms.add(sabon, first))
+
+    // The server also keeps its reply to a correction, in case the call is repeated.
+    corrected = entry("Herders", herders, notes: "Musa is ill.")
+    _ = ann.send(Server.forms.update(id, Edit.of(first, corrected)))
+    expect stored_rows("notes").size == 2 and count_files_containing("Musa") > 0
+
+    delete_form(ann, id)
+    expect stored_rows("notes").map(row => row.value.contains("The well is dry.")) == [true]
+    wait(72h)
+    expect count_files_containing("Musa") == 0 and count_files_containing("The well is dry.") > 0
   })
 }

@@ -105,7 +105,7 @@ pub State is saved_state.Stored {
 
   // A release also tests these on the rows that it starts with.
   fn invariants(before: State, after: State, edit checks: saved_state.Checks) {
-    State { villages, forms, .. } = after
+    State { villages, forms, notes, .. } = after
 
     has_village =
       forms.all_new_values(before.forms, form => form.village_id, id => villages.has(id))
@@ -118,6 +118,15 @@ pub State is saved_state.Stored {
 
     kept_no_forms_left = checks.keeps_rule("a village that has forms isn't removed", no_forms_left)
     proved require kept_no_forms_left
+
+    // This can be broken from either side, by saving notes or by deleting a form.
+    notes_have_form = notes.all_changes(
+      before.notes,
+      (id, _, _) => forms.has(id) or not notes.has(id),
+    ) and forms.all_changes(before.forms, (id, _, _) => forms.has(id) or not notes.has(id))
+    kept_notes_have_form =
+      checks.keeps_rule("no notes are kept without their form", notes_have_form)
+    proved require kept_notes_have_form
   }
 }
 

@@ -15,7 +15,8 @@ fn is_allowed(user_id: Str, make_edit: fn(edit State)) -> Bool {
   tx.broken_rule is none
 }
 
-// Ann has recorded two groups in Sabon, and one is set aside. The other village has no forms.
+// Ann has recorded two groups in Sabon, and the one that's set aside has no notes. The other
+// village has no forms.
 fn sample_state() -> State {
   var sample = State {}
   sample.villages.insert("sabon", Village { place: Place { name: "Sabon" } })
@@ -60,14 +61,14 @@ test "only its author can add, change or delete a form" {
   var recounted = form_by("ann")
   recounted.answers.beans = farmers
   expect is_allowed("ann", current => current.forms.put("herders", recounted))
-  expect is_allowed("ann", current => current.forms.remove("herders"))
+  expect is_allowed("ann", current => current.forms.remove("old"))
   expect is_allowed("bo", current => current.forms.put("new", form_by("bo", "Traders")))
   expect not is_allowed("ann", current => current.forms.put("herders", form_by("bo")))
 
   other = each("bo", "olga")
   expect not is_allowed(other, current => current.forms.put("herders", recounted))
   expect not is_allowed(other, current => current.forms.put("herders", form_by(other)))
-  expect not is_allowed(other, current => current.forms.remove("herders"))
+  expect not is_allowed(other, current => current.forms.remove("old"))
   expect not is_allowed(other, current => current.forms.put("new", form_by("ann", "Traders")))
 }
 
@@ -95,4 +96,13 @@ test "a form always has its village" {
   lost = Form { ..form_by("ann"), village_id: "nowhere" }
   expect not is_allowed("ann", current => current.forms.put("new", lost))
   expect not is_allowed("olga", current => current.villages.remove("sabon"))
+}
+
+test "notes aren't kept without their form" {
+  expect not is_allowed("ann", current => current.forms.remove("herders"))
+  expect not is_allowed("ann", current => current.notes.put("nothing", notes_by("ann")))
+  expect is_allowed("ann", current => {
+    current.forms.remove("herders")
+    current.notes.remove("herders")
+  })
 }
