@@ -131,6 +131,23 @@ test "a meeting can be dated today anywhere on Earth, but no later" {
   })
 }
 
+test "a correction can date a meeting today anywhere on Earth, but no later" {
+  play(() => {
+    ann = joined("ann")
+    id = record(ann, add_village(ann, "Sabon"), "Herders", herders)
+    (was, redated) = (seen_entry(ann, id), entry("Herders", herders, day: "2027-03-02"))
+    too_late = each(redated, entry("Herders", herders, day: "9999-12-31"))
+    expect ann.send(Server.forms.update(id, Edit.of(was, too_late))) fails e
+      and e.message == "A meeting can't be dated in the future."
+      and e.field == "answers.held_on"
+    expect seen_entry(ann, id) == was
+
+    wait(1h)
+    _ = ann.send(Server.forms.update(id, Edit.of(was, redated)))
+    expect seen_entry(ann, id) == redated
+  })
+}
+
 test "a form is saved once, even if it's sent again after the server is killed" {
   play(() => {
     ann = joined("ann")

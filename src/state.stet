@@ -1,5 +1,6 @@
 // What the server saves, and the rules that every change has to follow. Rows are held in memory,
 // and each change is synced to a log on disk before the reply is sent.
+import time
 import server/members
 import server/private_rows { Private }
 import server/saved_state
@@ -82,6 +83,23 @@ pub State is saved_state.Stored {
 
     kept_forms = tx.keeps_rule("only its author can add, change or delete a form", only_own_forms)
     proved require kept_forms
+
+    stay_in_village = forms.all_changes(before.forms, (_, old_form, new_form) => {
+      old_form is none or new_form is none or old_form?.village_id == new_form?.village_id
+    })
+
+    kept_in_village = tx.keeps_rule("a form stays in its village", stay_in_village)
+    proved require kept_in_village
+
+    // No time zone is more than 14 hours ahead of UTC. This doesn't share the mutations' test, so
+    // that a slip in one can't change both.
+    have_been_held = forms.all_new_values(
+      before.forms,
+      form => form.answers.held_on,
+      day => day <= time.date(tx.now + 14h),
+    )
+    kept_dates = tx.keeps_rule("a meeting isn't dated in the future", have_been_held)
+    proved require kept_dates
 
     reviews_stay = forms.all_changes(before.forms, (_, old_form, new_form) => {
       new_form is none or new_form?.set_aside == old_form?.set_aside

@@ -6,10 +6,10 @@ import ../share/plan { plan_for }
 import ./rows { Answers, Place, Schedule, SetAside }
 
 // Olga is an officer, and everyone else is a field worker.
-fn is_allowed(user_id: Str, make_edit: fn(edit State)) -> Bool {
+fn is_allowed(user_id: Str, make_edit: fn(edit State), now: Moment = Moment.epoch()) -> Bool {
   role = if user_id == "olga" { Role.officer } else { Role.field_worker }
   before = sample_state()
-  var after = copy before, tx = saved_state.fake_tx(user_id, Moment.epoch(), role.rank())
+  var after = copy before, tx = saved_state.fake_tx(user_id, now, role.rank())
   make_edit(edit after)
   saved_state.run_rules(before, after, edit tx)
   tx.broken_rule is none
@@ -70,6 +70,25 @@ test "only its author can add, change or delete a form" {
   expect not is_allowed(other, current => current.forms.put("herders", form_by(other)))
   expect not is_allowed(other, current => current.forms.remove("old"))
   expect not is_allowed(other, current => current.forms.put("new", form_by("ann", "Traders")))
+}
+
+test "a form stays in its village" {
+  moved = Form { ..form_by("ann"), village_id: "empty" }
+  expect is_allowed("ann", current => current.forms.put("new", moved))
+  expect not is_allowed("ann", current => current.forms.put("herders", moved))
+}
+
+test "neither a new form nor a correction is dated in the future" {
+  (id, group) = each(("herders", "Herders"), ("new", "Traders"))
+  var dated = form_by("ann", group)
+  dated.answers.held_on = time.date(Moment.epoch() + 24h)
+  midnight_in_kiribati = Moment.epoch() + 10h
+  expect is_allowed("ann", current => current.forms.put(id, dated), now: midnight_in_kiribati)
+  expect not is_allowed(
+    "ann",
+    current => current.forms.put(id, dated),
+    now: midnight_in_kiribati - 1s,
+  )
 }
 
 test "only an officer can set a form aside, or count it again" {
