@@ -94,7 +94,16 @@ fn own_entry(db: State, user_id: Str, rank: Int, id: Str) -> Entry {
   Entry { answers: saved.answers, notes: access.notes(db, user_id, rank, id) else "" }
 }
 
+// What its author should see of a form, for the claims below.
+spec fn entry_of(db: State, user_id: Str, rank: Int, id: Str, saved: Form) -> Entry {
+  Entry { answers: saved.answers, notes: access.notes(db, user_id, rank, id) else "" }
+}
+
 export mutation add(edit db: State, edit tx: Tx, village_id: Text, entry: Entry) -> Text {
+  claim if succeeds {
+    db.forms.row(result) == Form { village_id, author_id: tx.user_id, answers: entry.answers }
+  }
+
   _ = access.village(db, village_id)
   (id, form) = (tx.new_id(), Form { village_id, author_id: tx.user_id, answers: entry.answers })
   check_can_save(db, tx.now, id, form)
@@ -104,6 +113,15 @@ export mutation add(edit db: State, edit tx: Tx, village_id: Text, entry: Entry)
 }
 
 export mutation update(edit db: State, edit tx: Tx, id: Text, change: Edit<Entry>) -> Entry {
+  // A correction is only accepted if it began from the saved form. It changes just the answers, so
+  // a form that's set aside stays so, even if its author is an officer.
+  claim if succeeds {
+    (old db).forms.row(id) is some(was)
+      and change.over(entry_of(old db, tx.user_id, tx.role, id, was)) returns typed
+      and db.forms.row(id) == Form { ..was, answers: typed.answers }
+      and result == typed
+  }
+
   saved = access.own_form(db, tx.user_id, id)
   entry = change.over(own_entry(db, tx.user_id, tx.role, id))
   form = Form { ..saved, answers: entry.answers }
@@ -114,6 +132,13 @@ export mutation update(edit db: State, edit tx: Tx, id: Text, change: Edit<Entry
 }
 
 export mutation delete(edit db: State, edit tx: Tx, id: Text, seen: Seen<Entry>) {
+  // A form is only deleted if it's as its author saw it.
+  claim if succeeds {
+    (old db).forms.row(id) is some(was)
+      and seen.value == entry_of(old db, tx.user_id, tx.role, id, was)
+      and not db.forms.has(id)
+  }
+
   seen.check_unchanged(own_entry(db, tx.user_id, tx.role, id))
   db.forms.remove(id)
   db.notes.remove(id)

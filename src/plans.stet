@@ -20,6 +20,16 @@ export mutation set_months(
   village_id: Text,
   change: Edit<List<Month>>,
 ) -> List<Month> {
+  // The months are only accepted if they began from the saved ones, and then help is planned in
+  // just those that were ticked.
+  claim if succeeds {
+    (old db).villages.row(village_id) is some(was)
+      and change.over(was.planned_months()) returns ticked
+      and db.villages.row(village_id) is some(now)
+      and now.place == was.place
+      and every month: Month { now.planned_months().has(month) == ticked.has(month) }
+  }
+
   var village = access.village_to_change(db, tx.role, village_id)
   saved_months = village.planned_months()
   chosen = change.over(saved_months)
@@ -40,6 +50,13 @@ pub data Evidence { village_id: Text, plan: Plan, groups: List<Group> }
 // If the plan or any group's beans have changed since the officer looked, they're asked to look
 // again.
 export mutation move(edit db: State, edit tx: Tx, seen: Seen<Evidence>, start: Month) {
+  // A plan is only moved on the evidence as it stands, and only its start changes.
+  claim if succeeds {
+    (old db).villages.row(seen.value.village_id)?.schedule?.plan == seen.value.plan
+      and seen.value.groups == forms.groups_in(old db, seen.value.village_id)
+      and db.villages.row(seen.value.village_id)?.schedule?.plan == Plan { ..seen.value.plan, start }
+  }
+
   village_id = seen.value.village_id
   var village = access.village_to_change(db, tx.role, village_id)
   plan =

@@ -74,3 +74,20 @@ test "a form that was corrected meanwhile isn't set aside unread" {
       and e.code == "changed_elsewhere"
   })
 }
+
+test "a form isn't counted again, or given another reason, from a screen that's behind" {
+  play(() => {
+    (ann, olga, omar) = (joined("ann"), officer(), officer("omar"))
+    id = record(ann, add_village(ann, "Tudu"), "Herders", herders)
+    while_counted = seen_form(omar, id)
+    olga.send(Server.review.set_aside(seen_form(olga, id), "Too few came"))
+    expect omar.send(Server.review.set_aside(while_counted, "Old")) fails e
+      and e.code == "changed_elsewhere"
+
+    before_correction = seen_form(omar, id)
+    recount(ann, id, farmers)
+    expect omar.send(Server.review.count_again(before_correction)) fails e
+      and e.code == "changed_elsewhere"
+    expect seen_form(ann, id).value.set_aside?.reason == "Too few came"
+  })
+}

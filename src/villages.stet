@@ -64,6 +64,15 @@ export mutation add(_: User, edit db: State, edit tx: Tx, place: Place) -> Text 
 }
 
 export mutation update(edit db: State, edit tx: Tx, id: Text, change: Edit<Place>) -> Place {
+  // An edit is never dropped without a word. It's only accepted if it began from the saved place,
+  // and then just what was typed is saved.
+  claim if succeeds {
+    (old db).villages.row(id) is some(was)
+      and change.over(was.place) returns typed
+      and db.villages.row(id) == Village { ..was, place: typed }
+      and result == typed
+  }
+
   saved = access.village_to_change(db, tx.role, id)
   place = change.over(saved.place)
   check_is_free(db, id, place)
@@ -75,6 +84,14 @@ export mutation update(edit db: State, edit tx: Tx, id: Text, change: Edit<Place
 pub data Listing { id: Text, place: Place, plan: Plan? }
 
 export mutation remove(edit db: State, edit tx: Tx, seen: Seen<Listing>) {
+  // A village is only removed if its place and its plan are as the officer saw them.
+  claim if succeeds {
+    (old db).villages.row(seen.value.id) is some(was)
+      and seen.value.place == was.place
+      and seen.value.plan == was.schedule?.plan
+      and not db.villages.has(seen.value.id)
+  }
+
   id = seen.value.id
   saved = access.village_to_change(db, tx.role, id)
   seen.check_unchanged(Listing { id, place: saved.place, plan: saved.schedule?.plan })

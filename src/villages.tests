@@ -78,3 +78,40 @@ test "a field worker can't edit or remove a village, and nobody can remove one t
     expect olga.send(removing) fails e and e.code == "changed_elsewhere"
   })
 }
+
+test "a village that has changed isn't overwritten or removed from a screen that's behind" {
+  play(() => {
+    (olga, omar, as_it_was) = (officer(), officer("omar"), Place { name: "Tuud" })
+    id = add_village(olga, "Tuud")
+    changed = each(Place { name: "Tudu" }, Place { name: "Tuud", district: "Dakoro" })
+    expect olga.send(Server.villages.update(id, Edit.of(as_it_was, changed))) == changed
+
+    late_edit = Edit.of(as_it_was, Place { name: "Toudou" })
+    expect omar.send(Server.villages.update(id, late_edit)) fails e
+      and e.code == "changed_elsewhere"
+    removing = Server.villages.remove(Seen.of(Listing { id, place: as_it_was, plan: none }))
+    expect omar.send(removing) fails e and e.code == "changed_elsewhere"
+    expect omar.send(Server.villages.one(id)).place == changed
+  })
+}
+
+test "an officer is told that a village was edited meanwhile, and can then keep their own edit"
+    with test_tabs {
+  play(() => {
+    (olga, omar) = (officer(), officer("omar"))
+    id = add_village(olga, "Tuud")
+    tab = omar.open_tab("/villages/{id}")
+    tab.click("Edit village")
+    tab.type("Village name", "Toudou")
+    _ = olga.send(
+      Server.villages.update(id, Edit.of(Place { name: "Tuud" }, Place { name: "Tudu" }))
+    )
+    tab.click("Save")
+    expect tab.has_text(css("dialog"), "while you were editing")
+    expect olga.send(Server.villages.one(id)).place.name == "Tudu"
+
+    tab.click("Keep mine")
+    tab.click("Save")
+    expect olga.send(Server.villages.one(id)).place.name == "Toudou"
+  })
+}
