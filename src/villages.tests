@@ -1,10 +1,11 @@
 import test_tabs { css }
-import server/scenarios { TestClient, anonymous }
+import server/scenarios { TestClient, anonymous, becomes_true }
 import ../share/coverage { herders }
 import ./account { joined }
-import ./forms { record }
+import ./forms { delete_form, record, seen_form }
 import ./main { play }
 import ./plans { officer, plan_help }
+import ./review
 
 with scenarios
 
@@ -76,6 +77,25 @@ test "a field worker can't edit or remove a village, and nobody can remove one t
     expect not office.is_visible("Remove")
     plan_help(olga, id, [:june])
     expect olga.send(removing) fails e and e.code == "changed_elsewhere"
+  })
+}
+
+test "a village whose only form is set aside can't be removed until that's deleted" with test_tabs {
+  play(() => {
+    (ann, olga) = (joined("ann"), officer())
+    id = add_village(ann, "Tudu")
+    form_id = record(ann, id, "Herders", herders)
+    olga.send(Server.review.set_aside(seen_form(olga, form_id), "Last year's"))
+    removing =
+      Server.villages.remove(Seen.of(Listing { id, place: Place { name: "Tudu" }, plan: none }))
+    expect olga.send(removing) fails e and e.message == "Tudu has forms, so it can't be removed."
+    office = olga.open_tab("/villages/{id}")
+    office.click("Edit village")
+    expect office.is_visible("Save") and not office.is_visible("Remove")
+
+    delete_form(ann, form_id)
+    expect becomes_true(15s, () => office.is_visible("Remove"))
+    olga.send(removing)
   })
 }
 
