@@ -8,9 +8,12 @@ import ./plan { Plan }
 pub fn covered(beans: Beans, plan: Plan) -> Count {
   claim result
     == range_list(0, 12).sum(at => if plan.covers(Month.all[at]) { beans[at] } else { 0 })
+  claim never panics
 
   var total = 0
   for at, count in beans {
+    invariant 0 <= total <= beans[..at].sum()
+
     if plan.covers(Month.all[at]) { total += count }
   }
 
@@ -58,6 +61,14 @@ pub fn worst(groups: [Beans], plan: Plan) -> Count? {
 
 // The mean of the groups' shares, to the nearest percent.
 pub fn average_percent(groups: [Beans], plan: Plan) -> Int? {
+  claim (result is none) == groups.is_empty()
+
+  // Each group's share is added once. The mean is within half a percent, and a half is rounded up.
+  spec shares = groups.sum(group => 5 * covered(group, plan))
+  claim if result is some(mean) {
+    (2 * mean - 1) * groups.size <= 2 * shares < (2 * mean + 1) * groups.size
+  }
+
   if groups.is_empty() { return none }
   total = groups.sum(group => beans.percent(covered(group, plan)))
   (2 * total + groups.size) / (2 * groups.size)

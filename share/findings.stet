@@ -20,6 +20,40 @@ pub data Findings {
 
 // Returns none if no group has been heard.
 pub fn Findings.of(groups: [Group], plan: Plan) -> Findings? {
+  claim (result is none) == groups.is_empty()
+
+  // Each list names every group that it's about, once, and no other.
+  claim if result is some(found) {
+    found.missed == groups
+        .filter(group => coverage.reach(group.beans, plan) is :missed)
+        .map(group => group.name)
+      and found.partly_reached
+        == groups
+          .filter(group => coverage.reach(group.beans, plan) is :partly)
+          .map(group => group.name)
+      and found.worst_covered
+        == groups
+          .filter(group => percent(covered(group.beans, plan)) == found.worst_percent)
+          .map(group => group.name)
+  }
+
+  // Nobody is worse off than the officer is told, and some group is just that badly off.
+  claim if result is some(found) {
+    not found.worst_covered.is_empty()
+      and every group in groups { found.worst_percent <= percent(covered(group.beans, plan)) }
+  }
+
+  // An officer is only told that the plan reaches every group if it does.
+  claim if result is some(found) and found.missed.is_empty() and found.partly_reached.is_empty() {
+    every group in groups { coverage.reach(group.beans, plan) is :reached }
+  }
+
+  claim if result is some(found) {
+    spec heard = groups.map(group => group.beans)
+    found.average_percent == coverage.average_percent(heard, plan)
+      and found.suggested_start == suggestion.suggested_start(heard, plan)
+  }
+
   all_beans = groups.map(group => group.beans)
   worst = try coverage.worst(all_beans, plan)
   Findings {

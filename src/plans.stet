@@ -54,7 +54,8 @@ export mutation move(edit db: State, edit tx: Tx, seen: Seen<Evidence>, start: M
   claim if succeeds {
     (old db).villages.row(seen.value.village_id)?.schedule?.plan == seen.value.plan
       and seen.value.groups == forms.groups_in(old db, seen.value.village_id)
-      and db.villages.row(seen.value.village_id)?.schedule?.plan == Plan { ..seen.value.plan, start }
+      and db.villages.row(seen.value.village_id)?.schedule?.plan
+        == Plan { ..seen.value.plan, start }
   }
 
   village_id = seen.value.village_id
