@@ -29,7 +29,19 @@ pub fn form(db: State, id: Str) -> Form {
 }
 
 pub fn forms_in(db: State, village_id: Str) -> List<(Text, Form)> {
-  db.forms.all_with_key(it => it.village, village_id).to_list()
+  claim result == db.forms.entries().filter(((_, saved)) => saved.village_id == village_id)
+
+  found = db.forms.all_with_key(it => it.village, village_id).to_list()
+  spec wanted = db.forms.entries().filter(((_, saved)) => saved.village_id == village_id)
+  prove every row in found { row.1.village_id == village_id }
+  prove every row in found { db.forms.entries().has(row) }
+  prove every row in found { wanted.has(row) }
+  prove every row in wanted { found.map(it => it.0).has(row.0) }
+  prove every row in wanted { found.has(row) }
+  prove wanted.strictly_sorted((a, b) => a.0 < b.0)
+  prove found.strictly_sorted((a, b) => a.0 < b.0)
+  proof same_members_sorted(found, wanted, (a, b) => a.0 < b.0)
+  found
 }
 
 pub fn is_author(user_id: Str, saved: Form) -> Bool { saved.author_id == user_id }

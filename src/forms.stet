@@ -46,15 +46,22 @@ pub fn shown(db: State, user_id: Str, id: Str, saved: Form) -> ShownForm {
   }
 }
 
-// The groups that count in a village's findings.
+// The forms that count in a village's findings, both in the list of villages and on its own screen.
+pub fn counted_in(db: State, village_id: Str) -> List<(Text, Form)> {
+  access.forms_in(db, village_id).filter(((_, form)) => form.set_aside is none)
+}
+
 pub fn groups_in(db: State, village_id: Str) -> List<Group> {
-  access.forms_in(db, village_id).filter_map(((_, form)) => {
-    if form.set_aside is none {
-      Group { name: form.answers.group, beans: form.answers.beans }
-    } else {
-      none
-    }
-  })
+  // Of all the saved forms, each of this village's gives one group, however many people came,
+  // unless it's set aside.
+  claim result
+    == db.forms.entries()
+      .filter(((_, form)) => form.village_id == village_id)
+      .filter(((_, form)) => form.set_aside is none)
+      .map(((_, form)) => Group { name: form.answers.group, beans: form.answers.beans })
+
+  counted_in(db, village_id)
+    .map(((_, form)) => Group { name: form.answers.group, beans: form.answers.beans })
 }
 
 pub data ListedForm { form: ShownForm, place: Place, plan: Plan? }

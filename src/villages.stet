@@ -1,7 +1,7 @@
 // The villages that the agency works in.
 import calls { Edit, Seen }
 import server/backend { Tx, User }
-import ../share/findings { Findings }
+import ../share/findings { Findings, Group }
 import ../share/plan { Plan }
 import ./access
 import ./account
@@ -19,6 +19,19 @@ pub data VillageSummary {
 }
 
 export query list(_: User, db: State) -> List<VillageSummary> {
+  // Every village is listed once, with the findings of its own groups and its own plan.
+  claim succeeds and result.map(listed => listed.id) == db.villages.entries().map(((id, _)) => id)
+  claim succeeds and every listed in result {
+    listed.plan == db.villages.row(listed.id)?.schedule?.plan
+      and listed.group_count == forms.groups_in(db, listed.id).size
+      and listed.findings
+        == if listed.plan is some(plan) {
+          Findings.of(forms.groups_in(db, listed.id), plan)
+        } else {
+          none
+        }
+  }
+
   access.villages(db).map(((id, village)) => summary(db, id, village))
 }
 
@@ -30,18 +43,41 @@ fn summary(db: State, id: Str, village: Village) -> VillageSummary {
 
 pub data ShownSchedule { plan: Plan, officer: Text, set_at: Moment }
 
-// `forms` has only those that count.
+// `forms` has only those that count, and `groups` is what the findings may know of them.
 pub data VillageDetails {
   id: Text,
   place: Place,
   schedule: ShownSchedule?,
   forms: List<ShownForm>,
+  groups: List<Group>,
   set_aside: List<ShownForm>,
 }
 
 export query one(user: User, db: State, id: Text) -> VillageDetails {
+  // A village's screen is given the same groups and plan as its line in the list.
+  claim succeeds == db.villages.has(id)
+  claim if succeeds {
+    result.groups == forms.groups_in(db, id)
+      and result.schedule?.plan == db.villages.row(id)?.schedule?.plan
+  }
+
+  // The forms that it draws as counted are those groups' forms, and the rest stay on view.
+  claim if succeeds {
+    result.forms.map(form => Group { name: form.answers.group, beans: form.answers.beans })
+      == result.groups
+  }
+
+  claim if succeeds {
+    result.set_aside.map(form => form.id)
+      == db.forms.entries()
+        .filter(((_, form)) => form.village_id == id)
+        .filter(((_, form)) => form.set_aside is not none)
+        .map(((form_id, _)) => form_id)
+  }
+
   village = access.village(db, id)
-  all = access.forms_in(db, id).map(((form_id, form)) => forms.shown(db, user.id, form_id, form))
+  counted = forms.counted_in(db, id)
+  set_aside = access.forms_in(db, id).filter(((_, form)) => form.set_aside is not none)
   VillageDetails {
     id,
     place: village.place,
@@ -50,8 +86,9 @@ export query one(user: User, db: State, id: Text) -> VillageDetails {
       officer: account.name_of(db, schedule.officer_id),
       set_at: schedule.set_at,
     }),
-    forms: all.filter(form => form.set_aside is none),
-    set_aside: all.filter(form => form.set_aside is not none),
+    forms: counted.map(((form_id, form)) => forms.shown(db, user.id, form_id, form)),
+    groups: forms.groups_in(db, id),
+    set_aside: set_aside.map(((form_id, form)) => forms.shown(db, user.id, form_id, form)),
   }
 }
 

@@ -1,7 +1,7 @@
 // One village: what its groups have said, and how well its plan serves them.
 import icons { Icon }
 import ../../share/coverage
-import ../../share/findings { Findings, Group }
+import ../../share/findings { Findings }
 import ../../src/account
 import ../../src/plans { Evidence }
 import ../../src/villages { Listing, ShownSchedule, VillageDetails }
@@ -59,15 +59,15 @@ view VillageScreen(id: Text) at "/villages/{id}" in Shell {
 
 view Planned(village: VillageDetails, schedule: ShownSchedule, may_move: Bool) {
   live plan = schedule.plan
-  live groups =
-    village.forms.map(form => Group { name: form.answers.group, beans: form.answers.beans })
   live worst_first = village.forms.sorted_by(form => coverage.covered(form.answers.beans, @plan))
 
-  if Findings.of(@groups, @plan) is some(found) { <Verdict findings={found} schedule={schedule}/> }
+  if Findings.of(village.groups, @plan) is some(found) {
+    <Verdict findings={found} schedule={schedule}/>
+  }
   <Calendar forms={@worst_first} plan={@plan}/>
-  if not @groups.is_empty() {
+  if not village.groups.is_empty() {
     <StartMonth
-      evidence={Evidence { village_id: village.id, plan: @plan, groups: @groups }}
+      evidence={Evidence { village_id: village.id, plan: @plan, groups: village.groups }}
       may_move={may_move}
     />
   }
