@@ -36,6 +36,23 @@ test "a form that's set aside leaves the findings, in plain sight, until it coun
   })
 }
 
+test "a form that's set aside shows its beans on its own screen, but no coverage" with test_tabs {
+  play(() => {
+    (ann, olga) = (joined("ann"), officer())
+    tudu = add_village(ann, "Tudu")
+    id = record(ann, tudu, "Herders", herders)
+    plan_help(olga, tudu, [:may, :june])
+    tab = olga.open_tab("/forms/{id}")
+    tab.click("Set aside")
+    tab.type("Reason", "Only men spoke")
+    tab.click("Set form aside")
+    expect tab.count(css(".bean")) == 20 and tab.count(css(".share")) == 0
+
+    tab.click("Count it again")
+    expect tab.texts(css("article .share")) == ["35% 7 of 20 Partly reached"]
+  })
+}
+
 test "a field worker can't decide whether a form counts, even their own" with test_tabs {
   play(() => {
     (ann, olga) = (joined("ann"), officer())

@@ -16,6 +16,9 @@ view FormScreen(id: Text) at "/forms/{id}" in Shell {
   live me = await Server.account.me()
   live answers = @details.form.answers
 
+  // A form that's set aside is left out of every finding, so it isn't held against the plan.
+  live plan = if @details.form.set_aside is none { @details.plan } else { none }
+
   <title>"{@answers.group}, {@details.village}"</title>
   <BackLink href="/villages/{@details.village_id}">{@details.village}</BackLink>
   <header>
@@ -31,7 +34,7 @@ view FormScreen(id: Text) at "/forms/{id}" in Shell {
   if @details.form.set_aside is not none {
     <p class="alert warning">"This form isn't counted. {explanation(@details.form)}"</p>
   }
-  <Calendar forms={[@details.form]} plan={@details.plan}/>
+  <Calendar forms={[@details.form]} plan={@plan}/>
   <section>
     <h2>"Field notes"</h2>
     match @details.notes {
