@@ -8,7 +8,8 @@
 2. **Is there one plan, or one for each village?** The app has one for each village, since seasons
    differ from place to place. A suggestion weighs only that village's groups.
 3. **What is the start month of a plan that has gaps?** The app takes the month after the longest
-   break in help. A suggestion moves the whole plan, and keeps its length and its gaps.
+   break in help, and if breaks tie, the first such month in the calendar. A suggestion moves the
+   whole plan, and keeps its length and its gaps.
 4. **Which start wins when several serve the worst-covered group equally?** The next-worst group
    decides, and so on. If they still tie, the app suggests the smallest move, earlier before later,
    and names the others.

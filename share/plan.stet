@@ -30,11 +30,37 @@ pub fn Plan.for_months(chosen: [Month]) -> Plan? {
     every month: Month { plan.covers(month) == chosen.has(month) }
   }
 
+  // No month of help follows a longer break than the start does.
+  claim if result is some(plan) {
+    every month in chosen {
+      every length in 1..12 {
+        if follows_break(chosen, month, length) { follows_break(chosen, plan.start, length) }
+      }
+    }
+  }
+
+  // If breaks tie, it's the first such month in the calendar.
+  claim if result is some(plan) {
+    every month in chosen {
+      Int(month) >= Int(plan.start) or any length in 1..12 {
+        follows_break(chosen, plan.start, length) and not follows_break(chosen, month, length)
+      }
+    }
+  }
+
   start = try chosen.min_by(month => (-months_since_help(chosen, month), Int(month)))
   Plan { start, pattern: Pattern(List.filled_by(12, offset => chosen.has(start.plus(offset)))) }
 }
 
+// Whether there's no help in any of the `length` months before this one.
+spec fn follows_break(chosen: [Month], month: Month, length: Int) -> Bool {
+  every helped in chosen { not (1 <= (Int(month) - Int(helped) + 12) % 12 <= length) }
+}
+
 fn months_since_help(chosen: [Month], month: Month) -> Int {
+  claim 1 <= result <= 12
+  claim every length in 1..12 { follows_break(chosen, month, length) == (length < result) }
+
   chosen.filter(other => other != month).map(other => Int(other.until(month))).min() else 12
 }
 

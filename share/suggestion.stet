@@ -27,9 +27,20 @@ pub fn suggested_start(groups: [Beans], plan: Plan) -> Month? {
     result == plan.start
   }
 
+  // Of the best starts it's the smallest move, and of two that are as near, the earlier.
+  claim if result is some(start) {
+    best_starts(groups, plan).has(start) and every other in best_starts(groups, plan) {
+      (shift(plan.start, start).abs(), shift(plan.start, start))
+        <= (shift(plan.start, other).abs(), shift(plan.start, other))
+    }
+  }
+
   if groups.is_empty() { return none }
   best_starts(groups, plan).min_by(start => cost_of_moving(plan.start, start))
 }
+
+// How many months later a move makes help, by the shorter way round. An earlier one is negative.
+spec fn shift(from: Month, to: Month) -> Int { (Int(to) - Int(from) + 18) % 12 - 6 }
 
 // Returns all the starts that tie for best, in the order of the calendar.
 pub fn best_starts(groups: [Beans], plan: Plan) -> List<Month> {
@@ -40,8 +51,53 @@ pub fn best_starts(groups: [Beans], plan: Plan) -> List<Month> {
     }
   }
 
+  // If starts tie for the worst-covered group then the next worst decides, and so on. Every start
+  // that still ties is returned.
+  claim every start: Month {
+    result.has(start) == every other: Month {
+      worst_first(groups, plan, other) <= worst_first(groups, plan, start)
+    }
+  }
+
   fairest = all_max_by(Month.all, start => least(groups, plan.starting_in(start)))
-  all_max_by(fairest, start => standing(groups, plan.starting_in(start)))
+  best = all_max_by(fairest, start => standing(groups, plan.starting_in(start)))
+  spec winner = best[0]
+  prove best.has(winner)
+  prove every start: Month {
+    worst_first(groups, plan, start) == standing(groups, plan.starting_in(start))
+  }
+
+  // A start that's dropped in the first round would have lost the second too.
+  prove every start: Month {
+    fairest.has(start) or worst_first(groups, plan, start) < worst_first(groups, plan, winner)
+  } by {
+    worst_group_decides(groups, plan, start, winner)
+  }
+
+  prove every start: Month {
+    worst_first(groups, plan, start) <= worst_first(groups, plan, winner)
+  }
+
+  prove every start: Month {
+    best.has(start) == (worst_first(groups, plan, winner) <= worst_first(groups, plan, start))
+  }
+
+  best
+}
+
+proof fn worst_group_decides(groups: [Beans], plan: Plan, loser: Month, winner: Month) {
+  claim if least(groups, plan.starting_in(loser)) < least(groups, plan.starting_in(winner)) {
+    worst_first(groups, plan, loser) < worst_first(groups, plan, winner)
+  }
+
+  if groups.is_empty() { return }
+  prove worst_first(groups, plan, loser)[0] == least(groups, plan.starting_in(loser))
+  prove worst_first(groups, plan, winner)[0] == least(groups, plan.starting_in(winner))
+}
+
+// What each group would have covered from this start. Lists are compared from their first item on.
+spec fn worst_first(groups: [Beans], plan: Plan, start: Month) -> List<Count> {
+  groups.map(beans => covered(beans, Plan { ..plan, start })).sorted()
 }
 
 fn least(groups: [Beans], plan: Plan) -> Count {
@@ -61,6 +117,12 @@ fn all_max_by<K: Ordered + Equal + Copy + Owned>(
   starts: [Month],
   score: pure fn(Month) -> K,
 ) -> List<Month> {
+  claim result.is_empty() == starts.is_empty()
+  claim every start: Month {
+    result.has(start)
+      == (starts.has(start) and every other in starts { score(other) <= score(start) })
+  }
+
   best = starts.max_by(score) else return []
   top = score(best)
   starts.filter(start => score(start) == top)

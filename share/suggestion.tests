@@ -21,6 +21,18 @@ test "if some group gets nothing from any start, the next worst decides" {
   expect best_starts([only_february, farmers, herders], plan_for([:october])) == [:may]
 }
 
+test "a tie goes on to the third-worst group, and not to the total" {
+  // From March, these have 0, 2, 5 and 5 beans covered, and from September 0, 2, 4 and 15.
+  groups: List<Beans> = [
+    [20, 0, 0, 0, 0, 0, 0, 0, 0, 0, 0, 0],
+    [0, 16, 2, 0, 0, 0, 0, 0, 2, 0, 0, 0],
+    [0, 0, 5, 11, 0, 0, 0, 0, 4, 0, 0, 0],
+    [0, 0, 5, 0, 0, 0, 0, 0, 15, 0, 0, 0],
+  ]
+
+  expect best_starts(groups, plan_for([:september])) == [:march]
+}
+
 test "of equally good starts, the nearest is suggested, and then the earlier" {
   two_seasons: Beans = [0, 0, 10, 0, 0, 0, 0, 0, 10, 0, 0, 0]
   expect best_starts([two_seasons], plan_for([:july])) == [:march, :september]

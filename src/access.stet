@@ -33,13 +33,6 @@ pub fn forms_in(db: State, village_id: Str) -> List<(Text, Form)> {
 
   found = db.forms.all_with_key(it => it.village, village_id).to_list()
   spec wanted = db.forms.entries().filter(((_, saved)) => saved.village_id == village_id)
-  prove every row in found { row.1.village_id == village_id }
-  prove every row in found { db.forms.entries().has(row) }
-  prove every row in found { wanted.has(row) }
-  prove every row in wanted { found.map(it => it.0).has(row.0) }
-  prove every row in wanted { found.has(row) }
-  prove wanted.strictly_sorted((a, b) => a.0 < b.0)
-  prove found.strictly_sorted((a, b) => a.0 < b.0)
   proof same_members_sorted(found, wanted, (a, b) => a.0 < b.0)
   found
 }
