@@ -53,8 +53,10 @@ Findings:
   reached only if all are.
 - A form that's set aside stays on view with the officer's reason, and is left out of every finding.
   Its author can still correct or delete it. Correcting it doesn't make it count again.
-- Names that differ only in capitals or spacing are the same name. Two villages may share a name if
-  their districts differ.
+- Names that differ only in capitals or spacing are the same name, in any alphabet and with any kind
+  of space. Accents count, and so does a break between words: "Sabongari" isn't "Sabon Gari". The
+  Turkish ı and İ aren't paired with I and i. Two villages may share a name if their districts
+  differ.
 - A meeting can't be dated in the future. The server goes by the earliest time zone on Earth, so
   today is accepted everywhere.
 - A form stays in the village where it was recorded.

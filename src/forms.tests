@@ -108,6 +108,16 @@ test "a group has one form in a village, however its name is typed" {
   })
 }
 
+test "a group's name is the same with accented capitals or a no-break space" {
+  play(() => {
+    ann = joined("ann")
+    sabon = add_village(ann, "Sabon")
+    _ = record(ann, sabon, "Jeunes éleveurs", herders)
+    retyped = each("JEUNES ÉLEVEURS", "Jeunes\u{a0}éleveurs", "Jeunes\te\u{301}leveurs")
+    expect record(ann, sabon, retyped, farmers) fails e and e.message.contains("only once")
+  })
+}
+
 test "of three people who record a group at once, exactly one succeeds" {
   play(() => {
     workers = ["ann", "bo", "cy"].map(name => joined(name))

@@ -40,9 +40,7 @@ pub data Form { village_id: Text, author_id: Text, answers: Answers, set_aside: 
 pub type FieldNotes = Text where it.char_count() <= 4_000, "Keep the notes to 4,000 characters."
 
 // Two names are the same if they differ only in capitals or spacing.
-pub fn name_key(name: Str) -> Text {
-  unicode.name_key(name).split(' ').list().filter(word => not word.is_empty()).join(" ")
-}
+pub fn name_key(name: Str) -> Text { unicode.words(unicode.name_key(name)).join(" ") }
 
 pub fn Place.key(self) -> (Text, Text) { (name_key(@name), name_key(@district)) }
 

@@ -125,3 +125,11 @@ test "notes aren't kept without their form" {
     current.notes.remove("herders")
   })
 }
+
+test "the store itself refuses a second counted form for a group, and a second village in a place" {
+  saved = sample_state()
+  expect saved.forms.has_conflict("new", form_by("bo", "HERDERS"))
+  expect not saved.forms.has_conflict("new", form_by("bo", "Elders"))
+  expect not saved.forms.has_conflict("new", Form { ..form_by("bo"), village_id: "empty" })
+  expect saved.villages.has_conflict("new", Village { place: Place { name: "SABON" } })
+}
