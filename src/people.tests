@@ -1,5 +1,6 @@
+import tasks
 import test_tabs { css }
-import server/scenarios { TestClient, anonymous, checkpoint }
+import server/scenarios { TestClient, anonymous, checkpoint, stored_rows }
 import ./account { mailed_code, signed_in }
 import ./main { play }
 import ./people
@@ -12,6 +13,17 @@ pub fn invited(name: Str, role: Role = :field_worker) -> (TestClient, Text) {
   admin.send(Server.people.invite(name, "{name}@example.com", role))
   anonymous().send(Server.reset.set_password(mailed_code(name, since), "a-password"))
   (signed_in(name), id_of(admin, name))
+}
+
+// Returns the id of someone who has been invited and hasn't answered, and the code in their link.
+pub fn pending(staff: TestClient, name: Str, role: Role = :field_worker) -> (Text, Text) {
+  since = checkpoint()
+  staff.send(Server.people.invite(name, "{name}@example.com", role))
+  (id_of(staff, name), mailed_code(name, since))
+}
+
+fn emails(staff: TestClient) -> List<Text> {
+  staff.send(Server.people.list()).map(person => person.email).sorted()
 }
 
 fn id_of(staff: TestClient, name: Str) -> Text {
@@ -61,5 +73,90 @@ test "an admin can disable another, even the first, but not themselves" with sce
     ann.send(Server.people.set_disabled(id_of(ann, "admin"), true))
     expect first.send(Server.people.list()) fails e and e.kind is :signed_out
     expect ann.send(Server.people.set_disabled(ann_id, true)) fails e and e.kind is :forbidden
+  })
+}
+
+test "withdrawing an invitation ends its link, forgets the name and frees the address"
+    with scenarios, test_tabs {
+  play(() => {
+    (olga, _) = invited("olga", :officer)
+    ((id, code), (_, other_code)) = (pending(olga, "ann"), pending(olga, "bo"))
+    expect stored_rows("names").any(row => row.key.contains(id))
+    office = olga.open_tab("/people")
+    office.click("Change ann@example.com")
+    office.click("Withdraw invitation")
+    expect office.texts(css("tbody tr")) == [
+      "Admin admin@example.com Admin Active",
+      "bo bo@example.com Field worker Invited",
+      "olga olga@example.com Monitoring officer Active",
+    ]
+    expect not stored_rows("names").any(row => row.key.contains(id))
+    expect anonymous().send(Server.reset.set_password(code, "a-password")) fails e
+      and e.kind is :invalid
+    expect anonymous().send(Server.account.sign_in("ann@example.com", "a-password")) fails e
+      and e.message == "Those details don't match an account."
+    anonymous().send(Server.reset.set_password(other_code, "a-password"))
+
+    // A new invitation doesn't bring the old link back.
+    (_, new_code) = pending(olga, "ann")
+    expect anonymous().send(Server.reset.set_password(code, "a-password")) fails e
+      and e.kind is :invalid
+    anonymous().send(Server.reset.set_password(new_code, "a-password"))
+    expect signed_in("ann").send(Server.account.me()).name == "ann"
+  })
+}
+
+test "someone who has just accepted isn't withdrawn from a list that's behind" with scenarios {
+  play(() => {
+    admin = signed_in("admin")
+    (id, code) = pending(admin, "ann")
+    anonymous().send(Server.reset.set_password(code, "a-password"))
+    expect admin.send(Server.people.withdraw(id)) fails e and e.code == "in_use"
+    expect signed_in("ann").send(Server.account.me()).name == "ann"
+  })
+}
+
+test "only someone of a higher rank withdraws or replaces an invitation" with scenarios {
+  play(() => {
+    role = each(Role.field_worker, Role.officer)
+    (admin, (peer, _)) = (signed_in("admin"), invited("bo", role))
+    (id, code) = pending(admin, "ann", role)
+    expect peer.send(Server.people.withdraw(id)) fails e and e.kind is :forbidden
+    expect peer.send(Server.people.invite("Amy", "ann@example.com", :field_worker)) fails e
+      and e.kind is :forbidden
+
+    anonymous().send(Server.reset.set_password(code, "a-password"))
+    me = signed_in("ann").send(Server.account.me())
+    expect me.name == "ann" and me.role == role
+  })
+}
+
+test "inviting someone who has already joined changes neither their name nor their role"
+    with scenarios {
+  play(() => {
+    (admin, (ann, _)) = (signed_in("admin"), invited("ann"))
+    expect admin.send(Server.people.invite("Amy", "ann@example.com", :officer)) fails e
+      and e.kind is :invalid
+    me = ann.send(Server.account.me())
+    expect me.name == "ann" and me.role is :field_worker
+  })
+}
+
+test "an invitation that's accepted and withdrawn at once ends as one or the other" with scenarios {
+  play(() => {
+    admin = signed_in("admin")
+    (id, code) = pending(admin, "ann")
+    (accepting, withdrawing) = simulate(
+      only: [],
+      () => tasks.all(
+        () => anonymous().post_call(Server.reset.set_password(code, "a-password")),
+        () => admin.post_call(Server.people.withdraw(id)),
+      ),
+    )
+
+    has_joined = accepting.status() < 300
+    expect (withdrawing.status() < 300) == not has_joined
+    expect emails(admin).has("ann@example.com") == has_joined
+    expect stored_rows("names").any(row => row.key.contains(id)) == has_joined
   })
 }
