@@ -1,4 +1,5 @@
 // These call the server directly, as anyone could.
+import sim
 import tasks
 import server/scenarios {
   TestClient, anonymous, count_files_containing, kill, start, stored_rows, wait,
@@ -118,7 +119,8 @@ test "a group's name is the same with accented capitals or a no-break space" {
   })
 }
 
-test "of three people who record a group at once, exactly one succeeds" {
+// Each seed sends the calls in other orders. Without one, a scene is only given about ten.
+test "of three people who record a group at once, exactly one succeeds" (_: sim.Seed) {
   play(() => {
     workers = ["ann", "bo", "cy"].map(name => joined(name))
     adding = Server.forms.add(add_village(workers[0], "Sabon"), entry("Herders", herders))

@@ -1,3 +1,4 @@
+import sim
 import tasks
 import test_tabs { css }
 import server/scenarios { TestClient, anonymous, checkpoint, stored_rows }
@@ -142,7 +143,8 @@ test "inviting someone who has already joined changes neither their name nor the
   })
 }
 
-test "an invitation that's accepted and withdrawn at once ends as one or the other" with scenarios {
+test "an invitation that's accepted and withdrawn at once ends as one or the other" (_: sim.Seed)
+    with scenarios {
   play(() => {
     admin = signed_in("admin")
     (id, code) = pending(admin, "ann")

@@ -1,3 +1,4 @@
+import sim
 import tasks
 import test_tabs { css }
 import server/scenarios { TestClient, becomes_true }
@@ -98,7 +99,7 @@ test "a plan isn't moved by a field worker, or on evidence that's out of date" {
   })
 }
 
-test "of two officers who move a plan at once, one is told that it has changed" {
+test "of two officers who move a plan at once, one is told that it has changed" (_: sim.Seed) {
   play(() => {
     (officers, starts) = ([officer(), officer("omar")], [Month.march, Month.april])
     sabon = add_sabon(officers[0])
