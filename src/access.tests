@@ -9,10 +9,11 @@ import ../share/plan { plan_for }
 import ./account { joined, signed_in }
 import ./forms { delete_form, entry, record, recount, seen_form }
 import ./main { play }
-import ./people { invited }
+import ./people { invited, pending }
 import ./plans { Evidence, plan_help, seen_evidence }
 import ./review
-import ./villages { add_village }
+import ./rows { Place, UserName }
+import ./villages { Listing, add_village }
 
 // This fails if a user can see or change what's another's, or use what's only for officers. It
 // finds each export by itself. What the whole team shares is listed here.
@@ -74,7 +75,9 @@ test "another field worker can't tell what a form's notes say" with scenarios {
 // A broken rule or a panic here would mean that a mutation lacks a refusal of its own.
 test "no made-up request breaks a rule" (seed: request_search.Seed) with scenarios {
   set_time_limit(10m)
-  request_search.run(play, seed, set_up_users)
+
+  // Joining is always refused, which account.tests checks.
+  request_search.run(play, seed, set_up_for_search, except: ["POST /_calls/account/join"])
 }
 
 // List what a lower role may use after `except`, so that a route that's added later is refused too.
@@ -111,10 +114,48 @@ fn set_up_users(name: Str) -> Customer {
   }
 }
 
+// The access test finds these calls by itself, and tries fewer people on those that it's shown.
+fn set_up_for_search(name: Str) -> Customer {
+  customer = set_up_users(name)
+  (user, admin, clerk) = (customer.people[0], customer.staff[0], customer.staff[1])
+  for (was, now) in [(name, "Renamed"), ("Renamed", name)] {
+    _ = user.send(Server.account.rename(Edit.of(UserName(was), UserName(now))))
+  }
+
+  use_spare_villages(clerk, name)
+  use_invitations(admin, name)
+  customer
+}
+
 // These tests can't make up twenty beans, so this shows them a call of each kind that works.
 fn use_own_forms(worker: TestClient, village_id: Str, group: Str) {
   delete_form(worker, record(worker, village_id, group, herders))
   recount(worker, record(worker, village_id, group, herders), farmers)
+}
+
+// The search replays these calls, which it can only do if what they saw is still so. That's why the
+// plan is moved back again, and the village that's removed has never changed.
+fn use_spare_villages(clerk: TestClient, name: Str) {
+  id = add_village(clerk, "Spare of {name}")
+  plan_help(clerk, id, [:june])
+  for start in [Month.may, Month.june] {
+    clerk.send(Server.plans.move(seen_evidence(clerk, id), start))
+  }
+
+  place = Place { name: "Mistake of {name}" }
+  clerk.send(Server.villages.remove(Seen.of(Listing {
+    id: add_village(clerk, place.name),
+    place,
+    plan: none,
+  })))
+}
+
+// One invitation is left open, for the search to withdraw.
+fn use_invitations(admin: TestClient, name: Str) {
+  (id, _) = pending(admin, "guest-{name}")
+  admin.send(Server.people.set_role(id, :officer))
+  admin.send(Server.people.withdraw(id))
+  _ = pending(admin, "guest-{name}")
 }
 
 fn try_to_decide(worker: TestClient, village_id: Str, form_id: Str) {
