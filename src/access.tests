@@ -86,6 +86,11 @@ const only_for_admins = """
   /_calls/people/set_disabled
   """
 
+const only_for_the_team = """
+  /_calls/* except /_calls/account/sign_in /_calls/account/join /_calls/reset/* /_calls/session
+  /_calls/sign_out
+  """
+
 // This is called for each of two users, on one server. If the test can't make an export work, it
 // prints a line to add here, and a release waits for that.
 fn set_up_users(name: Str) -> Customer {
@@ -109,7 +114,7 @@ fn set_up_users(name: Str) -> Customer {
       "/_calls/people/*", "/_calls/plans/*", "/_calls/review/*", "/_calls/villages/update",
       "/_calls/villages/remove",
     ],
-    refused: [(signed_out, "/_calls/account/me"), (clerk, only_for_admins)],
+    refused: [(signed_out, only_for_the_team), (clerk, only_for_admins)],
     leavers: [(leaver, admin.new_call(Server.people.set_disabled(leaver_id, true)))],
   }
 }

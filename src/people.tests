@@ -2,11 +2,14 @@ import sim
 import tasks
 import test_tabs { css }
 import server/scenarios { TestClient, anonymous, checkpoint, stored_rows }
+import ../share/coverage { herders }
 import ./account { mailed_code, signed_in }
+import ./forms { record }
 import ./main { play }
 import ./people
 import ./reset
 import ./roles { Role }
+import ./villages { add_village }
 
 // Returns someone whom the admin has invited, and their account's id.
 pub fn invited(name: Str, role: Role = :field_worker) -> (TestClient, Text) {
@@ -65,6 +68,21 @@ test "officers can't give a role, or change their equals or an admin" with scena
     for person in ann.send(Server.people.list()) {
       expect ann.send(Server.people.set_disabled(person.id, true)) fails e and e.kind is :forbidden
     }
+  })
+}
+
+test "an officer disables a field worker, whose forms stay, and enables them again" with scenarios {
+  play(() => {
+    ((olga, _), (ann, ann_id)) = (invited("olga", :officer), invited("ann"))
+    id = record(ann, add_village(ann, "Tudu"), "Herders", herders)
+    expect ann.send(Server.people.set_disabled(id_of(olga, "olga"), true)) fails e
+      and e.kind is :forbidden
+
+    olga.send(Server.people.set_disabled(ann_id, true))
+    expect ann.send(Server.forms.one(id)) fails e and e.kind is :signed_out
+    expect olga.send(Server.forms.one(id)).form.author == "ann"
+    olga.send(Server.people.set_disabled(ann_id, false))
+    expect signed_in("ann").send(Server.forms.one(id)).form.is_mine
   })
 }
 
