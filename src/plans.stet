@@ -34,6 +34,7 @@ export mutation set_months(
   saved_months = village.planned_months()
   chosen = change.over(saved_months)
   months = Month.all.filter(month => chosen.has(month))
+  prove every month: Month { months.has(month) == chosen.has(month) }
 
   // Saving the same months mustn't give the plan a new author or another start.
   if months != saved_months {

@@ -21,7 +21,13 @@ pub data Schedule { plan: Plan, officer_id: Text, set_at: Moment }
 
 pub data Village { place: Place, schedule: Schedule? = none }
 
-pub fn Village.planned_months(self) -> List<Month> { @schedule?.plan.months() else [] }
+pub fn Village.planned_months(self) -> List<Month> {
+  claim every month: Month {
+    result.has(month) == (@schedule is some(set) and set.plan.covers(month))
+  }
+
+  @schedule?.plan.months() else []
+}
 
 pub type Attendance = Int where it >= 1, "Enter how many people came."
 

@@ -138,12 +138,12 @@ pub State is saved_state.Stored {
     proved require kept_no_forms_left
 
     // This can be broken from either side, by saving notes or by deleting a form.
-    notes_have_form = notes.all_changes(
-      before.notes,
-      (id, _, _) => forms.has(id) or not notes.has(id),
-    ) and forms.all_changes(before.forms, (id, _, _) => forms.has(id) or not notes.has(id))
+    notes_have_form =
+      notes.all_changes(before.notes, (id, _, _) => forms.has(id) or not notes.has(id))
+    no_notes_left =
+      forms.all_changes(before.forms, (id, _, _) => forms.has(id) or not notes.has(id))
     kept_notes_have_form =
-      checks.keeps_rule("no notes are kept without their form", notes_have_form)
+      checks.keeps_rule("no notes are kept without their form", notes_have_form and no_notes_left)
     proved require kept_notes_have_form
   }
 }
