@@ -15,6 +15,8 @@
    and names the others.
 5. **May a group be asked again next year?** The app has no survey rounds. The form's author
    corrects it, or an officer sets it aside and someone records a new one.
+6. **Are "Sabongari" and "Sabon Gari" one name?** The app takes them to be two, since "Group 1 2"
+   and "Group 12" would otherwise be one as well.
 
 ## Rules that must always hold
 
@@ -52,14 +54,18 @@ Findings:
   do, and otherwise "partly reached". With tied stretches, a group is missed if any one is, and
   reached only if all are.
 - A form that's set aside stays on view with the officer's reason, and is left out of every finding.
-  Its author can still correct or delete it. Correcting it doesn't make it count again.
+  No screen shows its coverage. Its author can still correct or delete it. Correcting it doesn't
+  make it count again.
 - Names that differ only in capitals or spacing are the same name, in any alphabet and with any kind
-  of space. Accents count, and so does a break between words: "Sabongari" isn't "Sabon Gari". The
-  Turkish ı and İ aren't paired with I and i. Two villages may share a name if their districts
-  differ.
+  of space. Accents, breaks between words and invisible marks still count, and the Turkish ı and İ
+  aren't paired with I and i. Two villages may share a name if their districts differ.
 - A meeting can't be dated in the future. The server goes by the earliest time zone on Earth, so
   today is accepted everywhere.
 - A form stays in the village where it was recorded.
+- Deleting a form deletes its notes. Nobody can read them from then on, and within three days
+  they're gone from the server's files, though not from earlier backups.
+- Withdrawing an invitation ends its link and frees the address. It's refused once the person has
+  accepted, and an officer can withdraw only a field worker's.
 - A month that's left blank on a form has no beans. The number of people present is required.
 - Anyone can change their own name, which is then shown on all their forms and plans.
 - The spreadsheet has the rows that match the table's search and filters, and never any field notes.

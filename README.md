@@ -18,28 +18,40 @@ Sign in at http://127.0.0.1:8081, and invite the team from People. `stet run` pr
     stet prove      # proves its claims
     stet accept     # records the saved types, after they change
 
-share/ has the arithmetic, which the server and the page both use: read beans, plan, coverage and suggestion.stet in that order. src/ is the server, with its rules in state.stet and access.stet. site/ is the page.
+share/ has the arithmetic, which the server and the page both use: read beans, plan, coverage and suggestion.stet in that order. src/ is the server, with its rules in state.stet and access.stet, and the proof about field notes in privacy.stet. site/ is the page.
 
 ## What's proved, and what's only tested
 
 Proved of the arithmetic, for any beans and any plan:
 
 - A group's hardest stretches are exactly those that no other outweighs, with every tie and across the new year. There's always at least one.
-- A plan has help in just the months that were chosen, and moving it keeps its length and its gaps.
+- A plan has help in just the months that were chosen. It starts after its longest break, and moving it keeps its length and its gaps.
 - A group's coverage is the beans in planned months, and it's called missed or reached exactly when NOTES.md says.
 - No start gives the worst-covered group more than the suggested one. So following it puts nobody below today's worst coverage, though a better-covered group may lose some.
+- If starts tie, the next-worst group decides, and so on. Then the smallest move wins, earlier before later.
+- A village's findings name just the groups that are missed, partly reached or worst covered. The average counts each group once, and is rounded as NOTES.md says.
 
-Proved of every change that the server can make:
+Proved of the groups that go into a village's findings:
 
-- Only its author adds, changes or deletes a form or its notes.
+- Each of that village's forms gives one group, however many people came, unless it's set aside.
+- The list of villages has the findings of those groups and that village's plan, and a village's own screen is sent the same groups and plan. What the page does with them is only tested, and so is leaving set-aside forms without figures in Groups, in the spreadsheet and on their own screens.
+
+Proved of every change that the server can make, including any that's added later:
+
+- Only its author adds, changes or deletes a form or its notes, and no notes are left in their table once the form is deleted.
+- No form is given a date in the future, or moved to another village.
 - Only an officer or an admin sets or moves a plan, edits or removes a village, or decides whether a form counts.
 - A village that has forms isn't removed, and no form is added to a village that doesn't exist.
 
-It's also proved that the one function that can open saved field notes gives them only to their author, an officer or an admin. That each query tells it who is really asking is only tested.
+Proved of each of today's calls that edits, deletes or decides on a form, a plan or a village: it's refused if what it would replace isn't what the person saw, and otherwise it saves the answers, place, months or decision that they sent. Moving a plan also needs the same groups and beans, and correcting a form never makes it count again. A new call needs its own claim. That a valid call is accepted is only tested, and so is that notes are saved and compared as they were typed.
 
-Checked on every call: a form totals exactly twenty beans, and a village has one counted form under each group's name. Two different names for the same group can't be caught.
+Proved of field notes: what someone else's say makes no difference to any reply or refusal that a field worker gets from the queries, or from correcting or deleting a form. src/privacy.stet lists those calls, and a new one has to be added there. Even then, only one function can open saved notes, and only for their author or a caller that it's told is an officer or an admin. The proof says nothing of timing, or of a future write that copies notes elsewhere.
 
-Only tested: how ties between starts are broken, which month a plan starts in, the average, that the right forms are fed to the arithmetic and attendance has no weight, signing in, and all that the screens and the spreadsheet show. The tests also cover out-of-date screens, people acting at once, lost replies and a restart.
+The proofs trust Stet's store and its sign-in, and say nothing about a call that panics.
+
+Checked on every call: a form totals exactly twenty beans, a village has one counted form under each group's name, no two villages share a name and a district, and a field worker changes only their own name. Which spellings are the same name is only tested, and two different names for the same group can't be caught.
+
+Only tested: signing in, that a visitor sees nothing, invitations and roles, that deleted notes leave the disk, and all that the screens and the spreadsheet show. src/model.tests compares the server with a plain model while up to three people act at once, and tries pairs of clashing steps. The tests also cover lost replies and a restart. A search for requests that break a rule gets every call to save, apart from joining, which is always refused, and choosing a password, which needs a mailed code.
 
 ## Limits
 
