@@ -62,8 +62,8 @@ Findings:
 - A meeting can't be dated in the future. The server goes by the earliest time zone on Earth, so
   today is accepted everywhere.
 - A form stays in the village where it was recorded.
-- Deleting a form deletes its notes. Nobody can read them from then on, and within three days
-  they're gone from the server's files, though not from earlier backups.
+- Deleting a form deletes its notes. They can linger in the server's files for up to three days, and
+  stay in earlier backups.
 - Withdrawing an invitation ends its link and frees the address. It's refused once the person has
   accepted, and an officer can withdraw only a field worker's.
 - A month that's left blank on a form has no beans. The number of people present is required.
