@@ -1,12 +1,14 @@
 // People read, correct and delete a form.
+import calls { Edit }
 import test_tabs { css }
 import server/scenarios { TestClient, wait }
 import ../share/coverage { farmers, herders }
 import ./account { joined }
-import ./forms { entry, recount }
+import ./forms { Entry, entry, recount, seen_form }
 import ./main { play }
 import ./people { invited }
 import ./plans { officer, plan_help }
+import ./review
 import ./roles { Role }
 import ./villages { add_village }
 
@@ -84,5 +86,43 @@ test "a correction doesn't silently replace one from another device" {
     tab.click("Keep mine")
     tab.click("Save form")
     expect ann.send(Server.forms.to_edit(id)).answers.beans == [0, 1, 0, 6, 5, 6, 0, 0, 0, 0, 1, 1]
+  })
+}
+
+test "a form that has just been counted again isn't deleted by someone who saw it set aside" {
+  play(() => {
+    (ann, olga) = (joined("ann"), officer())
+    id = add_herders(ann)
+    olga.send(Server.review.set_aside(seen_form(olga, id), "Asked last year"))
+    tab = ann.open_tab("/forms/{id}")
+    tab.click("Delete")
+    olga.send(Server.review.count_again(seen_form(olga, id)))
+    wait(each(0s, 15s))  // Her screen may or may not have caught up.
+    tab.click("Delete form")
+    expect tab.has_text(css("body"), "has changed since")
+    expect olga.send(Server.forms.list(false)).size == 1
+
+    tab.click("Delete")
+    tab.click("Delete form")
+    expect olga.send(Server.forms.list(false)).is_empty()
+  })
+}
+
+test "a form isn't set aside by an officer who hasn't read its latest notes" {
+  play(() => {
+    (ann, olga) = (joined("ann"), officer())
+    id = add_herders(ann)
+    tab = olga.open_tab("/forms/{id}")
+    tab.click("Set aside")
+    tab.type("Reason", "It doesn't say who spoke")
+    was = ann.send(Server.forms.to_edit(id))
+    _ = ann.send(Server.forms.update(id, Edit.of(was, Entry { ..was, notes: "They all spoke." })))
+    wait(each(0s, 15s))
+    tab.click("Set form aside")
+    expect tab.has_text(css("body"), "has changed since")
+    expect olga.send(Server.forms.one(id)).form.set_aside is none
+
+    tab.click("Set form aside")
+    expect olga.send(Server.forms.one(id)).form.set_aside is not none
   })
 }
