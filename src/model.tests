@@ -23,9 +23,11 @@ with scenarios
 // Ann is a field worker, and the others are officers.
 type Person = olga | omar | ann
 
-// There are few of these, so that steps often clash. The first two are one group.
+// There are few of these, so that steps often clash. The first three are one group, and the first
+// two differ only in their notes.
 table Sheet | group: Str | same_as: Str | beans: Beans | attendance: Int {
   herders   | "Herders"  | "herders"    | herders      | 4
+  annotated | "Herders"  | "herders"    | herders      | 4
   shouted   | " HERDERS" | "herders"    | farmers      | 300
   traders   | "Traders"  | "traders"    | traders      | 9
   fishers   | "Fishers"  | "fishers"    | farmers      | 40
@@ -96,15 +98,16 @@ fn Model.after(self, seen: Model, step: Step, new_id: Str) -> Model? {
   var next = copy self
   match step.deed {
     :record(sheet) => next.forms.push(ModelForm { id: new_id, author: step.by, sheet })
-    :correct(slot, _) | :delete(slot) => {
+    :correct(slot, sheet) => {
       was = seen.form_in(slot)
       at = try @forms.find_where(form => form.id == was.id and form.sheet == was.sheet)
       if was.author != step.by { return none }
-      if step.deed is :correct(_, sheet) {
-        next.forms[at].sheet = sheet
-      } else {
-        next.forms.remove(at)
-      }
+      next.forms[at].sheet = sheet
+    }
+    :delete(slot) => {
+      at = try @forms.find(seen.form_in(slot))
+      if @forms[at].author != step.by { return none }
+      next.forms.remove(at)
     }
     :set_aside(slot) | :count_again(slot) => {
       at = try @forms.find(seen.form_in(slot))
@@ -247,8 +250,9 @@ test "whatever people do, alone or at once, the server agrees with the model" (r
 test "any two steps at once end as if one had come first" {
   set_time_limit(5m)
   deeds: List<Deed> = [
-    :record(:fishers), :correct(0, :fishers), :correct(1, :shouted), :delete(0), :delete(1),
-    :set_aside(0), :count_again(1), :tick(:may, none), :move(:march), :rename(:may),
+    :record(:fishers), :correct(0, :fishers), :correct(0, :annotated), :correct(1, :shouted),
+    :delete(0), :delete(1), :set_aside(0), :count_again(1), :tick(:may, none), :move(:march),
+    :rename(:may),
   ]
 
   first = each(0..deeds.size)
@@ -259,6 +263,38 @@ test "any two steps at once end as if one had come first" {
     [Step { by: :omar, deed: :set_aside(1) }],
     [Step { by: :olga, deed: deeds[first] }, Step { by: :olga, deed: deeds[second] }],
   ])
+}
+
+// Steps that are sent together come in whichever order they like, so this puts each change first.
+test "no form is deleted, set aside or counted again once any part of it has changed" {
+  set_time_limit(5m)
+  change = each(Deed.correct(0, :annotated), :correct(0, :shouted), :set_aside(0), :count_again(0))
+  decision = each(Deed.delete(0), :set_aside(0), :count_again(0))
+  is_set_aside = each(false, true)
+  play(() => {
+    olga = officer("olga")
+    id = add_village(olga, "Sabon")
+    form_id = olga.send(Server.forms.add(id, Sheet.herders.entry()))
+    var seen = Model {
+      id,
+      place: Place { name: "Sabon" },
+      plan: none,
+      forms: [ModelForm { id: form_id, author: :olga, sheet: :herders }],
+    }
+
+    if is_set_aside { seen = take_alone(olga, seen, seen, :set_aside(0)) }
+    changed = take_alone(olga, seen, seen, change)
+    ending = take_alone(olga, changed, seen, decision)
+    expect changed == seen or ending == changed
+  })
+}
+
+// Olga takes a step from a screen that shows `seen`. This checks it, and returns the village after.
+fn take_alone(olga: TestClient, model: Model, seen: Model, deed: Deed) -> Model {
+  step = Step { by: :olga, deed }
+  endings = model.endings(seen, [(step, send(olga, seen, step))])
+  expect endings.size == 1 and endings[0].is_shown_to(olga)
+  endings[0]
 }
 
 test "a village that's removed as a form arrives either keeps the form, or refuses it" (
