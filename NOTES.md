@@ -37,7 +37,8 @@ Forms:
 - No group is counted twice: a village has at most one counted form under each group's name.
 - No form is lost with its village: a village that has forms can't be removed.
 - Nobody overwrites, deletes or decides on a form, a plan or a village that has changed since they
-  saw it.
+  saw it. A form's notes are part of it, and so is whether it's set aside, except to a correction,
+  which leaves that as it is.
 
 Findings:
 

@@ -7,7 +7,7 @@ import ../share/coverage { farmers, herders }
 import ../share/months { Month }
 import ../share/plan { plan_for }
 import ./account { joined, signed_in }
-import ./forms { delete_form, entry, record, recount, seen_form }
+import ./forms { WholeForm, delete_form, entry, record, recount, seen_form }
 import ./main { play }
 import ./people { invited, pending }
 import ./plans { Evidence, plan_help, seen_evidence }
@@ -62,11 +62,13 @@ test "another field worker can't tell what a form's notes say" with scenarios {
       () => ann.post_call(Server.forms.add(sabon, entry("Herders", herders))),
     )
 
-    // An edit says what it began from, so it mustn't confirm a right guess at the notes.
+    // An edit or a delete says what it began from, so it mustn't confirm a right guess at the
+    // notes.
     id = reply.body.replace(`"`, "")
     guess = entry("Herders", herders, notes: "In debt")
     expect bo.send(Server.forms.update(id, Edit.of(guess, guess))) fails e and e.kind is :forbidden
-    expect bo.send(Server.forms.delete(id, Seen.of(guess))) fails e and e.kind is :forbidden
+    seen = Seen.of(WholeForm { ..seen_form(bo, id).value, notes: guess.notes })
+    expect bo.send(Server.forms.delete(id, seen)) fails e and e.kind is :forbidden
     use_own_forms(bo, sabon, "Traders")
     try_to_decide(bo, sabon, id)
   })

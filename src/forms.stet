@@ -101,7 +101,7 @@ fn own_entry(db: State, user_id: Str, rank: Int, id: Str) -> Entry {
   Entry { answers: saved.answers, notes: access.notes(db, user_id, rank, id) else "" }
 }
 
-// What its author should see of a form, for the claims below.
+// What its author should see of a form, for the claim on `update`.
 spec fn entry_of(db: State, user_id: Str, rank: Int, id: Str, saved: Form) -> Entry {
   Entry { answers: saved.answers, notes: access.notes(db, user_id, rank, id) else "" }
 }
@@ -138,15 +138,33 @@ export mutation update(edit db: State, edit tx: Tx, id: Text, change: Edit<Entry
   entry
 }
 
-export mutation delete(edit db: State, edit tx: Tx, id: Text, seen: Seen<Entry>) {
-  // A form is only deleted if it's as its author saw it.
+// All that a decision to delete a form, set it aside or count it again may rest on.
+pub data WholeForm { form: ShownForm, notes: FieldNotes? }
+
+pub fn check_is_as_seen(db: State, tx: Tx, id: Str, seen: Seen<WholeForm>) {
+  seen.check_unchanged(WholeForm {
+    form: shown(db, tx.user_id, id, access.form(db, id)),
+    notes: access.notes(db, tx.user_id, tx.role, id),
+  })
+}
+
+// Whether the person saw every part of the saved form that can change.
+pub spec fn is_as_seen(db: State, tx: Tx, id: Str, seen: WholeForm) -> Bool {
+  // A new field won't compile until it's listed here.
+  Form { answers, set_aside, village_id: _, author_id: _ } = db.forms.row(id) else return false
+  seen.form.id == id
+    and seen.form.answers == answers
+    and seen.form.set_aside?.reason == set_aside?.reason
+    and seen.notes == access.notes(db, tx.user_id, tx.role, id)
+}
+
+export mutation delete(edit db: State, edit tx: Tx, id: Text, seen: Seen<WholeForm>) {
   claim if succeeds {
-    (old db).forms.row(id) is some(was)
-      and seen.value == entry_of(old db, tx.user_id, tx.role, id, was)
-      and not db.forms.has(id)
+    is_as_seen(old db, old tx, id, seen.value) and not db.forms.has(id)
   }
 
-  seen.check_unchanged(own_entry(db, tx.user_id, tx.role, id))
+  _ = access.own_form(db, tx.user_id, id)
+  check_is_as_seen(db, tx, id, seen)
   db.forms.remove(id)
   db.notes.remove(id)
 }

@@ -29,8 +29,9 @@ pub fn record(worker: TestClient, village_id: Str, group: Str, beans: Beans) -> 
   worker.send(Server.forms.add(village_id, entry(group, beans)))
 }
 
-pub fn seen_form(reader: TestClient, id: Str) -> Seen<ShownForm> {
-  Seen.of(reader.send(Server.forms.one(id)).form)
+pub fn seen_form(reader: TestClient, id: Str) -> Seen<WholeForm> {
+  details = reader.send(Server.forms.one(id))
+  Seen.of(WholeForm { form: details.form, notes: details.notes })
 }
 
 fn seen_entry(reader: TestClient, id: Str) -> Entry {
@@ -44,7 +45,7 @@ pub fn recount(worker: TestClient, id: Str, beans: Beans) {
 }
 
 pub fn delete_form(worker: TestClient, id: Str) {
-  worker.send(Server.forms.delete(id, Seen.of(seen_entry(worker, id))))
+  worker.send(Server.forms.delete(id, seen_form(worker, id)))
 }
 
 test "only its author can change or delete a form" {
@@ -83,13 +84,12 @@ test "a form that has changed isn't overwritten or deleted from a screen that's 
   play(() => {
     ann = joined("ann")
     id = record(ann, add_village(ann, "Sabon"), "Herders", herders)
-    as_it_was = seen_entry(ann, id)
+    (as_it_was, seen) = (seen_entry(ann, id), seen_form(ann, id))
     changed = each(entry("Herders", farmers), entry("Herders", herders, notes: "The well is dry."))
     _ = ann.send(Server.forms.update(id, Edit.of(as_it_was, changed)))
     late_edit = Edit.of(as_it_was, entry("Nomads", herders))
     expect ann.send(Server.forms.update(id, late_edit)) fails e and e.code == "changed_elsewhere"
-    expect ann.send(Server.forms.delete(id, Seen.of(as_it_was))) fails e
-      and e.code == "changed_elsewhere"
+    expect ann.send(Server.forms.delete(id, seen)) fails e and e.code == "changed_elsewhere"
   })
 }
 

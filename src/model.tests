@@ -11,7 +11,7 @@ import ../share/findings { Findings, Group }
 import ../share/months { Month }
 import ../share/plan { Plan, plan_for }
 import ./account { joined }
-import ./forms { Entry, ShownForm, ShownSetAside, entry, record }
+import ./forms { Entry, ShownForm, ShownSetAside, WholeForm, entry, record }
 import ./main { play }
 import ./plans { Evidence, officer, plan_help }
 import ./review
@@ -87,6 +87,14 @@ fn ModelForm.shown_to(self, reader: Person) -> ShownForm {
   }
 }
 
+fn ModelForm.seen_by(self, reader: Person) -> Seen<WholeForm> {
+  may_read = reader == @author or reader is not :ann
+  Seen.of(WholeForm {
+    form: @shown_to(reader),
+    notes: if may_read { @sheet.entry().notes } else { none },
+  })
+}
+
 fn ticked(first: Month?, second: Month?) -> List<Month> {
   Month.all.filter(month => first == month or second == month)
 }
@@ -145,13 +153,12 @@ fn send(client: TestClient, seen: Model, step: Step) -> Reply {
     }
     :delete(slot) => {
       was = seen.form_in(slot)
-      client.post_call(Server.forms.delete(was.id, Seen.of(was.sheet.entry())))
+      client.post_call(Server.forms.delete(was.id, was.seen_by(step.by)))
     }
-    :set_aside(slot) => client.post_call(
-      Server.review.set_aside(Seen.of(seen.form_in(slot).shown_to(step.by)), "Doubtful")
-    )
+    :set_aside(slot) =>
+      client.post_call(Server.review.set_aside(seen.form_in(slot).seen_by(step.by), "Doubtful"))
     :count_again(slot) =>
-      client.post_call(Server.review.count_again(Seen.of(seen.form_in(slot).shown_to(step.by))))
+      client.post_call(Server.review.count_again(seen.form_in(slot).seen_by(step.by)))
     :tick(first, second) => client.post_call(
       Server.plans.set_months(seen.id, Edit.of(seen.months(), ticked(first, second)))
     )

@@ -4,10 +4,11 @@ import calls { Edit, Seen }
 import server/backend { Tx, User }
 import server/private_rows { Private }
 import ./account
-import ./forms { Entry }
+import ./forms { Entry, WholeForm }
 import ./plans
+import ./review
 import ./roles { Role }
-import ./rows { FieldNotes }
+import ./rows { FieldNotes, Reason }
 import ./state { State }
 import ./villages
 
@@ -43,7 +44,11 @@ pub type Query =
   | villages
   | months(Text)
 
-pub type Write = update(Text, Edit<Entry>) | delete(Text, Seen<Entry>)
+pub type Write =
+  | update(Text, Edit<Entry>)
+  | delete(Text, Seen<WholeForm>)
+  | set_aside(Seen<WholeForm>, Reason)
+  | count_again(Seen<WholeForm>)
 
 pub fn notes_change_no_query(
   db: State,
@@ -66,7 +71,8 @@ pub fn notes_change_no_query(
   }
 }
 
-// An edit or a delete says what it began from, so its answer mustn't confirm a guess at the notes.
+// An edit or a decision says what it began from, so its answer mustn't confirm a guess at the
+// notes.
 pub fn notes_change_no_write(
   db: State,
   tx: Tx,
@@ -83,10 +89,11 @@ pub fn notes_change_no_write(
 fn try_out(take db: State, take tx: Tx, write: Write) -> Entry? {
   // allow(lost-edit): only the answer matters, so the write is made to a copy.
   match write {
-    :update(id, change) => forms.update(edit db, edit tx, id, change)
-    :delete(id, seen) => {
-      forms.delete(edit db, edit tx, id, seen)
-      none
-    }
+    :update(id, change) => return forms.update(edit db, edit tx, id, change)
+    :delete(id, seen) => forms.delete(edit db, edit tx, id, seen)
+    :set_aside(seen, reason) => review.set_aside(edit db, edit tx, seen, reason)
+    :count_again(seen) => review.count_again(edit db, edit tx, seen)
   }
+
+  none
 }

@@ -3,33 +3,33 @@
 import calls { Seen }
 import server/backend { Tx }
 import ./access
-import ./forms { ShownForm }
+import ./forms { WholeForm }
 import ./rows { Form, Reason, SetAside }
 import ./state { State }
 
-export mutation set_aside(edit db: State, edit tx: Tx, seen: Seen<ShownForm>, reason: Reason) {
+export mutation set_aside(edit db: State, edit tx: Tx, seen: Seen<WholeForm>, reason: Reason) {
   claim if succeeds {
-    (old db).forms.row(seen.value.id) is some(was)
-      and is_as_seen(was, seen.value)
-      and db.forms.row(seen.value.id)
+    (old db).forms.row(seen.value.form.id) is some(was)
+      and forms.is_as_seen(old db, old tx, seen.value.form.id, seen.value)
+      and db.forms.row(seen.value.form.id)
         == Form { ..was, set_aside: SetAside { reason, officer_id: tx.user_id } }
   }
 
   saved = reviewed_form(db, tx, seen)
-  db.forms.put(seen.value.id, Form {
+  db.forms.put(seen.value.form.id, Form {
     ..saved,
     set_aside: SetAside { reason, officer_id: tx.user_id },
   })
 }
 
-export mutation count_again(edit db: State, edit tx: Tx, seen: Seen<ShownForm>) {
+export mutation count_again(edit db: State, edit tx: Tx, seen: Seen<WholeForm>) {
   claim if succeeds {
-    (old db).forms.row(seen.value.id) is some(was)
-      and is_as_seen(was, seen.value)
-      and db.forms.row(seen.value.id) == Form { ..was, set_aside: none }
+    (old db).forms.row(seen.value.form.id) is some(was)
+      and forms.is_as_seen(old db, old tx, seen.value.form.id, seen.value)
+      and db.forms.row(seen.value.form.id) == Form { ..was, set_aside: none }
   }
 
-  (id, saved) = (seen.value.id, reviewed_form(db, tx, seen))
+  (id, saved) = (seen.value.form.id, reviewed_form(db, tx, seen))
   if forms.rival_of(db, id, saved) is some(rival) {
     fail calls.invalid(
       "Another form for “{rival.answers.group}” counts now. Set that one aside first."
@@ -39,13 +39,8 @@ export mutation count_again(edit db: State, edit tx: Tx, seen: Seen<ShownForm>) 
   db.forms.put(id, Form { ..saved, set_aside: none })
 }
 
-// An officer only decides on the answers that they read, and knowing of any earlier decision.
-spec fn is_as_seen(saved: Form, shown: ShownForm) -> Bool {
-  saved.answers == shown.answers and saved.set_aside?.reason == shown.set_aside?.reason
-}
-
-fn reviewed_form(db: State, tx: Tx, seen: Seen<ShownForm>) -> Form {
-  saved = access.form_to_review(db, tx.role, seen.value.id)
-  seen.check_unchanged(forms.shown(db, tx.user_id, seen.value.id, saved))
+fn reviewed_form(db: State, tx: Tx, seen: Seen<WholeForm>) -> Form {
+  saved = access.form_to_review(db, tx.role, seen.value.form.id)
+  forms.check_is_as_seen(db, tx, seen.value.form.id, seen)
   saved
 }

@@ -64,7 +64,7 @@ test "a field worker can't decide whether a form counts, even their own" with te
     olga.send(Server.review.set_aside(seen_form(olga, id), "Old"))
     expect ann.send(Server.review.count_again(seen_form(ann, id))) fails e and e.kind is :forbidden
     recount(ann, id, farmers)
-    expect seen_form(ann, id).value.set_aside is not none
+    expect seen_form(ann, id).value.form.set_aside is not none
   })
 }
 
@@ -105,6 +105,6 @@ test "a form isn't counted again, or given another reason, from a screen that's 
     recount(ann, id, farmers)
     expect omar.send(Server.review.count_again(before_correction)) fails e
       and e.code == "changed_elsewhere"
-    expect seen_form(ann, id).value.set_aside?.reason == "Too few came"
+    expect seen_form(ann, id).value.form.set_aside?.reason == "Too few came"
   })
 }

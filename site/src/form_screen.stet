@@ -6,7 +6,7 @@ import router
 import widgets/dialog
 import widgets/toasts
 import ../../src/account
-import ../../src/forms { Entry, FormDetails }
+import ../../src/forms { WholeForm }
 import ./calendar { Calendar }
 import ./layout { BackLink, Shell }
 import ./review { ReviewButton, explanation }
@@ -15,6 +15,7 @@ view FormScreen(id: Text) at "/forms/{id}" in Shell {
   live details = await Server.forms.one(id)
   live me = await Server.account.me()
   live answers = @details.form.answers
+  live whole = WholeForm { form: @details.form, notes: @details.notes }
 
   // A form that's set aside is left out of every finding, so it isn't held against the plan.
   live plan = if @details.form.set_aside is none { @details.plan } else { none }
@@ -28,8 +29,10 @@ view FormScreen(id: Text) at "/forms/{id}" in Shell {
         "Met on {locale.date(@answers.held_on)} · {@answers.attendance.with_noun("person", "people")} · Recorded by {@details.form.author}"
       </p>
     </hgroup>
-    if @me.is_officer { <ReviewButton shown={@details.form}/> }
-    if @details.form.is_mine { <AuthorButtons details={@details}/> }
+    if @me.is_officer { <ReviewButton whole={@whole}/> }
+    if @details.form.is_mine {
+      <AuthorButtons whole={@whole} village_id={@details.village_id}/>
+    }
   </header>
   if @details.form.set_aside is not none {
     <p class="alert warning">"This form isn't counted. {explanation(@details.form)}"</p>
@@ -45,12 +48,11 @@ view FormScreen(id: Text) at "/forms/{id}" in Shell {
   </section>
 }
 
-view AuthorButtons(details: FormDetails) {
-  live decision =
-    calls.deciding_on(Entry { answers: details.form.answers, notes: details.notes else "" })
+view AuthorButtons(whole: WholeForm, village_id: Str) {
+  live decision = calls.deciding_on(whole)
 
   fn delete() {
-    question = "Delete the form for {details.form.answers.group}?"
+    question = "Delete the form for {whole.form.answers.group}?"
     detail = "Its beans and notes can't be brought back."
     if not await dialog.confirm(
       question,
@@ -61,14 +63,13 @@ view AuthorButtons(details: FormDetails) {
       return
     }
 
-    village_id = copy details.village_id
-    await Server.forms.delete(details.form.id, @decision.seen)
+    await Server.forms.delete(whole.form.id, @decision.seen)
     toasts.show("The form is deleted.")
     router.replace("/villages/{village_id}")
   }
 
   <button class="ghost" on.click={await delete()}><Icon name={icons.trash_2}/>"Delete"</button>
-  <a class="button primary" href="/forms/{details.form.id}/edit">
+  <a class="button primary" href="/forms/{whole.form.id}/edit">
     <Icon name={icons.pencil}/>"Edit"
   </a>
 }

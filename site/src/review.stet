@@ -2,15 +2,15 @@
 import calls
 import icons { Icon }
 import widgets/dialog
-import ../../src/forms { ShownForm }
+import ../../src/forms { ShownForm, WholeForm }
 import ../../src/review
 import ./layout { Field }
 
-pub view ReviewButton(shown: ShownForm) {
-  live decision = calls.deciding_on(shown)
+pub view ReviewButton(whole: WholeForm) {
+  live decision = calls.deciding_on(whole)
   var is_asking = false
 
-  if shown.set_aside is none {
+  if whole.form.set_aside is none {
     <button on.click={@is_asking = true}><Icon name={icons.archive}/>"Set aside"</button>
   } else {
     <button on.click={await Server.review.count_again(@decision.seen)}>
