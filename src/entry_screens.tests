@@ -135,3 +135,16 @@ test "a form that couldn't be sent can be saved when the signal is back" {
     expect ann.send(Server.villages.one(tudu)).forms.size == 1
   })
 }
+
+test "a month that's left blank has no beans when the form is sent with Enter" {
+  play(() => {
+    ann = joined("ann")
+    tudu = add_village(ann, "Tudu")
+    tab = begin_form(ann, tudu)
+    tab.type("April", "2")
+    tab.type("March", "")
+    tab.press("enter")
+    expect ann.send(Server.villages.one(tudu)).groups.map(group => group.beans)
+      == [[8, 0, 0, 2, 0, 0, 0, 0, 0, 0, 0, 10]]
+  })
+}
