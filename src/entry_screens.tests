@@ -1,7 +1,9 @@
 // A field worker fills in a form.
 import test_tabs { BrowserTab, css }
 import server/scenarios { TestClient, wait }
+import ../share/beans { Beans, Count }
 import ../share/coverage { herders }
+import ../share/months { Month }
 import ./account { joined }
 import ./forms { record }
 import ./main { play }
@@ -146,5 +148,33 @@ test "a month that's left blank has no beans when the form is sent with Enter" {
     tab.press("enter")
     expect ann.send(Server.villages.one(tudu)).groups.map(group => group.beans)
       == [[8, 0, 0, 2, 0, 0, 0, 0, 0, 0, 0, 10]]
+  })
+}
+
+type Sending = by_button | by_enter | after_reload
+
+test "a blank month has no beans, on a new form or a correction, however it's sent" (
+  blank: Month,
+  is_correction: Bool,
+  sending: Sending,
+) {
+  play(() => {
+    ann = joined("ann")
+    tudu = add_village(ann, "Tudu")
+    id = record(ann, tudu, "Herders", herders)
+    tab = ann.open_tab(if is_correction { "/forms/{id}/edit" } else { "/villages/{tudu}/record" })
+    tab.type("Group", "Fishers")
+    tab.type("People present", "14")
+    beans = Month.all.map(month => if month == blank.previous() { 20 } else { 0 })
+    for at, month in Month.all { tab.type(month.title, "{beans[at]}") }
+    tab.type(blank.title, "")
+    if sending is :after_reload {
+      wait(2s)
+      tab.reload()
+    }
+
+    if sending is :by_enter { tab.press("enter") } else { tab.click("Save form") }
+    saved = ann.send(Server.villages.one(tudu)).groups.first_where(group => group.name == "Fishers")
+    expect saved?.beans == Beans(beans.map(count => Count(count)))
   })
 }
