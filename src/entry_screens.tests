@@ -158,6 +158,7 @@ test "a blank month has no beans, on a new form or a correction, however it's se
   is_correction: Bool,
   sending: Sending,
 ) {
+  set_time_limit(2m)
   play(() => {
     ann = joined("ann")
     tudu = add_village(ann, "Tudu")

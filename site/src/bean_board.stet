@@ -39,6 +39,16 @@ pub view BeanBoard(edit beans: Draft<Beans>) {
   </div>
 }
 
+// Call this before a form is sent, since a blank field may still have the focus, or have been
+// restored without it.
+pub fn fill_blanks(edit beans: Draft<Beans>) {
+  for edit count in beans { fill_blank(edit count) }
+}
+
+fn fill_blank(edit count: Draft<Count>) {
+  if count.text().is_blank() { count.set(0) }
+}
+
 // A count that's too high for one month still shows as too many beans.
 fn as_typed(text: Str) -> Int { u16.of(text.trim().to_int() else 0) else 0 }
 
@@ -84,7 +94,7 @@ view Bowl(month: Month, edit count: Draft<Count>, left: Int) {
         inputmode="numeric"
         autocomplete="off"
         value={edit @count}
-        on.blur={if @count.text().is_blank() { @count.set(0) }}
+        on.blur={fill_blank(edit @count)}
       />
     </div>
   </div>

@@ -7,7 +7,7 @@ import widgets/toasts
 import ../../share/months { Month }
 import ../../src/forms { Entry }
 import ../../src/villages
-import ./bean_board { BeanBoard }
+import ./bean_board { BeanBoard, fill_blanks }
 import ./layout { BackLink, Field, Shell }
 import ./words
 
@@ -32,6 +32,7 @@ view NewFormScreen(id: Text) at "/villages/{id}/record" in Shell {
     edits={edit @draft}
     key={id}
     on.submit={
+      fill_blanks(edit @draft.answers.beans)
       _ = await Server.forms.add(id, form)
       form.reset()
       toasts.show("The form is saved.", kind: :success)
@@ -61,6 +62,7 @@ view EditFormScreen(id: Text) at "/forms/{id}/edit" in Shell {
     edits={edit @draft}
     key={id}
     on.submit={
+      fill_blanks(edit @draft.answers.beans)
       await Server.forms.update(id, form)
       toasts.show("The form is saved.", kind: :success)
       router.push("/forms/{id}")
