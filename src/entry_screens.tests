@@ -179,3 +179,12 @@ test "a blank month has no beans, on a new form or a correction, however it's se
     expect saved?.beans == Beans(beans.map(count => Count(count)))
   })
 }
+
+test "a count that's typed in Arabic digits is taken from the beans that are left" {
+  play(() => {
+    ann = joined("ann")
+    tab = begin_form(ann, add_village(ann, "Tudu"))
+    tab.type("March", "٢")
+    expect tab.is_visible("All twenty beans placed")
+  })
+}
