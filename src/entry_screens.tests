@@ -188,3 +188,21 @@ test "a count that's typed in Arabic digits is taken from the beans that are lef
     expect tab.is_visible("All twenty beans placed")
   })
 }
+
+test "the page says that all twenty are placed just when the form can be saved" {
+  play(() => {
+    ann = joined("ann")
+    tudu = add_village(ann, "Tudu")
+    tab = begin_form(ann, tudu)
+    tab.type("May", each("0", "2"))
+    zero = each(Char('0'), '٠', '۰', '०', '０')
+    digit = Char.of(Int(zero) + each(0, 2)) else panic("the digits are in a row")
+    tab.type(
+      "March",
+      each("{digit}", "\u{a0}{digit}", "-{digit}", "{digit}.5", "{digit}{zero}0000", "{digit}x"),
+    )
+    is_said_to_be_done = tab.is_visible("All twenty beans placed")
+    tab.press("enter")
+    expect is_said_to_be_done == not ann.send(Server.villages.one(tudu)).forms.is_empty()
+  })
+}
