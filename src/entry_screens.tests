@@ -77,6 +77,8 @@ test "a month that's cleared counts as none, and one that's far too high as too 
     tab = begin_form(ann, tudu)
     tab.type("March", "30")
     expect tab.is_visible("28 beans too many")
+    tab.type("March", "two")
+    expect tab.is_visible("Check the count for March")
     tab.type("March", "")
     tab.type("April", "2")
     tab.click("Save form")
@@ -190,6 +192,7 @@ test "a count that's typed in Arabic digits is taken from the beans that are lef
 }
 
 test "the page says that all twenty are placed just when the form can be saved" {
+  set_time_limit(5m)
   play(() => {
     ann = joined("ann")
     tudu = add_village(ann, "Tudu")

@@ -7,20 +7,21 @@ import ../../share/months { Month }
 import ./words { hardest_text }
 
 pub view BeanBoard(edit beans: Draft<Beans>) {
-  live left = bean_count - @beans.sum(count => as_typed(count.text()))
+  live left = bean_count - @beans.sum(count => as_typed(count) else 0)
+  live unclear = @beans.find_where(count => as_typed(count) is none).map(at => Month.all[at])
 
   <div class="stack">
     // A refusal of the total is put after the hand, and so stays in view with it.
     <div class="in-view">
       <div
         class="hand"
-        class.done={@left == 0}
+        class.done={@left == 0 and @unclear is none}
         class.over={@left < 0}
         tabindex="-1"
         form-part={edit @beans}
       >
         <p role="status">
-          <strong>{progress(@left)}</strong>
+          <strong>{progress(@left, @unclear)}</strong>
           if @beans.value() is some(placed) { <span>"Hardest: {hardest_text(placed)}"</span> }
         </p>
         <span class="handful">
@@ -49,10 +50,17 @@ fn fill_blank(edit count: Draft<Count>) {
   if count.text().is_blank() { count.set(0) }
 }
 
-// A count that's too high for one month still shows as too many beans.
-fn as_typed(text: Str) -> Int { u16.of(text.trim().to_int() else 0) else 0 }
+// Returns the count that the form would save, or none if what's typed makes no sense. One that's
+// too high for a month still shows as too many beans.
+fn as_typed(count: Draft<Count>) -> Int? {
+  if count.value() is some(placed) { return placed }
+  if count.text().is_blank() { return 0 }
+  number = try u16.of(try count.text().trim().to_int())
+  if number > bean_count { Int(number) } else { none }
+}
 
-fn progress(left: Int) -> Text {
+fn progress(left: Int, unclear: Month?) -> Text {
+  if unclear is some(month) { return "Check the count for {month.title}" }
   if left > 0 { return "{left.with_noun("bean", "beans")} left to place" }
   if left < 0 { "{(-left).with_noun("bean", "beans")} too many" } else { "All twenty beans placed" }
 }
