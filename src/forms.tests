@@ -202,3 +202,15 @@ test "a deleted form's notes go at once, and are off the disk within three days"
     expect count_files_containing("Musa") == 0 and count_files_containing("The well is dry.") > 0
   })
 }
+
+test "a group isn't counted twice under two names that look the same" {
+  play(() => {
+    (ann, bo) = (joined("ann"), joined("bo"))
+    sabon = add_village(ann, "Sabon")
+    _ = record(ann, sabon, "Women's co-op", herders)
+
+    // An iPhone curls the apostrophe, and the rest come with text that's pasted.
+    retyped = each("Women’s co-op", "\u{200e}Women's co-op", "Women's co\u{2011}op")
+    expect record(bo, sabon, retyped, farmers) fails e and e.message.contains("only once")
+  })
+}
