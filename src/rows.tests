@@ -25,11 +25,58 @@ test "names that differ in anything else are different names" {
   expect Place { name: "Sabon Gari" }.key() != Place { name: "Sabon", district: "Gari" }.key()
 }
 
-test "every letter is the same as its capital, apart from the Turkish i that has no dot" {
-  letters = List
-    .filled_by(0x2_0000, code => code)
+fn characters(is_wanted: fn(Char) -> Bool) -> List<Text> {
+  List
+    .filled_by(0xf_0000, code => code)
     .filter_map(code => Char.of(code))
-    .map(letter => "{letter}")
+    .filter(is_wanted)
+    .map(character => "{character}")
+}
+
+test "nothing that's invisible makes a difference, wherever it is" {
+  marks = characters(mark => {
+    unicode.is_default_ignorable(mark)
+      or (unicode.category(mark) is :control and not mark.is_space())
+  })
+
+  expect marks.size > 4_000
+  (before, after) = each(
+    ("", "Jeunes éleveurs"),
+    ("Jeu", "nes éleveurs"),
+    ("Jeunes ", " éleveurs"),
+    ("Jeunes e", "\u{301}leveurs"),
+    ("Jeunes éleveurs", ""),
+  )
+
+  expect marks.filter(mark => not is_same("Jeunes éleveurs", "{before}{mark}{after}")) == []
+}
+
+test "it makes no difference which apostrophe, quotes or dash a keyboard types" {
+  expect is_same("'Yan kasuwa", "{each("’", "‘", "ʼ", "ʻ", "＇")}Yan kasuwa")
+  expect is_same(`The "Hope" group`, "The “Hope” group")
+  dashes = characters(dash => unicode.category(dash) is :dash_punctuation)
+  expect dashes.size > 20 and dashes.filter(dash => not is_same("Co-op", "Co{dash}op")) == []
+}
+
+// These are ligatures, wide letters and joined Arabic letters, as in a name that's copied from a
+// PDF.
+test "every character is the same as its plain form" {
+  expect is_same("Fish sellers", "ﬁsh sellers") and is_same("Group 2", "Group ２")
+  shaped = characters(unicode.is_printable).filter(letter => unicode.nfkc(letter) != letter)
+  expect shaped.size > 4_000
+  expect shaped.filter(letter => not is_same(letter, unicode.nfkc(letter))) == []
+}
+
+test "no two plain small letters or digits are the same" {
+  plain = characters(letter => unicode.is_letter(letter) or unicode.is_digit(letter))
+    .filter(letter => unicode.nfkc(letter) == letter and unicode.fold_full(letter) == letter)
+    .filter(letter => not letter.chars.any(unicode.is_default_ignorable))
+    .filter(letter => letter != "ʼ" and letter != "ʻ")
+  expect plain.size > 100_000 and Set.of(plain.map(letter => name_key(letter))).size == plain.size
+}
+
+test "every letter is the same as its capital, apart from the Turkish i that has no dot" {
+  letters = characters(_ => true)
   cased = letters.filter(letter => unicode.upper(letter) != letter)
   expect cased.size > 1_000
   expect cased.filter(letter => not is_same(letter, unicode.upper(letter))) == ["ı"]
