@@ -16,7 +16,10 @@
 5. **May a group be asked again next year?** The app has no survey rounds. The form's author
    corrects it, or an officer sets it aside and someone records a new one.
 6. **Are "Sabongari" and "Sabon Gari" one name?** The app takes them to be two, since "Group 1 2"
-   and "Group 12" would otherwise be one as well.
+   and "Group 12" would otherwise be one as well. It also keeps the Turkish "IŞIK" apart from "Işık",
+   and the Persian ک and ی from the Arabic ك and ي, since joining them would confuse different words
+   in some languages. A group can be counted twice in any of these ways. If we knew the team's
+   languages, the app could join the right ones.
 
 ## Rules that must always hold
 
@@ -58,8 +61,9 @@ Findings:
   No screen shows its coverage. Its author can still correct or delete it. Correcting it doesn't
   make it count again.
 - Names that differ only in capitals or spacing are the same name, in any alphabet and with any kind
-  of space. Accents, breaks between words and invisible marks still count, and the Turkish ı and İ
-  aren't paired with I and i. Two villages may share a name if their districts differ.
+  of space. So are names that differ in invisible marks, in curly or straight quotes, in the kind of
+  dash, or in joined, wide or raised forms of a letter. Accents and breaks between words still
+  count. Two villages may share a name if their districts differ.
 - A meeting can't be dated in the future. The server goes by the earliest time zone on Earth, so
   today is accepted everywhere.
 - A form stays in the village where it was recorded.

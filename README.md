@@ -69,4 +69,4 @@ For a hosting service, run `stet release --verify --target x86_64-linux-gnu` and
 - ADMIN_EMAIL and ADMIN_PASSWORD add an admin. Use an address that's yours, since its mail can reset the password. If no admin can sign in, a new address adds another.
 - Invitations and forgotten passwords go by mail, so nobody but the first admin can get in without these. SMTP is the mail relay's HOST:PORT, and SMTP_LOGIN is user:password@HOST if it needs a login. MAIL_FROM is the sender's address, and SITE_URL is where a mail's links lead.
 
-Earlier releases took a tab or a no-break space inside a name for a different name. If two villages, or two counted groups in one village, differ only in that way, this release won't start, and logs their ids without changing anything. Rename one or set it aside in the earlier release, and deploy again.
+Earlier releases told apart some names that NOTES.md calls the same, such as those that differ in a no-break space, a curly apostrophe or an invisible mark. If two villages, or two counted groups in one village, differ only in that way, this release won't start, and logs their ids without changing anything. Rename one or set it aside in the earlier release, and deploy again.

@@ -45,8 +45,30 @@ pub data Form { village_id: Text, author_id: Text, answers: Answers, set_aside: 
 
 pub type FieldNotes = Text where it.char_count() <= 4_000, "Keep the notes to 4,000 characters."
 
-// Two names are the same if they differ only in capitals or spacing.
-pub fn name_key(name: Str) -> Text { unicode.words(unicode.name_key(name)).join(" ") }
+// Two names are the same if they differ only in capitals, in spacing, or in what a keyboard or a
+// paste can change without anyone noticing.
+pub fn name_key(name: Str) -> Text {
+  var visible = "", plain = ""
+  for letter in name.chars {
+    if not is_invisible(letter) { visible.push_char(letter) }
+  }
+
+  for letter in unicode.name_key(unicode.nfkc(visible)).chars { plain.push_char(straight(letter)) }
+  unicode.words(plain).join(" ")
+}
+
+fn is_invisible(letter: Char) -> Bool {
+  unicode.is_default_ignorable(letter)
+    or (unicode.category(letter) is :control and not letter.is_space())
+}
+
+fn straight(letter: Char) -> Char {
+  match letter {
+    '‘' | '’' | 'ʻ' | 'ʼ' => '\''
+    '“' | '”' => '"'
+    else => if unicode.category(letter) is :dash_punctuation { '-' } else { letter }
+  }
+}
 
 pub fn Place.key(self) -> (Text, Text) { (name_key(@name), name_key(@district)) }
 
