@@ -214,3 +214,12 @@ test "a group isn't counted twice under two names that look the same" {
     expect record(bo, sabon, retyped, farmers) fails e and e.message.contains("only once")
   })
 }
+
+test "a group can't be given a name that nobody can see" {
+  play(() => {
+    ann = joined("ann")
+    sabon = add_village(ann, "Sabon")
+    expect record(ann, sabon, "\u{200b}", herders) fails e and e.kind is :invalid
+    expect ann.send(Server.villages.one(sabon)).groups.is_empty()
+  })
+}
