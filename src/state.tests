@@ -111,6 +111,24 @@ test "only a form's author can change its notes" {
   expect not is_allowed(other, current => current.notes.put("herders", notes_by(other)))
 }
 
+test "no route can save a name or a reason that nobody can see" {
+  (text, is_seen) = each(
+    ("\u{200e}", false),
+    ("\u{ad} \u{3164}", false),
+    ("\u{7f}", false),
+    ("\u{200e}x", true),
+    ("牧", true),
+  )
+
+  (village_id, form_id) = each(("new", "new"), ("sabon", "herders"))
+  village = Village { place: Place { name: text } }
+  aside = Form { ..form_by("ann"), set_aside: SetAside { reason: text, officer_id: "olga" } }
+  expect is_allowed("ann", current => current.names.put("ann", text)) == is_seen
+  expect is_allowed("olga", current => current.villages.put(village_id, village)) == is_seen
+  expect is_allowed("ann", current => current.forms.put(form_id, form_by("ann", text))) == is_seen
+  expect is_allowed("olga", current => current.forms.put("herders", aside)) == is_seen
+}
+
 test "a form always has its village" {
   lost = Form { ..form_by("ann"), village_id: "nowhere" }
   expect not is_allowed("ann", current => current.forms.put("new", lost))
