@@ -64,6 +64,7 @@ Findings:
   of space. So are names that differ in invisible marks, in curly or straight quotes, in the kind of
   dash, or in joined, wide or raised forms of a letter. Accents and breaks between words still
   count. Two villages may share a name if their districts differ.
+- A name or a reason that has only spaces and invisible marks is refused.
 - A meeting can't be dated in the future. The server goes by the earliest time zone on Earth, so
   today is accepted everywhere.
 - A form stays in the village where it was recorded.

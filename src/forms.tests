@@ -219,7 +219,9 @@ test "a group can't be given a name that nobody can see" {
   play(() => {
     ann = joined("ann")
     sabon = add_village(ann, "Sabon")
-    expect record(ann, sabon, "\u{200b}", herders) fails e and e.kind is :invalid
+    expect record(ann, sabon, "\u{200b}", herders) fails e
+      and e.kind is :invalid
+      and e.message == "That has only invisible characters. Type it again."
     expect ann.send(Server.villages.one(sabon)).groups.is_empty()
   })
 }

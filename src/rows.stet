@@ -57,6 +57,8 @@ pub fn name_key(name: Str) -> Text {
   unicode.words(plain).join(" ")
 }
 
+pub fn can_be_seen(text: Str) -> Bool { not name_key(text).is_empty() }
+
 fn is_invisible(letter: Char) -> Bool {
   unicode.is_default_ignorable(letter)
     or (unicode.category(letter) is :control and not letter.is_space())

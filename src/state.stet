@@ -6,7 +6,7 @@ import server/private_rows { Private }
 import server/saved_state
 import server/store
 import ./roles { Role }
-import ./rows { FieldNotes, Form, UserName, Village }
+import ./rows { FieldNotes, Form, UserName, Village, can_be_seen }
 
 pub type State {
   // By user id. Show these to others, and not email addresses.
@@ -61,6 +61,24 @@ pub State is saved_state.Stored {
 
     only_own_name = names.all_changes(before.names, (member_id, _, _) => member_id == tx.user_id)
     tx.guard_rule("only an officer can set someone else's name", only_own_name or is_officer)
+
+    // The types can't say this, since rows that an earlier release saved have to stay readable.
+    are_seen = names.all_new_values(before.names, name => name, it => can_be_seen(it))
+      and villages.all_new_values(before.villages, row => row.place.name, it => can_be_seen(it))
+      and forms.all_new_values(before.forms, row => row.answers.group, it => can_be_seen(it))
+      and forms.all_new_values(
+        before.forms,
+        row => row.set_aside,
+        aside => {
+          if aside is some(decision) { can_be_seen(decision.reason) } else { true }
+        },
+      )
+
+    tx.guard_rule(
+      "a name or a reason can be seen",
+      are_seen,
+      message: "That has only invisible characters. Type it again.",
+    )
 
     only_adds_villages = villages.all_old_rows(before.villages, _ => false)
     kept_villages = tx.keeps_rule(
