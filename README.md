@@ -43,7 +43,7 @@ Proved of every change that the server can make, including any that's added late
 - Only an officer or an admin sets or moves a plan, edits or removes a village, or decides whether a form counts.
 - A village that has forms isn't removed, and no form is added to a village that doesn't exist.
 
-Proved of each of today's calls that edits, deletes or decides on a form, a plan or a village: it's refused if what it would replace isn't what the person saw, and otherwise it saves the answers, place, months or decision that they sent. Deleting a form, setting it aside or counting it again needs the same answers, notes and earlier decision. Moving a plan needs the same groups and beans, and correcting a form never makes it count again. A new call needs its own claim. That a valid call is accepted is only tested, and so is that notes are saved and compared as they were typed.
+Proved of each of today's calls that edits, deletes or decides on a form, a plan or a village: it's refused if what it would replace isn't what the person saw, and otherwise it saves the answers, place, months or decision that they sent, and changes no other form or village. A plan or a reason for setting aside is signed by the officer who gave it. Deleting a form, setting it aside or counting it again needs the same answers, notes and earlier decision. Moving a plan needs the same groups and beans, and correcting a form never makes it count again. A new call needs its own claim. That a valid call is accepted is only tested, and so is that notes are saved and compared as they were typed.
 
 Proved of field notes: what someone else's say makes no difference to any reply or refusal that a field worker gets from the queries, or from correcting, deleting or deciding on a form. src/privacy.stet lists those calls, and a new one has to be added there. Even then, only one function can open saved notes, and only for their author or a caller that it's told is an officer or an admin. The proof says nothing of timing, or of a future write that copies notes elsewhere.
 

@@ -8,7 +8,7 @@ import ../share/plan { Plan }
 import ./access
 import ./account
 import ./rows { Answers, FieldNotes, Form, Place }
-import ./state { State }
+import ./state { State, changes_only_form }
 
 // All that a form's author types.
 pub data Entry { answers: Answers, notes: FieldNotes = "" }
@@ -109,6 +109,7 @@ spec fn entry_of(db: State, user_id: Str, rank: Int, id: Str, saved: Form) -> En
 export mutation add(edit db: State, edit tx: Tx, village_id: Text, entry: Entry) -> Text {
   claim if succeeds {
     db.forms.row(result) == Form { village_id, author_id: tx.user_id, answers: entry.answers }
+      and changes_only_form(old db, db, result)
   }
 
   _ = access.village(db, village_id)
@@ -127,6 +128,7 @@ export mutation update(edit db: State, edit tx: Tx, id: Text, change: Edit<Entry
       and change.over(entry_of(old db, tx.user_id, tx.role, id, was)) returns typed
       and db.forms.row(id) == Form { ..was, answers: typed.answers }
       and result == typed
+      and changes_only_form(old db, db, id)
   }
 
   saved = access.own_form(db, tx.user_id, id)
@@ -160,7 +162,9 @@ pub spec fn is_as_seen(db: State, tx: Tx, id: Str, seen: WholeForm) -> Bool {
 
 export mutation delete(edit db: State, edit tx: Tx, id: Text, seen: Seen<WholeForm>) {
   claim if succeeds {
-    is_as_seen(old db, old tx, id, seen.value) and not db.forms.has(id)
+    is_as_seen(old db, old tx, id, seen.value)
+      and not db.forms.has(id)
+      and changes_only_form(old db, db, id)
   }
 
   _ = access.own_form(db, tx.user_id, id)

@@ -7,7 +7,7 @@ import ../share/plan { Plan }
 import ./access
 import ./forms
 import ./rows { Schedule }
-import ./state { State }
+import ./state { State, changes_only_village }
 
 export query months_to_edit(user: User, db: State, village_id: Text) -> List<Month> {
   access.village_to_change(db, user.role, village_id).planned_months()
@@ -29,6 +29,20 @@ export mutation set_months(
       and now.place == was.place
       and every month: Month { now.planned_months().has(month) == ticked.has(month) }
   }
+
+  // New months start where NOTES.md says, in this officer's name. The same months change nothing.
+  claim if succeeds {
+    (old db).villages.row(village_id) is some(was)
+      and db.villages.row(village_id)?.schedule
+        == if result == was.planned_months() {
+          was.schedule
+        } else {
+          Plan.for_months(result)
+            .map(plan => Schedule { plan, officer_id: tx.user_id, set_at: tx.now })
+        }
+  }
+
+  claim if succeeds { changes_only_village(old db, db, village_id) }
 
   var village = access.village_to_change(db, tx.role, village_id)
   saved_months = village.planned_months()
@@ -57,6 +71,14 @@ export mutation move(edit db: State, edit tx: Tx, seen: Seen<Evidence>, start: M
       and seen.value.groups == forms.groups_in(old db, seen.value.village_id)
       and db.villages.row(seen.value.village_id)?.schedule?.plan
         == Plan { ..seen.value.plan, start }
+  }
+
+  // The village keeps its place, and the plan is shown as set by whoever moved it.
+  claim if succeeds {
+    spec id = seen.value.village_id
+    db.villages.row(id)?.place == (old db).villages.row(id)?.place
+      and db.villages.row(id)?.schedule?.officer_id == tx.user_id
+      and changes_only_village(old db, db, id)
   }
 
   village_id = seen.value.village_id

@@ -5,7 +5,7 @@ import server/backend { Tx }
 import ./access
 import ./forms { WholeForm }
 import ./rows { Form, Reason, SetAside }
-import ./state { State }
+import ./state { State, changes_only_form }
 
 export mutation set_aside(edit db: State, edit tx: Tx, seen: Seen<WholeForm>, reason: Reason) {
   claim if succeeds {
@@ -13,6 +13,7 @@ export mutation set_aside(edit db: State, edit tx: Tx, seen: Seen<WholeForm>, re
       and forms.is_as_seen(old db, old tx, seen.value.form.id, seen.value)
       and db.forms.row(seen.value.form.id)
         == Form { ..was, set_aside: SetAside { reason, officer_id: tx.user_id } }
+      and changes_only_form(old db, db, seen.value.form.id)
   }
 
   saved = reviewed_form(db, tx, seen)
@@ -27,6 +28,7 @@ export mutation count_again(edit db: State, edit tx: Tx, seen: Seen<WholeForm>) 
     (old db).forms.row(seen.value.form.id) is some(was)
       and forms.is_as_seen(old db, old tx, seen.value.form.id, seen.value)
       and db.forms.row(seen.value.form.id) == Form { ..was, set_aside: none }
+      and changes_only_form(old db, db, seen.value.form.id)
   }
 
   (id, saved) = (seen.value.form.id, reviewed_form(db, tx, seen))

@@ -171,3 +171,21 @@ fn is_by(form: Form?, user_id: Str) -> Bool { form is none or form?.author_id ==
 
 // Leaves out the one part of a form that isn't its author's.
 fn as_recorded(form: Form?) -> Form? { form.map(saved => Form { ..saved, set_aside: none }) }
+
+// The rules let an author change any of their forms, and an officer any village. So each call
+// claims one of these too, or it could change rows that the person wasn't looking at.
+pub spec fn changes_only_form(before: State, after: State, id: Str) -> Bool {
+  identical(after.villages, before.villages) and every other: Text {
+    other == id
+      or (after.forms.row(other) == before.forms.row(other)
+        and identical(after.notes.row(other), before.notes.row(other)))
+  }
+}
+
+pub spec fn changes_only_village(before: State, after: State, id: Str) -> Bool {
+  identical(after.forms, before.forms)
+    and identical(after.notes, before.notes)
+    and every other: Text {
+      other == id or after.villages.row(other) == before.villages.row(other)
+    }
+}

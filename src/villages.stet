@@ -7,7 +7,7 @@ import ./access
 import ./account
 import ./forms { ShownForm }
 import ./rows { Place, Village }
-import ./state { State }
+import ./state { State, changes_only_village }
 
 // `findings` is none until a village has both a plan and a group.
 pub data VillageSummary {
@@ -108,6 +108,7 @@ export mutation update(edit db: State, edit tx: Tx, id: Text, change: Edit<Place
       and change.over(was.place) returns typed
       and db.villages.row(id) == Village { ..was, place: typed }
       and result == typed
+      and changes_only_village(old db, db, id)
   }
 
   saved = access.village_to_change(db, tx.role, id)
@@ -127,6 +128,7 @@ export mutation remove(edit db: State, edit tx: Tx, seen: Seen<Listing>) {
       and seen.value.place == was.place
       and seen.value.plan == was.schedule?.plan
       and not db.villages.has(seen.value.id)
+      and changes_only_village(old db, db, seen.value.id)
   }
 
   id = seen.value.id
