@@ -104,7 +104,7 @@ fn set_up_users(name: Str) -> Customer {
   use_own_forms(user, village, "Herders of {name}")
   use_own_forms(leaver, village, "Traders of {name}")
   plan_help(clerk, village, Month.all.list())
-  plan_help(clerk, village, [:june])
+  for month in Month.all { plan_help(clerk, village, [month]) }
   clerk.send(Server.plans.move(seen_evidence(clerk, village), :may))
   doubtful = record(user, village, "Elders of {name}", herders)
   clerk.send(Server.review.set_aside(seen_form(clerk, doubtful), "Too few came"))

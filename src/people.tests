@@ -180,3 +180,22 @@ test "an invitation that's accepted and withdrawn at once ends as one or the oth
     expect stored_rows("names").any(row => row.key.contains(id)) == has_joined
   })
 }
+
+test "of two admins who demote or disable each other at once, one is left" (_: sim.Seed)
+    with scenarios {
+  play(() => {
+    ((ann, ann_id), first) = (invited("ann", :admin), signed_in("admin"))
+    (admins, rivals, demotes) = ([first, ann], [ann_id, id_of(ann, "admin")], each(true, false))
+    replies = simulate(only: [], () => tasks.map_index(2, i => {
+      if demotes {
+        admins[i].post_call(Server.people.set_role(rivals[i], :officer))
+      } else {
+        admins[i].post_call(Server.people.set_disabled(rivals[i], true))
+      }
+    }))
+
+    winner = replies.find_where(reply => reply.status() < 300) else panic("both were refused")
+    everyone = admins[winner].send(Server.people.list())
+    expect everyone.count(person => person.role is :admin and not person.is_disabled) == 1
+  })
+}
