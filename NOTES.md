@@ -20,6 +20,26 @@
    and the Persian ک and ی from the Arabic ك and ي, since joining them would confuse different words
    in some languages. A group can be counted twice in any of these ways. If we knew the team's
    languages, the app could join the right ones.
+7. **May a suggestion make a group miss its hardest stretch?** Today it may, since it weighs only
+   shares of beans. A group with 3 beans in each of March to May, 8 in September and 3 in December
+   is told to move help from April (15%, partly reached) to September (40%, missed). Also, "the
+   worst-covered group" is whichever would be worst after the move. So if no start lifts the worst
+   share above 0%, a suggestion can take one group from 15% to 0% to raise another from 0%. Each
+   group's change is shown before the move. The app could instead prefer starts that miss fewer
+   groups, or make no suggestion that leaves a group newly missed or with nothing.
+8. **Should a field worker be able to undo an officer's setting aside?** Today its author can delete
+   the form, along with the officer's reason, and record the same beans again, which then count.
+   The app could instead keep every form that's set aside, or have an officer approve its
+   replacement.
+9. **Should someone's open invitations end when they're disabled or demoted?** Today they last their
+   week. So an admin who has invited a second address of their own can come back as an admin,
+   unless someone withdraws that in People. The app could record who invited whom, and withdraw them.
+10. **May two people have the same name?** Today they may, so a field worker can take a colleague's,
+    and their forms then read as that colleague's. It gives them no rights. The app could refuse a
+    name that's taken, or let only officers change names.
+11. **Should there be a limit on what one person can add?** There's none, so a member's script could
+    add forms until the server's memory is full, and only that account could delete them. The app
+    could have a daily limit, and let an admin delete a form that's set aside.
 
 ## Rules that must always hold
 
@@ -72,7 +92,8 @@ Findings:
   stay in earlier backups.
 - Withdrawing an invitation ends its link and frees the address. It's refused once the person has
   accepted, and an officer can withdraw only a field worker's.
-- A month that's left blank on a form has no beans. The number of people present is required.
+- A month that's left blank on a form has no beans, and a count can be typed in any script's digits.
+  The number of people present is required.
 - Anyone can change their own name, which is then shown on all their forms and plans.
 - The spreadsheet has the rows that match the table's search and filters, and never any field notes.
 - Saving a plan with no months removes it.

@@ -27,7 +27,7 @@ Proved of the arithmetic, for any beans and any plan:
 - A group's hardest stretches are exactly those that no other outweighs, with every tie and across the new year. There's always at least one.
 - A plan has help in just the months that were chosen. It starts after its longest break, and moving it keeps its length and its gaps.
 - A group's coverage is the beans in planned months, and it's called missed or reached exactly when NOTES.md says.
-- No start gives the worst-covered group more than the suggested one. So following it puts nobody below today's worst coverage, though a better-covered group may lose some.
+- No start gives the worst-covered group more than the suggested one. So following it puts nobody below today's worst coverage, though a better-covered group may fall that far, and any group's hardest stretch may then be missed (question 7 in NOTES.md).
 - If starts tie, the next-worst group decides, and so on. Then the smallest move wins, earlier before later.
 - A village's findings name just the groups that are missed, partly reached or worst covered. The average counts each group once, and is rounded as NOTES.md says.
 
@@ -40,7 +40,7 @@ Proved of every change that the server can make, including any that's added late
 
 - Only its author adds, changes or deletes a form or its notes, and no notes are left in their table once the form is deleted.
 - No form is given a date in the future, or moved to another village.
-- Only an officer or an admin sets or moves a plan, edits or removes a village, or decides whether a form counts.
+- Only an officer or an admin sets or moves a plan, edits or removes a village, or sets a form aside or counts it again. Its author can still delete a form that's set aside, and anyone can record that group afresh.
 - A village that has forms isn't removed, and no form is added to a village that doesn't exist.
 
 Proved of each of today's calls that edits, deletes or decides on a form, a plan or a village: it's refused if what it would replace isn't what the person saw, and otherwise it saves the answers, place, months or decision that they sent, and changes no other form or village. A plan or a reason for setting aside is signed by the officer who gave it. Deleting a form, setting it aside or counting it again needs the same answers, notes and earlier decision. Moving a plan needs the same groups and beans, and correcting a form never makes it count again. A new call needs its own claim. That a valid call is accepted is only tested, and so is that notes are saved and compared as they were typed.
@@ -49,13 +49,13 @@ Proved of field notes: what someone else's say makes no difference to any reply 
 
 The proofs trust Stet's store and its sign-in, and say nothing about a call that panics.
 
-Checked on every call: a form totals exactly twenty beans, a village has one counted form under each group's name, no two villages share a name and a district, and a field worker changes only their own name. Which spellings are the same name is only tested, and two different names for the same group can't be caught.
+Checked on every call: a form totals exactly twenty beans, a village has one counted form under each group's name, no two villages share a name and a district, no new name or reason is wholly invisible, and a field worker changes only their own name. Which spellings are the same name is only tested, and two different names for the same group can't be caught.
 
 Only tested: signing in, that a visitor sees nothing, invitations and roles, that deleted notes leave the disk, and all that the screens and the spreadsheet show. src/model.tests compares the server with a plain model while up to three people act at once, and tries pairs of clashing steps. The tests also cover lost replies and a restart. A search for requests that break a rule gets every call to save, apart from joining, which is always refused, and choosing a password, which needs a mailed code.
 
 ## Limits
 
-The app needs a connection to open or save a form. A half-filled one is kept on the device, with its notes, until it's saved or canceled. Groups loads every form at once, which is about 1 MB before compression for 3,000 of them.
+The app needs a connection to open or save a form. A half-filled one is kept on the device, with its notes, until it's saved or canceled. It stays there through a sign-out, though the app shows it only to the same account. Groups loads every form at once, which is about 1 MB before compression for 3,000 of them. Nothing limits how many a member can add.
 
 The lists use Stet's data table, and the page uses its dialogs, menus, toasts and icons. The bean calendar is drawn by hand, since its stretches span several months' columns and a data table's cells can't. The twelve bowls are ordinary fields and not the table's grid, so that they can be tapped on a phone. There's no combobox, since a village is picked from the searchable table, and no tabs or tooltips, since each screen has its own address and every figure is written out.
 
