@@ -19,7 +19,7 @@ import ./villages { Listing, add_village }
 // finds each export by itself. What the whole team shares is listed here.
 test "each route keeps users apart" with scenarios {
   set_time_limit(5m)
-  access_test.run(play, set_up_users, [
+  access_test.run(play, set_up_for_access, [
     :shared("/_calls/account/join"),
     :shared("/_calls/reset/*"),
     :shared("/_calls/villages/add"),
@@ -104,7 +104,7 @@ fn set_up_users(name: Str) -> Customer {
   use_own_forms(user, village, "Herders of {name}")
   use_own_forms(leaver, village, "Traders of {name}")
   plan_help(clerk, village, Month.all.list())
-  for month in Month.all { plan_help(clerk, village, [month]) }
+  plan_help(clerk, village, [:june])
   clerk.send(Server.plans.move(seen_evidence(clerk, village), :may))
   doubtful = record(user, village, "Elders of {name}", herders)
   clerk.send(Server.review.set_aside(seen_form(clerk, doubtful), "Too few came"))
@@ -119,6 +119,15 @@ fn set_up_users(name: Str) -> Customer {
     refused: [(signed_out, only_for_the_team), (clerk, only_for_admins)],
     leavers: [(leaver, admin.new_call(Server.people.set_disabled(leaver_id, true)))],
   }
+}
+
+// The access test wants to see each month planned. These calls would only slow the search down.
+fn set_up_for_access(name: Str) -> Customer {
+  customer = set_up_users(name)
+  clerk = customer.staff[1]
+  id = add_village(clerk, "Spare of {name}")
+  for month in Month.all { plan_help(clerk, id, [month]) }
+  customer
 }
 
 // The access test finds these calls by itself, and tries fewer people on those that it's shown.
