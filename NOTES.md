@@ -2,24 +2,6 @@
 
 ## Open questions about the spec
 
-1. **"The share of its beans that the plan covers": the group's beans, or the stretch's?** The app
-   takes it to be all twenty of the group's. Beside that figure it says whether help reaches the
-   hardest stretch.
-2. **Is there one plan, or one for each village?** The app has one for each village, since seasons
-   differ from place to place. A suggestion weighs only that village's groups.
-3. **What is the start month of a plan that has gaps?** The app takes the month after the longest
-   break in help, and if breaks tie, the first such month in the calendar. A suggestion moves the
-   whole plan, and keeps its length and its gaps.
-4. **Which start wins when several serve the worst-covered group equally?** The next-worst group
-   decides, and so on. If they still tie, the app suggests the smallest move, earlier before later,
-   and names the others.
-5. **May a group be asked again next year?** The app has no survey rounds. The form's author
-   corrects it, or an officer sets it aside and someone records a new one.
-6. **Are "Sabongari" and "Sabon Gari" one name?** The app takes them to be two, since "Group 1 2"
-   and "Group 12" would otherwise be one as well. It also keeps the Turkish "IŞIK" apart from "Işık",
-   and the Persian ک and ی from the Arabic ك and ي, since joining them would confuse different words
-   in some languages. A group can be counted twice in any of these ways. If we knew the team's
-   languages, the app could join the right ones.
 7. **May a suggestion make a group miss its hardest stretch?** Today it may, since it weighs only
    shares of beans. A group with 3 beans in each of March to May, 8 in September and 3 in December
    is told to move help from April (15%, partly reached) to September (40%, missed). Also, "the
@@ -37,9 +19,6 @@
 10. **May two people have the same name?** Today they may, so a field worker can take a colleague's,
     and their forms then read as that colleague's. It gives them no rights. The app could refuse a
     name that's taken, or let only officers change names.
-11. **Should there be a limit on what one person can add?** There's none, so a member's script could
-    add forms until the server's memory is full, and only that account could delete them. The app
-    could have a daily limit, and let an admin delete a form that's set aside.
 
 ## Rules that must always hold
 
@@ -48,7 +27,7 @@ Who may do what:
 - Nobody joins without an invitation, and a visitor sees nothing.
 - Everyone on the team sees every village, plan and bean count, and may add a village or record a
   form.
-- Only a form's author can change or delete it. Not even an officer or an admin can.
+- Only a form's author ever changes or deletes it. Not even an officer or an admin can.
 - A form's field notes are read only by its author, the monitoring officers and the admins.
 - Only a monitoring officer or an admin can set or move a plan, edit or remove a village, or set a
   form aside and count it again.
@@ -67,26 +46,36 @@ Findings:
 
 - A group's hardest stretch is the three months in a row that hold the most beans. It may wrap from
   December into January, and all tied stretches are shown.
-- A group's coverage is the share of its twenty beans that lie in planned months.
+- A group's coverage is the share of all its twenty beans that lie in planned months, and not of its
+  hardest stretch's. Whether help reaches that stretch is shown beside it.
+- Each village has its own plan, and a suggestion weighs only that village's groups.
 - No other start month gives the worst-covered group more than the suggested one does. So a
   suggestion never lowers the village's worst coverage.
 - Groups count equally, however many people attended.
 
 ## Other rules that a user would notice
 
+- A plan starts in the month after its longest break in help, and if breaks tie, in the first such
+  month in the calendar. A suggestion moves the whole plan, and keeps its length and its gaps.
+- If several starts serve the worst-covered group equally, the next-worst group decides, and so on.
+  If they still tie, the smallest move is suggested, earlier before later, and the others are named.
 - A hardest stretch is "missed" if none of its beans lie in planned months, "reached" if all of them
   do, and otherwise "partly reached". With tied stretches, a group is missed if any one is, and
   reached only if all are.
 - A form that's set aside stays on view with the officer's reason, and is left out of every finding.
   No screen shows its coverage. Its author can still correct or delete it. Correcting it doesn't
   make it count again.
+- There are no survey rounds. To ask a group again, the form's author corrects it, or an officer
+  sets it aside and someone records a new one.
 - Names that differ only in capitals or spacing are the same name, in any alphabet and with any kind
   of space. So are names that differ in invisible marks, in curly or straight quotes, in the kind of
   dash, or in joined, wide or raised forms of a letter. Accents and breaks between words still
-  count. Two villages may share a name if their districts differ.
+  count, so "Sabongari" isn't "Sabon Gari". The Turkish "IŞIK" isn't "Işık", and the Persian ک and ی
+  aren't the Arabic ك and ي. Two villages may share a name if their districts differ.
 - A name or a reason that has only spaces and invisible marks is refused.
 - A meeting can't be dated in the future. The server goes by the earliest time zone on Earth, so
   today is accepted everywhere.
+- There's no limit on how much a member may add.
 - A form stays in the village where it was recorded.
 - Deleting a form deletes its notes. They can linger in the server's files for up to three days, and
   stay in earlier backups.
