@@ -1,7 +1,7 @@
 import sim
 import tasks
 import test_tabs { css }
-import server/scenarios { TestClient, anonymous, checkpoint, stored_rows }
+import server/scenarios { TestClient, anonymous, checkpoint, kill, start, stored_rows }
 import ../share/coverage { herders }
 import ./account { mailed_code, signed_in }
 import ./forms { record }
@@ -24,6 +24,16 @@ pub fn pending(staff: TestClient, name: Str, role: Role = :field_worker) -> (Tex
   since = checkpoint()
   staff.send(Server.people.invite(name, "{name}@example.com", role))
   (id_of(staff, name), mailed_code(name, since))
+}
+
+// Follows an invitation's link, and returns whether it still worked.
+pub fn accepts(code: Str) -> Bool {
+  anonymous().send(Server.reset.set_password(code, "a-password")) catch e {
+    expect e.code == "bad-link"
+    return false
+  }
+
+  true
 }
 
 fn emails(staff: TestClient) -> List<Text> {
@@ -197,5 +207,44 @@ test "of two admins who demote or disable each other at once, one is left" (_: s
     winner = replies.find_where(reply => reply.status() < 300) else panic("both were refused")
     everyone = admins[winner].send(Server.people.list())
     expect everyone.count(person => person.role is :admin and not person.is_disabled) == 1
+  })
+}
+
+test "disabling an admin withdraws her open invitations for good, and those who accepted stay"
+    with scenarios, test_tabs {
+  play(() => {
+    (admin, (ada, ada_id)) = (signed_in("admin"), invited("ada", :admin))
+    ((_, to_bea), (_, to_cy)) = (pending(ada, "bea", :admin), pending(ada, "cy"))
+    expect accepts(to_cy)
+    office = admin.open_tab("/people")
+    office.click("Change ada@example.com")
+    office.click("Disable")
+    expect not accepts(to_bea)
+    expect office.texts(css("tbody tr")) == [
+      "ada ada@example.com Admin Disabled",
+      "Admin admin@example.com Admin Active",
+      "cy cy@example.com Field worker Active",
+    ]
+    expect signed_in("cy").send(Server.account.me()).name == "cy"
+
+    admin.send(Server.people.set_disabled(ada_id, false))
+    expect not accepts(to_bea)
+    (_, afresh) = pending(admin, "bea")
+    expect not accepts(to_bea) and accepts(afresh)
+  })
+}
+
+test "a lower role ends the invitations that someone last sent, even after a restart"
+    with scenarios {
+  play(() => {
+    (admin, (olga, olga_id)) = (signed_in("admin"), invited("olga", :officer))
+    ((_, to_dan), _) = (pending(olga, "dan"), pending(olga, "eve"))
+    (_, newer_to_eve) = pending(admin, "eve")
+    kill()
+    start([])
+    role = each(Role.field_worker, Role.officer, Role.admin)
+    admin.send(Server.people.set_role(olga_id, role))
+    expect accepts(to_dan) == (role is not :field_worker)
+    expect accepts(newer_to_eve)
   })
 }
