@@ -248,3 +248,29 @@ test "a lower role ends the invitations that someone last sent, even after a res
     expect accepts(newer_to_eve)
   })
 }
+
+test "an invitation that's sent or accepted as its sender is removed isn't left open" (_: sim.Seed)
+    with scenarios {
+  play(() => {
+    (admin, (ada, ada_id)) = (signed_in("admin"), invited("ada", :admin))
+    ((_, to_bea), demotes) = (pending(ada, "bea", :admin), each(true, false))
+    removal = if demotes {
+      Server.people.set_role(ada_id, :officer)
+    } else {
+      Server.people.set_disabled(ada_id, true)
+    }
+
+    (has_joined, _, _) = simulate(
+      only: [],
+      () => tasks.all(
+        () => accepts(to_bea),
+        () => ada.post_call(Server.people.invite("cy", "cy@example.com", :admin)),
+        () => admin.send(removal),
+      ),
+    )
+
+    joiners: List<Text> = if has_joined { ["bea@example.com"] } else { [] }
+    expect emails(admin) == ["ada@example.com", "admin@example.com"] + joiners
+    expect not admin.send(Server.people.list()).any(person => person.is_invited)
+  })
+}
