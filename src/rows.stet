@@ -8,6 +8,9 @@ import ../share/plan { Plan }
 pub type UserName = Text
   where not it.is_blank() and it.char_count() <= 100, "Enter a name of up to 100 characters."
 
+// An invitation that hasn't been accepted, and who last sent it.
+pub data OpenInvitation { sender_id: Text }
+
 pub type Name = Text
   where not unicode.trim(it).is_empty() and it.char_count() <= 80,
     "Enter a name of up to 80 characters."

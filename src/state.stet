@@ -6,11 +6,16 @@ import server/private_rows { Private }
 import server/saved_state
 import server/store
 import ./roles { Role }
-import ./rows { FieldNotes, Form, UserName, Village, can_be_seen }
+import ./rows { FieldNotes, Form, OpenInvitation, UserName, Village, can_be_seen }
 
 pub type State {
   // By user id. Show these to others, and not email addresses.
   pub names: store.Table<Text, UserName> = store.Table(),
+
+  // The open invitations, by the invited person's id. Those from before senders were recorded have
+  // no row, and so belong to nobody.
+  pub invitations: store.Table<Text, OpenInvitation, store.InMemory, InvitationIndexes> =
+    store.Table(),
 
   // These two are by id.
   pub villages: store.Table<Text, Village, store.InMemory, VillageIndexes> = store.Table(),
@@ -21,6 +26,14 @@ pub type State {
 }
 
 pub State is store.Tables
+
+pub data InvitationIndexes { sender: store.Index<Text> }
+
+pub InvitationIndexes is store.Indexes<Text, OpenInvitation> {
+  fn add_keys(edit self, _id: Text, invitation: OpenInvitation) {
+    @sender.add(invitation.sender_id)
+  }
+}
 
 pub data VillageIndexes { place: store.Index<(Text, Text)> }
 
@@ -56,11 +69,16 @@ pub State is saved_state.Stored {
   // This runs after every change, whichever mutation, job or sign-up made it. If a rule is broken,
   // nothing is saved. Each `proved require` has `stet prove` show that no mutation breaks one.
   fn rules(before: State, after: State, edit tx: saved_state.Tx) {
-    State { names, villages, forms, notes } = after
+    State { names, invitations, villages, forms, notes } = after
     is_officer = roles.is_officer(tx.role)
 
     only_own_name = names.all_changes(before.names, (member_id, _, _) => member_id == tx.user_id)
     tx.guard_rule("only an officer can set someone else's name", only_own_name or is_officer)
+
+    are_own =
+      invitations.all_new_values(before.invitations, row => row.sender_id, id => id == tx.user_id)
+    kept_senders = tx.keeps_rule("an invitation belongs to whoever last sent it", are_own)
+    proved require kept_senders
 
     // The types can't say this, since rows that an earlier release saved have to stay readable.
     are_seen = names.all_new_values(before.names, name => name, it => can_be_seen(it))

@@ -41,6 +41,12 @@ test "only an officer can set someone else's name" {
   expect not is_allowed("bo", current => current.names.put("ann", "Ann"))
 }
 
+test "nobody sends an invitation in someone else's name" {
+  sender_id = each("olga", "omar")
+  expect is_allowed("olga", current => current.invitations.put("dan", OpenInvitation { sender_id }))
+    == (sender_id == "olga")
+}
+
 test "only an officer can edit or remove a village" {
   renamed = Village { place: Place { name: "Sabon Gari" } }
   expect is_allowed("ann", current => current.villages.put("new", renamed))
