@@ -13,9 +13,6 @@
    the form, along with the officer's reason, and record the same beans again, which then count.
    The app could instead keep every form that's set aside, or have an officer approve its
    replacement.
-9. **Should someone's open invitations end when they're disabled or demoted?** Today they last their
-   week. So an admin who has invited a second address of their own can come back as an admin,
-   unless someone withdraws that in People. The app could record who invited whom, and withdraw them.
 10. **May two people have the same name?** Today they may, so a field worker can take a colleague's,
     and their forms then read as that colleague's. It gives them no rights. The app could refuse a
     name that's taken, or let only officers change names.
@@ -32,6 +29,8 @@ Who may do what:
 - Only a monitoring officer or an admin can set or move a plan, edit or remove a village, or set a
   form aside and count it again.
 - Officers invite and disable field workers. Only admins give roles.
+- No invitation can be accepted once the person who last sent it has been disabled or demoted. One
+  from before senders were recorded belongs to nobody until it's sent again, and lasts its week.
 
 Forms:
 
@@ -81,6 +80,9 @@ Findings:
   stay in earlier backups.
 - Withdrawing an invitation ends its link and frees the address. It's refused once the person has
   accepted, and an officer can withdraw only a field worker's.
+- An open invitation belongs to whoever last sent it. Disabling them or giving them any lower role
+  withdraws all of theirs at once, and restoring them doesn't bring those back. People who have
+  accepted stay.
 - A month that's left blank on a form has no beans, and a count can be typed in any script's digits.
   The number of people present is required.
 - Anyone can change their own name, which is then shown on all their forms and plans.

@@ -10,6 +10,8 @@ import server/compression
 import server/config
 import server/earlier_pages
 import server/http
+import server/members
+import server/password_reset
 import server/private_rows
 import server/saved_state
 import ./access
@@ -20,6 +22,11 @@ import ./state { database }
 
 // Only access.notes can look inside a form's saved notes.
 claim never uses private_rows.read_as except [access.notes]
+
+// These are the only ways to invite, disable or demote someone, so their claims cover every one.
+claim never uses password_reset.invite except [people.Invitation.save]
+claim never uses members.disable except [people.set_disabled]
+claim never uses members.set_role except [people.set_role, people.Invitation.save]
 
 fn main() {
   system.private_file_modes()  // so that this machine's other users can't read what it saves

@@ -62,6 +62,12 @@ data Invitation { name: UserName, email: Text, role: Role }
 
 Invitation is backend.Change {
   fn save(self, staff: Staff, edit db: State, edit tx: Tx) {
+    claim if succeeds {
+      any password_reset.invite(_, _, _, _) returned invitee {
+        db.invitations.row(invitee.id)?.sender_id == tx.user_id
+      }
+    }
+
     if @role is not :field_worker { roles.check_is_admin(staff.role) }
     member = password_reset.invite(edit tx, @email, members.as_staff(staff), database)
     members.set_role(edit tx, member.id, @role.rank(), members.as_staff(staff), database)
@@ -79,12 +85,37 @@ export mutation withdraw(staff: Staff, edit db: State, edit tx: Tx, id: Text) {
 
 // Otherwise someone who's removed could come back through a second address of their own.
 fn withdraw_sent_by(staff: Staff, edit db: State, edit tx: Tx, sender_id: Str) {
-  for id in db.invitations.all_with_key(it => it.sender, sender_id).keys() {
+  claim if succeeds { withdraws_just(old db, db, sender_id) }
+  claim if succeeds {
+    every id: Text {
+      if (old db).invitations.row(id)?.sender_id == sender_id {
+        members.withdraw_invitation(_, id, _, _) returned _
+      }
+    }
+  }
+
+  sent = db.invitations.all_with_key(it => it.sender, sender_id).keys()
+  for done, id in sent {
+    invariant every other: Text {
+      db.invitations.row(other)
+        == if sent[..done].has(other) { none } else { (old db).invitations.row(other) }
+    }
+
+    invariant every other in sent[..done] { members.withdraw_invitation(_, other, _, _) returned _ }
+
     withdraw(staff, edit db, edit tx, id)
   }
 }
 
 export mutation set_role(staff: Staff, edit db: State, edit tx: Tx, id: Text, role: Role) {
+  claim if succeeds {
+    if (old tx).members.get(id) is some(was) and role.rank() < was.role {
+      withdraws_just(old db, db, id)
+    } else {
+      identical(db, old db)
+    }
+  }
+
   roles.check_is_admin(staff.role)
   is_demotion = tx.members.get(id) is some(member) and role.rank() < member.role
   members.set_role(edit tx, id, role.rank(), members.as_staff(staff), database)
@@ -99,10 +130,26 @@ export mutation set_disabled(
   id: Text,
   is_disabled: Bool,
 ) {
+  claim if succeeds {
+    if is_disabled { withdraws_just(old db, db, id) } else { identical(db, old db) }
+  }
+
   if is_disabled {
     members.disable(edit tx, id, members.as_staff(staff), database)
     withdraw_sent_by(staff, edit db, edit tx, id)
   } else {
     members.enable(edit tx, id, members.as_staff(staff), database)
+  }
+}
+
+// Whether all of this sender's open invitations are gone, and everyone else's are as they were.
+spec fn withdraws_just(before: State, after: State, sender_id: Str) -> Bool {
+  every id: Text {
+    after.invitations.row(id)
+      == if before.invitations.row(id)?.sender_id == sender_id {
+        none
+      } else {
+        before.invitations.row(id)
+      }
   }
 }
