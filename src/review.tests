@@ -2,13 +2,16 @@ import test_tabs { css }
 import server/scenarios
 import ../share/coverage { farmers, herders }
 import ./account { joined }
-import ./forms { record, recount, seen_form }
+import ./forms { delete_form, entry, record, recount, seen_form }
 import ./main { play }
 import ./plans { officer, plan_help }
 import ./village_screen { add_sabon }
 import ./villages { add_village }
 
 with scenarios
+
+const why_it_stays =
+  "A form that's set aside can't be deleted until an officer or an admin counts it again."
 
 test "a form that's set aside leaves the findings, in plain sight, until it counts again"
     with test_tabs {
@@ -106,5 +109,35 @@ test "a form isn't counted again, or given another reason, from a screen that's 
     expect omar.send(Server.review.count_again(before_correction)) fails e
       and e.code == "changed_elsewhere"
     expect seen_form(ann, id).value.form.set_aside?.reason == "Too few came"
+  })
+}
+
+test "a form that's set aside can't be deleted until it counts again" with test_tabs {
+  play(() => {
+    (ann, olga) = (joined("ann"), officer())
+    tudu = add_village(ann, "Tudu")
+    first = ann.send(Server.forms.add(tudu, entry("Herders", herders, notes: "Musa is in debt.")))
+    olga.send(Server.review.set_aside(seen_form(olga, first), "Made up"))
+    expect delete_form(ann, first) fails e and e.message == why_it_stays
+
+    tab = ann.open_tab("/forms/{first}")
+    expect not tab.is_visible("Delete") and tab.has_text(css("main"), why_it_stays)
+    tab.click("Edit")
+    tab.type("Field notes (optional)", "")
+    tab.click("Save form")
+    expect olga.send(Server.forms.one(first)).notes == ""
+
+    second = record(ann, tudu, "Herders", herders)
+    tab.visit("/villages/{tudu}")
+    expect tab.texts(css("article h3")) == ["Herders"]
+    expect tab.texts(css(".set-aside li")) == ["Herders Set aside by olga: Made up"]
+
+    delete_form(ann, second)
+    olga.send(Server.review.count_again(seen_form(olga, first)))
+    tab.visit("/forms/{first}")
+    expect not tab.has_text(css("main"), why_it_stays)
+    tab.click("Delete")
+    tab.click("Delete form")
+    expect olga.send(Server.forms.list(false)).is_empty()
   })
 }
