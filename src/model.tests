@@ -114,7 +114,7 @@ fn Model.after(self, seen: Model, step: Step, new_id: Str) -> Model? {
     }
     :delete(slot) => {
       at = try @forms.find(seen.form_in(slot))
-      if @forms[at].author != step.by { return none }
+      if @forms[at].author != step.by or @forms[at].set_aside_by is not none { return none }
       next.forms.remove(at)
     }
     :set_aside(slot) | :count_again(slot) => {

@@ -147,6 +147,13 @@ pub State is saved_state.Stored {
     )
     proved require kept_reviews
 
+    doubts_stay = forms.all_changes(before.forms, (_, old_form, new_form) => {
+      old_form?.set_aside is none or new_form is not none
+    })
+
+    kept_doubts = tx.keeps_rule("a form isn't deleted while it's set aside", doubts_stay)
+    proved require kept_doubts
+
     only_own_notes = notes.all_changes(before.notes, (id, _, new_notes) => {
       is_by(before.forms.get(id), tx.user_id)
         and is_by(forms.get(id), tx.user_id)

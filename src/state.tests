@@ -5,22 +5,28 @@ import ../share/coverage { farmers, herders }
 import ../share/plan { plan_for }
 import ./rows { Answers, Place, Schedule, SetAside }
 
-// Olga is an officer, and everyone else is a field worker.
-fn is_allowed(user_id: Str, make_edit: fn(edit State), now: Moment = Moment.epoch()) -> Bool {
-  role = if user_id == "olga" { Role.officer } else { Role.field_worker }
+// Olga is an officer, and everyone else is a field worker, unless a role is given.
+fn is_allowed(
+  user_id: Str,
+  make_edit: fn(edit State),
+  now: Moment = Moment.epoch(),
+  role: Role? = none,
+) -> Bool {
+  usual_role = if user_id == "olga" { Role.officer } else { Role.field_worker }
   before = sample_state()
-  var after = copy before, tx = saved_state.fake_tx(user_id, now, role.rank())
+  var after = copy before, tx = saved_state.fake_tx(user_id, now, (role else usual_role).rank())
   make_edit(edit after)
   saved_state.run_rules(before, after, edit tx)
   tx.broken_rule is none
 }
 
-// Ann has recorded two groups in Sabon, and the one that's set aside has no notes. The other
+// Ann has recorded three groups in Sabon. One has notes, and another is set aside. The other
 // village has no forms.
 fn sample_state() -> State {
   var sample = State {}
   sample.villages.insert("sabon", Village { place: Place { name: "Sabon" } })
   sample.forms.insert("herders", form_by("ann"))
+  sample.forms.insert("fishers", form_by("ann", "Fishers"))
   set_aside = SetAside { reason: "Last year's", officer_id: "olga" }
   sample.forms.insert("old", Form { ..form_by("ann", "Elders"), set_aside })
   sample.notes.insert("herders", notes_by("ann"))
@@ -67,14 +73,14 @@ test "only its author can add, change or delete a form" {
   var recounted = form_by("ann")
   recounted.answers.beans = farmers
   expect is_allowed("ann", current => current.forms.put("herders", recounted))
-  expect is_allowed("ann", current => current.forms.remove("old"))
+  expect is_allowed("ann", current => current.forms.remove("fishers"))
   expect is_allowed("bo", current => current.forms.put("new", form_by("bo", "Traders")))
   expect not is_allowed("ann", current => current.forms.put("herders", form_by("bo")))
 
   other = each("bo", "olga")
   expect not is_allowed(other, current => current.forms.put("herders", recounted))
   expect not is_allowed(other, current => current.forms.put("herders", form_by(other)))
-  expect not is_allowed(other, current => current.forms.remove("old"))
+  expect not is_allowed(other, current => current.forms.remove("fishers"))
   expect not is_allowed(other, current => current.forms.put("new", form_by("ann", "Traders")))
 }
 
@@ -106,6 +112,12 @@ test "only an officer can set a form aside, or count it again" {
 
   aside.answers.beans = farmers
   expect not is_allowed("olga", current => current.forms.put("herders", aside))
+}
+
+test "no route can delete a form that's set aside, whatever its author's role" {
+  role = each(Role.field_worker, Role.officer, Role.admin)
+  expect is_allowed("ann", current => current.forms.remove("fishers"), role: role)
+  expect not is_allowed("ann", current => current.forms.remove("old"), role: role)
 }
 
 test "only a form's author can change its notes" {
