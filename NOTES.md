@@ -9,10 +9,6 @@
    share above 0%, a suggestion can take one group from 15% to 0% to raise another from 0%. Each
    group's change is shown before the move. The app could instead prefer starts that miss fewer
    groups, or make no suggestion that leaves a group newly missed or with nothing.
-8. **Should a field worker be able to undo an officer's setting aside?** Today its author can delete
-   the form, along with the officer's reason, and record the same beans again, which then count.
-   The app could instead keep every form that's set aside, or have an officer approve its
-   replacement.
 10. **May two people have the same name?** Today they may, so a field worker can take a colleague's,
     and their forms then read as that colleague's. It gives them no rights. The app could refuse a
     name that's taken, or let only officers change names.
@@ -36,6 +32,8 @@ Forms:
 
 - Every form totals exactly twenty beans, over twelve months.
 - No group is counted twice: a village has at most one counted form under each group's name.
+- A form that's set aside stays on view, with a reason, until an officer or an admin counts it
+  again. Until then nobody can delete it, whatever its author's role.
 - No form is lost with its village: a village that has forms can't be removed.
 - Nobody overwrites, deletes or decides on a form, a plan or a village that has changed since they
   saw it. A form's notes are part of it, and so is whether it's set aside, except to a correction,
@@ -61,9 +59,9 @@ Findings:
 - A hardest stretch is "missed" if none of its beans lie in planned months, "reached" if all of them
   do, and otherwise "partly reached". With tied stretches, a group is missed if any one is, and
   reached only if all are.
-- A form that's set aside stays on view with the officer's reason, and is left out of every finding.
-  No screen shows its coverage. Its author can still correct or delete it. Correcting it doesn't
-  make it count again.
+- A form that's set aside is left out of every finding, and no screen shows its coverage. Its author
+  is told there why it can't be deleted, and can still correct it and clear its notes. That doesn't
+  make it count again. Anyone can record the group afresh.
 - There are no survey rounds. To ask a group again, the form's author corrects it, or an officer
   sets it aside and someone records a new one.
 - Names that differ only in capitals or spacing are the same name, in any alphabet and with any kind

@@ -34,13 +34,14 @@ Proved of the arithmetic, for any beans and any plan:
 Proved of the groups that go into a village's findings:
 
 - Each of that village's forms gives one group, however many people came, unless it's set aside.
-- The list of villages has the findings of those groups and that village's plan, and a village's own screen is sent the same groups and plan. What the page does with them is only tested, and so is leaving set-aside forms without figures in Groups, in the spreadsheet and on their own screens.
+- The list of villages has the findings of those groups and that village's plan, and a village's own screen is sent the same groups and plan, and every form that's set aside. What the page does with them is only tested, and so is leaving set-aside forms without figures in Groups, in the spreadsheet and on their own screens.
 
 Proved of every change that the server can make, including any that's added later:
 
 - Only its author adds, changes or deletes a form or its notes, and no notes are left in their table once the form is deleted.
 - No form is given a date in the future, or moved to another village.
-- Only an officer or an admin sets or moves a plan, edits or removes a village, or sets a form aside or counts it again. Its author can still delete a form that's set aside, and anyone can record that group afresh.
+- Only an officer or an admin sets or moves a plan, edits or removes a village, or sets a form aside or counts it again.
+- A form isn't deleted while it's set aside. Its author can still correct it, and anyone can record that group afresh.
 - A village that has forms isn't removed, and no form is added to a village that doesn't exist.
 
 Proved of each of today's calls that edits, deletes or decides on a form, a plan or a village: it's refused if what it would replace isn't what the person saw, and otherwise it saves the answers, place, months or decision that they sent, and changes no other form or village. A plan or a reason for setting aside is signed by the officer who gave it. Deleting a form, setting it aside or counting it again needs the same answers, notes and earlier decision. Moving a plan needs the same groups and beans, and correcting a form never makes it count again. A new call needs its own claim. That a valid call is accepted is only tested, and so is that notes are saved and compared as they were typed.

@@ -94,17 +94,48 @@ test "a form that has just been counted again isn't deleted by someone who saw i
     (ann, olga) = (joined("ann"), officer())
     id = add_herders(ann)
     olga.send(Server.review.set_aside(seen_form(olga, id), "Asked last year"))
+    while_set_aside = seen_form(ann, id)
+    olga.send(Server.review.count_again(seen_form(olga, id)))
+    expect ann.send(Server.forms.delete(id, while_set_aside)) fails e
+      and e.code == "changed_elsewhere"
+    expect olga.send(Server.forms.list(false)).size == 1
+  })
+}
+
+test "a form that's corrected while its author is asked to confirm stops the delete once" {
+  play(() => {
+    ann = joined("ann")
+    id = add_herders(ann)
     tab = ann.open_tab("/forms/{id}")
     tab.click("Delete")
-    olga.send(Server.review.count_again(seen_form(olga, id)))
+    recount(ann, id, farmers)
     wait(each(0s, 15s))  // Her screen may or may not have caught up.
     tab.click("Delete form")
     expect tab.has_text(css("body"), "has changed since")
-    expect olga.send(Server.forms.list(false)).size == 1
+    expect ann.send(Server.forms.list(false)).size == 1
 
     tab.click("Delete")
     tab.click("Delete form")
-    expect olga.send(Server.forms.list(false)).is_empty()
+    expect ann.send(Server.forms.list(false)).is_empty()
+  })
+}
+
+test "a form that's set aside while its author is asked to confirm stays, and she's told why" {
+  play(() => {
+    (ann, olga) = (joined("ann"), officer())
+    id = add_herders(ann)
+    tab = ann.open_tab("/forms/{id}")
+    tab.click("Delete")
+    olga.send(Server.review.set_aside(seen_form(olga, id), "Made up"))
+    if each(false, true) {
+      wait(15s)  // Her screen catches up, and drops the question.
+    } else {
+      tab.click("Delete form")
+    }
+
+    expect not tab.is_visible("Delete form")
+    expect tab.has_text(css("body"), "A form that's set aside can't be deleted")
+    expect olga.send(Server.forms.one(id)).form.set_aside?.reason == "Made up"
   })
 }
 

@@ -36,6 +36,11 @@ view FormScreen(id: Text) at "/forms/{id}" in Shell {
   </header>
   if @details.form.set_aside is not none {
     <p class="alert warning">"This form isn't counted. {explanation(@details.form)}"</p>
+    if @details.form.is_mine {
+      <p class="muted">
+        "A form that's set aside can't be deleted until an officer or an admin counts it again. You can still correct it, and clear its notes."
+      </p>
+    }
   }
   <Calendar forms={[@details.form]} plan={@plan}/>
   <section>
@@ -68,7 +73,9 @@ view AuthorButtons(whole: WholeForm, village_id: Str) {
     router.replace("/villages/{village_id}")
   }
 
-  <button class="ghost" on.click={await delete()}><Icon name={icons.trash_2}/>"Delete"</button>
+  if whole.form.set_aside is none {
+    <button class="ghost" on.click={await delete()}><Icon name={icons.trash_2}/>"Delete"</button>
+  }
   <a class="button primary" href="/forms/{whole.form.id}/edit">
     <Icon name={icons.pencil}/>"Edit"
   </a>
