@@ -15,13 +15,18 @@ with scenarios, test_tabs
 
 fn advice(tab: BrowserTab) -> Text { tab.texts(css(".advice")).join("") }
 
-fn advice_for(groups: [Beans], months: List<Month>) -> Text {
+const names: List<Text> = ["Herders", "Farmers", "Traders", "Fishers"]
+
+// Opens an officer's screen for a village whose groups have the first of those names.
+fn open_village(groups: [Beans], months: List<Month>) -> BrowserTab {
   olga = officer()
   tudu = add_village(olga, "Tudu")
-  for number, beans in groups { _ = record(olga, tudu, "Group {number}", beans) }
+  for at, beans in groups { _ = record(olga, tudu, names[at], beans) }
   plan_help(olga, tudu, months)
-  advice(olga.open_tab("/villages/{tudu}"))
+  olga.open_tab("/villages/{tudu}")
 }
+
+fn advice_for(groups: [Beans], months: List<Month>) -> Text { advice(open_village(groups, months)) }
 
 test "an officer sees who would gain and lose by the suggestion, and follows it" {
   play(() => {
@@ -89,6 +94,30 @@ test "the advice says so if no start can lift the worst coverage" {
   play(() => {
     expect advice_for([[0, 20, 0, 0, 0, 0, 0, 0, 0, 0, 0, 0], farmers, herders], [:october])
       .starts_with("Start in May. No start lifts the worst coverage above 0%")
+  })
+}
+
+test "the advice names a group that a better share would leave missed" {
+  play(() => {
+    expect advice_for([[0, 0, 3, 3, 3, 0, 0, 0, 8, 0, 0, 3]], [:april])
+      == "Start in September. The worst coverage would rise from 15% to 40%. It would newly miss a hardest stretch for Herders."
+  })
+}
+
+test "the advice names a group that would fall to nothing, and says if it's newly missed too" {
+  play(() => {
+    (in_april, losses) = each(
+      (3, "It would leave Herders with 0%."),
+      (17, "It would newly miss a hardest stretch for Herders. It would leave Herders with 0%."),
+    )
+
+    groups: List<Beans> = [
+      [20 - in_april, 0, 0, in_april, 0, 0, 0, 0, 0, 0, 0, 0],
+      [0, 0, 0, 0, 0, 0, 0, 20, 0, 0, 0, 0],
+    ]
+
+    expect advice_for(groups, [:april])
+      == "Start in August. No start lifts the worst coverage above 0%, so the next-worst shares decide. {losses}"
   })
 }
 
