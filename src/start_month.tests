@@ -1,9 +1,11 @@
 // These read the suggestion back, against figures that were worked out by hand.
 import test_tabs { BrowserTab, css }
 import server/scenarios { wait }
-import ../share/beans { Beans }
-import ../share/coverage { farmers, herders }
+import ../share/beans { Beans, scattered }
+import ../share/coverage { covered, farmers, herders, reach }
 import ../share/months { Month }
+import ../share/plan { plan_for }
+import ../share/suggestion { suggested_start }
 import ./account { joined }
 import ./forms { record }
 import ./main { play }
@@ -118,6 +120,51 @@ test "the advice names a group that would fall to nothing, and says if it's newl
 
     expect advice_for(groups, [:april])
       == "Start in August. No start lifts the worst coverage above 0%, so the next-worst shares decide. {losses}"
+  })
+}
+
+// Beans that lie in a few heaps often leave a group with nothing.
+fn in_heaps(months: [Month; 3]) -> Beans {
+  scattered(List.filled(9, months[0]) + List.filled(8, months[1]) + List.filled(3, months[2]))
+}
+
+// Returns the names that follow these words in a sentence, or none if no sentence begins so.
+fn named_after(text: Str, opening: Str) -> List<Text>? {
+  rest = try text.cut_text(opening).1
+  listed = rest.cut('.').0.replace(" with 0%", "").replace(" and ", ", ")
+  listed.split_text(", ").list().map(name => Text(name))
+}
+
+test "the advice names every group that would be newly missed or fall to 0%, and no other" (
+  heaps: [[Month; 3]; 4],
+  other_start: Month,
+) {
+  set_time_limit(5m)
+  groups = heaps.map(in_heaps)
+
+  // The first two groups have some help now, and so have something to lose.
+  months = Month.all.filter(month => month == heaps[0][0] or month == heaps[1][2])
+  now = plan_for(months)
+  moved = now.starting_in(suggested_start(groups, now) else panic("there are groups"))
+  var missed = List<Text>(), emptied = List<Text>()
+  for at, beans in groups {
+    if reach(beans, now) is not :missed and reach(beans, moved) is :missed {
+      missed.push(names[at])
+    }
+
+    if covered(beans, now) > 0 and covered(beans, moved) == 0 { emptied.push(names[at]) }
+  }
+
+  play(() => {
+    tab = open_village(groups, months)
+    said = advice(tab)
+    expect named_after(said, "It would newly miss a hardest stretch for ")
+      == if missed.is_empty() { none } else { missed }
+    expect named_after(said, "It would leave ") == if emptied.is_empty() { none } else { emptied }
+
+    // The advice is about the suggestion, whichever start is being tried.
+    tab.click(css(".start:nth-child({Int(other_start) + 1})"))
+    expect advice(tab) == said
   })
 }
 
