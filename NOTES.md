@@ -2,13 +2,6 @@
 
 ## Open questions about the spec
 
-7. **May a suggestion make a group miss its hardest stretch?** Today it may, since it weighs only
-   shares of beans. A group with 3 beans in each of March to May, 8 in September and 3 in December
-   is told to move help from April (15%, partly reached) to September (40%, missed). Also, "the
-   worst-covered group" is whichever would be worst after the move. So if no start lifts the worst
-   share above 0%, a suggestion can take one group from 15% to 0% to raise another from 0%. Each
-   group's change is shown before the move. The app could instead prefer starts that miss fewer
-   groups, or make no suggestion that leaves a group newly missed or with nothing.
 10. **May two people have the same name?** Today they may, so a field worker can take a colleague's,
     and their forms then read as that colleague's. It gives them no rights. The app could refuse a
     name that's taken, or let only officers change names.
@@ -48,6 +41,7 @@ Findings:
 - Each village has its own plan, and a suggestion weighs only that village's groups.
 - No other start month gives the worst-covered group more than the suggested one does. So a
   suggestion never lowers the village's worst coverage.
+- The advice names every group that its suggestion would newly miss or take to 0%, and no other.
 - Groups count equally, however many people attended.
 
 ## Other rules that a user would notice
@@ -56,6 +50,11 @@ Findings:
   month in the calendar. A suggestion moves the whole plan, and keeps its length and its gaps.
 - If several starts serve the worst-covered group equally, the next-worst group decides, and so on.
   If they still tie, the smallest move is suggested, earlier before later, and the others are named.
+- The choice of start weighs only shares, so it can cost a group dearly. The advice then adds "It
+  would newly miss a hardest stretch for NAMES.", "It would leave NAMES with 0%." or both. Those are
+  about the suggested start alone, and come before any start that's named as being as good.
+- If a move is suggested but the worst coverage wouldn't rise, the advice says "No start lifts the
+  worst coverage above N%, so the next-worst shares decide."
 - A hardest stretch is "missed" if none of its beans lie in planned months, "reached" if all of them
   do, and otherwise "partly reached". With tied stretches, a group is missed if any one is, and
   reached only if all are.

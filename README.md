@@ -27,7 +27,8 @@ Proved of the arithmetic, for any beans and any plan:
 - A group's hardest stretches are exactly those that no other outweighs, with every tie and across the new year. There's always at least one.
 - A plan has help in just the months that were chosen. It starts after its longest break, and moving it keeps its length and its gaps.
 - A group's coverage is the beans in planned months, and it's called missed or reached exactly when NOTES.md says.
-- No start gives the worst-covered group more than the suggested one. So following it puts nobody below today's worst coverage, though a better-covered group may fall that far, and any group's hardest stretch may then be missed (question 7 in NOTES.md).
+- No start gives the worst-covered group more than the suggested one. So following it puts nobody below today's worst coverage, though a better-covered group may fall that far, and any group's hardest stretch may then be missed.
+- The groups that are found to lose by a move are just those that it would newly miss, or take from above 0% to 0%. That the advice names them, for the start that it suggests, is only tested.
 - If starts tie, the next-worst group decides, and so on. Then the smallest move wins, earlier before later.
 - A village's findings name just the groups that are missed, partly reached or worst covered. The average counts each group once, and is rounded as NOTES.md says.
 

@@ -1,5 +1,5 @@
 // What a village's forms say about its plan, for the screens to put into words.
-import ./beans { Beans, percent }
+import ./beans { Beans, hardest_stretches, percent }
 import ./coverage { covered }
 import ./months { Month }
 import ./plan { Plan }
@@ -63,6 +63,49 @@ pub fn Findings.of(groups: [Group], plan: Plan) -> Findings? {
     worst_percent: percent(worst),
     average_percent: try coverage.average_percent(all_beans, plan),
     suggested_start: try suggestion.suggested_start(all_beans, plan),
+  }
+}
+
+// The groups that a move would let down. The suggestion weighs only shares, so it may have some.
+pub data Losses { newly_missed: List<Text>, left_with_nothing: List<Text> }
+
+pub fn Losses.of(groups: [Group], now: Plan, moved: Plan) -> Losses {
+  claim result.newly_missed
+    == groups
+      .filter(
+        group => coverage.reach(group.beans, now) is not :missed
+          and coverage.reach(group.beans, moved) is :missed
+      )
+      .map(group => group.name)
+  claim result.left_with_nothing
+    == groups
+      .filter(
+        group => percent(covered(group.beans, now)) > 0
+          and percent(covered(group.beans, moved)) == 0
+      )
+      .map(group => group.name)
+
+  // A group whose hardest stretches all get some help today never loses that without a warning.
+  claim every group in groups {
+    if is_helped_when_hardest(group.beans, now) {
+      is_helped_when_hardest(group.beans, moved) or result.newly_missed.has(group.name)
+    }
+  }
+
+  Losses {
+    newly_missed: names(groups, beans => {
+      coverage.reach(beans, now) is not :missed and coverage.reach(beans, moved) is :missed
+    }),
+    left_with_nothing: names(
+      groups,
+      beans => covered(beans, now) > 0 and covered(beans, moved) == 0,
+    ),
+  }
+}
+
+spec fn is_helped_when_hardest(beans: Beans, plan: Plan) -> Bool {
+  every stretch in hardest_stretches(beans) {
+    any month in stretch.months() { beans[Int(month)] > 0 and plan.covers(month) }
   }
 }
 

@@ -168,7 +168,9 @@ export mutation delete(edit db: State, edit tx: Tx, id: Text, seen: Seen<WholeFo
   }
 
   if access.own_form(db, tx.user_id, id).set_aside is not none {
-    fail calls.invalid("A form that's set aside can't be deleted until an officer or an admin counts it again.")
+    fail calls.invalid(
+      "A form that's set aside can't be deleted until an officer or an admin counts it again."
+    )
   }
 
   check_is_as_seen(db, tx, id, seen)

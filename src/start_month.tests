@@ -123,6 +123,15 @@ test "the advice names a group that would fall to nothing, and says if it's newl
   })
 }
 
+test "those who would lose are listed as in the verdict, before any start that ties" {
+  play(() => {
+    spring: Beans = [0, 0, 5, 5, 5, 0, 0, 0, 0, 0, 0, 5]
+    summer: Beans = [0, 0, 0, 0, 0, 0, 10, 0, 0, 10, 0, 0]
+    expect advice_for([spring, summer, spring, summer], [:april])
+      == "Start in July. No start lifts the worst coverage above 0%, so the next-worst shares decide. It would newly miss a hardest stretch for Herders and Traders. It would leave Herders and Traders with 0%. A start in October is as good."
+  })
+}
+
 // Beans that lie in a few heaps often leave a group with nothing.
 fn in_heaps(months: [Month; 3]) -> Beans {
   scattered(List.filled(9, months[0]) + List.filled(8, months[1]) + List.filled(3, months[2]))

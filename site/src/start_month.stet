@@ -4,7 +4,7 @@ import icons { Icon }
 import widgets/toasts
 import ../../share/beans { percent }
 import ../../share/coverage
-import ../../share/findings { Group }
+import ../../share/findings { Group, Losses }
 import ../../share/months { Month }
 import ../../share/plan { Plan }
 import ../../share/suggestion
@@ -22,6 +22,7 @@ pub view StartMonth(evidence: Evidence, may_move: Bool) {
   })
 
   live tied = suggestion.best_starts(@all_beans, @plan).filter(start => start != @suggested)
+  live losses = Losses.of(evidence.groups, @plan, @plan.starting_in(@suggested))
 
   var picked: Month? = none
   live trial = @plan.starting_in(@picked else @suggested)
@@ -37,7 +38,13 @@ pub view StartMonth(evidence: Evidence, may_move: Bool) {
     <h2>"When should help start?"</h2>
     <div class="columns">
       <div class="stack">
-        <Advice now={@plan.start} suggested={@suggested} tied={@tied} worst={@worst_by_start}/>
+        <Advice
+          now={@plan.start}
+          suggested={@suggested}
+          tied={@tied}
+          worst={@worst_by_start}
+          losses={@losses}
+        />
         <figure>
           <div class="year chart">
             for start in Month.all key start {
@@ -82,7 +89,7 @@ pub view StartMonth(evidence: Evidence, may_move: Bool) {
   </section>
 }
 
-view Advice(now: Month, suggested: Month, tied: [Month], worst: [Int]) {
+view Advice(now: Month, suggested: Month, tied: [Month], worst: [Int], losses: Losses) {
   live from = worst[Int(now)]
   live to = worst[Int(suggested)]
 
@@ -100,7 +107,13 @@ view Advice(now: Month, suggested: Month, tied: [Month], worst: [Int]) {
       } else if @to > @from {
         "The worst coverage would rise from {@from}% to {@to}%."
       } else {
-        "No start lifts the worst coverage above {@from}%, but this one does more for the groups that are next worst."
+        "No start lifts the worst coverage above {@from}%, so the next-worst shares decide."
+      }
+      if not losses.newly_missed.is_empty() {
+        " It would newly miss a hardest stretch for {words.list(losses.newly_missed)}."
+      }
+      if not losses.left_with_nothing.is_empty() {
+        " It would leave {words.list(losses.left_with_nothing)} with 0%."
       }
       if tied.size == 11 {
         " Every start is as good."
