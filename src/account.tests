@@ -1,5 +1,6 @@
 // Scenes get their users from `joined`, `signed_in` and `join_by_form`, and from people.tests.
-import test_tabs { BrowserTab, open_tab }
+import calls { Edit }
+import test_tabs { BrowserTab, css, open_tab }
 import server/scenarios {
   Checkpoint, Reply, TestClient, anonymous, as_user, becomes_true, checkpoint, last_as_reply,
 }
@@ -56,6 +57,13 @@ pub fn sign_in_by_form(tab: BrowserTab, name: Str, password: Str) {
   tab.click("Sign in")
 }
 
+pub fn rename_to(person: TestClient, name: Str) {
+  was = person.send(Server.account.me()).name
+  _ = person.send(Server.account.rename(Edit.of(was, UserName(name))))
+}
+
+pub const name_is_taken = "Someone else on the team has that name."
+
 test "signing in takes the right password, which its owner can change" with scenarios, test_tabs {
   play(() => {
     (_, tab) = (joined("ann"), open_tab("/"))
@@ -88,5 +96,29 @@ test "someone corrects the name that they were invited under" with scenarios, te
     tab.type("Your name", "Anne Diallo")
     tab.click("Save name")
     expect tab.is_visible("Anne Diallo · Field worker")
+  })
+}
+
+test "nobody takes a colleague's name, even once that colleague is disabled"
+    with scenarios, test_tabs {
+  play(() => {
+    (admin, ann, (_, olga_id)) = (signed_in("admin"), joined("ann"), invited("olga", :officer))
+    admin.send(Server.people.set_disabled(olga_id, each(false, true)))
+    tab = ann.open_tab("/account")
+    tab.type("Your name", " OLGA")
+    tab.click("Save name")
+    expect ann.send(Server.account.me()).name == "ann" and tab.is_visible(name_is_taken)
+
+    office = admin.open_tab("/people")
+    office.click("Invite someone")
+    office.type("Their name", "olga")
+    office.type("Their email", "other@example.com")
+    office.click("Invite")
+    expect office.is_visible(name_is_taken) and office.count(css("tbody tr")) == 3
+
+    for name in ["ANN", "Olga B."] {
+      rename_to(ann, name)
+      expect ann.send(Server.account.me()).name == name
+    }
   })
 }
