@@ -1,8 +1,10 @@
 // Scenes get their users from `joined`, `signed_in` and `join_by_form`, and from people.tests.
 import calls { Edit }
+import sim
+import tasks
 import test_tabs { BrowserTab, css, open_tab }
 import server/scenarios {
-  Checkpoint, Reply, TestClient, anonymous, as_user, becomes_true, checkpoint, last_as_reply,
+  Checkpoint, Reply, TestClient, anonymous, as_user, becomes_true, checkpoint, last_as_reply, start,
 }
 import ./main { play }
 import ./people { invited }
@@ -120,5 +122,33 @@ test "nobody takes a colleague's name, even once that colleague is disabled"
       rename_to(ann, name)
       expect ann.send(Server.account.me()).name == name
     }
+  })
+}
+
+test "of three people who take a name at once, exactly one gets it" (_: sim.Seed) with scenarios {
+  play(() => {
+    (admin, ann, bo) = (signed_in("admin"), joined("ann"), joined("bo"))
+    (first, second, third) = simulate(only: [], () => tasks.all(
+      () => ann.post_call(Server.account.rename(Edit.of(UserName("ann"), UserName("Musa")))),
+      () => bo.post_call(Server.account.rename(Edit.of(UserName("bo"), UserName("MUSA")))),
+      () => admin.post_call(Server.people.invite("musa", "musa@example.com", :field_worker)),
+    ))
+
+    expect [first, second, third].count(reply => reply.contains(name_is_taken)) == 2
+    expect admin.send(Server.people.list()).count(it => it.name.lower_ascii() == "musa") == 1
+  })
+}
+
+test "an admin who's added by the settings may share a name, and both may respell it" with scenarios {
+  play(() => {
+    start(["ADMIN_EMAIL=second@example.com"])
+    (first, second) = (signed_in("admin"), signed_in("second"))
+    expect second.send(Server.people.list()).map(person => person.name) == ["Admin", "Admin"]
+    rename_to(first, "ADMIN")
+    rename_to(second, "admin")
+
+    // Once they've given it up, it's someone else's.
+    rename_to(second, "Musa")
+    expect rename_to(second, "Admin") fails e and e.message == name_is_taken
   })
 }

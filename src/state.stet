@@ -6,11 +6,11 @@ import server/private_rows { Private }
 import server/saved_state
 import server/store
 import ./roles { Role }
-import ./rows { FieldNotes, Form, OpenInvitation, UserName, Village, can_be_seen }
+import ./rows { FieldNotes, Form, OpenInvitation, UserName, Village, can_be_seen, name_key }
 
 pub type State {
   // By user id. Show these to others, and not email addresses.
-  pub names: store.Table<Text, UserName> = store.Table(),
+  pub names: store.Table<Text, UserName, store.InMemory, NameIndexes> = store.Table(),
 
   // The open invitations, by the invited person's id. Those from before senders were recorded have
   // no row, and so belong to nobody.
@@ -26,6 +26,13 @@ pub type State {
 }
 
 pub State is store.Tables
+
+// This isn't unique, since people who shared a name in an earlier release keep it.
+pub data NameIndexes { name: store.Index<Text> }
+
+pub NameIndexes is store.Indexes<Text, UserName> {
+  fn add_keys(edit self, _id: Text, name: UserName) { @name.add(name_key(name)) }
+}
 
 pub data InvitationIndexes { sender: store.Index<Text> }
 
@@ -74,6 +81,17 @@ pub State is saved_state.Stored {
 
     only_own_name = names.all_changes(before.names, (member_id, _, _) => member_id == tx.user_id)
     tx.guard_rule("only an officer can set someone else's name", only_own_name or is_officer)
+
+    are_unshared = names.all_changes(before.names, (member_id, old_name, new_name) => {
+      key = name_key(new_name else return true)
+      is_respelled = old_name is some(was) and name_key(was) == key
+      is_from_settings =
+        old_name is none and member_id == tx.user_id and tx.role == Role.admin.rank()
+      is_respelled or is_from_settings or names.count_by(it => it.name, key) == 1
+    })
+
+    kept_names = tx.keeps_rule("nobody is given a name that someone else has", are_unshared)
+    proved require kept_names
 
     are_own =
       invitations.all_new_values(before.invitations, row => row.sender_id, id => id == tx.user_id)

@@ -21,9 +21,13 @@ fn is_allowed(
 }
 
 // Ann has recorded three groups in Sabon. One has notes, and another is set aside. The other
-// village has no forms.
+// village has no forms. Two people are called Musa.
 fn sample_state() -> State {
   var sample = State {}
+  for (id, name) in [("olga", "Olga"), ("musa-1", "Musa"), ("musa-2", "Musa")] {
+    sample.names.insert(id, name)
+  }
+
   sample.villages.insert("sabon", Village { place: Place { name: "Sabon" } })
   sample.forms.insert("herders", form_by("ann"))
   sample.forms.insert("fishers", form_by("ann", "Fishers"))
@@ -45,6 +49,16 @@ fn notes_by(owner: Str) -> Private<FieldNotes> { Private(owner, FieldNotes("The 
 test "only an officer can set someone else's name" {
   expect is_allowed(each("ann", "olga"), current => current.names.put("ann", "Ann"))
   expect not is_allowed("bo", current => current.names.put("ann", "Ann"))
+}
+
+test "no route can give someone a name that another has, though they may keep one that they share" {
+  (by, id) = each(("olga", "olga"), ("olga", "new"), ("new", "new"))
+  expect not is_allowed(by, current => current.names.put(id, " MUSA"))
+  expect is_allowed(by, current => current.names.put(id, "Musa B."))
+  expect is_allowed("musa-1", current => current.names.put("musa-1", " MUSA"))
+
+  // Only an admin who's added by the settings gives themselves their first name.
+  expect is_allowed(by, current => current.names.put(id, "Musa"), role: :admin) == (by == "new")
 }
 
 test "nobody sends an invitation in someone else's name" {

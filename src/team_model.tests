@@ -1,18 +1,34 @@
-// The staff invite, promote, demote and disable people in any order, and the server has to agree
-// with a plain model of the rules in NOTES.md.
-import server/scenarios { Reply, TestClient, checkpoint, kill, start }
+// People are invited, renamed, promoted, demoted and disabled in any order, and the server has to
+// agree with a plain model of the rules in NOTES.md.
+import calls { Edit }
+import server/scenarios { Reply, checkpoint, kill, start }
 import ./account { mailed_code, signed_in }
 import ./main { play }
 import ./people { accepts }
 import ./roles { Role }
+import ./rows { UserName }
 
 with scenarios
 
 // There are few addresses, so that steps often meet. The settings add the first.
 type Address = admin | ada | bea | cy | dan
 
+// There are few names too, and some are spellings of one.
+table Name | text: Str     | same_as: Str {
+  admin    | "Admin"       | "admin"
+  ada      | "Ada"         | "ada"
+  shouted  | " ADA"        | "ada"
+  bea      | "Bea"         | "bea"
+  pasted   | "\u{200e}Bea" | "bea"
+  cy       | "Cy"          | "cy"
+  dan      | "N'Dan"       | "n'dan"
+  curly    | "n’dan"       | "n'dan"
+  spare    | "Ada B."      | "ada b."
+}
+
 type Deed =
-  | invite(Address, Role)
+  | invite(Address, Name, Role)
+  | rename(Name)
   | accept(Address)
   | withdraw(Address)
   | set_role(Address, Role)
@@ -24,7 +40,7 @@ data Step { by: Address, deed: Deed }
 // `sender` is none once they've accepted, and `link` is the code that should still work.
 data Account {
   id: Text,
-  name: Text,
+  name: Name,
   role: Role,
   is_disabled: Bool = false,
   sender: Address? = none,
@@ -48,14 +64,20 @@ fn Team.may_change(self, by: Address, other: Address) -> Bool {
   by != other and (mine is :admin or (mine is :officer and theirs is :field_worker))
 }
 
+fn Team.is_free_for(self, who: Address, name: Name) -> Bool {
+  @accounts.all((address, it) => address == who or it.name.same_as != name.same_as)
+}
+
 fn Team.allows(self, step: Step) -> Bool {
   mine = @accounts[step.by].role
   match step.deed {
-    :invite(to, role) => (mine is :admin or (mine is :officer and role is :field_worker))
+    :invite(to, name, role) => (mine is :admin or (mine is :officer and role is :field_worker))
+      and @is_free_for(to, name)
       and (not @accounts.has(to)
         or (@accounts[to].sender is not none
           and not @accounts[to].is_disabled
           and @may_change(step.by, to)))
+    :rename(name) => @is_free_for(step.by, name)
     :accept(who) => @accounts.get(who)?.link is not none
     :withdraw(who) => @may_change(step.by, who) and @accounts[who].sender is not none
     :set_role(who, _) => mine is :admin and @may_change(step.by, who)
@@ -67,7 +89,8 @@ fn Team.allows(self, step: Step) -> Bool {
 // Takes a step that's allowed. The server chooses a new account's id and link.
 fn Team.apply(edit self, step: Step) {
   match step.deed {
-    :invite(to, role) => @accounts[to] = Account { id: "", name: to.name, role, sender: step.by }
+    :invite(to, name, role) => @accounts[to] = Account { id: "", name, role, sender: step.by }
+    :rename(name) => @accounts[step.by].name = name
     :accept(who) => @accounts[who] = Account { ..@accounts[who], sender: none, link: none }
     :withdraw(who) => @accounts.retain((address, _) => address != who)
     :set_role(who, role) => {
@@ -94,10 +117,15 @@ fn is_accepted(reply: Reply) -> Bool {
 }
 
 // Returns whether the server accepted the step.
-fn Team.send(self, client: TestClient, deed: Deed) -> Bool {
-  match deed {
-    :invite(to, role) =>
-      is_accepted(client.post_call(Server.people.invite(to.name, email(to), role)))
+fn Team.send(self, step: Step) -> Bool {
+  client = signed_in(step.by.name)
+  match step.deed {
+    :rename(name) => {
+      change = Edit.of(UserName(@accounts[step.by].name.text), UserName(name.text))
+      is_accepted(client.post_call(Server.account.rename(change)))
+    }
+    :invite(to, name, role) =>
+      is_accepted(client.post_call(Server.people.invite(name.text, email(to), role)))
     :accept(who) => @accounts.get(who)?.link is some(code) and accepts(code)
     :withdraw(who) => is_accepted(client.post_call(Server.people.withdraw(@id_of(who))))
     :set_role(who, role) => is_accepted(client.post_call(Server.people.set_role(@id_of(who), role)))
@@ -117,7 +145,7 @@ fn Team.take_step(edit self, wanted: Step) {
   by = if @accounts.get(wanted.by)?.is_active() == true { wanted.by } else { @an_admin() }
   (step, since) = (Step { ..wanted, by }, checkpoint())
   is_allowed = @allows(step)
-  expect @send(signed_in(by.name), step.deed) == is_allowed
+  expect @send(step) == is_allowed
   if is_allowed { @apply(step) }
 
   listed = signed_in(@an_admin().name).send(Server.people.list())
@@ -125,10 +153,10 @@ fn Team.take_step(edit self, wanted: Step) {
   for address, it in @accounts {
     shown = listed.first_where(person => person.email == email(address))
     expect (shown?.name, shown?.role, shown?.is_invited, shown?.is_disabled)
-      == (it.name, it.role, it.sender is not none, it.is_disabled)
+      == (it.name.text, it.role, it.sender is not none, it.is_disabled)
   }
 
-  if is_allowed and step.deed is :invite(to, _) {
+  if is_allowed and step.deed is :invite(to, _, _) {
     code = mailed_code(to.name, since)
     @accounts[to].id = listed.first_where(it => it.email == email(to))?.id else panic("it's listed")
     @accounts[to].link = code
@@ -138,19 +166,19 @@ fn Team.take_step(edit self, wanted: Step) {
 
 // Ada is an admin and Bea an officer, and each has an invitation open.
 const opening: List<Step> = [
-  Step { by: :admin, deed: :invite(:ada, :admin) },
+  Step { by: :admin, deed: :invite(:ada, :ada, :admin) },
   Step { by: :admin, deed: :accept(:ada) },
-  Step { by: :admin, deed: :invite(:bea, :officer) },
+  Step { by: :admin, deed: :invite(:bea, :bea, :officer) },
   Step { by: :admin, deed: :accept(:bea) },
-  Step { by: :ada, deed: :invite(:cy, :admin) },
-  Step { by: :bea, deed: :invite(:dan, :field_worker) },
+  Step { by: :ada, deed: :invite(:cy, :cy, :admin) },
+  Step { by: :bea, deed: :invite(:dan, :dan, :field_worker) },
 ]
 
 fn play_steps(steps: [Step]) {
   play(() => {
     first = Account {
       id: signed_in("admin").send(Server.people.list())[0].id,
-      name: "Admin",
+      name: :admin,
       role: :admin,
     }
 
@@ -181,7 +209,7 @@ test "whatever has become of an invitation, it ends just when its last sender is
   meanwhile = each(
     Deed.restart,
     :accept(guest),
-    :invite(guest, :field_worker),
+    :invite(guest, :spare, :field_worker),
     :set_role(guest, :officer),
     :set_disabled(guest, true),
     :set_role(sender, :admin),
@@ -196,4 +224,12 @@ test "whatever has become of an invitation, it ends just when its last sender is
 
   restoring: List<Deed> = [:set_disabled(sender, false), :set_role(sender, :admin)]
   play_steps(([meanwhile, change] + restoring).map(deed => Step { by: :admin, deed }))
+}
+
+test "a name is refused just while someone else has it, whether they're active, invited or disabled" {
+  set_time_limit(5m)
+  name = each(Name.all)
+  first = each(Deed.restart, :set_disabled(:bea, true), :set_disabled(:dan, true), :withdraw(:dan))
+  naming = each(Deed.rename(name), :invite(:cy, name, :officer))
+  play_steps([Step { by: :admin, deed: first }, Step { by: :ada, deed: naming }])
 }
