@@ -2,9 +2,7 @@
 
 ## Open questions about the spec
 
-10. **May two people have the same name?** Today they may, so a field worker can take a colleague's,
-    and their forms then read as that colleague's. It gives them no rights. The app could refuse a
-    name that's taken, or let only officers change names.
+There are none.
 
 ## Rules that must always hold
 
@@ -20,6 +18,8 @@ Who may do what:
 - Officers invite and disable field workers. Only admins give roles.
 - No invitation can be accepted once the person who last sent it has been disabled or demoted. One
   from before senders were recorded belongs to nobody until it's sent again, and lasts its week.
+- No renaming or invitation gives someone a name that another person has, even one who's disabled or
+  only invited. Names are compared as groups' are.
 
 Forms:
 
@@ -75,14 +75,16 @@ Findings:
 - A form stays in the village where it was recorded.
 - Deleting a form deletes its notes. They can linger in the server's files for up to three days, and
   stay in earlier backups.
-- Withdrawing an invitation ends its link and frees the address. It's refused once the person has
-  accepted, and an officer can withdraw only a field worker's.
+- Withdrawing an invitation ends its link, and frees the address and the name. It's refused once the
+  person has accepted, and an officer can withdraw only a field worker's.
 - An open invitation belongs to whoever last sent it. Disabling them or giving them any lower role
   withdraws all of theirs at once, and restoring them doesn't bring those back. People who have
   accepted stay.
 - A month that's left blank on a form has no beans, and a count can be typed in any script's digits.
   The number of people present is required.
-- Anyone can change their own name, which is then shown on all their forms and plans.
+- Anyone can change their own name, which is then shown on all their forms and plans. People may
+  respell their own, and an invitation may be sent again under its own. People who already share a
+  name keep it, and may respell it. An admin who's added by the server's settings is never refused.
 - The spreadsheet has the rows that match the table's search and filters, and never any field notes.
 - Saving a plan with no months removes it.
 - The average coverage is rounded to the nearest whole percent, with halves rounded up.

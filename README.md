@@ -49,11 +49,13 @@ Proved of each of today's calls that edits, deletes or decides on a form, a plan
 
 Proved of invitations: each that's sent is recorded as its sender's. Disabling or demoting someone withdraws all that are recorded as theirs, and leaves the other records as they were. No other call can invite, disable or demote. That a withdrawn link is refused is only tested, and so is that the record stays until the invitation is accepted or withdrawn.
 
+Proved of the function that names people: it refuses a name just when someone else has it and the person doesn't already.
+
 Proved of field notes: what someone else's say makes no difference to any reply or refusal that a field worker gets from the queries, or from correcting, deleting or deciding on a form. src/privacy.stet lists those calls, and a new one has to be added there. Even then, only one function can open saved notes, and only for their author or a caller that it's told is an officer or an admin. The proof says nothing of timing, or of a future write that copies notes elsewhere.
 
 The proofs trust Stet's store and its sign-in, and say nothing about a call that panics.
 
-Checked on every call: a form totals exactly twenty beans, a village has one counted form under each group's name, no two villages share a name and a district, no new name or reason is wholly invisible, and a field worker changes only their own name. Which spellings are the same name is only tested, and two different names for the same group can't be caught.
+Checked on every call: a form totals exactly twenty beans, a village has one counted form under each group's name, no two villages share a name and a district, no new name or reason is wholly invisible, nobody is given a name that someone else has (apart from an admin whom the settings add), and a field worker changes only their own name. Which spellings are the same name is only tested, and two different names for the same group can't be caught.
 
 Only tested: signing in, that a visitor sees nothing, who may invite or give roles, that deleted notes leave the disk, and all that the screens and the spreadsheet show. src/model.tests compares the server with a plain model while up to three people act at once, and tries pairs of clashing steps. src/team_model.tests does the same for the team, one step at a time. The tests also cover lost replies and a restart. A search for requests that break a rule gets every call to save, apart from joining, which is always refused, and choosing a password, which needs a mailed code.
 

@@ -1,10 +1,11 @@
 // Joining, signing in, and a user's own account.
 import calls { Edit }
+import error
 import server/backend { Password, Session, User }
 import ../share/joining { anyone_may_join }
 import ./account_mail
 import ./roles { Role }
-import ./rows
+import ./rows { name_key }
 import ./state { database, State }
 
 pub type UserName = rows.UserName
@@ -13,6 +14,28 @@ pub fn name_of(db: State, user_id: Str) -> Text { db.names.get(user_id) else "" 
 
 fn own_name(db: State, user: User) -> UserName {
   db.names.get(user.id) else panic("every account is given a name")
+}
+
+// A name is shown on forms and plans, so one that's another's would let someone sign as them.
+// People who already share a name may still respell it.
+pub fn set_name(edit db: State, user_id: Str, name: UserName) {
+  claim succeeds
+    == (has_name(old db, user_id, name) or every other: Text { not has_name(old db, other, name) })
+  claim if succeeds {
+    db.names.row(user_id) == name and db.names.differs_only_at(old db.names, user_id)
+  }
+
+  key = name_key(name)
+  is_own = db.names.get(user_id) is some(was) and name_key(was) == key
+  if not is_own and db.names.count_by(it => it.name, key) > 0 {
+    fail error.bad_request("Someone else on the team has that name.")
+  }
+
+  db.names.put(user_id, name)
+}
+
+spec fn has_name(db: State, user_id: Str, name: Str) -> Bool {
+  db.names.row(user_id) is some(theirs) and name_key(theirs) == name_key(name)
 }
 
 pub data Me { name: UserName, role: Role, is_officer: Bool }
@@ -27,7 +50,7 @@ export query me(user: User, db: State) -> Me {
 
 export mutation rename(user: User, edit db: State, change: Edit<UserName>) -> UserName {
   name = change.over(own_name(db, user))
-  db.names.put(user.id, name)
+  set_name(edit db, user.id, name)
   name
 }
 
@@ -47,7 +70,7 @@ export mutation join(
   if not anyone_may_join { fail calls.forbidden("You need an invitation to join.") }
   account_mail.check_can_send()
   backend.sign_up_with_code(edit session, email, password, code, database, (draft, user) => {
-    draft.state.names.insert(user.id, name)
+    set_name(edit draft.state, user.id, name)
   })
 }
 

@@ -128,18 +128,22 @@ test "nobody takes a colleague's name, even once that colleague is disabled"
 test "of three people who take a name at once, exactly one gets it" (_: sim.Seed) with scenarios {
   play(() => {
     (admin, ann, bo) = (signed_in("admin"), joined("ann"), joined("bo"))
-    (first, second, third) = simulate(only: [], () => tasks.all(
-      () => ann.post_call(Server.account.rename(Edit.of(UserName("ann"), UserName("Musa")))),
-      () => bo.post_call(Server.account.rename(Edit.of(UserName("bo"), UserName("MUSA")))),
-      () => admin.post_call(Server.people.invite("musa", "musa@example.com", :field_worker)),
-    ))
+    (first, second, third) = simulate(
+      only: [],
+      () => tasks.all(
+        () => ann.post_call(Server.account.rename(Edit.of(UserName("ann"), UserName("Musa")))),
+        () => bo.post_call(Server.account.rename(Edit.of(UserName("bo"), UserName("MUSA")))),
+        () => admin.post_call(Server.people.invite("musa", "musa@example.com", :field_worker)),
+      ),
+    )
 
     expect [first, second, third].count(reply => reply.contains(name_is_taken)) == 2
     expect admin.send(Server.people.list()).count(it => it.name.lower_ascii() == "musa") == 1
   })
 }
 
-test "an admin who's added by the settings may share a name, and both may respell it" with scenarios {
+test "an admin who's added by the settings may share a name, and both may respell it"
+    with scenarios {
   play(() => {
     start(["ADMIN_EMAIL=second@example.com"])
     (first, second) = (signed_in("admin"), signed_in("second"))

@@ -71,7 +71,7 @@ Invitation is backend.Change {
     if @role is not :field_worker { roles.check_is_admin(staff.role) }
     member = password_reset.invite(edit tx, @email, members.as_staff(staff), database)
     members.set_role(edit tx, member.id, @role.rank(), members.as_staff(staff), database)
-    db.names.put(member.id, @name)
+    account.set_name(edit db, member.id, @name)
     db.invitations.put(member.id, OpenInvitation { sender_id: tx.user_id })
   }
 }

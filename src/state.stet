@@ -90,8 +90,7 @@ pub State is saved_state.Stored {
       is_respelled or is_from_settings or names.count_by(it => it.name, key) == 1
     })
 
-    kept_names = tx.keeps_rule("nobody is given a name that someone else has", are_unshared)
-    proved require kept_names
+    tx.guard_rule("nobody is given a name that someone else has", are_unshared)
 
     are_own =
       invitations.all_new_values(before.invitations, row => row.sender_id, id => id == tx.user_id)
