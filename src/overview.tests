@@ -72,6 +72,19 @@ test "the groups of every village are listed, with the worst covered first" {
   })
 }
 
+test "two villages that share a name are told apart by their districts, even on a phone" {
+  play(() => {
+    ann = joined("ann")
+    for district in ["Dakoro", "Mayahi"] {
+      _ = record(ann, add_village(ann, "Tudu", district), "Herders", herders)
+    }
+
+    tab = ann.open_tab(each("/groups", "/my-forms"))
+    tab.resize(each(1280, 390), 800)
+    expect tab.is_visible(css("td", text: "Dakoro")) and tab.is_visible(css("td", text: "Mayahi"))
+  })
+}
+
 test "the spreadsheet has the rows that match the search" {
   play(() => {
     tab = add_programme().open_tab("/groups")
