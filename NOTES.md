@@ -67,7 +67,8 @@ Findings:
   of space. So are names that differ in invisible marks, in curly or straight quotes, in the kind of
   dash, or in joined, wide or raised forms of a letter. Accents and breaks between words still
   count, so "Sabongari" isn't "Sabon Gari". The Turkish "IŞIK" isn't "Işık", and the Persian ک and ی
-  aren't the Arabic ك and ي. Two villages may share a name if their districts differ.
+  aren't the Arabic ك and ي. Two villages may share a name if their districts differ, and the
+  lists show the district by default.
 - A name or a reason that has only spaces and invisible marks is refused.
 - A meeting can't be dated in the future. The server goes by the earliest time zone on Earth, so
   today is accepted everywhere.

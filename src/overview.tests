@@ -60,12 +60,12 @@ test "the groups of every village are listed, with the worst covered first" {
   play(() => {
     tab = add_programme().open_tab("/groups")
     expect tab.texts(css("tbody tr")) == [
-      "Herders Sabon Gari Mar–May 10% Missed Feb 20, 2027 ann",
-      "Women traders Sabon Gari Nov–Jan 20% Missed Feb 20, 2027 ann",
-      "Weavers Akka Nov–Jan 65% Reached Feb 20, 2027 bo",
-      "Farmers Sabon Gari Jun–Aug 75% Reached Feb 20, 2027 ann",
-      "Elders Akka Mar–May Set aside Feb 20, 2027 bo",
-      "Fishers Tudu Jun–Aug No plan yet Feb 20, 2027 bo",
+      "Herders Sabon Gari Dakoro Mar–May 10% Missed Feb 20, 2027 ann",
+      "Women traders Sabon Gari Dakoro Nov–Jan 20% Missed Feb 20, 2027 ann",
+      "Weavers Akka Mayahi Nov–Jan 65% Reached Feb 20, 2027 bo",
+      "Farmers Sabon Gari Dakoro Jun–Aug 75% Reached Feb 20, 2027 ann",
+      "Elders Akka Mayahi Mar–May Set aside Feb 20, 2027 bo",
+      "Fishers Tudu Dakoro Jun–Aug No plan yet Feb 20, 2027 bo",
     ]
     tab.click("My forms")
     expect tab.texts(css("tbody a")) == ["Elders", "Weavers", "Fishers"]

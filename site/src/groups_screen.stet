@@ -61,7 +61,7 @@ view GroupTable(forms: [ListedForm], order: Str) {
   live columns = [
     data_table.column("group", "Group"),
     data_table.column("village", "Village", filter: true),
-    data_table.column("district", "District", filter: true, hidden: true),
+    data_table.column("district", "District", filter: true),
     data_table.column("hardest", "Hardest", sortable: false, cell_class: "wrap"),
     data_table.column("covered", "Covered"),
     data_table.column("status", "Status", filter: true),
