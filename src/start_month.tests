@@ -85,6 +85,19 @@ test "a form that arrives while the officer is deciding stops the move once" {
   })
 }
 
+const already_planned = "These months are already planned."
+
+test "a start that gives the months that are already planned isn't offered as a move" {
+  play(() => {
+    tab = open_village([[0, 0, 0, 10, 0, 0, 0, 0, 0, 10, 0, 0]], [:april, :october])
+    expect not tab.is_visible(already_planned)
+    tab.click("Start in October: 100% at worst")
+    expect tab.count(css(".trial button")) == 0 and tab.is_visible(already_planned)
+    tab.click("Start in May: 0% at worst")
+    expect tab.is_visible("Move the start to May") and not tab.is_visible(already_planned)
+  })
+}
+
 test "starts that tie are named" {
   play(() => {
     expect advice_for([[0, 0, 10, 0, 0, 0, 0, 0, 10, 0, 0, 0]], [:july])
