@@ -98,6 +98,21 @@ test "a start that gives the months that are already planned isn't offered as a 
   })
 }
 
+// Each plan has help for `length` months in every `period`, from January.
+test "a move is offered just when it would change the months, for any plan that repeats" {
+  set_time_limit(5m)
+  (period, length) = each((1, 1), (2, 1), (3, 1), (3, 2), (4, 1), (4, 3), (6, 1), (6, 4), (12, 5))
+  play(() => {
+    tab = open_village([herders], Month.all.filter(month => Int(month) % period < length))
+    for shift, start in Month.all {
+      tab.click(css(".start:nth-child({shift + 1})"))
+      is_move = shift % period != 0
+      expect tab.is_visible("Move the start to {start.title}") == is_move
+      expect tab.is_visible(already_planned) == (shift != 0 and not is_move)
+    }
+  })
+}
+
 test "starts that tie are named" {
   play(() => {
     expect advice_for([[0, 0, 10, 0, 0, 0, 0, 0, 10, 0, 0, 0]], [:july])
