@@ -55,6 +55,8 @@ Findings:
   about the suggested start alone, and come before any start that's named as being as good.
 - If a move is suggested but the worst coverage wouldn't rise, the advice says "No start lifts the
   worst coverage above N%, so the next-worst shares decide."
+- Anyone who tries another start that gives the same months is told "These months are already
+  planned.", and isn't offered the move.
 - A hardest stretch is "missed" if none of its beans lie in planned months, "reached" if all of them
   do, and otherwise "partly reached". With tied stretches, a group is missed if any one is, and
   reached only if all are.

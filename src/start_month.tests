@@ -17,6 +17,7 @@ with scenarios, test_tabs
 
 fn advice(tab: BrowserTab) -> Text { tab.texts(css(".advice")).join("") }
 
+const already_planned = "These months are already planned."
 const names: List<Text> = ["Herders", "Farmers", "Traders", "Fishers"]
 
 // Opens an officer's screen for a village whose groups have the first of those names.
@@ -69,6 +70,17 @@ test "a field worker can try another start, but can't move the plan" {
   })
 }
 
+test "a field worker is told too if a start gives the same months" {
+  play(() => {
+    ann = joined("ann")
+    sabon = add_sabon(ann)
+    plan_help(officer(), sabon, [:april, :october])
+    tab = ann.open_tab("/villages/{sabon}")
+    tab.click("Start in October: 0% at worst")
+    expect tab.is_visible(already_planned)
+  })
+}
+
 test "a form that arrives while the officer is deciding stops the move once" {
   play(() => {
     (ann, olga) = (joined("ann"), officer())
@@ -84,8 +96,6 @@ test "a form that arrives while the officer is deciding stops the move once" {
     expect olga.send(Server.plans.months_to_edit(sabon)) == [:may, :june, :july]
   })
 }
-
-const already_planned = "These months are already planned."
 
 test "a start that gives the months that are already planned isn't offered as a move" {
   play(() => {

@@ -79,7 +79,9 @@ pub view StartMonth(evidence: Evidence, may_move: Bool) {
             <Change group={group} now={@plan} trial={@trial}/>
           }
         </ul>
-        if may_move and @trial != @plan {
+        if @trial.start != @plan.start and @trial.months() == @plan.months() {
+          <p class="muted">"These months are already planned."</p>
+        } else if may_move and @trial != @plan {
           <button on.click={await move_plan(@trial.start)}>
             "Move the start to {@trial.start.title}"
           </button>
