@@ -1,8 +1,11 @@
 // The longest names that are allowed, with no spaces to break at, have to fit a phone.
 import test_tabs { BrowserTab, css }
-import server/scenarios
+import server/scenarios { TestClient }
+import ../share/coverage { herders }
+import ./forms { record, seen_form }
 import ./main { play }
-import ./plans { officer }
+import ./plans { officer, plan_help }
+import ./review
 import ./villages { add_village }
 
 with scenarios, test_tabs
@@ -16,5 +19,88 @@ test "a long village name fits a phone, clear of its edit button" {
     tab.resize(390, 800)
     expect not tab.overflows_horizontally(css("html, h1"))
     expect not tab.bounding_box(css("h1")).overlaps(tab.bounding_box("Edit village"))
+  })
+}
+
+// Whether the screen shows a long name, and nothing that holds one spills over or cuts it off.
+fn fits(tab: BrowserTab) -> Bool {
+  holders = css("html, body *", showing: "wwwwwwwwww")
+  tab.count(holders) > 1 and not tab.overflows_horizontally(holders)
+}
+
+// The group that counts is worst covered and would be newly missed, so that the findings name it.
+// The last village is empty, so that it can be removed.
+data Sample { village: Text, counted: Text, set_aside: Text, empty_village: Text }
+
+fn add_sample(olga: TestClient) -> Sample {
+  village = add_village(olga, longest("Tudu"), longest("Dakoro"))
+  counted = record(olga, village, longest("Herders"), [0, 0, 3, 3, 3, 0, 0, 0, 8, 0, 0, 3])
+  set_aside = record(olga, village, longest("Elders"), herders)
+  olga.send(Server.review.set_aside(seen_form(olga, set_aside), "Made up"))
+  plan_help(olga, village, [:april])
+
+  // This one's group is missed, which the list of villages shows.
+  missed = add_village(olga, longest("Akka"))
+  _ = record(olga, missed, longest("Weavers"), herders)
+  plan_help(olga, missed, [:august])
+  Sample { village, counted, set_aside, empty_village: add_village(olga, longest("Zango")) }
+}
+
+test "every screen wraps a long name of a village, a district or a group" {
+  set_time_limit(5m)
+  play(() => {
+    olga = officer()
+    Sample { village, counted, set_aside, .. } = add_sample(olga)
+    tab = olga.open_tab("/")
+    tab.resize(each(390, 1280), 800)
+    screens: List<Text> = [
+      "/",
+      "/groups",
+      "/my-forms",
+      "/villages/{village}",
+      "/villages/{village}/plan",
+      "/villages/{village}/record",
+      "/forms/{counted}",
+      "/forms/{counted}/edit",
+      "/forms/{set_aside}",
+    ]
+
+    var too_wide = List<Text>()
+    for screen in screens {
+      tab.visit(screen)
+      if not fits(tab) { too_wide.push(screen) }
+    }
+
+    expect too_wide == []
+  })
+}
+
+test "a question or a filter wraps a long name too" {
+  set_time_limit(5m)
+  play(() => {
+    olga = officer()
+    sample = add_sample(olga)
+    (screen, presses) = each<(Text, List<Text>)>(
+      ("/forms/{sample.counted}", ["Delete"]),
+      ("/villages/{sample.empty_village}", ["Edit village", "Remove"]),
+      ("/groups", [css("button", text: "Village")]),
+    )
+
+    tab = olga.open_tab(screen)
+    tab.resize(390, 800)
+    for target in presses { tab.click(target) }
+    expect fits(tab)
+  })
+}
+
+test "a refusal wraps a long name too" {
+  play(() => {
+    olga = officer()
+    sample = add_sample(olga)
+    tab = olga.open_tab("/forms/{record(olga, sample.village, "Fishers", herders)}/edit")
+    tab.resize(390, 800)
+    tab.type("Group", longest("Herders"))
+    tab.click("Save form")
+    expect tab.has_text(css("main"), "has already recorded") and fits(tab)
   })
 }
