@@ -71,6 +71,7 @@ Findings:
   count, so "Sabongari" isn't "Sabon Gari". The Turkish "IŞIK" isn't "Işık", and the Persian ک and ی
   aren't the Arabic ك and ي. Two villages may share a name if their districts differ, and the
   lists show the district by default.
+- On a phone, the name of a village, a district or a group wraps even if it has no spaces.
 - A name or a reason that has only spaces and invisible marks is refused.
 - A meeting can't be dated in the future. The server goes by the earliest time zone on Earth, so
   today is accepted everywhere.

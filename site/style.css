@@ -27,6 +27,9 @@
 .bean:nth-child(3n) { rotate: 9deg }
 .bean:nth-child(3n + 1) { rotate: -7deg }
 
+/* A name may have no space to wrap at, so it can break anywhere in the places that show one. */
+hgroup, .back-link, .stats dd + dd, .list li, dialog, [popover], .field-error { overflow-wrap: anywhere }
+
 .brand { font-family: var(--font-heading); font-size: 1.15rem }
 .brand svg { background: var(--bean); color: var(--background) }
 .account-link { display: flex; align-items: center; gap: .5rem; color: inherit; text-decoration: none }

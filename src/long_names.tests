@@ -22,10 +22,16 @@ test "a long village name fits a phone, clear of its edit button" {
   })
 }
 
-// Whether the screen shows a long name, and nothing that holds one spills over or cuts it off.
+// Whether the screen shows a long name, and all that holds one is on the screen and doesn't cut it
+// off. An icon in a header and the frame of a table reach into the margin whatever the name.
 fn fits(tab: BrowserTab) -> Bool {
-  holders = css("html, body *", showing: "wwwwwwwwww")
-  tab.count(holders) > 1 and not tab.overflows_horizontally(holders)
+  (tail, width) = ("wwwwwwwwww", tab.bounding_box(css("html")).width)
+  boxes = tab.bounding_boxes(css("body *", showing: tail))
+  not boxes.is_empty()
+    and boxes.all(box => box.x >= 0.0 and box.x + box.width <= width)
+    and not tab.overflows_horizontally(
+      css("html, body :not(header, div:has(table))", showing: tail)
+    )
 }
 
 // The group that counts is worst covered and would be newly missed, so that the findings name it.
@@ -46,13 +52,13 @@ fn add_sample(olga: TestClient) -> Sample {
   Sample { village, counted, set_aside, empty_village: add_village(olga, longest("Zango")) }
 }
 
-test "every screen wraps a long name of a village, a district or a group" {
+test "every screen wraps a long name of a village, a district or a group on a phone" {
   set_time_limit(5m)
   play(() => {
     olga = officer()
     Sample { village, counted, set_aside, .. } = add_sample(olga)
     tab = olga.open_tab("/")
-    tab.resize(each(390, 1280), 800)
+    tab.resize(390, 800)
     screens: List<Text> = [
       "/",
       "/groups",
@@ -84,6 +90,7 @@ test "a question or a filter wraps a long name too" {
       ("/forms/{sample.counted}", ["Delete"]),
       ("/villages/{sample.empty_village}", ["Edit village", "Remove"]),
       ("/groups", [css("button", text: "Village")]),
+      ("/groups", [css("button", text: "Village"), css("label", showing: "Tudu")]),
     )
 
     tab = olga.open_tab(screen)
@@ -102,5 +109,10 @@ test "a refusal wraps a long name too" {
     tab.type("Group", longest("Herders"))
     tab.click("Save form")
     expect tab.has_text(css("main"), "has already recorded") and fits(tab)
+
+    _ = record(olga, sample.village, longest("Elders"), herders)
+    tab.visit("/forms/{sample.set_aside}")
+    tab.click("Count it again")
+    expect tab.has_text(css("body"), "counts now") and fits(tab)
   })
 }

@@ -1,7 +1,7 @@
 #start-month { scroll-margin-top: 4rem; break-inside: avoid }
 .columns { align-items: start; --column-width: 24rem; --gap: 1.5rem }
 .advice strong { color: var(--help); font-family: var(--font-heading); font-size: 1.7rem; line-height: 1.2 }
-.advice p { margin: .25rem 0 0 }
+.advice p { margin: .25rem 0 0; overflow-wrap: anywhere }
 
 figure { margin: 0 }
 figcaption { margin-top: .25rem; color: var(--muted-foreground); font-size: .85rem }
