@@ -4,9 +4,9 @@ Village groups spread twenty beans over the year, with the most on the hardest m
 
 - **Field workers** record each group, by tapping beans into twelve bowls or typing the counts. There's a paper sheet to print for places with no signal.
 - **Monitoring officers** enter each village's months of help. They see every group's hardest stretch and coverage, the start month that best serves the worst-covered group, and who would gain or lose by moving to it. They can set a doubtful form aside, but never change it.
-- **Admins** can do all that, and give roles. Any admin can demote or disable another.
+- **Admins** can do all that, and give roles. Any admin can demote or disable another, which withdraws that person's open invitations.
 
-Everyone on the team can browse the findings and download them as a spreadsheet. NOTES.md has the rules in full, and the questions that the brief left open.
+Everyone on the team can browse the findings and download them as a spreadsheet. NOTES.md has the rules in full.
 
 ## Starting it
 
@@ -47,7 +47,7 @@ Proved of every change that the server can make, including any that's added late
 
 Proved of each of today's calls that edits, deletes or decides on a form, a plan or a village: it's refused if what it would replace isn't what the person saw, and otherwise it saves the answers, place, months or decision that they sent, and changes no other form or village. A plan or a reason for setting aside is signed by the officer who gave it. Deleting a form, setting it aside or counting it again needs the same answers, notes and earlier decision. Moving a plan needs the same groups and beans, and correcting a form never makes it count again. A new call needs its own claim. That a valid call is accepted is only tested, and so is that notes are saved and compared as they were typed.
 
-Proved of invitations: each that's sent is recorded as its sender's. Disabling or demoting someone withdraws all that are recorded as theirs, and leaves the other records as they were. No other call can invite, disable or demote. That a withdrawn link is refused is only tested, and so is that the record stays until the invitation is accepted or withdrawn.
+Proved of invitations: each that's sent is recorded as its sender's. Disabling or demoting someone removes just the records that are theirs, and the function that does so withdraws each of those invitations and no other. That a withdrawn link is refused is only tested, and so is that the record stays until the invitation is accepted or withdrawn.
 
 Proved of the function that names people: it refuses a name just when someone else has it and the person doesn't already.
 
@@ -57,7 +57,7 @@ The proofs trust Stet's store and its sign-in, and say nothing about a call that
 
 Checked on every call: a form totals exactly twenty beans, a village has one counted form under each group's name, no two villages share a name and a district, no new name or reason is wholly invisible, nobody is given a name that someone else has (apart from an admin whom the settings add), and a field worker changes only their own name. Which spellings are the same name is only tested, and two different names for the same group can't be caught.
 
-Only tested: signing in, that a visitor sees nothing, who may invite or give roles, that deleted notes leave the disk, and all that the screens and the spreadsheet show. src/model.tests compares the server with a plain model while up to three people act at once, and tries pairs of clashing steps. src/team_model.tests does the same for the team, one step at a time. The tests also cover lost replies and a restart. A search for requests that break a rule gets every call to save, apart from joining, which is always refused, and choosing a password, which needs a mailed code.
+Only tested: signing in, that a visitor sees nothing, who may invite or give roles, that deleted notes leave the disk, and all that the screens and the spreadsheet show. src/model.tests compares the server with a plain model while up to three people act at once, and tries pairs of clashing steps. src/team_model.tests does the same for the team, one step at a time. That invitations and shared names from the last release carry over was tried by hand, with both built programs. The tests also cover lost replies and a restart. A search for requests that break a rule gets every call to save, apart from joining, which is always refused, and choosing a password, which needs a mailed code.
 
 ## Limits
 
@@ -77,4 +77,4 @@ For a hosting service, run `stet release --verify --target x86_64-linux-gnu` and
 
 Earlier releases told apart some names that NOTES.md calls the same, such as those that differ in a no-break space, a curly apostrophe or an invisible mark. If two villages, or two counted groups in one village, differ only in that way, this release won't start, and logs their ids without changing anything. Rename one or set it aside in the earlier release, and deploy again.
 
-This release records who sent each invitation. Once it has, an earlier release refuses the data, so take a backup first (`stet doc STORE-MIGRATIONS.back`). Invitations that are open when you deploy have no sender, so look through People, and withdraw any that you don't trust.
+This release records who sent each invitation. Once it has, an earlier release may refuse the data, so take a backup first (`stet doc STORE-MIGRATIONS.back`). Invitations that are open when you deploy have no sender, so look through People, and withdraw any that you don't trust.

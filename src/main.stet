@@ -23,7 +23,8 @@ import ./state { database }
 // Only access.notes can look inside a form's saved notes.
 claim never uses private_rows.read_as except [access.notes]
 
-// These are the only ways to invite, disable or demote someone, so their claims cover every one.
+// Inviting, disabling and demoting go through these calls, whose claims say what becomes of
+// invitations.
 claim never uses password_reset.invite except [people.Invitation.save]
 claim never uses members.disable except [people.set_disabled]
 claim never uses members.set_role except [people.set_role, people.Invitation.save]

@@ -94,6 +94,11 @@ fn withdraw_sent_by(staff: Staff, edit db: State, edit tx: Tx, sender_id: Str) {
     }
   }
 
+  // No other is withdrawn, not even one from before senders were recorded.
+  claim before members.withdraw_invitation(_, id, _, _) {
+    (old db).invitations.row(id)?.sender_id == sender_id
+  }
+
   sent = db.invitations.all_with_key(it => it.sender, sender_id).keys()
   for done, id in sent {
     invariant every other: Text {
