@@ -104,6 +104,7 @@ test "a village whose only form is set aside can't be removed until that's delet
     office.click("Edit village")
     expect office.is_visible("Save") and not office.is_visible("Remove")
 
+    olga.send(Server.review.count_again(seen_form(olga, form_id)))
     delete_form(ann, form_id)
     expect becomes_true(15s, () => office.is_visible("Remove"))
     olga.send(removing)
