@@ -9,12 +9,12 @@ There are none.
 Who may do what:
 
 - Nobody joins without an invitation, and a visitor sees nothing.
-- Everyone on the team sees every village, plan and bean count, and may add a village or record a
-  form.
+- Everyone on the team sees every village, plan, closed month and bean count, and may add a village
+  or record a form.
 - Only a form's author ever changes or deletes it. Not even an officer or an admin can.
 - A form's field notes are read only by its author, the monitoring officers and the admins.
-- Only a monitoring officer or an admin can set or move a plan, edit or remove a village, or set a
-  form aside and count it again.
+- Only a monitoring officer or an admin can set or move a plan, close or reopen a month, edit or
+  remove a village, or set a form aside and count it again.
 - Officers invite and disable field workers. Only admins give roles.
 - No invitation can be accepted once the person who last sent it has been disabled or demoted. One
   from before senders were recorded belongs to nobody until it's sent again, and lasts its week.
@@ -30,7 +30,14 @@ Forms:
 - No form is lost with its village: a village that has forms can't be removed.
 - Nobody overwrites, deletes or decides on a form, a plan or a village that has changed since they
   saw it. A form's notes are part of it, and so is whether it's set aside, except to a correction,
-  which leaves that as it is.
+  which leaves that as it is. A village's closed months are part of it when it's removed.
+
+Plans:
+
+- No plan ever has help in a month that's closed in its village, and nothing suggests one that would.
+- Using the best months or moving a start is refused if the plan, the closed months, or the counted
+  groups or their beans have changed since the officer looked. Closing or reopening is refused if
+  the plan or the closed months have.
 
 Findings:
 
@@ -39,8 +46,10 @@ Findings:
 - A group's coverage is the share of all its twenty beans that lie in planned months, and not of its
   hardest stretch's. Whether help reaches that stretch is shown beside it.
 - Each village has its own plan, and a suggestion weighs only that village's groups.
-- No other start month gives the worst-covered group more than the suggested one does. So a
-  suggestion never lowers the village's worst coverage.
+- Beans in closed months still count, in hardest stretches and in each group's twenty.
+- Of the starts that put no help in a closed month, none gives the worst-covered group more than the
+  suggested one does. So a suggestion never lowers the village's worst coverage.
+- No other choice of as many open months gives the worst-covered group more than the best months do.
 - The advice names every group that its suggestion would newly miss or take to 0%, and no other.
 - Groups count equally, however many people attended.
 
@@ -57,6 +66,29 @@ Findings:
   worst coverage above N%, so the next-worst shares decide."
 - Anyone who tries another start that gives the same months is told "These months are already
   planned.", and isn't offered the move.
+- A start that would put help in a closed month is never suggested or called as good. Its bar says
+  "Closed", and can't be tried. So "Every start is as good." is only said if no month is closed, and
+  otherwise the starts that tie are named.
+- Everyone sees the closed months on the village's calendar, by name and by a mark. A new village
+  has none.
+- A closed month can't be ticked in a plan. Saving or moving a plan onto one is refused, naming each
+  such month. One that's closed while an officer has it ticked stays ticked until they untick it.
+- Closing planned months first asks, naming them, and then takes them out of the plan in the same
+  save, as if that officer had unticked them. A plan with no months left is removed. Closing an
+  unplanned month leaves the plan, its start and its author alone, and reopening restores nothing.
+- The best months needn't be in a row. Of all choices of that many open months, they have the highest
+  worst coverage, then the fewest groups missed, then the highest next-worst share and so on up, then
+  the most months that are planned today, and then the earliest months, compared from January.
+- A village with a counted group has "Which months would be best?", which charts the worst coverage
+  under the best months for each number up to all that are open. It opens at the plan's number, or
+  with no plan at three (fewer, if fewer are open). With none open, it says "Every month is closed."
+- That section shows each group's share and reach under the best months. Where there's a plan, it
+  adds today's share and the advice's two warnings. "Use these months" saves them just as ticking
+  them would, and if they're the plan's, everyone sees "These months are already planned." instead.
+- If a start or a number that someone has picked stops being possible, their screen goes back to the
+  suggested start, or to the number that it would open at.
+- "Best possible", in the list of villages, is the worst coverage under the best months at the plan's
+  own number. It's blank without a plan or a counted group.
 - A hardest stretch is "missed" if none of its beans lie in planned months, "reached" if all of them
   do, and otherwise "partly reached". With tied stretches, a group is missed if any one is, and
   reached only if all are.
