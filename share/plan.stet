@@ -15,6 +15,12 @@ pub fn Plan.months(self) -> List<Month> {
   Month.all.filter(month => @covers(month))
 }
 
+pub fn Plan.avoids(self, closed: [Month]) -> Bool {
+  claim result == every month in closed { not @covers(month) }
+
+  not closed.any(month => @covers(month))
+}
+
 pub fn Plan.starting_in(self, start: Month) -> Plan {
   claim every offset in 0..12 {
     result.covers(start.plus(offset)) == @covers(@start.plus(offset))

@@ -10,7 +10,7 @@ import ./account { joined, signed_in }
 import ./forms { WholeForm, delete_form, entry, record, recount, seen_form }
 import ./main { play }
 import ./people { invited, pending }
-import ./plans { Evidence, plan_help, seen_evidence }
+import ./plans { Evidence, close_months, plan_help, seen_evidence }
 import ./review
 import ./rows { Place, UserName }
 import ./villages { Listing, add_village }
@@ -106,6 +106,7 @@ fn set_up_users(name: Str) -> Customer {
   plan_help(clerk, village, Month.all.list())
   plan_help(clerk, village, [:june])
   clerk.send(Server.plans.move(seen_evidence(clerk, village), :may))
+  close_months(clerk, village, [:august])
   doubtful = record(user, village, "Elders of {name}", herders)
   clerk.send(Server.review.set_aside(seen_form(clerk, doubtful), "Too few came"))
   clerk.send(Server.review.count_again(seen_form(clerk, doubtful)))
@@ -150,7 +151,7 @@ fn use_own_forms(worker: TestClient, village_id: Str, group: Str) {
 }
 
 // The search replays these calls, which it can only do if what they saw is still so. That's why the
-// plan is moved back again, and the village that's removed has never changed.
+// plan is moved back, the month is reopened, and the village that's removed has never changed.
 fn use_spare_villages(clerk: TestClient, name: Str) {
   id = add_village(clerk, "Spare of {name}")
   plan_help(clerk, id, [:june])
@@ -158,11 +159,16 @@ fn use_spare_villages(clerk: TestClient, name: Str) {
     clerk.send(Server.plans.move(seen_evidence(clerk, id), start))
   }
 
+  flooded = add_village(clerk, "Flooded of {name}")
+  close_months(clerk, flooded, [:august])
+  close_months(clerk, flooded, [])
+
   place = Place { name: "Mistake of {name}" }
   clerk.send(Server.villages.remove(Seen.of(Listing {
     id: add_village(clerk, place.name),
     place,
     plan: none,
+    closed: [],
   })))
 }
 
@@ -176,8 +182,12 @@ fn use_invitations(admin: TestClient, name: Str) {
 
 fn try_to_decide(worker: TestClient, village_id: Str, form_id: Str) {
   seen = seen_form(worker, form_id)
-  evidence = Seen.of(Evidence { village_id, plan: plan_for([:june]), groups: [] })
+  evidence = Seen.of(Evidence { village_id, plan: plan_for([:june]), closed: [], groups: [] })
   expect worker.send(Server.review.set_aside(seen, "Old")) fails e and e.kind is :forbidden
   expect worker.send(Server.review.count_again(seen)) fails e and e.kind is :forbidden
   expect worker.send(Server.plans.move(evidence, :may)) fails e and e.kind is :forbidden
+  expect close_months(worker, village_id, [:may]) fails e and e.kind is :forbidden
+
+  listing = Listing { id: village_id, place: Place { name: "Sabon" }, plan: none, closed: [] }
+  expect worker.send(Server.villages.remove(Seen.of(listing))) fails e and e.kind is :forbidden
 }

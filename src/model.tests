@@ -13,7 +13,7 @@ import ../share/plan { Plan, plan_for }
 import ./account { joined }
 import ./forms { Entry, ShownForm, ShownSetAside, WholeForm, entry, record }
 import ./main { play }
-import ./plans { Evidence, officer, plan_help }
+import ./plans { Evidence, VillageYear, officer, plan_help }
 import ./review
 import ./rows { Place }
 import ./villages { Listing, add_village }
@@ -47,6 +47,7 @@ type Deed =
   | count_again(Slot)
   | tick(Month?, Month?)
   | move(Month)
+  | close(Month?, Month?)
   | rename(Month)
   | remove
 
@@ -54,7 +55,14 @@ data Step { by: Person, deed: Deed }
 
 data ModelForm { id: Text, author: Person, sheet: Sheet, set_aside_by: Person? = none }
 
-data Model { id: Text, place: Place, plan: Plan?, forms: List<ModelForm>, is_removed: Bool = false }
+data Model {
+  id: Text,
+  place: Place,
+  plan: Plan?,
+  closed: List<Month> = [],
+  forms: List<ModelForm>,
+  is_removed: Bool = false,
+}
 
 fn Model.form_in(self, slot: Slot) -> ModelForm {
   if @forms.is_empty() {
@@ -128,7 +136,14 @@ fn Model.after(self, seen: Model, step: Step, new_id: Str) -> Model? {
     }
     :move(start) => {
       if not is_officer or seen.plan != @plan or seen.groups() != @groups() { return none }
+      if seen.closed != @closed { return none }
       next.plan = (try @plan).starting_in(start)
+    }
+    :close(first, second) => {
+      if not is_officer or seen.plan != @plan or seen.closed != @closed { return none }
+      next.closed = ticked(first, second)
+      left = @months().filter(month => first != month and second != month)
+      if left.size < @months().size { next.plan = Plan.for_months(left) }
     }
     :rename(month) => {
       if not is_officer or seen.place != @place { return none }
@@ -136,12 +151,16 @@ fn Model.after(self, seen: Model, step: Step, new_id: Str) -> Model? {
     }
     :remove => {
       if not is_officer or seen.place != @place or seen.plan != @plan { return none }
-      if not @forms.is_empty() { return none }
+      if seen.closed != @closed or not @forms.is_empty() { return none }
       next.is_removed = true
     }
   }
 
-  if next.counts_twice() { none } else { next }
+  if next.counts_twice() or next.months().any(month => next.closed.has(month)) {
+    none
+  } else {
+    next
+  }
 }
 
 fn send(client: TestClient, seen: Model, step: Step) -> Reply {
@@ -166,10 +185,15 @@ fn send(client: TestClient, seen: Model, step: Step) -> Reply {
       evidence = Evidence {
         village_id: seen.id,
         plan: seen.plan else plan_for([:june, :july, :may]),
+        closed: seen.closed,
         groups: seen.groups(),
       }
 
       client.post_call(Server.plans.move(Seen.of(evidence), start))
+    }
+    :close(first, second) => {
+      year = VillageYear { village_id: seen.id, plan: seen.plan, closed: seen.closed }
+      client.post_call(Server.plans.set_closed(Seen.of(year), ticked(first, second)))
     }
     :rename(month) => client.post_call(Server.villages.update(seen.id, Edit.of(seen.place, Place {
       name: month.title,
@@ -178,6 +202,7 @@ fn send(client: TestClient, seen: Model, step: Step) -> Reply {
       id: seen.id,
       place: seen.place,
       plan: seen.plan,
+      closed: seen.closed,
     })))
   }
 }
@@ -193,6 +218,7 @@ fn Model.is_shown_to(self, olga: TestClient) -> Bool {
     and (listed.place, listed.plan, listed.group_count, listed.findings)
       == (@place, @plan, @groups().size, findings)
     and (village.place, village.schedule?.plan, village.groups) == (@place, @plan, @groups())
+    and village.closed == @closed
     and village.forms == shown.filter(form => form.set_aside is none)
     and village.set_aside == shown.filter(form => form.set_aside is not none)
     and @forms.all(form => olga.send(Server.forms.one(form.id)).notes == form.sheet.entry().notes)
@@ -259,7 +285,7 @@ test "any two steps at once end as if one had come first" {
   deeds: List<Deed> = [
     :record(:fishers), :correct(0, :fishers), :correct(0, :annotated), :correct(1, :shouted),
     :delete(0), :delete(1), :set_aside(0), :count_again(1), :tick(:may, none), :move(:march),
-    :rename(:may),
+    :rename(:may), :close(:may, none), :close(:april, :july),
   ]
 
   first = each(0..deeds.size)

@@ -1,12 +1,14 @@
-// The months when help is planned in a village, which only an officer can change.
+// The months when help is planned in a village, and those that are closed to deliveries. Only an
+// officer can change either.
 import calls { Edit, Seen }
 import server/backend { Tx, User }
 import ../share/findings { Group }
 import ../share/months { Month }
 import ../share/plan { Plan }
+import ../share/words
 import ./access
 import ./forms
-import ./rows { Schedule }
+import ./rows { Schedule, Village }
 import ./state { State, changes_only_village }
 
 export query months_to_edit(user: User, db: State, village_id: Text) -> List<Month> {
@@ -27,6 +29,7 @@ export mutation set_months(
       and change.over(was.planned_months()) returns ticked
       and db.villages.row(village_id) is some(now)
       and now.place == was.place
+      and now.closed == was.closed
       and every month: Month { now.planned_months().has(month) == ticked.has(month) }
   }
 
@@ -45,38 +48,90 @@ export mutation set_months(
   claim if succeeds { changes_only_village(old db, db, village_id) }
 
   var village = access.village_to_change(db, tx.role, village_id)
-  saved_months = village.planned_months()
-  chosen = change.over(saved_months)
+  chosen = change.over(village.planned_months())
   months = Month.all.filter(month => chosen.has(month))
   prove every month: Month { months.has(month) == chosen.has(month) }
-
-  // Saving the same months mustn't give the plan a new author or another start.
-  if months != saved_months {
-    village.schedule = Plan.for_months(months).map(plan => signed(plan, tx))
-    db.villages.put(village_id, village)
-  }
-
+  check_are_open(village, months)
+  village.schedule = rescheduled(village, months, tx)
+  db.villages.put(village_id, village)
   months
 }
 
-// All that an officer's choice of a start month rests on.
-pub data Evidence { village_id: Text, plan: Plan, groups: List<Group> }
+// All that an officer's choice of closed months rests on.
+pub data VillageYear { village_id: Text, plan: Plan?, closed: List<Month> }
 
-// If the plan or any group's beans have changed since the officer looked, they're asked to look
-// again.
+// Closes just these months, and reopens any others. Help that was planned in them is taken out.
+export mutation set_closed(
+  edit db: State,
+  edit tx: Tx,
+  seen: Seen<VillageYear>,
+  closed: List<Month>,
+) {
+  // The plan and the closed months were as the officer saw them. Then just the chosen months are
+  // closed, and the plan loses those and no others, and gains none.
+  claim if succeeds {
+    (old db).villages.row(seen.value.village_id) is some(was)
+      and seen.value.plan == was.schedule?.plan
+      and seen.value.closed == was.closed
+      and db.villages.row(seen.value.village_id) is some(now)
+      and now.place == was.place
+      and every month: Month {
+        now.closed.has(month) == closed.has(month)
+          and now.planned_months().has(month)
+            == (was.planned_months().has(month) and not closed.has(month))
+      }
+  }
+
+  // A plan that loses no month keeps its start and its author, and any other is saved as if this
+  // officer had unticked them.
+  claim if succeeds {
+    (old db).villages.row(seen.value.village_id) is some(was)
+      and db.villages.row(seen.value.village_id)?.schedule
+        == if every month in closed { not was.planned_months().has(month) } {
+          was.schedule
+        } else {
+          Plan.for_months(was.planned_months().filter(month => not closed.has(month)))
+            .map(plan => Schedule { plan, officer_id: tx.user_id, set_at: tx.now })
+        }
+  }
+
+  claim if succeeds { changes_only_village(old db, db, seen.value.village_id) }
+
+  village_id = seen.value.village_id
+  var village = access.village_to_change(db, tx.role, village_id)
+  seen.check_unchanged(VillageYear {
+    village_id,
+    plan: village.schedule?.plan,
+    closed: village.closed,
+  })
+
+  kept = village.planned_months().filter(month => not closed.has(month))
+  village.schedule = rescheduled(village, kept, tx)
+  village.closed = Month.all.filter(month => closed.has(month))
+  db.villages.put(village_id, village)
+}
+
+// All that an officer's choice of a start month rests on.
+pub data Evidence { village_id: Text, plan: Plan, closed: List<Month>, groups: List<Group> }
+
+// If the plan, the closed months or any group's beans have changed since the officer looked,
+// they're asked to look again.
 export mutation move(edit db: State, edit tx: Tx, seen: Seen<Evidence>, start: Month) {
   // A plan is only moved on the evidence as it stands, and only its start changes.
   claim if succeeds {
     (old db).villages.row(seen.value.village_id)?.schedule?.plan == seen.value.plan
+      and (old db).villages.row(seen.value.village_id)?.closed == seen.value.closed
       and seen.value.groups == forms.groups_in(old db, seen.value.village_id)
       and db.villages.row(seen.value.village_id)?.schedule?.plan
         == Plan { ..seen.value.plan, start }
   }
 
-  // The village keeps its place, and the plan is shown as set by whoever moved it.
+  // The village keeps its place and its closed months, and the plan is shown as set by whoever
+  // moved it.
   claim if succeeds {
     spec id = seen.value.village_id
     db.villages.row(id)?.place == (old db).villages.row(id)?.place
+      and db.villages.row(id)?.closed == (old db).villages.row(id)?.closed
       and db.villages.row(id)?.schedule?.officer_id == tx.user_id
       and changes_only_village(old db, db, id)
   }
@@ -85,9 +140,32 @@ export mutation move(edit db: State, edit tx: Tx, seen: Seen<Evidence>, start: M
   var village = access.village_to_change(db, tx.role, village_id)
   plan =
     village.schedule?.plan else fail calls.invalid("This village no longer has a plan to move.")
-  seen.check_unchanged(Evidence { village_id, plan, groups: forms.groups_in(db, village_id) })
-  village.schedule = signed(plan.starting_in(start), tx)
+  seen.check_unchanged(Evidence {
+    village_id,
+    plan,
+    closed: village.closed,
+    groups: forms.groups_in(db, village_id),
+  })
+
+  moved = plan.starting_in(start)
+  check_are_open(village, moved.months())
+  village.schedule = signed(moved, tx)
   db.villages.put(village_id, village)
+}
+
+fn check_are_open(village: Village, months: [Month]) {
+  closed = months.filter(month => village.closed.has(month))
+  if not closed.is_empty() {
+    verb = if closed.size == 1 { "is" } else { "are" }
+    fail calls.invalid("{words.month_list(closed)} {verb} closed to deliveries.")
+  }
+}
+
+// Returns the village's schedule with help in these months, which are in the order of the calendar.
+// Saving the same months mustn't give the plan a new author or another start.
+fn rescheduled(village: Village, months: [Month], tx: Tx) -> Schedule? {
+  if months == village.planned_months() { return village.schedule }
+  Plan.for_months(months).map(plan => signed(plan, tx))
 }
 
 fn signed(plan: Plan, tx: Tx) -> Schedule {

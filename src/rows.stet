@@ -22,7 +22,8 @@ pub data Place { name: Name, district: District = "" }
 // A plan, and the officer who last changed it.
 pub data Schedule { plan: Plan, officer_id: Text, set_at: Moment }
 
-pub data Village { place: Place, schedule: Schedule? = none }
+// No help can be delivered in the `closed` months, which are in the order of the calendar.
+pub data Village { place: Place, schedule: Schedule? = none, closed: List<Month> = [] }
 
 pub fn Village.planned_months(self) -> List<Month> {
   claim every month: Month {

@@ -129,6 +129,14 @@ pub State is saved_state.Stored {
     kept_plans = tx.keeps_rule("only an officer can set or move a plan", plans_stay or is_officer)
     proved require kept_plans
 
+    closed_stay = villages.all_changes(before.villages, (_, old_village, new_village) => {
+      (old_village?.closed else []) == (new_village?.closed else [])
+    })
+
+    kept_closed =
+      tx.keeps_rule("only an officer can close or reopen a month", closed_stay or is_officer)
+    proved require kept_closed
+
     only_own_forms = forms.all_changes(before.forms, (_, old_form, new_form) => {
       as_recorded(old_form) == as_recorded(new_form)
         or (is_by(old_form, tx.user_id) and is_by(new_form, tx.user_id))
@@ -196,6 +204,15 @@ pub State is saved_state.Stored {
 
     kept_no_forms_left = checks.keeps_rule("a village that has forms isn't removed", no_forms_left)
     proved require kept_no_forms_left
+
+    help_can_arrive = villages.all_new_values(
+      before.villages,
+      village => (village.schedule?.plan, village.closed),
+      ((plan, closed)) => plan?.avoids(closed) else true,
+    )
+
+    kept_open = checks.keeps_rule("no plan has help in a closed month", help_can_arrive)
+    proved require kept_open
 
     // This can be broken from either side, by saving notes or by deleting a form.
     notes_have_form =

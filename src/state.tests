@@ -2,6 +2,7 @@
 // one were weakened.
 import time
 import ../share/coverage { farmers, herders }
+import ../share/months { Month }
 import ../share/plan { plan_for }
 import ./rows { Answers, Place, Schedule, SetAside }
 
@@ -21,7 +22,7 @@ fn is_allowed(
 }
 
 // Ann has recorded three groups in Sabon. One has notes, and another is set aside. The other
-// village has no forms. Two people are called Musa.
+// village has no forms, and is closed in April. Two people are called Musa.
 fn sample_state() -> State {
   var sample = State {}
   for (id, name) in [("olga", "Olga"), ("musa-1", "Musa"), ("musa-2", "Musa")] {
@@ -34,7 +35,7 @@ fn sample_state() -> State {
   set_aside = SetAside { reason: "Last year's", officer_id: "olga" }
   sample.forms.insert("old", Form { ..form_by("ann", "Elders"), set_aside })
   sample.notes.insert("herders", notes_by("ann"))
-  sample.villages.insert("empty", Village { place: Place { name: "Empty" } })
+  sample.villages.insert("empty", Village { place: Place { name: "Empty" }, closed: [:april] })
   sample
 }
 
@@ -81,6 +82,25 @@ test "only an officer can set or move a plan" {
   (id, planned) = (each("sabon", "new"), Village { place: Place { name: "Tudu" }, schedule })
   expect is_allowed("olga", current => current.villages.put(id, planned))
   expect not is_allowed("ann", current => current.villages.put(id, planned))
+}
+
+test "only an officer can close or reopen a month" {
+  (id, closed) = (each("sabon", "new"), Village { place: Place { name: "Tudu" }, closed: [:may] })
+  expect is_allowed("olga", current => current.villages.put(id, closed))
+  expect not is_allowed("ann", current => current.villages.put(id, closed))
+
+  reopened = Village { place: Place { name: "Empty" } }
+  expect is_allowed("olga", current => current.villages.put("empty", reopened))
+  expect not is_allowed("ann", current => current.villages.put("empty", reopened))
+}
+
+test "no route can plan help in a closed month, or close one and leave its help" {
+  (id, month) = (each("empty", "new"), each(Month.all))
+  plan = plan_for([:december, :january, :april])
+  schedule = Schedule { plan, officer_id: "olga", set_at: Moment.epoch() }
+  village = Village { place: Place { name: "Tudu" }, schedule, closed: [month] }
+  expect is_allowed("olga", current => current.villages.put(id, village))
+    == (month is not (:december | :january | :april))
 }
 
 test "only its author can add, change or delete a form" {

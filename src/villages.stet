@@ -2,6 +2,7 @@
 import calls { Edit, Seen }
 import server/backend { Tx, User }
 import ../share/findings { Findings, Group }
+import ../share/months { Month }
 import ../share/plan { Plan }
 import ./access
 import ./account
@@ -48,17 +49,19 @@ pub data VillageDetails {
   id: Text,
   place: Place,
   schedule: ShownSchedule?,
+  closed: List<Month>,
   forms: List<ShownForm>,
   groups: List<Group>,
   set_aside: List<ShownForm>,
 }
 
 export query one(user: User, db: State, id: Text) -> VillageDetails {
-  // A village's screen is given the same groups and plan as its line in the list.
+  // A village's screen is given the same groups, plan and closed months as its line in the list.
   claim succeeds == db.villages.has(id)
   claim if succeeds {
     result.groups == forms.groups_in(db, id)
       and result.schedule?.plan == db.villages.row(id)?.schedule?.plan
+      and result.closed == db.villages.row(id)?.closed
   }
 
   // The forms that it draws as counted are those groups' forms, and the rest stay on view.
@@ -86,6 +89,7 @@ export query one(user: User, db: State, id: Text) -> VillageDetails {
       officer: account.name_of(db, schedule.officer_id),
       set_at: schedule.set_at,
     }),
+    closed: village.closed,
     forms: counted.map(((form_id, form)) => forms.shown(db, user.id, form_id, form)),
     groups: forms.groups_in(db, id),
     set_aside: set_aside.map(((form_id, form)) => forms.shown(db, user.id, form_id, form)),
@@ -119,21 +123,28 @@ export mutation update(edit db: State, edit tx: Tx, id: Text, change: Edit<Place
 }
 
 // What an officer sees of a village that they're about to remove.
-pub data Listing { id: Text, place: Place, plan: Plan? }
+pub data Listing { id: Text, place: Place, plan: Plan?, closed: List<Month> }
 
 export mutation remove(edit db: State, edit tx: Tx, seen: Seen<Listing>) {
-  // A village is only removed if its place and its plan are as the officer saw them.
+  // A village is only removed if its place, plan and closed months are as the officer saw them.
   claim if succeeds {
     (old db).villages.row(seen.value.id) is some(was)
       and seen.value.place == was.place
       and seen.value.plan == was.schedule?.plan
+      and seen.value.closed == was.closed
       and not db.villages.has(seen.value.id)
       and changes_only_village(old db, db, seen.value.id)
   }
 
   id = seen.value.id
   saved = access.village_to_change(db, tx.role, id)
-  seen.check_unchanged(Listing { id, place: saved.place, plan: saved.schedule?.plan })
+  seen.check_unchanged(Listing {
+    id,
+    place: saved.place,
+    plan: saved.schedule?.plan,
+    closed: saved.closed,
+  })
+
   if db.forms.count_by(it => it.village, id) > 0 {
     fail calls.invalid("{saved.place.name} has forms, so it can't be removed.")
   }

@@ -75,7 +75,7 @@ test "a field worker can't edit or remove a village, and nobody can remove one t
   play(() => {
     (ann, olga, place) = (joined("ann"), officer(), Place { name: "Tudu" })
     id = add_village(ann, "Tudu")
-    removing = Server.villages.remove(Seen.of(Listing { id, place, plan: none }))
+    removing = Server.villages.remove(Seen.of(Listing { id, place, plan: none, closed: [] }))
     expect not ann.open_tab("/villages/{id}").is_visible("Edit village")
     expect ann.send(Server.villages.update(id, Edit.of(place, place))) fails e
       and e.kind is :forbidden
@@ -97,8 +97,13 @@ test "a village whose only form is set aside can't be removed until that's delet
     id = add_village(ann, "Tudu")
     form_id = record(ann, id, "Herders", herders)
     olga.send(Server.review.set_aside(seen_form(olga, form_id), "Last year's"))
-    removing =
-      Server.villages.remove(Seen.of(Listing { id, place: Place { name: "Tudu" }, plan: none }))
+    removing = Server.villages.remove(Seen.of(Listing {
+      id,
+      place: Place { name: "Tudu" },
+      plan: none,
+      closed: [],
+    }))
+
     expect olga.send(removing) fails e and e.message == "Tudu has forms, so it can't be removed."
     office = olga.open_tab("/villages/{id}")
     office.click("Edit village")
@@ -121,7 +126,8 @@ test "a village that has changed isn't overwritten or removed from a screen that
     late_edit = Edit.of(as_it_was, Place { name: "Toudou" })
     expect omar.send(Server.villages.update(id, late_edit)) fails e
       and e.code == "changed_elsewhere"
-    removing = Server.villages.remove(Seen.of(Listing { id, place: as_it_was, plan: none }))
+    removing =
+      Server.villages.remove(Seen.of(Listing { id, place: as_it_was, plan: none, closed: [] }))
     expect omar.send(removing) fails e and e.code == "changed_elsewhere"
     expect omar.send(Server.villages.one(id)).place == changed
   })

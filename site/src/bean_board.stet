@@ -4,7 +4,7 @@ import editing { Draft }
 import icons { Icon }
 import ../../share/beans { Beans, Count, bean_count }
 import ../../share/months { Month }
-import ./words { hardest_text }
+import ../../share/words { hardest_text }
 
 pub view BeanBoard(edit beans: Draft<Beans>) {
   live left = bean_count - @beans.sum(count => as_typed(count) else 0)

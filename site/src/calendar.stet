@@ -5,7 +5,7 @@ import ../../share/months { Month }
 import ../../share/plan { Plan }
 import ../../src/forms { ShownForm }
 import ./bean_year { BeanYear, MonthNames }
-import ./words { hardest_text }
+import ../../share/words { hardest_text }
 
 pub view Calendar(forms: [ShownForm], plan: Plan?) {
   <div class="calendar">

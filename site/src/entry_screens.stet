@@ -9,7 +9,7 @@ import ../../src/forms { Entry }
 import ../../src/villages
 import ./bean_board { BeanBoard, fill_blanks }
 import ./layout { BackLink, Field, Shell }
-import ./words
+import ../../share/words
 
 view NewFormScreen(id: Text) at "/villages/{id}/record" in Shell {
   live village = await Server.villages.one(id)

@@ -10,7 +10,7 @@ import ./calendar { ReachBadge }
 import ./layout { Shell }
 import ./spreadsheet
 import ./standing
-import ./words { hardest_text }
+import ../../share/words { hardest_text }
 
 view GroupsScreen() at "/groups" in Shell {
   live all = await Server.forms.list(false)

@@ -3,7 +3,7 @@
 import icons { Icon }
 import ../../share/months { Month }
 import ./layout { Shell }
-import ./words
+import ../../share/words
 
 view PaperScreen() at "/paper" in Shell {
   <title>"Paper sheet"</title>

@@ -3,7 +3,7 @@ import csv
 import ../../share/months { Month }
 import ../../src/forms { ListedForm }
 import ./standing
-import ./words { hardest_text }
+import ../../share/words { hardest_text }
 
 pub fn of(forms: [ListedForm]) -> Text {
   var sheet = csv.Writer.for_people(',', [:words, :words, :words, :words])

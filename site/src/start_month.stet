@@ -11,7 +11,7 @@ import ../../share/suggestion
 import ../../src/plans { Evidence }
 import ./bean_year { MonthNames }
 import ./calendar { PlanBand, ReachBadge }
-import ./words
+import ../../share/words
 
 pub view StartMonth(evidence: Evidence, may_move: Bool) {
   live plan = evidence.plan
@@ -120,7 +120,7 @@ view Advice(now: Month, suggested: Month, tied: [Month], worst: [Int], losses: L
       if tied.size == 11 {
         " Every start is as good."
       } else if not tied.is_empty() {
-        " A start in {words.list(tied.map(month => month.title), "or")} is as good."
+        " A start in {words.month_list(tied, "or")} is as good."
       }
     </p>
   </div>

@@ -3,7 +3,7 @@ import icons { Icon }
 import locale
 import ../../share/findings { Findings }
 import ../../src/villages { ShownSchedule }
-import ./words
+import ../../share/words
 
 pub view Verdict(findings: Findings, schedule: ShownSchedule) {
   if not findings.missed.is_empty() {

@@ -50,7 +50,12 @@ view VillageScreen(id: Text) at "/villages/{id}" in Shell {
   <SetAsideList forms={@village.set_aside}/>
   if @is_editing {
     <EditVillageDialog
-      listing={Listing { id, place: @village.place, plan: @village.schedule?.plan }}
+      listing={Listing {
+        id,
+        place: @village.place,
+        plan: @village.schedule?.plan,
+        closed: @village.closed,
+      }}
       has_forms={not @village.forms.is_empty() or not @village.set_aside.is_empty()}
       on.close={@is_editing = false}
     />
@@ -67,7 +72,12 @@ view Planned(village: VillageDetails, schedule: ShownSchedule, may_move: Bool) {
   <Calendar forms={@worst_first} plan={@plan}/>
   if not village.groups.is_empty() {
     <StartMonth
-      evidence={Evidence { village_id: village.id, plan: @plan, groups: village.groups }}
+      evidence={Evidence {
+        village_id: village.id,
+        plan: @plan,
+        closed: village.closed,
+        groups: village.groups,
+      }}
       may_move={may_move}
     />
   }

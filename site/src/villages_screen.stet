@@ -8,7 +8,7 @@ import ../../src/villages { VillageSummary }
 import ./calendar { PlanBand }
 import ./layout { Shell }
 import ./village_dialogs { NewVillageDialog }
-import ./words
+import ../../share/words
 
 view VillagesScreen() at "/" in Shell {
   live all = await Server.villages.list()
