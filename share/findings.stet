@@ -19,7 +19,8 @@ pub data Findings {
 }
 
 // Returns none if no group has been heard.
-pub fn Findings.of(groups: [Group], plan: Plan) -> Findings? {
+pub fn Findings.of(groups: [Group], plan: Plan, closed: [Month]) -> Findings? {
+  require plan.avoids(closed)
   claim (result is none) == groups.is_empty()
 
   // Each list names every group that it's about, once, and no other.
@@ -51,7 +52,7 @@ pub fn Findings.of(groups: [Group], plan: Plan) -> Findings? {
   claim if result is some(found) {
     spec heard = groups.map(group => group.beans)
     found.average_percent == coverage.average_percent(heard, plan)
-      and found.suggested_start == suggestion.suggested_start(heard, plan)
+      and found.suggested_start == suggestion.suggested_start(heard, plan, closed)
   }
 
   all_beans = groups.map(group => group.beans)
@@ -62,7 +63,7 @@ pub fn Findings.of(groups: [Group], plan: Plan) -> Findings? {
     worst_covered: names(groups, beans => covered(beans, plan) == worst),
     worst_percent: percent(worst),
     average_percent: try coverage.average_percent(all_beans, plan),
-    suggested_start: try suggestion.suggested_start(all_beans, plan),
+    suggested_start: try suggestion.suggested_start(all_beans, plan, closed),
   }
 }
 

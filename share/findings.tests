@@ -11,7 +11,7 @@ test "the findings name who is missed, partly reached and worst covered" {
   ]
 
   // These have 4, 12, 7 and 4 beans covered, which is 33.75% on average.
-  expect Findings.of(groups, plan_for([:may, :june, :july])) == Findings {
+  expect Findings.of(groups, plan_for([:may, :june, :july]), []) == Findings {
     missed: ["Traders", "Weavers"],
     partly_reached: ["Farmers", "Herders"],
     worst_covered: ["Traders", "Weavers"],
@@ -20,7 +20,7 @@ test "the findings name who is missed, partly reached and worst covered" {
     suggested_start: :may,
   }
 
-  expect Findings.of([], plan_for([:june])) is none
+  expect Findings.of([], plan_for([:june]), []) is none
 }
 
 test "no group has more weight for being recorded first" (
@@ -29,8 +29,9 @@ test "no group has more weight for being recorded first" (
 ) {
   plan = Plan.for_months(chosen) else return
   groups = List.filled_by(3, at => Group { name: "Group {at}", beans: scattered(picks[at]) })
-  found = Findings.of(groups, plan) else panic("there are groups")
-  reordered = Findings.of([groups[2], groups[0], groups[1]], plan) else panic("there are groups")
+  found = Findings.of(groups, plan, []) else panic("there are groups")
+  reordered =
+    Findings.of([groups[2], groups[0], groups[1]], plan, []) else panic("there are groups")
   expect found == Findings {
     ..reordered,
     missed: reordered.missed.sorted(),

@@ -4,13 +4,28 @@ import ./coverage { covered }
 import ./months { Month }
 import ./plan { Plan }
 
-// Returns the best start that's the smallest move, or none if no group has been heard.
-pub fn suggested_start(groups: [Beans], plan: Plan) -> Month? {
+// Whether the plan could start in this month, and put no help in a closed one.
+pub fn is_open(plan: Plan, closed: [Month], start: Month) -> Bool {
+  claim result == every month in closed { not plan.starting_in(start).covers(month) }
+
+  plan.starting_in(start).avoids(closed)
+}
+
+// Returns the best open start that's the smallest move, or none if no group has been heard.
+pub fn suggested_start(groups: [Beans], plan: Plan, closed: [Month]) -> Month? {
+  require plan.avoids(closed)
   claim (result is none) == groups.is_empty()
   claim if result is some(start) {
     every other: Month {
-      least(groups, plan.starting_in(other)) <= least(groups, plan.starting_in(start))
+      if is_open(plan, closed, other) {
+        least(groups, plan.starting_in(other)) <= least(groups, plan.starting_in(start))
+      }
     }
+  }
+
+  // Nobody is advised to send help in a month when it can't arrive.
+  claim if result is some(start) {
+    every month in closed { not plan.starting_in(start).covers(month) }
   }
 
   // Following the suggestion puts nobody below where the worst-covered group is today.
@@ -23,43 +38,52 @@ pub fn suggested_start(groups: [Beans], plan: Plan) -> Month? {
   }
 
   // Nobody is asked to move a plan that's already one of the best.
-  claim if not groups.is_empty() and best_starts(groups, plan).has(plan.start) {
+  claim if not groups.is_empty() and best_starts(groups, plan, closed).has(plan.start) {
     result == plan.start
   }
 
   // Of the best starts it's the smallest move, and of two that are as near, the earlier.
   claim if result is some(start) {
-    best_starts(groups, plan).has(start) and every other in best_starts(groups, plan) {
-      (shift(plan.start, start).abs(), shift(plan.start, start))
-        <= (shift(plan.start, other).abs(), shift(plan.start, other))
-    }
+    best_starts(groups, plan, closed).has(start)
+      and every other in best_starts(groups, plan, closed) {
+        (shift(plan.start, start).abs(), shift(plan.start, start))
+          <= (shift(plan.start, other).abs(), shift(plan.start, other))
+      }
   }
 
   if groups.is_empty() { return none }
-  best_starts(groups, plan).min_by(start => cost_of_moving(plan.start, start))
+  best_starts(groups, plan, closed).min_by(start => cost_of_moving(plan.start, start))
 }
 
 // How many months later a move makes help, by the shorter way round. An earlier one is negative.
 spec fn shift(from: Month, to: Month) -> Int { (Int(to) - Int(from) + 18) % 12 - 6 }
 
-// Returns all the starts that tie for best, in the order of the calendar.
-pub fn best_starts(groups: [Beans], plan: Plan) -> List<Month> {
+// Returns all the open starts that tie for best, in the order of the calendar.
+pub fn best_starts(groups: [Beans], plan: Plan, closed: [Month]) -> List<Month> {
+  require plan.avoids(closed)
   claim not result.is_empty()
   claim every start in result {
     every other: Month {
-      least(groups, plan.starting_in(other)) <= least(groups, plan.starting_in(start))
+      if is_open(plan, closed, other) {
+        least(groups, plan.starting_in(other)) <= least(groups, plan.starting_in(start))
+      }
     }
   }
 
-  // If starts tie for the worst-covered group then the next worst decides, and so on. Every start
-  // that still ties is returned.
+  // If starts tie for the worst-covered group then the next worst decides, and so on. Every open
+  // start that still ties is returned, and no other.
   claim every start: Month {
-    result.has(start) == every other: Month {
-      worst_first(groups, plan, other) <= worst_first(groups, plan, start)
-    }
+    result.has(start)
+      == (is_open(plan, closed, start) and every other: Month {
+        if is_open(plan, closed, other) {
+          worst_first(groups, plan, other) <= worst_first(groups, plan, start)
+        }
+      })
   }
 
-  fairest = all_max_by(Month.all, start => least(groups, plan.starting_in(start)))
+  open = Month.all.filter(start => is_open(plan, closed, start))
+  prove open.has(plan.start)
+  fairest = all_max_by(open, start => least(groups, plan.starting_in(start)))
   best = all_max_by(fairest, start => standing(groups, plan.starting_in(start)))
   spec winner = best[0]
   prove best.has(winner)
@@ -68,17 +92,17 @@ pub fn best_starts(groups: [Beans], plan: Plan) -> List<Month> {
   }
 
   // A start that's dropped in the first round would have lost the second too.
-  prove every start: Month {
+  prove every start in open {
     fairest.has(start) or worst_first(groups, plan, start) < worst_first(groups, plan, winner)
   } by {
     worst_group_decides(groups, plan, start, winner)
   }
 
-  prove every start: Month {
+  prove every start in open {
     worst_first(groups, plan, start) <= worst_first(groups, plan, winner)
   }
 
-  prove every start: Month {
+  prove every start in open {
     best.has(start) == (worst_first(groups, plan, winner) <= worst_first(groups, plan, start))
   }
 

@@ -213,7 +213,7 @@ fn Model.is_shown_to(self, olga: TestClient) -> Bool {
     else return @is_removed
   village = olga.send(Server.villages.one(@id))
   shown = @forms.map(form => form.shown_to(:olga))
-  findings = if @plan is some(plan) { Findings.of(@groups(), plan) } else { none }
+  findings = if @plan is some(plan) { Findings.of(@groups(), plan, @closed) } else { none }
   not @is_removed
     and (listed.place, listed.plan, listed.group_count, listed.findings)
       == (@place, @plan, @groups().size, findings)

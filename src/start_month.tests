@@ -6,10 +6,10 @@ import ../share/coverage { covered, farmers, herders, reach }
 import ../share/months { Month }
 import ../share/plan { plan_for }
 import ../share/suggestion { suggested_start }
-import ./account { joined }
+import ./account { joined, signed_in }
 import ./forms { record }
 import ./main { play }
-import ./plans { officer, plan_help }
+import ./plans { add_planned_sabon, close_months, officer, plan_help }
 import ./village_screen { add_sabon }
 import ./villages { add_village }
 
@@ -123,6 +123,47 @@ test "a move is offered just when it would change the months, for any plan that 
   })
 }
 
+test "a start that would put help in a closed month says so, and isn't suggested" {
+  play(() => {
+    olga = officer()
+    sabon = add_planned_sabon(olga)
+    tab = olga.open_tab("/villages/{sabon}")
+    tab.click("Start in April: 10% at worst")
+    close_months(signed_in("admin"), sabon, [:may])
+    wait(15s)
+    expect tab.texts(css(".chart .value")).join(" ")
+      == "0% 5% Closed Closed Closed 10% 0% 0% 5% 0% 0% 0%"
+    for month in ["March", "April", "May"] { expect tab.is_disabled("Start in {month}: Closed") }
+    expect advice(tab)
+      == "Keep the start in June. No other start does better for the worst-covered group."
+    expect tab.is_visible("Starting in June: Jun–Aug")
+    expect tab.texts(css(".stats > div"))[3] == "Suggested start June As planned"
+
+    // The beans in May still count.
+    expect tab.texts(css("article .who"))[0] == "Herders Hardest: Mar–May"
+    expect tab.texts(css("article .share"))[0] == "10% 2 of 20 Missed"
+
+    tab.visit("/")
+    expect tab.has_text(css("tbody tr"), "As planned")
+    expect tab.texts(css(".stats > div"))[2] == "Plans worth moving 0 Of 1 plan"
+  })
+}
+
+test "a closed start isn't called as good, even if all the others are" {
+  play(() => {
+    olga = officer()
+    tudu = add_village(olga, "Tudu")
+    _ = record(olga, tudu, "Herders", [2, 2, 1, 2, 2, 1, 2, 2, 1, 2, 2, 1])
+    plan_help(olga, tudu, [:june, :july, :august])
+    tab = olga.open_tab("/villages/{tudu}")
+    expect advice(tab).ends_with("group. Every start is as good.")
+    close_months(olga, tudu, [:january, :april])
+    tab.reload()
+    expect advice(tab)
+      .ends_with("group. A start in May, July, August, September or October is as good.")
+  })
+}
+
 test "starts that tie are named" {
   play(() => {
     expect advice_for([[0, 0, 10, 0, 0, 0, 0, 0, 10, 0, 0, 0]], [:july])
@@ -192,7 +233,7 @@ test "the advice names every group that would be newly missed or fall to 0%, and
   // The first two groups have some help now, and so have something to lose.
   months = Month.all.filter(month => month == heaps[0][0] or month == heaps[1][2])
   now = plan_for(months)
-  moved = now.starting_in(suggested_start(groups, now) else panic("there are groups"))
+  moved = now.starting_in(suggested_start(groups, now, []) else panic("there are groups"))
   var missed = List<Text>(), emptied = List<Text>()
   for at, beans in groups {
     if reach(beans, now) is not :missed and reach(beans, moved) is :missed {

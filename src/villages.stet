@@ -20,14 +20,14 @@ pub data VillageSummary {
 }
 
 export query list(_: User, db: State) -> List<VillageSummary> {
-  // Every village is listed once, with the findings of its own groups and its own plan.
+  // Every village is listed once, with the findings of its own groups, plan and closed months.
   claim succeeds and result.map(listed => listed.id) == db.villages.entries().map(((id, _)) => id)
   claim succeeds and every listed in result {
     listed.plan == db.villages.row(listed.id)?.schedule?.plan
       and listed.group_count == forms.groups_in(db, listed.id).size
       and listed.findings
         == if listed.plan is some(plan) {
-          Findings.of(forms.groups_in(db, listed.id), plan)
+          Findings.of(forms.groups_in(db, listed.id), plan, db.villages.row(listed.id)?.closed else [])
         } else {
           none
         }
@@ -38,7 +38,7 @@ export query list(_: User, db: State) -> List<VillageSummary> {
 
 fn summary(db: State, id: Str, village: Village) -> VillageSummary {
   (groups, plan) = (forms.groups_in(db, id), village.schedule?.plan)
-  findings = if plan is some(planned) { Findings.of(groups, planned) } else { none }
+  findings = if plan is some(planned) { Findings.of(groups, planned, village.closed) } else { none }
   VillageSummary { id, place: village.place, plan, group_count: groups.size, findings }
 }
 

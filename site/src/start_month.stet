@@ -16,16 +16,20 @@ import ../../share/words
 pub view StartMonth(evidence: Evidence, may_move: Bool) {
   live plan = evidence.plan
   live all_beans = evidence.groups.map(group => group.beans)
-  live suggested = suggestion.suggested_start(@all_beans, @plan) else @plan.start
+  live suggested = suggestion.suggested_start(@all_beans, @plan, evidence.closed) else @plan.start
   live worst_by_start = Month.all.map(start => {
     percent(coverage.worst(@all_beans, @plan.starting_in(start)) else 0)
   })
 
-  live tied = suggestion.best_starts(@all_beans, @plan).filter(start => start != @suggested)
+  live tied = suggestion.best_starts(@all_beans, @plan, evidence.closed).filter(start => start != @suggested)
   live losses = Losses.of(evidence.groups, @plan, @plan.starting_in(@suggested))
 
   var picked: Month? = none
-  live trial = @plan.starting_in(@picked else @suggested)
+
+  // A start that was picked may have been closed since.
+  live trial = @plan.starting_in(
+    if @picked is some(picked) and suggestion.is_open(@plan, evidence.closed, picked) { picked } else { @suggested }
+  )
   live decision = calls.deciding_on(evidence)
 
   fn move_plan(start: Month) {
@@ -48,6 +52,10 @@ pub view StartMonth(evidence: Evidence, may_move: Bool) {
         <figure>
           <div class="year chart">
             for start in Month.all key start {
+              if not suggestion.is_open(@plan, evidence.closed, start) {
+                <ClosedBar start={start}/>
+                continue
+              }
               <StartBar
                 start={start}
                 worst={@worst_by_start[Int(start)]}
@@ -134,6 +142,14 @@ view StartBar(start: Month, worst: Int, tallest: Int, note: Str, ...button) {
     </span>
     <span class="name">{start.short}</span>
     <span class="note">{note}</span>
+  </button>
+}
+
+view ClosedBar(start: Month) {
+  <button class="plain start" aria-label="Start in {start.title}: Closed" disabled>
+    <span class="column"><span class="value closed">"Closed"</span></span>
+    <span class="name">{start.short}</span>
+    <span class="note"></span>
   </button>
 }
 

@@ -66,7 +66,7 @@ view Planned(village: VillageDetails, schedule: ShownSchedule, may_move: Bool) {
   live plan = schedule.plan
   live worst_first = village.forms.sorted_by(form => coverage.covered(form.answers.beans, @plan))
 
-  if Findings.of(village.groups, @plan) is some(found) {
+  if Findings.of(village.groups, @plan, village.closed) is some(found) {
     <Verdict findings={found} schedule={schedule}/>
   }
   <Calendar forms={@worst_first} plan={@plan}/>
