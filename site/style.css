@@ -17,6 +17,28 @@
 /* Whatever is drawn month by month has these columns, so that the months line up. */
 .year { display: grid; grid-template-columns: repeat(12, minmax(0, 1fr)); print-color-adjust: exact }
 
+/* A checkbox for each month, in the forms that choose some. */
+.months { display: grid; grid-template-columns: repeat(12, minmax(0, 1fr)); gap: .4rem }
+.months label {
+  display: flex;
+  flex-direction: column;
+  align-items: center;
+  gap: .4rem;
+  padding-block: .75rem;
+  border: 1px solid var(--border);
+  border-radius: var(--radius);
+  background: var(--card);
+  cursor: pointer;
+}
+.months label:has(:checked) { border-color: var(--tick, var(--help)); background: var(--tick-soft, var(--help-soft)); font-weight: 600 }
+.months label:has(:disabled) { border-style: dashed; background: none; cursor: not-allowed }
+.months small { margin: 0; font-size: .75rem }
+
+@media (max-width: 48rem) {
+  .months { grid-template-columns: repeat(6, minmax(0, 1fr)) }
+}
+dialog .months { grid-template-columns: repeat(4, minmax(0, 1fr)); grid-auto-rows: 1fr }
+
 .bean {
   width: var(--bean-size, 1.05rem);
   height: calc(var(--bean-size, 1.05rem) * .6);

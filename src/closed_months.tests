@@ -2,7 +2,8 @@
 import calls { Edit, Seen }
 import sim
 import tasks
-import server/scenarios { TestClient, kill, start }
+import test_tabs { BrowserTab, css }
+import server/scenarios { TestClient, kill, start, wait }
 import ../share/months { Month }
 import ./account { joined, signed_in }
 import ./main { play }
@@ -16,7 +17,7 @@ fn closed_in(reader: TestClient, id: Str) -> List<Month> {
   reader.send(Server.villages.one(id)).closed
 }
 
-fn plan_in(reader: TestClient, id: Str) -> Text {
+pub fn plan_in(reader: TestClient, id: Str) -> Text {
   schedule = reader.send(Server.villages.one(id)).schedule else return "No plan"
   "{schedule.plan.text()} by {schedule.officer}"
 }
@@ -122,5 +123,124 @@ test "if September is planned and closed at once, whichever is saved second is r
         expect plan_in(olga, sabon) == "Jun–Aug by olga" and closed_in(olga, sabon) == [:september]
       }
     })
+  })
+}
+
+// Ticks or unticks these months in the dialog, and presses Save.
+pub fn toggle_closed(tab: BrowserTab, months: [Month]) {
+  tab.click("Closed months")
+  for month in months { tab.click(month.title) }
+  tab.click("Save closed months")
+}
+
+fn question(tab: BrowserTab) -> Text { tab.texts(css("dialog.confirm")).join("") }
+
+test "everyone sees a closed month on the calendar, by name and by a mark, with a plan or without"
+    with test_tabs {
+  play(() => {
+    (ann, olga) = (joined("ann"), officer())
+    id = if each(true, false) { add_planned_sabon(olga) } else { add_village(olga, "Tudu") }
+    (field, office) =
+      (ann.open_tab("/villages/{id}"), signed_in("admin").open_tab("/villages/{id}"))
+    expect field.count(css(".calendar .closed")) == 0 and not field.is_visible("Closed months")
+
+    toggle_closed(office, [:may, :december])
+    wait(15s)
+    expect office.count(css("dialog")) == 0
+    expect field.texts(css(".calendar .closed")) == ["Closed to deliveries May and December"]
+    expect Month.all.filter(
+      month => field.count(css(".marks :nth-child({Int(month) + 1}) svg")) > 0
+    ) == [:may, :december]
+
+    toggle_closed(office, [:may])
+    expect closed_in(ann, id) == [:december]
+  })
+}
+
+test "closing planned months first asks, naming just those" with test_tabs {
+  play(() => {
+    (olga, omar) = (officer(), officer("omar"))
+    sabon = add_planned_sabon(olga)
+    tab = omar.open_tab("/villages/{sabon}")
+    toggle_closed(tab, [:may, :july])
+    expect question(tab).starts_with("Take July out of the plan?")
+      and not question(tab).contains("May")
+    tab.click("Go back")
+    expect plan_in(olga, sabon) == "Jun–Aug by olga" and closed_in(olga, sabon) == []
+
+    tab.click("Save closed months")
+    tab.click("Close and take out")
+    expect plan_in(olga, sabon) == "Jun, Aug by omar" and closed_in(olga, sabon) == [:may, :july]
+
+    toggle_closed(tab, [:july])
+    expect plan_in(olga, sabon) == "Jun, Aug by omar" and closed_in(olga, sabon) == [:may]
+
+    toggle_closed(tab, Month.all.filter(month => month is not :may))
+    expect question(tab)
+      .starts_with("Take June and August out of the plan? No months would be left")
+    tab.click("Close and take out")
+    expect plan_in(olga, sabon) == "No plan" and closed_in(olga, sabon).size == 12
+  })
+}
+
+test "a closed month can't be ticked, and one that's closed while it's ticked can be unticked"
+    with test_tabs {
+  play(() => {
+    (olga, omar) = (officer(), officer("omar"))
+    sabon = add_planned_sabon(olga)
+    close_months(omar, sabon, [:may])
+    tab = olga.open_tab("/villages/{sabon}/plan")
+    expect tab.is_disabled("May") and tab.texts(css(".months label"))[3..5] == ["Apr", "May Closed"]
+
+    tab.click("September")
+    close_months(omar, sabon, [:may, :september])
+    wait(each(0s, 15s))
+    tab.click("Save plan")
+    expect tab.has_text(css("form"), "September is closed to deliveries.")
+    expect plan_in(olga, sabon) == "Jun–Aug by olga"
+
+    wait(15s)
+    tab.click("September")
+    expect tab.is_disabled("September")
+    tab.click("October")
+    tab.click("Save plan")
+    expect plan_in(olga, sabon) == "Jun–Aug, Oct by olga"
+  })
+}
+
+test "help that's planned while an officer is closing months is never taken out unasked"
+    with test_tabs {
+  play(() => {
+    (olga, omar) = (officer(), officer("omar"))
+    sabon = add_planned_sabon(olga)
+    tab = omar.open_tab("/villages/{sabon}")
+    toggle_closed(tab, [:july, :september])
+    plan_help(olga, sabon, [:june, :july, :august, :september])
+    wait(each(0s, 15s))
+    tab.click("Close and take out")
+    expect tab.has_text(css("body"), "has changed since")
+    expect plan_in(olga, sabon) == "Jun–Sep by olga" and closed_in(olga, sabon) == []
+
+    tab.click("Save closed months")
+    expect question(tab).starts_with("Take July and September out of the plan?")
+    tab.click("Close and take out")
+    expect plan_in(olga, sabon) == "Jun, Aug by omar"
+  })
+}
+
+test "a month that someone else closes meanwhile stops a save once, and then stays closed"
+    with test_tabs {
+  play(() => {
+    (olga, omar) = (officer(), officer("omar"))
+    sabon = add_planned_sabon(olga)
+    tab = omar.open_tab("/villages/{sabon}")
+    tab.click("Closed months")
+    tab.click("May")
+    close_months(olga, sabon, [:february])
+    wait(each(0s, 15s))
+    tab.click("Save closed months")
+    expect tab.has_text(css("body"), "has changed since") and closed_in(olga, sabon) == [:february]
+    tab.click("Save closed months")
+    expect closed_in(olga, sabon) == [:february, :may]
   })
 }

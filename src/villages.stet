@@ -27,7 +27,11 @@ export query list(_: User, db: State) -> List<VillageSummary> {
       and listed.group_count == forms.groups_in(db, listed.id).size
       and listed.findings
         == if listed.plan is some(plan) {
-          Findings.of(forms.groups_in(db, listed.id), plan, db.villages.row(listed.id)?.closed else [])
+          Findings.of(
+            forms.groups_in(db, listed.id),
+            plan,
+            db.villages.row(listed.id)?.closed else [],
+          )
         } else {
           none
         }

@@ -29,6 +29,10 @@
 .band span { height: var(--band-height, .9rem); margin-inline: 1px; border-radius: 3px; background: var(--secondary) }
 .band .planned { background: var(--help) }
 
+.closed { align-items: center }
+.closed strong { font-weight: 600 }
+.marks span { display: grid; justify-items: center }
+
 .share { grid-area: share; display: grid; align-content: center; justify-items: end; gap: .2rem; padding-block: .5rem }
 .share p { margin: 0; white-space: nowrap }
 .share strong { font-size: 1.4rem; font-variant-numeric: tabular-nums }
@@ -37,6 +41,6 @@
 
 @media (max-width: 60rem) {
   .line { grid-template: "who share" "year year" / minmax(0, 1fr) auto; padding-inline: .5rem }
-  .plan { padding-bottom: .6rem }
+  .plan, .closed { padding-bottom: .6rem }
   .heading .share { display: none }
 }

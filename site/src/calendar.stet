@@ -1,19 +1,21 @@
 // A village's groups, one under another against the same twelve months and the plan.
+import icons { Icon }
 import ../../share/beans { Beans, percent }
 import ../../share/coverage { Reach }
 import ../../share/months { Month }
 import ../../share/plan { Plan }
 import ../../src/forms { ShownForm }
 import ./bean_year { BeanYear, MonthNames }
-import ../../share/words { hardest_text }
+import ../../share/words { hardest_text, month_list }
 
-pub view Calendar(forms: [ShownForm], plan: Plan?) {
+pub view Calendar(forms: [ShownForm], plan: Plan?, closed: [Month]) {
   <div class="calendar">
     <div class="line heading">
       <MonthNames/>
       if plan is not none { <span class="share">"Beans covered"</span> }
     </div>
     if plan is some(shown) { <PlanLine plan={shown}/> }
+    if not closed.is_empty() { <ClosedLine closed={closed}/> }
     for form in forms { <GroupLine form={form} plan={plan}/> }
     if forms.is_empty() {
       <p class="nobody muted">"No group is counted here yet."</p>
@@ -30,6 +32,19 @@ view PlanLine(plan: Plan) {
   <div class="line plan">
     <p class="who">"Planned help"</p>
     <PlanBand plan={plan}/>
+  </div>
+}
+
+view ClosedLine(closed: [Month]) {
+  <div class="line closed">
+    <div class="who"><strong>"Closed to deliveries"</strong> " " <p>{month_list(closed)}</p></div>
+    <div class="year marks" aria-hidden="true">
+      for month in Month.all key month {
+        <span>
+          if closed.has(month) { <Icon name={icons.ban}/> }
+        </span>
+      }
+    </div>
   </div>
 }
 

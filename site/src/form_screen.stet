@@ -42,7 +42,7 @@ view FormScreen(id: Text) at "/forms/{id}" in Shell {
       </p>
     }
   }
-  <Calendar forms={[@details.form]} plan={@plan}/>
+  <Calendar forms={[@details.form]} plan={@plan} closed={[]}/>
   <section>
     <h2>"Field notes"</h2>
     match @details.notes {

@@ -31,9 +31,19 @@ view PlanScreen(id: Text) at "/villages/{id}/plan" in Shell {
   >
     <div class="months" role="group" aria-label="Months of help">
       for month in Month.all key month {
+        is_closed = @village.closed.has(month)
         <label>
-          <input type="checkbox" aria-label={month.title} value={month.name} checked={edit @draft}/>
+          // A month that's closed while it's ticked mustn't be locked, or it couldn't be unticked.
+          <input
+            type="checkbox"
+            aria-label={month.title}
+            aria-description={if is_closed { "Closed" }}
+            value={month.name}
+            checked={edit @draft}
+            disabled={is_closed and @plan?.covers(month) != true}
+          />
           {month.short}
+          if is_closed { " " <small>"Closed"</small> }
         </label>
       }
     </div>
@@ -45,5 +55,7 @@ view PlanScreen(id: Text) at "/villages/{id}/plan" in Shell {
       <button class="primary">"Save plan"</button>
     </div>
   </form>
-  if not @village.forms.is_empty() { <Calendar forms={@village.forms} plan={@plan}/> }
+  if not @village.forms.is_empty() {
+    <Calendar forms={@village.forms} plan={@plan} closed={@village.closed}/>
+  }
 }

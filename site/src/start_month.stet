@@ -21,14 +21,19 @@ pub view StartMonth(evidence: Evidence, may_move: Bool) {
     percent(coverage.worst(@all_beans, @plan.starting_in(start)) else 0)
   })
 
-  live tied = suggestion.best_starts(@all_beans, @plan, evidence.closed).filter(start => start != @suggested)
+  live tied =
+    suggestion.best_starts(@all_beans, @plan, evidence.closed).filter(start => start != @suggested)
   live losses = Losses.of(evidence.groups, @plan, @plan.starting_in(@suggested))
 
   var picked: Month? = none
 
   // A start that was picked may have been closed since.
   live trial = @plan.starting_in(
-    if @picked is some(picked) and suggestion.is_open(@plan, evidence.closed, picked) { picked } else { @suggested }
+    if @picked is some(picked) and suggestion.is_open(@plan, evidence.closed, picked) {
+      picked
+    } else {
+      @suggested
+    }
   )
   live decision = calls.deciding_on(evidence)
 

@@ -3,9 +3,10 @@ import icons { Icon }
 import ../../share/coverage
 import ../../share/findings { Findings }
 import ../../src/account
-import ../../src/plans { Evidence }
+import ../../src/plans { Evidence, VillageYear }
 import ../../src/villages { Listing, ShownSchedule, VillageDetails }
 import ./calendar { Calendar }
+import ./closed_months { ClosedMonthsDialog }
 import ./layout { BackLink, Shell }
 import ./review { SetAsideList }
 import ./start_month { StartMonth }
@@ -16,6 +17,7 @@ view VillageScreen(id: Text) at "/villages/{id}" in Shell {
   live village = await Server.villages.one(id)
   live me = await Server.account.me()
   var is_editing = false
+  var is_closing = false
 
   <title>{@village.place.name}</title>
   <BackLink href="/">"Villages"</BackLink>
@@ -30,6 +32,7 @@ view VillageScreen(id: Text) at "/villages/{id}" in Shell {
       >
         <Icon name={icons.pencil}/>
       </button>
+      <button on.click={@is_closing = true}><Icon name={icons.ban}/>"Closed months"</button>
       <a class="button" href="/villages/{id}/plan">
         <Icon name={icons.calendar_range}/>"Plan help"
       </a>
@@ -45,9 +48,15 @@ view VillageScreen(id: Text) at "/villages/{id}" in Shell {
     <p class="alert">
       "No help is planned yet. Coverage is shown once an officer enters the months."
     </p>
-    <Calendar forms={@village.forms} plan={none}/>
+    <Calendar forms={@village.forms} plan={none} closed={@village.closed}/>
   }
   <SetAsideList forms={@village.set_aside}/>
+  if @is_closing {
+    <ClosedMonthsDialog
+      year={VillageYear { village_id: id, plan: @village.schedule?.plan, closed: @village.closed }}
+      on.close={@is_closing = false}
+    />
+  }
   if @is_editing {
     <EditVillageDialog
       listing={Listing {
@@ -69,7 +78,7 @@ view Planned(village: VillageDetails, schedule: ShownSchedule, may_move: Bool) {
   if Findings.of(village.groups, @plan, village.closed) is some(found) {
     <Verdict findings={found} schedule={schedule}/>
   }
-  <Calendar forms={@worst_first} plan={@plan}/>
+  <Calendar forms={@worst_first} plan={@plan} closed={village.closed}/>
   if not village.groups.is_empty() {
     <StartMonth
       evidence={Evidence {
