@@ -6,6 +6,7 @@ import sim
 import tasks
 import server/scenarios { Reply, TestClient, stored_rows }
 import ../share/beans { Beans }
+import ../share/best_months { best_plan }
 import ../share/coverage { farmers, herders, traders }
 import ../share/findings { Findings, Group }
 import ../share/months { Month }
@@ -78,6 +79,14 @@ fn Model.groups(self) -> List<Group> {
   @forms
     .filter(form => form.set_aside_by is none)
     .map(form => Group { name: form.sheet.group, beans: form.sheet.beans })
+}
+
+fn Model.best(self, count: Int) -> Plan? {
+  best_plan(@groups().map(group => group.beans), @closed, @months(), count)
+}
+
+fn Model.best_percent(self) -> Int? {
+  5 * try coverage.worst(@groups().map(group => group.beans), try @best(@months().size))
 }
 
 fn Model.counts_twice(self) -> Bool {
@@ -218,7 +227,7 @@ fn Model.is_shown_to(self, olga: TestClient) -> Bool {
     and (listed.place, listed.plan, listed.group_count, listed.findings)
       == (@place, @plan, @groups().size, findings)
     and (village.place, village.schedule?.plan, village.groups) == (@place, @plan, @groups())
-    and village.closed == @closed
+    and (village.closed, listed.best_percent) == (@closed, @best_percent())
     and village.forms == shown.filter(form => form.set_aside is none)
     and village.set_aside == shown.filter(form => form.set_aside is not none)
     and @forms.all(form => olga.send(Server.forms.one(form.id)).notes == form.sheet.entry().notes)

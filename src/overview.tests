@@ -5,7 +5,7 @@ import ../share/coverage { farmers, herders, traders }
 import ./account { joined }
 import ./forms { record, seen_form }
 import ./main { play }
-import ./plans { officer, plan_help }
+import ./plans { add_planned_sabon, close_months, officer, plan_help }
 import ./review
 import ./village_screen { add_sabon }
 import ./villages { add_village }
@@ -39,13 +39,36 @@ test "the villages are listed with the worst-served first, under their totals" {
       "Without a plan 1 Of 4 villages",
     ]
     expect tab.texts(css("tbody tr")) == [
-      "Sabon Gari Dakoro 3 Jun–Aug 10% Herders and Women traders May",
-      "Akka Mayahi 1 Nov–Jan 65% Nobody As planned",
+      "Sabon Gari Dakoro 3 Jun–Aug 10% 35% Herders and Women traders May",
+      "Akka Mayahi 1 Nov–Jan 65% 65% Nobody As planned",
       "Tudu Dakoro 1 No plan yet",
       "Zango Mayahi 0 Mar",
     ]
     tab.click("Akka")
     expect tab.texts(css("h1")) == ["Akka"]
+  })
+}
+
+test "the best possible is for the plan's own number of open months, and the list sorts by it" {
+  play(() => {
+    olga = officer()
+    sabon = add_planned_sabon(olga)
+    close_months(olga, sabon, [:may, :july])
+    for (name, beans) in [("Akka", [0, 0, 0, 0, 0, 0, 0, 0, 0, 0, 0, 20]), ("Tudu", farmers)] {
+      id = add_village(olga, name)
+      _ = record(olga, id, "Fishers", beans)
+      plan_help(olga, id, [:june])
+    }
+
+    tab = olga.open_tab("/")
+    best = css("tbody td:nth-child(6)")
+    expect tab.texts(best) == ["100%", "15%", "30%"]
+    tab.click(css("th button", text: "Best possible"))
+    expect tab.texts(best) == ["15%", "30%", "100%"]
+
+    plan_help(olga, sabon, [])
+    wait(15s)
+    expect tab.texts(css("tbody tr")).last() == "Sabon Gari Dakoro 3 No plan yet"
   })
 }
 

@@ -1,6 +1,8 @@
 // The villages that the agency works in.
 import calls { Edit, Seen }
 import server/backend { Tx, User }
+import ../share/beans { percent }
+import ../share/best_months { best_worst }
 import ../share/findings { Findings, Group }
 import ../share/months { Month }
 import ../share/plan { Plan }
@@ -10,13 +12,15 @@ import ./forms { ShownForm }
 import ./rows { Place, Village }
 import ./state { State, changes_only_village }
 
-// `findings` is none until a village has both a plan and a group.
+// `findings` and `best_percent` are none until a village has both a plan and a group. The second is
+// the worst coverage under the best months, at the plan's own number.
 pub data VillageSummary {
   key id: Text,
   place: Place,
   plan: Plan?,
   group_count: Int,
   findings: Findings?,
+  best_percent: Int?,
 }
 
 export query list(_: User, db: State) -> List<VillageSummary> {
@@ -37,13 +41,32 @@ export query list(_: User, db: State) -> List<VillageSummary> {
         }
   }
 
+  claim succeeds and every listed in result {
+    db.villages.row(listed.id) is some(village)
+      and listed.best_percent
+        == best_worst(
+          forms.groups_in(db, listed.id).map(group => group.beans),
+          village.closed,
+          village.planned_months().size,
+        ).map(percent)
+  }
+
   access.villages(db).map(((id, village)) => summary(db, id, village))
 }
 
 fn summary(db: State, id: Str, village: Village) -> VillageSummary {
   (groups, plan) = (forms.groups_in(db, id), village.schedule?.plan)
   findings = if plan is some(planned) { Findings.of(groups, planned, village.closed) } else { none }
-  VillageSummary { id, place: village.place, plan, group_count: groups.size, findings }
+  all_beans = groups.map(group => group.beans)
+  best_percent = best_worst(all_beans, village.closed, village.planned_months().size).map(percent)
+  VillageSummary {
+    id,
+    place: village.place,
+    plan,
+    group_count: groups.size,
+    findings,
+    best_percent,
+  }
 }
 
 pub data ShownSchedule { plan: Plan, officer: Text, set_at: Moment }

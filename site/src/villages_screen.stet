@@ -86,6 +86,7 @@ data Row {
   groups: Int,
   missed: Text,
   worst: Int?,
+  best: Int?,
   suggested: Month?,
 }
 
@@ -99,6 +100,7 @@ fn Row.new(village: VillageSummary) -> Row {
     groups: village.group_count,
     missed: words.list(village.findings?.missed else []),
     worst: village.findings?.worst_percent,
+    best: village.best_percent,
     suggested: village.findings?.suggested_start,
   }
 }
@@ -110,6 +112,7 @@ view VillageTable(villages: [VillageSummary]) {
     data_table.column("groups", "Groups"),
     data_table.column("plan", "Planned help", has_data: false),
     data_table.column("worst", "Worst covered"),
+    data_table.column("best", "Best possible"),
     data_table.column("missed", "Missed", cell_class: "wrap"),
     data_table.column("suggested", "Suggested start"),
   ]
@@ -135,6 +138,7 @@ view Cell(row: Row, field: Str, plan: Plan?) {
       <span class="muted">"No plan yet"</span>
     }
     "worst" => if row.worst is some(worst) { <strong>"{worst}%"</strong> }
+    "best" => if row.best is some(best) { "{best}%" }
     "missed" => if not row.missed.is_empty() {
       <span class="danger">{row.missed}</span>
     } else if row.worst is not none {
