@@ -107,6 +107,7 @@ fn set_up_users(name: Str) -> Customer {
   plan_help(clerk, village, [:june])
   clerk.send(Server.plans.move(seen_evidence(clerk, village), :may))
   close_months(clerk, village, [:august])
+  clerk.send(Server.plans.use_best(seen_evidence(clerk, village), 2))
   doubtful = record(user, village, "Elders of {name}", herders)
   clerk.send(Server.review.set_aside(seen_form(clerk, doubtful), "Too few came"))
   clerk.send(Server.review.count_again(seen_form(clerk, doubtful)))
@@ -151,7 +152,8 @@ fn use_own_forms(worker: TestClient, village_id: Str, group: Str) {
 }
 
 // The search replays these calls, which it can only do if what they saw is still so. That's why the
-// plan is moved back, the month is reopened, and the village that's removed has never changed.
+// plan is moved back, the month is reopened, the best months are unticked, and the village that's
+// removed has never changed.
 fn use_spare_villages(clerk: TestClient, name: Str) {
   id = add_village(clerk, "Spare of {name}")
   plan_help(clerk, id, [:june])
@@ -162,6 +164,11 @@ fn use_spare_villages(clerk: TestClient, name: Str) {
   flooded = add_village(clerk, "Flooded of {name}")
   close_months(clerk, flooded, [:august])
   close_months(clerk, flooded, [])
+
+  heard = add_village(clerk, "Heard of {name}")
+  _ = record(clerk, heard, "Herders", herders)
+  clerk.send(Server.plans.use_best(seen_evidence(clerk, heard), 1))
+  plan_help(clerk, heard, [])
 
   place = Place { name: "Mistake of {name}" }
   clerk.send(Server.villages.remove(Seen.of(Listing {
@@ -186,6 +193,7 @@ fn try_to_decide(worker: TestClient, village_id: Str, form_id: Str) {
   expect worker.send(Server.review.set_aside(seen, "Old")) fails e and e.kind is :forbidden
   expect worker.send(Server.review.count_again(seen)) fails e and e.kind is :forbidden
   expect worker.send(Server.plans.move(evidence, :may)) fails e and e.kind is :forbidden
+  expect worker.send(Server.plans.use_best(evidence, 3)) fails e and e.kind is :forbidden
   expect close_months(worker, village_id, [:may]) fails e and e.kind is :forbidden
 
   listing = Listing { id: village_id, place: Place { name: "Sabon" }, plan: none, closed: [] }

@@ -38,7 +38,8 @@ fn Sheet.entry(self) -> Entry {
   entry(@group, @beans, attendance: @attendance, notes: "On {@name}")
 }
 
-type Slot = Int where 0 <= it < 3  // one of the village's forms
+type Slot = Int where 0 <= it < 3      // one of the village's forms
+type Number = Int where 0 <= it <= 13  // of months, which may be too few or too many
 
 type Deed =
   | record(Sheet)
@@ -48,6 +49,7 @@ type Deed =
   | count_again(Slot)
   | tick(Month?, Month?)
   | move(Month)
+  | use_best(Number)
   | close(Month?, Month?)
   | rename(Month)
   | remove
@@ -79,6 +81,10 @@ fn Model.groups(self) -> List<Group> {
   @forms
     .filter(form => form.set_aside_by is none)
     .map(form => Group { name: form.sheet.group, beans: form.sheet.beans })
+}
+
+fn Model.evidence(self) -> Evidence {
+  Evidence { village_id: @id, plan: @plan, closed: @closed, groups: @groups() }
 }
 
 fn Model.best(self, count: Int) -> Plan? {
@@ -148,6 +154,11 @@ fn Model.after(self, seen: Model, step: Step, new_id: Str) -> Model? {
       if seen.closed != @closed { return none }
       next.plan = (try @plan).starting_in(start)
     }
+    :use_best(count) => {
+      if not is_officer or seen.evidence() != @evidence() { return none }
+      months = (try @best(count)).months()
+      if months != @months() { next.plan = Plan.for_months(months) }
+    }
     :close(first, second) => {
       if not is_officer or seen.plan != @plan or seen.closed != @closed { return none }
       next.closed = ticked(first, second)
@@ -190,16 +201,8 @@ fn send(client: TestClient, seen: Model, step: Step) -> Reply {
     :tick(first, second) => client.post_call(
       Server.plans.set_months(seen.id, Edit.of(seen.months(), ticked(first, second)))
     )
-    :move(start) => {
-      evidence = Evidence {
-        village_id: seen.id,
-        plan: seen.plan else plan_for([:june, :july, :may]),
-        closed: seen.closed,
-        groups: seen.groups(),
-      }
-
-      client.post_call(Server.plans.move(Seen.of(evidence), start))
-    }
+    :move(start) => client.post_call(Server.plans.move(Seen.of(seen.evidence()), start))
+    :use_best(count) => client.post_call(Server.plans.use_best(Seen.of(seen.evidence()), count))
     :close(first, second) => {
       year = VillageYear { village_id: seen.id, plan: seen.plan, closed: seen.closed }
       client.post_call(Server.plans.set_closed(Seen.of(year), ticked(first, second)))
@@ -294,7 +297,7 @@ test "any two steps at once end as if one had come first" {
   deeds: List<Deed> = [
     :record(:fishers), :correct(0, :fishers), :correct(0, :annotated), :correct(1, :shouted),
     :delete(0), :delete(1), :set_aside(0), :count_again(1), :tick(:may, none), :move(:march),
-    :rename(:may), :close(:may, none), :close(:april, :july),
+    :rename(:may), :close(:may, none), :close(:april, :july), :use_best(3),
   ]
 
   first = each(0..deeds.size)

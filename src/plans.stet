@@ -2,6 +2,7 @@
 // officer can change either.
 import calls { Edit, Seen }
 import server/backend { Tx, User }
+import ../share/best_months { best_plan }
 import ../share/findings { Group }
 import ../share/months { Month }
 import ../share/plan { Plan }
@@ -111,8 +112,8 @@ export mutation set_closed(
   db.villages.put(village_id, village)
 }
 
-// All that an officer's choice of a start month rests on.
-pub data Evidence { village_id: Text, plan: Plan, closed: List<Month>, groups: List<Group> }
+// All that an officer's choice of a start month, or of the best months, rests on.
+pub data Evidence { village_id: Text, plan: Plan?, closed: List<Month>, groups: List<Group> }
 
 // If the plan, the closed months or any group's beans have changed since the officer looked,
 // they're asked to look again.
@@ -122,8 +123,8 @@ export mutation move(edit db: State, edit tx: Tx, seen: Seen<Evidence>, start: M
     (old db).villages.row(seen.value.village_id)?.schedule?.plan == seen.value.plan
       and (old db).villages.row(seen.value.village_id)?.closed == seen.value.closed
       and seen.value.groups == forms.groups_in(old db, seen.value.village_id)
-      and db.villages.row(seen.value.village_id)?.schedule?.plan
-        == Plan { ..seen.value.plan, start }
+      and seen.value.plan is some(seen_plan)
+      and db.villages.row(seen.value.village_id)?.schedule?.plan == Plan { ..seen_plan, start }
   }
 
   // The village keeps its place and its closed months, and the plan is shown as set by whoever
@@ -140,17 +141,59 @@ export mutation move(edit db: State, edit tx: Tx, seen: Seen<Evidence>, start: M
   var village = access.village_to_change(db, tx.role, village_id)
   plan =
     village.schedule?.plan else fail calls.invalid("This village no longer has a plan to move.")
-  seen.check_unchanged(Evidence {
-    village_id,
-    plan,
-    closed: village.closed,
-    groups: forms.groups_in(db, village_id),
-  })
-
+  seen.check_unchanged(evidence(db, village_id, village))
   moved = plan.starting_in(start)
   check_are_open(village, moved.months())
   village.schedule = signed(moved, tx)
   db.villages.put(village_id, village)
+}
+
+// Plans help in the best `count` months. The same evidence always gives the same months, so they're
+// those that the officer was shown.
+export mutation use_best(edit db: State, edit tx: Tx, seen: Seen<Evidence>, count: Int) {
+  // The evidence is as the officer saw it, and its best months are saved as ticking them would be.
+  claim if succeeds {
+    (old db).villages.row(seen.value.village_id) is some(was)
+      and seen.value.plan == was.schedule?.plan
+      and seen.value.closed == was.closed
+      and seen.value.groups == forms.groups_in(old db, seen.value.village_id)
+      and best_plan(
+        seen.value.groups.map(group => group.beans),
+        was.closed,
+        was.planned_months(),
+        count,
+      ) is some(best)
+      and db.villages.row(seen.value.village_id)
+        == if best.months() == was.planned_months() {
+          was
+        } else {
+          Village {
+            ..was,
+            schedule: Plan.for_months(best.months())
+              .map(plan => Schedule { plan, officer_id: tx.user_id, set_at: tx.now }),
+          }
+        }
+  }
+
+  claim if succeeds { changes_only_village(old db, db, seen.value.village_id) }
+
+  village_id = seen.value.village_id
+  var village = access.village_to_change(db, tx.role, village_id)
+  seen.check_unchanged(evidence(db, village_id, village))
+  all_beans = seen.value.groups.map(group => group.beans)
+  best = best_plan(all_beans, village.closed, village.planned_months(), count)
+    else fail calls.invalid("This village has no best months for that number.")
+  village.schedule = rescheduled(village, best.months(), tx)
+  db.villages.put(village_id, village)
+}
+
+fn evidence(db: State, village_id: Str, village: Village) -> Evidence {
+  Evidence {
+    village_id,
+    plan: village.schedule?.plan,
+    closed: village.closed,
+    groups: forms.groups_in(db, village_id),
+  }
 }
 
 fn check_are_open(village: Village, months: [Month]) {

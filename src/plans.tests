@@ -21,7 +21,7 @@ pub fn plan_help(planner: TestClient, village_id: Str, months: List<Month>) {
 
 pub fn seen_evidence(reader: TestClient, village_id: Str) -> Seen<Evidence> {
   village = reader.send(Server.villages.one(village_id))
-  plan = village.schedule?.plan else panic("it has a plan")
+  plan = village.schedule?.plan
   groups = village.forms.map(form => Group { name: form.answers.group, beans: form.answers.beans })
   Seen.of(Evidence { village_id, plan, closed: village.closed, groups })
 }

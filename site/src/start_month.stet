@@ -13,23 +13,22 @@ import ./bean_year { MonthNames }
 import ./calendar { PlanBand, ReachBadge }
 import ../../share/words
 
-pub view StartMonth(evidence: Evidence, may_move: Bool) {
-  live plan = evidence.plan
+pub view StartMonth(plan: Plan, evidence: Evidence, may_move: Bool) {
   live all_beans = evidence.groups.map(group => group.beans)
-  live suggested = suggestion.suggested_start(@all_beans, @plan, evidence.closed) else @plan.start
+  live suggested = suggestion.suggested_start(@all_beans, plan, evidence.closed) else plan.start
   live worst_by_start = Month.all.map(start => {
-    percent(coverage.worst(@all_beans, @plan.starting_in(start)) else 0)
+    percent(coverage.worst(@all_beans, plan.starting_in(start)) else 0)
   })
 
   live tied =
-    suggestion.best_starts(@all_beans, @plan, evidence.closed).filter(start => start != @suggested)
-  live losses = Losses.of(evidence.groups, @plan, @plan.starting_in(@suggested))
+    suggestion.best_starts(@all_beans, plan, evidence.closed).filter(start => start != @suggested)
+  live losses = Losses.of(evidence.groups, plan, plan.starting_in(@suggested))
 
   var picked: Month? = none
 
   // A start that was picked may have been closed since.
-  live trial = @plan.starting_in(
-    if @picked is some(picked) and suggestion.is_open(@plan, evidence.closed, picked) {
+  live trial = plan.starting_in(
+    if @picked is some(picked) and suggestion.is_open(plan, evidence.closed, picked) {
       picked
     } else {
       @suggested
@@ -48,7 +47,7 @@ pub view StartMonth(evidence: Evidence, may_move: Bool) {
     <div class="columns">
       <div class="stack">
         <Advice
-          now={@plan.start}
+          now={plan.start}
           suggested={@suggested}
           tied={@tied}
           worst={@worst_by_start}
@@ -57,7 +56,7 @@ pub view StartMonth(evidence: Evidence, may_move: Bool) {
         <figure>
           <div class="year chart">
             for start in Month.all key start {
-              if not suggestion.is_open(@plan, evidence.closed, start) {
+              if not suggestion.is_open(plan, evidence.closed, start) {
                 <ClosedBar start={start}/>
                 continue
               }
@@ -66,7 +65,7 @@ pub view StartMonth(evidence: Evidence, may_move: Bool) {
                 worst={@worst_by_start[Int(start)]}
                 tallest={@worst_by_start[Int(@suggested)]}
                 note={
-                  if start == @plan.start {
+                  if start == plan.start {
                     "Now"
                   } else if start == @suggested {
                     "Best"
@@ -89,12 +88,12 @@ pub view StartMonth(evidence: Evidence, may_move: Bool) {
         <div><MonthNames/> <PlanBand plan={@trial}/></div>
         <ul class="list">
           for group in evidence.groups key group.name {
-            <Change group={group} now={@plan} trial={@trial}/>
+            <Change group={group} now={plan} trial={@trial}/>
           }
         </ul>
-        if @trial.start != @plan.start and @trial.months() == @plan.months() {
+        if @trial.start != plan.start and @trial.months() == plan.months() {
           <p class="muted">"These months are already planned."</p>
-        } else if may_move and @trial != @plan {
+        } else if may_move and @trial != plan {
           <button on.click={await move_plan(@trial.start)}>
             "Move the start to {@trial.start.title}"
           </button>

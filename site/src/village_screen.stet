@@ -81,6 +81,7 @@ view Planned(village: VillageDetails, schedule: ShownSchedule, may_move: Bool) {
   <Calendar forms={@worst_first} plan={@plan} closed={village.closed}/>
   if not village.groups.is_empty() {
     <StartMonth
+      plan={@plan}
       evidence={Evidence {
         village_id: village.id,
         plan: @plan,
