@@ -15,9 +15,14 @@ import ./villages { add_village }
 
 with scenarios, test_tabs
 
-fn advice(tab: BrowserTab) -> Text { tab.texts(css(".advice")).join("") }
+fn in_section(selector: Str) -> Text { css("#start-month {selector}") }
 
-const already_planned = "These months are already planned."
+fn advice(tab: BrowserTab) -> Text { tab.texts(in_section(".advice")).join("") }
+
+fn says_already_planned(tab: BrowserTab) -> Bool {
+  tab.is_visible(css("#start-month p", text: "These months are already planned."))
+}
+
 const names: List<Text> = ["Herders", "Farmers", "Traders", "Fishers"]
 
 // Opens an officer's screen for a village whose groups have the first of those names.
@@ -38,22 +43,24 @@ test "an officer sees who would gain and lose by the suggestion, and follows it"
     plan_help(olga, sabon, [:june, :july, :august])
     tab = olga.open_tab("/villages/{sabon}")
     expect advice(tab) == "Start in May. The worst coverage would rise from 10% to 20%."
-    expect tab.texts(css(".chart .value")).join(" ") == "0% 5% 5% 10% 20% 10% 0% 0% 5% 0% 0% 0%"
-    expect tab.texts(css(".chart .start"))[4..6] == ["20% May Best", "10% Jun Now"]
-    expect tab.texts(css(".trial li")) == [
+    expect tab.texts(in_section(".chart .value")).join(" ")
+      == "0% 5% 5% 10% 20% 10% 0% 0% 5% 0% 0% 0%"
+    expect tab.texts(in_section(".chart .option"))[4..6] == ["20% May Best", "10% Jun Now"]
+    expect tab.texts(in_section(".trial li")) == [
       "Farmers 75% to 60% Partly reached",
       "Herders 10% to 35% Partly reached",
       "Women traders 20% to 20% Missed",
     ]
 
-    expect tab.texts(css(".gain strong")) == ["35%"] and tab.texts(css(".loss strong")) == ["60%"]
-    expect tab.name_of(css(".trial .band")) == "Help in May–Jul"
+    expect tab.texts(in_section(".gain strong")) == ["35%"]
+      and tab.texts(in_section(".loss strong")) == ["60%"]
+    expect tab.name_of(in_section(".trial .band")) == "Help in May–Jul"
 
     tab.click("Move the start to May")
     expect advice(tab)
       == "Keep the start in May. No other start does better for the worst-covered group."
     expect olga.send(Server.plans.months_to_edit(sabon)) == [:may, :june, :july]
-    expect tab.count(css(".trial button")) == 0
+    expect tab.count(in_section(".trial button")) == 0
   })
 }
 
@@ -65,8 +72,8 @@ test "a field worker can try another start, but can't move the plan" {
     tab = ann.open_tab("/villages/{sabon}")
     tab.click("Start in December: 0% at worst")
     expect tab.is_visible("Starting in December: Dec–Jan, Mar")
-    expect tab.texts(css(".trial strong")) == ["0%", "25%", "50%"]
-    expect tab.count(css(".trial button")) == 0
+    expect tab.texts(in_section(".trial strong")) == ["0%", "25%", "50%"]
+    expect tab.count(in_section(".trial button")) == 0
   })
 }
 
@@ -77,7 +84,7 @@ test "a field worker is told too if a start gives the same months" {
     plan_help(officer(), sabon, [:april, :october])
     tab = ann.open_tab("/villages/{sabon}")
     tab.click("Start in October: 0% at worst")
-    expect tab.is_visible(already_planned)
+    expect says_already_planned(tab)
   })
 }
 
@@ -100,11 +107,11 @@ test "a form that arrives while the officer is deciding stops the move once" {
 test "a start that gives the months that are already planned isn't offered as a move" {
   play(() => {
     tab = open_village([[0, 0, 0, 10, 0, 0, 0, 0, 0, 10, 0, 0]], [:april, :october])
-    expect not tab.is_visible(already_planned)
+    expect not says_already_planned(tab)
     tab.click("Start in October: 100% at worst")
-    expect tab.count(css(".trial button")) == 0 and tab.is_visible(already_planned)
+    expect tab.count(in_section(".trial button")) == 0 and says_already_planned(tab)
     tab.click("Start in May: 0% at worst")
-    expect tab.is_visible("Move the start to May") and not tab.is_visible(already_planned)
+    expect tab.is_visible("Move the start to May") and not says_already_planned(tab)
   })
 }
 
@@ -115,10 +122,10 @@ test "a move is offered just when it would change the months, for any plan that 
   play(() => {
     tab = open_village([herders], Month.all.filter(month => Int(month) % period < length))
     for shift, start in Month.all {
-      tab.click(css(".start:nth-child({shift + 1})"))
+      tab.click(in_section(".option:nth-child({shift + 1})"))
       is_move = shift % period != 0
       expect tab.is_visible("Move the start to {start.title}") == is_move
-      expect tab.is_visible(already_planned) == (shift != 0 and not is_move)
+      expect says_already_planned(tab) == (shift != 0 and not is_move)
     }
   })
 }
@@ -131,7 +138,7 @@ test "a start that would put help in a closed month says so, and isn't suggested
     tab.click("Start in April: 10% at worst")
     close_months(signed_in("admin"), sabon, [:may])
     wait(15s)
-    expect tab.texts(css(".chart .value")).join(" ")
+    expect tab.texts(in_section(".chart .value")).join(" ")
       == "0% 5% Closed Closed Closed 10% 0% 0% 5% 0% 0% 0%"
     for month in ["March", "April", "May"] { expect tab.is_disabled("Start in {month}: Closed") }
     expect advice(tab)
@@ -251,7 +258,7 @@ test "the advice names every group that would be newly missed or fall to 0%, and
     expect named_after(said, "It would leave ") == if emptied.is_empty() { none } else { emptied }
 
     // The advice is about the suggestion, whichever start is being tried.
-    tab.click(css(".start:nth-child({Int(other_start) + 1})"))
+    tab.click(in_section(".option:nth-child({Int(other_start) + 1})"))
     expect advice(tab) == said
   })
 }
@@ -263,8 +270,8 @@ test "each bar's height is in proportion to its figure" {
     plan_help(olga, sabon, [:june, :july, :august])
     tab = olga.open_tab("/villages/{sabon}")
     (may, june) = (
-      tab.bounding_box(css(".start:nth-child(5) .bar")),
-      tab.bounding_box(css(".start:nth-child(6) .bar")),
+      tab.bounding_box(in_section(".option:nth-child(5) .bar")),
+      tab.bounding_box(in_section(".option:nth-child(6) .bar")),
     )
     expect june.height > 20.0 and (may.height - 2.0 * june.height).abs() < 1.0
   })
