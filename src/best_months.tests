@@ -1,10 +1,12 @@
 // The best months, against the ticket's cases.
 import calls { Edit }
-import server/scenarios { TestClient }
+import test_tabs { BrowserTab, css }
+import server/scenarios { TestClient, wait }
 import ../share/coverage { farmers, herders }
+import ../share/months { Month }
 import ./account { joined }
-import ./closed_months { plan_in }
-import ./forms { entry, recount, seen_form }
+import ./closed_months { plan_in, toggle_closed }
+import ./forms { entry, record, recount, seen_form }
 import ./main { play }
 import ./plans { add_planned_sabon, close_months, officer, plan_help, seen_evidence }
 import ./review
@@ -77,5 +79,153 @@ test "the best months are refused once their evidence has changed, but not for a
       expect omar.send(using) fails e and e.code == "changed_elsewhere"
       expect olga.send(Server.villages.one(sabon)) == before
     }
+  })
+}
+
+fn shown(tab: BrowserTab, selector: Str) -> List<Text> { tab.texts(css("#best-months {selector}")) }
+
+fn months_shown(tab: BrowserTab) -> Text { shown(tab, ".advice strong").join("") }
+
+fn pick(tab: BrowserTab, count: Int) { tab.click(css("#best-months .option:nth-child({count})")) }
+
+test "everyone sees the best months for the plan's number, and an officer uses them"
+    with test_tabs {
+  play(() => {
+    (ann, omar) = (joined("ann"), officer("omar"))
+    sabon = add_planned_sabon(officer())
+    (field, office) = (ann.open_tab("/villages/{sabon}"), omar.open_tab("/villages/{sabon}"))
+    for tab in [field, office] {
+      expect shown(tab, ".advice") == [
+        "April, July and December This is the best choice of 3 months, with a worst coverage of 35%.",
+      ]
+      expect shown(tab, "li") == [
+        "Farmers 75% to 35% Partly reached",
+        "Herders 10% to 35% Partly reached",
+        "Women traders 20% to 35% Partly reached",
+      ]
+      expect shown(tab, ".value").join(" ") == "5% 15% 35% 40% 50% 65% 70% 75% 90% 90% 100% 100%"
+      expect shown(tab, "[aria-pressed=true]") == ["35% 3"]
+    }
+
+    expect shown(field, ".trial button") == []
+    office.click("Use these months")
+    expect plan_in(ann, sabon) == "Dec, Apr, Jul by omar"
+    wait(15s)
+    for tab in [field, office] {
+      expect shown(tab, ".trial > p") == ["These months are already planned."]
+      expect shown(tab, ".trial button") == []
+    }
+  })
+}
+
+test "anyone can pick a number, and today's plan gives warnings and breaks ties" with test_tabs {
+  play(() => {
+    olga = officer()
+    sabon = add_planned_sabon(olga)
+    tab = joined("ann").open_tab("/villages/{sabon}")
+    tab.click("1 month: 5% at worst")
+    expect months_shown(tab) == "May"
+    expect shown(tab, ".advice")[0]
+      .ends_with("5%. It would newly miss a hardest stretch for Farmers.")
+    pick(tab, 4)
+    expect months_shown(tab) == "May, June, July and December"
+    expect shown(tab, "li strong") == ["60%", "40%", "45%"]
+
+    plan_help(olga, sabon, [])
+    tab.reload()
+    expect months_shown(tab) == "April, July and December"
+    pick(tab, 4)
+    expect months_shown(tab) == "April, May, July and December"
+    expect shown(tab, ".change") == ["45%", "60%", "40%"]
+    pick(tab, 1)
+    expect not shown(tab, ".advice")[0].contains("It would")
+  })
+}
+
+test "a group that the best months would leave with nothing is named" with test_tabs {
+  play(() => {
+    olga = officer()
+    tudu = add_village(olga, "Tudu")
+    _ = record(olga, tudu, "Herders", [17, 0, 0, 3, 0, 0, 0, 0, 0, 0, 0, 0])
+    _ = record(olga, tudu, "Farmers", [0, 0, 0, 0, 0, 0, 0, 20, 0, 0, 0, 0])
+    plan_help(olga, tudu, [:january])
+    expect shown(olga.open_tab("/villages/{tudu}"), ".advice") == [
+      "August This is the best choice of 1 month, with a worst coverage of 0%. It would newly miss a hardest stretch for Herders. It would leave Herders with 0%.",
+    ]
+  })
+}
+
+test "only open months are charted and chosen, until every month is closed" with test_tabs {
+  play(() => {
+    olga = officer()
+    sabon = add_planned_sabon(olga)
+    tab = olga.open_tab("/villages/{sabon}")
+    toggle_closed(tab, [:may, :july])
+    tab.click("Close and take out")
+    expect months_shown(tab) == "June and December" and shown(tab, ".option").size == 10
+    expect shown(tab, "li") == [
+      "Farmers 45% to 20% Partly reached",
+      "Herders 10% to 15% Missed",
+      "Women traders 10% to 30% Partly reached",
+    ]
+    pick(tab, 3)
+    expect months_shown(tab) == "April, August and December"
+
+    close_months(olga, sabon, Month.all[..10].list())
+    wait(15s)
+    expect months_shown(tab) == "November and December" and shown(tab, ".option").size == 2
+
+    close_months(olga, sabon, Month.all.list())
+    wait(15s)
+    expect tab.texts(css("#best-months")) == ["Which months would be best? Every month is closed."]
+  })
+}
+
+test "the best month misses fewest groups, though the advice keeps the start" with test_tabs {
+  play(() => {
+    olga = officer()
+    tudu = add_village(olga, "Tudu")
+    plan_help(olga, tudu, [:september])
+    tab = olga.open_tab("/villages/{tudu}")
+    expect tab.count(css("#best-months")) == 0
+
+    _ = record(olga, tudu, "Herders", [0, 0, 4, 4, 4, 0, 0, 0, 8, 0, 0, 0])
+    _ = record(olga, tudu, "Farmers", [0, 0, 0, 4, 4, 4, 0, 0, 4, 0, 0, 4])
+    tab.reload()
+    expect months_shown(tab) == "April"
+    expect tab.texts(css("#start-month .advice strong")) == ["Keep the start in September."]
+  })
+}
+
+test "a change while an officer looks at the best months stops their press, if it's to the evidence"
+    with test_tabs {
+  (meanwhile, delay) = (each(Meanwhile.all), each(0s, 15s))
+  play(() => {
+    (olga, omar) = (officer(), officer("omar"))
+    sabon = add_planned_sabon(olga)
+    tab = omar.open_tab("/villages/{sabon}")
+    change(olga, sabon, meanwhile)
+    before = plan_in(olga, sabon)
+    wait(delay)
+    tab.click("Use these months")
+    is_harmless = meanwhile is :attendance | :notes
+    expect tab.has_text(css("body"), "has changed since") == not is_harmless
+    expect plan_in(olga, sabon) == if is_harmless { "Dec, Apr, Jul by omar" } else { before }
+  })
+}
+
+test "an officer's own saves don't stop their next one, in any section" with test_tabs {
+  play(() => {
+    olga = officer()
+    sabon = add_planned_sabon(olga)
+    tab = olga.open_tab("/villages/{sabon}")
+    tab.click("Move the start to May")
+    toggle_closed(tab, [:february])
+    pick(tab, 1)
+    tab.click("Use these months")
+    expect plan_in(olga, sabon) == "May by olga"
+    tab.click("Start in June: 5% at worst")
+    tab.click("Move the start to June")
+    expect plan_in(olga, sabon) == "Jun by olga"
   })
 }

@@ -53,7 +53,7 @@ test "an officer sees coverage follow their ticks, and a field worker sees the s
     expect office.is_visible("Help in Nov–Jan, Apr")
     expect office.texts(css("article .share"))
       == ["5% 1 of 20 Missed", "40% 8 of 20 Partly reached", "65% 13 of 20 Reached"]
-    expect field.count(css(".planned")) == 0
+    expect field.count(css(".calendar .planned")) == 0
 
     office.click("Save plan")
     expect becomes_true(15s, () => field.count(css(".calendar .band .planned")) == 4)

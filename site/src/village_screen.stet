@@ -5,6 +5,7 @@ import ../../share/findings { Findings }
 import ../../src/account
 import ../../src/plans { Evidence, VillageYear }
 import ../../src/villages { Listing, ShownSchedule, VillageDetails }
+import ./best_section { BestMonths }
 import ./calendar { Calendar }
 import ./closed_months { ClosedMonthsDialog }
 import ./layout { BackLink, Shell }
@@ -50,6 +51,9 @@ view VillageScreen(id: Text) at "/villages/{id}" in Shell {
     </p>
     <Calendar forms={@village.forms} plan={none} closed={@village.closed}/>
   }
+  if not @village.groups.is_empty() {
+    <BestMonths evidence={evidence_in(@village)} may_use={@me.is_officer}/>
+  }
   <SetAsideList forms={@village.set_aside}/>
   if @is_closing {
     <ClosedMonthsDialog
@@ -80,15 +84,15 @@ view Planned(village: VillageDetails, schedule: ShownSchedule, may_move: Bool) {
   }
   <Calendar forms={@worst_first} plan={@plan} closed={village.closed}/>
   if not village.groups.is_empty() {
-    <StartMonth
-      plan={@plan}
-      evidence={Evidence {
-        village_id: village.id,
-        plan: @plan,
-        closed: village.closed,
-        groups: village.groups,
-      }}
-      may_move={may_move}
-    />
+    <StartMonth plan={@plan} evidence={evidence_in(village)} may_move={may_move}/>
+  }
+}
+
+fn evidence_in(village: VillageDetails) -> Evidence {
+  Evidence {
+    village_id: village.id,
+    plan: village.schedule?.plan,
+    closed: village.closed,
+    groups: village.groups,
   }
 }
