@@ -229,3 +229,19 @@ test "an officer's own saves don't stop their next one, in any section" with tes
     expect plan_in(olga, sabon) == "Jun by olga"
   })
 }
+
+test "on a phone, the chart stays put as numbers are picked, and its figures don't collide"
+    with test_tabs {
+  play(() => {
+    olga = officer()
+    tab = olga.open_tab("/villages/{add_planned_sabon(olga)}")
+    tab.resize(390, 800)
+    gaps = [1, 12].map(count => {
+      pick(tab, count)
+      tab.bounding_box(css("#best-months .chart")).y - tab.bounding_box(css("#best-months")).y
+    })
+
+    expect gaps[0] == gaps[1]
+    expect not tab.overflows_horizontally(css("html, #best-months .option"))
+  })
+}

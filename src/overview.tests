@@ -72,6 +72,15 @@ test "the best possible is for the plan's own number of open months, and the lis
   })
 }
 
+test "every column of the villages fits a small laptop" {
+  play(() => {
+    tab = add_programme().open_tab("/")
+    tab.resize(1024, 700)
+    last = tab.bounding_box(css("th:last-child"))
+    expect last.x + last.width <= 1024.0
+  })
+}
+
 test "a new team is shown how to begin" {
   play(() => {
     tab = joined("ann").open_tab("/")

@@ -36,12 +36,7 @@ pub view BestMonths(evidence: Evidence, may_use: Bool) {
     if @best is some(best) {
       <div class="columns">
         <div class="stack">
-          <Advice headline={words.month_list(best.months())}>
-            "This is the best choice of {months_text(@count)}, with a worst coverage of {@worst_by_count[@count - 1]}%."
-            if evidence.plan is some(now) {
-              <Warnings losses={Losses.of(evidence.groups, now, best)}/>
-            }
-          </Advice>
+          // The chart comes first, or a longer list of months would push it from under a finger.
           <Chart caption="The worst-covered group's share under the best months, by number of months. Pick one to see them.">
             for at, worst in @worst_by_count key at {
               <Bar
@@ -55,6 +50,12 @@ pub view BestMonths(evidence: Evidence, may_use: Bool) {
               />
             }
           </Chart>
+          <Advice headline={words.month_list(best.months())}>
+            "This is the best choice of {months_text(@count)}, with a worst coverage of {@worst_by_count[@count - 1]}%."
+            if evidence.plan is some(now) {
+              <Warnings losses={Losses.of(evidence.groups, now, best)}/>
+            }
+          </Advice>
         </div>
         <Trial
           title="Help in {months_text(@count)}"

@@ -120,7 +120,7 @@ view VillageTable(villages: [VillageSummary]) {
   live plans = Map.of(villages, village => (village.id, village.plan))
   live table = data_table.table(@rows, row => row.id, @columns, default_sort: "worst")
 
-  <DataTable table={@table} label="Villages">
+  <DataTable table={@table} label="Villages" class="villages">
     view cell(row, field) {
       <Cell row={row} field={field} plan={@plans.get(row.id) else none}/>
     }
