@@ -34,16 +34,36 @@ pub fn best_plan(groups: [Beans], closed: [Month], planned: [Month], count: Int)
   }
 
   most = try best_worst(groups, closed, count)
-  choices(closed, count)
-    .filter(choice => least(groups, choice) == most)
-    .filter_map(choice => Plan.for_months(Month.all.filter(month => has(choice, month))))
-    .max_by(plan => tie_breaks(groups, planned, plan))
+  fairest = choices(closed, count).filter(choice => least(groups, choice) == most)
+  winner = try fairest.max_by(choice => tie_breaks(groups, planned, plan_of(choice)))
+  best = plan_of(winner)
+  proof same_months(winner, best, groups)
+  best
 }
 
 // The beans that the best `count` open months cover for the worst-covered group. This breaks no
 // ties, so it's quick enough for a list of every village.
 pub fn best_worst(groups: [Beans], closed: [Month], count: Int) -> Count? {
+  claim if result is some(most) {
+    not groups.is_empty() and any choice in choices(closed, count) { least(groups, choice) == most }
+  }
+
+  claim every other: Plan {
+    if not groups.is_empty() and is_choice(other, closed, count) {
+      result is some(most) and any loser in groups { covered(loser, other) <= most }
+    }
+  }
+
   if groups.is_empty() { return none }
+  prove every other: Plan {
+    if is_choice(other, closed, count) {
+      choices(closed, count).has(choice_of(other))
+        and coverage.worst(groups, other) == least(groups, choice_of(other))
+    }
+  } by {
+    same_months(choice_of(other), other, groups)
+  }
+
   choices(closed, count).map(choice => least(groups, choice)).max()
 }
 
@@ -58,13 +78,25 @@ fn tie_breaks(groups: [Beans], planned: [Month], plan: Plan) -> (Int, List<Count
 }
 
 // Some months, with a bit for each from January up. A Plan takes too long to make, to try them all.
-type Choice = Int where 0 <= it < 4096
+type Choice = Int where 1 <= it < 4096
 
 fn has(choice: Choice, month: Month) -> Bool { ((choice >> Int(month)) & 1) == 1 }
 
 fn choices(closed: [Month], count: Int) -> List<Choice> {
+  claim every choice: Choice {
+    result.has(choice)
+      == (choice.count_ones() == count and every month in closed { not has(choice, month) })
+  }
+
   var found = List<Choice>()
   for choice in 1..4096 {
+    invariant every other: Choice {
+      found.has(other)
+        == (other < choice
+          and other.count_ones() == count
+          and every month in closed { not has(other, month) })
+    }
+
     if choice.count_ones() == count and not closed.any(month => has(choice, month)) {
       found.push(choice)
     }
@@ -75,19 +107,42 @@ fn choices(closed: [Month], count: Int) -> List<Choice> {
 
 fn least(groups: [Beans], choice: Choice) -> Count {
   require not groups.is_empty()
+  claim every beans in groups { result <= covered_by(beans, choice) }
+  claim any beans in groups { result == covered_by(beans, choice) }
 
-  var lowest: Count = 20
-  for beans in groups { lowest = min(lowest, covered_by(beans, choice)) }
-  lowest
+  groups.map(beans => covered_by(beans, choice)).min() else panic("there are groups")
 }
 
 fn covered_by(beans: Beans, choice: Choice) -> Count {
+  claim result
+    == range_list(0, 12).sum(at => if has(choice, Month.all[at]) { beans[at] } else { 0 })
+  claim never panics
+
   var total = 0
   for at, count in beans {
     invariant 0 <= total <= beans[..at].sum()
 
-    total += count * ((choice >> at) & 1)
+    if has(choice, Month.all[at]) { total += count }
   }
 
   total
+}
+
+fn plan_of(choice: Choice) -> Plan {
+  claim every month: Month { result.covers(month) == has(choice, month) }
+
+  Plan.for_months(Month.all.filter(month => has(choice, month))) else panic("a choice has a month")
+}
+
+// Every plan's months are some Choice, so trying all of those leaves no plan out.
+spec fn choice_of(plan: Plan) -> Choice {
+  claim every month: Month { plan.covers(month) == has(result, month) }
+
+  range_list(0, 12).sum(at => if plan.covers(Month.all[at]) { 1 << at } else { 0 })
+}
+
+proof fn same_months(choice: Choice, plan: Plan, groups: [Beans]) {
+  require every month: Month { plan.covers(month) == has(choice, month) }
+  claim plan.months().size == choice.count_ones()
+  claim every beans in groups { covered(beans, plan) == covered_by(beans, choice) }
 }

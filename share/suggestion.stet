@@ -63,10 +63,8 @@ pub fn best_starts(groups: [Beans], plan: Plan, closed: [Month]) -> List<Month> 
   require plan.avoids(closed)
   claim not result.is_empty()
   claim every start in result {
-    every other: Month {
-      if is_open(plan, closed, other) {
-        least(groups, plan.starting_in(other)) <= least(groups, plan.starting_in(start))
-      }
+    every other in open_starts(plan, closed) {
+      least(groups, plan.starting_in(other)) <= least(groups, plan.starting_in(start))
     }
   }
 
@@ -74,39 +72,34 @@ pub fn best_starts(groups: [Beans], plan: Plan, closed: [Month]) -> List<Month> 
   // start that still ties is returned, and no other.
   claim every start: Month {
     result.has(start)
-      == (is_open(plan, closed, start) and every other: Month {
-        if is_open(plan, closed, other) {
-          worst_first(groups, plan, other) <= worst_first(groups, plan, start)
-        }
+      == (open_starts(plan, closed).has(start) and every other in open_starts(plan, closed) {
+        worst_first(groups, plan, other) <= worst_first(groups, plan, start)
       })
   }
 
-  open = Month.all.filter(start => is_open(plan, closed, start))
-  prove open.has(plan.start)
-  fairest = all_max_by(open, start => least(groups, plan.starting_in(start)))
-  best = all_max_by(fairest, start => standing(groups, plan.starting_in(start)))
-  spec winner = best[0]
-  prove best.has(winner)
+  prove open_starts(plan, closed).has(plan.start)
   prove every start: Month {
     worst_first(groups, plan, start) == standing(groups, plan.starting_in(start))
   }
 
-  // A start that's dropped in the first round would have lost the second too.
-  prove every start in open {
-    fairest.has(start) or worst_first(groups, plan, start) < worst_first(groups, plan, winner)
+  // A standing begins with the worst-covered group, so the best is best for that group too.
+  prove every start: Month {
+    every other: Month {
+      if standing(groups, plan.starting_in(other)) <= standing(groups, plan.starting_in(start)) {
+        least(groups, plan.starting_in(other)) <= least(groups, plan.starting_in(start))
+      }
+    }
   } by {
-    worst_group_decides(groups, plan, start, winner)
+    worst_group_decides(groups, plan, start, other)
   }
 
-  prove every start in open {
-    worst_first(groups, plan, start) <= worst_first(groups, plan, winner)
-  }
+  all_max_by(open_starts(plan, closed), start => standing(groups, plan.starting_in(start)))
+}
 
-  prove every start in open {
-    best.has(start) == (worst_first(groups, plan, winner) <= worst_first(groups, plan, start))
-  }
+fn open_starts(plan: Plan, closed: [Month]) -> List<Month> {
+  claim every start: Month { result.has(start) == is_open(plan, closed, start) }
 
-  best
+  Month.all.filter(start => is_open(plan, closed, start))
 }
 
 proof fn worst_group_decides(groups: [Beans], plan: Plan, loser: Month, winner: Month) {

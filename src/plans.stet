@@ -107,6 +107,8 @@ export mutation set_closed(
   })
 
   kept = village.planned_months().filter(month => not closed.has(month))
+  prove (kept == village.planned_months())
+    == every month in closed { not village.planned_months().has(month) }
   village.schedule = rescheduled(village, kept, tx)
   village.closed = Month.all.filter(month => closed.has(month))
   db.villages.put(village_id, village)
