@@ -2,7 +2,10 @@
 
 ## Open questions about the spec
 
-There are none.
+- What should "Give this plan to the district" do for a village that has no plan, but has closed one
+  of the plan's months? The ticket gives the months to every village without a plan, and doesn't
+  mention closed months, in which no plan may ever have help. For now that village is left out and
+  named, and the others get the plan. It could instead get just its open months, or stop the giving.
 
 ## Rules that must always hold
 
@@ -13,8 +16,8 @@ Who may do what:
   or record a form.
 - Only a form's author ever changes or deletes it. Not even an officer or an admin can.
 - A form's field notes are read only by its author, the monitoring officers and the admins.
-- Only a monitoring officer or an admin can set or move a plan, close or reopen a month, edit or
-  remove a village, or set a form aside and count it again.
+- Only a monitoring officer or an admin can set, move or give a plan, close or reopen a month, edit
+  or remove a village, or set a form aside and count it again.
 - Officers invite and disable field workers. Only admins give roles.
 - No invitation can be accepted once the person who last sent it has been disabled or demoted. One
   from before senders were recorded belongs to nobody until it's sent again, and lasts its week.
@@ -38,6 +41,9 @@ Plans:
 - Using the best months or moving a start is refused if the plan, the closed months, or the counted
   groups or their beans have changed since the officer looked. Closing or reopening is refused if
   the plan or the closed months have.
+- Giving a plan never changes a village that already has one, or that lies in another district.
+- Giving a plan is refused, and saves nothing, if the giving village's plan or district, or which
+  villages would get the months, has changed since the officer was asked.
 
 Findings:
 
@@ -76,6 +82,16 @@ Findings:
 - Closing planned months first asks, naming them, and then takes them out of the plan in the same
   save, as if that officer had unticked them. A plan with no months left is removed. Closing an
   unplanned month leaves the plan, its start and its author alone, and reopening restores nothing.
+- "Give this plan to the district" is on the screen of a village that has a plan and a district.
+  Districts are compared as names are, and one with only spaces and invisible marks is blank. It
+  asks first, with the months and the villages in the order of their names, as the reader's language
+  sorts them. All are then saved together, as if that officer had ticked the months in each, with
+  groups or without. Each plan is then that village's own, and a later village starts with none.
+- A village where any of those months is closed gets none of them, and the question names it apart,
+  with the months that are in the way. If only such villages are without a plan, the officer is told
+  which, and nothing is saved. "No other village in DISTRICT is without a plan." is only said if true.
+- Renaming a village or respelling its district doesn't stop a giving that has been asked about, and
+  nor does closing a month that isn't in the plan. After a refusal, the button asks afresh.
 - The best months needn't be in a row. Of all choices of that many open months, they have the highest
   worst coverage, then the fewest groups missed, then the highest next-worst share and so on up, then
   the most months that are planned today, and then the earliest months, compared from January.
