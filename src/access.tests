@@ -8,6 +8,7 @@ import ../share/months { Month }
 import ../share/plan { plan_for }
 import ./account { joined, signed_in }
 import ./forms { WholeForm, delete_form, entry, record, recount, seen_form }
+import ./giving { Gift, give_plan }
 import ./main { play }
 import ./people { invited, pending }
 import ./plans { Evidence, close_months, plan_help, seen_evidence }
@@ -108,6 +109,7 @@ fn set_up_users(name: Str) -> Customer {
   clerk.send(Server.plans.move(seen_evidence(clerk, village), :may))
   close_months(clerk, village, [:august])
   clerk.send(Server.plans.use_best(seen_evidence(clerk, village), 2))
+  give_to_neighbor(clerk, name)
   doubtful = record(user, village, "Elders of {name}", herders)
   clerk.send(Server.review.set_aside(seen_form(clerk, doubtful), "Too few came"))
   clerk.send(Server.review.count_again(seen_form(clerk, doubtful)))
@@ -115,8 +117,8 @@ fn set_up_users(name: Str) -> Customer {
     people: [user],
     staff: [copy admin, copy clerk],  // They may see every user's data.
     staff_only: [
-      "/_calls/people/*", "/_calls/plans/*", "/_calls/review/*", "/_calls/villages/update",
-      "/_calls/villages/remove",
+      "/_calls/giving/*", "/_calls/people/*", "/_calls/plans/*", "/_calls/review/*",
+      "/_calls/villages/update", "/_calls/villages/remove",
     ],
     refused: [(signed_out, only_for_the_team), (clerk, only_for_admins)],
     leavers: [(leaver, admin.new_call(Server.people.set_disabled(leaver_id, true)))],
@@ -149,6 +151,15 @@ fn set_up_for_search(name: Str) -> Customer {
 fn use_own_forms(worker: TestClient, village_id: Str, group: Str) {
   delete_form(worker, record(worker, village_id, group, herders))
   recount(worker, record(worker, village_id, group, herders), farmers)
+}
+
+// The neighbor's plan is removed again, so that the search can replay the giving.
+fn give_to_neighbor(clerk: TestClient, name: Str) {
+  giver = add_village(clerk, "Giver", "District of {name}")
+  neighbor = add_village(clerk, "Neighbor", "District of {name}")
+  plan_help(clerk, giver, [:june])
+  expect give_plan(clerk, giver) == 1
+  plan_help(clerk, neighbor, [])
 }
 
 // The search replays these calls, which it can only do if what they saw is still so. That's why the
@@ -195,6 +206,10 @@ fn try_to_decide(worker: TestClient, village_id: Str, form_id: Str) {
   expect worker.send(Server.plans.move(evidence, :may)) fails e and e.kind is :forbidden
   expect worker.send(Server.plans.use_best(evidence, 3)) fails e and e.kind is :forbidden
   expect close_months(worker, village_id, [:may]) fails e and e.kind is :forbidden
+
+  gift = Gift { village_id, plan: plan_for([:june]), district_key: "", receiver_ids: [] }
+  expect worker.send(Server.giving.offer(village_id)) fails e and e.kind is :forbidden
+  expect worker.send(Server.giving.give(Seen.of(gift))) fails e and e.kind is :forbidden
 
   listing = Listing { id: village_id, place: Place { name: "Sabon" }, plan: none, closed: [] }
   expect worker.send(Server.villages.remove(Seen.of(listing))) fails e and e.kind is :forbidden

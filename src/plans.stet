@@ -208,7 +208,7 @@ fn check_are_open(village: Village, months: [Month]) {
 
 // Returns the village's schedule with help in these months, which are in the order of the calendar.
 // Saving the same months mustn't give the plan a new author or another start.
-fn rescheduled(village: Village, months: [Month], tx: Tx) -> Schedule? {
+pub fn rescheduled(village: Village, months: [Month], tx: Tx) -> Schedule? {
   if months == village.planned_months() { return village.schedule }
   Plan.for_months(months).map(plan => signed(plan, tx))
 }

@@ -5,6 +5,7 @@ import server/backend { Tx, User }
 import server/private_rows { Private }
 import ./account
 import ./forms { Entry, WholeForm }
+import ./giving
 import ./plans
 import ./review
 import ./roles { Role }
@@ -43,6 +44,7 @@ pub type Query =
   | village(Text)
   | villages
   | months(Text)
+  | offer(Text)
 
 pub type Write =
   | update(Text, Edit<Entry>)
@@ -68,6 +70,7 @@ pub fn notes_change_no_query(
     :village(id) => answers_alike(db, other, rows => villages.one(user, rows, id))
     :villages => answers_alike(db, other, rows => villages.list(user, rows))
     :months(id) => answers_alike(db, other, rows => plans.months_to_edit(user, rows, id))
+    :offer(id) => answers_alike(db, other, rows => giving.offer(user, rows, id))
   }
 }
 

@@ -4,6 +4,7 @@ import server/http
 import ./account
 import ./account_mail
 import ./forms
+import ./giving
 import ./people
 import ./plans
 import ./reset
@@ -22,6 +23,7 @@ pub fn config() -> http.Config {
 pub fn add(edit router: backend.Router) {
   account.add_routes(edit router)
   forms.add_routes(edit router)
+  giving.add_routes(edit router)
   people.add_routes(edit router)
   plans.add_routes(edit router)
   reset.add_routes(edit router)

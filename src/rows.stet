@@ -78,4 +78,6 @@ fn straight(letter: Char) -> Char {
 
 pub fn Place.key(self) -> (Text, Text) { (name_key(@name), name_key(@district)) }
 
+pub fn Place.has_district(self) -> Bool { can_be_seen(@district) }
+
 pub fn Form.key(self) -> (Text, Text) { (@village_id, name_key(@answers.group)) }
