@@ -110,6 +110,7 @@ fn set_up_users(name: Str) -> Customer {
   close_months(clerk, village, [:august])
   clerk.send(Server.plans.use_best(seen_evidence(clerk, village), 2))
   give_to_neighbor(clerk, name)
+  remove_a_village(clerk, name)
   doubtful = record(user, village, "Elders of {name}", herders)
   clerk.send(Server.review.set_aside(seen_form(clerk, doubtful), "Too few came"))
   clerk.send(Server.review.count_again(seen_form(clerk, doubtful)))
@@ -163,8 +164,7 @@ fn give_to_neighbor(clerk: TestClient, name: Str) {
 }
 
 // The search replays these calls, which it can only do if what they saw is still so. That's why the
-// plan is moved back, the month is reopened, the best months are unticked, and the village that's
-// removed has never changed.
+// plan is moved back, the month is reopened, and the best months are unticked.
 fn use_spare_villages(clerk: TestClient, name: Str) {
   id = add_village(clerk, "Spare of {name}")
   plan_help(clerk, id, [:june])
@@ -180,7 +180,10 @@ fn use_spare_villages(clerk: TestClient, name: Str) {
   _ = record(clerk, heard, "Herders", herders)
   clerk.send(Server.plans.use_best(seen_evidence(clerk, heard), 1))
   plan_help(clerk, heard, [])
+}
 
+// The village has never changed, so that the search can replay this.
+fn remove_a_village(clerk: TestClient, name: Str) {
   place = Place { name: "Mistake of {name}" }
   clerk.send(Server.villages.remove(Seen.of(Listing {
     id: add_village(clerk, place.name),
