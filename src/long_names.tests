@@ -4,7 +4,7 @@ import server/scenarios { TestClient }
 import ../share/coverage { herders }
 import ./forms { record, seen_form }
 import ./main { play }
-import ./plans { officer, plan_help }
+import ./plans { close_months, officer, plan_help }
 import ./review
 import ./villages { add_village }
 
@@ -86,7 +86,10 @@ test "a question or a filter wraps a long name too" {
   play(() => {
     olga = officer()
     sample = add_sample(olga)
+    _ = add_village(olga, longest("Kura"), longest("Dakoro"))
+    close_months(olga, add_village(olga, longest("Birni"), longest("Dakoro")), [:april])
     (screen, presses) = each<(Text, List<Text>)>(
+      ("/villages/{sample.village}", ["Give this plan to the district"]),
       ("/forms/{sample.counted}", ["Delete"]),
       ("/villages/{sample.empty_village}", ["Edit village", "Remove"]),
       ("/groups", [css("button", text: "Village")]),
@@ -114,5 +117,11 @@ test "a refusal wraps a long name too" {
     tab.visit("/forms/{sample.set_aside}")
     tab.click("Count it again")
     expect tab.has_text(css("body"), "counts now") and fits(tab)
+
+    tab.visit("/villages/{sample.village}")
+    tab.click("Give this plan to the district")
+    notice = css("[data-kind]", showing: "No other village in Dakorow")
+    box = tab.bounding_box(notice)
+    expect box.x >= 0.0 and box.x + box.width <= 390.0 and not tab.overflows_horizontally(notice)
   })
 }

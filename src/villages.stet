@@ -75,6 +75,7 @@ pub data ShownSchedule { plan: Plan, officer: Text, set_at: Moment }
 pub data VillageDetails {
   id: Text,
   place: Place,
+  has_district: Bool,
   schedule: ShownSchedule?,
   closed: List<Month>,
   forms: List<ShownForm>,
@@ -111,6 +112,7 @@ export query one(user: User, db: State, id: Text) -> VillageDetails {
   VillageDetails {
     id,
     place: village.place,
+    has_district: village.place.has_district(),
     schedule: village.schedule.map(schedule => ShownSchedule {
       plan: schedule.plan,
       officer: account.name_of(db, schedule.officer_id),

@@ -8,6 +8,7 @@ import ../../src/villages { Listing, ShownSchedule, VillageDetails }
 import ./best_section { BestMonths }
 import ./calendar { Calendar }
 import ./closed_months { ClosedMonthsDialog }
+import ./give_plan { GivePlan }
 import ./layout { BackLink, Shell }
 import ./review { SetAsideList }
 import ./start_month { StartMonth }
@@ -37,6 +38,7 @@ view VillageScreen(id: Text) at "/villages/{id}" in Shell {
       <a class="button" href="/villages/{id}/plan">
         <Icon name={icons.calendar_range}/>"Plan help"
       </a>
+      <GivePlan village={@village}/>
     }
     <a class="button primary" href="/villages/{id}/record">
       <Icon name={icons.plus}/>
