@@ -1,4 +1,6 @@
 import calls { Edit }
+import sim
+import tasks
 import server/scenarios { TestClient, kill, start }
 import ../share/coverage { farmers }
 import ./account { joined, signed_in }
@@ -238,5 +240,22 @@ test "giving is refused just if the plan, the district or who would get the mont
 
       expect all_plans(olga) == before
     }
+  })
+}
+
+test "if two plans are given to a district at once, all of its villages get the same one" (
+  _: sim.Seed,
+) {
+  play(() => {
+    (olga, omar) = (officer(), officer("omar"))
+    Sample { sabon, tudu, kura, birni, .. } = add_sample(olga)
+    (givers, gifts) = ([omar, olga], [seen_gift(omar, sabon), seen_gift(olga, birni)])
+    simulate(only: [], () => {
+      replies = tasks.map_index(2, i => givers[i].post_call(Server.giving.give(gifts[i])))
+      loser =
+        replies.find_where(reply => reply.contains("changed_elsewhere")) else panic("both won")
+      won = if loser == 1 { "Jun–Aug by omar" } else { "Oct by olga" }
+      expect plan_in(olga, tudu) == won and plan_in(olga, kura) == won
+    })
   })
 }

@@ -13,6 +13,7 @@ import ../share/months { Month }
 import ../share/plan { Plan, plan_for }
 import ./account { joined }
 import ./forms { Entry, ShownForm, ShownSetAside, WholeForm, entry, record }
+import ./giving { Gift }
 import ./main { play }
 import ./plans { Evidence, VillageYear, officer, plan_help }
 import ./review
@@ -51,6 +52,7 @@ type Deed =
   | move(Month)
   | use_best(Number)
   | close(Month?, Month?)
+  | be_given  // Tudu's plan
   | rename(Month)
   | remove
 
@@ -65,6 +67,15 @@ data Model {
   closed: List<Month> = [],
   forms: List<ModelForm>,
   is_removed: Bool = false,
+  tudu_id: Text = "",
+}
+
+// Tudu is in Dakoro, and has help in these months.
+const given: List<Month> = [:may, :june]
+
+// In the second half of the year, a renaming also takes the village out of Dakoro.
+fn place_for(month: Month) -> Place {
+  Place { name: month.title, district: if Int(month) < 6 { "DAKORO" } else { "" } }
 }
 
 fn Model.form_in(self, slot: Slot) -> ModelForm {
@@ -165,9 +176,13 @@ fn Model.after(self, seen: Model, step: Step, new_id: Str) -> Model? {
       left = @months().filter(month => first != month and second != month)
       if left.size < @months().size { next.plan = Plan.for_months(left) }
     }
+    :be_given => {
+      if not is_officer or @plan is not none or @place.district == "" { return none }
+      next.plan = plan_for(given)
+    }
     :rename(month) => {
       if not is_officer or seen.place != @place { return none }
-      next.place = Place { name: month.title }
+      next.place = place_for(month)
     }
     :remove => {
       if not is_officer or seen.place != @place or seen.plan != @plan { return none }
@@ -207,9 +222,14 @@ fn send(client: TestClient, seen: Model, step: Step) -> Reply {
       year = VillageYear { village_id: seen.id, plan: seen.plan, closed: seen.closed }
       client.post_call(Server.plans.set_closed(Seen.of(year), ticked(first, second)))
     }
-    :rename(month) => client.post_call(Server.villages.update(seen.id, Edit.of(seen.place, Place {
-      name: month.title,
+    :be_given => client.post_call(Server.giving.give(Seen.of(Gift {
+      village_id: seen.tudu_id,
+      plan: plan_for(given),
+      district_key: "dakoro",
+      receiver_ids: [seen.id],
     })))
+    :rename(month) =>
+      client.post_call(Server.villages.update(seen.id, Edit.of(seen.place, place_for(month))))
     :remove => client.post_call(Server.villages.remove(Seen.of(Listing {
       id: seen.id,
       place: seen.place,
@@ -254,19 +274,22 @@ fn Model.endings(self, seen: Model, sent: [(Step, Reply)]) -> List<Model> {
 type Round = List<Step> where 1 <= it.size <= 3
 type Rounds = List<Round> where it.size <= 12
 
-// The village starts with a plan and no forms. Another has a form, which mustn't count in this one.
+// The village starts with a plan and no forms. Tudu has a form, which mustn't count in this one.
 fn play_rounds(rounds: [Round]) {
   play(() => {
     clients = [officer("olga"), officer("omar"), joined("ann")]
     olga = clients[0]
-    _ = record(olga, add_village(olga, "Tudu"), "Herders", traders)
-    id = add_village(olga, "Sabon")
+    tudu_id = add_village(olga, "Tudu", "Dakoro")
+    _ = record(olga, tudu_id, "Herders", traders)
+    plan_help(olga, tudu_id, given)
+    id = add_village(olga, "Sabon", "Dakoro")
     plan_help(olga, id, [:june, :july])
     var model = Model {
       id,
-      place: Place { name: "Sabon" },
+      place: Place { name: "Sabon", district: "Dakoro" },
       plan: plan_for([:june, :july]),
       forms: [],
+      tudu_id,
     }
 
     for round in rounds {
@@ -307,6 +330,26 @@ test "any two steps at once end as if one had come first" {
     [Step { by: :olga, deed: :record(:traders) }],
     [Step { by: :omar, deed: :set_aside(1) }],
     [Step { by: :olga, deed: deeds[first] }, Step { by: :olga, deed: deeds[second] }],
+  ])
+}
+
+test "a village that's given a plan during any other step ends as if one had come first" {
+  set_time_limit(5m)
+  other = each<Deed>(
+    :be_given,
+    :record(:fishers),
+    :tick(:march, none),
+    :close(:may, none),
+    :close(:april, none),
+    :rename(:may),
+    :rename(:december),
+    :remove,
+  )
+
+  steps = [Step { by: :olga, deed: :be_given }, Step { by: :omar, deed: other }]
+  play_rounds([
+    [Step { by: :olga, deed: :tick(none, none) }],
+    if each(true, false) { steps.list() } else { steps.reversed() },
   ])
 }
 
