@@ -2,6 +2,7 @@
 """Lists 1,000 five-group villages on the built server, and checks its speed and some of its figures.
 
 Each plan has six months, since there are more ways to choose six than any other number.
+Then it gives a plan to a district of 300 more.
 """
 import http.client, itertools, json, os, random, subprocess, time, uuid
 
@@ -29,8 +30,8 @@ class Client:
         self.cookie = reply.getheader("Set-Cookie", self.cookie).split(";")[0]
         return json.loads(body or "null")
 
-    def add_village(self, name, groups, months):
-        village = self.call("villages/add", place={"name": name, "district": ""})
+    def add_village(self, name, groups, months, district=""):
+        village = self.call("villages/add", place={"name": name, "district": district})
         for number, beans in enumerate(groups):
             answers = {"group": f"Group {number}", "held_on": "2020-01-01", "attendance": 9, "beans": beans}
             self.call("forms/add", village_id=village, entry={"answers": answers, "notes": ""})
@@ -48,7 +49,7 @@ def best_percent(groups, count):
     return 5 * max(min(sum(beans[month] for month in months) for beans in groups) for months in choices)
 
 
-def check(client):
+def check_list(client):
     chance, villages = random.Random(1), {}
     for number in range(1000):
         groups = [scattered(chance) for _ in range(5)]
@@ -65,12 +66,28 @@ def check(client):
     assert seconds < 3
 
 
+def check_giving(client):
+    giver = client.add_village("Sabon Gari", [], MONTHS[5:8], "Dakoro")
+    district = {client.add_village(f"Village {number}", [], [], "DAKORO") for number in range(300)}
+    before = {row["id"]: row.get("plan") for row in client.call("villages/list")}
+
+    began = time.monotonic()
+    count = client.call("giving/give", seen=client.call("giving/offer", village_id=giver)["gift"])
+    seconds = time.monotonic() - began
+    print(f"Asked about and gave a plan to {count} villages in {seconds:.2f} s.")
+    after = {row["id"]: row.get("plan") for row in client.call("villages/list")}
+    assert count == 300 and after == before | {village: before[giver] for village in district}
+    assert seconds < 3  # The aim is about a second here too.
+
+
 if __name__ == "__main__":
     settings = {"ADMIN_EMAIL": ADMIN["email"], "ADMIN_PASSWORD": ADMIN["password"], "DATA": "data"}
     with open("server.log", "w") as log:
         server = subprocess.Popen([os.environ["PROGRAM"]], env=os.environ | settings, stdout=log, stderr=log)
     try:
-        check(Client(int(os.environ["PORT"])))
+        client = Client(int(os.environ["PORT"]))
+        check_list(client)
+        check_giving(client)
     finally:
         server.terminate()
         server.wait()
