@@ -91,7 +91,7 @@ Findings:
   with the months that are in the way. If only such villages are without a plan, the officer is told
   which, and nothing is saved. "No other village in DISTRICT is without a plan." is only said if true.
 - Renaming a village or respelling its district doesn't stop a giving that has been asked about, and
-  nor does closing a month that isn't in the plan. After a refusal, the button asks afresh.
+  nor does closing a month that isn't in the plan. Each press of the button asks afresh.
 - The best months needn't be in a row. Of all choices of that many open months, they have the highest
   worst coverage, then the fewest groups missed, then the highest next-worst share and so on up, then
   the most months that are planned today, and then the earliest months, compared from January.

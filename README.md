@@ -3,7 +3,7 @@
 Village groups spread twenty beans over the year, with the most on the hardest months. This app records what they said, and shows whose hardest season the aid schedule misses.
 
 - **Field workers** record each group, by tapping beans into twelve bowls or typing the counts. There's a paper sheet to print for places with no signal.
-- **Monitoring officers** enter each village's months of help, and close those when deliveries can't get through. They see every group's hardest stretch and coverage, the start month that best serves the worst-covered group, the best months if they were chosen freely, and who would gain or lose by either. They can set a doubtful form aside, but never change it.
+- **Monitoring officers** enter each village's months of help, and close those when deliveries can't get through. They can give one village's plan to all those in its district that have none. They see every group's hardest stretch and coverage, the start month that best serves the worst-covered group, the best months if they were chosen freely, and who would gain or lose by either. They can set a doubtful form aside, but never change it.
 - **Admins** can do all that, and give roles. Any admin can demote or disable another, which withdraws that person's open invitations.
 
 Everyone on the team can browse the findings and download them as a spreadsheet. NOTES.md has the rules in full.
@@ -47,7 +47,9 @@ Proved of every change that the server can make, including any that's added late
 - A form isn't deleted while it's set aside. Its author can still correct it, and anyone can record that group afresh.
 - A village that has forms isn't removed, and no form is added to a village that doesn't exist.
 
-Proved of each of today's calls that edits, deletes or decides on a form, a plan or a village: it's refused if what it would replace isn't what the person saw, and otherwise it saves the answers, place, months or decision that they sent, and changes no other form or village. A plan or a reason for setting aside is signed by the officer who gave it. Deleting a form, setting it aside or counting it again needs the same answers, notes and earlier decision. Moving a plan or using the best months needs the same plan, closed months, groups and beans, and the best months are saved as ticking them would be. Closing or reopening months needs the same plan and closed months. It takes just the closed months out of the plan, and leaves a plan that loses none as it was. Correcting a form never makes it count again. A new call needs its own claim. That a valid call is accepted is only tested, and so are the words of a refusal, the question before planned months are closed, and that notes are saved and compared as they were typed.
+Proved of each of today's calls that edits, deletes or decides on a form, a plan or a village: it's refused if what it would replace isn't what the person saw, and otherwise it saves the answers, place, months or decision that they sent, and changes no other form or village. (Giving a plan changes several, and is described next.) A plan or a reason for setting aside is signed by the officer who gave it. Deleting a form, setting it aside or counting it again needs the same answers, notes and earlier decision. Moving a plan or using the best months needs the same plan, closed months, groups and beans, and the best months are saved as ticking them would be. Closing or reopening months needs the same plan and closed months. It takes just the closed months out of the plan, and leaves a plan that loses none as it was. Correcting a form never makes it count again. A new call needs its own claim. That a valid call is accepted is only tested, and so are the words of a refusal, the question before planned months are closed, and that notes are saved and compared as they were typed.
+
+Proved of giving a plan to a district: only an officer or an admin can, and never from a blank district. It never changes a village that has a plan or lies in another district, or any form. Every other village in the district gets the months as if that officer had ticked them, unless it has closed one, and is then left as it was. It's refused unless the plan, the district and those villages are the ones that were asked about, and the page is sent those villages' names. Which spellings are the same district, or a blank one, is only tested. So are the order of the names, the naming of villages that are left out, the number in the message, and that a valid giving is accepted.
 
 Proved of invitations: each that's sent is recorded as its sender's. Disabling or demoting someone removes just the records that are theirs, and the function that does so withdraws each of those invitations and no other. That a withdrawn link is refused is only tested, and so is that the record stays until the invitation is accepted or withdrawn.
 
@@ -59,13 +61,13 @@ The proofs trust Stet's store and its sign-in, and say nothing about a call that
 
 Checked on every call: a form totals exactly twenty beans, a village has one counted form under each group's name, no two villages share a name and a district, no new name or reason is wholly invisible, nobody is given a name that someone else has (apart from an admin whom the settings add), and a field worker changes only their own name. Which spellings are the same name is only tested, and two different names for the same group can't be caught.
 
-Only tested: signing in, that a visitor sees nothing, who may invite or give roles, that deleted notes leave the disk, and all that the screens and the spreadsheet show. src/model.tests compares the server with a plain model while up to three people act at once, and tries pairs of clashing steps. src/team_model.tests does the same for the team, one step at a time. That villages, invitations and shared names from earlier releases carry over was tried by hand, with both built programs. test/many_villages.py lists 1,000 villages on the built server. The tests also cover lost replies and a restart. A search for requests that break a rule gets every call to save, apart from joining, which is always refused, and choosing a password, which needs a mailed code.
+Only tested: signing in, that a visitor sees nothing, who may invite or give roles, that deleted notes leave the disk, and all that the screens and the spreadsheet show. src/model.tests compares the server with a plain model while up to three people act at once, and tries pairs of clashing steps. src/team_model.tests does the same for the team, one step at a time. That villages, invitations and shared names from earlier releases carry over was tried by hand, with both built programs. test/many_villages.py lists 1,000 villages on the built server, and gives a plan to 300 more. The tests also cover lost replies and a restart. A search for requests that break a rule gets every call to save, apart from joining, which is always refused, and choosing a password, which needs a mailed code.
 
 ## Limits
 
-The app needs a connection to open or save a form. A half-filled one is kept on the device, with its notes, until it's saved or canceled. It stays there through a sign-out, though the app shows it only to the same account. Groups loads every form at once, which is about 1 MB before compression for 3,000 of them. Nothing limits how many a member can add. The best months are found by trying every choice, on the server for the list and in the browser for a village. On a desktop, the list of 1,000 five-group villages and a village of 50 groups each open in under half a second, and a village of 500 groups in about three.
+The app needs a connection to open or save a form. A half-filled one is kept on the device, with its notes, until it's saved or canceled. It stays there through a sign-out, though the app shows it only to the same account. Groups loads every form at once, which is about 1 MB before compression for 3,000 of them. Nothing limits how many a member can add. The best months are found by trying every choice, on the server for the list and in the browser for a village. On a desktop, the list of 1,000 five-group villages and a village of 50 groups each open in under half a second, and a village of 500 groups in about three. The server gives a plan to 300 villages in about 0.02 s, and to 30,000 in about one.
 
-The lists use Stet's data table, and the page uses its dialogs, menus, toasts and icons. The bean calendar is drawn by hand, since its stretches span several months' columns and a data table's cells can't. So are the bar charts, for which Stet has no part. The twelve bowls are ordinary fields and not the table's grid, so that they can be tapped on a phone. There's no combobox, since a village is picked from the searchable table, and no tabs or tooltips, since each screen has its own address and every figure is written out.
+The lists use Stet's data table, and the page uses its dialogs, menus, toasts and icons. The bean calendar is drawn by hand, since its stretches span several months' columns and a data table's cells can't. So are the bar charts, for which Stet has no part. The question before a plan is given is a plain list in Stet's dialog, since it has only names. The twelve bowls are ordinary fields and not the table's grid, so that they can be tapped on a phone. There's no combobox, since a village is picked from the searchable table, and no tabs or tooltips, since each screen has its own address and every figure is written out.
 
 ## Putting it online
 Stet's pages are experimental.
