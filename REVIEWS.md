@@ -1,0 +1,64 @@
+# Reviews
+
+## 2027-01-09, after "Give this plan to the district" (0545fe8)
+
+Tried on the built server, with the page in Chromium:
+
+- 150 made-up villages, with ties and closed months, against a model written from NOTES.md. The
+  stretches, shares, advice, both charts and "Use these months" all agreed.
+- Giving a plan as a visitor, a field worker and a just-demoted officer; with a forged list of
+  villages; twice; across a restart; offline; by two officers at once; and to 298 names on a phone.
+- Half-filled forms through a reload, two tabs, a sign-out, a restart and a removed village.
+  Corrections, plans and decisions from screens that were behind.
+- Odd names, dates and attendance, admins from the settings, and 5,000 villages with 25,000 forms.
+
+No saved data was lost, nobody got past their role, and no figure was wrong.
+
+### Bugs, worst first
+
+1. **Filtering by a district leaves out some of its villages, in the spreadsheet too.**
+   - Input: Sabon Gari and Tudu are in "Dakoro", Kura in "DAKORO", and Zango in "Dakoro " with a
+     space at the end, as a phone's keyboard leaves. Tudu has Farmers (0 0 0 1 2 4 6 5 2 0 0 0).
+     Kura and Zango each have a group with 0 1 4 6 5 2 0 0 0 0 1 1. Give Sabon Gari's Jun–Aug to the
+     district, which reaches all three. In Groups, tick "Dakoro" under District, and download the CSV.
+   - Right: one choice for Dakoro, and three rows, two of them missed. The ticket and NOTES.md say
+     that districts are compared as names are, so capitals and spacing don't matter.
+   - Seen: the filter offers "Dakoro", "DAKORO" and "Dakoro" again. With the first ticked, the table
+     and the file have only Farmers, at 75% and reached. So the district's report shows nobody
+     missed, and nothing in it says that rows are left out. The list of villages splits it likewise.
+
+2. **A blank character lets someone sign as a colleague, or count a group twice.**
+   - Input: the field worker Ann renames herself "omar", an officer's name, followed by U+2800. That
+     is the Braille blank, which draws nothing, and which people paste to get an invisible name. In
+     one village she records "Herders", then "Herders" followed by U+2800, and then U+2800 alone.
+   - Right: all but the first "Herders" are refused. NOTES.md says that names which differ in
+     invisible marks or any kind of space are the same, and that a name of only those is refused.
+   - Seen: all are saved. Groups shows "Herders" twice and a group with no name, all counted, and
+     all recorded by "omar".
+
+3. **A group counts twice if its name has low curly quotes.**
+   - Input: in one village, record `"Tashi" traders` and then `„Tashi“ traders`, as German or
+     Romanian text has them.
+   - Right: the second is refused, as `“Tashi” traders` is. NOTES.md says that names which differ in
+     curly or straight quotes are the same.
+   - Seen: both are saved and counted.
+
+### For the owner to decide
+
+Each of these was seen, and may be what you want.
+
+- **Who gave a plan can't be seen in a village that has no counted group.** After the ticket's case
+  1, Kura's screen has the plan's band, but not "Jun–Aug" or "Set by". No other screen has the name.
+  A giving can reach hundreds of such villages, and has to be undone in each.
+- **A village with one of the months closed gets none of them.** It's named in the question, but the
+  message afterwards counts only the others. This is the open question in NOTES.md.
+- **"Keep mine" is offered without showing the other plan.** An officer is ticking March for Tudu
+  while another gives it Jun–Aug. Saving is refused with "This changed while you were editing. Keep
+  mine / Use theirs", but Jun–Aug appears nowhere. It's the same for beans corrected on two devices.
+- **The author of a set-aside form can rewrite what was doubted.** Ann's form was set aside as "Made
+  up". She renamed it "Test", changed its beans, and recorded the old name and beans afresh. Those
+  count, and the village lists only "Test" as made up.
+- **Letters that look alike make different names.** Ann may be "оmar" with a Cyrillic о, beside the
+  officer "omar". "Jama´a" and "Jama'a" count as two groups.
+- **A village can be removed while its first form is being typed.** The worker is shown what she
+  typed, but can't save it. Once she leaves that screen, nothing in the app leads back to it.
