@@ -22,46 +22,80 @@ share/ has the arithmetic, which the server and the page both use: read beans, p
 
 ## What's proved, and what's only tested
 
+These gaps apply to all that follows:
+
+- **The screens and the spreadsheet are only tested.** The proofs cover the arithmetic and the server. They don't cover what a page draws, filters or asks, or that it tells the server truly what the person saw.
+- **Which spellings count as the same name or district, or as blank, is only tested.** Some names that look alike count as different, and so do two different names for one group.
+- **That a valid change is accepted is only tested,** and so are the words of a refusal.
+- The proofs trust Stet's store, its sign-in and its pages, and say nothing about a call that panics.
+
 Proved of the arithmetic, for any beans and any plan:
 
 - A group's hardest stretches are exactly those that no other outweighs, with every tie and across the new year. There's always at least one.
 - A plan has help in just the months that were chosen. It starts after its longest break, and moving it keeps its length and its gaps.
 - A group's coverage is the beans in planned months, and it's called missed or reached exactly when NOTES.md says.
-- The suggested start puts no help in a closed month, and no other such start gives the worst-covered group more. So following it puts nobody below today's worst coverage, though a better-covered group may fall that far, and any group's hardest stretch may then be missed.
-- The groups that are found to lose by a move are just those that it would newly miss, or take from above 0% to 0%. That the advice names them, for the start that it suggests, is only tested.
+- The suggested start puts no help in a closed month, and no other such start gives the worst-covered group more. So following it puts nobody below today's worst coverage. A better-covered group may still fall that far, and any group's hardest stretch may be missed.
 - If open starts tie, the next-worst group decides, and so on. Then the smallest move wins, earlier before later.
-- The best months are as many as were asked for, and none is closed. No other choice of as many open months gives the worst-covered group more, and they're found whenever there's a group and such a choice. The figure that's worked out for the chart and the list is their worst coverage. How their ties are broken is only tested, against a plain model.
+- The groups that are found to lose by a change are just those that it would newly miss, or take from above 0% to 0%. That the advice names them is only tested.
+- The best months are as many as were asked for, and none is closed. No other such choice gives the worst-covered group more. They're found whenever there's a group and enough open months, and the figure for the chart and the list is their worst coverage. How their ties are broken is only tested.
 - A village's findings name just the groups that are missed, partly reached or worst covered. The average counts each group once, and is rounded as NOTES.md says.
 
-Proved of the groups that go into a village's findings:
+Proved of which groups count:
 
-- Each of that village's forms gives one group, however many people came, unless it's set aside.
-- The list of villages has the findings and the best possible coverage of those groups, under that village's plan and closed months. A village's own screen is sent the same groups, plan and closed months, and every form that's set aside. What the page does with them is only tested, and so is leaving set-aside forms without figures in Groups, in the spreadsheet and on their own screens.
+- Each of a village's forms counts as one group, however many people came, unless it's set aside.
+- The list of villages is sent the findings and the best possible coverage of those groups, under that village's plan and closed months.
+- A village's own screen is sent the same groups, plan and closed months, and every form that's set aside.
 
 Proved of every change that the server can make, including any that's added later:
 
-- Only its author adds, changes or deletes a form or its notes, and no notes are left in their table once the form is deleted.
-- No form is given a date in the future, or moved to another village.
+- Only its author adds, changes or deletes a form or its notes.
+- Deleting a form deletes its notes. That they also leave the disk is only tested.
+- No form is dated later than today in the world's earliest time zone, which may be your tomorrow.
+- No form is moved to another village, or added to one that doesn't exist.
 - Only an officer or an admin sets or moves a plan, closes or reopens a month, edits or removes a village, or sets a form aside or counts it again.
-- No plan is left with help in a month that's closed in its village.
-- A form isn't deleted while it's set aside. Its author can still correct it, and anyone can record that group afresh.
-- A village that has forms isn't removed, and no form is added to a village that doesn't exist.
+- No plan has help in a month that's closed in its village.
+- A form isn't deleted while it's set aside, though its author may still change its name, beans and notes.
+- A village that has forms isn't removed.
 
-Proved of each of today's calls that edits, deletes or decides on a form, a plan or a village: it's refused if what it would replace isn't what the person saw, and otherwise it saves the answers, place, months or decision that they sent, and changes no other form or village. (Giving a plan changes several, and is described next.) A plan or a reason for setting aside is signed by the officer who gave it. Deleting a form, setting it aside or counting it again needs the same answers, notes and earlier decision. Moving a plan or using the best months needs the same plan, closed months, groups and beans, and the best months are saved as ticking them would be. Closing or reopening months needs the same plan and closed months. It takes just the closed months out of the plan, and leaves a plan that loses none as it was. Correcting a form never makes it count again. A new call needs its own claim. That a valid call is accepted is only tested, and so are the words of a refusal, the question before planned months are closed, and that notes are saved and compared as they were typed.
+Proved of today's ways to change one form, plan or village (a new way needs a proof of its own):
 
-Proved of giving a plan to a district: only an officer or an admin can, and never from a blank district. It never changes a village that has a plan or lies in another district, or any form. Every other village in the district gets the months as if that officer had ticked them, unless it has closed one, and is then left as it was. It's refused unless the plan, the district and those villages are the ones that were asked about, and the page is sent those villages' names. Which spellings are the same district, or a blank one, is only tested. So are the order of the names, the naming of villages that are left out, the number in the message, and that a valid giving is accepted.
+- A change is refused if what it would replace isn't what the person saw.
+- A change that's accepted saves what they sent, and touches no other form or village. That notes are saved and compared as they were typed is only tested.
+- A plan, or a reason for setting a form aside, is signed by the officer who gave it.
+- Deleting a form, setting it aside or counting it again is refused if its answers, its notes or the reason for setting it aside have changed.
+- Correcting a form never makes it count again.
+- Moving a plan or using the best months is refused if the plan, the closed months, the groups or their beans have changed. The best months are saved as ticking them would be.
+- Closing or reopening months is refused if the plan or the closed months have changed. Closing takes just those months out of the plan, and leaves a plan that has none of them as it was.
 
-Proved of invitations: each that's sent is recorded as its sender's. Disabling or demoting someone removes just the records that are theirs, and the function that does so withdraws each of those invitations and no other. That a withdrawn link is refused is only tested, and so is that the record stays until the invitation is accepted or withdrawn.
+Proved of giving a plan to a district:
 
-Proved of the function that names people: it refuses a name just when someone else has it and the person doesn't already.
+- Only an officer or an admin can, and never from a blank district.
+- It never changes a form, a village that has a plan, or a village in another district.
+- Each village in the district that has no plan gets the months, as if that officer had ticked them. One that has closed any of those months is left as it was.
+- The question is sent the names of just the villages that would get the months. Their order, the naming of those left out, and the number in the message afterwards are only tested.
+- It's refused if the plan, the district or those villages have changed since the question.
 
-Proved of field notes: what someone else's say makes no difference to any reply or refusal that a field worker gets from the queries, or from correcting, deleting or deciding on a form. src/privacy.stet lists those calls, and a new one has to be added there. Even then, only one function can open saved notes, and only for their author or a caller that it's told is an officer or an admin. The proof says nothing of timing, or of a future write that copies notes elsewhere.
+Proved of the team:
 
-The proofs trust Stet's store and its sign-in, and say nothing about a call that panics.
+- Each invitation is recorded as its sender's. Disabling or demoting someone removes the records of their open invitations, and nobody else's. That those links then stop working is only tested, and so is that a record lasts until then.
+- A name is refused as taken just when someone else has it, and the person doesn't have it already.
 
-Checked on every call: a form totals exactly twenty beans, a village has one counted form under each group's name, no two villages share a name and a district, no new name or reason is wholly invisible, nobody is given a name that someone else has (apart from an admin whom the settings add), and a field worker changes only their own name. Which spellings are the same name is only tested, and two different names for the same group can't be caught.
+Proved of field notes:
 
-Only tested: signing in, that a visitor sees nothing, who may invite or give roles, that deleted notes leave the disk, and all that the screens and the spreadsheet show. src/model.tests compares the server with a plain model while up to three people act at once, and tries pairs of clashing steps. src/team_model.tests does the same for the team, one step at a time. That villages, invitations and shared names from earlier releases carry over was tried by hand, with both built programs. test/many_villages.py lists 1,000 villages on the built server, and gives a plan to 300 more. The tests also cover lost replies and a restart. A search for requests that break a rule gets every call to save, apart from joining, which is always refused, and choosing a password, which needs a mailed code.
+- A field worker learns nothing of what someone else's notes say, from anything that they can look up, or by trying to correct, delete, set aside or count a form. src/privacy.stet lists those calls, and a new one has to be added there.
+- Only one function can open saved notes, and only for their author or for someone who it's told is an officer or an admin.
+- Neither proof covers how long a reply takes, or a change that copies notes elsewhere.
+
+Checked on every call, and not proved:
+
+- A form totals exactly twenty beans.
+- A village has one counted form under each group's name, and no two villages share a name and a district.
+- No new name or reason is blank.
+- Nobody is given a name that someone else has, apart from an admin whom the settings add. A field worker changes only their own name.
+
+Also only tested: signing in, that a visitor sees nothing, and who may invite people or give roles.
+
+src/model.tests compares the server with a plain model while up to three people act at once, and tries pairs of clashing steps. src/team_model.tests does the same for the team, one step at a time. The tests also cover lost replies and a restart, and test/many_villages.py lists 1,000 villages on the built server and gives a plan to 300 more. A search for requests that break a rule gets every call to save, apart from joining, which is always refused, and choosing a password, which needs a mailed code. That villages, invitations and shared names from earlier releases carry over was tried by hand, with both built programs.
 
 ## Limits
 
