@@ -62,3 +62,62 @@ Each of these was seen, and may be what you want.
   officer "omar". "Jama´a" and "Jama'a" count as two groups.
 - **A village can be removed while its first form is being typed.** The worker is shown what she
   typed, but can't save it. Once she leaves that screen, nothing in the app leads back to it.
+
+## 2027-01-09, a second look at the same code (4955129)
+
+The three bugs above are still open. This looked elsewhere, on the built server and in Chromium:
+
+- Invitations that were sent again, promoted or disabled, odd addresses, a server with no mail, and
+  ADMIN_EMAIL naming a disabled admin or an invited person.
+- Someone else's change arriving just before a press, double clicks, and Back after a save.
+- Drafts that were two days old, behind another correction, in two tabs on plain HTTP, or open when
+  another person signed in. Notes on screen during a demotion, and after signing out offline.
+- Searching the lists, formulas and quotes in the CSV, printing, a 320 px phone, five other locales
+  and time zones, and the extremes of dates and attendance.
+- Groups and its CSV with 15,000 forms (each under a second), and killing the server during eight
+  streams of saves (none of the 562 that were confirmed was lost).
+
+No figure was wrong, and nobody got past their role. Backups weren't tried, since
+`stet deploy docker` wouldn't run here.
+
+### Bugs, worst first
+
+1. **An officer who goes to set a form aside can undo a colleague's decision to do the same.**
+   - Input: Omar and an admin both have Ann's Herders open, and both mean to set it aside. The admin
+     does, with the reason "Made up". Omar presses where "Set aside" was, 0.3 s after his screen
+     changes. It's the same after 1 s, and on a phone.
+   - Right: he's stopped once and told that the form has changed, as he is if "Move the start to
+     April" turns into "Move the start to August" under his pointer. NOTES.md says that nobody
+     decides on a form that has changed since they saw it, and that includes whether it's set aside.
+   - Seen: the button has become "Count it again", and the press is accepted, with no question or
+     message. The form that both doubted counts in the findings again, and the reason is lost.
+
+2. **A deleted form's notes can stay on the device, and be read again.**
+   - Input: Ann's Widows has the notes "Hadiza is ill". She presses Edit, adds ", and in debt", and
+     leaves by the "Widows" link at the top. She deletes the form, and presses the browser's Back.
+   - Right: the notes are gone. NOTES.md says that deleting a form deletes its notes, apart from the
+     server's files and backups, and she was told "Its beans and notes can't be brought back."
+     README.md keeps a half-filled form until it's saved or canceled, but this one was deleted.
+   - Seen: under "That form doesn't exist, or has been deleted." is "Hadiza is ill, and in debt".
+     After she signs out and closes the tab, the saved notes and the edited ones are both still in
+     the browser's local storage, as plain text. The app doesn't show them to another account. Only
+     the deleted form's edit screen offers to discard them, and nothing links to it.
+
+### For the owner to decide
+
+Each of these was seen, and may be what you want.
+
+- **Two people who disable a leaver at once can leave her enabled.** Omar has Ann's menu open in
+  People when an admin disables her. "Disable" turns into "Enable" in the same place, his press is
+  accepted, and she can sign in. It's like bug 1, but NOTES.md has no such rule for the team.
+- **An officer can enable a field worker whom an admin disabled,** even a former officer who was
+  also demoted. NOTES.md says only that officers invite and disable field workers.
+- **An invitation that a removed admin raised to admin still works.** Omar invites a field worker.
+  The admin Bo makes that invited person an admin, and is then disabled. The link still gives an
+  admin's account, since the invitation counts as Omar's.
+- **Searching for a month misleads.** In Groups, "Jul" leaves out a group whose hardest stretch is
+  Jun–Aug, and "Jan" finds every group that met in January. The CSV has the same rows as the search.
+  In Villages, "Jun" and "No plan" find nothing, though both are shown under Planned help.
+- **Three small flaws of layout.** On US Letter, the paper sheet prints a blank second page, though
+  A4 is fine. At 320 px, "Women traders" is broken over six lines beside a suggestion. For five
+  seconds after a save, "The form is saved." can cover the next form's Save button and take its click.
