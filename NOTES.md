@@ -2,10 +2,7 @@
 
 ## Open questions about the spec
 
-- What should "Give this plan to the district" do for a village that has no plan, but has closed one
-  of the plan's months? The ticket gives the months to every village without a plan, and doesn't
-  mention closed months, in which no plan may ever have help. For now that village is left out and
-  named, and the others get the plan. It could instead get just its open months, or stop the giving.
+None.
 
 ## Rules that must always hold
 
@@ -18,7 +15,8 @@ Who may do what:
 - A form's field notes are read only by its author, the monitoring officers and the admins.
 - Only a monitoring officer or an admin can set, move or give a plan, close or reopen a month, edit
   or remove a village, or set a form aside and count it again.
-- Officers invite and disable field workers. Only admins give roles.
+- Officers invite and disable field workers, and may enable any field worker, whoever disabled them.
+  Only admins give roles.
 - No invitation can be accepted once the person who last sent it has been disabled or demoted. One
   from before senders were recorded belongs to nobody until it's sent again, and lasts its week.
 - No renaming or invitation gives someone a name that another person has, even one who's disabled or
@@ -42,6 +40,7 @@ Plans:
   groups or their beans have changed since the officer looked. Closing or reopening is refused if
   the plan or the closed months have.
 - Giving a plan never changes a village that already has one, or that lies in another district.
+- A village that has closed any of a given plan's months is left out and named.
 - Giving a plan is refused, and saves nothing, if the giving village's plan or district, or which
   villages would get the months, has changed since the officer was asked.
 
@@ -131,7 +130,7 @@ Findings:
   person has accepted, and an officer can withdraw only a field worker's.
 - An open invitation belongs to whoever last sent it. Disabling them or giving them any lower role
   withdraws all of theirs at once, and restoring them doesn't bring those back. People who have
-  accepted stay.
+  accepted stay. Changing an invited person's role doesn't change whose invitation it is.
 - A month that's left blank on a form has no beans, and a count can be typed in any script's digits.
   The number of people present is required.
 - Anyone can change their own name, which is then shown on all their forms and plans. People may

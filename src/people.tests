@@ -96,6 +96,15 @@ test "an officer disables a field worker, whose forms stay, and enables them aga
   })
 }
 
+test "an officer may enable a field worker whom an admin disabled" with scenarios {
+  play(() => {
+    ((olga, _), (_, ann_id)) = (invited("olga", :officer), invited("ann"))
+    signed_in("admin").send(Server.people.set_disabled(ann_id, true))
+    olga.send(Server.people.set_disabled(ann_id, false))
+    expect signed_in("ann").send(Server.account.me()).name == "ann"
+  })
+}
+
 test "an admin can disable another, even the first, but not themselves" with scenarios {
   play(() => {
     ((ann, ann_id), first) = (invited("ann", :admin), signed_in("admin"))
@@ -272,5 +281,16 @@ test "an invitation that's sent or accepted as its sender is removed isn't left 
     joiners: List<Text> = if has_joined { ["bea@example.com"] } else { [] }
     expect emails(admin) == ["ada@example.com", "admin@example.com"] + joiners
     expect not admin.send(Server.people.list()).any(person => person.is_invited)
+  })
+}
+
+test "an invitation is still its sender's after someone else has changed its role" with scenarios {
+  play(() => {
+    (admin, (omar, omar_id)) = (signed_in("admin"), invited("omar", :officer))
+    ((bo, bo_id), (id, code)) = (invited("bo", :admin), pending(omar, "cy"))
+    bo.send(Server.people.set_role(id, :admin))
+    leaver_id = each(omar_id, bo_id)
+    admin.send(Server.people.set_disabled(leaver_id, true))
+    expect accepts(code) == (leaver_id == bo_id)
   })
 }
