@@ -1,4 +1,5 @@
 // The lists treat a district as one, however its villages spell it.
+import calls { Edit }
 import test_tabs { BrowserTab, css }
 import server/scenarios { TestClient, wait }
 import ../share/coverage { farmers, herders }
@@ -6,9 +7,12 @@ import ./account { joined }
 import ./forms { record }
 import ./main { play }
 import ./plans { officer, plan_help }
+import ./rows { Place }
 import ./villages { add_village }
 
 with scenarios, test_tabs
+
+const filter = css("[aria-label^='Filter by District']")
 
 // Ann records a group in each village, and Olga plans its help. This returns Kura's id.
 fn add_districts(ann: TestClient, olga: TestClient) -> Text {
@@ -31,14 +35,14 @@ fn add_districts(ann: TestClient, olga: TestClient) -> Text {
 
 // Each district that the filter offers, and its number of rows.
 fn choices(tab: BrowserTab) -> List<Text> {
-  tab.click("Filter by District")
+  tab.click(filter)
   offered = tab.texts(css("[role=menuitemcheckbox], label:has([type=checkbox])"))
   tab.press("escape")
   offered
 }
 
 fn tick(tab: BrowserTab, choice: Str) {
-  tab.click("Filter by District")
+  tab.click(filter)
   tab.click(css("label", text: choice))
   tab.press("escape")
 }
@@ -47,7 +51,10 @@ fn tick(tab: BrowserTab, choice: Str) {
 fn downloaded(tab: BrowserTab) -> List<(Text, Text)> {
   tab.click("Download CSV")
   lines = (tab.downloads().last() else panic("it was downloaded")).text().lines()
-  lines[1..].map(line => line.split(',').list()).map(cells => (Text(cells[0]), Text(cells[1])))
+  lines[1..]
+    .map(line => line.replace(`"`, ""))
+    .map(line => line.split(',').list())
+    .map(cells => (Text(cells[0]), Text(cells[1])))
 }
 
 test "a district is one choice that brings all its rows, however it's spelled" {
@@ -56,7 +63,7 @@ test "a district is one choice that brings all its rows, however it's spelled" {
     kura = add_districts(ann, olga)
     tab = ann.open_tab("/")
     for list in ["My forms", "Villages", "Groups"] {
-      tab.click(list)
+      tab.click(css("nav a", text: list))
       expect choices(tab) == ["Da koro 1", "Dakoro 3", "Maradi 1"]
     }
 
@@ -92,5 +99,116 @@ test "a ticked district takes in a new spelling, and blank districts are one cho
     expect choices(tab) == ["Da koro 1", "Dakoro 4", "Maradi 1", "No district 2"]
     tick(tab, "No district 2")
     expect tab.texts(css("tbody a")) == ["Empty", "Spaced"]
+  })
+}
+
+test "a list has one District column, which sorts blanks last and is searched as it's written" {
+  play(() => {
+    ann = joined("ann")
+    for (name, district) in [("V0", "N’Guigmi"), ("V1", ""), ("V2", "akka"), ("V3", "Élégué")] {
+      _ = record(ann, add_village(ann, name, district), "Herders", herders)
+    }
+
+    (address, column) = each(("/", 1), ("/groups", 2))
+    (tab, names) = (ann.open_tab(address), css("tbody td:nth-child({column})"))
+    tab.click("Columns")
+    expect tab.count(css("label", text: "District")) == 1
+    tab.press("escape")
+    tab.click(css("th button", text: "District"))
+    expect tab.texts(names) == ["V2", "V3", "V0", "V1"]
+    tab.click(css("th button", text: "District"))
+    expect tab.texts(names) == ["V0", "V3", "V2", "V1"]
+    tab.type(css("input[type=search]"), "N’Guigmi")
+    wait(1s)
+    expect tab.texts(names) == ["V0"]
+  })
+}
+
+// Ways to type a district, and which one is meant. Some have what a filter's own text uses.
+table Spelling | text: Str               | meant: Int {
+  empty        | ""                      | 0
+  spaces       | " \u{a0}"               | 0
+  unseen       | "\u{200b}"              | 0
+  plain        | "N'Guigmi Est"          | 1
+  shouted      | "N’GUIGMI  EST"         | 1
+  pasted       | "\u{200e}n'guigmi est " | 1
+  joined       | "N'GuigmiEst"           | 2
+  accented     | "Tillabéri"             | 3
+  combined     | "TILLABE\u{301}RI"      | 3
+  unaccented   | "Tillaberi"             | 4
+  signs        | "Zone:1%2C"             | 5
+  wide         | "ＺＯＮＥ:1%2c"         | 5
+  literal      | "no district"           | 6
+}
+
+table Screen | address: Str {
+  villages   | "/"
+  groups     | "/groups"
+  my_forms   | "/my-forms"
+}
+
+type Spellings = List<Spelling> where 1 <= it.size <= 6
+
+fn listed_villages(tab: BrowserTab) -> List<Text> {
+  column = if tab.address() == "/" { 1 } else { 2 }
+  tab.texts(css("tbody td:nth-child({column})")).filter(name => name.starts_with("V")).sorted()
+}
+
+fn villages_in(meant: Int, spellings: [Spelling]) -> List<Text> {
+  List
+    .filled_by(spellings.size, at => at)
+    .filter(at => spellings[at].meant == meant)
+    .map(at => "V{at}")
+}
+
+// Ticks or unticks the choice at this place in the filter, counting from 1.
+fn toggle(tab: BrowserTab, place: Int) {
+  tab.click(filter)
+  tab.click(css("label:has([type=checkbox]):nth-of-type({place})"))
+  tab.press("escape")
+}
+
+test "each choice brings just one district's rows, spelled one way, even once a village is edited" (
+  spellings: Spellings,
+  respelled: Spelling,
+  list: Screen,
+) {
+  set_time_limit(5m)
+  play(() => {
+    olga = officer()
+    var ids = List<Text>()
+    for at, spelling in spellings {
+      ids.push(add_village(olga, "V{at}", spelling.text))
+      _ = record(olga, ids[at], "Herders", herders)
+    }
+
+    tab = olga.open_tab(list.address)
+    districts = Set.of(spellings.map(spelling => spelling.meant))
+    expect choices(tab).size == districts.size
+
+    var first_place = 0, seen = Set<Int>()
+    for place in 1..=districts.size {
+      toggle(tab, place)
+      rows = listed_villages(tab)
+      meant = spellings[rows[0][1..].to_int() else panic("it's numbered")].meant
+      expect rows == villages_in(meant, spellings) and not seen.has(meant)
+      seen.add(meant)
+      if meant == spellings[0].meant { first_place = place }
+      if list is not :villages {
+        written = Set.of(downloaded(tab).map(((district, _)) => district))
+        expect downloaded(tab).map(((_, village)) => village).sorted() == rows
+        expect written.size == 1
+        expect Spelling.all.any(it => it.meant == meant and written.has(it.text))
+      }
+
+      toggle(tab, place)
+    }
+
+    toggle(tab, first_place)
+    was = Place { name: "V0", district: spellings[0].text }
+    now = Place { ..was, district: respelled.text }
+    _ = olga.send(Server.villages.update(ids[0], Edit.of(was, now)))
+    wait(15s)
+    expect listed_villages(tab) == villages_in(spellings[0].meant, [respelled] + spellings[1..])
   })
 }
