@@ -57,6 +57,7 @@ Findings:
 - No other choice of as many open months gives the worst-covered group more than the best months do.
 - The advice names every group that its suggestion would newly miss or take to 0%, and no other.
 - Groups count equally, however many people attended.
+- Filtering by a district never leaves out a row of that district, or brings one from another.
 
 ## Other rules that a user would notice
 
@@ -118,6 +119,9 @@ Findings:
   count, so "Sabongari" isn't "Sabon Gari". The Turkish "IŞIK" isn't "Işık", and the Persian ک and ی
   aren't the Arabic ك and ي. Two villages may share a name if their districts differ, and the
   lists show the district by default.
+- In Villages, Groups and My forms, each district is one choice, compared as names are, and blank
+  ones are "No district". A list and its spreadsheet spell a district as the oldest of its villages
+  in that list does, and leave a blank one empty. A village's own screen has its own spelling.
 - On a phone, the name of a village, a district or a group wraps even if it has no spaces.
 - A name or a reason that has only spaces and invisible marks is refused.
 - A meeting can't be dated in the future. The server goes by the earliest time zone on Earth, so

@@ -7,7 +7,7 @@ import ../share/findings { Group }
 import ../share/plan { Plan }
 import ./access
 import ./account
-import ./rows { Answers, FieldNotes, Form, Place }
+import ./rows { Answers, FieldNotes, Form, Place, name_key }
 import ./state { State, changes_only_form }
 
 // All that a form's author types.
@@ -64,16 +64,18 @@ pub fn groups_in(db: State, village_id: Str) -> List<Group> {
     .map(((_, form)) => Group { name: form.answers.group, beans: form.answers.beans })
 }
 
-pub data ListedForm { form: ShownForm, place: Place, plan: Plan? }
+pub data ListedForm { form: ShownForm, place: Place, district_key: Text, plan: Plan? }
 
 // `only_mine` spares a field worker's phone the whole team's forms.
 export query list(user: User, db: State, only_mine: Bool) -> List<ListedForm> {
   var listed = List<ListedForm>()
   for (village_id, village) in access.villages(db) {
+    (place, plan) = (village.place, village.schedule?.plan)
+    district_key = name_key(place.district)
     for (id, saved) in access.forms_in(db, village_id) {
       if only_mine and not access.is_author(user.id, saved) { continue }
       form = shown(db, user.id, id, saved)
-      listed.push(ListedForm { form, place: village.place, plan: village.schedule?.plan })
+      listed.push(ListedForm { form, place, district_key, plan })
     }
   }
 

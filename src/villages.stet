@@ -9,7 +9,7 @@ import ../share/plan { Plan }
 import ./access
 import ./account
 import ./forms { ShownForm }
-import ./rows { Place, Village }
+import ./rows { Place, Village, name_key }
 import ./state { State, changes_only_village }
 
 // `findings` and `best_percent` are none until a village has both a plan and a group. The second is
@@ -17,6 +17,7 @@ import ./state { State, changes_only_village }
 pub data VillageSummary {
   key id: Text,
   place: Place,
+  district_key: Text,
   plan: Plan?,
   group_count: Int,
   findings: Findings?,
@@ -62,6 +63,7 @@ fn summary(db: State, id: Str, village: Village) -> VillageSummary {
   VillageSummary {
     id,
     place: village.place,
+    district_key: name_key(village.place.district),
     plan,
     group_count: groups.size,
     findings,

@@ -7,6 +7,7 @@ import time
 import extra/data_table { DataTable }
 import ../../src/forms { ListedForm }
 import ./calendar { ReachBadge }
+import ./districts { Districts, choice }
 import ./layout { Shell }
 import ./spreadsheet
 import ./standing
@@ -33,6 +34,7 @@ data Row {
   group: Text,
   village: Text,
   district: Text,
+  district_choice: Text,
   hardest: Text,
   covered: Int?,
   status: Text,
@@ -42,13 +44,14 @@ data Row {
 
 Row is fields.Fields
 
-fn Row.new(listed: ListedForm) -> Row {
+fn Row.new(listed: ListedForm, districts: Districts) -> Row {
   answers = listed.form.answers
   Row {
     id: listed.form.id,
     group: answers.group,
     village: listed.place.name,
-    district: listed.place.district,
+    district: districts.spelling(listed.district_key),
+    district_choice: choice(listed.district_key),
     hardest: hardest_text(answers.beans),
     covered: standing.covered_percent(listed),
     status: standing.status(listed),
@@ -58,23 +61,26 @@ fn Row.new(listed: ListedForm) -> Row {
 }
 
 view GroupTable(forms: [ListedForm], order: Str) {
+  live districts = Districts(forms.map(listed => (listed.district_key, listed.place.district)))
   live columns = [
     data_table.column("group", "Group"),
     data_table.column("village", "Village", filter: true),
-    data_table.column("district", "District", filter: true),
+    data_table.column("district", "District"),
+    @districts.filter(),
     data_table.column("hardest", "Hardest", sortable: false, cell_class: "wrap"),
     data_table.column("covered", "Covered"),
     data_table.column("status", "Status", filter: true),
     data_table.column("held_on", "Met on"),
     data_table.column("author", "Recorded by", filter: true),
   ]
-  live rows = forms.map(listed => Row(listed)).sorted_by(row => (row.village, row.group))
+  live rows =
+    forms.map(listed => Row(listed, @districts)).sorted_by(row => (row.village, row.group))
   live by_id = Map.of(forms, listed => (listed.form.id, listed))
   live table = data_table.table(@rows, row => row.id, @columns, default_sort: order)
 
   fn download() {
     matching = @table.matching_rows().filter_map(row => @by_id.get(row.id))
-    Files.download(File([spreadsheet.of(matching)], "twenty-beans.csv"))
+    Files.download(File([spreadsheet.of(matching, @districts)], "twenty-beans.csv"))
   }
 
   <DataTable

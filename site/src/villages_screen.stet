@@ -6,6 +6,7 @@ import ../../share/months { Month }
 import ../../share/plan { Plan }
 import ../../src/villages { VillageSummary }
 import ./calendar { PlanBand }
+import ./districts { Districts, choice }
 import ./layout { Shell }
 import ./village_dialogs { NewVillageDialog }
 import ../../share/words
@@ -83,6 +84,7 @@ data Row {
   id: Text,
   name: Text,
   district: Text,
+  district_choice: Text,
   groups: Int,
   missed: Text,
   worst: Int?,
@@ -92,11 +94,12 @@ data Row {
 
 Row is fields.Fields
 
-fn Row.new(village: VillageSummary) -> Row {
+fn Row.new(village: VillageSummary, districts: Districts) -> Row {
   Row {
     id: village.id,
     name: village.place.name,
-    district: village.place.district,
+    district: districts.spelling(village.district_key),
+    district_choice: choice(village.district_key),
     groups: village.group_count,
     missed: words.list(village.findings?.missed else []),
     worst: village.findings?.worst_percent,
@@ -106,9 +109,11 @@ fn Row.new(village: VillageSummary) -> Row {
 }
 
 view VillageTable(villages: [VillageSummary]) {
+  live districts = Districts(villages.map(it => (it.district_key, it.place.district)))
   live columns = [
     data_table.column("name", "Village"),
-    data_table.column("district", "District", filter: true),
+    data_table.column("district", "District"),
+    @districts.filter(),
     data_table.column("groups", "Groups"),
     data_table.column("plan", "Planned help", has_data: false),
     data_table.column("worst", "Worst covered"),
@@ -116,7 +121,7 @@ view VillageTable(villages: [VillageSummary]) {
     data_table.column("missed", "Missed", cell_class: "wrap"),
     data_table.column("suggested", "Suggested start"),
   ]
-  live rows = villages.map(village => Row(village)).sorted_by(row => row.name)
+  live rows = villages.map(village => Row(village, @districts)).sorted_by(row => row.name)
   live plans = Map.of(villages, village => (village.id, village.plan))
   live table = data_table.table(@rows, row => row.id, @columns, default_sort: "worst")
 
