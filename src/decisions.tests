@@ -4,10 +4,11 @@ import test_tabs { BrowserTab, css }
 import server/scenarios { TestClient, anonymous, wait }
 import ../share/coverage { herders }
 import ./account { joined }
-import ./forms { ShownSetAside, record }
+import ./forms { ShownSetAside, record, recount, seen_form }
 import ./main { play }
-import ./people { Person, invited }
+import ./people { Person, invited, pending }
 import ./plans { officer }
+import ./review
 import ./villages { add_village }
 
 with scenarios, test_tabs
@@ -18,7 +19,7 @@ fn is_told(tab: BrowserTab, news: Str) -> Bool {
 
 // The tab's own calls still work, but it hears of nobody else's.
 fn fall_behind(tab: BrowserTab) {
-  tab.set_network(:lost_request(test_server.every_time), only: "/_calls/live")
+  tab.set_network(:lost_request(test_server.every_time), only: "/_calls/live", optional: true)
   tab.hide()  // This ends the request that's already open.
   tab.show()
 }
@@ -120,5 +121,133 @@ test "a change to someone else doesn't stop a press in an open menu" {
     tab.click(choice)
     ann = listed(ada, "ann")
     expect if choice == "Disable" { ann.is_disabled } else { ann.role is :officer }
+  })
+}
+
+// These draw whatever a colleague may do meanwhile, including a change that's changed back. The
+// screen may catch up, or stay behind.
+fn meanwhile(tab: BrowserTab, is_behind: Bool, changes: fn()) {
+  if is_behind { fall_behind(tab) }
+  shown = tab.texts(css("main"))
+  changes()
+  if is_behind { expect tab.texts(css("main")) == shown } else { wait(15s) }
+}
+
+type FormChange = reversed | set_aside_anew | corrected
+type FormChanges = List<FormChange> where 1 <= it.size <= 3
+
+// Takes whichever decision the form's screen offers, and goes no further if it's stopped.
+fn decide(tab: BrowserTab) {
+  if tab.is_visible("Count it again") { return tab.click("Count it again") }
+  tab.click("Set aside")
+  if tab.is_visible("Set form aside") {
+    tab.type("Reason", "Too few came")
+    tab.click("Set form aside")
+  }
+}
+
+test "whatever has happened to an open form, the next decision saves nothing and says so" (
+  begins_set_aside: Bool,
+  changes: FormChanges,
+  is_behind: Bool,
+) {
+  set_time_limit(5m)
+  play(() => {
+    (ann, olga) = (joined("ann"), officer())
+    id = record(ann, add_village(ann, "Tudu"), "Herders", herders)
+    if begins_set_aside {
+      olga.send(Server.review.set_aside(seen_form(olga, id), "Made up"))
+    }
+
+    tab = officer("omar").open_tab("/forms/{id}")
+    meanwhile(tab, is_behind, () => {
+      for at, change in changes {
+        seen = seen_form(olga, id)
+        if change is :corrected {
+          recount(ann, id, [at, 20 - at, 0, 0, 0, 0, 0, 0, 0, 0, 0, 0])
+        } else if change is :reversed and seen.value.form.set_aside is not none {
+          olga.send(Server.review.count_again(seen))
+        } else {
+          olga.send(Server.review.set_aside(seen, "Made up"))
+        }
+      }
+    })
+
+    before = ann.send(Server.forms.one(id)).form
+    decide(tab)
+    expect ann.send(Server.forms.one(id)).form == before
+    expect is_told(tab, "corrected") == changes.has(:corrected)
+    if changes.any(change => change is not :corrected) {
+      expect is_told(tab, if before.set_aside is none { "counted again" } else { "olga: Made up" })
+    }
+
+    // Once he has been told, nothing stops him, and nor do his own decisions.
+    tab.set_network(:ok)
+    if tab.is_visible("Cancel") { tab.click("Cancel") }
+    for is_counted in [before.set_aside is not none, before.set_aside is none] {
+      wait(2s)
+      decide(tab)
+      expect (ann.send(Server.forms.one(id)).form.set_aside is none) == is_counted
+    }
+  })
+}
+
+// Each is a place in an admin's menu, whatever it says there at the time.
+type Item = Int where 1 <= it <= 3
+type Items = List<Item> where 1 <= it.size <= 3
+
+fn item(place: Int) -> Text { css("[role=menuitem]:nth-of-type({place})") }
+
+test "whatever has been decided about someone whose menu is open, the next press saves nothing" (
+  has_accepted: Bool,
+  changes: Items,
+  pressed: Item,
+  is_behind: Bool,
+) {
+  set_time_limit(5m)
+  play(() => {
+    ((ada, _), (bo, _)) = (invited("ada", :admin), invited("bo", :admin))
+    if has_accepted { _ = joined("ann") } else { _ = pending(ada, "ann") }
+    (adas, bos) = (ada.open_tab("/people"), bo.open_tab("/people"))
+    open_menu(bos, "ann")
+    meanwhile(bos, is_behind, () => {
+      for place in changes { choose(adas, "ann", item(place)) }
+    })
+
+    before = listed(ada, "ann")
+    bos.click(if has_accepted { item(pressed) } else { item(pressed + 1) })  // The last withdraws.
+    expect listed(ada, "ann") == before and is_told(bos, "ann has been")
+
+    bos.set_network(:ok)
+    wait(2s)
+    choose(bos, "ann", item(3))
+    expect listed(ada, "ann").is_disabled != before.is_disabled
+  })
+}
+
+test "inviting someone again doesn't take away a role that was given them meanwhile" {
+  play(() => {
+    ((ada, _), (bo, _)) = (invited("ada", :admin), invited("bo", :admin))
+    was_invited = each(true, false)
+    if was_invited { _ = pending(ada, "cy") }
+    tab = bo.open_tab("/people")
+    tab.click("Invite someone")
+    tab.type("Their name", "cy")
+    tab.type("Their email", " CY@example.com")
+    meanwhile(tab, each(true, false), () => {
+      if was_invited {
+        choose(ada.open_tab("/people"), "cy", "Make monitoring officer")
+      } else {
+        _ = pending(ada, "cy", :officer)
+      }
+    })
+
+    tab.click("Invite")
+    expect listed(ada, "cy").role is :officer and is_told(tab, "a monitoring officer")
+
+    tab.set_network(:ok)
+    wait(2s)
+    tab.click("Invite")
+    expect listed(ada, "cy").role is :field_worker
   })
 }
