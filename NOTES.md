@@ -19,6 +19,7 @@ Who may do what:
   Only admins give roles.
 - No invitation can be accepted once the person who last sent it has been disabled or demoted. One
   from before senders were recorded belongs to nobody until it's sent again, and lasts its week.
+- Nobody undoes a colleague's decision on a form or a person without having been shown it.
 - No renaming or invitation gives someone a name that another person has, even one who's disabled or
   only invited. Names are compared as groups' are.
 
@@ -111,6 +112,14 @@ Findings:
 - A form that's set aside is left out of every finding, and no screen shows its coverage. Its author
   is told there why it can't be deleted, and can still correct it and clear its notes. That doesn't
   make it count again. Anyone can record the group afresh.
+- If a form is corrected, set aside or counted again while an officer has it open, their next "Set
+  aside" or "Count it again" saves nothing, and says what has changed. The press after that works.
+- If someone is given a role, disabled, enabled or invited again, or accepts, after their menu in
+  People was opened or on a list that's behind, a press in it saves nothing, and says so. Opening it
+  afresh then works. A change of their own name stops nothing.
+- A decision that has since been taken back stops those presses too.
+- Inviting someone again with another role is stopped once, if they've been invited or changed since
+  the sender opened the invitation.
 - There are no survey rounds. To ask a group again, the form's author corrects it, or an officer
   sets it aside and someone records a new one.
 - Names that differ only in capitals or spacing are the same name, in any alphabet and with any kind

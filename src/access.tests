@@ -10,7 +10,7 @@ import ./account { joined, signed_in }
 import ./forms { WholeForm, delete_form, entry, record, recount, seen_form }
 import ./giving { Gift, give_plan }
 import ./main { play }
-import ./people { invited, pending }
+import ./people { invited, pending, seen_person }
 import ./plans { Evidence, close_months, plan_help, seen_evidence }
 import ./review
 import ./rows { Place, UserName }
@@ -101,6 +101,7 @@ fn set_up_users(name: Str) -> Customer {
   expect signed_out.post("/_calls/sign_out", "").status() == 204
   ((clerk, _), (leaver, leaver_id)) =
     (invited("clerk-{name}", :officer), invited("left-{name}", :officer))
+  leaving = Server.people.set_disabled(seen_person(admin, leaver_id), true)
   village = add_village(user, "Village of {name}")
   use_own_forms(user, village, "Herders of {name}")
   use_own_forms(leaver, village, "Traders of {name}")
@@ -122,7 +123,7 @@ fn set_up_users(name: Str) -> Customer {
       "/_calls/villages/update", "/_calls/villages/remove",
     ],
     refused: [(signed_out, only_for_the_team), (clerk, only_for_admins)],
-    leavers: [(leaver, admin.new_call(Server.people.set_disabled(leaver_id, true)))],
+    leavers: [(leaver, admin.new_call(leaving))],
   }
 }
 
@@ -196,9 +197,10 @@ fn remove_a_village(clerk: TestClient, name: Str) {
 // One invitation is left open, for the search to withdraw.
 fn use_invitations(admin: TestClient, name: Str) {
   (id, _) = pending(admin, "guest-{name}")
-  admin.send(Server.people.set_role(id, :officer))
-  admin.send(Server.people.withdraw(id))
-  _ = pending(admin, "guest-{name}")
+  admin.send(Server.people.set_role(seen_person(admin, id), :officer))
+  admin.send(Server.people.set_disabled(seen_person(admin, id), true))
+  admin.send(Server.people.withdraw(seen_person(admin, id)))
+  _ = pending(admin, "spare-{name}")
 }
 
 fn try_to_decide(worker: TestClient, village_id: Str, form_id: Str) {

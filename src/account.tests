@@ -7,7 +7,7 @@ import server/scenarios {
   Checkpoint, Reply, TestClient, anonymous, as_user, becomes_true, checkpoint, last_as_reply, start,
 }
 import ./main { play }
-import ./people { invited }
+import ./people { invited, seen_person }
 
 // `Server.FILE.NAME(…)` makes the call that the page would. A client's `send` sends it and returns
 // the result, or fails as it would on the page. `post_call` returns the whole reply.
@@ -105,7 +105,7 @@ test "nobody takes a colleague's name, even once that colleague is disabled"
     with scenarios, test_tabs {
   play(() => {
     (admin, ann, (_, olga_id)) = (signed_in("admin"), joined("ann"), invited("olga", :officer))
-    admin.send(Server.people.set_disabled(olga_id, each(false, true)))
+    admin.send(Server.people.set_disabled(seen_person(admin, olga_id), each(false, true)))
     tab = ann.open_tab("/account")
     tab.type("Your name", " OLGA")
     tab.click("Save name")

@@ -20,6 +20,7 @@ pub data ShownForm {
   author: Text,
   is_mine: Bool,
   set_aside: ShownSetAside?,
+  decision_count: Int,
 }
 
 pub data ShownSetAside { reason: Text, officer: Text }
@@ -43,6 +44,7 @@ pub fn shown(db: State, user_id: Str, id: Str, saved: Form) -> ShownForm {
       reason: aside.reason,
       officer: account.name_of(db, aside.officer_id),
     }),
+    decision_count: saved.decision_count,
   }
 }
 
@@ -155,10 +157,12 @@ pub fn check_is_as_seen(db: State, tx: Tx, id: Str, seen: Seen<WholeForm>) {
 // Whether the person saw every part of the saved form that can change.
 pub spec fn is_as_seen(db: State, tx: Tx, id: Str, seen: WholeForm) -> Bool {
   // A new field won't compile until it's listed here.
-  Form { answers, set_aside, village_id: _, author_id: _ } = db.forms.row(id) else return false
+  Form { answers, set_aside, decision_count, village_id: _, author_id: _ } =
+    db.forms.row(id) else return false
   seen.form.id == id
     and seen.form.answers == answers
     and seen.form.set_aside?.reason == set_aside?.reason
+    and seen.form.decision_count == decision_count
     and seen.notes == access.notes(db, tx.user_id, tx.role, id)
 }
 

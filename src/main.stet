@@ -23,10 +23,12 @@ import ./state { database }
 // Only access.notes can look inside a form's saved notes.
 claim never uses private_rows.read_as except [access.notes]
 
-// Inviting, disabling and demoting go through these calls, whose claims say what becomes of
-// invitations.
+// Every decision about a person goes through these calls, whose claims say what has to have been
+// seen, and what becomes of invitations.
 claim never uses password_reset.invite except [people.Invitation.save]
 claim never uses members.disable except [people.set_disabled]
+claim never uses members.enable except [people.set_disabled]
+claim never uses members.withdraw_invitation except [people.withdraw, people.withdraw_sent_by]
 claim never uses members.set_role except [people.set_role, people.Invitation.save]
 
 fn main() {

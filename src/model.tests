@@ -58,7 +58,13 @@ type Deed =
 
 data Step { by: Person, deed: Deed }
 
-data ModelForm { id: Text, author: Person, sheet: Sheet, set_aside_by: Person? = none }
+data ModelForm {
+  id: Text,
+  author: Person,
+  sheet: Sheet,
+  set_aside_by: Person? = none,
+  decision_count: Int = 0,
+}
 
 data Model {
   id: Text,
@@ -118,6 +124,7 @@ fn ModelForm.shown_to(self, reader: Person) -> ShownForm {
     author: @author.name,
     is_mine: @author == reader,
     set_aside: @set_aside_by.map(by => ShownSetAside { reason: "Doubtful", officer: by.name }),
+    decision_count: @decision_count,
   }
 }
 
@@ -155,6 +162,7 @@ fn Model.after(self, seen: Model, step: Step, new_id: Str) -> Model? {
       at = try @forms.find(seen.form_in(slot))
       if not is_officer { return none }
       next.forms[at].set_aside_by = if step.deed is :set_aside(_) { step.by } else { none }
+      next.forms[at].decision_count += 1
     }
     :tick(first, second) => {
       if not is_officer or seen.months() != @months() { return none }

@@ -4,9 +4,11 @@
 //
 // Nothing here sets a password or an address, since whoever can do that can sign in as anyone, and
 // read what's private to them. People choose their own passwords, by a link that's mailed to them.
+import calls { Seen }
 import server/backend { After, Staff, Tx }
-import server/members
+import server/members { Member }
 import server/password_reset
+import ../share/words
 import ./account
 import ./account { UserName }
 import ./account_mail
@@ -34,34 +36,89 @@ pub data Person {
   role: Role,
   is_invited: Bool,
   is_disabled: Bool,
+  decision_count: Int,
   may_change: Bool,
 }
 
 export query list(staff: Staff) -> List<Person> {
-  database.members().list().items.map(member => Person {
+  database.members().list().items.map(member => shown(staff, database.state(), member))
+}
+
+fn shown(staff: Staff, db: State, member: Member) -> Person {
+  Person {
     id: member.id,
-    name: account.name_of(database.state(), member.id),
+    name: account.name_of(db, member.id),
     email: member.name,
     role: roles.with_rank(member.role),
     is_invited: member.invited,
     is_disabled: member.disabled,
+    decision_count: db.decision_counts.get(member.id) else 0,
     may_change: member.role < staff.role
       or (member.role == staff.role and staff.role >= Role.admin.rank() and member.id != staff.id),
-  })
+  }
 }
 
-// Adds a member, and mails them a link. Until they've used it, inviting them again sends a new one.
+// Refuses a decision about someone who has changed since they were seen, and otherwise counts it.
+fn record_decision(staff: Staff, edit db: State, tx: Tx, seen: Seen<Person>) {
+  member =
+    tx.members.get(seen.value.id) else fail calls.not_found("That invitation has been withdrawn.")
+  now = shown(staff, db, member)
+
+  // The name is left out, or someone could keep from being disabled by changing it again and again.
+  seen.check_unchanged(
+    Person { ..now, name: seen.value.name, may_change: seen.value.may_change },
+    message: "{now.name} has {news(seen.value, now)} since you looked, so nothing was saved.",
+  )
+
+  db.decision_counts.put(now.id, now.decision_count + 1)
+}
+
+fn news(was: Person, now: Person) -> Text {
+  var changes = List<Text>()
+  if now.role != was.role { changes.push("been made {now.role.in_sentence}") }
+  if now.is_disabled != was.is_disabled {
+    changes.push(if now.is_disabled { "been disabled" } else { "been enabled" })
+  }
+
+  if now.is_invited != was.is_invited { changes.push("accepted the invitation") }
+  if not changes.is_empty() { return words.list(changes) }
+  if now.is_invited {
+    "been invited again or changed and changed back"
+  } else {
+    "been changed and changed back"
+  }
+}
+
+// Whether nothing has been decided about this person since they were seen, and they're
+// just as they were.
+spec fn follows_from(seen: Person, before: State, tx: Tx) -> Bool {
+  tx.members.get(seen.id) is some(member)
+    and seen.role == roles.with_rank(member.role)
+    and seen.is_disabled == member.disabled
+    and seen.is_invited == member.invited
+    and seen.decision_count == (before.decision_counts.row(seen.id) else 0)
+}
+
+// Adds a member, mails them a link, and returns their id. Until they've used it, inviting them
+// again sends a new one. That only changes their role if `seen` is how they're listed.
+//
 // Checking the mail settings needs a port, which a transaction can't use. So this returns `After`,
 // and Invitation's `save` is the transaction.
-export mutation invite(_: Staff, name: UserName, email: Text, role: Role) -> After<Invitation, ()> {
+export mutation invite(
+  _: Staff,
+  name: UserName,
+  email: Text,
+  role: Role,
+  seen: Person? = none,
+) -> After<Invitation, Text> {
   account_mail.check_can_send()
-  After(Invitation { name, email, role })
+  After(Invitation { name, email, role, seen })
 }
 
-data Invitation { name: UserName, email: Text, role: Role }
+data Invitation { name: UserName, email: Text, role: Role, seen: Person? }
 
 Invitation is backend.Change {
-  fn save(self, staff: Staff, edit db: State, edit tx: Tx) {
+  fn save(self, staff: Staff, edit db: State, edit tx: Tx) -> Text {
     claim if succeeds {
       any password_reset.invite(_, _, _, _) returned invitee {
         db.invitations.row(invitee.id)?.sender_id == tx.user_id
@@ -70,17 +127,34 @@ Invitation is backend.Change {
 
     if @role is not :field_worker { roles.check_is_admin(staff.role) }
     member = password_reset.invite(edit tx, @email, members.as_staff(staff), database)
+    listed = shown(staff, db, member)
+    if db.names.has(member.id) and listed.role != @role and @seen != listed {
+      fail calls.invalid(
+        "{listed.name} is already invited as {listed.role.in_sentence}, so nothing was saved. Invite them again to change that."
+      ).with_code("changed_elsewhere")
+    }
+
+    db.decision_counts.put(member.id, listed.decision_count + 1)
     members.set_role(edit tx, member.id, @role.rank(), members.as_staff(staff), database)
     account.set_name(edit db, member.id, @name)
     db.invitations.put(member.id, OpenInvitation { sender_id: tx.user_id })
+    member.id
   }
 }
 
 // Removes someone who hasn't accepted, which ends their link and frees their address.
-export mutation withdraw(staff: Staff, edit db: State, edit tx: Tx, id: Text) {
+export mutation withdraw(staff: Staff, edit db: State, edit tx: Tx, seen: Seen<Person>) {
+  claim if succeeds { follows_from(seen.value, old db, old tx) }
+
+  record_decision(staff, edit db, tx, seen)
+  remove_invited(staff, edit db, edit tx, seen.value.id)
+}
+
+fn remove_invited(staff: Staff, edit db: State, edit tx: Tx, id: Str) {
   members.withdraw_invitation(edit tx, id, members.as_staff(staff), database)
   db.names.remove(id)
   db.invitations.remove(id)
+  db.decision_counts.remove(id)
 }
 
 // Otherwise someone who's removed could come back through a second address of their own.
@@ -108,20 +182,29 @@ fn withdraw_sent_by(staff: Staff, edit db: State, edit tx: Tx, sender_id: Str) {
 
     invariant every other in sent[..done] { members.withdraw_invitation(_, other, _, _) returned _ }
 
-    withdraw(staff, edit db, edit tx, id)
+    remove_invited(staff, edit db, edit tx, id)
   }
 }
 
-export mutation set_role(staff: Staff, edit db: State, edit tx: Tx, id: Text, role: Role) {
+export mutation set_role(
+  staff: Staff,
+  edit db: State,
+  edit tx: Tx,
+  seen: Seen<Person>,
+  role: Role,
+) {
+  claim if succeeds { follows_from(seen.value, old db, old tx) }
   claim if succeeds {
-    if (old tx).members.get(id) is some(was) and role.rank() < was.role {
-      withdraws_just(old db, db, id)
+    if (old tx).members.get(seen.value.id) is some(was) and role.rank() < was.role {
+      withdraws_just(old db, db, seen.value.id)
     } else {
-      identical(db, old db)
+      only_counts(old db, db, seen.value.id)
     }
   }
 
   roles.check_is_admin(staff.role)
+  record_decision(staff, edit db, tx, seen)
+  id = seen.value.id
   is_demotion = tx.members.get(id) is some(member) and role.rank() < member.role
   members.set_role(edit tx, id, role.rank(), members.as_staff(staff), database)
   if is_demotion { withdraw_sent_by(staff, edit db, edit tx, id) }
@@ -132,13 +215,20 @@ export mutation set_disabled(
   staff: Staff,
   edit db: State,
   edit tx: Tx,
-  id: Text,
+  seen: Seen<Person>,
   is_disabled: Bool,
 ) {
+  claim if succeeds { follows_from(seen.value, old db, old tx) }
   claim if succeeds {
-    if is_disabled { withdraws_just(old db, db, id) } else { identical(db, old db) }
+    if is_disabled {
+      withdraws_just(old db, db, seen.value.id)
+    } else {
+      only_counts(old db, db, seen.value.id)
+    }
   }
 
+  record_decision(staff, edit db, tx, seen)
+  id = seen.value.id
   if is_disabled {
     members.disable(edit tx, id, members.as_staff(staff), database)
     withdraw_sent_by(staff, edit db, edit tx, id)
@@ -157,4 +247,11 @@ spec fn withdraws_just(before: State, after: State, sender_id: Str) -> Bool {
         before.invitations.row(id)
       }
   }
+}
+
+// Whether the only change is that a decision about this person has been counted.
+spec fn only_counts(before: State, after: State, id: Str) -> Bool {
+  identical(after, State { ..before, decision_counts: after.decision_counts })
+    and after.decision_counts.differs_only_at(before.decision_counts, id)
+    and after.decision_counts.row(id) == (before.decision_counts.row(id) else 0) + 1
 }

@@ -1,7 +1,8 @@
+import calls { Edit }
 import sim
 import tasks
 import test_tabs { css }
-import server/scenarios { TestClient, anonymous, checkpoint, kill, start, stored_rows }
+import server/scenarios { TestClient, anonymous, checkpoint, kill, start, stored_rows, wait }
 import ../share/coverage { herders }
 import ./account { mailed_code, signed_in }
 import ./forms { record }
@@ -14,16 +15,16 @@ import ./villages { add_village }
 // Returns someone whom the admin has invited, and their account's id.
 pub fn invited(name: Str, role: Role = :field_worker) -> (TestClient, Text) {
   (admin, since) = (signed_in("admin"), checkpoint())
-  admin.send(Server.people.invite(name, "{name}@example.com", role))
+  id = admin.send(Server.people.invite(name, "{name}@example.com", role))
   anonymous().send(Server.reset.set_password(mailed_code(name, since), "a-password"))
-  (signed_in(name), id_of(admin, name))
+  (signed_in(name), id)
 }
 
 // Returns the id of someone who has been invited and hasn't answered, and the code in their link.
 pub fn pending(staff: TestClient, name: Str, role: Role = :field_worker) -> (Text, Text) {
   since = checkpoint()
-  staff.send(Server.people.invite(name, "{name}@example.com", role))
-  (id_of(staff, name), mailed_code(name, since))
+  id = staff.send(Server.people.invite(name, "{name}@example.com", role))
+  (id, mailed_code(name, since))
 }
 
 // Follows an invitation's link, and returns whether it still worked.
@@ -34,6 +35,10 @@ pub fn accepts(code: Str) -> Bool {
   }
 
   true
+}
+
+pub fn seen_person(staff: TestClient, id: Str) -> Seen<Person> {
+  Seen.of(staff.send(Server.people.list()).first_where(it => it.id == id) else panic("not listed"))
 }
 
 fn emails(staff: TestClient) -> List<Text> {
@@ -59,6 +64,7 @@ test "an admin invites someone as an officer, demotes them, and disables them"
 
     ann = signed_in("ann")
     expect ann.send(Server.people.list()).size == 2
+    wait(15s)  // The list comes to show that she has accepted.
     office.click("Change ann@example.com")
     office.click("Make field worker")
     expect ann.send(Server.people.list()) fails e and e.kind is :forbidden
@@ -76,7 +82,8 @@ test "officers can't give a role, or change their equals or an admin" with scena
     inviting = Server.people.invite("cy", "cy@example.com", :officer)
     expect ann.send(inviting) fails e and e.kind is :forbidden
     for person in ann.send(Server.people.list()) {
-      expect ann.send(Server.people.set_disabled(person.id, true)) fails e and e.kind is :forbidden
+      expect ann.send(Server.people.set_disabled(Seen.of(person), true)) fails e
+        and e.kind is :forbidden
     }
   })
 }
@@ -85,13 +92,14 @@ test "an officer disables a field worker, whose forms stay, and enables them aga
   play(() => {
     ((olga, _), (ann, ann_id)) = (invited("olga", :officer), invited("ann"))
     id = record(ann, add_village(ann, "Tudu"), "Herders", herders)
-    expect ann.send(Server.people.set_disabled(id_of(olga, "olga"), true)) fails e
-      and e.kind is :forbidden
+    expect ann.send(
+      Server.people.set_disabled(seen_person(olga, id_of(olga, "olga")), true)
+    ) fails e and e.kind is :forbidden
 
-    olga.send(Server.people.set_disabled(ann_id, true))
+    olga.send(Server.people.set_disabled(seen_person(olga, ann_id), true))
     expect ann.send(Server.forms.one(id)) fails e and e.kind is :signed_out
     expect olga.send(Server.forms.one(id)).form.author == "ann"
-    olga.send(Server.people.set_disabled(ann_id, false))
+    olga.send(Server.people.set_disabled(seen_person(olga, ann_id), false))
     expect signed_in("ann").send(Server.forms.one(id)).form.is_mine
   })
 }
@@ -99,8 +107,9 @@ test "an officer disables a field worker, whose forms stay, and enables them aga
 test "an officer may enable a field worker whom an admin disabled" with scenarios {
   play(() => {
     ((olga, _), (_, ann_id)) = (invited("olga", :officer), invited("ann"))
-    signed_in("admin").send(Server.people.set_disabled(ann_id, true))
-    olga.send(Server.people.set_disabled(ann_id, false))
+    admin = signed_in("admin")
+    admin.send(Server.people.set_disabled(seen_person(admin, ann_id), true))
+    olga.send(Server.people.set_disabled(seen_person(olga, ann_id), false))
     expect signed_in("ann").send(Server.account.me()).name == "ann"
   })
 }
@@ -108,9 +117,10 @@ test "an officer may enable a field worker whom an admin disabled" with scenario
 test "an admin can disable another, even the first, but not themselves" with scenarios {
   play(() => {
     ((ann, ann_id), first) = (invited("ann", :admin), signed_in("admin"))
-    ann.send(Server.people.set_disabled(id_of(ann, "admin"), true))
+    ann.send(Server.people.set_disabled(seen_person(ann, id_of(ann, "admin")), true))
     expect first.send(Server.people.list()) fails e and e.kind is :signed_out
-    expect ann.send(Server.people.set_disabled(ann_id, true)) fails e and e.kind is :forbidden
+    expect ann.send(Server.people.set_disabled(seen_person(ann, ann_id), true)) fails e
+      and e.kind is :forbidden
   })
 }
 
@@ -148,8 +158,11 @@ test "someone who has just accepted isn't withdrawn from a list that's behind" w
   play(() => {
     admin = signed_in("admin")
     (id, code) = pending(admin, "ann")
+    while_invited = seen_person(admin, id)
     anonymous().send(Server.reset.set_password(code, "a-password"))
-    expect admin.send(Server.people.withdraw(id)) fails e and e.code == "in_use"
+    expect admin.send(Server.people.withdraw(while_invited)) fails e
+      and e.message == "ann has accepted the invitation since you looked, so nothing was saved."
+    expect admin.send(Server.people.withdraw(seen_person(admin, id))) fails e and e.code == "in_use"
     expect signed_in("ann").send(Server.account.me()).name == "ann"
   })
 }
@@ -159,7 +172,8 @@ test "only someone of a higher rank withdraws or replaces an invitation" with sc
     role = each(Role.field_worker, Role.officer)
     (admin, (peer, _)) = (signed_in("admin"), invited("bo", role))
     (id, code) = pending(admin, "ann", role)
-    expect peer.send(Server.people.withdraw(id)) fails e and e.kind is :forbidden
+    expect peer.send(Server.people.withdraw(seen_person(admin, id))) fails e
+      and e.kind is :forbidden
     expect peer.send(Server.people.invite("Amy", "ann@example.com", :field_worker)) fails e
       and e.kind is :forbidden
 
@@ -185,11 +199,12 @@ test "an invitation that's accepted and withdrawn at once ends as one or the oth
   play(() => {
     admin = signed_in("admin")
     (id, code) = pending(admin, "ann")
+    seen = seen_person(admin, id)
     (accepting, withdrawing) = simulate(
       only: [],
       () => tasks.all(
         () => anonymous().post_call(Server.reset.set_password(code, "a-password")),
-        () => admin.post_call(Server.people.withdraw(id)),
+        () => admin.post_call(Server.people.withdraw(seen)),
       ),
     )
 
@@ -204,7 +219,8 @@ test "of two admins who demote or disable each other at once, one is left" (_: s
     with scenarios {
   play(() => {
     ((ann, ann_id), first) = (invited("ann", :admin), signed_in("admin"))
-    (admins, rivals, demotes) = ([first, ann], [ann_id, id_of(ann, "admin")], each(true, false))
+    (admins, demotes) = ([first, ann], each(true, false))
+    rivals = [seen_person(first, ann_id), seen_person(ann, id_of(ann, "admin"))]
     replies = simulate(only: [], () => tasks.map_index(2, i => {
       if demotes {
         admins[i].post_call(Server.people.set_role(rivals[i], :officer))
@@ -236,7 +252,7 @@ test "disabling an admin withdraws her open invitations for good, and those who 
     ]
     expect signed_in("cy").send(Server.account.me()).name == "cy"
 
-    admin.send(Server.people.set_disabled(ada_id, false))
+    admin.send(Server.people.set_disabled(seen_person(admin, ada_id), false))
     expect not accepts(to_bea)
     (_, afresh) = pending(admin, "bea")
     expect not accepts(to_bea) and accepts(afresh)
@@ -252,7 +268,7 @@ test "a lower role ends the invitations that someone last sent, even after a res
     kill()
     start([])
     role = each(Role.field_worker, Role.officer, Role.admin)
-    admin.send(Server.people.set_role(olga_id, role))
+    admin.send(Server.people.set_role(seen_person(admin, olga_id), role))
     expect accepts(to_dan) == (role is not :field_worker)
     expect accepts(newer_to_eve)
   })
@@ -264,9 +280,9 @@ test "an invitation that's sent or accepted as its sender is removed isn't left 
     (admin, (ada, ada_id)) = (signed_in("admin"), invited("ada", :admin))
     ((_, to_bea), demotes) = (pending(ada, "bea", :admin), each(true, false))
     removal = if demotes {
-      Server.people.set_role(ada_id, :officer)
+      Server.people.set_role(seen_person(admin, ada_id), :officer)
     } else {
-      Server.people.set_disabled(ada_id, true)
+      Server.people.set_disabled(seen_person(admin, ada_id), true)
     }
 
     (has_joined, _, _) = simulate(
@@ -288,9 +304,46 @@ test "an invitation is still its sender's after someone else has changed its rol
   play(() => {
     (admin, (omar, omar_id)) = (signed_in("admin"), invited("omar", :officer))
     ((bo, bo_id), (id, code)) = (invited("bo", :admin), pending(omar, "cy"))
-    bo.send(Server.people.set_role(id, :admin))
+    bo.send(Server.people.set_role(seen_person(bo, id), :admin))
     leaver_id = each(omar_id, bo_id)
-    admin.send(Server.people.set_disabled(leaver_id, true))
+    admin.send(Server.people.set_disabled(seen_person(admin, leaver_id), true))
     expect accepts(code) == (leaver_id == bo_id)
+  })
+}
+
+test "of two admins who decide about one person at once, just one is heard" (_: sim.Seed)
+    with scenarios {
+  play(() => {
+    (first, (ada, _)) = (signed_in("admin"), invited("ada", :admin))
+    (id, _) = pending(first, "cy")
+    seen = seen_person(first, id)
+    other = each(
+      Server.people.set_role(seen, :admin),
+      Server.people.set_disabled(seen, true),
+      Server.people.withdraw(seen),
+    )
+
+    (promoting, other_reply) = simulate(
+      only: [],
+      () => tasks.all(
+        () => first.post_call(Server.people.set_role(seen, :officer)),
+        () => ada.post_call(other),
+      ),
+    )
+
+    is_promoted = promoting.status() < 300
+    expect (other_reply.status() < 300) == not is_promoted
+    everyone = first.send(Server.people.list())
+    expect everyone.any(it => it.id == id and it.role is :officer) == is_promoted
+  })
+}
+
+test "nobody keeps from being disabled by changing their name" with scenarios {
+  play(() => {
+    (admin, (ann, id)) = (signed_in("admin"), invited("ann"))
+    seen = seen_person(admin, id)
+    _ = ann.send(Server.account.rename(Edit.of(UserName("ann"), UserName("Anna"))))
+    admin.send(Server.people.set_disabled(seen, true))
+    expect seen_person(admin, id).value.is_disabled
   })
 }

@@ -2,10 +2,10 @@
 // in place of `User` refuses anyone whose rank is below an officer's.
 import calls
 
-pub table Role | title: Str {
-  field_worker | "Field worker"
-  officer      | "Monitoring officer"
-  admin        | "Admin"
+pub table Role | title: Str           | in_sentence: Str {
+  field_worker | "Field worker"       | "a field worker"
+  officer      | "Monitoring officer" | "a monitoring officer"
+  admin        | "Admin"              | "an admin"
 }
 
 // The gap is for roles that are added later, since a saved rank can't change its meaning.

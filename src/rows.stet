@@ -45,7 +45,15 @@ pub type Reason = Text
 // An officer's decision that a form doesn't count.
 pub data SetAside { reason: Reason, officer_id: Text }
 
-pub data Form { village_id: Text, author_id: Text, answers: Answers, set_aside: SetAside? = none }
+// `decision_count` is how often it has been set aside or counted again. It shows a screen to be
+// behind even if the form has been changed and changed back.
+pub data Form {
+  village_id: Text,
+  author_id: Text,
+  answers: Answers,
+  set_aside: SetAside? = none,
+  decision_count: Int = 0,
+}
 
 pub type FieldNotes = Text where it.char_count() <= 4_000, "Keep the notes to 4,000 characters."
 

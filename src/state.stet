@@ -17,6 +17,10 @@ pub type State {
   pub invitations: store.Table<Text, OpenInvitation, store.InMemory, InvitationIndexes> =
     store.Table(),
 
+  // By user id, how often each person has been invited, given a role, disabled or enabled. It shows
+  // a menu to be behind even if they've been changed and changed back.
+  pub decision_counts: store.Table<Text, Int> = store.Table(),
+
   // These two are by id.
   pub villages: store.Table<Text, Village, store.InMemory, VillageIndexes> = store.Table(),
   pub forms: store.Table<Text, Form, store.InMemory, FormIndexes> = store.Table(),
@@ -76,7 +80,7 @@ pub State is saved_state.Stored {
   // This runs after every change, whichever mutation, job or sign-up made it. If a rule is broken,
   // nothing is saved. Each `proved require` has `stet prove` show that no mutation breaks one.
   fn rules(before: State, after: State, edit tx: saved_state.Tx) {
-    State { names, invitations, villages, forms, notes } = after
+    State { names, invitations, decision_counts: _, villages, forms, notes } = after
     is_officer = roles.is_officer(tx.role)
 
     only_own_name = names.all_changes(before.names, (member_id, _, _) => member_id == tx.user_id)
@@ -172,6 +176,15 @@ pub State is saved_state.Stored {
     )
     proved require kept_reviews
 
+    are_counted = forms.all_changes(before.forms, (_, old_form, new_form) => {
+      (some(was), some(now)) = (old_form, new_form) else return true
+      (now.set_aside == was.set_aside and now.decision_count == was.decision_count)
+        or (is_officer and now.decision_count > was.decision_count)
+    })
+
+    kept_counts = tx.keeps_rule("each decision on a form adds to its count of them", are_counted)
+    proved require kept_counts
+
     doubts_stay = forms.all_changes(before.forms, (_, old_form, new_form) => {
       old_form?.set_aside is none or new_form is not none
     })
@@ -228,8 +241,10 @@ pub State is saved_state.Stored {
 // A form is none before it's added and after it's deleted, and then it's nobody else's.
 fn is_by(form: Form?, user_id: Str) -> Bool { form is none or form?.author_id == user_id }
 
-// Leaves out the one part of a form that isn't its author's.
-fn as_recorded(form: Form?) -> Form? { form.map(saved => Form { ..saved, set_aside: none }) }
+// Leaves out the parts of a form that aren't its author's.
+fn as_recorded(form: Form?) -> Form? {
+  form.map(saved => Form { ..saved, set_aside: none, decision_count: 0 })
+}
 
 // The rules let an author change any of their forms, and an officer any village. So each call
 // claims one of these too, or it could change rows that the person wasn't looking at.

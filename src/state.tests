@@ -45,6 +45,10 @@ fn form_by(author_id: Str, group: Str = "Herders") -> Form {
   Form { village_id: "sabon", author_id, answers }
 }
 
+fn set_aside_for(reason: Str) -> Form {
+  Form { ..form_by("ann"), set_aside: SetAside { reason, officer_id: "olga" }, decision_count: 1 }
+}
+
 fn notes_by(owner: Str) -> Private<FieldNotes> { Private(owner, FieldNotes("The well is dry.")) }
 
 test "only an officer can set someone else's name" {
@@ -138,14 +142,22 @@ test "neither a new form nor a correction is dated in the future" {
 }
 
 test "only an officer can set a form aside, or count it again" {
-  var aside = Form { ..form_by("ann"), set_aside: SetAside { reason: "Old", officer_id: "olga" } }
+  var aside = set_aside_for("Old")
+  counted = Form { ..form_by("ann", "Elders"), decision_count: 1 }
   expect is_allowed("olga", current => current.forms.put("herders", aside))
   expect not is_allowed(each("ann", "bo"), current => current.forms.put("herders", aside))
-  expect is_allowed("olga", current => current.forms.put("old", form_by("ann", "Elders")))
-  expect not is_allowed("ann", current => current.forms.put("old", form_by("ann", "Elders")))
+  expect is_allowed("olga", current => current.forms.put("old", counted))
+  expect not is_allowed("ann", current => current.forms.put("old", counted))
 
   aside.answers.beans = farmers
   expect not is_allowed("olga", current => current.forms.put("herders", aside))
+}
+
+test "no route can decide on a form without counting that, and its author can't touch the count" {
+  uncounted = Form { ..set_aside_for("Old"), decision_count: each(0, -1) }
+  expect not is_allowed("olga", current => current.forms.put("herders", uncounted))
+  recounted = Form { ..form_by("ann"), decision_count: each(1, -1) }
+  expect not is_allowed("ann", current => current.forms.put("herders", recounted))
 }
 
 test "no route can delete a form that's set aside, whatever its author's role" {
@@ -174,7 +186,7 @@ test "no route can save a name or a reason that nobody can see" {
 
   (village_id, form_id) = each(("new", "new"), ("sabon", "herders"))
   village = Village { place: Place { name: text } }
-  aside = Form { ..form_by("ann"), set_aside: SetAside { reason: text, officer_id: "olga" } }
+  aside = set_aside_for(text)
   expect is_allowed("ann", current => current.names.put("ann", text)) == is_seen
   expect is_allowed("olga", current => current.villages.put(village_id, village)) == is_seen
   expect is_allowed("ann", current => current.forms.put(form_id, form_by("ann", text))) == is_seen

@@ -1,10 +1,10 @@
 // People are invited, renamed, promoted, demoted and disabled in any order, and the server has to
 // agree with a plain model of the rules in NOTES.md.
-import calls { Edit }
+import calls { Edit, Seen }
 import server/scenarios { Reply, checkpoint, kill, start }
 import ./account { mailed_code, signed_in }
 import ./main { play }
-import ./people { accepts }
+import ./people { Person, accepts }
 import ./roles { Role }
 import ./rows { UserName }
 
@@ -56,7 +56,16 @@ fn Team.an_admin(self) -> Address {
     else panic("an admin is always left")
 }
 
-fn Team.id_of(self, address: Address) -> Text { @accounts.get(address)?.id else "nobody" }
+// Everyone acts on a list that's up to date. decisions.tests has those that are behind.
+fn Team.listed(self, address: Address) -> Person? {
+  id = (try @accounts.get(address)).id
+  signed_in(@an_admin().name).send(Server.people.list()).first_where(person => person.id == id)
+}
+
+fn Team.seen(self, address: Address) -> Seen<Person> {
+  admin = @listed(@an_admin()) else panic("an admin is listed")
+  Seen.of(@listed(address) else Person { ..admin, id: "nobody" })
+}
 
 fn Team.may_change(self, by: Address, other: Address) -> Bool {
   theirs = @accounts.get(other)?.role else return false
@@ -124,13 +133,14 @@ fn Team.send(self, step: Step) -> Bool {
       change = Edit.of(UserName(@accounts[step.by].name.text), UserName(name.text))
       is_accepted(client.post_call(Server.account.rename(change)))
     }
-    :invite(to, name, role) =>
-      is_accepted(client.post_call(Server.people.invite(name.text, email(to), role)))
+    :invite(to, name, role) => is_accepted(
+      client.post_call(Server.people.invite(name.text, email(to), role, seen: @listed(to)))
+    )
     :accept(who) => @accounts.get(who)?.link is some(code) and accepts(code)
-    :withdraw(who) => is_accepted(client.post_call(Server.people.withdraw(@id_of(who))))
-    :set_role(who, role) => is_accepted(client.post_call(Server.people.set_role(@id_of(who), role)))
+    :withdraw(who) => is_accepted(client.post_call(Server.people.withdraw(@seen(who))))
+    :set_role(who, role) => is_accepted(client.post_call(Server.people.set_role(@seen(who), role)))
     :set_disabled(who, is_disabled) =>
-      is_accepted(client.post_call(Server.people.set_disabled(@id_of(who), is_disabled)))
+      is_accepted(client.post_call(Server.people.set_disabled(@seen(who), is_disabled)))
     :restart => {
       kill()
       start([])

@@ -37,7 +37,6 @@ pub fn Districts.filter(self) -> Column {
     options.push(FilterOption { value: no_district, label: no_district })
   }
 
-
   Column {
     field: "district_choice",
     label: "District",

@@ -1,12 +1,13 @@
 // The officers' list of accounts. For anyone else the query is refused, and they get the error
 // page.
+import calls { Seen }
 import fields
 import icons { Icon }
 import extra/data_table
 import widgets/dialog
 import widgets/menus
 import widgets/toasts
-import ../../src/account
+import ../../src/account { UserName }
 import ../../src/people { Person }
 import ../../src/roles { Role }
 import ./layout { Field, Shell }
@@ -62,39 +63,56 @@ view PeopleScreen() at "/people" in Shell {
     }
   </data_table.DataTable>
   if @is_inviting {
-    <InviteDialog is_admin={@is_admin} on.close={@is_inviting = false}/>
+    <InviteDialog everyone={@everyone} is_admin={@is_admin} on.close={@is_inviting = false}/>
   }
 }
 
 view PersonMenu(person: Person, is_admin: Bool) {
   <menus.Menu class="ghost icon" aria-label="Change {person.email}">
     view label() { <Icon name={icons.ellipsis}/> }
-    for role in Role.all.filter(it => is_admin and it != person.role) key role {
-      <menus.MenuItem on.click={Server.people.set_role(person.id, role)}>
-        "Make {role.title.lower_ascii()}"
-      </menus.MenuItem>
-    }
-    <menus.MenuItem on.click={Server.people.set_disabled(person.id, not person.is_disabled)}>
-      if person.is_disabled { "Enable" } else { "Disable" }
-    </menus.MenuItem>
-    if person.is_invited {
-      <menus.MenuItem on.click={Server.people.withdraw(person.id)}>
-        "Withdraw invitation"
-      </menus.MenuItem>
-    }
+    <Decisions person={person} is_admin={is_admin}/>
   </menus.Menu>
 }
 
-view InviteDialog(is_admin: Bool, on.close) {
+// This is only drawn while the menu is open. If the person changes meanwhile, the server refuses
+// the press, and says what has changed.
+view Decisions(person: Person, is_admin: Bool) {
+  // allow(unchecked-edit): A var keeps its first value, so no refresh changes this.
+  var as_opened = Seen.of(person)
+
+  for role in Role.all.filter(it => is_admin and it != person.role) key role {
+    <menus.MenuItem on.click={Server.people.set_role(@as_opened, role)}>
+      "Make {role.title.lower_ascii()}"
+    </menus.MenuItem>
+  }
+  <menus.MenuItem on.click={Server.people.set_disabled(@as_opened, not person.is_disabled)}>
+    if person.is_disabled { "Enable" } else { "Disable" }
+  </menus.MenuItem>
+  if person.is_invited {
+    <menus.MenuItem on.click={Server.people.withdraw(@as_opened)}>
+      "Withdraw invitation"
+    </menus.MenuItem>
+  }
+}
+
+view InviteDialog(everyone: List<Person>, is_admin: Bool, on.close) {
+  // The list as it was when this opened, or when its sender was last told of a change.
+  var known = everyone
+
+  fn invite(name: UserName, email: Text, role: Role) {
+    seen = @known.first_where(person => person.email.equals_no_case_ascii(email.trim()))
+    _ = await Server.people.invite(name, email, role, seen: seen) catch refusal {
+      if refusal.code == "changed_elsewhere" { @known = await Server.people.list() }
+      fail refusal
+    }
+
+    toasts.show("They'll get an email with a link to choose a password.", kind: :success)
+    await on.close()
+  }
+
   <dialog.Dialog aria-label="Invitation" on.close={on.close()}>
     <h2>"Invitation"</h2>
-    <form
-      on.submit={
-        await Server.people.invite(form)
-        toasts.show("They'll get an email with a link to choose a password.", kind: :success)
-        await on.close()
-      }
-    >
+    <form on.submit={await invite(form)}>
       <Field label="Their name" name="name" required autofocus autocomplete="off"/>
       <Field label="Their email" name="email" type="email" required autocomplete="off"/>
       <label>
