@@ -1,11 +1,15 @@
 // A deleted form's notes mustn't stay on its author's devices, in a correction that she had begun.
+import calls { Seen }
+import test_server
 import test_tabs { BrowserTab, TabStorageArea, css }
 import server/scenarios { TestClient, wait }
 import ../share/coverage { farmers, herders }
 import ./account { joined }
 import ./forms { entry, record }
 import ./main { play }
-import ./villages { add_village }
+import ./plans { officer }
+import ./rows { Place }
+import ./villages { Listing, add_village }
 
 with scenarios, test_tabs
 
@@ -78,5 +82,117 @@ test "a deleted form's correction goes from another device when the app is next 
 
     delete(ann.open_tab("/forms/{widows}"))
     expect not has_notes(ann.open_tab("/", browser: "phone"))
+  })
+}
+
+// What becomes of a tab in which notes have been typed.
+type Leaving =
+  | by_link
+  | reloaded
+  | closed
+  | left_open
+  | hidden
+  | not_sent
+  | closed_while_sending
+  | closed_before_the_answer
+
+fn leave(tab: BrowserTab, leaving: Leaving) {
+  match leaving {
+    :by_link => tab.click(css(".back-link"))
+    :reloaded => tab.reload()
+    :closed => tab.close()
+    :left_open => {}
+    :hidden => tab.hide()
+    :not_sent => {
+      tab.set_network(:offline)
+      tab.click("Save form")
+      wait(5m)
+      tab.set_network(:ok)
+    }
+    :closed_while_sending | :closed_before_the_answer => {
+      every_time = test_server.every_time
+      tab.set_network(
+        if leaving is :closed_while_sending {
+          :lost_request(every_time)
+        } else {
+          :lost_reply(every_time)
+        }
+      )
+      tab.click("Save form")
+      tab.set_network(:ok)
+      tab.close()
+    }
+  }
+}
+
+fn Leaving.is_open(self) -> Bool {
+  self is not (:closed | :closed_while_sending | :closed_before_the_answer)
+}
+
+test "however a correction was left, no tab or storage has its notes once the form is deleted" {
+  set_time_limit(5m)
+  play(() => {
+    ann = joined("ann")
+    widows = add_sample(ann).widows
+    (leaving, browser) = (each(Leaving.all), each("laptop", "phone"))
+    editing = ann.open_tab("/forms/{widows}/edit", browser: browser)
+    add_to_notes(editing)
+    leave(editing, leaving)
+
+    deleting = ann.open_tab("/forms/{widows}", browser: "laptop")
+    delete(deleting)
+    expect ann.send(Server.forms.one(widows)) fails e and e.kind is :not_found
+    expect not has_notes(deleting)
+
+    wait(15s)
+    expect not has_notes(ann.open_tab(each("/", "/forms/{widows}/edit"), browser: browser))
+    if leaving.is_open() {
+      editing.show()
+      wait(15s)
+      expect not has_notes(editing)
+      editing.reload()
+      expect not has_notes(editing)
+    }
+  })
+}
+
+test "a new form that was saved without its tab hearing leaves no notes once it's deleted" {
+  play(() => {
+    ann = joined("ann")
+    recording = ann.open_tab("/villages/{add_village(ann, "Tudu")}/record")
+    for (field, text) in [("Group", "Widows"), ("People present", "9"), ("March", "20")] {
+      recording.type(field, text)
+    }
+
+    add_to_notes(recording)
+    leave(recording, :closed_before_the_answer)
+    deleting = ann.open_tab("/forms/{ann.send(Server.forms.list(true))[0].form.id}")
+    delete(deleting)
+    expect not has_notes(deleting)
+  })
+}
+
+test "other half-filled forms stay, even if their village is removed or the signal goes" {
+  play(() => {
+    ann = joined("ann")
+    (sample, kura) = (add_sample(ann), add_village(ann, "Kura"))
+    tab = ann.open_tab("/villages/{kura}/record")
+    tab.type(notes, "The road is out")
+    wait(2s)
+    tab.visit("/forms/{sample.herders}/edit")
+    tab.type(notes, "The herd is thin")
+    wait(2s)
+    tab.visit("/forms/{sample.widows}")
+    listing = Listing { id: kura, place: Place { name: "Kura" }, plan: none, closed: [] }
+    officer().send(Server.villages.remove(Seen.of(listing)))
+    delete(tab)
+
+    tab.set_network(:offline)
+    wait(5m)
+    tab.set_network(:ok)
+    tab.visit("/villages/{kura}/record")
+    expect tab.screen().contains("The road is out")
+    tab.visit("/forms/{sample.herders}/edit")
+    expect tab.value(notes) == "The herd is thin"
   })
 }
