@@ -29,6 +29,7 @@ Forms:
 - No group is counted twice: a village has at most one counted form under each group's name.
 - A form that's set aside stays on view, with a reason, until an officer or an admin counts it
   again. Until then nobody can delete it, whatever its author's role.
+- Nothing of a deleted form stays on the device that deleted it.
 - No form is lost with its village: a village that has forms can't be removed.
 - Nobody overwrites, deletes or decides on a form, a plan or a village that has changed since they
   saw it. A form's notes are part of it, and so is whether it's set aside, except to a correction,
@@ -138,7 +139,9 @@ Findings:
 - There's no limit on how much a member may add.
 - A form stays in the village where it was recorded.
 - Deleting a form deletes its notes. They can linger in the server's files for up to three days, and
-  stay in earlier backups.
+  stay in earlier backups. Its unsaved correction is erased from that device, and from each other one
+  when its author next has the app open there. Other half-filled forms stay, even one whose village
+  was removed.
 - Withdrawing an invitation ends its link, and frees the address and the name. It's refused once the
   person has accepted, and an officer can withdraw only a field worker's.
 - An open invitation belongs to whoever last sent it. Disabling them or giving them any lower role

@@ -28,6 +28,8 @@ pub fn form(db: State, id: Str) -> Form {
   db.forms.get(id) else fail calls.not_found("That form doesn't exist, or has been deleted.")
 }
 
+pub fn has_form(db: State, id: Str) -> Bool { db.forms.has(id) }
+
 pub fn forms_in(db: State, village_id: Str) -> List<(Text, Form)> {
   claim result == db.forms.entries().filter(((_, saved)) => saved.village_id == village_id)
 

@@ -27,6 +27,7 @@ test "each route keeps users apart" with scenarios {
     :shared("/_calls/villages/list"),
     :shared("/_calls/villages/one"),
     :shared("/_calls/forms/add"),
+    :shared("/_calls/forms/deleted"),
     :shared("/_calls/forms/list"),
     :shared("/_calls/forms/one"),
   ])

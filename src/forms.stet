@@ -96,6 +96,13 @@ export query one(user: User, db: State, id: Text) -> FormDetails {
   }
 }
 
+// Returns those of these ids whose forms are gone, so that a device can erase what it has of them.
+export query deleted(_: User, db: State, ids: List<Text>) -> List<Text> {
+  claim succeeds and every id: Text { result.has(id) == (ids.has(id) and not db.forms.has(id)) }
+
+  ids.filter(id => not access.has_form(db, id))
+}
+
 export query to_edit(user: User, db: State, id: Text) -> Entry {
   own_entry(db, user.id, user.role, id)
 }

@@ -40,6 +40,7 @@ pub type Query =
   | me
   | form(Text)
   | form_to_edit(Text)
+  | deleted_forms(List<Text>)
   | forms(only_mine: Bool)
   | village(Text)
   | villages
@@ -66,6 +67,7 @@ pub fn notes_change_no_query(
     :me => answers_alike(db, other, rows => account.me(user, rows))
     :form(id) => answers_alike(db, other, rows => forms.one(user, rows, id))
     :form_to_edit(id) => answers_alike(db, other, rows => forms.to_edit(user, rows, id))
+    :deleted_forms(ids) => answers_alike(db, other, rows => forms.deleted(user, rows, ids))
     :forms(only_mine) => answers_alike(db, other, rows => forms.list(user, rows, only_mine))
     :village(id) => answers_alike(db, other, rows => villages.one(user, rows, id))
     :villages => answers_alike(db, other, rows => villages.list(user, rows))

@@ -3,6 +3,7 @@ import calls { CallError }
 import site
 import ./layout { Layout }
 import ./account_screen
+import ./corrections
 import ./entry_screens
 import ./form_screen
 import ./groups_screen
@@ -27,5 +28,6 @@ view ErrorPage(error: CallError) at else in Layout {
       <h1>{error.message}</h1>
       <a href="/">"Go to the villages"</a>
     </div>
+    if error.kind is :not_found { <corrections.DropQuotedNotes/> }
   }
 }

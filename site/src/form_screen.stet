@@ -8,6 +8,7 @@ import widgets/toasts
 import ../../src/account
 import ../../src/forms { WholeForm }
 import ./calendar { Calendar }
+import ./corrections
 import ./layout { BackLink, Shell }
 import ./review { ReviewButton, explanation }
 
@@ -69,6 +70,7 @@ view AuthorButtons(whole: WholeForm, village_id: Str) {
     }
 
     await Server.forms.delete(whole.form.id, @decision.seen)
+    corrections.erase([whole.form.id])
     toasts.show("The form is deleted.")
     router.replace("/villages/{village_id}")
   }

@@ -6,12 +6,14 @@ import router
 import widgets/dialog
 import widgets/toasts
 import ../../src/account
+import ./corrections
 import ./sign_in { SignInAgain }
 
 // Goes around every screen.
 pub view Layout(children: view()) {
   <title>"Twenty Beans, Twelve Months"</title>
   if Server.session_ended { <SignInAgain/> }
+  <corrections.EraseDeleted/>
 
   // An invisible screen keeps its typing and its scroll position.
   <div class.signed-out={Server.session_ended}>children()</div>
