@@ -9,6 +9,8 @@ import ../share/coverage { farmers, herders }
 import ./account { joined }
 import ./main { play }
 import ./people { invited }
+import ./review
+import ./rows { UserName }
 import ./villages { add_village }
 
 with scenarios
@@ -223,5 +225,45 @@ test "a group can't be given a name that nobody can see" {
       and e.kind is :invalid
       and e.message == "That has only invisible characters. Type it again."
     expect ann.send(Server.villages.one(sabon)).groups.is_empty()
+  })
+}
+
+test "a blank sign or low quotes don't make another group" {
+  play(() => {
+    ann = joined("ann")
+    tudu = add_village(ann, "Tudu")
+    for group in ["Herders", "Women traders", `"Tashi" traders`, "Jama'a"] {
+      _ = record(ann, tudu, group, herders)
+    }
+
+    twin = each(
+      "Herders\u{2800}",
+      "Herders\u{1d159}",
+      "Women\u{2800}traders",
+      "„Tashi“ traders",
+      "Jama‛a",
+    )
+    expect record(ann, tudu, twin, herders) fails e and e.message.contains("already recorded")
+    for group in ["Womentraders", "Tashi traders"] { _ = record(ann, tudu, group, herders) }
+  })
+}
+
+test "a blank sign isn't a name, a reason or a district, and doesn't free a colleague's name" {
+  play(() => {
+    (ann, (omar, _)) = (joined("ann"), invited("omar", :officer))
+    blank = each("\u{2800}", "\u{1d159}")
+    tudu = add_village(ann, "Tudu", blank)
+    id = record(ann, tudu, "Herders", herders)
+    unseen = "That has only invisible characters. Type it again."
+    expect record(ann, tudu, blank, herders) fails e and e.message == unseen
+    expect add_village(ann, blank) fails e and e.message == unseen
+    expect omar.send(Server.review.set_aside(seen_form(omar, id), blank)) fails e
+      and e.message == unseen
+    expect not ann.send(Server.villages.one(tudu)).has_district
+    expect add_village(ann, "Tudu") fails e and e.message.contains("already listed")
+
+    renaming = Edit.of(UserName("ann"), UserName("Omar{blank}"))
+    expect ann.send(Server.account.rename(renaming)) fails e
+      and e.message == "Someone else on the team has that name."
   })
 }
