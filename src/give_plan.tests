@@ -87,10 +87,14 @@ test "capitals, accents and a leading space don't put a name out of order" {
   play(() => {
     olga = officer()
     sabon = add_sample(olga).sabon
-    for name in [" Zango", "Élégué", "akka"] { _ = add_village(olga, name, "Dakoro") }
+    for name in ["{each(" ", "\u{2800}")}Zango", "Élégué", "akka"] {
+      _ = add_village(olga, name, "Dakoro")
+    }
+
     tab = olga.open_tab("/villages/{sabon}")
     tab.click(button)
-    expect named(tab) == ["akka", "Élégué", "Kura", "Tudu", "Zango"]
+    expect named(tab).map(name => name.replace("\u{2800}", ""))
+      == ["akka", "Élégué", "Kura", "Tudu", "Zango"]
   })
 }
 

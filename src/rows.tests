@@ -87,3 +87,42 @@ type Gap = Char where it.is_space()
 test "spacing makes no difference to any two words" (first: Text, second: Text, gap: Gap) {
   expect is_same("{first} {second}", "{gap}{first}{gap}{gap}{second} ")
 }
+
+// Each character whose key is this one's, out of all that there are.
+fn twins_of(plain: Str) -> Text {
+  characters(_ => true).filter(letter => is_same("a{letter}b", "a{plain}b")).join("")
+}
+
+test "just the spaces and the two blank signs count as a space, and no other letter is blank" {
+  spaces = characters(letter => {
+    letter is '\u{2800}' | '\u{1d159}'
+      or (unicode.trim("{letter}") == "" and not unicode.is_default_ignorable(letter))
+  })
+
+  expect twins_of(" ") == spaces.join("")
+
+  blanks = characters(_ => true).filter(letter => not can_be_seen(letter))
+  expect blanks.filter(letter => not is_same("a{letter}b", "ab")) == spaces
+}
+
+test "every curly quote counts as a straight one, whether it's high, low or reversed" {
+  expect twins_of("'") == "'ʻʼ‘’‚‛＇"
+  expect twins_of(`"`) == "\"“”„\u{201f}\u{ff02}"
+}
+
+test "a sign counts as its plain one wherever it is in a name" (before: Text, after: Text) {
+  (sign, plain) = each(
+    ("\u{2800}", " "),
+    ("\u{1d159}", " "),
+    ("‚", "'"),
+    ("‛", "'"),
+    ("„", `"`),
+    ("\u{201f}", `"`),
+  )
+
+  expect is_same("{before}{sign}{after}", "{before}{plain}{after}")
+}
+
+test "letters of different alphabets stay different, however alike they look" {
+  expect not is_same("Omar", "\u{43e}mar") and not is_same("Jama'a", "Jama´a")
+}
