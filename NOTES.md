@@ -124,11 +124,12 @@ Findings:
 - There are no survey rounds. To ask a group again, the form's author corrects it, or an officer
   sets it aside and someone records a new one.
 - Names that differ only in capitals or spacing are the same name, in any alphabet and with any kind
-  of space. So are names that differ in invisible marks, in curly or straight quotes, in the kind of
-  dash, or in joined, wide or raised forms of a letter. Accents and breaks between words still
-  count, so "Sabongari" isn't "Sabon Gari". The Turkish "IŞIK" isn't "Işık", and the Persian ک and ی
-  aren't the Arabic ك and ي. Two villages may share a name if their districts differ, and the
-  lists show the district by default.
+  of space, which includes U+2800 and U+1D159. So are names that differ in invisible marks, in curly,
+  low, reversed or straight quotes, in the kind of dash, or in joined, wide or raised forms of a
+  letter. Accents and breaks between words still count, so "Sabongari" isn't "Sabon Gari". The
+  Turkish "IŞIK" isn't "Işık", the Cyrillic о isn't the Latin o, and the Persian ک and ی aren't the
+  Arabic ك and ي. Two villages may share a name if their districts differ, and the lists show the
+  district by default.
 - In Villages, Groups and My forms, each district is one choice, compared as names are, and blank
   ones are "No district". A list and its spreadsheet spell a district as the oldest of its villages
   in that list does, and leave a blank one empty. A village's own screen has its own spelling.

@@ -4,6 +4,7 @@ import unicode
 import ../share/beans { Beans }
 import ../share/months { Month }
 import ../share/plan { Plan }
+import ../share/words { with_plain_spaces }
 
 pub type UserName = Text
   where not it.is_blank() and it.char_count() <= 100, "Enter a name of up to 100 characters."
@@ -61,7 +62,7 @@ pub type FieldNotes = Text where it.char_count() <= 4_000, "Keep the notes to 4,
 // paste can change without anyone noticing.
 pub fn name_key(name: Str) -> Text {
   var visible = "", plain = ""
-  for letter in name.chars {
+  for letter in with_plain_spaces(name).chars {
     if not is_invisible(letter) { visible.push_char(letter) }
   }
 
@@ -78,8 +79,8 @@ fn is_invisible(letter: Char) -> Bool {
 
 fn straight(letter: Char) -> Char {
   match letter {
-    '‘' | '’' | 'ʻ' | 'ʼ' => '\''
-    '“' | '”' => '"'
+    '‘' | '’' | '‚' | '‛' | 'ʻ' | 'ʼ' => '\''
+    '“' | '”' | '„' | '\u{201f}' => '"'
     else => if unicode.category(letter) is :dash_punctuation { '-' } else { letter }
   }
 }

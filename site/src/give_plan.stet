@@ -34,7 +34,7 @@ pub view GivePlan(village: VillageDetails) {
 }
 
 // A stray space can't be seen, so it mustn't put a name out of order.
-fn as_read(name: Str) -> Text { unicode.words(name).join(" ") }
+fn as_read(name: Str) -> Text { unicode.words(words.with_plain_spaces(name)).join(" ") }
 
 view Question(offer: Offer, on.close) {
   live decision = calls.deciding_on(offer.gift)
