@@ -209,3 +209,29 @@ test "the page says that all twenty are placed just when the form can be saved" 
     expect is_said_to_be_done == not ann.send(Server.villages.one(tudu)).forms.is_empty()
   })
 }
+
+test "an impossible date or number of people has its limit beside it, and the typing is kept" {
+  play(() => {
+    ann = joined("ann")
+    tudu = add_village(ann, "Tudu")
+    id = record(ann, tudu, "Herders", herders)
+    is_correction = each(false, true)
+    tab = if is_correction { ann.open_tab("/forms/{id}/edit") } else { begin_form(ann, tudu) }
+    if not is_correction { tab.type("March", "2") }
+    tab.type("Group", "Fishers")
+    (day, people) =
+      each(("1999-12-31", "10000"), ("2000-01-01", "10001"), ("1027-01-05", "9007199254740993"))
+    tab.type("Date of meeting", day)
+    tab.type("People present", people)
+    tab.click("Save form")
+    expect tab.has_text(css(".meeting > :nth-child(2)"), "1 January 2000") == (day != "2000-01-01")
+    expect tab.has_text(css(".meeting > :nth-child(3)"), "10,000") == (people != "10000")
+    expect tab.value("Date of meeting") == day and tab.value("People present") == people
+    expect ann.send(Server.villages.one(tudu)).groups.map(group => group.name) == ["Herders"]
+
+    tab.type("Date of meeting", "2000-01-01")
+    tab.type("People present", "10000")
+    tab.click("Save form")
+    expect ann.send(Server.villages.one(tudu)).groups.any(group => group.name == "Fishers")
+  })
+}

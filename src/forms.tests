@@ -267,3 +267,26 @@ test "a blank sign isn't a name, a reason or a district, and doesn't free a coll
       and e.message == "Someone else on the team has that name."
   })
 }
+
+const too_early = "A meeting can't be dated before 1 January 2000."
+const too_many = "A meeting can't have more than 10,000 people."
+
+test "a meeting may be as early as 1 January 2000 and have 10,000 people, but no more" {
+  play(() => {
+    ann = joined("ann")
+    tudu = add_village(ann, "Tudu")
+    furthest = entry("Herders", herders, attendance: 10_000, day: "2000-01-01")
+    id = ann.send(Server.forms.add(tudu, furthest))
+    (impossible, refusal) = each(
+      (entry("Traders", herders, day: "1999-12-31"), too_early),
+      (entry("Traders", herders, day: "1027-01-05"), too_early),
+      (entry("Traders", herders, day: "0027-01-05"), too_early),
+      (entry("Traders", herders, attendance: 10_001), too_many),
+      (entry("Traders", herders, attendance: 9_007_199_254_740_993), too_many),
+    )
+    expect ann.send(Server.forms.add(tudu, impossible)) fails e and e.message == refusal
+    expect ann.send(Server.forms.update(id, Edit.of(furthest, impossible))) fails e
+      and e.message == refusal
+    expect ann.send(Server.forms.list(true)).map(it => it.form.answers) == [furthest.answers]
+  })
+}
