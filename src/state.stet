@@ -166,6 +166,16 @@ pub State is saved_state.Stored {
     kept_dates = tx.keeps_rule("a meeting isn't dated in the future", have_been_held)
     proved require kept_dates
 
+    // The types can't say this either. An earlier form keeps its answers until they're corrected.
+    are_possible = forms.all_new_values(
+      before.forms,
+      form => form.answers,
+      answers => answers.held_on.year >= 2000 and answers.attendance <= 10_000,
+    )
+    kept_possible =
+      tx.keeps_rule("no meeting is before 2000, or has over 10,000 people", are_possible)
+    proved require kept_possible
+
     reviews_stay = forms.all_changes(before.forms, (_, old_form, new_form) => {
       new_form is none or new_form?.set_aside == old_form?.set_aside
     })

@@ -4,13 +4,15 @@ import time
 import ../share/coverage { farmers, herders }
 import ../share/months { Month }
 import ../share/plan { plan_for }
-import ./rows { Answers, Place, Schedule, SetAside }
+import ./rows { Answers, Attendance, Place, Schedule, SetAside }
+
+const start_of_2000 = Moment.epoch() + 24h * 10_957
 
 // Olga is an officer, and everyone else is a field worker, unless a role is given.
 fn is_allowed(
   user_id: Str,
   make_edit: fn(edit State),
-  now: Moment = Moment.epoch(),
+  now: Moment = start_of_2000,
   role: Role? = none,
 ) -> Bool {
   usual_role = if user_id == "olga" { Role.officer } else { Role.field_worker }
@@ -23,6 +25,7 @@ fn is_allowed(
 
 // Ann has recorded three groups in Sabon. One has notes, and another is set aside. The other
 // village has no forms, and is closed in April. Two people are called Musa.
+// An earlier release saved an impossible meeting in Sabon too.
 fn sample_state() -> State {
   var sample = State {}
   for (id, name) in [("olga", "Olga"), ("musa-1", "Musa"), ("musa-2", "Musa")] {
@@ -34,15 +37,23 @@ fn sample_state() -> State {
   sample.forms.insert("fishers", form_by("ann", "Fishers"))
   set_aside = SetAside { reason: "Last year's", officer_id: "olga" }
   sample.forms.insert("old", Form { ..form_by("ann", "Elders"), set_aside })
+  sample.forms.insert("impossible", meeting("Smiths", "1027-01-05", 20_000))
   sample.notes.insert("herders", notes_by("ann"))
   sample.villages.insert("empty", Village { place: Place { name: "Empty" }, closed: [:april] })
   sample
 }
 
 fn form_by(author_id: Str, group: Str = "Herders") -> Form {
-  held_on = time.date(Moment.epoch())
+  held_on = time.date(start_of_2000)
   answers = Answers { group, held_on, attendance: 9, beans: herders }
   Form { village_id: "sabon", author_id, answers }
+}
+
+fn meeting(group: Str, day: Str, attendance: Attendance) -> Form {
+  var form = form_by("ann", group)
+  form.answers.held_on = time.Date.parse(day) else panic("that's a date")
+  form.answers.attendance = attendance
+  form
 }
 
 fn set_aside_for(reason: Str) -> Form {
@@ -82,7 +93,7 @@ test "only an officer can edit or remove a village" {
 }
 
 test "only an officer can set or move a plan" {
-  schedule = Schedule { plan: plan_for([:june]), officer_id: "olga", set_at: Moment.epoch() }
+  schedule = Schedule { plan: plan_for([:june]), officer_id: "olga", set_at: start_of_2000 }
   (id, planned) = (each("sabon", "new"), Village { place: Place { name: "Tudu" }, schedule })
   expect is_allowed("olga", current => current.villages.put(id, planned))
   expect not is_allowed("ann", current => current.villages.put(id, planned))
@@ -101,7 +112,7 @@ test "only an officer can close or reopen a month" {
 test "no route can plan help in a closed month, or close one and leave its help" {
   (id, month) = (each("empty", "new"), each(Month.all))
   plan = plan_for([:december, :january, :april])
-  schedule = Schedule { plan, officer_id: "olga", set_at: Moment.epoch() }
+  schedule = Schedule { plan, officer_id: "olga", set_at: start_of_2000 }
   village = Village { place: Place { name: "Tudu" }, schedule, closed: [month] }
   expect is_allowed("olga", current => current.villages.put(id, village))
     == (month is not (:december | :january | :april))
@@ -131,14 +142,27 @@ test "a form stays in its village" {
 test "neither a new form nor a correction is dated in the future" {
   (id, group) = each(("herders", "Herders"), ("new", "Traders"))
   var dated = form_by("ann", group)
-  dated.answers.held_on = time.date(Moment.epoch() + 24h)
-  midnight_in_kiribati = Moment.epoch() + 10h
+  dated.answers.held_on = time.date(start_of_2000 + 24h)
+  midnight_in_kiribati = start_of_2000 + 10h
   expect is_allowed("ann", current => current.forms.put(id, dated), now: midnight_in_kiribati)
   expect not is_allowed(
     "ann",
     current => current.forms.put(id, dated),
     now: midnight_in_kiribati - 1s,
   )
+}
+
+test "no route can record or correct a form to before 2000, or to more than 10,000 people" {
+  id = each("new", "herders", "impossible")
+  (day, attendance) = (each("2000-01-01", "1999-12-31", "1027-01-05"), each(10_000, 10_001, 20_000))
+  expect is_allowed("ann", current => current.forms.put(id, meeting("Potters", day, attendance)))
+    == (day == "2000-01-01" and attendance == 10_000)
+}
+
+test "an impossible form that's already saved can be set aside or deleted as it stands" {
+  aside = Form { ..set_aside_for("Old"), answers: meeting("Smiths", "1027-01-05", 20_000).answers }
+  expect is_allowed("olga", current => current.forms.put("impossible", aside))
+  expect is_allowed("ann", current => current.forms.remove("impossible"))
 }
 
 test "only an officer can set a form aside, or count it again" {
