@@ -137,6 +137,10 @@ Findings:
 - A name or a reason that has only spaces and invisible marks is refused.
 - A meeting can't be dated in the future. The server goes by the earliest time zone on Earth, so
   today is accepted everywhere.
+- Recording or correcting refuses a date before 1 January 2000, or more than 10,000 people. Each
+  limit is given beside its field, and the typing is kept. A form that's already saved opens and
+  counts whatever it holds, and can be set aside, counted again or deleted as it stands. Correcting
+  it, even just its notes, needs both fields within the limits.
 - There's no limit on how much a member may add.
 - A form stays in the village where it was recorded.
 - Deleting a form deletes its notes. They can linger in the server's files for up to three days, and

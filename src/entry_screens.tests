@@ -224,8 +224,10 @@ test "an impossible date or number of people has its limit beside it, and the ty
     tab.type("Date of meeting", day)
     tab.type("People present", people)
     tab.click("Save form")
-    expect tab.has_text(css(".meeting > :nth-child(2)"), "1 January 2000") == (day != "2000-01-01")
-    expect tab.has_text(css(".meeting > :nth-child(3)"), "10,000") == (people != "10000")
+    expect tab.count(css(".meeting > :nth-child(2) .field-error"), showing: "1 January 2000")
+      == Int(day != "2000-01-01")
+    expect tab.count(css(".meeting > :nth-child(3) .field-error"), showing: "10,000")
+      == Int(people != "10000")
     expect tab.value("Date of meeting") == day and tab.value("People present") == people
     expect ann.send(Server.villages.one(tudu)).groups.map(group => group.name) == ["Herders"]
 
@@ -233,5 +235,23 @@ test "an impossible date or number of people has its limit beside it, and the ty
     tab.type("People present", "10000")
     tab.click("Save form")
     expect ann.send(Server.villages.one(tudu)).groups.any(group => group.name == "Fishers")
+  })
+}
+
+// Stet refuses these itself, in words that don't give the limits.
+test "the limits are beside their fields even for a year of two digits, or a number too long to read" {
+  play(() => {
+    ann = joined("ann")
+    tudu = add_village(ann, "Tudu")
+    tab = begin_form(ann, tudu)
+    tab.type("March", "2")
+    (field, typed, limit) = each(
+      ("Date of meeting", "0027-01-05", "From 1 January 2000"),
+      ("People present", "99999999999999999999", "Up to 10,000"),
+    )
+    tab.type(field, typed)
+    tab.click("Save form")
+    expect tab.has_text(css(".meeting > :has(.field-error)"), limit) and tab.value(field) == typed
+    expect ann.send(Server.villages.one(tudu)).forms.is_empty()
   })
 }

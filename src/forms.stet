@@ -1,5 +1,5 @@
 // The forms that field workers fill in, one for each group.
-import calls { Edit, Seen }
+import calls { CallError, Edit, Seen }
 import time
 import server/backend { Tx, User }
 import server/private_rows { Private }
@@ -192,15 +192,32 @@ export mutation delete(edit db: State, edit tx: Tx, id: Text, seen: Seen<WholeFo
 }
 
 fn check_can_save(db: State, now: Moment, id: Str, form: Form) {
-  check_has_been_held(form.answers.held_on, now)
+  check_is_possible(form.answers, now)
   check_is_only_form(db, id, form)
 }
 
-// The server doesn't know the village's time zone, and none is more than 14 hours ahead of UTC.
-fn check_has_been_held(day: time.Date, now: Moment) {
-  if day > time.date(now + 14h) {
-    fail calls.invalid("A meeting can't be dated in the future.", field: "answers.held_on")
+fn check_is_possible(answers: Answers, now: Moment) {
+  var problems = List<CallError>()
+  if answers.held_on.year < 2000 {
+    problems.push(
+      calls.invalid("A meeting can't be dated before 1 January 2000.", field: "answers.held_on")
+    )
   }
+
+  // The server doesn't know the village's time zone, and none is more than 14 hours ahead of UTC.
+  if answers.held_on > time.date(now + 14h) {
+    problems.push(
+      calls.invalid("A meeting can't be dated in the future.", field: "answers.held_on")
+    )
+  }
+
+  if answers.attendance > 10_000 {
+    problems.push(
+      calls.invalid("A meeting can't have more than 10,000 people.", field: "answers.attendance")
+    )
+  }
+
+  if not problems.is_empty() { fail calls.invalid_fields(problems) }
 }
 
 fn check_is_only_form(db: State, id: Str, form: Form) {

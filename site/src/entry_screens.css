@@ -6,3 +6,6 @@
   .meeting { grid-template-columns: repeat(2, minmax(0, 1fr)) }
   .meeting > :global(:first-child) { grid-column: 1 / -1 }
 }
+
+/* A refused field is scrolled clear of the header, with its label. */
+.meeting :global(input) { scroll-margin-top: 6rem }

@@ -96,9 +96,16 @@ view EntryFields(edit entry: Draft<Entry>) {
       autocomplete="off"
       required
     />
-    <Field label="Date of meeting" type="date" value={edit @entry.answers.held_on} required/>
+    <Field
+      label="Date of meeting"
+      hint="From 1 January 2000"
+      type="date"
+      value={edit @entry.answers.held_on}
+      required
+    />
     <Field
       label="People present"
+      hint="Up to 10,000"
       inputmode="numeric"
       value={edit @entry.answers.attendance}
       required

@@ -76,4 +76,9 @@ pub view BackLink(children: view(), ...a) {
 
 // An input and its label. If what's typed is refused, Stet puts the reason after the label, inside
 // the div.
-pub view Field(label: Str, ...input) {<div><label>{label} <input .../></label></div>}
+pub view Field(label: Str, hint: Str? = none, ...input) {
+  <div>
+    <label>{label} <input .../></label>
+    if hint is some(text) { <small class="muted">{text}</small> }
+  </div>
+}

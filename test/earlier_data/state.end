@@ -1,0 +1,2 @@
+
+3742840015 9308 8 3 7797
