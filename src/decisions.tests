@@ -251,3 +251,26 @@ test "inviting someone again doesn't take away a role that was given them meanwh
     expect listed(ada, "cy").role is :field_worker
   })
 }
+
+test "sending an invitation again doesn't bring it back unseen, if it has just been withdrawn" {
+  play(() => {
+    (ada, _) = invited("ada", :admin)
+    _ = pending(ada, "cy")
+    tab = officer("omar").open_tab("/people")
+    tab.click("Invite someone")
+    tab.type("Their name", "cy")
+    tab.type("Their email", "cy@example.com")
+    meanwhile(tab, each(true, false), () => {
+      choose(ada.open_tab("/people"), "cy", "Withdraw invitation")
+    })
+
+    tab.click("Invite")
+    expect not ada.send(Server.people.list()).any(person => person.is_invited)
+    expect is_told(tab, "has been withdrawn")
+
+    tab.set_network(:ok)
+    wait(2s)
+    tab.click("Invite")
+    expect listed(ada, "cy").is_invited
+  })
+}
