@@ -119,8 +119,8 @@ Findings:
   People was opened or on a list that's behind, a press in it saves nothing, and says so. Opening it
   afresh then works. A change of their own name stops nothing.
 - A decision that has since been taken back stops those presses too.
-- Inviting someone again with another role is stopped once, if they've been invited or changed since
-  the sender opened the invitation.
+- An invitation is stopped once if it would replace a role that was given since the sender opened
+  it, or bring back one that has been withdrawn since.
 - There are no survey rounds. To ask a group again, the form's author corrects it, or an officer
   sets it aside and someone records a new one.
 - Names that differ only in capitals or spacing are the same name, in any alphabet and with any kind

@@ -100,7 +100,7 @@ spec fn follows_from(seen: Person, before: State, tx: Tx) -> Bool {
 }
 
 // Adds a member, mails them a link, and returns their id. Until they've used it, inviting them
-// again sends a new one. That only changes their role if `seen` is how they're listed.
+// again sends a new one. `seen` is how the sender saw that address listed, if it was.
 //
 // Checking the mail settings needs a port, which a transaction can't use. So this returns `After`,
 // and Invitation's `save` is the transaction.
@@ -128,18 +128,26 @@ Invitation is backend.Change {
     if @role is not :field_worker { roles.check_is_admin(staff.role) }
     member = password_reset.invite(edit tx, @email, members.as_staff(staff), database)
     listed = shown(staff, db, member)
-    if db.names.has(member.id) and listed.role != @role and @seen != listed {
-      fail calls.invalid(
-        "{listed.name} is already invited as {listed.role.in_sentence}, so nothing was saved. Invite them again to change that."
-      ).with_code("changed_elsewhere")
-    }
-
+    @check_undoes_nothing(if db.names.has(member.id) { listed } else { none })
     db.decision_counts.put(member.id, listed.decision_count + 1)
     members.set_role(edit tx, member.id, @role.rank(), members.as_staff(staff), database)
     account.set_name(edit db, member.id, @name)
     db.invitations.put(member.id, OpenInvitation { sender_id: tx.user_id })
     member.id
   }
+}
+
+// `listed` is the address's open invitation, if it has one.
+fn Invitation.check_undoes_nothing(self, listed: Person?) {
+  if listed == @seen { return }
+  change = match listed {
+    none => "That invitation has been withdrawn"
+    some(now) if now.role != @role => "{now.name} is already invited as {now.role.in_sentence}"
+    some(_) => return
+  }
+
+  fail calls.invalid("{change}, so nothing was saved. Press Invite again to go ahead.")
+    .with_code("changed_elsewhere")
 }
 
 // Removes someone who hasn't accepted, which ends their link and frees their address.
