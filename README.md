@@ -25,7 +25,7 @@ share/ has the arithmetic, which the server and the page both use: read beans, p
 These gaps apply to all that follows:
 
 - **The screens and the spreadsheet are only tested.** The proofs cover the arithmetic and the server. They don't cover what a page draws, filters or asks, or that it tells the server truly what the person saw.
-- **Which spellings count as the same name or district, or as blank, is only tested.** Some names that look alike count as different, and so do two different names for one group.
+- **Which spellings count as the same name or district, or as blank, is only tested.** Look-alikes that NOTES.md doesn't list stay different, such as a Cyrillic о and a Latin o, and so do two different names for one group.
 - **That a valid change is accepted is only tested,** and so are the words of a refusal.
 - The proofs trust Stet's store, its sign-in and its pages, and say nothing about a call that panics.
 
@@ -49,8 +49,9 @@ Proved of which groups count:
 Proved of every change that the server can make, including any that's added later:
 
 - Only its author adds, changes or deletes a form or its notes.
-- Deleting a form deletes its notes. That they also leave the disk is only tested.
+- Deleting a form deletes its notes. That they also leave the disk, and its author's devices, is only tested.
 - No form is dated later than today in the world's earliest time zone, which may be your tomorrow.
+- No form is given answers with a date before 2000, or with more than 10,000 people. Those that an earlier release saved may have either.
 - No form is moved to another village, or added to one that doesn't exist.
 - Only an officer or an admin sets or moves a plan, closes or reopens a month, edits or removes a village, or sets a form aside or counts it again.
 - No plan has help in a month that's closed in its village.
@@ -62,7 +63,7 @@ Proved of today's ways to change one form, plan or village (a new way needs a pr
 - A change is refused if what it would replace isn't what the person saw.
 - A change that's accepted saves what they sent, and touches no other form or village. That notes are saved and compared as they were typed is only tested.
 - A plan, or a reason for setting a form aside, is signed by the officer who gave it.
-- Deleting a form, setting it aside or counting it again is refused if its answers, its notes or the reason for setting it aside have changed.
+- Deleting a form, setting it aside or counting it again is refused if its answers or its notes have changed, or if it has been set aside or counted again since, even if that was then taken back.
 - Correcting a form never makes it count again.
 - Moving a plan or using the best months is refused if the plan, the closed months, the groups or their beans have changed. The best months are saved as ticking them would be.
 - Closing or reopening months is refused if the plan or the closed months have changed. Closing takes just those months out of the plan, and leaves a plan that has none of them as it was.
@@ -78,6 +79,7 @@ Proved of giving a plan to a district:
 Proved of the team:
 
 - Each invitation is recorded as its sender's. Disabling or demoting someone removes the records of their open invitations, and nobody else's. That those links then stop working is only tested, and so is that a record lasts until then.
+- Giving someone a role, disabling or enabling them, or withdrawing their invitation is refused unless their role, their status and the number of decisions about them are as they were seen. That every decision adds to that number is only tested, and so is that inviting someone again undoes none.
 - A name is refused as taken just when someone else has it, and the person doesn't have it already.
 
 Proved of field notes:
@@ -95,11 +97,15 @@ Checked on every call, and not proved:
 
 Also only tested: signing in, that a visitor sees nothing, and who may invite people or give roles.
 
-src/model.tests compares the server with a plain model while up to three people act at once, and tries pairs of clashing steps. src/team_model.tests does the same for the team, one step at a time. The tests also cover lost replies and a restart, and test/many_villages.py lists 1,000 villages on the built server and gives a plan to 300 more. A search for requests that break a rule gets every call to save, apart from joining, which is always refused, and choosing a password, which needs a mailed code. That villages, invitations and shared names from earlier releases carry over was tried by hand, with both built programs.
+src/model.tests compares the server with a plain model while up to three people act at once, and tries pairs of clashing steps. src/team_model.tests does the same for the team, one step at a time. The tests also cover lost replies and a restart, and test/many_villages.py lists 1,000 villages on the built server and gives a plan to 300 more. A search for requests that break a rule gets every call to save, apart from joining, which is always refused, and choosing a password, which needs a mailed code. src/earlier_forms.tests starts on data that the last release saved, with impossible meetings in it. That villages, invitations and shared names from earlier releases carry over was tried by hand, with both built programs, and so was the refusal to start on names that now clash.
 
 ## Limits
 
-The app needs a connection to open or save a form. A half-filled one is kept on the device, with its notes, until it's saved or canceled. It stays there through a sign-out, though the app shows it only to the same account. Groups loads every form at once, which is about 1 MB before compression for 3,000 of them. Nothing limits how many a member can add. The best months are found by trying every choice, on the server for the list and in the browser for a village. On a desktop, the list of 1,000 five-group villages and a village of 50 groups each open in under half a second, and a village of 500 groups in about three. The server gives a plan to 300 villages in about 0.02 s, and to 30,000 in about one.
+The app needs a connection to open or save a form. A half-filled one is kept on the device, with its notes, until it's saved or canceled. It stays there through a sign-out, though the app shows it only to the same account.
+
+Deleting a form erases its unsaved correction from that device, with any copy of its notes. **On the author's other devices, it stays until she next opens the app there,** online and signed in. That's also so on the device that deleted it, if the tab is closed before the server answers. Another tab that's showing the form loses it once it's in view and online. The browser's history may still have the group's name, as a page's title.
+
+Groups loads every form at once, which is about 1 MB before compression for 3,000 of them. Nothing limits how many a member can add. The best months are found by trying every choice, on the server for the list and in the browser for a village. On a desktop, the list of 1,000 five-group villages and a village of 50 groups each open in under half a second, and a village of 500 groups in about three. The server gives a plan to 300 villages in about 0.02 s, and to 30,000 in about one.
 
 The lists use Stet's data table, and the page uses its dialogs, menus, toasts and icons. The bean calendar is drawn by hand, since its stretches span several months' columns and a data table's cells can't. So are the bar charts, for which Stet has no part. The question before a plan is given is a plain list in Stet's dialog, since it has only names. The twelve bowls are ordinary fields and not the table's grid, so that they can be tapped on a phone. There's no combobox, since a village is picked from the searchable table, and no tabs or tooltips, since each screen has its own address and every figure is written out.
 
@@ -113,6 +119,6 @@ For a hosting service, run `stet release --verify --target x86_64-linux-gnu` and
 - ADMIN_EMAIL and ADMIN_PASSWORD add an admin. Use an address that's yours, since its mail can reset the password. If no admin can sign in, a new address adds another.
 - Invitations and forgotten passwords go by mail, so nobody but the first admin can get in without these. SMTP is the mail relay's HOST:PORT, and SMTP_LOGIN is user:password@HOST if it needs a login. MAIL_FROM is the sender's address, and SITE_URL is where a mail's links lead.
 
-Earlier releases told apart some names that NOTES.md calls the same, such as those that differ in a no-break space, a curly apostrophe or an invisible mark. If two villages, or two counted groups in one village, differ only in that way, this release won't start, and logs their ids without changing anything. Rename one or set it aside in the earlier release, and deploy again.
+Earlier releases told apart some names that NOTES.md calls the same, such as those that differ in a no-break space, a curly apostrophe, low quotes, the Braille blank or an invisible mark. If two villages, or two counted groups in one village, differ only in that way, this release won't start, and logs their ids without changing anything. Rename one or set it aside in the earlier release, and deploy again.
 
-This release records closed months, and who sent each invitation. Once it has, an earlier release may refuse the data, so take a backup first (`stet doc STORE-MIGRATIONS.back`). Invitations from before senders were recorded have none, so look through People, and withdraw any that you don't trust.
+This release records closed months, who sent each invitation, and how many decisions have been made on each form and person. Once it has, an earlier release may refuse the data, so take a backup first (`stet doc STORE-MIGRATIONS.back`). Invitations from before senders were recorded have none, so look through People, and withdraw any that you don't trust.
