@@ -1,5 +1,6 @@
 // The lists treat a district as one, however its villages spell it.
 import calls { Edit }
+import csv
 import test_tabs { BrowserTab, css }
 import server/scenarios { TestClient, wait }
 import ../share/coverage { farmers, herders }
@@ -50,11 +51,13 @@ fn tick(tab: BrowserTab, choice: Str) {
 // The district and the village of each row in the spreadsheet.
 fn downloaded(tab: BrowserTab) -> List<(Text, Text)> {
   tab.click("Download CSV")
-  lines = (tab.downloads().last() else panic("it was downloaded")).text().lines()
-  lines[1..]
-    .map(line => line.replace(`"`, ""))
-    .map(line => line.split(',').list())
-    .map(cells => (Text(cells[0]), Text(cells[1])))
+  text = (tab.downloads().last() else panic("it was downloaded")).text()
+  var sheet = csv.named_reader(text, ','), rows = List<(Text, Text)>()
+  while sheet.next() {
+    rows.push((sheet.get("District") else "?", sheet.get("Village") else "?"))
+  }
+
+  rows
 }
 
 test "a district is one choice that brings all its rows, however it's spelled" {
@@ -136,8 +139,8 @@ table Spelling | text: Str               | meant: Int {
   accented     | "Tillabéri"             | 3
   combined     | "TILLABE\u{301}RI"      | 3
   unaccented   | "Tillaberi"             | 4
-  signs        | "Zone:1%2C"             | 5
-  wide         | "ＺＯＮＥ:1%2c"         | 5
+  signs        | "Zone:1,%2C"            | 5
+  wide         | "ＺＯＮＥ:1,%2c"        | 5
   literal      | "no district"           | 6
 }
 

@@ -65,6 +65,7 @@ fn record_decision(staff: Staff, edit db: State, tx: Tx, seen: Seen<Person>) {
   now = shown(staff, db, member)
 
   // The name is left out, or someone could keep from being disabled by changing it again and again.
+  // Whether the caller may change them is tested later, with a refusal of its own.
   seen.check_unchanged(
     Person { ..now, name: seen.value.name, may_change: seen.value.may_change },
     message: "{now.name} has {news(seen.value, now)} since you looked, so nothing was saved.",
@@ -73,6 +74,7 @@ fn record_decision(staff: Staff, edit db: State, tx: Tx, seen: Seen<Person>) {
   db.decision_counts.put(now.id, now.decision_count + 1)
 }
 
+// This goes on from "NAME has".
 fn news(was: Person, now: Person) -> Text {
   var changes = List<Text>()
   if now.role != was.role { changes.push("been made {now.role.in_sentence}") }
@@ -89,8 +91,7 @@ fn news(was: Person, now: Person) -> Text {
   }
 }
 
-// Whether nothing has been decided about this person since they were seen, and they're
-// just as they were.
+// Whether this person's role, status and number of decisions are just as they were seen.
 spec fn follows_from(seen: Person, before: State, tx: Tx) -> Bool {
   tx.members.get(seen.id) is some(member)
     and seen.role == roles.with_rank(member.role)
