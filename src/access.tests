@@ -128,8 +128,13 @@ fn set_up_users(name: Str) -> Customer {
   }
 }
 
-// The access test wants to see each month planned. These calls would only slow the search down.
+// The access test wants to see an invitation sent again, and each month planned. These calls would
+// only slow the search down.
 fn set_up_for_access(name: Str) -> Customer {
+  admin = signed_in("admin")
+  seen = seen_person(admin, pending(admin, "guest-{name}").0).value
+  _ = admin.send(Server.people.invite(seen.name, seen.email, :field_worker, seen: seen))
+
   customer = set_up_users(name)
   clerk = customer.staff[1]
   id = add_village(clerk, "Spare of {name}")
