@@ -83,7 +83,6 @@ hgroup, .back-link, .stats dd + dd, .list li, dialog, [popover], .field-error { 
 .sign-in-again[open] { display: grid; gap: 1rem }
 .sign-in-again > .row { order: -1 }
 .sign-in-again::backdrop { background: var(--background) }
-fieldset[name=code] { display: contents }
 
 @media print {
   .shell > header, .back-link, .toasts { display: none }

@@ -1,9 +1,7 @@
-// Joining, signing in, and a user's own account.
+// Signing in, and a user's own account.
 import calls { Edit }
 import error
 import server/backend { Password, Session, User }
-import ../share/joining { anyone_may_join }
-import ./account_mail
 import ./roles { Role }
 import ./rows { name_key }
 import ./state { database, State }
@@ -54,12 +52,11 @@ export mutation rename(user: User, edit db: State, change: Edit<UserName>) -> Us
   name
 }
 
-// The page calls this twice: the first call mails a code, and the second brings it. Without that, a
-// stranger could take someone's address, and be given their records by staff who go by it. The
-// function that's passed last runs in the transaction that adds the user. It can refuse them or
-// save rows.
+// Nobody creates their own account, since everyone on the team sees which groups are hard up and
+// when. The page never calls this, and anyone who does is told how to get in.
+// allow(unread): A request is only understood if it has the names that these parameters have.
 export mutation join(
-  edit session: Session,
+  edit _: Session,
   name: UserName,
   email: Text,
   password: Password,
@@ -67,11 +64,7 @@ export mutation join(
 ) by anyone {
   safe to repeat
 
-  if not anyone_may_join { fail calls.forbidden("You need an invitation to join.") }
-  account_mail.check_can_send()
-  backend.sign_up_with_code(edit session, email, password, code, database, (draft, user) => {
-    set_name(edit draft.state, user.id, name)
-  })
+  fail calls.forbidden("You need an invitation to join.")
 }
 
 export mutation sign_in(edit session: Session, email: Text, password: Password) by anyone {

@@ -1,4 +1,4 @@
-// Scenes get their users from `joined`, `signed_in` and `join_by_form`, and from people.tests.
+// Scenes get their users from `joined` and `signed_in`, and from people.tests.
 import calls { Edit }
 import sim
 import tasks
@@ -11,16 +11,7 @@ import ./people { invited, seen_person }
 
 // `Server.FILE.NAME(…)` makes the call that the page would. A client's `send` sends it and returns
 // the result, or fails as it would on the page. `post_call` returns the whole reply.
-pub fn joined(name: Str) -> TestClient {
-  if not anyone_may_join { return invited(name).0 }
-  since = checkpoint()
-  _ = post_join(name, none)
-  as_user(name).with_login(post_join(name, mailed_code(name, since)))
-}
-
-fn post_join(name: Str, code: Text?) -> Reply {
-  anonymous().post_call(Server.account.join(name, "{name}@example.com", "a-password", code))
-}
+pub fn joined(name: Str) -> TestClient { invited(name).0 }
 
 // Returns the code in the newest mail to them, which starts with that or with a link that ends in
 // it.
@@ -35,22 +26,6 @@ pub fn mailed_code(name: Str, since: Checkpoint) -> Text {
 pub fn signed_in(name: Str) -> TestClient {
   signing_in = Server.account.sign_in("{name}@example.com", "a-password")
   as_user(name).with_login(anonymous().post_call(signing_in))
-}
-
-pub fn join_by_form(tab: BrowserTab, name: Str) {
-  if not anyone_may_join {
-    _ = invited(name)
-    return sign_in_by_form(tab, name, "a-password")
-  }
-
-  tab.click("Create an account")
-  tab.type("Email", "{name}@example.com")
-  tab.type("Name", name)
-  tab.type("Password", "a-password")
-  since = checkpoint()
-  tab.click("Join")
-  tab.type("Code", mailed_code(name, since))
-  tab.click("Join")
 }
 
 pub fn sign_in_by_form(tab: BrowserTab, name: Str, password: Str) {
@@ -80,14 +55,35 @@ test "signing in takes the right password, which its owner can change" with scen
   })
 }
 
-test "nobody joins without the code that was mailed to their address" with scenarios {
+test "a request to join is refused, with a code or without, and makes no account" with scenarios {
   play(() => {
-    since = checkpoint()
-    _ = post_join("ann", none)
-    code = if anyone_may_join { mailed_code("ann", since) } else { "" }
-    refusal = if anyone_may_join { "That code is wrong" } else { "You need an invitation" }
-    expect post_join("bo", code).contains(refusal)
+    code = each<Text?>(none, "", "123456")
+    expect anonymous().send(Server.account.join("bo", "bo@example.com", "a-password", code)) fails e
+      and e.kind is :forbidden
+      and e.message == "You need an invitation to join."
     expect anonymous().send(Server.account.sign_in("bo@example.com", "a-password")) fails _
+  })
+}
+
+test "a visitor gets the sign-in, and no way to create an account" with scenarios, test_tabs {
+  play(() => {
+    tab = open_tab("/groups")
+    expect tab.is_visible("New to the team? Ask your monitoring officer to invite you.")
+    expect tab.texts(css("button, a")) == ["Sign in", "Forgot your password?"]
+  })
+}
+
+test "a screen that isn't there, or isn't theirs, tells a member so and leads to the villages"
+    with scenarios, test_tabs {
+  play(() => {
+    (address, refusal) = each(
+      ("/nowhere", "There's nothing at this address."),
+      ("/people", "You don't have permission to do that."),
+    )
+    tab = joined("ann").open_tab(address)
+    expect tab.is_visible(refusal)
+    tab.click("Go to the villages")
+    expect tab.texts(css("h1")) == ["Villages"]
   })
 }
 
