@@ -1,9 +1,4 @@
-// Drops a bean on each of `picks`, and the rest on June.
-pub fn scattered(picks: [Month]) -> Beans {
-  var counts = List.filled(12, Count(0))
-  for bean in 0..bean_count { counts[Int(picks.get(bean) else Month.june)] += 1 }
-  Beans(counts)
-}
+import ./samples { scattered }
 
 fn hardest(beans: Beans) -> List<Text> { hardest_stretches(beans).map(stretch => stretch.text()) }
 

@@ -1,5 +1,5 @@
-import ./beans { percent, scattered }
-import ./coverage { farmers, herders, traders }
+import ./beans { percent }
+import ./samples { farmers, herders, scattered, traders }
 
 const sabon: List<Beans> = [herders, farmers, traders]
 const summer: List<Month> = [:june, :july, :august]
@@ -44,8 +44,8 @@ test "there are no best months without a group, or for a number that can't be ch
   expect best(sabon, 11, closed: [:may, :may]).size == 11
 }
 
-// What follows is a plain model, written from the ticket. A group is its twenty beans' months, and
-// it shares no arithmetic with the code.
+// What follows is a plain model, written from NOTES.md. A group is its twenty beans' months, and it
+// shares no arithmetic with the code.
 type Picks = [Month; 20]
 
 // Lists the ways to choose `count` of these months, the earliest first.

@@ -1,8 +1,4 @@
-import ./plan { plan_for }
-
-pub const herders: Beans = [0, 1, 4, 6, 5, 2, 0, 0, 0, 0, 1, 1]  // hardest in Mar–May
-pub const farmers: Beans = [0, 0, 0, 1, 2, 4, 6, 5, 2, 0, 0, 0]  // hardest in Jun–Aug
-pub const traders: Beans = [5, 2, 0, 0, 1, 1, 2, 1, 0, 0, 3, 5]  // hardest in Nov–Jan
+import ./samples { farmers, herders, plan_for, traders }
 
 test "coverage counts the beans in planned months" {
   summer = plan_for([:june, :july, :august])

@@ -1,6 +1,4 @@
-import ./beans { scattered }
-import ./coverage { farmers, herders, traders }
-import ./plan { plan_for }
+import ./samples { farmers, herders, plan_for, scattered, traders }
 
 test "the findings name who is missed, partly reached and worst covered" {
   groups = [

@@ -1,4 +1,4 @@
-pub fn plan_for(chosen: [Month]) -> Plan { Plan.for_months(chosen) else panic("it has a month") }
+import ./samples { plan_for }
 
 test "a plan starts after its longest break, whatever order its months come in" {
   expect plan_for([:january, :december, :november]).start == :november

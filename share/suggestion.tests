@@ -1,6 +1,4 @@
-import ./beans { scattered }
-import ./coverage { farmers, herders, traders }
-import ./plan { plan_for }
+import ./samples { farmers, herders, plan_for, scattered, traders }
 
 test "the suggestion serves the worst-covered group, and not the average" {
   // From June, these have 15, 15 and 2 beans covered. From May, they have 12, 12 and 7. From April,

@@ -3,18 +3,21 @@ import server/access_test { Customer }
 import server/request_search
 import server/scenarios { TestClient, anonymous }
 import server/two_worlds
-import ../share/coverage { farmers, herders }
 import ../share/months { Month }
-import ../share/plan { plan_for }
-import ./account { joined, signed_in }
-import ./forms { WholeForm, delete_form, entry, record, recount, seen_form }
-import ./giving { Gift, give_plan }
+import ../share/samples { farmers, herders, plan_for }
+import ./account
+import ./forms { WholeForm }
+import ./giving { Gift }
+import ./helpers {
+  add_village, close_months, delete_form, entry, give_plan, invited, joined, pending, plan_help,
+  record, recount, seen_evidence, seen_form, seen_person, signed_in,
+}
 import ./main { play }
-import ./people { invited, pending, seen_person }
-import ./plans { Evidence, close_months, plan_help, seen_evidence }
+import ./people
+import ./plans { Evidence }
 import ./review
 import ./rows { Place, UserName }
-import ./villages { Listing, add_village }
+import ./villages { Listing }
 
 // This fails if a user can see or change what's another's, or use what's only for officers. It
 // finds each export by itself. What the whole team shares is listed here.

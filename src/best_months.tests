@@ -1,16 +1,18 @@
-// The best months, against the ticket's cases.
+// The best months, against figures that were worked out by hand.
 import calls { Edit }
 import test_tabs { BrowserTab, css }
 import server/scenarios { TestClient, wait }
-import ../share/coverage { farmers, herders }
 import ../share/months { Month }
-import ./account { joined }
-import ./closed_months { plan_in, toggle_closed }
-import ./forms { entry, record, recount, seen_form }
+import ../share/samples { farmers, herders }
+import ./forms
+import ./helpers {
+  add_planned_sabon, add_village, close_months, entry, joined, officer, plan_help, plan_in, record,
+  recount, seen_evidence, seen_form, toggle_closed,
+}
 import ./main { play }
-import ./plans { add_planned_sabon, close_months, officer, plan_help, seen_evidence }
+import ./plans
 import ./review
-import ./villages { add_village }
+import ./villages
 
 with scenarios
 

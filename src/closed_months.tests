@@ -5,21 +5,19 @@ import tasks
 import test_tabs { BrowserTab, css }
 import server/scenarios { TestClient, kill, start, wait }
 import ../share/months { Month }
-import ./account { joined, signed_in }
+import ./helpers {
+  add_planned_sabon, add_village, close_months, joined, officer, plan_help, plan_in, seen_evidence,
+  seen_year, signed_in, toggle_closed,
+}
 import ./main { play }
-import ./plans { add_planned_sabon, close_months, officer, plan_help, seen_evidence, seen_year }
+import ./plans
 import ./rows { Place }
-import ./villages { Listing, add_village }
+import ./villages { Listing }
 
 with scenarios
 
 fn closed_in(reader: TestClient, id: Str) -> List<Month> {
   reader.send(Server.villages.one(id)).closed
-}
-
-pub fn plan_in(reader: TestClient, id: Str) -> Text {
-  schedule = reader.send(Server.villages.one(id)).schedule else return "No plan"
-  "{schedule.plan.text()} by {schedule.officer}"
 }
 
 test "a closed month is refused in a plan, by name, and stays closed through a restart" {
@@ -124,13 +122,6 @@ test "if September is planned and closed at once, whichever is saved second is r
       }
     })
   })
-}
-
-// Ticks or unticks these months in the dialog, and presses Save.
-pub fn toggle_closed(tab: BrowserTab, months: [Month]) {
-  tab.click("Closed months")
-  for month in months { tab.click(month.title) }
-  tab.click("Save closed months")
 }
 
 fn question(tab: BrowserTab) -> Text { tab.texts(css("dialog.confirm")).join("") }

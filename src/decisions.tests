@@ -2,14 +2,13 @@
 import test_server
 import test_tabs { BrowserTab, css }
 import server/scenarios { TestClient, anonymous, wait }
-import ../share/coverage { herders }
-import ./account { joined }
-import ./forms { ShownSetAside, record, recount, seen_form }
+import ../share/samples { herders }
+import ./account
+import ./forms { ShownSetAside }
+import ./helpers { add_village, invited, joined, officer, pending, record, recount, seen_form }
 import ./main { play }
-import ./people { Person, invited, pending }
-import ./plans { officer }
+import ./people { Person }
 import ./review
-import ./villages { add_village }
 
 with scenarios, test_tabs
 

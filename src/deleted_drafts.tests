@@ -3,13 +3,12 @@ import calls { Seen }
 import test_server
 import test_tabs { BrowserTab, TabStorageArea, css }
 import server/scenarios { TestClient, wait }
-import ../share/coverage { farmers, herders }
-import ./account { joined }
-import ./forms { entry, record }
+import ../share/samples { farmers, herders }
+import ./forms
+import ./helpers { add_village, entry, joined, officer, record }
 import ./main { play }
-import ./plans { officer }
 import ./rows { Place }
-import ./villages { Listing, add_village }
+import ./villages { Listing }
 
 with scenarios, test_tabs
 

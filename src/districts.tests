@@ -3,13 +3,11 @@ import calls { Edit }
 import csv
 import test_tabs { BrowserTab, css }
 import server/scenarios { TestClient, wait }
-import ../share/coverage { farmers, herders }
-import ./account { joined }
-import ./forms { record }
+import ../share/samples { farmers, herders }
+import ./helpers { add_village, joined, officer, plan_help, record }
 import ./main { play }
-import ./plans { officer, plan_help }
 import ./rows { Place }
-import ./villages { add_village }
+import ./villages
 
 with scenarios, test_tabs
 

@@ -2,12 +2,11 @@
 // field worker Ann, who recorded two impossible meetings in Tudu. Help is planned there in Jun–Aug.
 import test_tabs { css }
 import server/scenarios { TestClient, anonymous, checkpoint }
-import ./account { mailed_code, signed_in }
+import ./forms
+import ./helpers { mailed_code, officer, signed_in }
 import ./main { play_on }
-import ./plans { officer }
 import ./reset
 import ./villages
-import ./forms
 
 with scenarios, test_tabs
 

@@ -2,12 +2,11 @@
 import test_tabs { BrowserTab, css }
 import server/scenarios { TestClient, wait }
 import ../share/beans { Beans, Count }
-import ../share/coverage { herders }
 import ../share/months { Month }
-import ./account { joined }
-import ./forms { record }
+import ../share/samples { herders }
+import ./helpers { add_village, joined, record }
 import ./main { play }
-import ./villages { add_village }
+import ./villages
 
 with scenarios, test_tabs
 

@@ -2,15 +2,12 @@
 import calls { Edit }
 import test_tabs { css }
 import server/scenarios { TestClient, wait }
-import ../share/coverage { farmers, herders }
-import ./account { joined }
-import ./forms { Entry, entry, recount, seen_form }
+import ../share/samples { farmers, herders }
+import ./forms { Entry }
+import ./helpers { add_village, entry, invited, joined, officer, plan_help, recount, seen_form }
 import ./main { play }
-import ./people { invited }
-import ./plans { officer, plan_help }
 import ./review
 import ./roles { Role }
-import ./villages { add_village }
 
 with scenarios, test_tabs
 

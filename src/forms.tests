@@ -4,51 +4,17 @@ import tasks
 import server/scenarios {
   TestClient, anonymous, count_files_containing, kill, start, stored_rows, wait,
 }
-import ../share/beans { Beans }
-import ../share/coverage { farmers, herders }
-import ./account { joined }
+import ../share/samples { farmers, herders, traders }
+import ./account
+import ./helpers {
+  add_village, delete_form, entry, invited, joined, record, recount, seen_entry, seen_form,
+}
 import ./main { play }
-import ./people { invited }
 import ./review
 import ./rows { UserName }
-import ./villages { add_village }
+import ./villages
 
 with scenarios
-
-// A scene starts on 2027-03-01.
-pub fn entry(
-  group: Str,
-  beans: Beans,
-  attendance: Int = 12,
-  day: Str = "2027-02-20",
-  notes: Str = "",
-) -> Entry {
-  held_on = time.Date.parse(day) else panic("that's a date")
-  Entry { answers: Answers { group, held_on, attendance, beans }, notes }
-}
-
-pub fn record(worker: TestClient, village_id: Str, group: Str, beans: Beans) -> Text {
-  worker.send(Server.forms.add(village_id, entry(group, beans)))
-}
-
-pub fn seen_form(reader: TestClient, id: Str) -> Seen<WholeForm> {
-  details = reader.send(Server.forms.one(id))
-  Seen.of(WholeForm { form: details.form, notes: details.notes })
-}
-
-fn seen_entry(reader: TestClient, id: Str) -> Entry {
-  details = reader.send(Server.forms.one(id))
-  Entry { answers: details.form.answers, notes: details.notes else "" }
-}
-
-pub fn recount(worker: TestClient, id: Str, beans: Beans) {
-  was = seen_entry(worker, id)
-  _ = worker.send(Server.forms.update(id, Edit.of(was, entry(was.answers.group, beans))))
-}
-
-pub fn delete_form(worker: TestClient, id: Str) {
-  worker.send(Server.forms.delete(id, seen_form(worker, id)))
-}
 
 test "only its author can change or delete a form" {
   play(() => {

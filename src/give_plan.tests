@@ -1,11 +1,9 @@
 // The button that gives a plan to its district, and the question that it asks.
 import test_tabs { BrowserTab, css }
 import server/scenarios { becomes_true, wait }
-import ./account { joined, signed_in }
 import ./giving { Meanwhile, Sample, add_sample, after_giving, all_plans, before_giving }
+import ./helpers { add_village, close_months, joined, officer, plan_help, signed_in }
 import ./main { play }
-import ./plans { close_months, officer, plan_help }
-import ./villages { add_village }
 
 with scenarios, test_tabs
 

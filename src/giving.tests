@@ -2,24 +2,17 @@ import calls { Edit }
 import sim
 import tasks
 import server/scenarios { TestClient, kill, start }
-import ../share/coverage { farmers }
-import ./account { joined, signed_in }
-import ./closed_months { plan_in }
-import ./forms { record }
+import ../share/samples { farmers }
+import ./helpers {
+  add_village, close_months, give_plan, joined, officer, plan_help, plan_in, record, seen_evidence,
+  seen_gift, signed_in,
+}
 import ./main { play }
-import ./plans { close_months, officer, plan_help, seen_evidence }
+import ./plans
 import ./rows { Place }
-import ./villages { Listing, add_village }
+import ./villages { Listing }
 
 with scenarios
-
-fn seen_gift(giver: TestClient, village_id: Str) -> Seen<Gift> {
-  Seen.of(giver.send(Server.giving.offer(village_id)).gift)
-}
-
-pub fn give_plan(giver: TestClient, village_id: Str) -> Int {
-  giver.send(Server.giving.give(seen_gift(giver, village_id)))
-}
 
 // The villages' ids. Tudu is added before Kura, so that their names are in another order.
 pub data Sample { sabon: Text, tudu: Text, kura: Text, birni: Text, gazawa: Text }

@@ -1,12 +1,10 @@
 // The longest names that are allowed, with no spaces to break at, have to fit a phone.
 import test_tabs { BrowserTab, css }
 import server/scenarios { TestClient }
-import ../share/coverage { herders }
-import ./forms { record, seen_form }
+import ../share/samples { herders }
+import ./helpers { add_village, close_months, officer, plan_help, record, seen_form }
 import ./main { play }
-import ./plans { close_months, officer, plan_help }
 import ./review
-import ./villages { add_village }
 
 with scenarios, test_tabs
 

@@ -7,18 +7,19 @@ import tasks
 import server/scenarios { Reply, TestClient, stored_rows }
 import ../share/beans { Beans }
 import ../share/best_months { best_plan }
-import ../share/coverage { farmers, herders, traders }
+import ../share/coverage
 import ../share/findings { Findings, Group }
 import ../share/months { Month }
-import ../share/plan { Plan, plan_for }
-import ./account { joined }
-import ./forms { Entry, ShownForm, ShownSetAside, WholeForm, entry, record }
+import ../share/plan { Plan }
+import ../share/samples { farmers, herders, plan_for, traders }
+import ./forms { Entry, ShownForm, ShownSetAside, WholeForm }
 import ./giving { Gift }
+import ./helpers { add_village, entry, joined, officer, plan_help, record }
 import ./main { play }
-import ./plans { Evidence, VillageYear, officer, plan_help }
+import ./plans { Evidence, VillageYear }
 import ./review
 import ./rows { Place }
-import ./villages { Listing, add_village }
+import ./villages { Listing }
 
 with scenarios
 

@@ -1,20 +1,19 @@
 // These read back the lists that cover every village, against figures that were worked out by hand.
 import test_tabs { css }
 import server/scenarios { TestClient, wait }
-import ../share/coverage { farmers, herders, traders }
-import ./account { joined }
-import ./forms { record, seen_form }
+import ../share/samples { farmers, herders, traders }
+import ./helpers {
+  add_planned_sabon, add_sabon, add_village, close_months, joined, officer, plan_help, record,
+  seen_form,
+}
 import ./main { play }
-import ./plans { add_planned_sabon, close_months, officer, plan_help }
 import ./review
-import ./village_screen { add_sabon }
-import ./villages { add_village }
 
 with scenarios, test_tabs
 
 // Ann has recorded Sabon Gari, which is badly served, and Bo the rest. Akka's plan suits its one
 // group that counts, Tudu has no plan, and Zango has no groups. This returns Bo.
-pub fn add_programme() -> TestClient {
+fn add_programme() -> TestClient {
   (ann, bo, olga) = (joined("ann"), joined("bo"), officer())
   plan_help(olga, add_sabon(ann), [:june, :july, :august])
 

@@ -1,6 +1,6 @@
 import test_tabs { css }
 import server/scenarios
-import ./account { joined }
+import ./helpers { joined }
 import ./main { play }
 
 test "the paper sheet has a circle for each month, and prints without the app around it"

@@ -3,43 +3,16 @@ import sim
 import tasks
 import test_tabs { css }
 import server/scenarios { TestClient, anonymous, checkpoint, kill, start, stored_rows, wait }
-import ../share/coverage { herders }
-import ./account { mailed_code, signed_in }
-import ./forms { record }
+import ../share/samples { herders }
+import ./account
+import ./forms
+import ./helpers {
+  accepts, add_village, invited, mailed_code, pending, record, seen_person, signed_in,
+}
 import ./main { play }
 import ./people
 import ./reset
 import ./roles { Role }
-import ./villages { add_village }
-
-// Returns someone whom the admin has invited, and their account's id.
-pub fn invited(name: Str, role: Role = :field_worker) -> (TestClient, Text) {
-  (admin, since) = (signed_in("admin"), checkpoint())
-  id = admin.send(Server.people.invite(name, "{name}@example.com", role))
-  anonymous().send(Server.reset.set_password(mailed_code(name, since), "a-password"))
-  (signed_in(name), id)
-}
-
-// Returns the id of someone who has been invited and hasn't answered, and the code in their link.
-pub fn pending(staff: TestClient, name: Str, role: Role = :field_worker) -> (Text, Text) {
-  since = checkpoint()
-  id = staff.send(Server.people.invite(name, "{name}@example.com", role))
-  (id, mailed_code(name, since))
-}
-
-// Follows an invitation's link, and returns whether it still worked.
-pub fn accepts(code: Str) -> Bool {
-  anonymous().send(Server.reset.set_password(code, "a-password")) catch e {
-    expect e.code == "bad-link"
-    return false
-  }
-
-  true
-}
-
-pub fn seen_person(staff: TestClient, id: Str) -> Seen<Person> {
-  Seen.of(staff.send(Server.people.list()).first_where(it => it.id == id) else panic("not listed"))
-}
 
 fn emails(staff: TestClient) -> List<Text> {
   staff.send(Server.people.list()).map(person => person.email).sorted()

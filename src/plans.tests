@@ -2,45 +2,12 @@ import sim
 import tasks
 import test_tabs { css }
 import server/scenarios { TestClient, becomes_true }
-import ../share/coverage { herders }
-import ./account { joined }
-import ./forms { record }
+import ../share/samples { herders }
+import ./helpers { add_sabon, joined, officer, plan_help, record, seen_evidence }
 import ./main { play }
-import ./people { invited }
-import ./village_screen { add_sabon }
 import ./villages
 
 with scenarios
-
-pub fn officer(name: Str = "olga") -> TestClient { invited(name, :officer).0 }
-
-pub fn plan_help(planner: TestClient, village_id: Str, months: List<Month>) {
-  saved = planner.send(Server.plans.months_to_edit(village_id))
-  _ = planner.send(Server.plans.set_months(village_id, Edit.of(saved, months)))
-}
-
-pub fn seen_evidence(reader: TestClient, village_id: Str) -> Seen<Evidence> {
-  village = reader.send(Server.villages.one(village_id))
-  plan = village.schedule?.plan
-  groups = village.forms.map(form => Group { name: form.answers.group, beans: form.answers.beans })
-  Seen.of(Evidence { village_id, plan, closed: village.closed, groups })
-}
-
-pub fn seen_year(reader: TestClient, village_id: Str) -> Seen<VillageYear> {
-  village = reader.send(Server.villages.one(village_id))
-  Seen.of(VillageYear { village_id, plan: village.schedule?.plan, closed: village.closed })
-}
-
-pub fn close_months(planner: TestClient, village_id: Str, closed: List<Month>) {
-  planner.send(Server.plans.set_closed(seen_year(planner, village_id), closed))
-}
-
-// Sabon Gari as the ticket's cases begin, with help from June to August in Olga's name.
-pub fn add_planned_sabon(olga: TestClient) -> Text {
-  sabon = add_sabon(olga)
-  plan_help(olga, sabon, [:june, :july, :august])
-  sabon
-}
 
 test "an officer sees coverage follow their ticks, and a field worker sees the saved plan"
     with test_tabs {

@@ -1,8 +1,8 @@
 import test_tabs { open_tab }
 import server/scenarios { anonymous, checkpoint, wait }
-import ./account { joined, mailed_code, sign_in_by_form, signed_in }
+import ./account
+import ./helpers { joined, mailed_code, pending, sign_in_by_form, signed_in }
 import ./main { play }
-import ./people { pending }
 
 test "a mailed link replaces a forgotten password, and works once" with scenarios, test_tabs {
   play(() => {

@@ -1,12 +1,12 @@
 import test_tabs { css }
 import server/scenarios
-import ../share/coverage { farmers, herders }
-import ./account { joined }
-import ./forms { delete_form, entry, record, recount, seen_form }
+import ../share/samples { farmers, herders }
+import ./forms
+import ./helpers {
+  add_sabon, add_village, delete_form, entry, joined, officer, plan_help, record, recount,
+  seen_form,
+}
 import ./main { play }
-import ./plans { officer, plan_help }
-import ./village_screen { add_sabon }
-import ./villages { add_village }
 
 with scenarios
 

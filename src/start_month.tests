@@ -1,17 +1,17 @@
 // These read the suggestion back, against figures that were worked out by hand.
 import test_tabs { BrowserTab, css }
 import server/scenarios { wait }
-import ../share/beans { Beans, scattered }
-import ../share/coverage { covered, farmers, herders, reach }
+import ../share/beans { Beans }
+import ../share/coverage { covered, reach }
 import ../share/months { Month }
-import ../share/plan { plan_for }
+import ../share/samples { farmers, herders, plan_for, scattered }
 import ../share/suggestion { suggested_start }
-import ./account { joined, signed_in }
-import ./forms { record }
+import ./helpers {
+  add_planned_sabon, add_sabon, add_village, close_months, joined, officer, plan_help, record,
+  signed_in,
+}
 import ./main { play }
-import ./plans { add_planned_sabon, close_months, officer, plan_help }
-import ./village_screen { add_sabon }
-import ./villages { add_village }
+import ./plans
 
 with scenarios, test_tabs
 

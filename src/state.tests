@@ -1,9 +1,8 @@
 // These tests break each rule on purpose. The mutations never do, so nothing else would notice if
 // one were weakened.
 import time
-import ../share/coverage { farmers, herders }
 import ../share/months { Month }
-import ../share/plan { plan_for }
+import ../share/samples { farmers, herders, plan_for }
 import ./rows { Answers, Attendance, Place, Schedule, SetAside }
 
 const start_of_2000 = Moment.epoch() + 24h * 10_957

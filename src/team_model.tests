@@ -2,9 +2,10 @@
 // agree with a plain model of the rules in NOTES.md.
 import calls { Edit, Seen }
 import server/scenarios { Reply, checkpoint, kill, start }
-import ./account { mailed_code, signed_in }
+import ./account
+import ./helpers { accepts, mailed_code, signed_in }
 import ./main { play }
-import ./people { Person, accepts }
+import ./people { Person }
 import ./roles { Role }
 import ./rows { UserName }
 

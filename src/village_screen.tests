@@ -1,23 +1,11 @@
 // These read a village's screen back, against figures that were worked out by hand.
 import test_tabs { css }
 import server/scenarios { TestClient }
-import ../share/coverage { farmers, herders, traders }
-import ./account { joined }
-import ./forms { entry, record }
+import ../share/samples { herders }
+import ./helpers { add_sabon, add_village, joined, officer, plan_help, record }
 import ./main { play }
-import ./plans { officer, plan_help }
-import ./villages { add_village }
 
 with scenarios
-
-// Far more farmers came than anyone else, which mustn't give them more weight.
-pub fn add_sabon(worker: TestClient) -> Text {
-  sabon = add_village(worker, "Sabon Gari", "Dakoro")
-  _ = worker.send(Server.forms.add(sabon, entry("Farmers", farmers, attendance: 300)))
-  _ = worker.send(Server.forms.add(sabon, entry("Herders", herders, attendance: 4)))
-  _ = worker.send(Server.forms.add(sabon, entry("Women traders", traders, attendance: 9)))
-  sabon
-}
 
 test "each group's beans and hardest stretch are shown, and no other village's" with test_tabs {
   play(() => {

@@ -1,17 +1,11 @@
 import test_tabs { css }
 import server/scenarios { TestClient, anonymous, becomes_true }
-import ../share/coverage { herders }
-import ./account { joined }
-import ./forms { delete_form, record, seen_form }
+import ../share/samples { herders }
+import ./helpers { add_village, delete_form, joined, officer, plan_help, record, seen_form }
 import ./main { play }
-import ./plans { officer, plan_help }
 import ./review
 
 with scenarios
-
-pub fn add_village(member: TestClient, name: Str, district: Str = "") -> Text {
-  member.send(Server.villages.add(Place { name, district }))
-}
 
 test "a field worker adds a village, and is told if it's already listed" with test_tabs {
   play(() => {

@@ -1,0 +1,187 @@
+// The helpers that scenes share. Besides these, a test file imports only `play` from main.tests,
+// and the beans and plans in share/samples.tests.
+//
+// `Server.FILE.NAME(…)` makes the call that the page would. A client's `send` sends it and returns
+// the result, or fails as it would on the page. `post_call` returns the whole reply.
+import calls { Edit, Seen }
+import test_tabs { BrowserTab }
+import time
+import server/scenarios {
+  Checkpoint, TestClient, anonymous, as_user, becomes_true, checkpoint, last_as_reply,
+}
+import ../share/beans { Beans }
+import ../share/findings { Group }
+import ../share/months { Month }
+import ../share/samples { farmers, herders, traders }
+import ./account
+import ./forms { Entry, WholeForm }
+import ./giving { Gift }
+import ./people { Person }
+import ./plans { Evidence, VillageYear }
+import ./reset
+import ./roles { Role }
+import ./rows { Answers, Place, UserName }
+import ./villages
+
+// The team
+
+// The settings in `play` add an admin, who is `signed_in("admin")`.
+pub fn signed_in(name: Str) -> TestClient {
+  signing_in = Server.account.sign_in("{name}@example.com", "a-password")
+  as_user(name).with_login(anonymous().post_call(signing_in))
+}
+
+// Returns someone whom the admin has invited, and their account's id.
+pub fn invited(name: Str, role: Role = :field_worker) -> (TestClient, Text) {
+  (admin, since) = (signed_in("admin"), checkpoint())
+  id = admin.send(Server.people.invite(name, "{name}@example.com", role))
+  anonymous().send(Server.reset.set_password(mailed_code(name, since), "a-password"))
+  (signed_in(name), id)
+}
+
+pub fn joined(name: Str) -> TestClient { invited(name).0 }
+
+pub fn officer(name: Str = "olga") -> TestClient { invited(name, :officer).0 }
+
+// Returns the id of someone who has been invited and hasn't answered, and the code in their link.
+pub fn pending(staff: TestClient, name: Str, role: Role = :field_worker) -> (Text, Text) {
+  since = checkpoint()
+  id = staff.send(Server.people.invite(name, "{name}@example.com", role))
+  (id, mailed_code(name, since))
+}
+
+// Returns the code in the newest mail to them, which starts with that or with a link that ends in
+// it.
+pub fn mailed_code(name: Str, since: Checkpoint) -> Text {
+  to_them: Text = "MAIL {name.lower_ascii()}@example.com"
+  expect becomes_true(20s, () => not since.outgoing_calls(to_them).is_empty())
+  line = copy last_as_reply(since.outgoing_calls(to_them)).body.lines()[0]
+  Text(line.cut('#').1 else line)
+}
+
+// Follows an invitation's link, and returns whether it still worked.
+pub fn accepts(code: Str) -> Bool {
+  anonymous().send(Server.reset.set_password(code, "a-password")) catch e {
+    expect e.code == "bad-link"
+    return false
+  }
+
+  true
+}
+
+pub fn seen_person(staff: TestClient, id: Str) -> Seen<Person> {
+  Seen.of(staff.send(Server.people.list()).first_where(it => it.id == id) else panic("not listed"))
+}
+
+pub fn rename_to(person: TestClient, name: Str) {
+  was = person.send(Server.account.me()).name
+  _ = person.send(Server.account.rename(Edit.of(was, UserName(name))))
+}
+
+// Forms
+
+// A scene starts on 2027-03-01.
+pub fn entry(
+  group: Str,
+  beans: Beans,
+  attendance: Int = 12,
+  day: Str = "2027-02-20",
+  notes: Str = "",
+) -> Entry {
+  held_on = time.Date.parse(day) else panic("that's a date")
+  Entry { answers: Answers { group, held_on, attendance, beans }, notes }
+}
+
+pub fn record(worker: TestClient, village_id: Str, group: Str, beans: Beans) -> Text {
+  worker.send(Server.forms.add(village_id, entry(group, beans)))
+}
+
+pub fn seen_form(reader: TestClient, id: Str) -> Seen<WholeForm> {
+  details = reader.send(Server.forms.one(id))
+  Seen.of(WholeForm { form: details.form, notes: details.notes })
+}
+
+pub fn recount(worker: TestClient, id: Str, beans: Beans) {
+  was = seen_entry(worker, id)
+  _ = worker.send(Server.forms.update(id, Edit.of(was, entry(was.answers.group, beans))))
+}
+
+pub fn delete_form(worker: TestClient, id: Str) {
+  worker.send(Server.forms.delete(id, seen_form(worker, id)))
+}
+
+pub fn seen_entry(reader: TestClient, id: Str) -> Entry {
+  details = reader.send(Server.forms.one(id))
+  Entry { answers: details.form.answers, notes: details.notes else "" }
+}
+
+// Villages and their plans
+
+pub fn add_village(member: TestClient, name: Str, district: Str = "") -> Text {
+  member.send(Server.villages.add(Place { name, district }))
+}
+
+// Far more farmers came than anyone else, which mustn't give them more weight.
+pub fn add_sabon(worker: TestClient) -> Text {
+  sabon = add_village(worker, "Sabon Gari", "Dakoro")
+  _ = worker.send(Server.forms.add(sabon, entry("Farmers", farmers, attendance: 300)))
+  _ = worker.send(Server.forms.add(sabon, entry("Herders", herders, attendance: 4)))
+  _ = worker.send(Server.forms.add(sabon, entry("Women traders", traders, attendance: 9)))
+  sabon
+}
+
+// Sabon Gari and its three groups, with help from June to August in Olga's name.
+pub fn add_planned_sabon(olga: TestClient) -> Text {
+  sabon = add_sabon(olga)
+  plan_help(olga, sabon, [:june, :july, :august])
+  sabon
+}
+
+pub fn seen_year(reader: TestClient, village_id: Str) -> Seen<VillageYear> {
+  village = reader.send(Server.villages.one(village_id))
+  Seen.of(VillageYear { village_id, plan: village.schedule?.plan, closed: village.closed })
+}
+
+pub fn seen_evidence(reader: TestClient, village_id: Str) -> Seen<Evidence> {
+  village = reader.send(Server.villages.one(village_id))
+  plan = village.schedule?.plan
+  groups = village.forms.map(form => Group { name: form.answers.group, beans: form.answers.beans })
+  Seen.of(Evidence { village_id, plan, closed: village.closed, groups })
+}
+
+pub fn plan_help(planner: TestClient, village_id: Str, months: List<Month>) {
+  saved = planner.send(Server.plans.months_to_edit(village_id))
+  _ = planner.send(Server.plans.set_months(village_id, Edit.of(saved, months)))
+}
+
+pub fn close_months(planner: TestClient, village_id: Str, closed: List<Month>) {
+  planner.send(Server.plans.set_closed(seen_year(planner, village_id), closed))
+}
+
+pub fn plan_in(reader: TestClient, id: Str) -> Text {
+  schedule = reader.send(Server.villages.one(id)).schedule else return "No plan"
+  "{schedule.plan.text()} by {schedule.officer}"
+}
+
+pub fn seen_gift(giver: TestClient, village_id: Str) -> Seen<Gift> {
+  Seen.of(giver.send(Server.giving.offer(village_id)).gift)
+}
+
+pub fn give_plan(giver: TestClient, village_id: Str) -> Int {
+  giver.send(Server.giving.give(seen_gift(giver, village_id)))
+}
+
+// Steps on the screen
+
+pub fn sign_in_by_form(tab: BrowserTab, name: Str, password: Str) {
+  tab.type("Email", "{name}@example.com")
+  tab.type("Password", password)
+  tab.click("Sign in")
+}
+
+// Ticks or unticks these months in the dialog, and presses Save.
+pub fn toggle_closed(tab: BrowserTab, months: [Month]) {
+  tab.click("Closed months")
+  for month in months { tab.click(month.title) }
+  tab.click("Save closed months")
+}
