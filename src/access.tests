@@ -9,15 +9,15 @@ import ./account
 import ./forms { WholeForm }
 import ./giving { Gift }
 import ./helpers {
-  add_village, close_months, delete_form, entry, give_plan, invited, joined, pending, plan_help,
-  record, recount, seen_evidence, seen_form, seen_person, signed_in,
+  add_village, close_months, count_again, delete_form, entry, give_plan, invite, joined, listed,
+  officer, plan_help, record, recount, remove_village, seen_evidence, seen_form, set_aside,
+  set_disabled, set_role, signed_in,
 }
 import ./main { play }
 import ./people
 import ./plans { Evidence }
 import ./review
 import ./rows { Place, UserName }
-import ./villages { Listing }
 
 // This fails if a user can see or change what's another's, or use what's only for officers. It
 // finds each export by itself. What the whole team shares is listed here.
@@ -41,7 +41,7 @@ test "each route keeps users apart" with scenarios {
 test "only officers can tell what a member's email address is" with scenarios {
   set_time_limit(5m)
   two_worlds.run(play, worlds => {
-    (admin, (bo, _)) = (signed_in("admin"), invited("bo"))
+    (admin, bo) = (signed_in("admin"), joined("bo"))
     _ = worlds.secretly_either(
       owner: admin,
       outsiders: [bo, anonymous()],
@@ -103,9 +103,8 @@ const only_for_the_team = """
 fn set_up_users(name: Str) -> Customer {
   (user, signed_out, admin) = (joined(name), joined("old-{name}"), signed_in("admin"))
   expect signed_out.post("/_calls/sign_out", "").status() == 204
-  ((clerk, _), (leaver, leaver_id)) =
-    (invited("clerk-{name}", :officer), invited("left-{name}", :officer))
-  leaving = Server.people.set_disabled(seen_person(admin, leaver_id), true)
+  (clerk, leaver) = (officer("clerk-{name}"), officer("left-{name}"))
+  leaving = Server.people.set_disabled(Seen.of(listed(admin, "left-{name}")), true)
   village = add_village(user, "Village of {name}")
   use_own_forms(user, village, "Herders of {name}")
   use_own_forms(leaver, village, "Traders of {name}")
@@ -115,10 +114,13 @@ fn set_up_users(name: Str) -> Customer {
   close_months(clerk, village, [:august])
   clerk.send(Server.plans.use_best(seen_evidence(clerk, village), 2))
   give_to_neighbor(clerk, name)
-  remove_a_village(clerk, name)
+
+  // This village has never changed, so that the search can replay its removal.
+  remove_village(clerk, add_village(clerk, "Mistake of {name}"))
+
   doubtful = record(user, village, "Elders of {name}", herders)
-  clerk.send(Server.review.set_aside(seen_form(clerk, doubtful), "Too few came"))
-  clerk.send(Server.review.count_again(seen_form(clerk, doubtful)))
+  set_aside(clerk, doubtful, "Too few came")
+  count_again(clerk, doubtful)
   Customer {
     people: [user],
     staff: [copy admin, copy clerk],  // They may see every user's data.
@@ -135,7 +137,8 @@ fn set_up_users(name: Str) -> Customer {
 // only slow the search down.
 fn set_up_for_access(name: Str) -> Customer {
   admin = signed_in("admin")
-  seen = seen_person(admin, pending(admin, "guest-{name}").0).value
+  _ = invite(admin, "guest-{name}")
+  seen = listed(admin, "guest-{name}")
   _ = admin.send(Server.people.invite(seen.name, seen.email, :field_worker, seen: seen))
 
   customer = set_up_users(name)
@@ -192,24 +195,14 @@ fn use_spare_villages(clerk: TestClient, name: Str) {
   plan_help(clerk, heard, [])
 }
 
-// The village has never changed, so that the search can replay this.
-fn remove_a_village(clerk: TestClient, name: Str) {
-  place = Place { name: "Mistake of {name}" }
-  clerk.send(Server.villages.remove(Seen.of(Listing {
-    id: add_village(clerk, place.name),
-    place,
-    plan: none,
-    closed: [],
-  })))
-}
-
 // One invitation is left open, for the search to withdraw.
 fn use_invitations(admin: TestClient, name: Str) {
-  (id, _) = pending(admin, "guest-{name}")
-  admin.send(Server.people.set_role(seen_person(admin, id), :officer))
-  admin.send(Server.people.set_disabled(seen_person(admin, id), true))
-  admin.send(Server.people.withdraw(seen_person(admin, id)))
-  _ = pending(admin, "spare-{name}")
+  guest = "guest-{name}"
+  _ = invite(admin, guest)
+  set_role(admin, guest, :officer)
+  set_disabled(admin, guest, true)
+  admin.send(Server.people.withdraw(Seen.of(listed(admin, guest))))
+  _ = invite(admin, "spare-{name}")
 }
 
 fn try_to_decide(worker: TestClient, village_id: Str, form_id: Str) {
@@ -225,6 +218,5 @@ fn try_to_decide(worker: TestClient, village_id: Str, form_id: Str) {
   expect worker.send(Server.giving.offer(village_id)) fails e and e.kind is :forbidden
   expect worker.send(Server.giving.give(Seen.of(gift))) fails e and e.kind is :forbidden
 
-  listing = Listing { id: village_id, place: Place { name: "Sabon" }, plan: none, closed: [] }
-  expect worker.send(Server.villages.remove(Seen.of(listing))) fails e and e.kind is :forbidden
+  expect remove_village(worker, village_id) fails e and e.kind is :forbidden
 }

@@ -5,7 +5,7 @@ import test_tabs { BrowserTab, css, open_tab }
 import server/scenarios {
   Checkpoint, Reply, TestClient, anonymous, as_user, becomes_true, checkpoint, last_as_reply, start,
 }
-import ./helpers { invited, joined, rename_to, seen_person, sign_in_by_form, signed_in }
+import ./helpers { joined, officer, rename_to, set_disabled, sign_in_by_form, signed_in }
 import ./main { play }
 import ./people
 
@@ -70,8 +70,8 @@ test "someone corrects the name that they were invited under" with scenarios, te
 test "nobody takes a colleague's name, even once that colleague is disabled"
     with scenarios, test_tabs {
   play(() => {
-    (admin, ann, (_, olga_id)) = (signed_in("admin"), joined("ann"), invited("olga", :officer))
-    admin.send(Server.people.set_disabled(seen_person(admin, olga_id), each(false, true)))
+    (admin, ann, _) = (signed_in("admin"), joined("ann"), officer())
+    set_disabled(admin, "olga", each(false, true))
     tab = ann.open_tab("/account")
     tab.type("Your name", " OLGA")
     tab.click("Save name")

@@ -7,11 +7,10 @@ import ../share/samples { farmers, herders }
 import ./forms
 import ./helpers {
   add_planned_sabon, add_village, close_months, entry, joined, officer, plan_help, plan_in, record,
-  recount, seen_evidence, seen_form, toggle_closed,
+  recount, seen_evidence, set_aside, toggle_closed,
 }
 import ./main { play }
 import ./plans
-import ./review
 import ./villages
 
 with scenarios
@@ -55,7 +54,7 @@ fn change(olga: TestClient, sabon: Str, meanwhile: Meanwhile) {
   was = entry("Herders", herders, attendance: 4)
   match meanwhile {
     :beans => recount(olga, id, farmers)
-    :set_aside => olga.send(Server.review.set_aside(seen_form(olga, id), "Doubtful"))
+    :set_aside => set_aside(olga, id, "Doubtful")
     :closed => close_months(olga, sabon, [:february])
     :moved => olga.send(Server.plans.move(seen_evidence(olga, sabon), :may))
     :attendance => _ = olga.send(Server.forms.update(id, Edit.of(was, entry("Herders", herders))))

@@ -7,11 +7,10 @@ import server/scenarios { TestClient, kill, start, wait }
 import ../share/months { Month }
 import ./helpers {
   add_planned_sabon, add_village, close_months, joined, officer, plan_help, plan_in, seen_evidence,
-  seen_year, signed_in, toggle_closed,
+  seen_listing, seen_year, set_place, signed_in, toggle_closed,
 }
 import ./main { play }
 import ./plans
-import ./rows { Place }
 import ./villages { Listing }
 
 with scenarios
@@ -84,17 +83,17 @@ test "closing planned months takes them out as if that officer had, and reopenin
 test "nothing is closed, moved or removed from a screen that shows other closed months" {
   play(() => {
     olga = officer()
-    (tudu, place) = (add_village(olga, "Tudu"), Place { name: "Tudu" })
+    tudu = add_village(olga, "Tudu")
     plan_help(olga, tudu, [:june])
     (year, evidence) = (seen_year(olga, tudu), seen_evidence(olga, tudu))
-    listing = Seen.of(Listing { id: tudu, place, plan: year.value.plan, closed: [] })
+    listing = seen_listing(olga, tudu)
     close_months(officer("omar"), tudu, [:february])
     expect olga.send(Server.plans.set_closed(year, [:may])) fails e
       and e.code == "changed_elsewhere"
     expect olga.send(Server.plans.move(evidence, :may)) fails e and e.code == "changed_elsewhere"
     expect olga.send(Server.villages.remove(listing)) fails e and e.code == "changed_elsewhere"
 
-    _ = olga.send(Server.villages.update(tudu, Edit.of(place, Place { name: "Toudou" })))
+    set_place(olga, tudu, "Toudou", "")
     expect closed_in(olga, tudu) == [:february] and plan_in(olga, tudu) == "Jun by olga"
   })
 }

@@ -5,7 +5,10 @@ import server/scenarios { TestClient, anonymous, wait }
 import ../share/samples { herders }
 import ./account
 import ./forms { ShownSetAside }
-import ./helpers { add_village, invited, joined, officer, pending, record, recount, seen_form }
+import ./helpers {
+  add_village, invite, joined, listed, officer, record, recount, seen_form, set_aside,
+  set_aside_on_screen,
+}
 import ./main { play }
 import ./people { Person }
 import ./review
@@ -23,18 +26,12 @@ fn fall_behind(tab: BrowserTab) {
   tab.show()
 }
 
-fn set_aside(tab: BrowserTab, reason: Str) {
-  tab.click("Set aside")
-  tab.type("Reason", reason)
-  tab.click("Set form aside")
-}
-
 test "an officer who goes to set a form aside doesn't undo a colleague's doing the same" {
   play(() => {
     (ann, olga, omar) = (joined("ann"), officer(), officer("omar"))
     id = record(ann, add_village(ann, "Tudu"), "Herders", herders)
     (hers, his) = (olga.open_tab("/forms/{id}"), omar.open_tab("/forms/{id}"))
-    set_aside(hers, "Made up")
+    set_aside_on_screen(hers, "Made up")
     wait(15s)
     if each(false, true) { his.double_click("Count it again") } else { his.click("Count it again") }
     expect ann.send(Server.forms.one(id)).form.set_aside
@@ -61,11 +58,6 @@ fn choose(tab: BrowserTab, name: Str, choice: Str) {
   tab.click(choice)
 }
 
-fn listed(staff: TestClient, name: Str) -> Person {
-  staff.send(Server.people.list()).first_where(it => it.email == "{name}@example.com")
-    else panic("they're listed")
-}
-
 fn can_sign_in(name: Str) -> Bool {
   anonymous().post_call(Server.account.sign_in("{name}@example.com", "a-password")).status() < 300
 }
@@ -73,7 +65,7 @@ fn can_sign_in(name: Str) -> Bool {
 test "two people who disable a leaver don't leave her enabled, and two who promote her don't demote her" {
   play(() => {
     _ = joined("ann")
-    (omar, (ada, _), (bo, _)) = (officer("omar"), invited("ada", :admin), invited("bo", :admin))
+    (omar, ada, bo) = (officer("omar"), joined("ada", :admin), joined("bo", :admin))
     (omars, adas, bos) = (omar.open_tab("/people"), ada.open_tab("/people"), bo.open_tab("/people"))
     open_menu(omars, "ann")
     choose(adas, "ann", "Disable")
@@ -97,7 +89,7 @@ test "two people who disable a leaver don't leave her enabled, and two who promo
 
 test "a role isn't replaced from a menu that's behind" {
   play(() => {
-    (_, (ada, _), (bo, _)) = (joined("ann"), invited("ada", :admin), invited("bo", :admin))
+    (_, ada, bo) = (joined("ann"), joined("ada", :admin), joined("bo", :admin))
     (adas, bos) = (ada.open_tab("/people"), bo.open_tab("/people"))
     open_menu(bos, "ann")
     fall_behind(bos)
@@ -111,7 +103,7 @@ test "a role isn't replaced from a menu that's behind" {
 test "a change to someone else doesn't stop a press in an open menu" {
   play(() => {
     _ = (joined("ann"), joined("zara"))
-    (omar, (ada, _), (bo, _)) = (officer("omar"), invited("ada", :admin), invited("bo", :admin))
+    (omar, ada, bo) = (officer("omar"), joined("ada", :admin), joined("bo", :admin))
     (staff, choice) = each((omar, "Disable"), (bo, "Make monitoring officer"))
     tab = staff.open_tab("/people")
     open_menu(tab, "ann")
@@ -154,9 +146,7 @@ test "whatever has happened to an open form, the next decision saves nothing and
   play(() => {
     (ann, olga) = (joined("ann"), officer())
     id = record(ann, add_village(ann, "Tudu"), "Herders", herders)
-    if begins_set_aside {
-      olga.send(Server.review.set_aside(seen_form(olga, id), "Made up"))
-    }
+    if begins_set_aside { set_aside(olga, id, "Made up") }
 
     tab = officer("omar").open_tab("/forms/{id}")
     meanwhile(tab, is_behind, () => {
@@ -205,8 +195,8 @@ test "whatever has been decided about someone whose menu is open, the next press
 ) {
   set_time_limit(5m)
   play(() => {
-    ((ada, _), (bo, _)) = (invited("ada", :admin), invited("bo", :admin))
-    if has_accepted { _ = joined("ann") } else { _ = pending(ada, "ann") }
+    (ada, bo) = (joined("ada", :admin), joined("bo", :admin))
+    if has_accepted { _ = joined("ann") } else { _ = invite(ada, "ann") }
     (adas, bos) = (ada.open_tab("/people"), bo.open_tab("/people"))
     open_menu(bos, "ann")
     meanwhile(bos, is_behind, () => {
@@ -226,9 +216,9 @@ test "whatever has been decided about someone whose menu is open, the next press
 
 test "inviting someone again doesn't take away a role that was given them meanwhile" {
   play(() => {
-    ((ada, _), (bo, _)) = (invited("ada", :admin), invited("bo", :admin))
+    (ada, bo) = (joined("ada", :admin), joined("bo", :admin))
     was_invited = each(true, false)
-    if was_invited { _ = pending(ada, "cy") }
+    if was_invited { _ = invite(ada, "cy") }
     tab = bo.open_tab("/people")
     tab.click("Invite someone")
     tab.type("Their name", "cy")
@@ -237,7 +227,7 @@ test "inviting someone again doesn't take away a role that was given them meanwh
       if was_invited {
         choose(ada.open_tab("/people"), "cy", "Make monitoring officer")
       } else {
-        _ = pending(ada, "cy", :officer)
+        _ = invite(ada, "cy", :officer)
       }
     })
 
@@ -253,8 +243,8 @@ test "inviting someone again doesn't take away a role that was given them meanwh
 
 test "sending an invitation again doesn't bring it back unseen, if it has just been withdrawn" {
   play(() => {
-    (ada, _) = invited("ada", :admin)
-    _ = pending(ada, "cy")
+    ada = joined("ada", :admin)
+    _ = invite(ada, "cy")
     tab = officer("omar").open_tab("/people")
     tab.click("Invite someone")
     tab.type("Their name", "cy")

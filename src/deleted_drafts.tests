@@ -5,10 +5,8 @@ import test_tabs { BrowserTab, TabStorageArea, css }
 import server/scenarios { TestClient, wait }
 import ../share/samples { farmers, herders }
 import ./forms
-import ./helpers { add_village, entry, joined, officer, record }
+import ./helpers { add_village, delete_on_screen, entry, joined, officer, record, remove_village }
 import ./main { play }
-import ./rows { Place }
-import ./villages { Listing }
 
 with scenarios, test_tabs
 
@@ -25,11 +23,6 @@ fn add_sample(ann: TestClient) -> Sample {
 fn add_to_notes(tab: BrowserTab) {
   tab.type(notes, "The well is dry, and they are in debt")
   wait(2s)
-}
-
-fn delete(tab: BrowserTab) {
-  tab.click("Delete")
-  tab.click("Delete form")
 }
 
 fn stored_text(tab: BrowserTab) -> Text {
@@ -58,7 +51,7 @@ test "deleting a form erases its unsaved correction, and leaves other half-fille
     add_to_notes(tab)
     expect stored_text(tab).contains("in debt")
     tab.click("Widows")
-    delete(tab)
+    delete_on_screen(tab)
 
     tab.back()
     expect tab.address() == "/forms/{sample.widows}/edit" and not has_notes(tab)
@@ -79,7 +72,7 @@ test "a deleted form's correction goes from another device when the app is next 
     expect stored_text(phone).contains("in debt")
     phone.close()
 
-    delete(ann.open_tab("/forms/{widows}"))
+    delete_on_screen(ann.open_tab("/forms/{widows}"))
     expect not has_notes(ann.open_tab("/", browser: "phone"))
   })
 }
@@ -139,7 +132,7 @@ test "however a correction was left, no tab or storage has its notes once the fo
     leave(editing, leaving)
 
     deleting = ann.open_tab("/forms/{widows}", browser: "laptop")
-    delete(deleting)
+    delete_on_screen(deleting)
     expect ann.send(Server.forms.one(widows)) fails e and e.kind is :not_found
     expect not has_notes(deleting)
 
@@ -166,7 +159,7 @@ test "a new form that was saved without its tab hearing leaves no notes once it'
     add_to_notes(recording)
     leave(recording, :closed_before_the_answer)
     deleting = ann.open_tab("/forms/{ann.send(Server.forms.list(true))[0].form.id}")
-    delete(deleting)
+    delete_on_screen(deleting)
     expect not has_notes(deleting)
   })
 }
@@ -182,9 +175,8 @@ test "other half-filled forms stay, even if their village is removed or the sign
     tab.type(notes, "The herd is thin")
     wait(2s)
     tab.visit("/forms/{sample.widows}")
-    listing = Listing { id: kura, place: Place { name: "Kura" }, plan: none, closed: [] }
-    officer().send(Server.villages.remove(Seen.of(listing)))
-    delete(tab)
+    remove_village(officer(), kura)
+    delete_on_screen(tab)
 
     tab.set_network(:offline)
     wait(5m)

@@ -1,13 +1,10 @@
 // The lists treat a district as one, however its villages spell it.
-import calls { Edit }
 import csv
 import test_tabs { BrowserTab, css }
 import server/scenarios { TestClient, wait }
 import ../share/samples { farmers, herders }
-import ./helpers { add_village, joined, officer, plan_help, record }
+import ./helpers { add_village, joined, officer, plan_help, record, set_place }
 import ./main { play }
-import ./rows { Place }
-import ./villages
 
 with scenarios, test_tabs
 
@@ -40,11 +37,17 @@ fn choices(tab: BrowserTab) -> List<Text> {
   offered
 }
 
-fn tick(tab: BrowserTab, choice: Str) {
+// Ticks or unticks one of the filter's choices, which is `named` or `at_place`.
+fn toggle(tab: BrowserTab, choice: Str) {
   tab.click(filter)
-  tab.click(css("label", text: choice))
+  tab.click(choice)
   tab.press("escape")
 }
+
+fn named(choice: Str) -> Text { css("label", text: choice) }
+
+// The first place is 1.
+fn at_place(place: Int) -> Text { css("label:has([type=checkbox]):nth-of-type({place})") }
 
 // The district and the village of each row in the spreadsheet.
 fn downloaded(tab: BrowserTab) -> List<(Text, Text)> {
@@ -68,7 +71,7 @@ test "a district is one choice that brings all its rows, however it's spelled" {
       expect choices(tab) == ["Da koro 1", "Dakoro 3", "Maradi 1"]
     }
 
-    tick(tab, "Dakoro 3")
+    toggle(tab, named("Dakoro 3"))
     expect tab.texts(css("tbody tr")) == [
       "Herders Kura Dakoro Mar–May 10% Missed Feb 20, 2027 ann",
       "Herders Zango Dakoro Mar–May 10% Missed Feb 20, 2027 ann",
@@ -77,7 +80,7 @@ test "a district is one choice that brings all its rows, however it's spelled" {
     expect downloaded(tab) == [("Dakoro", "Kura"), ("Dakoro", "Zango"), ("Dakoro", "Tudu")]
 
     tab.click("Villages")
-    tick(tab, "Dakoro 3")
+    toggle(tab, named("Dakoro 3"))
     expect tab.texts(css("tbody a")) == ["Kura", "Zango", "Tudu"]
     tab.visit("/villages/{kura}")
     expect tab.texts(css("hgroup p")) == ["DAKORO"]
@@ -89,7 +92,7 @@ test "a ticked district takes in a new spelling, and blank districts are one cho
     (ann, olga) = (joined("ann"), officer())
     _ = add_districts(ann, olga)
     tab = olga.open_tab("/groups")
-    tick(tab, "Dakoro 3")
+    toggle(tab, named("Dakoro 3"))
     _ = record(ann, add_village(ann, "Akka", "dakoro"), "Herders", herders)
     wait(15s)
     expect tab.texts(css("tbody td:nth-child(2)")) == ["Kura", "Zango", "Tudu", "Akka"]
@@ -98,7 +101,7 @@ test "a ticked district takes in a new spelling, and blank districts are one cho
     _ = add_village(ann, "Spaced", " ")
     tab.click("Villages")
     expect choices(tab) == ["Da koro 1", "Dakoro 4", "Maradi 1", "No district 2"]
-    tick(tab, "No district 2")
+    toggle(tab, named("No district 2"))
     expect tab.texts(css("tbody a")) == ["Empty", "Spaced"]
   })
 }
@@ -162,13 +165,6 @@ fn villages_in(meant: Int, spellings: [Spelling]) -> List<Text> {
     .map(at => "V{at}")
 }
 
-// Ticks or unticks the choice at this place in the filter, counting from 1.
-fn toggle(tab: BrowserTab, place: Int) {
-  tab.click(filter)
-  tab.click(css("label:has([type=checkbox]):nth-of-type({place})"))
-  tab.press("escape")
-}
-
 test "each choice brings just one district's rows, spelled one way, even once a village is edited" (
   spellings: Spellings,
   respelled: Spelling,
@@ -189,7 +185,7 @@ test "each choice brings just one district's rows, spelled one way, even once a 
 
     var first_place = 0, seen = Set<Int>()
     for place in 1..=districts.size {
-      toggle(tab, place)
+      toggle(tab, at_place(place))
       rows = listed_villages(tab)
       meant = spellings[rows[0][1..].to_int() else panic("it's numbered")].meant
       expect rows == villages_in(meant, spellings) and not seen.has(meant)
@@ -202,13 +198,11 @@ test "each choice brings just one district's rows, spelled one way, even once a 
         expect Spelling.all.any(it => it.meant == meant and written.has(it.text))
       }
 
-      toggle(tab, place)
+      toggle(tab, at_place(place))
     }
 
-    toggle(tab, first_place)
-    was = Place { name: "V0", district: spellings[0].text }
-    now = Place { ..was, district: respelled.text }
-    _ = olga.send(Server.villages.update(ids[0], Edit.of(was, now)))
+    toggle(tab, at_place(first_place))
+    set_place(olga, ids[0], "V0", respelled.text)
     wait(15s)
     expect listed_villages(tab) == villages_in(spellings[0].meant, [respelled] + spellings[1..])
   })

@@ -3,7 +3,7 @@
 import test_tabs { css }
 import server/scenarios { TestClient, anonymous, checkpoint }
 import ./forms
-import ./helpers { mailed_code, officer, signed_in }
+import ./helpers { delete_on_screen, mailed_code, officer, set_aside_on_screen, signed_in }
 import ./main { play_on }
 import ./reset
 import ./villages
@@ -45,17 +45,14 @@ test "an impossible form still opens and counts, and can be decided on, correcte
         "Dakoro,Tudu,{group},ann,{day},{people},0,1,4,6,5,2,0,0,0,0,1,1,Mar–May,Jun–Aug,10,Missed"
       )
     office.click(group)
-    office.click("Set aside")
-    office.type("Reason", "Too long ago")
-    office.click("Set form aside")
+    set_aside_on_screen(office, "Too long ago")
     expect olga.send(Server.villages.one(tudu)).groups.size == 1
     office.click("Count it again")
     expect olga.send(Server.villages.one(tudu)).groups.size == 2
 
     tab = ann.open_tab(office.address())
     if each(true, false) {
-      tab.click("Delete")
-      tab.click("Delete form")
+      delete_on_screen(tab)
       expect ann.send(Server.forms.list(true)).size == 1
       return
     }

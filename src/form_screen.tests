@@ -4,9 +4,11 @@ import test_tabs { css }
 import server/scenarios { TestClient, wait }
 import ../share/samples { farmers, herders }
 import ./forms { Entry }
-import ./helpers { add_village, entry, invited, joined, officer, plan_help, recount, seen_form }
+import ./helpers {
+  add_village, count_again, delete_on_screen, entry, joined, officer, plan_help, recount, seen_form,
+  set_aside,
+}
 import ./main { play }
-import ./review
 import ./roles { Role }
 
 with scenarios, test_tabs
@@ -27,8 +29,7 @@ test "the author corrects a form, and then deletes it" {
     tab.click("Save form")
     expect tab.is_visible("Hardest: Apr–Jun") and tab.is_visible("The well is dry.")
 
-    tab.click("Delete")
-    tab.click("Delete form")
+    delete_on_screen(tab)
     expect tab.is_visible("No group is counted here yet.")
   })
 }
@@ -37,7 +38,7 @@ test "others can read a form but not edit it, and only officers see its notes" {
   play(() => {
     id = add_herders(joined("ann"))
     role = each(Role.field_worker, Role.officer)
-    tab = invited("bo", role).0.open_tab("/forms/{id}")
+    tab = joined("bo", role).open_tab("/forms/{id}")
     expect tab.is_visible("Hardest: Mar–May")
     expect not tab.is_visible("Edit") and not tab.is_visible("Delete")
     expect tab.is_visible("The well is dry.") == (role is :officer)
@@ -90,9 +91,9 @@ test "a form that has just been counted again isn't deleted by someone who saw i
   play(() => {
     (ann, olga) = (joined("ann"), officer())
     id = add_herders(ann)
-    olga.send(Server.review.set_aside(seen_form(olga, id), "Asked last year"))
+    set_aside(olga, id, "Asked last year")
     while_set_aside = seen_form(ann, id)
-    olga.send(Server.review.count_again(seen_form(olga, id)))
+    count_again(olga, id)
     expect ann.send(Server.forms.delete(id, while_set_aside)) fails e
       and e.code == "changed_elsewhere"
     expect olga.send(Server.forms.list(false)).size == 1
@@ -111,8 +112,7 @@ test "a form that's corrected while its author is asked to confirm stops the del
     expect tab.has_text(css("body"), "has changed since")
     expect ann.send(Server.forms.list(false)).size == 1
 
-    tab.click("Delete")
-    tab.click("Delete form")
+    delete_on_screen(tab)
     expect ann.send(Server.forms.list(false)).is_empty()
   })
 }
@@ -123,7 +123,7 @@ test "a form that's set aside while its author is asked to confirm stays, and sh
     id = add_herders(ann)
     tab = ann.open_tab("/forms/{id}")
     tab.click("Delete")
-    olga.send(Server.review.set_aside(seen_form(olga, id), "Made up"))
+    set_aside(olga, id, "Made up")
     if each(false, true) {
       wait(15s)  // Her screen catches up, and drops the question.
     } else {

@@ -7,10 +7,10 @@ import server/scenarios {
 import ../share/samples { farmers, herders, traders }
 import ./account
 import ./helpers {
-  add_village, delete_form, entry, invited, joined, record, recount, seen_entry, seen_form,
+  add_village, delete_form, entry, joined, officer, record, recount, seen_entry, seen_form,
+  set_aside,
 }
 import ./main { play }
-import ./review
 import ./rows { UserName }
 import ./villages
 
@@ -18,7 +18,7 @@ with scenarios
 
 test "only its author can change or delete a form" {
   play(() => {
-    (ann, (other, _)) = (joined("ann"), invited("bo", each(:field_worker, :officer, :admin)))
+    (ann, other) = (joined("ann"), joined("bo", each(:field_worker, :officer, :admin)))
     id = record(ann, add_village(ann, "Sabon"), "Herders", herders)
     refusal = "Only the person who recorded a form can change it."
     expect recount(other, id, farmers) fails e and e.message == refusal
@@ -142,7 +142,7 @@ test "a form is saved once, even if it's sent again after the server is killed" 
 
 test "field notes are for their author and the officers" {
   play(() => {
-    (ann, bo, (olga, _)) = (joined("ann"), joined("bo"), invited("olga", :officer))
+    (ann, bo, olga) = (joined("ann"), joined("bo"), officer())
     noted = entry("Herders", herders, notes: "The well is dry.")
     reading = Server.forms.one(ann.send(Server.forms.add(add_village(ann, "Sabon"), noted)))
     expect ann.send(reading).notes == "The well is dry."
@@ -216,15 +216,14 @@ test "a blank sign or low quotes don't make another group" {
 
 test "a blank sign isn't a name, a reason or a district, and doesn't free a colleague's name" {
   play(() => {
-    (ann, (omar, _)) = (joined("ann"), invited("omar", :officer))
+    (ann, omar) = (joined("ann"), officer("omar"))
     blank = each("\u{2800}", "\u{1d159}")
     tudu = add_village(ann, "Tudu", blank)
     id = record(ann, tudu, "Herders", herders)
     unseen = "That has only invisible characters. Type it again."
     expect record(ann, tudu, blank, herders) fails e and e.message == unseen
     expect add_village(ann, blank) fails e and e.message == unseen
-    expect omar.send(Server.review.set_aside(seen_form(omar, id), blank)) fails e
-      and e.message == unseen
+    expect set_aside(omar, id, blank) fails e and e.message == unseen
     expect not ann.send(Server.villages.one(tudu)).has_district
     expect add_village(ann, "Tudu") fails e and e.message.contains("already listed")
 

@@ -4,12 +4,11 @@ import tasks
 import server/scenarios { TestClient, kill, start }
 import ../share/samples { farmers }
 import ./helpers {
-  add_village, close_months, give_plan, joined, officer, plan_help, plan_in, record, seen_evidence,
-  seen_gift, signed_in,
+  add_village, close_months, give_plan, joined, officer, plan_help, plan_in, record, remove_village,
+  seen_evidence, seen_gift, set_place, signed_in,
 }
 import ./main { play }
 import ./plans
-import ./rows { Place }
 import ./villages { Listing }
 
 with scenarios
@@ -47,11 +46,6 @@ pub const after_giving: List<Text> = [
   "Kura: Jun–Aug by omar",
   "Birni: Oct by olga",
 ]
-
-fn set_place(editor: TestClient, id: Str, name: Str, district: Str) {
-  was = editor.send(Server.villages.one(id)).place
-  _ = editor.send(Server.villages.update(id, Edit.of(was, Place { name, district })))
-}
 
 test "a plan goes to just its district's villages that have none, and lasts through a restart" {
   play(() => {
@@ -189,15 +183,8 @@ pub fn Meanwhile.happen(self, olga: TestClient, sample: Sample) {
     :tudu_planned => plan_help(olga, tudu, [:march])
     :birni_unplanned => plan_help(olga, birni, [])
     :kura_removed | :kura_replaced => {
-      place = Place { name: "Kura", district: "DAKORO" }
-      olga.send(Server.villages.remove(Seen.of(Listing {
-        id: kura,
-        place,
-        plan: none,
-        closed: [],
-      })))
-
-      if self is :kura_replaced { _ = add_village(olga, place.name, place.district) }
+      remove_village(olga, kura)
+      if self is :kura_replaced { _ = add_village(olga, "Kura", "DAKORO") }
     }
     :kura_in_maradi => set_place(olga, kura, "Kura", "Maradi")
     :village_added => _ = add_village(olga, "Zango", "Dakoro")

@@ -19,9 +19,10 @@ import ./giving { Gift }
 import ./people { Person }
 import ./plans { Evidence, VillageYear }
 import ./reset
+import ./review
 import ./roles { Role }
 import ./rows { Answers, Place, UserName }
-import ./villages
+import ./villages { Listing }
 
 // The team
 
@@ -31,23 +32,19 @@ pub fn signed_in(name: Str) -> TestClient {
   as_user(name).with_login(anonymous().post_call(signing_in))
 }
 
-// Returns someone whom the admin has invited, and their account's id.
-pub fn invited(name: Str, role: Role = :field_worker) -> (TestClient, Text) {
-  (admin, since) = (signed_in("admin"), checkpoint())
-  id = admin.send(Server.people.invite(name, "{name}@example.com", role))
-  anonymous().send(Server.reset.set_password(mailed_code(name, since), "a-password"))
-  (signed_in(name), id)
+// Returns someone who has accepted the admin's invitation.
+pub fn joined(name: Str, role: Role = :field_worker) -> TestClient {
+  anonymous().send(Server.reset.set_password(invite(signed_in("admin"), name, role), "a-password"))
+  signed_in(name)
 }
 
-pub fn joined(name: Str) -> TestClient { invited(name).0 }
+pub fn officer(name: Str = "olga") -> TestClient { joined(name, :officer) }
 
-pub fn officer(name: Str = "olga") -> TestClient { invited(name, :officer).0 }
-
-// Returns the id of someone who has been invited and hasn't answered, and the code in their link.
-pub fn pending(staff: TestClient, name: Str, role: Role = :field_worker) -> (Text, Text) {
+// Returns the code in their link, which they haven't yet followed.
+pub fn invite(staff: TestClient, name: Str, role: Role = :field_worker) -> Text {
   since = checkpoint()
-  id = staff.send(Server.people.invite(name, "{name}@example.com", role))
-  (id, mailed_code(name, since))
+  _ = staff.send(Server.people.invite(name, "{name}@example.com", role))
+  mailed_code(name, since)
 }
 
 // Returns the code in the newest mail to them, which starts with that or with a link that ends in
@@ -69,8 +66,18 @@ pub fn accepts(code: Str) -> Bool {
   true
 }
 
-pub fn seen_person(staff: TestClient, id: Str) -> Seen<Person> {
-  Seen.of(staff.send(Server.people.list()).first_where(it => it.id == id) else panic("not listed"))
+// Finds someone in People, by the name in their address.
+pub fn listed(staff: TestClient, name: Str) -> Person {
+  staff.send(Server.people.list()).first_where(it => it.email == "{name}@example.com")
+    else panic("they're listed")
+}
+
+pub fn set_role(staff: TestClient, name: Str, role: Role) {
+  staff.send(Server.people.set_role(Seen.of(listed(staff, name)), role))
+}
+
+pub fn set_disabled(staff: TestClient, name: Str, is_disabled: Bool) {
+  staff.send(Server.people.set_disabled(Seen.of(listed(staff, name)), is_disabled))
 }
 
 pub fn rename_to(person: TestClient, name: Str) {
@@ -101,6 +108,11 @@ pub fn seen_form(reader: TestClient, id: Str) -> Seen<WholeForm> {
   Seen.of(WholeForm { form: details.form, notes: details.notes })
 }
 
+pub fn seen_entry(reader: TestClient, id: Str) -> Entry {
+  details = reader.send(Server.forms.one(id))
+  Entry { answers: details.form.answers, notes: details.notes else "" }
+}
+
 pub fn recount(worker: TestClient, id: Str, beans: Beans) {
   was = seen_entry(worker, id)
   _ = worker.send(Server.forms.update(id, Edit.of(was, entry(was.answers.group, beans))))
@@ -110,9 +122,12 @@ pub fn delete_form(worker: TestClient, id: Str) {
   worker.send(Server.forms.delete(id, seen_form(worker, id)))
 }
 
-pub fn seen_entry(reader: TestClient, id: Str) -> Entry {
-  details = reader.send(Server.forms.one(id))
-  Entry { answers: details.form.answers, notes: details.notes else "" }
+pub fn set_aside(reviewer: TestClient, id: Str, reason: Str) {
+  reviewer.send(Server.review.set_aside(seen_form(reviewer, id), reason))
+}
+
+pub fn count_again(reviewer: TestClient, id: Str) {
+  reviewer.send(Server.review.count_again(seen_form(reviewer, id)))
 }
 
 // Villages and their plans
@@ -147,6 +162,25 @@ pub fn seen_evidence(reader: TestClient, village_id: Str) -> Seen<Evidence> {
   plan = village.schedule?.plan
   groups = village.forms.map(form => Group { name: form.answers.group, beans: form.answers.beans })
   Seen.of(Evidence { village_id, plan, closed: village.closed, groups })
+}
+
+pub fn seen_listing(reader: TestClient, id: Str) -> Seen<Listing> {
+  village = reader.send(Server.villages.one(id))
+  Seen.of(Listing {
+    id,
+    place: village.place,
+    plan: village.schedule?.plan,
+    closed: village.closed,
+  })
+}
+
+pub fn remove_village(editor: TestClient, id: Str) {
+  editor.send(Server.villages.remove(seen_listing(editor, id)))
+}
+
+pub fn set_place(editor: TestClient, id: Str, name: Str, district: Str) {
+  was = editor.send(Server.villages.one(id)).place
+  _ = editor.send(Server.villages.update(id, Edit.of(was, Place { name, district })))
 }
 
 pub fn plan_help(planner: TestClient, village_id: Str, months: List<Month>) {
@@ -184,4 +218,15 @@ pub fn toggle_closed(tab: BrowserTab, months: [Month]) {
   tab.click("Closed months")
   for month in months { tab.click(month.title) }
   tab.click("Save closed months")
+}
+
+pub fn set_aside_on_screen(tab: BrowserTab, reason: Str) {
+  tab.click("Set aside")
+  tab.type("Reason", reason)
+  tab.click("Set form aside")
+}
+
+pub fn delete_on_screen(tab: BrowserTab) {
+  tab.click("Delete")
+  tab.click("Delete form")
 }

@@ -2,9 +2,8 @@
 import test_tabs { BrowserTab, css }
 import server/scenarios { TestClient }
 import ../share/samples { herders }
-import ./helpers { add_village, close_months, officer, plan_help, record, seen_form }
+import ./helpers { add_village, close_months, officer, plan_help, record, set_aside }
 import ./main { play }
-import ./review
 
 with scenarios, test_tabs
 
@@ -34,27 +33,27 @@ fn fits(tab: BrowserTab) -> Bool {
 
 // The group that counts is worst covered and would be newly missed, so that the findings name it.
 // The last village is empty, so that it can be removed.
-data Sample { village: Text, counted: Text, set_aside: Text, empty_village: Text }
+data Sample { village: Text, counted: Text, doubtful: Text, empty_village: Text }
 
 fn add_sample(olga: TestClient) -> Sample {
   village = add_village(olga, longest("Tudu"), longest("Dakoro"))
   counted = record(olga, village, longest("Herders"), [0, 0, 3, 3, 3, 0, 0, 0, 8, 0, 0, 3])
-  set_aside = record(olga, village, longest("Elders"), herders)
-  olga.send(Server.review.set_aside(seen_form(olga, set_aside), "Made up"))
+  doubtful = record(olga, village, longest("Elders"), herders)
+  set_aside(olga, doubtful, "Made up")
   plan_help(olga, village, [:april])
 
   // This one's group is missed, which the list of villages shows.
   missed = add_village(olga, longest("Akka"))
   _ = record(olga, missed, longest("Weavers"), herders)
   plan_help(olga, missed, [:august])
-  Sample { village, counted, set_aside, empty_village: add_village(olga, longest("Zango")) }
+  Sample { village, counted, doubtful, empty_village: add_village(olga, longest("Zango")) }
 }
 
 test "every screen wraps a long name of a village, a district or a group on a phone" {
   set_time_limit(5m)
   play(() => {
     olga = officer()
-    Sample { village, counted, set_aside, .. } = add_sample(olga)
+    Sample { village, counted, doubtful, .. } = add_sample(olga)
     tab = olga.open_tab("/")
     tab.resize(390, 800)
     screens: List<Text> = [
@@ -66,7 +65,7 @@ test "every screen wraps a long name of a village, a district or a group on a ph
       "/villages/{village}/record",
       "/forms/{counted}",
       "/forms/{counted}/edit",
-      "/forms/{set_aside}",
+      "/forms/{doubtful}",
     ]
 
     var too_wide = List<Text>()
@@ -112,7 +111,7 @@ test "a refusal wraps a long name too" {
     expect tab.has_text(css("main"), "has already recorded") and fits(tab)
 
     _ = record(olga, sample.village, longest("Elders"), herders)
-    tab.visit("/forms/{sample.set_aside}")
+    tab.visit("/forms/{sample.doubtful}")
     tab.click("Count it again")
     expect tab.has_text(css("body"), "counts now") and fits(tab)
 

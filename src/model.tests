@@ -14,7 +14,7 @@ import ../share/plan { Plan }
 import ../share/samples { farmers, herders, plan_for, traders }
 import ./forms { Entry, ShownForm, ShownSetAside, WholeForm }
 import ./giving { Gift }
-import ./helpers { add_village, entry, joined, officer, plan_help, record }
+import ./helpers { add_village, count_again, entry, joined, officer, plan_help, record, set_aside }
 import ./main { play }
 import ./plans { Evidence, VillageYear }
 import ./review

@@ -4,10 +4,9 @@ import server/scenarios { TestClient, wait }
 import ../share/samples { farmers, herders, traders }
 import ./helpers {
   add_planned_sabon, add_sabon, add_village, close_months, joined, officer, plan_help, record,
-  seen_form,
+  set_aside,
 }
 import ./main { play }
-import ./review
 
 with scenarios, test_tabs
 
@@ -20,7 +19,7 @@ fn add_programme() -> TestClient {
   akka = add_village(bo, "Akka", "Mayahi")
   _ = record(bo, akka, "Weavers", traders)
   doubtful = record(bo, akka, "Elders", herders)
-  olga.send(Server.review.set_aside(seen_form(olga, doubtful), "Asked last year"))
+  set_aside(olga, doubtful, "Asked last year")
   plan_help(olga, akka, [:november, :december, :january])
 
   _ = record(bo, add_village(bo, "Tudu", "Dakoro"), "Fishers", farmers)

@@ -7,7 +7,8 @@ import ../share/samples { herders }
 import ./account
 import ./forms
 import ./helpers {
-  accepts, add_village, invited, mailed_code, pending, record, seen_person, signed_in,
+  accepts, add_village, invite, joined, listed, mailed_code, officer, record, rename_to,
+  set_disabled, set_role, signed_in,
 }
 import ./main { play }
 import ./people
@@ -16,11 +17,6 @@ import ./roles { Role }
 
 fn emails(staff: TestClient) -> List<Text> {
   staff.send(Server.people.list()).map(person => person.email).sorted()
-}
-
-fn id_of(staff: TestClient, name: Str) -> Text {
-  everyone = staff.send(Server.people.list())
-  copy (everyone.first_where(it => it.email == "{name}@example.com") else panic("not listed")).id
 }
 
 test "an admin invites someone as an officer, demotes them, and disables them"
@@ -49,9 +45,17 @@ test "an admin invites someone as an officer, demotes them, and disables them"
   })
 }
 
+test "inviting someone returns the id that they're listed under" with scenarios {
+  play(() => {
+    admin = signed_in("admin")
+    id = admin.send(Server.people.invite("ann", "ann@example.com", :field_worker))
+    expect listed(admin, "ann").id == id
+  })
+}
+
 test "officers can't give a role, or change their equals or an admin" with scenarios {
   play(() => {
-    ((ann, _), _) = (invited("ann", :officer), invited("bo", :officer))
+    (ann, _) = (officer("ann"), officer("bo"))
     inviting = Server.people.invite("cy", "cy@example.com", :officer)
     expect ann.send(inviting) fails e and e.kind is :forbidden
     for person in ann.send(Server.people.list()) {
@@ -63,45 +67,44 @@ test "officers can't give a role, or change their equals or an admin" with scena
 
 test "an officer disables a field worker, whose forms stay, and enables them again" with scenarios {
   play(() => {
-    ((olga, _), (ann, ann_id)) = (invited("olga", :officer), invited("ann"))
+    (olga, ann) = (officer(), joined("ann"))
     id = record(ann, add_village(ann, "Tudu"), "Herders", herders)
-    expect ann.send(
-      Server.people.set_disabled(seen_person(olga, id_of(olga, "olga")), true)
-    ) fails e and e.kind is :forbidden
+    expect ann.send(Server.people.set_disabled(Seen.of(listed(olga, "olga")), true)) fails e
+      and e.kind is :forbidden
 
-    olga.send(Server.people.set_disabled(seen_person(olga, ann_id), true))
+    set_disabled(olga, "ann", true)
     expect ann.send(Server.forms.one(id)) fails e and e.kind is :signed_out
     expect olga.send(Server.forms.one(id)).form.author == "ann"
-    olga.send(Server.people.set_disabled(seen_person(olga, ann_id), false))
+    set_disabled(olga, "ann", false)
     expect signed_in("ann").send(Server.forms.one(id)).form.is_mine
   })
 }
 
 test "an officer may enable a field worker whom an admin disabled" with scenarios {
   play(() => {
-    ((olga, _), (_, ann_id)) = (invited("olga", :officer), invited("ann"))
+    (olga, _) = (officer(), joined("ann"))
     admin = signed_in("admin")
-    admin.send(Server.people.set_disabled(seen_person(admin, ann_id), true))
-    olga.send(Server.people.set_disabled(seen_person(olga, ann_id), false))
+    set_disabled(admin, "ann", true)
+    set_disabled(olga, "ann", false)
     expect signed_in("ann").send(Server.account.me()).name == "ann"
   })
 }
 
 test "an admin can disable another, even the first, but not themselves" with scenarios {
   play(() => {
-    ((ann, ann_id), first) = (invited("ann", :admin), signed_in("admin"))
-    ann.send(Server.people.set_disabled(seen_person(ann, id_of(ann, "admin")), true))
+    (ann, first) = (joined("ann", :admin), signed_in("admin"))
+    set_disabled(ann, "admin", true)
     expect first.send(Server.people.list()) fails e and e.kind is :signed_out
-    expect ann.send(Server.people.set_disabled(seen_person(ann, ann_id), true)) fails e
-      and e.kind is :forbidden
+    expect set_disabled(ann, "ann", true) fails e and e.kind is :forbidden
   })
 }
 
 test "withdrawing an invitation ends its link, forgets the name and frees the address"
     with scenarios, test_tabs {
   play(() => {
-    (olga, _) = invited("olga", :officer)
-    ((id, code), (_, other_code)) = (pending(olga, "ann"), pending(olga, "bo"))
+    olga = officer()
+    (code, other_code) = (invite(olga, "ann"), invite(olga, "bo"))
+    id = listed(olga, "ann").id
     expect stored_rows("names").any(row => row.key.contains(id))
     office = olga.open_tab("/people")
     office.click("Change ann@example.com")
@@ -119,7 +122,7 @@ test "withdrawing an invitation ends its link, forgets the name and frees the ad
     anonymous().send(Server.reset.set_password(other_code, "a-password"))
 
     // A new invitation doesn't bring the old link back.
-    (_, new_code) = pending(olga, "ann")
+    new_code = invite(olga, "ann")
     expect anonymous().send(Server.reset.set_password(code, "a-password")) fails e
       and e.kind is :invalid
     anonymous().send(Server.reset.set_password(new_code, "a-password"))
@@ -130,12 +133,13 @@ test "withdrawing an invitation ends its link, forgets the name and frees the ad
 test "someone who has just accepted isn't withdrawn from a list that's behind" with scenarios {
   play(() => {
     admin = signed_in("admin")
-    (id, code) = pending(admin, "ann")
-    while_invited = seen_person(admin, id)
+    code = invite(admin, "ann")
+    while_invited = Seen.of(listed(admin, "ann"))
     anonymous().send(Server.reset.set_password(code, "a-password"))
     expect admin.send(Server.people.withdraw(while_invited)) fails e
       and e.message == "ann has accepted the invitation since you looked, so nothing was saved."
-    expect admin.send(Server.people.withdraw(seen_person(admin, id))) fails e and e.code == "in_use"
+    expect admin.send(Server.people.withdraw(Seen.of(listed(admin, "ann")))) fails e
+      and e.code == "in_use"
     expect signed_in("ann").send(Server.account.me()).name == "ann"
   })
 }
@@ -143,9 +147,9 @@ test "someone who has just accepted isn't withdrawn from a list that's behind" w
 test "only someone of a higher rank withdraws or replaces an invitation" with scenarios {
   play(() => {
     role = each(Role.field_worker, Role.officer)
-    (admin, (peer, _)) = (signed_in("admin"), invited("bo", role))
-    (id, code) = pending(admin, "ann", role)
-    expect peer.send(Server.people.withdraw(seen_person(admin, id))) fails e
+    (admin, peer) = (signed_in("admin"), joined("bo", role))
+    code = invite(admin, "ann", role)
+    expect peer.send(Server.people.withdraw(Seen.of(listed(admin, "ann")))) fails e
       and e.kind is :forbidden
     expect peer.send(Server.people.invite("Amy", "ann@example.com", :field_worker)) fails e
       and e.kind is :forbidden
@@ -159,7 +163,7 @@ test "only someone of a higher rank withdraws or replaces an invitation" with sc
 test "inviting someone who has already joined changes neither their name nor their role"
     with scenarios {
   play(() => {
-    (admin, (ann, _)) = (signed_in("admin"), invited("ann"))
+    (admin, ann) = (signed_in("admin"), joined("ann"))
     expect admin.send(Server.people.invite("Amy", "ann@example.com", :officer)) fails e
       and e.kind is :invalid
     me = ann.send(Server.account.me())
@@ -171,8 +175,8 @@ test "an invitation that's accepted and withdrawn at once ends as one or the oth
     with scenarios {
   play(() => {
     admin = signed_in("admin")
-    (id, code) = pending(admin, "ann")
-    seen = seen_person(admin, id)
+    code = invite(admin, "ann")
+    seen = Seen.of(listed(admin, "ann"))
     (accepting, withdrawing) = simulate(
       only: [],
       () => tasks.all(
@@ -184,16 +188,16 @@ test "an invitation that's accepted and withdrawn at once ends as one or the oth
     has_joined = accepting.status() < 300
     expect (withdrawing.status() < 300) == not has_joined
     expect emails(admin).has("ann@example.com") == has_joined
-    expect stored_rows("names").any(row => row.key.contains(id)) == has_joined
+    expect stored_rows("names").any(row => row.key.contains(seen.value.id)) == has_joined
   })
 }
 
 test "of two admins who demote or disable each other at once, one is left" (_: sim.Seed)
     with scenarios {
   play(() => {
-    ((ann, ann_id), first) = (invited("ann", :admin), signed_in("admin"))
+    (ann, first) = (joined("ann", :admin), signed_in("admin"))
     (admins, demotes) = ([first, ann], each(true, false))
-    rivals = [seen_person(first, ann_id), seen_person(ann, id_of(ann, "admin"))]
+    rivals = [Seen.of(listed(first, "ann")), Seen.of(listed(ann, "admin"))]
     replies = simulate(only: [], () => tasks.map_index(2, i => {
       if demotes {
         admins[i].post_call(Server.people.set_role(rivals[i], :officer))
@@ -211,8 +215,8 @@ test "of two admins who demote or disable each other at once, one is left" (_: s
 test "disabling an admin withdraws her open invitations for good, and those who accepted stay"
     with scenarios, test_tabs {
   play(() => {
-    (admin, (ada, ada_id)) = (signed_in("admin"), invited("ada", :admin))
-    ((_, to_bea), (_, to_cy)) = (pending(ada, "bea", :admin), pending(ada, "cy"))
+    (admin, ada) = (signed_in("admin"), joined("ada", :admin))
+    (to_bea, to_cy) = (invite(ada, "bea", :admin), invite(ada, "cy"))
     expect accepts(to_cy)
     office = admin.open_tab("/people")
     office.click("Change ada@example.com")
@@ -225,9 +229,9 @@ test "disabling an admin withdraws her open invitations for good, and those who 
     ]
     expect signed_in("cy").send(Server.account.me()).name == "cy"
 
-    admin.send(Server.people.set_disabled(seen_person(admin, ada_id), false))
+    set_disabled(admin, "ada", false)
     expect not accepts(to_bea)
-    (_, afresh) = pending(admin, "bea")
+    afresh = invite(admin, "bea")
     expect not accepts(to_bea) and accepts(afresh)
   })
 }
@@ -235,13 +239,13 @@ test "disabling an admin withdraws her open invitations for good, and those who 
 test "a lower role ends the invitations that someone last sent, even after a restart"
     with scenarios {
   play(() => {
-    (admin, (olga, olga_id)) = (signed_in("admin"), invited("olga", :officer))
-    ((_, to_dan), _) = (pending(olga, "dan"), pending(olga, "eve"))
-    (_, newer_to_eve) = pending(admin, "eve")
+    (admin, olga) = (signed_in("admin"), officer())
+    (to_dan, _) = (invite(olga, "dan"), invite(olga, "eve"))
+    newer_to_eve = invite(admin, "eve")
     kill()
     start([])
     role = each(Role.field_worker, Role.officer, Role.admin)
-    admin.send(Server.people.set_role(seen_person(admin, olga_id), role))
+    set_role(admin, "olga", role)
     expect accepts(to_dan) == (role is not :field_worker)
     expect accepts(newer_to_eve)
   })
@@ -250,12 +254,12 @@ test "a lower role ends the invitations that someone last sent, even after a res
 test "an invitation that's sent or accepted as its sender is removed isn't left open" (_: sim.Seed)
     with scenarios {
   play(() => {
-    (admin, (ada, ada_id)) = (signed_in("admin"), invited("ada", :admin))
-    ((_, to_bea), demotes) = (pending(ada, "bea", :admin), each(true, false))
+    (admin, ada) = (signed_in("admin"), joined("ada", :admin))
+    (to_bea, demotes) = (invite(ada, "bea", :admin), each(true, false))
     removal = if demotes {
-      Server.people.set_role(seen_person(admin, ada_id), :officer)
+      Server.people.set_role(Seen.of(listed(admin, "ada")), :officer)
     } else {
-      Server.people.set_disabled(seen_person(admin, ada_id), true)
+      Server.people.set_disabled(Seen.of(listed(admin, "ada")), true)
     }
 
     (has_joined, _, _) = simulate(
@@ -275,21 +279,21 @@ test "an invitation that's sent or accepted as its sender is removed isn't left 
 
 test "an invitation is still its sender's after someone else has changed its role" with scenarios {
   play(() => {
-    (admin, (omar, omar_id)) = (signed_in("admin"), invited("omar", :officer))
-    ((bo, bo_id), (id, code)) = (invited("bo", :admin), pending(omar, "cy"))
-    bo.send(Server.people.set_role(seen_person(bo, id), :admin))
-    leaver_id = each(omar_id, bo_id)
-    admin.send(Server.people.set_disabled(seen_person(admin, leaver_id), true))
-    expect accepts(code) == (leaver_id == bo_id)
+    (admin, omar) = (signed_in("admin"), officer("omar"))
+    (bo, code) = (joined("bo", :admin), invite(omar, "cy"))
+    set_role(bo, "cy", :admin)
+    leaver = each("omar", "bo")
+    set_disabled(admin, leaver, true)
+    expect accepts(code) == (leaver == "bo")
   })
 }
 
 test "of two admins who decide about one person at once, just one is heard" (_: sim.Seed)
     with scenarios {
   play(() => {
-    (first, (ada, _)) = (signed_in("admin"), invited("ada", :admin))
-    (id, _) = pending(first, "cy")
-    seen = seen_person(first, id)
+    (first, ada) = (signed_in("admin"), joined("ada", :admin))
+    _ = invite(first, "cy")
+    seen = Seen.of(listed(first, "cy"))
     other = each(
       Server.people.set_role(seen, :admin),
       Server.people.set_disabled(seen, true),
@@ -307,16 +311,16 @@ test "of two admins who decide about one person at once, just one is heard" (_: 
     is_promoted = promoting.status() < 300
     expect (other_reply.status() < 300) == not is_promoted
     everyone = first.send(Server.people.list())
-    expect everyone.any(it => it.id == id and it.role is :officer) == is_promoted
+    expect everyone.any(it => it.id == seen.value.id and it.role is :officer) == is_promoted
   })
 }
 
 test "nobody keeps from being disabled by changing their name" with scenarios {
   play(() => {
-    (admin, (ann, id)) = (signed_in("admin"), invited("ann"))
-    seen = seen_person(admin, id)
-    _ = ann.send(Server.account.rename(Edit.of(UserName("ann"), UserName("Anna"))))
+    (admin, ann) = (signed_in("admin"), joined("ann"))
+    seen = Seen.of(listed(admin, "ann"))
+    rename_to(ann, "Anna")
     admin.send(Server.people.set_disabled(seen, true))
-    expect seen_person(admin, id).value.is_disabled
+    expect listed(admin, "ann").is_disabled
   })
 }

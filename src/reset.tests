@@ -1,7 +1,7 @@
 import test_tabs { open_tab }
 import server/scenarios { anonymous, checkpoint, wait }
 import ./account
-import ./helpers { joined, mailed_code, pending, sign_in_by_form, signed_in }
+import ./helpers { invite, joined, mailed_code, sign_in_by_form, signed_in }
 import ./main { play }
 
 test "a mailed link replaces a forgotten password, and works once" with scenarios, test_tabs {
@@ -26,7 +26,7 @@ test "a mailed link replaces a forgotten password, and works once" with scenario
 test "a link works for as long as its mail says, and no longer" with scenarios {
   play(() => {
     (is_invitation, is_late) = (each(false, true), each(false, true))
-    code = if is_invitation { pending(signed_in("admin"), "ann").1 } else { reset_code("ann") }
+    code = if is_invitation { invite(signed_in("admin"), "ann") } else { reset_code("ann") }
     lifetime = if is_invitation { 168h } else { 1h }
     wait(if is_late { lifetime + 1m } else { lifetime - 1m })
     reply = anonymous().post_call(Server.reset.set_password(code, "another-password"))

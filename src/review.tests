@@ -3,8 +3,8 @@ import server/scenarios
 import ../share/samples { farmers, herders }
 import ./forms
 import ./helpers {
-  add_sabon, add_village, delete_form, entry, joined, officer, plan_help, record, recount,
-  seen_form,
+  add_sabon, add_village, count_again, delete_form, delete_on_screen, entry, joined, officer,
+  plan_help, record, recount, seen_form, set_aside, set_aside_on_screen,
 }
 import ./main { play }
 
@@ -21,9 +21,7 @@ test "a form that's set aside leaves the findings, in plain sight, until it coun
     plan_help(olga, sabon, [:june, :july, :august])
     tab = olga.open_tab("/villages/{sabon}")
     tab.click("Women traders")
-    tab.click("Set aside")
-    tab.type("Reason", "Only men spoke")
-    tab.click("Set form aside")
+    set_aside_on_screen(tab, "Only men spoke")
     expect tab.is_visible("This form isn't counted. Set aside by olga: Only men spoke")
 
     tab.click("Sabon Gari")
@@ -46,9 +44,7 @@ test "a form that's set aside shows its beans on its own screen, but no coverage
     id = record(ann, tudu, "Herders", herders)
     plan_help(olga, tudu, [:may, :june])
     tab = olga.open_tab("/forms/{id}")
-    tab.click("Set aside")
-    tab.type("Reason", "Only men spoke")
-    tab.click("Set form aside")
+    set_aside_on_screen(tab, "Only men spoke")
     expect tab.count(css(".bean")) == 20 and tab.count(css(".share")) == 0
 
     tab.click("Count it again")
@@ -61,11 +57,10 @@ test "a field worker can't decide whether a form counts, even their own" with te
     (ann, olga) = (joined("ann"), officer())
     id = record(ann, add_village(ann, "Tudu"), "Herders", herders)
     expect not ann.open_tab("/forms/{id}").is_visible("Set aside")
-    expect ann.send(Server.review.set_aside(seen_form(ann, id), "Old")) fails e
-      and e.kind is :forbidden
+    expect set_aside(ann, id, "Old") fails e and e.kind is :forbidden
 
-    olga.send(Server.review.set_aside(seen_form(olga, id), "Old"))
-    expect ann.send(Server.review.count_again(seen_form(ann, id))) fails e and e.kind is :forbidden
+    set_aside(olga, id, "Old")
+    expect count_again(ann, id) fails e and e.kind is :forbidden
     recount(ann, id, farmers)
     expect seen_form(ann, id).value.form.set_aside is not none
   })
@@ -76,10 +71,10 @@ test "a group whose form is set aside can be recorded again, but never counts tw
     (ann, olga) = (joined("ann"), officer())
     tudu = add_village(ann, "Tudu")
     first = record(ann, tudu, "Herders", herders)
-    olga.send(Server.review.set_aside(seen_form(olga, first), "Last year's"))
+    set_aside(olga, first, "Last year's")
     _ = record(joined("bo"), tudu, "herders", farmers)
     recount(ann, first, farmers)
-    expect olga.send(Server.review.count_again(seen_form(olga, first))) fails e
+    expect count_again(olga, first) fails e
       and e.message == "Another form for “herders” counts now. Set that one aside first."
   })
 }
@@ -100,7 +95,7 @@ test "a form isn't counted again, or given another reason, from a screen that's 
     (ann, olga, omar) = (joined("ann"), officer(), officer("omar"))
     id = record(ann, add_village(ann, "Tudu"), "Herders", herders)
     while_counted = seen_form(omar, id)
-    olga.send(Server.review.set_aside(seen_form(olga, id), "Too few came"))
+    set_aside(olga, id, "Too few came")
     expect omar.send(Server.review.set_aside(while_counted, "Old")) fails e
       and e.code == "changed_elsewhere"
 
@@ -117,7 +112,7 @@ test "a form that's set aside can't be deleted until it counts again" with test_
     (ann, olga) = (joined("ann"), officer())
     tudu = add_village(ann, "Tudu")
     first = ann.send(Server.forms.add(tudu, entry("Herders", herders, notes: "Musa is in debt.")))
-    olga.send(Server.review.set_aside(seen_form(olga, first), "Made up"))
+    set_aside(olga, first, "Made up")
     expect delete_form(ann, first) fails e and e.message == why_it_stays
 
     tab = ann.open_tab("/forms/{first}")
@@ -133,11 +128,10 @@ test "a form that's set aside can't be deleted until it counts again" with test_
     expect tab.texts(css(".set-aside li")) == ["Herders Set aside by olga: Made up"]
 
     delete_form(ann, second)
-    olga.send(Server.review.count_again(seen_form(olga, first)))
+    count_again(olga, first)
     tab.visit("/forms/{first}")
     expect not tab.has_text(css("main"), why_it_stays)
-    tab.click("Delete")
-    tab.click("Delete form")
+    delete_on_screen(tab)
     expect olga.send(Server.forms.list(false)).is_empty()
   })
 }

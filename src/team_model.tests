@@ -3,7 +3,7 @@
 import calls { Edit, Seen }
 import server/scenarios { Reply, checkpoint, kill, start }
 import ./account
-import ./helpers { accepts, mailed_code, signed_in }
+import ./helpers { accepts, invite, mailed_code, set_disabled, set_role, signed_in }
 import ./main { play }
 import ./people { Person }
 import ./roles { Role }

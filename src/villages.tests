@@ -1,9 +1,11 @@
 import test_tabs { css }
 import server/scenarios { TestClient, anonymous, becomes_true }
 import ../share/samples { herders }
-import ./helpers { add_village, delete_form, joined, officer, plan_help, record, seen_form }
+import ./helpers {
+  add_village, count_again, delete_form, joined, officer, plan_help, record, seen_listing,
+  set_aside, set_place,
+}
 import ./main { play }
-import ./review
 
 with scenarios
 
@@ -69,7 +71,7 @@ test "a field worker can't edit or remove a village, and nobody can remove one t
   play(() => {
     (ann, olga, place) = (joined("ann"), officer(), Place { name: "Tudu" })
     id = add_village(ann, "Tudu")
-    removing = Server.villages.remove(Seen.of(Listing { id, place, plan: none, closed: [] }))
+    removing = Server.villages.remove(seen_listing(olga, id))
     expect not ann.open_tab("/villages/{id}").is_visible("Edit village")
     expect ann.send(Server.villages.update(id, Edit.of(place, place))) fails e
       and e.kind is :forbidden
@@ -90,20 +92,14 @@ test "a village whose only form is set aside can't be removed until that's delet
     (ann, olga) = (joined("ann"), officer())
     id = add_village(ann, "Tudu")
     form_id = record(ann, id, "Herders", herders)
-    olga.send(Server.review.set_aside(seen_form(olga, form_id), "Last year's"))
-    removing = Server.villages.remove(Seen.of(Listing {
-      id,
-      place: Place { name: "Tudu" },
-      plan: none,
-      closed: [],
-    }))
-
+    set_aside(olga, form_id, "Last year's")
+    removing = Server.villages.remove(seen_listing(olga, id))
     expect olga.send(removing) fails e and e.message == "Tudu has forms, so it can't be removed."
     office = olga.open_tab("/villages/{id}")
     office.click("Edit village")
     expect office.is_visible("Save") and not office.is_visible("Remove")
 
-    olga.send(Server.review.count_again(seen_form(olga, form_id)))
+    count_again(olga, form_id)
     delete_form(ann, form_id)
     expect becomes_true(15s, () => office.is_visible("Remove"))
     olga.send(removing)
@@ -114,14 +110,13 @@ test "a village that has changed isn't overwritten or removed from a screen that
   play(() => {
     (olga, omar, as_it_was) = (officer(), officer("omar"), Place { name: "Tuud" })
     id = add_village(olga, "Tuud")
+    removing = Server.villages.remove(seen_listing(omar, id))
     changed = each(Place { name: "Tudu" }, Place { name: "Tuud", district: "Dakoro" })
     expect olga.send(Server.villages.update(id, Edit.of(as_it_was, changed))) == changed
 
     late_edit = Edit.of(as_it_was, Place { name: "Toudou" })
     expect omar.send(Server.villages.update(id, late_edit)) fails e
       and e.code == "changed_elsewhere"
-    removing =
-      Server.villages.remove(Seen.of(Listing { id, place: as_it_was, plan: none, closed: [] }))
     expect omar.send(removing) fails e and e.code == "changed_elsewhere"
     expect omar.send(Server.villages.one(id)).place == changed
   })
@@ -135,9 +130,7 @@ test "an officer is told that a village was edited meanwhile, and can then keep 
     tab = omar.open_tab("/villages/{id}")
     tab.click("Edit village")
     tab.type("Village name", "Toudou")
-    _ = olga.send(
-      Server.villages.update(id, Edit.of(Place { name: "Tuud" }, Place { name: "Tudu" }))
-    )
+    set_place(olga, id, "Tudu", "")
     tab.click("Save")
     expect tab.has_text(css("dialog"), "while you were editing")
     expect olga.send(Server.villages.one(id)).place.name == "Tudu"
