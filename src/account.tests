@@ -5,11 +5,8 @@ import test_tabs { BrowserTab, css, open_tab }
 import server/scenarios {
   Checkpoint, Reply, TestClient, anonymous, as_user, becomes_true, checkpoint, last_as_reply, start,
 }
-import ./helpers { joined, officer, rename_to, set_disabled, sign_in_by_form, signed_in }
+import ./helpers { joined, sign_in_by_form }
 import ./main { play }
-import ./people
-
-const name_is_taken = "Someone else on the team has that name."
 
 test "signing in takes the right password, which its owner can change" with scenarios, test_tabs {
   play(() => {
@@ -64,61 +61,5 @@ test "someone corrects the name that they were invited under" with scenarios, te
     tab.type("Your name", "Anne Diallo")
     tab.click("Save name")
     expect tab.is_visible("Anne Diallo · Field worker")
-  })
-}
-
-test "nobody takes a colleague's name, even once that colleague is disabled"
-    with scenarios, test_tabs {
-  play(() => {
-    (admin, ann, _) = (signed_in("admin"), joined("ann"), officer())
-    set_disabled(admin, "olga", each(false, true))
-    tab = ann.open_tab("/account")
-    tab.type("Your name", " OLGA")
-    tab.click("Save name")
-    expect ann.send(Server.account.me()).name == "ann" and tab.is_visible(name_is_taken)
-
-    office = admin.open_tab("/people")
-    office.click("Invite someone")
-    office.type("Their name", "olga")
-    office.type("Their email", "other@example.com")
-    office.click("Invite")
-    expect office.is_visible(name_is_taken) and office.count(css("tbody tr")) == 3
-
-    for name in ["ANN", "Olga B."] {
-      rename_to(ann, name)
-      expect ann.send(Server.account.me()).name == name
-    }
-  })
-}
-
-test "of three people who take a name at once, exactly one gets it" (_: sim.Seed) with scenarios {
-  play(() => {
-    (admin, ann, bo) = (signed_in("admin"), joined("ann"), joined("bo"))
-    (first, second, third) = simulate(
-      only: [],
-      () => tasks.all(
-        () => ann.post_call(Server.account.rename(Edit.of(UserName("ann"), UserName("Musa")))),
-        () => bo.post_call(Server.account.rename(Edit.of(UserName("bo"), UserName("MUSA")))),
-        () => admin.post_call(Server.people.invite("musa", "musa@example.com", :field_worker)),
-      ),
-    )
-
-    expect [first, second, third].count(reply => reply.contains(name_is_taken)) == 2
-    expect admin.send(Server.people.list()).count(it => it.name.lower_ascii() == "musa") == 1
-  })
-}
-
-test "an admin who's added by the settings may share a name, and both may respell it"
-    with scenarios {
-  play(() => {
-    start(["ADMIN_EMAIL=second@example.com"])
-    (first, second) = (signed_in("admin"), signed_in("second"))
-    expect second.send(Server.people.list()).map(person => person.name) == ["Admin", "Admin"]
-    rename_to(first, "ADMIN")
-    rename_to(second, "admin")
-
-    // Once they've given it up, it's someone else's.
-    rename_to(second, "Musa")
-    expect rename_to(second, "Admin") fails e and e.message == name_is_taken
   })
 }

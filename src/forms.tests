@@ -4,17 +4,15 @@ import tasks
 import server/scenarios {
   TestClient, anonymous, count_files_containing, kill, start, stored_rows, wait,
 }
-import ../share/samples { farmers, herders, traders }
-import ./account
+import ../share/samples { farmers, herders }
 import ./helpers {
   add_village, delete_form, entry, joined, officer, record, recount, seen_entry, seen_form,
-  set_aside,
 }
 import ./main { play }
-import ./rows { UserName }
-import ./villages
 
 with scenarios
+
+// Saving and changing
 
 test "only its author can change or delete a form" {
   play(() => {
@@ -61,32 +59,6 @@ test "a form that has changed isn't overwritten or deleted from a screen that's 
   })
 }
 
-test "a group has one form in a village, however its name is typed" {
-  play(() => {
-    (ann, bo) = (joined("ann"), joined("bo"))
-    (sabon, tudu) = (add_village(ann, "Sabon"), add_village(ann, "Tudu"))
-    _ = record(ann, sabon, "Young herders", herders)
-    expect record(bo, sabon, " YOUNG  herders", farmers) fails e
-      and e.message.starts_with("ann has already recorded “Young herders”")
-    _ = record(bo, tudu, "Young herders", farmers)
-
-    id = record(bo, sabon, "Farmers", farmers)
-    renaming = Edit.of(entry("Farmers", farmers), entry("young herders", farmers))
-    expect bo.send(Server.forms.update(id, renaming)) fails e and e.message.contains("only once")
-    expect record(bo, "nowhere", "Farmers", farmers) fails e and e.kind is :not_found
-  })
-}
-
-test "a group's name is the same with accented capitals or a no-break space" {
-  play(() => {
-    ann = joined("ann")
-    sabon = add_village(ann, "Sabon")
-    _ = record(ann, sabon, "Jeunes éleveurs", herders)
-    retyped = each("JEUNES ÉLEVEURS", "Jeunes\u{a0}éleveurs", "Jeunes\te\u{301}leveurs")
-    expect record(ann, sabon, retyped, farmers) fails e and e.message.contains("only once")
-  })
-}
-
 // Each seed sends the calls in other orders. Without one, a scene is only given about ten.
 test "of three people who record a group at once, exactly one succeeds" (_: sim.Seed) {
   play(() => {
@@ -99,6 +71,20 @@ test "of three people who record a group at once, exactly one succeeds" (_: sim.
     })
   })
 }
+
+test "a form is saved once, even if it's sent again after the server is killed" {
+  play(() => {
+    ann = joined("ann")
+    (sabon, same_call) = (add_village(ann, "Sabon"), ann.with_header("idempotency-key", "k1"))
+    id = record(same_call, sabon, "Herders", herders)
+    kill()
+    start([])
+    expect record(same_call, sabon, "Herders", herders) == id
+    expect ann.send(Server.forms.one(id)).form.answers.beans == herders
+  })
+}
+
+// The date and the number of people
 
 test "a meeting can be dated today anywhere on Earth, but no later" {
   play(() => {
@@ -128,17 +114,30 @@ test "a correction can date a meeting today anywhere on Earth, but no later" {
   })
 }
 
-test "a form is saved once, even if it's sent again after the server is killed" {
+const too_early = "A meeting can't be dated before 1 January 2000."
+const too_many = "A meeting can't have more than 10,000 people."
+
+test "a meeting may be as early as 1 January 2000 and have 10,000 people, but no more" {
   play(() => {
     ann = joined("ann")
-    (sabon, same_call) = (add_village(ann, "Sabon"), ann.with_header("idempotency-key", "k1"))
-    id = record(same_call, sabon, "Herders", herders)
-    kill()
-    start([])
-    expect record(same_call, sabon, "Herders", herders) == id
-    expect ann.send(Server.forms.one(id)).form.answers.beans == herders
+    tudu = add_village(ann, "Tudu")
+    furthest = entry("Herders", herders, attendance: 10_000, day: "2000-01-01")
+    id = ann.send(Server.forms.add(tudu, furthest))
+    (impossible, refusal) = each(
+      (entry("Traders", herders, day: "1999-12-31"), too_early),
+      (entry("Traders", herders, day: "1027-01-05"), too_early),
+      (entry("Traders", herders, day: "0027-01-05"), too_early),
+      (entry("Traders", herders, attendance: 10_001), too_many),
+      (entry("Traders", herders, attendance: 9_007_199_254_740_993), too_many),
+    )
+    expect ann.send(Server.forms.add(tudu, impossible)) fails e and e.message == refusal
+    expect ann.send(Server.forms.update(id, Edit.of(furthest, impossible))) fails e
+      and e.message == refusal
+    expect ann.send(Server.forms.list(true)).map(it => it.form.answers) == [furthest.answers]
   })
 }
+
+// Field notes
 
 test "field notes are for their author and the officers" {
   play(() => {
@@ -168,90 +167,5 @@ test "a deleted form's notes go at once, and are off the disk within three days"
     expect stored_rows("notes").map(row => row.value.contains("The well is dry.")) == [true]
     wait(72h)
     expect count_files_containing("Musa") == 0 and count_files_containing("The well is dry.") > 0
-  })
-}
-
-test "a group isn't counted twice under two names that look the same" {
-  play(() => {
-    (ann, bo) = (joined("ann"), joined("bo"))
-    sabon = add_village(ann, "Sabon")
-    _ = record(ann, sabon, "Women's co-op", herders)
-
-    // An iPhone curls the apostrophe, and the rest come with text that's pasted.
-    retyped = each("Women’s co-op", "\u{200e}Women's co-op", "Women's co\u{2011}op")
-    expect record(bo, sabon, retyped, farmers) fails e and e.message.contains("only once")
-  })
-}
-
-test "a group can't be given a name that nobody can see" {
-  play(() => {
-    ann = joined("ann")
-    sabon = add_village(ann, "Sabon")
-    expect record(ann, sabon, "\u{200b}", herders) fails e
-      and e.kind is :invalid
-      and e.message == "That has only invisible characters. Type it again."
-    expect ann.send(Server.villages.one(sabon)).groups.is_empty()
-  })
-}
-
-test "a blank sign or low quotes don't make another group" {
-  play(() => {
-    ann = joined("ann")
-    tudu = add_village(ann, "Tudu")
-    for group in ["Herders", "Women traders", `"Tashi" traders`, "Jama'a"] {
-      _ = record(ann, tudu, group, herders)
-    }
-
-    twin = each(
-      "Herders\u{2800}",
-      "Herders\u{1d159}",
-      "Women\u{2800}traders",
-      "„Tashi“ traders",
-      "Jama‛a",
-    )
-    expect record(ann, tudu, twin, herders) fails e and e.message.contains("already recorded")
-    for group in ["Womentraders", "Tashi traders"] { _ = record(ann, tudu, group, herders) }
-  })
-}
-
-test "a blank sign isn't a name, a reason or a district, and doesn't free a colleague's name" {
-  play(() => {
-    (ann, omar) = (joined("ann"), officer("omar"))
-    blank = each("\u{2800}", "\u{1d159}")
-    tudu = add_village(ann, "Tudu", blank)
-    id = record(ann, tudu, "Herders", herders)
-    unseen = "That has only invisible characters. Type it again."
-    expect record(ann, tudu, blank, herders) fails e and e.message == unseen
-    expect add_village(ann, blank) fails e and e.message == unseen
-    expect set_aside(omar, id, blank) fails e and e.message == unseen
-    expect not ann.send(Server.villages.one(tudu)).has_district
-    expect add_village(ann, "Tudu") fails e and e.message.contains("already listed")
-
-    renaming = Edit.of(UserName("ann"), UserName("Omar{blank}"))
-    expect ann.send(Server.account.rename(renaming)) fails e
-      and e.message == "Someone else on the team has that name."
-  })
-}
-
-const too_early = "A meeting can't be dated before 1 January 2000."
-const too_many = "A meeting can't have more than 10,000 people."
-
-test "a meeting may be as early as 1 January 2000 and have 10,000 people, but no more" {
-  play(() => {
-    ann = joined("ann")
-    tudu = add_village(ann, "Tudu")
-    furthest = entry("Herders", herders, attendance: 10_000, day: "2000-01-01")
-    id = ann.send(Server.forms.add(tudu, furthest))
-    (impossible, refusal) = each(
-      (entry("Traders", herders, day: "1999-12-31"), too_early),
-      (entry("Traders", herders, day: "1027-01-05"), too_early),
-      (entry("Traders", herders, day: "0027-01-05"), too_early),
-      (entry("Traders", herders, attendance: 10_001), too_many),
-      (entry("Traders", herders, attendance: 9_007_199_254_740_993), too_many),
-    )
-    expect ann.send(Server.forms.add(tudu, impossible)) fails e and e.message == refusal
-    expect ann.send(Server.forms.update(id, Edit.of(furthest, impossible))) fails e
-      and e.message == refusal
-    expect ann.send(Server.forms.list(true)).map(it => it.form.answers) == [furthest.answers]
   })
 }

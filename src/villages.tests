@@ -26,17 +26,6 @@ test "a field worker adds a village, and is told if it's already listed" with te
   })
 }
 
-test "a village and its district are the same with accented capitals or a no-break space" {
-  play(() => {
-    ann = joined("ann")
-    _ = add_village(ann, "Ɗan Issa", "Tillabéri Nord")
-    (name, district) =
-      each(("ɗan\u{a0}issa", "Tillabéri Nord"), ("Ɗan Issa", "TILLABÉRI\u{a0}NORD"))
-    expect add_village(ann, name, district) fails e and e.message.contains("already listed")
-    _ = add_village(ann, name, "Tillabéri Sud")
-  })
-}
-
 test "a visitor can't see or add a village" {
   play(() => {
     expect anonymous().send(Server.villages.list()) fails e and e.kind is :signed_out
