@@ -1,16 +1,20 @@
-// Two people decide on one form or one person, and the second has to be shown what the first did.
+// Stale presses on a form or a person, which have to save nothing and say what has changed.
+import calls { Edit, Seen }
+import sim
+import tasks
 import test_server
 import test_tabs { BrowserTab, css }
 import server/scenarios { TestClient, anonymous, wait }
-import ../share/samples { herders }
+import ../share/samples { farmers, herders }
 import ./account
-import ./forms { ShownSetAside }
+import ./forms { Entry, ShownSetAside }
 import ./helpers {
-  add_village, invite, joined, listed, officer, record, recount, seen_form, set_aside,
-  set_aside_on_screen,
+  add_herders, add_village, count_again, delete_on_screen, entry, invite, joined, listed, officer,
+  record, recount, rename_to, seen_entry, seen_form, set_aside, set_aside_on_screen, signed_in,
 }
 import ./main { play }
 import ./people { Person }
+import ./reset
 import ./review
 
 with scenarios, test_tabs
@@ -24,6 +28,44 @@ fn fall_behind(tab: BrowserTab) {
   tab.set_network(:lost_request(test_server.every_time), only: "/_calls/live", optional: true)
   tab.hide()  // This ends the request that's already open.
   tab.show()
+}
+
+// Makes a colleague's changes, while the screen either catches up or stays behind.
+fn meanwhile(tab: BrowserTab, is_behind: Bool, changes: fn()) {
+  if is_behind { fall_behind(tab) }
+  shown = tab.texts(css("main"))
+  changes()
+  if is_behind { expect tab.texts(css("main")) == shown } else { wait(15s) }
+}
+
+// Setting a form aside, and counting it again
+
+test "a form that was corrected meanwhile isn't set aside unread" {
+  play(() => {
+    (ann, olga) = (joined("ann"), officer())
+    id = record(ann, add_village(ann, "Tudu"), "Herders", herders)
+    as_it_was = seen_form(olga, id)
+    recount(ann, id, farmers)
+    expect olga.send(Server.review.set_aside(as_it_was, "Wrong")) fails e
+      and e.code == "changed_elsewhere"
+  })
+}
+
+test "a form isn't counted again, or given another reason, from a screen that's behind" {
+  play(() => {
+    (ann, olga, omar) = (joined("ann"), officer(), officer("omar"))
+    id = record(ann, add_village(ann, "Tudu"), "Herders", herders)
+    while_counted = seen_form(omar, id)
+    set_aside(olga, id, "Too few came")
+    expect omar.send(Server.review.set_aside(while_counted, "Old")) fails e
+      and e.code == "changed_elsewhere"
+
+    before_correction = seen_form(omar, id)
+    recount(ann, id, farmers)
+    expect omar.send(Server.review.count_again(before_correction)) fails e
+      and e.code == "changed_elsewhere"
+    expect seen_form(ann, id).value.form.set_aside?.reason == "Too few came"
+  })
 }
 
 test "an officer who goes to set a form aside doesn't undo a colleague's doing the same" {
@@ -48,6 +90,217 @@ test "an officer who goes to set a form aside doesn't undo a colleague's doing t
     next.click("Count it again")
     expect ann.send(Server.forms.one(id)).form.set_aside is none
     expect not is_told(next, "changed")
+  })
+}
+
+test "a form isn't set aside by an officer who hasn't read its latest notes" {
+  play(() => {
+    (ann, olga) = (joined("ann"), officer())
+    id = add_herders(ann)
+    tab = olga.open_tab("/forms/{id}")
+    tab.click("Set aside")
+    tab.type("Reason", "It doesn't say who spoke")
+    was = ann.send(Server.forms.to_edit(id))
+    _ = ann.send(Server.forms.update(id, Edit.of(was, Entry { ..was, notes: "They all spoke." })))
+    wait(each(0s, 15s))
+    tab.click("Set form aside")
+    expect tab.has_text(css("body"), "has changed since")
+    expect olga.send(Server.forms.one(id)).form.set_aside is none
+
+    tab.click("Set form aside")
+    expect olga.send(Server.forms.one(id)).form.set_aside is not none
+  })
+}
+
+type FormChange = reversed | set_aside_anew | corrected
+type FormChanges = List<FormChange> where 1 <= it.size <= 3
+
+// Takes whichever decision the form's screen offers, and goes no further if it's stopped.
+fn decide(tab: BrowserTab) {
+  if tab.is_visible("Count it again") { return tab.click("Count it again") }
+  tab.click("Set aside")
+  if tab.is_visible("Set form aside") {
+    tab.type("Reason", "Too few came")
+    tab.click("Set form aside")
+  }
+}
+
+test "whatever has happened to an open form, the next decision saves nothing and says so" (
+  begins_set_aside: Bool,
+  changes: FormChanges,
+  is_behind: Bool,
+) {
+  set_time_limit(5m)
+  play(() => {
+    (ann, olga) = (joined("ann"), officer())
+    id = record(ann, add_village(ann, "Tudu"), "Herders", herders)
+    if begins_set_aside { set_aside(olga, id, "Made up") }
+
+    tab = officer("omar").open_tab("/forms/{id}")
+    meanwhile(tab, is_behind, () => {
+      for at, change in changes {
+        seen = seen_form(olga, id)
+        if change is :corrected {
+          recount(ann, id, [at, 20 - at, 0, 0, 0, 0, 0, 0, 0, 0, 0, 0])
+        } else if change is :reversed and seen.value.form.set_aside is not none {
+          olga.send(Server.review.count_again(seen))
+        } else {
+          olga.send(Server.review.set_aside(seen, "Made up"))
+        }
+      }
+    })
+
+    before = ann.send(Server.forms.one(id)).form
+    decide(tab)
+    expect ann.send(Server.forms.one(id)).form == before
+    expect is_told(tab, "corrected") == changes.has(:corrected)
+    if changes.any(change => change is not :corrected) {
+      expect is_told(tab, if before.set_aside is none { "counted again" } else { "olga: Made up" })
+    }
+
+    // Once he has been told, nothing stops him, and nor do his own decisions.
+    tab.set_network(:ok)
+    if tab.is_visible("Cancel") { tab.click("Cancel") }
+    for is_counted in [before.set_aside is not none, before.set_aside is none] {
+      wait(2s)
+      decide(tab)
+      expect (ann.send(Server.forms.one(id)).form.set_aside is none) == is_counted
+    }
+  })
+}
+
+// Correcting and deleting a form
+
+test "a form that has changed isn't overwritten or deleted from a screen that's behind" {
+  play(() => {
+    ann = joined("ann")
+    id = record(ann, add_village(ann, "Sabon"), "Herders", herders)
+    (as_it_was, seen) = (seen_entry(ann, id), seen_form(ann, id))
+    changed = each(entry("Herders", farmers), entry("Herders", herders, notes: "The well is dry."))
+    _ = ann.send(Server.forms.update(id, Edit.of(as_it_was, changed)))
+    late_edit = Edit.of(as_it_was, entry("Nomads", herders))
+    expect ann.send(Server.forms.update(id, late_edit)) fails e and e.code == "changed_elsewhere"
+    expect ann.send(Server.forms.delete(id, seen)) fails e and e.code == "changed_elsewhere"
+  })
+}
+
+test "a correction doesn't silently replace one from another device" {
+  play(() => {
+    ann = joined("ann")
+    id = ann.send(Server.forms.add(add_village(ann, "Tudu"), entry("Herders", herders)))
+    tab = ann.open_tab("/forms/{id}/edit")
+    tab.type("March", "0")
+    tab.type("June", "6")
+    recount(ann, id, farmers)
+    wait(15s)
+    tab.click("Save form")
+    expect tab.has_text(css("main form"), "while you were editing")
+    expect ann.send(Server.forms.to_edit(id)).answers.beans == farmers
+
+    tab.click("Keep mine")
+    tab.click("Save form")
+    expect ann.send(Server.forms.to_edit(id)).answers.beans == [0, 1, 0, 6, 5, 6, 0, 0, 0, 0, 1, 1]
+  })
+}
+
+test "a form that has just been counted again isn't deleted by someone who saw it set aside" {
+  play(() => {
+    (ann, olga) = (joined("ann"), officer())
+    id = add_herders(ann)
+    set_aside(olga, id, "Asked last year")
+    while_set_aside = seen_form(ann, id)
+    count_again(olga, id)
+    expect ann.send(Server.forms.delete(id, while_set_aside)) fails e
+      and e.code == "changed_elsewhere"
+    expect olga.send(Server.forms.list(false)).size == 1
+  })
+}
+
+test "a form that's corrected while its author is asked to confirm stops the delete once" {
+  play(() => {
+    ann = joined("ann")
+    id = add_herders(ann)
+    tab = ann.open_tab("/forms/{id}")
+    tab.click("Delete")
+    recount(ann, id, farmers)
+    wait(each(0s, 15s))  // Her screen may or may not have caught up.
+    tab.click("Delete form")
+    expect tab.has_text(css("body"), "has changed since")
+    expect ann.send(Server.forms.list(false)).size == 1
+
+    delete_on_screen(tab)
+    expect ann.send(Server.forms.list(false)).is_empty()
+  })
+}
+
+test "a form that's set aside while its author is asked to confirm stays, and she's told why" {
+  play(() => {
+    (ann, olga) = (joined("ann"), officer())
+    id = add_herders(ann)
+    tab = ann.open_tab("/forms/{id}")
+    tab.click("Delete")
+    set_aside(olga, id, "Made up")
+    if each(false, true) {
+      wait(15s)  // Her screen catches up, and drops the question.
+    } else {
+      tab.click("Delete form")
+    }
+
+    expect not tab.is_visible("Delete form")
+    expect tab.has_text(css("body"), "A form that's set aside can't be deleted")
+    expect olga.send(Server.forms.one(id)).form.set_aside?.reason == "Made up"
+  })
+}
+
+// Deciding about a person
+
+test "someone who has just accepted isn't withdrawn from a list that's behind" {
+  play(() => {
+    admin = signed_in("admin")
+    code = invite(admin, "ann")
+    while_invited = Seen.of(listed(admin, "ann"))
+    anonymous().send(Server.reset.set_password(code, "a-password"))
+    expect admin.send(Server.people.withdraw(while_invited)) fails e
+      and e.message == "ann has accepted the invitation since you looked, so nothing was saved."
+    expect admin.send(Server.people.withdraw(Seen.of(listed(admin, "ann")))) fails e
+      and e.code == "in_use"
+    expect signed_in("ann").send(Server.account.me()).name == "ann"
+  })
+}
+
+test "nobody keeps from being disabled by changing their name" {
+  play(() => {
+    (admin, ann) = (signed_in("admin"), joined("ann"))
+    seen = Seen.of(listed(admin, "ann"))
+    rename_to(ann, "Anna")
+    admin.send(Server.people.set_disabled(seen, true))
+    expect listed(admin, "ann").is_disabled
+  })
+}
+
+test "of two admins who decide about one person at once, just one is heard" (_: sim.Seed) {
+  play(() => {
+    (first, ada) = (signed_in("admin"), joined("ada", :admin))
+    _ = invite(first, "cy")
+    seen = Seen.of(listed(first, "cy"))
+    other = each(
+      Server.people.set_role(seen, :admin),
+      Server.people.set_disabled(seen, true),
+      Server.people.withdraw(seen),
+    )
+
+    (promoting, other_reply) = simulate(
+      only: [],
+      () => tasks.all(
+        () => first.post_call(Server.people.set_role(seen, :officer)),
+        () => ada.post_call(other),
+      ),
+    )
+
+    is_promoted = promoting.status() < 300
+    expect (other_reply.status() < 300) == not is_promoted
+    everyone = first.send(Server.people.list())
+    expect everyone.any(it => it.id == seen.value.id and it.role is :officer) == is_promoted
   })
 }
 
@@ -115,72 +368,6 @@ test "a change to someone else doesn't stop a press in an open menu" {
   })
 }
 
-// These draw whatever a colleague may do meanwhile, including a change that's changed back. The
-// screen may catch up, or stay behind.
-fn meanwhile(tab: BrowserTab, is_behind: Bool, changes: fn()) {
-  if is_behind { fall_behind(tab) }
-  shown = tab.texts(css("main"))
-  changes()
-  if is_behind { expect tab.texts(css("main")) == shown } else { wait(15s) }
-}
-
-type FormChange = reversed | set_aside_anew | corrected
-type FormChanges = List<FormChange> where 1 <= it.size <= 3
-
-// Takes whichever decision the form's screen offers, and goes no further if it's stopped.
-fn decide(tab: BrowserTab) {
-  if tab.is_visible("Count it again") { return tab.click("Count it again") }
-  tab.click("Set aside")
-  if tab.is_visible("Set form aside") {
-    tab.type("Reason", "Too few came")
-    tab.click("Set form aside")
-  }
-}
-
-test "whatever has happened to an open form, the next decision saves nothing and says so" (
-  begins_set_aside: Bool,
-  changes: FormChanges,
-  is_behind: Bool,
-) {
-  set_time_limit(5m)
-  play(() => {
-    (ann, olga) = (joined("ann"), officer())
-    id = record(ann, add_village(ann, "Tudu"), "Herders", herders)
-    if begins_set_aside { set_aside(olga, id, "Made up") }
-
-    tab = officer("omar").open_tab("/forms/{id}")
-    meanwhile(tab, is_behind, () => {
-      for at, change in changes {
-        seen = seen_form(olga, id)
-        if change is :corrected {
-          recount(ann, id, [at, 20 - at, 0, 0, 0, 0, 0, 0, 0, 0, 0, 0])
-        } else if change is :reversed and seen.value.form.set_aside is not none {
-          olga.send(Server.review.count_again(seen))
-        } else {
-          olga.send(Server.review.set_aside(seen, "Made up"))
-        }
-      }
-    })
-
-    before = ann.send(Server.forms.one(id)).form
-    decide(tab)
-    expect ann.send(Server.forms.one(id)).form == before
-    expect is_told(tab, "corrected") == changes.has(:corrected)
-    if changes.any(change => change is not :corrected) {
-      expect is_told(tab, if before.set_aside is none { "counted again" } else { "olga: Made up" })
-    }
-
-    // Once he has been told, nothing stops him, and nor do his own decisions.
-    tab.set_network(:ok)
-    if tab.is_visible("Cancel") { tab.click("Cancel") }
-    for is_counted in [before.set_aside is not none, before.set_aside is none] {
-      wait(2s)
-      decide(tab)
-      expect (ann.send(Server.forms.one(id)).form.set_aside is none) == is_counted
-    }
-  })
-}
-
 // Each is a place in an admin's menu, whatever it says there at the time.
 type Item = Int where 1 <= it <= 3
 type Items = List<Item> where 1 <= it.size <= 3
@@ -213,6 +400,8 @@ test "whatever has been decided about someone whose menu is open, the next press
     expect listed(ada, "ann").is_disabled != before.is_disabled
   })
 }
+
+// Inviting someone again
 
 test "inviting someone again doesn't take away a role that was given them meanwhile" {
   play(() => {

@@ -5,9 +5,7 @@ import server/scenarios {
   TestClient, anonymous, count_files_containing, kill, start, stored_rows, wait,
 }
 import ../share/samples { farmers, herders }
-import ./helpers {
-  add_village, delete_form, entry, joined, officer, record, recount, seen_entry, seen_form,
-}
+import ./helpers { add_village, delete_form, entry, joined, officer, record, recount, seen_entry }
 import ./main { play }
 
 with scenarios
@@ -43,19 +41,6 @@ test "the server refuses a form that doesn't total twenty beans" {
     )
     adding.body = adding.body.replace("[0,1,4,", first_months)
     expect ann.send(adding) fails e and e.message == refusal
-  })
-}
-
-test "a form that has changed isn't overwritten or deleted from a screen that's behind" {
-  play(() => {
-    ann = joined("ann")
-    id = record(ann, add_village(ann, "Sabon"), "Herders", herders)
-    (as_it_was, seen) = (seen_entry(ann, id), seen_form(ann, id))
-    changed = each(entry("Herders", farmers), entry("Herders", herders, notes: "The well is dry."))
-    _ = ann.send(Server.forms.update(id, Edit.of(as_it_was, changed)))
-    late_edit = Edit.of(as_it_was, entry("Nomads", herders))
-    expect ann.send(Server.forms.update(id, late_edit)) fails e and e.code == "changed_elsewhere"
-    expect ann.send(Server.forms.delete(id, seen)) fails e and e.code == "changed_elsewhere"
   })
 }
 

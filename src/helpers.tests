@@ -103,6 +103,12 @@ pub fn record(worker: TestClient, village_id: Str, group: Str, beans: Beans) -> 
   worker.send(Server.forms.add(village_id, entry(group, beans)))
 }
 
+// Adds Tudu too, and returns the form's id.
+pub fn add_herders(worker: TestClient) -> Text {
+  noted = entry("Herders", herders, notes: "The well is dry.")
+  worker.send(Server.forms.add(add_village(worker, "Tudu"), noted))
+}
+
 pub fn seen_form(reader: TestClient, id: Str) -> Seen<WholeForm> {
   details = reader.send(Server.forms.one(id))
   Seen.of(WholeForm { form: details.form, notes: details.notes })

@@ -7,8 +7,8 @@ import ../share/samples { herders }
 import ./account
 import ./forms
 import ./helpers {
-  accepts, add_village, invite, joined, listed, mailed_code, officer, record, rename_to,
-  set_disabled, set_role, signed_in,
+  accepts, add_village, invite, joined, listed, mailed_code, officer, record, set_disabled,
+  set_role, signed_in,
 }
 import ./main { play }
 import ./people
@@ -126,20 +126,6 @@ test "withdrawing an invitation ends its link, forgets the name and frees the ad
     expect anonymous().send(Server.reset.set_password(code, "a-password")) fails e
       and e.kind is :invalid
     anonymous().send(Server.reset.set_password(new_code, "a-password"))
-    expect signed_in("ann").send(Server.account.me()).name == "ann"
-  })
-}
-
-test "someone who has just accepted isn't withdrawn from a list that's behind" with scenarios {
-  play(() => {
-    admin = signed_in("admin")
-    code = invite(admin, "ann")
-    while_invited = Seen.of(listed(admin, "ann"))
-    anonymous().send(Server.reset.set_password(code, "a-password"))
-    expect admin.send(Server.people.withdraw(while_invited)) fails e
-      and e.message == "ann has accepted the invitation since you looked, so nothing was saved."
-    expect admin.send(Server.people.withdraw(Seen.of(listed(admin, "ann")))) fails e
-      and e.code == "in_use"
     expect signed_in("ann").send(Server.account.me()).name == "ann"
   })
 }
@@ -285,42 +271,5 @@ test "an invitation is still its sender's after someone else has changed its rol
     leaver = each("omar", "bo")
     set_disabled(admin, leaver, true)
     expect accepts(code) == (leaver == "bo")
-  })
-}
-
-test "of two admins who decide about one person at once, just one is heard" (_: sim.Seed)
-    with scenarios {
-  play(() => {
-    (first, ada) = (signed_in("admin"), joined("ada", :admin))
-    _ = invite(first, "cy")
-    seen = Seen.of(listed(first, "cy"))
-    other = each(
-      Server.people.set_role(seen, :admin),
-      Server.people.set_disabled(seen, true),
-      Server.people.withdraw(seen),
-    )
-
-    (promoting, other_reply) = simulate(
-      only: [],
-      () => tasks.all(
-        () => first.post_call(Server.people.set_role(seen, :officer)),
-        () => ada.post_call(other),
-      ),
-    )
-
-    is_promoted = promoting.status() < 300
-    expect (other_reply.status() < 300) == not is_promoted
-    everyone = first.send(Server.people.list())
-    expect everyone.any(it => it.id == seen.value.id and it.role is :officer) == is_promoted
-  })
-}
-
-test "nobody keeps from being disabled by changing their name" with scenarios {
-  play(() => {
-    (admin, ann) = (signed_in("admin"), joined("ann"))
-    seen = Seen.of(listed(admin, "ann"))
-    rename_to(ann, "Anna")
-    admin.send(Server.people.set_disabled(seen, true))
-    expect listed(admin, "ann").is_disabled
   })
 }

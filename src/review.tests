@@ -79,34 +79,6 @@ test "a group whose form is set aside can be recorded again, but never counts tw
   })
 }
 
-test "a form that was corrected meanwhile isn't set aside unread" {
-  play(() => {
-    (ann, olga) = (joined("ann"), officer())
-    id = record(ann, add_village(ann, "Tudu"), "Herders", herders)
-    as_it_was = seen_form(olga, id)
-    recount(ann, id, farmers)
-    expect olga.send(Server.review.set_aside(as_it_was, "Wrong")) fails e
-      and e.code == "changed_elsewhere"
-  })
-}
-
-test "a form isn't counted again, or given another reason, from a screen that's behind" {
-  play(() => {
-    (ann, olga, omar) = (joined("ann"), officer(), officer("omar"))
-    id = record(ann, add_village(ann, "Tudu"), "Herders", herders)
-    while_counted = seen_form(omar, id)
-    set_aside(olga, id, "Too few came")
-    expect omar.send(Server.review.set_aside(while_counted, "Old")) fails e
-      and e.code == "changed_elsewhere"
-
-    before_correction = seen_form(omar, id)
-    recount(ann, id, farmers)
-    expect omar.send(Server.review.count_again(before_correction)) fails e
-      and e.code == "changed_elsewhere"
-    expect seen_form(ann, id).value.form.set_aside?.reason == "Too few came"
-  })
-}
-
 test "a form that's set aside can't be deleted until it counts again" with test_tabs {
   play(() => {
     (ann, olga) = (joined("ann"), officer())
