@@ -1,7 +1,9 @@
+// Giving a plan to a district, first by calls to the server and then on the screen.
 import calls { Edit }
 import sim
 import tasks
-import server/scenarios { TestClient, kill, start }
+import test_tabs { BrowserTab, css }
+import server/scenarios { TestClient, becomes_true, kill, start, wait }
 import ../share/samples { farmers }
 import ./helpers {
   add_village, close_months, give_plan, joined, officer, plan_help, plan_in, record, remove_village,
@@ -14,9 +16,9 @@ import ./villages { Listing }
 with scenarios
 
 // The villages' ids. Tudu is added before Kura, so that their names are in another order.
-pub data Sample { sabon: Text, tudu: Text, kura: Text, birni: Text, gazawa: Text }
+data Sample { sabon: Text, tudu: Text, kura: Text, birni: Text, gazawa: Text }
 
-pub fn add_sample(olga: TestClient) -> Sample {
+fn add_sample(olga: TestClient) -> Sample {
   sample = Sample {
     sabon: add_village(olga, "Sabon Gari", "Dakoro"),
     tudu: add_village(olga, "Tudu", "Dakoro"),
@@ -32,15 +34,15 @@ pub fn add_sample(olga: TestClient) -> Sample {
 }
 
 // Lists every village that has a plan, in the order that they were added.
-pub fn all_plans(reader: TestClient) -> List<Text> {
+fn all_plans(reader: TestClient) -> List<Text> {
   reader.send(Server.villages.list())
     .filter(village => village.plan is not none)
     .map(village => "{village.place.name}: {plan_in(reader, village.id)}")
 }
 
-pub const before_giving: List<Text> = ["Sabon Gari: Jun–Aug by olga", "Birni: Oct by olga"]
+const before_giving: List<Text> = ["Sabon Gari: Jun–Aug by olga", "Birni: Oct by olga"]
 
-pub const after_giving: List<Text> = [
+const after_giving: List<Text> = [
   "Sabon Gari: Jun–Aug by olga",
   "Tudu: Jun–Aug by omar",
   "Kura: Jun–Aug by omar",
@@ -149,7 +151,7 @@ test "a caller can't add a village of their choice to those that get the plan" {
 }
 
 // What someone else may do while an officer is being asked, and whether agreeing still works then.
-pub table Meanwhile  | is_harmless: Bool {
+table Meanwhile      | is_harmless: Bool {
   plan_moved         | false
   plan_removed       | false
   district_changed   | false
@@ -169,7 +171,7 @@ pub table Meanwhile  | is_harmless: Bool {
   may_closed         | true
 }
 
-pub fn Meanwhile.happen(self, olga: TestClient, sample: Sample) {
+fn Meanwhile.happen(self, olga: TestClient, sample: Sample) {
   Sample { sabon, tudu, kura, birni, gazawa } = sample
   match self {
     :plan_moved => olga.send(Server.plans.move(seen_evidence(olga, sabon), :may))
@@ -237,5 +239,193 @@ test "if two plans are given to a district at once, all of its villages get the 
       won = if loser == 1 { "Jun–Aug by omar" } else { "Oct by olga" }
       expect plan_in(olga, tudu) == won and plan_in(olga, kura) == won
     })
+  })
+}
+
+// The button, and the question that it asks
+
+const button = "Give this plan to the district"
+
+fn named(tab: BrowserTab) -> List<Text> { tab.texts(css("dialog .receivers li")) }
+
+test "the question has the months and the names, canceling changes nothing, and agreeing saves"
+    with test_tabs {
+  play(() => {
+    (olga, omar) = (officer(), officer("omar"))
+    Sample { sabon, tudu, .. } = add_sample(olga)
+    (list, tab) = (olga.open_tab("/"), omar.open_tab("/villages/{sabon}"))
+    tab.click(button)
+    expect tab.texts(css("dialog"))
+      == ["Give this plan to 2 villages? Months of help: Jun–Aug Kura Tudu Cancel Give the plan"]
+    if each(true, false) { tab.click("Cancel") } else { tab.press("escape") }
+    expect tab.count(css("dialog")) == 0 and all_plans(olga) == before_giving
+    expect list.is_visible(css(".stats > div", text: "Without a plan 3 Of 5 villages"))
+
+    tab.click(button)
+    tab.click("Give the plan")
+    expect tab.is_visible("Help is planned in 2 more villages.") and tab.count(css("dialog")) == 0
+    expect all_plans(olga) == after_giving
+    list.reload()
+    expect list.is_visible(css(".stats > div", text: "Without a plan 1 Of 5 villages"))
+
+    tab.visit("/villages/{tudu}")
+    expect tab.texts(css("article .share")) == ["75% 15 of 20 Reached"]
+    expect tab.texts(css(".stats > div"))[0].starts_with("Planned help Jun–Aug Set by omar")
+  })
+}
+
+test "an officer is told when no other village is without a plan, and can give to a later one"
+    with test_tabs {
+  play(() => {
+    (olga, omar) = (officer(), officer("omar"))
+    Sample { sabon, kura, gazawa, .. } = add_sample(olga)
+    tab = omar.open_tab("/villages/{sabon}")
+    tab.click(button)
+    tab.click("Give the plan")
+    for (id, district) in [(sabon, "Dakoro"), (kura, "DAKORO"), (gazawa, "Maradi")] {
+      plan_help(omar, id, [:may])
+      tab.visit("/villages/{id}")
+      tab.click(button)
+      expect tab.is_visible("No other village in {district} is without a plan.")
+      expect tab.count(css("dialog")) == 0
+    }
+
+    _ = add_village(olga, "Zango", "Dakoro")
+    tab.visit("/villages/{sabon}")
+    tab.click(button)
+    expect named(tab) == ["Zango"] and tab.is_visible("Months of help: May")
+    tab.click("Give the plan")
+    expect tab.is_visible("Help is planned in 1 more village.")
+  })
+}
+
+test "only an officer or an admin has the button, and only where there's a plan and a district"
+    with test_tabs {
+  play(() => {
+    (ann, olga, admin) = (joined("ann"), officer(), signed_in("admin"))
+    Sample { sabon, tudu, .. } = add_sample(olga)
+    expect not ann.open_tab("/villages/{sabon}").is_visible(button)
+    tab = admin.open_tab("/villages/{tudu}")
+    expect tab.is_visible("Plan help") and not tab.is_visible(button)
+    for (name, blank) in [("Akka", ""), ("Zango", " \u{200e}")] {
+      id = add_village(olga, name, blank)
+      plan_help(olga, id, [:june])
+      tab.visit("/villages/{id}")
+      expect tab.is_visible("Plan help") and not tab.is_visible(button)
+    }
+
+    tab.visit("/villages/{sabon}")
+    tab.click(button)
+    tab.click("Give the plan")
+    expect tab.is_visible("Help is planned in 2 more villages.")
+  })
+}
+
+test "capitals, accents and a leading space don't put a name out of order" with test_tabs {
+  play(() => {
+    olga = officer()
+    sabon = add_sample(olga).sabon
+    for name in ["{each(" ", "\u{2800}")}Zango", "Élégué", "akka"] {
+      _ = add_village(olga, name, "Dakoro")
+    }
+
+    tab = olga.open_tab("/villages/{sabon}")
+    tab.click(button)
+    expect named(tab).map(name => name.replace("\u{2800}", ""))
+      == ["akka", "Élégué", "Kura", "Tudu", "Zango"]
+  })
+}
+
+test "a village that's left out for a closed month is named, even if it's the only one"
+    with test_tabs {
+  play(() => {
+    olga = officer()
+    Sample { sabon, kura, .. } = add_sample(olga)
+    close_months(olga, kura, [:may, :july, :august])
+    reason = "Kura is closed to deliveries in July and August."
+    tab = olga.open_tab("/villages/{sabon}")
+    tab.click(button)
+    expect named(tab) == ["Tudu"] and tab.is_visible(reason)
+    expect tab.is_visible("Closed months leave out 1 other, named at the end.")
+    tab.click("Give the plan")
+    expect tab.is_visible("Help is planned in 1 more village.")
+
+    tab.click(button)
+    expect tab.is_visible("No village can be given this plan") and tab.is_visible(reason)
+    expect not tab.is_visible("Give the plan") and not tab.screen().contains("No other village")
+    tab.click("Close")
+    expect tab.count(css("dialog")) == 0
+  })
+}
+
+test "the question stays as it was asked, even once the screen has followed a change"
+    with test_tabs {
+  set_time_limit(5m)
+  meanwhile = each(Meanwhile.plan_moved, :plan_removed, :village_added, :group_recorded)
+  play(() => {
+    (olga, omar) = (officer(), officer("omar"))
+    sample = add_sample(olga)
+    tab = omar.open_tab("/villages/{sample.sabon}")
+    tab.click(button)
+    meanwhile.happen(olga, sample)
+    wait(each(0s, 15s))
+    expect named(tab) == ["Kura", "Tudu"] and tab.is_visible("Months of help: Jun–Aug")
+
+    before = all_plans(olga)
+    tab.click("Give the plan")
+    expect all_plans(olga) == if meanwhile.is_harmless { after_giving } else { before }
+    expect tab.screen().contains(match meanwhile {
+      :group_recorded => "Help is planned in 2 more villages."
+      :plan_removed => "Sabon Gari has no plan to give."
+      else => "changed since you were asked, so nothing was saved."
+    })
+
+    if meanwhile is :village_added {
+      tab.click(button)
+      expect named(tab) == ["Kura", "Tudu", "Zango"]
+      tab.click("Give the plan")
+      expect tab.is_visible("Help is planned in 3 more villages.")
+    }
+  })
+}
+
+test "if the reply is lost, the officer is still told how many villages got the plan"
+    with test_tabs {
+  play(() => {
+    (olga, omar) = (officer(), officer("omar"))
+    tab = omar.open_tab("/villages/{add_sample(olga).sabon}")
+    tab.click(button)
+    tab.set_network(:lost_reply(1), only: "/_calls/giving/give")
+    tab.click("Give the plan")
+    expect becomes_true(30s, () => tab.is_visible("Help is planned in 2 more villages."))
+    expect all_plans(olga) == after_giving
+  })
+}
+
+test "on a phone, all of 300 names can be read, and both buttons stay on the screen"
+    with test_tabs {
+  set_time_limit(5m)
+  play(() => {
+    olga = officer()
+    sabon = add_sample(olga).sabon
+    names = List.filled_by(298, number => "Village {(number + 1).zero_pad(3)}")
+    for name in names.reversed() { _ = add_village(olga, name, "Dakoro") }
+    tab = olga.open_tab("/villages/{sabon}")
+    tab.resize(360, 640)
+    tab.click(button)
+    expect named(tab)[..2] == ["Kura", "Tudu"] and named(tab)[2..] == names
+    expect not tab.overflows_horizontally(css("html, dialog, .names"))
+
+    frame = tab.bounding_box(css(".names"))
+    expect tab.bounding_box(css("li", text: "Kura")).overlaps(frame)
+    tab.scroll_by(css(".names"), 0.0, 100_000.0)
+    expect tab.bounding_box(css("li", text: "Village 298")).overlaps(frame)
+    for target in [css("dialog h2"), css(".names"), "Cancel", "Give the plan"] {
+      box = tab.bounding_box(target)
+      expect box.y >= 0.0 and box.y + box.height <= 640.0
+    }
+
+    tab.click("Give the plan")
+    expect tab.is_visible("Help is planned in 300 more villages.")
   })
 }
