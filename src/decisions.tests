@@ -9,8 +9,9 @@ import ../share/samples { farmers, herders }
 import ./account
 import ./forms { Entry, ShownSetAside }
 import ./helpers {
-  add_herders, add_village, count_again, delete_on_screen, entry, invite, joined, listed, officer,
-  record, recount, rename_to, seen_entry, seen_form, set_aside, set_aside_on_screen, signed_in,
+  accepts, add_herders, add_village, count_again, delete_on_screen, entry, invite, joined, listed,
+  officer, record, recount, rename_to, seen_entry, seen_form, set_aside, set_aside_on_screen,
+  signed_in,
 }
 import ./main { play }
 import ./people { Person }
@@ -90,6 +91,26 @@ test "an officer who goes to set a form aside doesn't undo a colleague's doing t
     next.click("Count it again")
     expect ann.send(Server.forms.one(id)).form.set_aside is none
     expect not is_told(next, "changed")
+  })
+}
+
+test "an officer whose own decision was taken back is told so, before he's asked for a reason" {
+  play(() => {
+    (ann, olga, omar) = (joined("ann"), officer(), officer("omar"))
+    id = add_herders(ann)
+    tab = omar.open_tab("/forms/{id}")
+    set_aside_on_screen(tab, "Made up")
+    count_again(olga, id)
+    wait(15s)
+    tab.click("Set aside")
+    expect tab.count(css("dialog")) == 0
+    expect tab.is_visible(
+      "This form has changed since you opened it, so nothing was saved. It has been counted again."
+    )
+
+    wait(1s)
+    tab.click("Set aside")
+    expect tab.has_text(css("dialog"), "Set this form aside")
   })
 }
 
@@ -450,5 +471,21 @@ test "sending an invitation again doesn't bring it back unseen, if it has just b
     wait(2s)
     tab.click("Invite")
     expect listed(ada, "cy").is_invited
+  })
+}
+
+test "an invitation that has just been sent again isn't withdrawn unseen" {
+  play(() => {
+    ada = joined("ada", :admin)
+    first_code = invite(ada, "cy")
+    tab = officer("omar").open_tab("/people")
+    open_menu(tab, "cy")
+    second_code = invite(ada, "cy")
+    wait(15s)
+    tab.click("Withdraw invitation")
+    expect tab.is_visible(
+      "cy has been invited again or changed and changed back since you looked, so nothing was saved."
+    )
+    expect not accepts(first_code) and accepts(second_code)
   })
 }

@@ -1,9 +1,8 @@
 // The lists treat a district as one, however its villages spell it.
-import csv
 import test_tabs { BrowserTab, css }
 import server/scenarios { TestClient, wait }
 import ../share/samples { farmers, herders }
-import ./helpers { add_village, joined, officer, plan_help, record, set_place }
+import ./helpers { add_village, downloaded, joined, officer, plan_help, record, set_place }
 import ./main { play }
 
 with scenarios, test_tabs
@@ -49,18 +48,6 @@ fn named(choice: Str) -> Text { css("label", text: choice) }
 // The first place is 1.
 fn at_place(place: Int) -> Text { css("label:has([type=checkbox]):nth-of-type({place})") }
 
-// The district and the village of each row in the spreadsheet.
-fn downloaded(tab: BrowserTab) -> List<(Text, Text)> {
-  tab.click("Download CSV")
-  text = (tab.downloads().last() else panic("it was downloaded")).text()
-  var sheet = csv.named_reader(text, ','), rows = List<(Text, Text)>()
-  while sheet.next() {
-    rows.push((sheet.get("District") else "?", sheet.get("Village") else "?"))
-  }
-
-  rows
-}
-
 test "a district is one choice that brings all its rows, however it's spelled" {
   play(() => {
     (ann, olga) = (joined("ann"), officer())
@@ -77,7 +64,8 @@ test "a district is one choice that brings all its rows, however it's spelled" {
       "Herders Zango Dakoro Mar–May 10% Missed Feb 20, 2027 ann",
       "Farmers Tudu Dakoro Jun–Aug 75% Reached Feb 20, 2027 ann",
     ]
-    expect downloaded(tab) == [("Dakoro", "Kura"), ("Dakoro", "Zango"), ("Dakoro", "Tudu")]
+    expect downloaded(tab, "District", "Village")
+      == [("Dakoro", "Kura"), ("Dakoro", "Zango"), ("Dakoro", "Tudu")]
 
     tab.click("Villages")
     toggle(tab, named("Dakoro 3"))
@@ -103,6 +91,24 @@ test "a ticked district takes in a new spelling, and blank districts are one cho
     expect choices(tab) == ["Da koro 1", "Dakoro 4", "Maradi 1", "No district 2"]
     toggle(tab, named("No district 2"))
     expect tab.texts(css("tbody a")) == ["Empty", "Spaced"]
+  })
+}
+
+test "once a district's oldest village leaves it, the next oldest gives its spelling" {
+  play(() => {
+    (ann, olga) = (joined("ann"), officer())
+    ids = [("Tudu", "Dakoro"), ("Kura", "DAKORO"), ("Zango", "Dakoro ")].map(
+      ((name, district)) => add_village(ann, name, district)
+    )
+    for id in ids { _ = record(ann, id, "Herders", herders) }
+    tab = olga.open_tab("/groups")
+    (names, districts) = (css("tbody td:nth-child(2)"), css("tbody td:nth-child(3)"))
+    toggle(tab, named("Dakoro 3"))
+    expect tab.texts(districts) == ["Dakoro", "Dakoro", "Dakoro"]
+
+    set_place(olga, ids[0], "Tudu", "Maradi")
+    wait(15s)
+    expect tab.texts(names) == ["Kura", "Zango"] and tab.texts(districts) == ["DAKORO", "DAKORO"]
   })
 }
 
@@ -192,8 +198,9 @@ test "each choice brings just one district's rows, spelled one way, even once a 
       seen.add(meant)
       if meant == spellings[0].meant { first_place = place }
       if list is not :villages {
-        written = Set.of(downloaded(tab).map(((district, _)) => district))
-        expect downloaded(tab).map(((_, village)) => village).sorted() == rows
+        sheet = downloaded(tab, "District", "Village")
+        written = Set.of(sheet.map(((district, _)) => district))
+        expect sheet.map(((_, village)) => village).sorted() == rows
         expect written.size == 1
         expect Spelling.all.any(it => it.meant == meant and written.has(it.text))
       }

@@ -4,7 +4,8 @@ import server/scenarios { TestClient, wait }
 import ../share/beans { Beans, Count }
 import ../share/months { Month }
 import ../share/samples { herders }
-import ./helpers { add_village, joined, record }
+import ./forms
+import ./helpers { add_village, joined, officer, record, set_disabled, sign_in_by_form }
 import ./main { play }
 import ./villages
 
@@ -107,6 +108,48 @@ test "a half-filled form survives a reload" {
     tab.reload()
     expect tab.value("Group") == "Fishers" and tab.value("June") == "1"
     expect tab.is_visible("1 bean left to place")
+  })
+}
+
+test "a half-filled form lasts through a sign-out, and only its author is shown it" {
+  play(() => {
+    (ann, _) = (joined("ann"), joined("bo"))
+    address = "/villages/{add_village(ann, "Tudu")}/record"
+    tab = ann.open_tab(address)
+    typing = [("Group", "Widows"), ("March", "7"), ("Field notes (optional)", "The well is dry")]
+    for (field, text) in typing { tab.type(field, text) }
+    wait(2s)
+
+    tab.click("Sign out")
+    sign_in_by_form(tab, "bo", "a-password")
+    tab.visit(address)
+    expect typing.map(((field, _)) => tab.value(field)) == ["", "0", ""]
+    expect not tab.screen().contains("well is dry")
+
+    tab.click("Sign out")
+    sign_in_by_form(tab, "ann", "a-password")
+    tab.visit(address)
+    for (field, text) in typing { expect tab.value(field) == text }
+  })
+}
+
+test "a worker who's disabled before she saves has her typing back once she's enabled" {
+  play(() => {
+    (ann, olga) = (joined("ann"), officer())
+    tab = ann.open_tab("/villages/{add_village(ann, "Tudu")}/record")
+    typing = [("Group", "Widows"), ("People present", "9"), ("March", "20")]
+    for (field, text) in typing { tab.type(field, text) }
+    set_disabled(olga, "ann", true)
+    tab.click("Save form")
+    expect tab.is_visible("Your session has ended.") and tab.is_visible("Sign in")
+    expect not tab.is_visible("Group") and not tab.is_visible("Save form")
+
+    set_disabled(olga, "ann", false)
+    sign_in_by_form(tab, "ann", "a-password")
+    for (field, text) in typing { expect tab.value(field) == text }
+    expect olga.send(Server.forms.list(false)).is_empty()
+    tab.click("Save form")
+    expect olga.send(Server.forms.list(false)).map(it => it.form.answers.group) == ["Widows"]
   })
 }
 

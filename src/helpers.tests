@@ -4,6 +4,7 @@
 // `Server.FILE.NAME(…)` makes the call that the page would. A client's `send` sends it and returns
 // the result, or fails as it would on the page. `post_call` returns the whole reply.
 import calls { Edit, Seen }
+import csv
 import test_tabs { BrowserTab }
 import time
 import server/scenarios {
@@ -235,4 +236,16 @@ pub fn set_aside_on_screen(tab: BrowserTab, reason: Str) {
 pub fn delete_on_screen(tab: BrowserTab) {
   tab.click("Delete")
   tab.click("Delete form")
+}
+
+// Downloads the spreadsheet, reads it as CSV, and returns two of its columns.
+pub fn downloaded(tab: BrowserTab, first: Str, second: Str) -> List<(Text, Text)> {
+  tab.click("Download CSV")
+  text = (tab.downloads().last() else panic("it was downloaded")).text()
+  var sheet = csv.named_reader(text, ','), rows = List<(Text, Text)>()
+  while sheet.next() {
+    rows.push((sheet.get(first) else "?", sheet.get(second) else "?"))
+  }
+
+  rows
 }

@@ -1,18 +1,20 @@
 // Which names the server refuses for a group, a village or a person.
-import calls { Edit }
+import calls { Edit, ExportCall }
 import sim
 import tasks
 import test_tabs { css }
-import server/scenarios { start }
+import server/scenarios { TestClient, start }
 import ../share/samples { farmers, herders, traders }
 import ./account
 import ./forms
 import ./helpers {
-  add_village, entry, joined, officer, record, rename_to, set_aside, set_disabled, signed_in,
+  add_village, entry, joined, officer, record, rename_to, seen_form, set_aside, set_disabled,
+  signed_in,
 }
 import ./main { play }
 import ./people
-import ./rows { UserName }
+import ./review
+import ./rows { Place, UserName }
 import ./villages
 
 with scenarios
@@ -173,5 +175,48 @@ test "a blank sign isn't a name, a reason or a district, and doesn't free a coll
     expect add_village(ann, "Tudu") fails e and e.message.contains("already listed")
 
     expect rename_to(ann, "Omar{blank}") fails e and e.message == name_is_taken
+  })
+}
+
+// Texts that are too long
+
+// Sends a call whose text has `limit` letters, first with one more and then as it is. The call's
+// types don't allow the longer one, so that's written into the request.
+fn expect_limit<T: Owned>(
+  sender: TestClient,
+  limit: Int,
+  refusal: Str,
+  call_with: fn(Text) -> ExportCall<T>,
+) {
+  longest = "é".repeat(limit)
+  var too_long = call_with(longest)
+  too_long.body = too_long.body.replace(longest, "{longest}é")
+  expect sender.send(too_long) fails e and e.message == refusal
+  expect sender.send(call_with(longest)) succeeds
+}
+
+test "each text may be as long as its limit in characters, and no longer" {
+  play(() => {
+    olga = officer()
+    too_long_a_name = "Enter a name of up to 80 characters."
+    expect_limit(olga, 80, too_long_a_name, name => Server.villages.add(Place { name }))
+    expect_limit(olga, 80, "Keep the district to 80 characters.", district => {
+      Server.villages.add(Place { name: "Kura", district })
+    })
+
+    expect_limit(olga, 100, "Enter a name of up to 100 characters.", name => {
+      Server.account.rename(Edit.of(UserName("olga"), UserName(name)))
+    })
+
+    tudu = add_village(olga, "Tudu")
+    expect_limit(olga, 80, too_long_a_name, group => Server.forms.add(tudu, entry(group, herders)))
+    expect_limit(olga, 4_000, "Keep the notes to 4,000 characters.", notes => {
+      Server.forms.add(tudu, entry("Farmers", farmers, notes: notes))
+    })
+
+    seen = seen_form(olga, record(olga, tudu, "Herders", herders))
+    expect_limit(olga, 300, "Give a reason of up to 300 characters.", reason => {
+      Server.review.set_aside(seen, reason)
+    })
   })
 }

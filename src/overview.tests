@@ -3,8 +3,8 @@ import test_tabs { css }
 import server/scenarios { TestClient, wait }
 import ../share/samples { farmers, herders, traders }
 import ./helpers {
-  add_planned_sabon, add_sabon, add_village, close_months, joined, officer, plan_help, record,
-  set_aside,
+  add_planned_sabon, add_sabon, add_village, close_months, downloaded, joined, officer, plan_help,
+  record, set_aside,
 }
 import ./main { play }
 
@@ -127,5 +127,22 @@ test "the spreadsheet has the rows that match the search" {
       "Mayahi,Akka,Weavers,bo,2027-02-20,12,5,2,0,0,1,1,2,1,0,0,3,5,Nov–Jan,Nov–Jan,65,Reached",
       "Mayahi,Akka,Elders,bo,2027-02-20,12,0,1,4,6,5,2,0,0,0,0,1,1,Mar–May,Nov–Jan,,Set aside",
     ]
+  })
+}
+
+test "the spreadsheet has the rows that match a filter, and no name is split or run as a formula" {
+  play(() => {
+    (ann, olga) = (joined("ann"), officer())
+    tudu = add_village(ann, "Tudu", "Dakoro")
+    plan_help(olga, tudu, [:june, :july, :august])
+    for group in ["=1+1", `Herders, "east"`] { _ = record(ann, tudu, group, herders) }
+    _ = record(ann, tudu, "Farmers", farmers)
+    tab = olga.open_tab("/groups")
+    tab.click(css("[aria-label^='Filter by Status']"))
+    tab.click(css("label", showing: "Missed"))
+    tab.press("escape")
+    expect downloaded(tab, "Group", "Status")
+      == [("'=1+1", "Missed"), (`Herders, "east"`, "Missed")]
+    expect downloaded(tab, "Group", "Covered (%)").map(((_, share)) => share) == ["10", "10"]
   })
 }
