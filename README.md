@@ -18,7 +18,7 @@ Sign in at http://127.0.0.1:8081, and invite the team from People. `stet run` pr
     stet prove      # proves its claims
     stet accept     # records the saved types, after they change
 
-share/ has the arithmetic, which the server and the page both use: read beans, plan, coverage, suggestion and best_months.stet in that order. src/ is the server, with its rules in state.stet and access.stet, and the proof about field notes in privacy.stet. site/ is the page.
+share/ has the arithmetic, which the server and the page both use: read beans, plan, coverage, suggestion and best_months.stet in that order. src/ is the server, with its rules in rules.stet and access.stet, and the proof about field notes in privacy.stet. site/ is the page.
 
 ## What's proved, and what's only tested
 
