@@ -1,4 +1,4 @@
-// Stale presses on a form or a person, which have to save nothing and say what has changed.
+// Stale presses on a form or a person (see share/stale.stet).
 import calls { Edit, Seen }
 import sim
 import tasks

@@ -154,6 +154,7 @@ export mutation update(edit db: State, edit tx: Tx, id: Text, change: Edit<Entry
 // All that a decision to delete a form, set it aside or count it again may rest on.
 pub data WholeForm { form: ShownForm, notes: FieldNotes? }
 
+// Refuses a stale decision on a form (see share/stale.stet).
 pub fn check_is_as_seen(db: State, tx: Tx, id: Str, seen: Seen<WholeForm>) {
   seen.check_unchanged(WholeForm {
     form: shown(db, tx.user_id, id, access.form(db, id)),

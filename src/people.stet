@@ -8,6 +8,7 @@ import calls { Seen }
 import server/backend { After, Staff, Tx }
 import server/members { Member }
 import server/password_reset
+import ../share/stale
 import ../share/words
 import ./account
 import ./account { UserName }
@@ -58,8 +59,8 @@ fn shown(staff: Staff, db: State, member: Member) -> Person {
   }
 }
 
-// Refuses a decision about someone who has changed since they were seen, and otherwise counts it.
-fn record_decision(staff: Staff, edit db: State, tx: Tx, seen: Seen<Person>) {
+// Refuses a stale decision about someone (see share/stale.stet).
+fn check_is_as_seen(staff: Staff, db: State, tx: Tx, seen: Seen<Person>) {
   member =
     tx.members.get(seen.value.id) else fail calls.not_found("That invitation has been withdrawn.")
   now = shown(staff, db, member)
@@ -68,21 +69,19 @@ fn record_decision(staff: Staff, edit db: State, tx: Tx, seen: Seen<Person>) {
   // Whether the caller may change them is tested later, with a refusal of its own.
   seen.check_unchanged(
     Person { ..now, name: seen.value.name, may_change: seen.value.may_change },
-    message: "{now.name} has {news(seen.value, now)} since you looked, so nothing was saved.",
+    message: "{now.name} has {changes_since(seen.value, now)} since you looked, so nothing was saved.",
   )
-
-  db.decision_counts.put(now.id, now.decision_count + 1)
 }
 
 // This goes on from "NAME has".
-fn news(was: Person, now: Person) -> Text {
+fn changes_since(seen: Person, now: Person) -> Text {
   var changes = List<Text>()
-  if now.role != was.role { changes.push("been made {now.role.in_sentence}") }
-  if now.is_disabled != was.is_disabled {
+  if now.role != seen.role { changes.push("been made {now.role.in_sentence}") }
+  if now.is_disabled != seen.is_disabled {
     changes.push(if now.is_disabled { "been disabled" } else { "been enabled" })
   }
 
-  if now.is_invited != was.is_invited { changes.push("accepted the invitation") }
+  if now.is_invited != seen.is_invited { changes.push("accepted the invitation") }
   if not changes.is_empty() { return words.list(changes) }
   if now.is_invited {
     "been invited again or changed and changed back"
@@ -92,12 +91,16 @@ fn news(was: Person, now: Person) -> Text {
 }
 
 // Whether this person's role, status and number of decisions are just as they were seen.
-spec fn follows_from(seen: Person, before: State, tx: Tx) -> Bool {
+spec fn is_as_seen(db: State, tx: Tx, seen: Person) -> Bool {
   tx.members.get(seen.id) is some(member)
     and seen.role == roles.with_rank(member.role)
     and seen.is_disabled == member.disabled
     and seen.is_invited == member.invited
-    and seen.decision_count == (before.decision_counts.row(seen.id) else 0)
+    and seen.decision_count == (db.decision_counts.row(seen.id) else 0)
+}
+
+fn count_decision(edit db: State, id: Str) {
+  db.decision_counts.put(id, (db.decision_counts.get(id) else 0) + 1)
 }
 
 // Adds a member, mails them a link, and returns their id. Until they've used it, inviting them
@@ -128,9 +131,11 @@ Invitation is backend.Change {
 
     if @role is not :field_worker { roles.check_is_admin(staff.role) }
     member = password_reset.invite(edit tx, @email, members.as_staff(staff), database)
-    listed = shown(staff, db, member)
-    @check_undoes_nothing(if db.names.has(member.id) { listed } else { none })
-    db.decision_counts.put(member.id, listed.decision_count + 1)
+
+    // That call makes an account or finds an open invitation's, and a new one has no name yet.
+    was_invited = db.names.has(member.id)
+    @check_is_as_seen(if was_invited { shown(staff, db, member) } else { none })
+    count_decision(edit db, member.id)
     members.set_role(edit tx, member.id, @role.rank(), members.as_staff(staff), database)
     account.set_name(edit db, member.id, @name)
     db.invitations.put(member.id, OpenInvitation { sender_id: tx.user_id })
@@ -138,8 +143,9 @@ Invitation is backend.Change {
   }
 }
 
-// `listed` is the address's open invitation, if it has one.
-fn Invitation.check_undoes_nothing(self, listed: Person?) {
+// `listed` is the address's open invitation, if it has one. A change to that only makes this one
+// stale if this would undo it.
+fn Invitation.check_is_as_seen(self, listed: Person?) {
   if listed == @seen { return }
   change = match listed {
     none => "That invitation has been withdrawn"
@@ -148,14 +154,14 @@ fn Invitation.check_undoes_nothing(self, listed: Person?) {
   }
 
   fail calls.invalid("{change}, so nothing was saved. Press Invite again to go ahead.")
-    .with_code("changed_elsewhere")
+    .with_code(stale.code)
 }
 
 // Removes someone who hasn't accepted, which ends their link and frees their address.
 export mutation withdraw(staff: Staff, edit db: State, edit tx: Tx, seen: Seen<Person>) {
-  claim if succeeds { follows_from(seen.value, old db, old tx) }
+  claim if succeeds { is_as_seen(old db, old tx, seen.value) }
 
-  record_decision(staff, edit db, tx, seen)
+  check_is_as_seen(staff, db, tx, seen)
   remove_invited(staff, edit db, edit tx, seen.value.id)
 }
 
@@ -202,7 +208,7 @@ export mutation set_role(
   seen: Seen<Person>,
   role: Role,
 ) {
-  claim if succeeds { follows_from(seen.value, old db, old tx) }
+  claim if succeeds { is_as_seen(old db, old tx, seen.value) }
   claim if succeeds {
     if (old tx).members.get(seen.value.id) is some(was) and role.rank() < was.role {
       withdraws_just(old db, db, seen.value.id)
@@ -212,8 +218,9 @@ export mutation set_role(
   }
 
   roles.check_is_admin(staff.role)
-  record_decision(staff, edit db, tx, seen)
+  check_is_as_seen(staff, db, tx, seen)
   id = seen.value.id
+  count_decision(edit db, id)
   is_demotion = tx.members.get(id) is some(member) and role.rank() < member.role
   members.set_role(edit tx, id, role.rank(), members.as_staff(staff), database)
   if is_demotion { withdraw_sent_by(staff, edit db, edit tx, id) }
@@ -227,7 +234,7 @@ export mutation set_disabled(
   seen: Seen<Person>,
   is_disabled: Bool,
 ) {
-  claim if succeeds { follows_from(seen.value, old db, old tx) }
+  claim if succeeds { is_as_seen(old db, old tx, seen.value) }
   claim if succeeds {
     if is_disabled {
       withdraws_just(old db, db, seen.value.id)
@@ -236,8 +243,9 @@ export mutation set_disabled(
     }
   }
 
-  record_decision(staff, edit db, tx, seen)
+  check_is_as_seen(staff, db, tx, seen)
   id = seen.value.id
+  count_decision(edit db, id)
   if is_disabled {
     members.disable(edit tx, id, members.as_staff(staff), database)
     withdraw_sent_by(staff, edit db, edit tx, id)

@@ -46,8 +46,7 @@ pub type Reason = Text
 // An officer's decision that a form doesn't count.
 pub data SetAside { reason: Reason, officer_id: Text }
 
-// `decision_count` is how often it has been set aside or counted again. It shows a screen to be
-// behind even if the form has been changed and changed back.
+// `decision_count` is how often it has been set aside or counted again (see share/stale.stet).
 pub data Form {
   village_id: Text,
   author_id: Text,

@@ -19,8 +19,8 @@ pub type State {
   pub invitations: store.Table<Text, OpenInvitation, store.InMemory, InvitationIndexes> =
     store.Table(),
 
-  // By user id, how often each person has been invited, given a role, disabled or enabled. It shows
-  // a menu to be behind even if they've been changed and changed back.
+  // By user id, how often each person has been invited, given a role, disabled or enabled (see
+  // share/stale.stet).
   pub decision_counts: store.Table<Text, Int> = store.Table(),
 
   // These two are by id.

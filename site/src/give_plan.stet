@@ -5,6 +5,7 @@ import locale
 import unicode
 import widgets/dialog
 import widgets/toasts
+import ../../share/stale { is_stale }
 import ../../share/words
 import ../../src/giving { Offer }
 import ../../src/villages { VillageDetails }
@@ -42,7 +43,7 @@ view Question(offer: Offer, on.close) {
 
   fn give() {
     given = await Server.giving.give(@decision.seen) catch refusal {
-      if refusal.code != "changed_elsewhere" { fail refusal }
+      if not is_stale(refusal) { fail refusal }
 
       // The question is out of date, so agreeing to it again wouldn't work.
       toasts.show(refusal.message, kind: :error, duration: 10s)

@@ -7,6 +7,7 @@ import extra/data_table
 import widgets/dialog
 import widgets/menus
 import widgets/toasts
+import ../../share/stale { is_stale }
 import ../../src/account { UserName }
 import ../../src/people { Person }
 import ../../src/roles { Role }
@@ -74,35 +75,32 @@ view PersonMenu(person: Person, is_admin: Bool) {
   </menus.Menu>
 }
 
-// This is only drawn while the menu is open. If the person changes meanwhile, the server refuses
-// the press, and says what has changed.
+// This is only drawn while the menu is open, so `seen` is the person as they were when it opened.
 view Decisions(person: Person, is_admin: Bool) {
   // allow(unchecked-edit): A var keeps its first value, so no refresh changes this.
-  var as_opened = Seen.of(person)
+  var seen = Seen.of(person)
 
   for role in Role.all.filter(it => is_admin and it != person.role) key role {
-    <menus.MenuItem on.click={Server.people.set_role(@as_opened, role)}>
+    <menus.MenuItem on.click={Server.people.set_role(@seen, role)}>
       "Make {role.title.lower_ascii()}"
     </menus.MenuItem>
   }
-  <menus.MenuItem on.click={Server.people.set_disabled(@as_opened, not person.is_disabled)}>
+  <menus.MenuItem on.click={Server.people.set_disabled(@seen, not person.is_disabled)}>
     if person.is_disabled { "Enable" } else { "Disable" }
   </menus.MenuItem>
   if person.is_invited {
-    <menus.MenuItem on.click={Server.people.withdraw(@as_opened)}>
-      "Withdraw invitation"
-    </menus.MenuItem>
+    <menus.MenuItem on.click={Server.people.withdraw(@seen)}>"Withdraw invitation"</menus.MenuItem>
   }
 }
 
 view InviteDialog(everyone: List<Person>, is_admin: Bool, on.close) {
   // The list as it was when this opened, or when its sender was last told of a change.
-  var known = everyone
+  var last_seen = everyone
 
   fn invite(name: UserName, email: Text, role: Role) {
-    seen = @known.first_where(person => person.email.equals_no_case_ascii(email.trim()))
+    seen = @last_seen.first_where(person => person.email.equals_no_case_ascii(email.trim()))
     _ = await Server.people.invite(name, email, role, seen: seen) catch refusal {
-      if refusal.code == "changed_elsewhere" { @known = await Server.people.list() }
+      if is_stale(refusal) { @last_seen = await Server.people.list() }
       fail refusal
     }
 

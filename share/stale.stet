@@ -1,0 +1,15 @@
+// A press is stale if what the person saw is no longer what's saved. It then saves nothing and says
+// so, and works once they've been shown the change. NOTES.md lists what makes each press stale.
+//
+// The page sends what was `seen` along with the press, and the server's `check_is_as_seen` refuses
+// it if that differs from what's saved. Each call's claim says the same with `is_as_seen`, a spec
+// function that shares no code with that check. `changes_since` puts the difference into words.
+//
+// A form or a person can be changed and changed back, and would then look as they were seen. So
+// each has a `decision_count`, which is part of what's seen, and which every decision adds to.
+import calls { CallError }
+
+// Stet's own `check_unchanged` and `Edit.over` give their refusals this code too.
+pub const code = "changed_elsewhere"
+
+pub fn is_stale(refusal: CallError) -> Bool { refusal.code == code }
