@@ -5,12 +5,6 @@ import ./months { Month }
 // Every group is asked in the same words, so that their answers can be compared.
 pub const question = "Here are twenty beans, and a place for each month. Put the most beans on the months that are hardest for you, and few or none on the easy ones."
 
-// The Braille blank and music's null notehead draw nothing, though Unicode doesn't call them
-// spaces.
-pub fn with_plain_spaces(name: Str) -> Text {
-  name.replace("\u{2800}", " ").replace("\u{1d159}", " ")
-}
-
 // Joins names as a sentence would, as in "Herders, Farmers and Traders".
 pub fn list(names: [Text], joiner: Str = "and") -> Text {
   last = names.last() else return ""

@@ -2,11 +2,10 @@
 import calls { Edit }
 import error
 import server/backend { Password, Session, User }
+import ../share/same_names { name_key }
 import ./roles { Role }
-import ./rows { name_key }
+import ./rows { UserName }
 import ./state { database, State }
-
-pub type UserName = rows.UserName
 
 pub fn name_of(db: State, user_id: Str) -> Text { db.names.get(user_id) else "" }
 

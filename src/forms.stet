@@ -5,9 +5,10 @@ import server/backend { Tx, User }
 import server/private_rows { Private }
 import ../share/findings { Group }
 import ../share/plan { Plan }
+import ../share/same_names { name_key }
 import ./access
 import ./account
-import ./rows { Answers, FieldNotes, Form, Place, name_key }
+import ./rows { Answers, FieldNotes, Form, Place }
 import ./state { State, changes_only_form }
 
 // All that a form's author types.

@@ -3,10 +3,11 @@ import calls { Seen }
 import server/backend { Tx, User }
 import ../share/months { Month }
 import ../share/plan { Plan }
+import ../share/same_names { name_key }
 import ./access
 import ./plans
 import ./roles
-import ./rows { Schedule, Village, name_key }
+import ./rows { Schedule, Village }
 import ./state { State }
 
 // All that an officer's choice to give a plan rests on. It has no names as they're spelled, since a

@@ -90,6 +90,10 @@ test "a village and its district are the same with accented capitals or a no-bre
   })
 }
 
+test "a village's name doesn't run into its district" {
+  expect Place { name: "Sabon Gari" }.key() != Place { name: "Sabon", district: "Gari" }.key()
+}
+
 // Twin names of people
 
 const name_is_taken = "Someone else on the team has that name."

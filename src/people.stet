@@ -11,11 +11,9 @@ import server/password_reset
 import ../share/stale
 import ../share/words
 import ./account
-import ./account { UserName }
 import ./account_mail
-import ./roles
 import ./roles { Role }
-import ./rows { OpenInvitation }
+import ./rows { OpenInvitation, UserName }
 import ./state { database, State }
 
 // If the role went to whoever joined first, a stranger could take over a new server. If no admin

@@ -4,7 +4,7 @@ import unicode
 import ../share/beans { Beans }
 import ../share/months { Month }
 import ../share/plan { Plan }
-import ../share/words { with_plain_spaces }
+import ../share/same_names { can_be_seen, name_key }
 
 pub type UserName = Text
   where not it.is_blank() and it.char_count() <= 100, "Enter a name of up to 100 characters."
@@ -56,33 +56,6 @@ pub data Form {
 }
 
 pub type FieldNotes = Text where it.char_count() <= 4_000, "Keep the notes to 4,000 characters."
-
-// Two names are the same if they differ only in capitals, in spacing, or in what a keyboard or a
-// paste can change without anyone noticing.
-pub fn name_key(name: Str) -> Text {
-  var visible = "", plain = ""
-  for letter in with_plain_spaces(name).chars {
-    if not is_invisible(letter) { visible.push_char(letter) }
-  }
-
-  for letter in unicode.name_key(unicode.nfkc(visible)).chars { plain.push_char(straight(letter)) }
-  unicode.words(plain).join(" ")
-}
-
-pub fn can_be_seen(text: Str) -> Bool { not name_key(text).is_empty() }
-
-fn is_invisible(letter: Char) -> Bool {
-  unicode.is_default_ignorable(letter)
-    or (unicode.category(letter) is :control and not letter.is_space())
-}
-
-fn straight(letter: Char) -> Char {
-  match letter {
-    '‘' | '’' | '‚' | '‛' | 'ʻ' | 'ʼ' => '\''
-    '“' | '”' | '„' | '\u{201f}' => '"'
-    else => if unicode.category(letter) is :dash_punctuation { '-' } else { letter }
-  }
-}
 
 pub fn Place.key(self) -> (Text, Text) { (name_key(@name), name_key(@district)) }
 

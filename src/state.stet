@@ -5,8 +5,9 @@ import server/members
 import server/private_rows { Private }
 import server/saved_state { Checks, Tx }
 import server/store
+import ../share/same_names { can_be_seen, name_key }
 import ./roles { Role }
-import ./rows { FieldNotes, Form, OpenInvitation, UserName, Village, can_be_seen, name_key }
+import ./rows { FieldNotes, Form, OpenInvitation, UserName, Village }
 
 part rules
 

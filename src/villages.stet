@@ -6,10 +6,11 @@ import ../share/best_months { best_worst }
 import ../share/findings { Findings, Group }
 import ../share/months { Month }
 import ../share/plan { Plan }
+import ../share/same_names { name_key }
 import ./access
 import ./account
 import ./forms { ShownForm }
-import ./rows { Place, Village, name_key }
+import ./rows { Place, Village }
 import ./state { State, changes_only_village }
 
 // `findings` and `best_percent` are none until a village has both a plan and a group. The second is

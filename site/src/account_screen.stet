@@ -1,7 +1,8 @@
 // A user's own account.
 import editing { Draft }
 import widgets/toasts
-import ../../src/account { UserName }
+import ../../src/account
+import ../../src/rows { UserName }
 import ./layout { Field, Shell }
 
 view AccountScreen() at "/account" in Shell {

@@ -2,9 +2,9 @@
 import calls
 import icons { Icon }
 import locale
-import unicode
 import widgets/dialog
 import widgets/toasts
+import ../../share/same_names { as_read }
 import ../../share/stale { is_stale }
 import ../../share/words
 import ../../src/giving { Offer }
@@ -33,9 +33,6 @@ pub view GivePlan(village: VillageDetails) {
   }
   if @asked is some(offer) { <Question offer={offer} on.close={@asked = none}/> }
 }
-
-// A stray space can't be seen, so it mustn't put a name out of order.
-fn as_read(name: Str) -> Text { unicode.words(words.with_plain_spaces(name)).join(" ") }
 
 view Question(offer: Offer, on.close) {
   live decision = calls.deciding_on(offer.gift)

@@ -8,9 +8,10 @@ import widgets/dialog
 import widgets/menus
 import widgets/toasts
 import ../../share/stale { is_stale }
-import ../../src/account { UserName }
+import ../../src/account
 import ../../src/people { Person }
 import ../../src/roles { Role }
+import ../../src/rows { UserName }
 import ./layout { Field, Shell }
 
 data Row { id: Text, name: Text, email: Text, role: Text, status: Text }

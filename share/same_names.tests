@@ -22,7 +22,6 @@ test "names that differ in anything else are different names" {
   expect not is_same("Pêcheurs", "Pécheurs") and not is_same("Ɓauna", "Bauna")
   expect not is_same("Herders 1", "Herders 2") and not is_same("الرعاة", "التجار")
   expect not is_same("Group 1 2", "Group 12")
-  expect Place { name: "Sabon Gari" }.key() != Place { name: "Sabon", district: "Gari" }.key()
 }
 
 fn characters(is_wanted: fn(Char) -> Bool) -> List<Text> {
