@@ -1,5 +1,6 @@
 // The lists' districts. The filter goes by each one's key, which the server sends, so a tick
 // doesn't depend on how any village spells it.
+import fields
 import locale
 import extra/data_table { Column, FilterOption }
 
@@ -23,13 +24,21 @@ pub fn Districts.spelling(self, key: Str) -> Text { @spellings[key] }
 // A filter can't match empty text. This has a capital, so it's no other district's key.
 const no_district = "No district"
 
-// What a row holds in its field `district_choice`.
-pub fn choice(key: Str) -> Text {
-  if key == "" { no_district } else { key }
+// What a list's row holds in its field `district`, for the two columns below.
+pub data DistrictCell { spelling: Text, choice: Text }
+
+pub DistrictCell is fields.Fields
+
+pub fn Districts.cell(self, key: Str) -> DistrictCell {
+  DistrictCell { spelling: @spelling(key), choice: if key == "" { no_district } else { key } }
+}
+
+pub fn Districts.columns(self) -> List<Column> {
+  [data_table.column("district.spelling", "District"), @filter()]
 }
 
 // A column that's only a filter. It passes for one of buttons, so that "Columns" doesn't offer it.
-pub fn Districts.filter(self) -> Column {
+fn Districts.filter(self) -> Column {
   var keys = @spellings.keys().filter(key => key != "")
   locale.sort_by(edit keys, key => key)
   var options = keys.map(key => FilterOption { value: key, label: @spellings[key] })
@@ -38,7 +47,7 @@ pub fn Districts.filter(self) -> Column {
   }
 
   Column {
-    field: "district_choice",
+    field: "district.choice",
     label: "District",
     filter: true,
     options,

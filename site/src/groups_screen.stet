@@ -7,7 +7,7 @@ import time
 import extra/data_table { DataTable }
 import ../../src/forms { ListedForm }
 import ./calendar { ReachBadge }
-import ./districts { Districts, choice }
+import ./districts { DistrictCell, Districts }
 import ./layout { Shell }
 import ./spreadsheet
 import ./standing
@@ -33,8 +33,7 @@ data Row {
   id: Text,
   group: Text,
   village: Text,
-  district: Text,
-  district_choice: Text,
+  district: DistrictCell,
   hardest: Text,
   covered: Int?,
   status: Text,
@@ -50,8 +49,7 @@ fn Row.new(listed: ListedForm, districts: Districts) -> Row {
     id: listed.form.id,
     group: answers.group,
     village: listed.place.name,
-    district: districts.spelling(listed.district_key),
-    district_choice: choice(listed.district_key),
+    district: districts.cell(listed.district_key),
     hardest: hardest_text(answers.beans),
     covered: standing.covered_percent(listed),
     status: standing.status(listed),
@@ -65,14 +63,15 @@ view GroupTable(forms: [ListedForm], order: Str) {
   live columns = [
     data_table.column("group", "Group"),
     data_table.column("village", "Village", filter: true),
-    data_table.column("district", "District"),
-    @districts.filter(),
-    data_table.column("hardest", "Hardest", sortable: false, cell_class: "wrap"),
-    data_table.column("covered", "Covered"),
-    data_table.column("status", "Status", filter: true),
-    data_table.column("held_on", "Met on"),
-    data_table.column("author", "Recorded by", filter: true),
   ]
+    + @districts.columns()
+    + [
+      data_table.column("hardest", "Hardest", sortable: false, cell_class: "wrap"),
+      data_table.column("covered", "Covered"),
+      data_table.column("status", "Status", filter: true),
+      data_table.column("held_on", "Met on"),
+      data_table.column("author", "Recorded by", filter: true),
+    ]
   live rows =
     forms.map(listed => Row(listed, @districts)).sorted_by(row => (row.village, row.group))
   live by_id = Map.of(forms, listed => (listed.form.id, listed))

@@ -6,7 +6,7 @@ import ../../share/months { Month }
 import ../../share/plan { Plan }
 import ../../src/villages { VillageSummary }
 import ./calendar { PlanBand }
-import ./districts { Districts, choice }
+import ./districts { DistrictCell, Districts }
 import ./layout { Shell }
 import ./village_dialogs { NewVillageDialog }
 import ../../share/words
@@ -83,8 +83,7 @@ fn has_better_start(village: VillageSummary) -> Bool {
 data Row {
   id: Text,
   name: Text,
-  district: Text,
-  district_choice: Text,
+  district: DistrictCell,
   groups: Int,
   missed: Text,
   worst: Int?,
@@ -98,8 +97,7 @@ fn Row.new(village: VillageSummary, districts: Districts) -> Row {
   Row {
     id: village.id,
     name: village.place.name,
-    district: districts.spelling(village.district_key),
-    district_choice: choice(village.district_key),
+    district: districts.cell(village.district_key),
     groups: village.group_count,
     missed: words.list(village.findings?.missed else []),
     worst: village.findings?.worst_percent,
@@ -110,10 +108,7 @@ fn Row.new(village: VillageSummary, districts: Districts) -> Row {
 
 view VillageTable(villages: [VillageSummary]) {
   live districts = Districts(villages.map(it => (it.district_key, it.place.district)))
-  live columns = [
-    data_table.column("name", "Village"),
-    data_table.column("district", "District"),
-    @districts.filter(),
+  live columns = [data_table.column("name", "Village")] + @districts.columns() + [
     data_table.column("groups", "Groups"),
     data_table.column("plan", "Planned help", has_data: false),
     data_table.column("worst", "Worst covered"),
@@ -127,15 +122,17 @@ view VillageTable(villages: [VillageSummary]) {
 
   <DataTable table={@table} label="Villages" class="villages">
     view cell(row, field) {
-      <Cell row={row} field={field} plan={@plans.get(row.id) else none}/>
+      <Cell row={row} field={field} plan={@plans.get(row.id) else none}>
+        "{@table.cell_text(row, field)}"
+      </Cell>
     }
   </DataTable>
 }
 
-view Cell(row: Row, field: Str, plan: Plan?) {
+// `children` is the cell as plain text.
+view Cell(row: Row, field: Str, plan: Plan?, children: view()) {
   match field {
     "name" => <a class="row-link" href="/villages/{row.id}"><strong>{row.name}</strong></a>
-    "district" => "{row.district}"
     "groups" => "{row.groups}"
     "plan" => if plan is some(shown) {
       <div class="plan">{shown.text()} <PlanBand plan={shown}/></div>
@@ -149,8 +146,9 @@ view Cell(row: Row, field: Str, plan: Plan?) {
     } else if row.worst is not none {
       <span class="muted">"Nobody"</span>
     }
-    else => if row.suggested is some(start) {
+    "suggested" => if row.suggested is some(start) {
       if start == plan?.start { <span class="muted">"As planned"</span> } else { {start.title} }
     }
+    else => children()
   }
 }
