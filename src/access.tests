@@ -15,7 +15,7 @@ import ./helpers {
 }
 import ./main { play }
 import ./people
-import ./plans { Evidence }
+import ./plans { Evidence, VillageYear }
 import ./review
 import ./rows { Place, UserName }
 
@@ -207,7 +207,8 @@ fn use_invitations(admin: TestClient, name: Str) {
 
 fn try_to_decide(worker: TestClient, village_id: Str, form_id: Str) {
   seen = seen_form(worker, form_id)
-  evidence = Seen.of(Evidence { village_id, plan: plan_for([:june]), closed: [], groups: [] })
+  year = VillageYear { village_id, plan: plan_for([:june]), closed: [] }
+  evidence = Seen.of(Evidence { year, groups: [] })
   expect worker.send(Server.review.set_aside(seen, "Old")) fails e and e.kind is :forbidden
   expect worker.send(Server.review.count_again(seen)) fails e and e.kind is :forbidden
   expect worker.send(Server.plans.move(evidence, :may)) fails e and e.kind is :forbidden

@@ -23,7 +23,7 @@ import ./reset
 import ./review
 import ./roles { Role }
 import ./rows { Answers, Place, UserName }
-import ./villages { Listing }
+import ./villages { Listing, VillageDetails }
 
 // The team
 
@@ -159,26 +159,23 @@ pub fn add_planned_sabon(olga: TestClient) -> Text {
   sabon
 }
 
+fn year_in(village: VillageDetails) -> VillageYear {
+  VillageYear { village_id: village.id, plan: village.schedule?.plan, closed: village.closed }
+}
+
 pub fn seen_year(reader: TestClient, village_id: Str) -> Seen<VillageYear> {
-  village = reader.send(Server.villages.one(village_id))
-  Seen.of(VillageYear { village_id, plan: village.schedule?.plan, closed: village.closed })
+  Seen.of(year_in(reader.send(Server.villages.one(village_id))))
 }
 
 pub fn seen_evidence(reader: TestClient, village_id: Str) -> Seen<Evidence> {
   village = reader.send(Server.villages.one(village_id))
-  plan = village.schedule?.plan
   groups = village.forms.map(form => Group { name: form.answers.group, beans: form.answers.beans })
-  Seen.of(Evidence { village_id, plan, closed: village.closed, groups })
+  Seen.of(Evidence { year: year_in(village), groups })
 }
 
 pub fn seen_listing(reader: TestClient, id: Str) -> Seen<Listing> {
   village = reader.send(Server.villages.one(id))
-  Seen.of(Listing {
-    id,
-    place: village.place,
-    plan: village.schedule?.plan,
-    closed: village.closed,
-  })
+  Seen.of(Listing { year: year_in(village), place: village.place })
 }
 
 pub fn remove_village(editor: TestClient, id: Str) {

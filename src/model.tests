@@ -101,9 +101,11 @@ fn Model.groups(self) -> List<Group> {
     .map(form => Group { name: form.sheet.group, beans: form.sheet.beans })
 }
 
-fn Model.evidence(self) -> Evidence {
-  Evidence { village_id: @id, plan: @plan, closed: @closed, groups: @groups() }
+fn Model.year(self) -> VillageYear {
+  VillageYear { village_id: @id, plan: @plan, closed: @closed }
 }
+
+fn Model.evidence(self) -> Evidence { Evidence { year: @year(), groups: @groups() } }
 
 fn Model.best(self, count: Int) -> Plan? {
   best_plan(@groups().map(group => group.beans), @closed, @months(), count)
@@ -227,10 +229,8 @@ fn send(client: TestClient, seen: Model, step: Step) -> Reply {
     )
     :move(start) => client.post_call(Server.plans.move(Seen.of(seen.evidence()), start))
     :use_best(count) => client.post_call(Server.plans.use_best(Seen.of(seen.evidence()), count))
-    :close(first, second) => {
-      year = VillageYear { village_id: seen.id, plan: seen.plan, closed: seen.closed }
-      client.post_call(Server.plans.set_closed(Seen.of(year), ticked(first, second)))
-    }
+    :close(first, second) =>
+      client.post_call(Server.plans.set_closed(Seen.of(seen.year()), ticked(first, second)))
     :be_given => client.post_call(Server.giving.give(Seen.of(Gift {
       village_id: seen.tudu_id,
       plan: plan_for(given),
@@ -240,10 +240,8 @@ fn send(client: TestClient, seen: Model, step: Step) -> Reply {
     :rename(month) =>
       client.post_call(Server.villages.update(seen.id, Edit.of(seen.place, place_for(month))))
     :remove => client.post_call(Server.villages.remove(Seen.of(Listing {
-      id: seen.id,
+      year: seen.year(),
       place: seen.place,
-      plan: seen.plan,
-      closed: seen.closed,
     })))
   }
 }

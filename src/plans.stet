@@ -58,8 +58,20 @@ export mutation set_months(
   months
 }
 
-// All that an officer's choice of closed months rests on.
+// A village's plan and closed months. An officer's choice of closed months rests on just these, and
+// `Evidence` and `Listing` add what their other choices rest on.
 pub data VillageYear { village_id: Text, plan: Plan?, closed: List<Month> }
+
+pub fn year_of(village_id: Str, village: Village) -> VillageYear {
+  VillageYear { village_id, plan: village.schedule?.plan, closed: village.closed }
+}
+
+// Whether the village's plan and closed months are just as they were seen.
+pub spec fn is_as_seen(db: State, seen: VillageYear) -> Bool {
+  db.villages.row(seen.village_id) is some(saved)
+    and seen.plan == saved.schedule?.plan
+    and seen.closed == saved.closed
+}
 
 // Closes just these months, and reopens any others. Help that was planned in them is taken out.
 export mutation set_closed(
@@ -71,9 +83,8 @@ export mutation set_closed(
   // The plan and the closed months were as the officer saw them. Then just the chosen months are
   // closed, and the plan loses those and no others, and gains none.
   claim if succeeds {
-    (old db).villages.row(seen.value.village_id) is some(was)
-      and seen.value.plan == was.schedule?.plan
-      and seen.value.closed == was.closed
+    is_as_seen(old db, seen.value)
+      and (old db).villages.row(seen.value.village_id) is some(was)
       and db.villages.row(seen.value.village_id) is some(now)
       and now.place == was.place
       and every month: Month {
@@ -100,12 +111,7 @@ export mutation set_closed(
 
   village_id = seen.value.village_id
   var village = access.village_to_change(db, tx.role, village_id)
-  seen.check_unchanged(VillageYear {
-    village_id,
-    plan: village.schedule?.plan,
-    closed: village.closed,
-  })
-
+  seen.check_unchanged(year_of(village_id, village))
   kept = village.planned_months().filter(month => not closed.has(month))
   prove (kept == village.planned_months())
     == every month in closed { not village.planned_months().has(month) }
@@ -115,31 +121,35 @@ export mutation set_closed(
 }
 
 // All that an officer's choice of a start month, or of the best months, rests on.
-pub data Evidence { village_id: Text, plan: Plan?, closed: List<Month>, groups: List<Group> }
+pub data Evidence { year: VillageYear, groups: List<Group> }
+
+fn evidence(db: State, village_id: Str, village: Village) -> Evidence {
+  Evidence { year: year_of(village_id, village), groups: forms.groups_in(db, village_id) }
+}
 
 // If the plan, the closed months or any group's beans have changed since the officer looked,
 // they're asked to look again.
 export mutation move(edit db: State, edit tx: Tx, seen: Seen<Evidence>, start: Month) {
+  spec id = seen.value.year.village_id
+
   // A plan is only moved on the evidence as it stands, and only its start changes.
   claim if succeeds {
-    (old db).villages.row(seen.value.village_id)?.schedule?.plan == seen.value.plan
-      and (old db).villages.row(seen.value.village_id)?.closed == seen.value.closed
-      and seen.value.groups == forms.groups_in(old db, seen.value.village_id)
-      and seen.value.plan is some(seen_plan)
-      and db.villages.row(seen.value.village_id)?.schedule?.plan == Plan { ..seen_plan, start }
+    is_as_seen(old db, seen.value.year)
+      and seen.value.groups == forms.groups_in(old db, id)
+      and seen.value.year.plan is some(seen_plan)
+      and db.villages.row(id)?.schedule?.plan == Plan { ..seen_plan, start }
   }
 
   // The village keeps its place and its closed months, and the plan is shown as set by whoever
   // moved it.
   claim if succeeds {
-    spec id = seen.value.village_id
     db.villages.row(id)?.place == (old db).villages.row(id)?.place
       and db.villages.row(id)?.closed == (old db).villages.row(id)?.closed
       and db.villages.row(id)?.schedule?.officer_id == tx.user_id
       and changes_only_village(old db, db, id)
   }
 
-  village_id = seen.value.village_id
+  village_id = seen.value.year.village_id
   var village = access.village_to_change(db, tx.role, village_id)
   plan =
     village.schedule?.plan else fail calls.invalid("This village no longer has a plan to move.")
@@ -153,19 +163,20 @@ export mutation move(edit db: State, edit tx: Tx, seen: Seen<Evidence>, start: M
 // Plans help in the best `count` months. The same evidence always gives the same months, so they're
 // those that the officer was shown.
 export mutation use_best(edit db: State, edit tx: Tx, seen: Seen<Evidence>, count: Int) {
+  spec id = seen.value.year.village_id
+
   // The evidence is as the officer saw it, and its best months are saved as ticking them would be.
   claim if succeeds {
-    (old db).villages.row(seen.value.village_id) is some(was)
-      and seen.value.plan == was.schedule?.plan
-      and seen.value.closed == was.closed
-      and seen.value.groups == forms.groups_in(old db, seen.value.village_id)
+    is_as_seen(old db, seen.value.year)
+      and (old db).villages.row(id) is some(was)
+      and seen.value.groups == forms.groups_in(old db, id)
       and best_plan(
         seen.value.groups.map(group => group.beans),
         was.closed,
         was.planned_months(),
         count,
       ) is some(best)
-      and db.villages.row(seen.value.village_id)
+      and db.villages.row(id)
         == if best.months() == was.planned_months() {
           was
         } else {
@@ -177,9 +188,9 @@ export mutation use_best(edit db: State, edit tx: Tx, seen: Seen<Evidence>, coun
         }
   }
 
-  claim if succeeds { changes_only_village(old db, db, seen.value.village_id) }
+  claim if succeeds { changes_only_village(old db, db, id) }
 
-  village_id = seen.value.village_id
+  village_id = seen.value.year.village_id
   var village = access.village_to_change(db, tx.role, village_id)
   seen.check_unchanged(evidence(db, village_id, village))
   all_beans = seen.value.groups.map(group => group.beans)
@@ -187,15 +198,6 @@ export mutation use_best(edit db: State, edit tx: Tx, seen: Seen<Evidence>, coun
     else fail calls.invalid("This village has no best months for that number.")
   village.schedule = rescheduled(village, best.months(), tx)
   db.villages.put(village_id, village)
-}
-
-fn evidence(db: State, village_id: Str, village: Village) -> Evidence {
-  Evidence {
-    village_id,
-    plan: village.schedule?.plan,
-    closed: village.closed,
-    groups: forms.groups_in(db, village_id),
-  }
 }
 
 fn check_are_open(village: Village, months: [Month]) {

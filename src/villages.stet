@@ -10,6 +10,7 @@ import ../share/same_names { name_key }
 import ./access
 import ./account
 import ./forms { ShownForm }
+import ./plans { VillageYear }
 import ./rows { Place, Village }
 import ./state { State, changes_only_village }
 
@@ -155,28 +156,21 @@ export mutation update(edit db: State, edit tx: Tx, id: Text, change: Edit<Place
 }
 
 // What an officer sees of a village that they're about to remove.
-pub data Listing { id: Text, place: Place, plan: Plan?, closed: List<Month> }
+pub data Listing { year: VillageYear, place: Place }
 
 export mutation remove(edit db: State, edit tx: Tx, seen: Seen<Listing>) {
   // A village is only removed if its place, plan and closed months are as the officer saw them.
   claim if succeeds {
-    (old db).villages.row(seen.value.id) is some(was)
-      and seen.value.place == was.place
-      and seen.value.plan == was.schedule?.plan
-      and seen.value.closed == was.closed
-      and not db.villages.has(seen.value.id)
-      and changes_only_village(old db, db, seen.value.id)
+    spec seen_id = seen.value.year.village_id
+    plans.is_as_seen(old db, seen.value.year)
+      and (old db).villages.row(seen_id)?.place == seen.value.place
+      and not db.villages.has(seen_id)
+      and changes_only_village(old db, db, seen_id)
   }
 
-  id = seen.value.id
+  id = seen.value.year.village_id
   saved = access.village_to_change(db, tx.role, id)
-  seen.check_unchanged(Listing {
-    id,
-    place: saved.place,
-    plan: saved.schedule?.plan,
-    closed: saved.closed,
-  })
-
+  seen.check_unchanged(Listing { year: plans.year_of(id, saved), place: saved.place })
   if db.forms.count_by(it => it.village, id) > 0 {
     fail calls.invalid("{saved.place.name} has forms, so it can't be removed.")
   }

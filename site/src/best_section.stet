@@ -12,17 +12,17 @@ import ./trial { Advice, AlreadyPlanned, Bar, Chart, Trial, Warnings }
 // The village has to have a group that counts.
 pub view BestMonths(evidence: Evidence, may_use: Bool) {
   live all_beans = evidence.groups.map(group => group.beans)
-  live planned = evidence.plan?.months() else []
-  live open_count = Month.all.count(month => not evidence.closed.has(month))
+  live planned = evidence.year.plan?.months() else []
+  live open_count = Month.all.count(month => not evidence.year.closed.has(month))
   live worst_by_count = List.filled_by(@open_count, at => {
-    percent(best_worst(@all_beans, evidence.closed, at + 1) else panic("that many are open"))
+    percent(best_worst(@all_beans, evidence.year.closed, at + 1) else panic("that many are open"))
   })
 
   // A number that was picked may be more than are open now.
   var picked: Int? = none
   live usual_count = if @planned.is_empty() { min(3, @open_count) } else { @planned.size }
   live count = if @picked is some(picked) and picked <= @open_count { picked } else { @usual_count }
-  live best = best_plan(@all_beans, evidence.closed, @planned, @count)
+  live best = best_plan(@all_beans, evidence.year.closed, @planned, @count)
   live decision = calls.deciding_on(evidence)
 
   fn use_months() {
@@ -52,7 +52,7 @@ pub view BestMonths(evidence: Evidence, may_use: Bool) {
           </Chart>
           <Advice headline={words.month_list(best.months())}>
             "This is the best choice of {months_text(@count)}, with a worst coverage of {@worst_by_count[@count - 1]}%."
-            if evidence.plan is some(now) {
+            if evidence.year.plan is some(now) {
               <Warnings losses={Losses.of(evidence.groups, now, best)}/>
             }
           </Advice>
@@ -60,7 +60,7 @@ pub view BestMonths(evidence: Evidence, may_use: Bool) {
         <Trial
           title="Help in {months_text(@count)}"
           groups={evidence.groups}
-          now={evidence.plan}
+          now={evidence.year.plan}
           trial={best}
         >
           if best.months() == @planned {

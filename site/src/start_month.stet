@@ -13,20 +13,21 @@ import ../../share/words
 
 pub view StartMonth(plan: Plan, evidence: Evidence, may_move: Bool) {
   live all_beans = evidence.groups.map(group => group.beans)
-  live suggested = suggestion.suggested_start(@all_beans, plan, evidence.closed) else plan.start
+  live suggested =
+    suggestion.suggested_start(@all_beans, plan, evidence.year.closed) else plan.start
   live worst_by_start = Month.all.map(start => {
     percent(coverage.worst(@all_beans, plan.starting_in(start)) else 0)
   })
 
-  live tied =
-    suggestion.best_starts(@all_beans, plan, evidence.closed).filter(start => start != @suggested)
+  live tied = suggestion.best_starts(@all_beans, plan, evidence.year.closed)
+    .filter(start => start != @suggested)
   live losses = Losses.of(evidence.groups, plan, plan.starting_in(@suggested))
 
   var picked: Month? = none
 
   // A start that was picked may have been closed since.
   live trial = plan.starting_in(
-    if @picked is some(picked) and suggestion.is_open(plan, evidence.closed, picked) {
+    if @picked is some(picked) and suggestion.is_open(plan, evidence.year.closed, picked) {
       picked
     } else {
       @suggested
@@ -53,7 +54,7 @@ pub view StartMonth(plan: Plan, evidence: Evidence, may_move: Bool) {
         />
         <Chart caption="The worst-covered group's share, by start month. Pick one to try it.">
           for start in Month.all key start {
-            is_open = suggestion.is_open(plan, evidence.closed, start)
+            is_open = suggestion.is_open(plan, evidence.year.closed, start)
             worst = @worst_by_start[Int(start)]
             outcome = if is_open { "{worst}% at worst" } else { "Closed" }
             <Bar

@@ -30,6 +30,7 @@ pub view NewVillageDialog(on.close) {
 }
 
 pub view EditVillageDialog(listing: Listing, has_forms: Bool, on.close) {
+  live id = listing.year.village_id
   var draft = Draft.of(listing.place)
   live decision = calls.deciding_on(listing)
 
@@ -44,9 +45,9 @@ pub view EditVillageDialog(listing: Listing, has_forms: Bool, on.close) {
     <h2>"Edit village"</h2>
     <form
       edits={edit @draft}
-      key={listing.id}
+      key={@id}
       on.submit={
-        await Server.villages.update(listing.id, form)
+        await Server.villages.update(@id, form)
         await on.close()
       }
     >

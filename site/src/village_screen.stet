@@ -58,19 +58,11 @@ view VillageScreen(id: Text) at "/villages/{id}" in Shell {
   }
   <SetAsideList forms={@village.set_aside}/>
   if @is_closing {
-    <ClosedMonthsDialog
-      year={VillageYear { village_id: id, plan: @village.schedule?.plan, closed: @village.closed }}
-      on.close={@is_closing = false}
-    />
+    <ClosedMonthsDialog year={year_in(@village)} on.close={@is_closing = false}/>
   }
   if @is_editing {
     <EditVillageDialog
-      listing={Listing {
-        id,
-        place: @village.place,
-        plan: @village.schedule?.plan,
-        closed: @village.closed,
-      }}
+      listing={Listing { year: year_in(@village), place: @village.place }}
       has_forms={not @village.forms.is_empty() or not @village.set_aside.is_empty()}
       on.close={@is_editing = false}
     />
@@ -90,11 +82,10 @@ view Planned(village: VillageDetails, schedule: ShownSchedule, may_move: Bool) {
   }
 }
 
+fn year_in(village: VillageDetails) -> VillageYear {
+  VillageYear { village_id: village.id, plan: village.schedule?.plan, closed: village.closed }
+}
+
 fn evidence_in(village: VillageDetails) -> Evidence {
-  Evidence {
-    village_id: village.id,
-    plan: village.schedule?.plan,
-    closed: village.closed,
-    groups: village.groups,
-  }
+  Evidence { year: year_in(village), groups: village.groups }
 }
