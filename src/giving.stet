@@ -5,9 +5,8 @@ import ../share/months { Month }
 import ../share/plan { Plan }
 import ../share/same_names { name_key }
 import ./access
-import ./plans
+import ./plans { ticked_by }
 import ./roles
-import ./rows { Schedule, Village }
 import ./state { State }
 
 // All that an officer's choice to give a plan rests on. It has no names as they're spelled, since a
@@ -119,14 +118,6 @@ spec fn names_match(db: State, asked: Offer) -> Bool {
     and every at, id in asked.gift.receiver_ids {
       db.villages.row(id)?.place.name == asked.receiver_names[at]
     }
-}
-
-spec fn ticked_by(tx: Tx, village: Village, months: [Month]) -> Village {
-  Village {
-    ..village,
-    schedule: Plan.for_months(months)
-      .map(plan => Schedule { plan, officer_id: tx.user_id, set_at: tx.now }),
-  }
 }
 
 fn offer_from(db: State, rank: Int, village_id: Str) -> Offer {

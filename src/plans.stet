@@ -12,6 +12,18 @@ import ./forms
 import ./rows { Schedule, Village }
 import ./state { State, changes_only_village }
 
+// What the claims mean by "saved as ticking them would be". The same months change nothing, and new
+// ones start where NOTES.md says, in this officer's name. This checks `rescheduled` and `signed`,
+// so it mustn't call them, or a slip in one would change the claims too.
+pub spec fn ticked_by(tx: Tx, village: Village, months: [Month]) -> Village {
+  if months == village.planned_months() { return village }
+  Village {
+    ..village,
+    schedule: Plan.for_months(months)
+      .map(plan => Schedule { plan, officer_id: tx.user_id, set_at: tx.now }),
+  }
+}
+
 export query months_to_edit(user: User, db: State, village_id: Text) -> List<Month> {
   access.village_to_change(db, user.role, village_id).planned_months()
 }
@@ -34,16 +46,9 @@ export mutation set_months(
       and every month: Month { now.planned_months().has(month) == ticked.has(month) }
   }
 
-  // New months start where NOTES.md says, in this officer's name. The same months change nothing.
   claim if succeeds {
     (old db).villages.row(village_id) is some(was)
-      and db.villages.row(village_id)?.schedule
-        == if result == was.planned_months() {
-          was.schedule
-        } else {
-          Plan.for_months(result)
-            .map(plan => Schedule { plan, officer_id: tx.user_id, set_at: tx.now })
-        }
+      and db.villages.row(village_id) == ticked_by(tx, was, result)
   }
 
   claim if succeeds { changes_only_village(old db, db, village_id) }
@@ -102,8 +107,7 @@ export mutation set_closed(
         == if every month in closed { not was.planned_months().has(month) } {
           was.schedule
         } else {
-          Plan.for_months(was.planned_months().filter(month => not closed.has(month)))
-            .map(plan => Schedule { plan, officer_id: tx.user_id, set_at: tx.now })
+          ticked_by(tx, was, was.planned_months().filter(month => not closed.has(month))).schedule
         }
   }
 
@@ -176,16 +180,7 @@ export mutation use_best(edit db: State, edit tx: Tx, seen: Seen<Evidence>, coun
         was.planned_months(),
         count,
       ) is some(best)
-      and db.villages.row(id)
-        == if best.months() == was.planned_months() {
-          was
-        } else {
-          Village {
-            ..was,
-            schedule: Plan.for_months(best.months())
-              .map(plan => Schedule { plan, officer_id: tx.user_id, set_at: tx.now }),
-          }
-        }
+      and db.villages.row(id) == ticked_by(tx, was, best.months())
   }
 
   claim if succeeds { changes_only_village(old db, db, id) }
