@@ -92,9 +92,9 @@ Forms:
 
 - A month that's left blank has no beans, and a count can be typed in any script's digits. The
   number of people present is required.
-- The earliest date and the most people are given beside their fields, and a refusal keeps the
-  typing. A saved form that's outside those limits opens and counts, and can be set aside, counted
-  again or deleted as it stands. Correcting it, even just its notes, needs both within the limits.
+- The limits of 1 January 2000 and 10,000 people are given beside their fields, and a refusal keeps
+  the typing. A saved form that's outside them opens and counts, and can be set aside, counted again
+  or deleted as it stands. Correcting it, even just its notes, needs both fields within the limits.
 - No screen shows the coverage of a form that's set aside. Its author is told why it can't be
   deleted, and can still correct it and clear its notes. Anyone can record the group afresh, which,
   apart from a correction, is the only way to ask a group again.
